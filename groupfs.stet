@@ -1,0 +1,3 @@
+// A file system on a simulated device, which many threads can use at once.
+
+pub module
