@@ -1,0 +1,14 @@
+test "a path is split into its names" {
+  expect parse("/") == []
+  expect parse("/live/fx.log") == ["live", "fx.log"]
+  expect parse("//live///.hidden/.../") == ["live", ".hidden", "..."]
+}
+
+test "a path has to lead straight down from the root" {
+  expect parse(each("", "live", "live/fx.log", "/live/..", "/./live", "/../live")) is none
+}
+
+test "a path's text reads back as the same names" (path: Text) {
+  rooted = "/{path}"
+  if parse(rooted) is some(names) { expect parse(text(names)) == names }
+}
