@@ -1,0 +1,103 @@
+// The state of one reader-writer lock. It only keeps the books, and its user does the waiting.
+//
+// Waiters get the lock in the order in which they asked, so a stream of walks through a directory
+// can't starve a thread that wants to change it.
+
+pub type Mode = shared | exclusive
+
+// A Ticket is whatever identifies a waiter to the lock's user.
+pub type Lock<Ticket: Plain + Equal> {
+  readers: Size = 0,
+  has_writer: Bool = false,
+  line: List<Waiter<Ticket>> = [],
+}
+  // A thread that has the lock exclusively has it alone.
+  claim not (@has_writer and @readers > 0)
+
+data Waiter<Ticket: Plain + Equal> { ticket: Ticket, mode: Mode }
+
+pub fn Lock.new() -> Lock<Ticket> { Lock {} }
+
+pub fn Lock.is_idle(self) -> Bool { @has_room_for(:exclusive) and @line.is_empty() }
+
+pub fn Lock.is_waiting(self, ticket: Ticket) -> Bool {
+  @line.any(waiter => waiter.ticket == ticket)
+}
+
+// Takes the lock if that needs no wait.
+pub fn Lock.try_acquire(edit self, mode: Mode) -> Bool {
+  claim result == (old @line.is_empty() and (old self).could_grant(mode))
+  claim if result { @has_granted(old self, mode) } else { identical(self, old self) }
+
+  if not @line.is_empty() or not @has_room_for(mode) { return false }
+  @grant(mode)
+  true
+}
+
+// Asks for the lock. After this, `release` or `withdraw`, call `admit_next` until it returns none.
+pub fn Lock.join_line(edit self, ticket: Ticket, mode: Mode) { @line.push(Waiter { ticket, mode }) }
+
+// Gives the lock to the longest waiter if it can have it now, and returns its ticket.
+pub fn Lock.admit_next(edit self) -> Ticket? {
+  spec line = old @line
+
+  claim (result is not none) == (line.size > 0 and (old self).could_grant(line[0].mode))
+  claim if result is some(ticket) {
+    ticket == line[0].ticket and @line == line[1..] and @has_granted(old self, line[0].mode)
+  } else {
+    identical(self, old self)
+  }
+
+  Waiter { ticket, mode } = try @line.first()
+  if not @has_room_for(mode) { return none }
+  @grant(mode)
+  @line.remove(0)
+  ticket
+}
+
+pub fn Lock.release(edit self, mode: Mode) {
+  require if mode is :shared { @readers > 0 } else { @has_writer }
+
+  claim not @has_writer and @readers == old @readers - Int(mode is :shared)
+
+  match mode {
+    :shared => @readers -= 1
+    :exclusive => @has_writer = false
+  }
+}
+
+// Undoes `join_line` for a waiter that has given up, even if it has been admitted in the meantime.
+pub fn Lock.withdraw(edit self, ticket: Ticket, mode: Mode) {
+  match @line.find_where(waiter => waiter.ticket == ticket) {
+    some(position) => @line.remove(position)
+    none => @release(mode)
+  }
+}
+
+fn Lock.has_room_for(self, mode: Mode) -> Bool {
+  not @has_writer and (mode is :shared or @readers == 0)
+}
+
+fn Lock.grant(edit self, mode: Mode) {
+  proved require @could_grant(mode)
+
+  match mode {
+    :shared => @readers += 1
+    :exclusive => @has_writer = true
+  }
+}
+
+spec fn Lock.could_grant(self, mode: Mode) -> Bool {
+  match mode {
+    :shared => not @has_writer
+    :exclusive => not @has_writer and @readers == 0
+  }
+}
+
+// Whether this is the lock `before` with one more holder.
+spec fn Lock.has_granted(self, before: Lock<Ticket>, mode: Mode) -> Bool {
+  match mode {
+    :shared => not @has_writer and @readers == before.readers + 1
+    :exclusive => @has_writer and @readers == 0
+  }
+}
