@@ -1,0 +1,7 @@
+// Helpers for the tests of this module's parts.
+
+// Makes a call, and returns what it failed with, if it did.
+fn problem_of(call: fn() fails Problem) -> Problem? {
+  call() catch problem { return problem }
+  none
+}

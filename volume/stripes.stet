@@ -1,0 +1,68 @@
+// Where the volume's state lives.
+//
+// Every directory is a *node*, with a lock of its own. The nodes are spread over *stripes*. The
+// runtime guards each stripe with a *latch* for the length of one of its methods, so those are all
+// short, and never wait. Each takes the number of its stripe first, which is how a call finds it.
+
+part of groupfs
+
+// Every walk starts at the root, so it has a stripe to itself.
+const root_stripe = 0
+const first_directory_stripe = 1
+const directory_stripes = 31
+const stripe_count = first_directory_stripe + directory_stripes
+
+// Says where a node is. `volume` is a key that no other volume has.
+data Id { volume: tasks.Notify, stripe: Size, slot: Size }
+
+type Node { lock: Lock<tasks.Notify> = Lock.new(), contents: Contents }
+type Contents = vacant | directory(Map<Text, Id>)
+
+// One part of a volume's state, from `format`.
+pub port type Stripe {
+  volume: tasks.Notify,
+  number: Size,
+  nodes: List<Node> = [],
+  vacant_slots: List<Size> = [],
+  sessions_started: Size = 0,
+
+  // This keeps neighboring latches on different cache lines, which is up to eight times as fast.
+  _padding: [u8; 128] = [0; 128],
+}
+
+fn Stripe.node(self, id: Id) -> edit Node {
+  if id.volume != @volume { panic("a session or a file was used with another volume") }
+  @nodes[id.slot]
+}
+
+internal fn Stripe.add_node(edit self, _stripe: Int, take contents: Contents) -> Id {
+  if @vacant_slots.is_empty() {
+    @vacant_slots.push(@nodes.size)
+    @nodes.push(Node { contents: :vacant })
+  }
+
+  slot = @vacant_slots.remove(@vacant_slots.size - 1)
+  @nodes[slot].contents = contents
+  Id { volume: @volume, stripe: @number, slot }
+}
+
+internal fn Stripe.discard_node(edit self, _stripe: Int, id: Id) {
+  edit node = @node(id)
+  if not node.lock.is_idle() { panic("a node was discarded while it was locked") }
+  node.contents = :vacant
+  @vacant_slots.push(id.slot)
+}
+
+internal fn Stripe.start_session(edit self, _stripe: Int) -> Session {
+  @sessions_started += 1
+
+  // Sessions start at different points of the round of stripes, so that they don't move in step.
+  Session {
+    root: Id { volume: @volume, stripe: root_stripe, slot: 0 },
+    nodes_made: @sessions_started * 7,
+  }
+}
+
+internal fn Stripe.usage(self, _stripe: Int) -> Usage {
+  Usage { directories: @nodes.count(node => node.contents is :directory(_)) }
+}
