@@ -4,7 +4,7 @@
 
 pub module
 
-part volume/stripes, volume/locking, volume/directories
+part volume/stripes, volume/locking, volume/directories, volume/files
 
 import tasks
 import ./core/lock { Lock, Mode }
@@ -16,6 +16,8 @@ pub table Problem | message: Str {
   bad_path        | "a path has to start with a slash, and can't have . or .. as a name"
   not_found       | "no such file or directory"
   exists          | "the name is already in use"
+  not_a_directory | "the path leads through a file"
+  is_a_directory  | "the path names a directory"
   not_empty       | "the directory isn't empty"
   is_root         | "the root can't be moved, replaced or removed"
   canceled        | "the task was canceled, or ran out of time, while it waited for a lock"
@@ -25,7 +27,13 @@ Problem is Shown {
   fn text(self) -> Text { @message }
 }
 
-pub data Usage { directories: Size }
+pub type Kind = file | directory
+
+// A name in a directory.
+pub data Listed { name: Text, kind: Kind }
+
+// `files` includes those that have been removed but are still open.
+pub data Usage { directories: Size = 0, files: Size = 0 }
 
 // Returns an empty volume, to be provided as in `with groupfs.Volume = groupfs.format() { … }`.
 pub fn format() -> List<Stripe> uses tasks {
@@ -37,8 +45,8 @@ pub fn format() -> List<Stripe> uses tasks {
 
 // Counts what the volume holds, including the root. It's exact if no other call is in progress.
 pub fn usage() -> Usage uses Volume {
-  var total = Usage { directories: 0 }
-  for stripe in 0..stripe_count { total.directories += Volume.usage(stripe).directories }
+  var total = Usage {}
+  for stripe in 0..stripe_count { Volume.add_usage(stripe, edit total) }
   total
 }
 

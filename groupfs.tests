@@ -5,3 +5,5 @@ fn problem_of(call: fn() fails Problem) -> Problem? {
   call() catch problem { return problem }
   none
 }
+
+fn Session.names_in(self, path: Str) -> List<Text> { @list(path).map(listed => copy listed.name) }

@@ -5,6 +5,9 @@
 
 part of groupfs
 
+// What a name in a directory stands for.
+data Entry { kind: Kind, id: Id }
+
 // Makes an empty directory. Of several threads that make the same one, exactly one succeeds.
 pub fn Session.make_directory(edit self, path: Str) fails Problem uses Volume, tasks {
   names = parse(path)
@@ -15,29 +18,39 @@ pub fn Session.make_directory(edit self, path: Str) fails Problem uses Volume, t
   @nodes_made += 1
   stripe = first_directory_stripe + @nodes_made % directory_stripes
   atomic Volume[parent.id.stripe, stripe] {
-    Volume.link(parent.id.stripe, parent.id, name, Volume.add_node(stripe, :directory(Map())))
+    id = Volume.add_node(stripe, :directory(Map()))
+    Volume.link(parent.id.stripe, parent.id, name, Entry { kind: :directory, id })
   }
 }
 
-// Returns the names in a directory, sorted.
-pub fn Session.list(self, path: Str) -> List<Text> fails Problem uses Volume, tasks {
+// Returns what a directory held at one instant, sorted by name.
+pub fn Session.list(self, path: Str) -> List<Listed> fails Problem uses Volume, tasks {
   directory = @walk(parse(path), :shared)
-  var names = Volume.names(directory.id.stripe, directory.id)
+  var listing = Volume.list(directory.id.stripe, directory.id)
   _ = take directory
-  names.sort()
-  names
+  listing.sort_by(listed => listed.name[..])
+  listing
 }
 
-// Removes an empty directory.
+// Removes a file or an empty directory. A file that's open stays usable until it's closed.
 pub fn Session.remove(self, path: Str) fails Problem uses Volume, tasks {
   names = parse(path)
   name = names.last() else fail :is_root
   parent = @walk(names[..names.size - 1], :exclusive)
   child = parent.look_up(name) else fail :not_found
-  if not @is_empty_once_drained(child) { fail :not_empty }
-  atomic Volume[parent.id.stripe, child.stripe] {
-    Volume.unlink(parent.id.stripe, parent.id, name)
-    Volume.discard_node(child.stripe, child)
+  if child.kind is :directory and not @is_empty_once_drained(child.id) { fail :not_empty }
+  _removed = keep_open(child)
+  atomic Volume[parent.id.stripe, child.id.stripe] { unlink(parent.id, name, child) }
+  _ = take parent  // Freeing a large file takes a while, and doesn't need the directory.
+}
+
+// Removes the name of a drained directory, or of a file that's kept open. Call it in an atomic
+// block that holds both stripes.
+fn unlink(parent: Id, name: Str, entry: Entry) {
+  Volume.unlink(parent.stripe, parent, name)
+  match entry.kind {
+    :directory => Volume.discard_node(entry.id.stripe, entry.id)
+    :file => Volume.forget_name(entry.id.stripe, entry.id)
   }
 }
 
@@ -48,8 +61,7 @@ fn parse(path: Str) -> List<Str> { paths.parse(path) else fail Problem.bad_path 
 fn Session.walk(self, names: [Str], mode: Mode) -> Held {
   var held = acquire(@root, if names.is_empty() { mode } else { :shared })
   for index, name in names {
-    child = held.look_up(name) else fail Problem.not_found
-    held = acquire(child, if index + 1 == names.size { mode } else { :shared })
+    held = acquire(held.subdirectory(name), if index + 1 == names.size { mode } else { :shared })
   }
 
   held
@@ -62,14 +74,20 @@ fn Session.is_empty_once_drained(self, directory: Id) -> Bool {
   Volume.entry_count(directory.stripe, directory) == 0
 }
 
-fn Held.look_up(self, name: Str) -> Id? { Volume.look_up(@id.stripe, @id, name) }
+fn Held.look_up(self, name: Str) -> Entry? { Volume.look_up(@id.stripe, @id, name) }
 
-fn Stripe.entries(self, directory: Id) -> edit Map<Text, Id> {
+fn Held.subdirectory(self, name: Str) -> Id {
+  entry = @look_up(name) else fail Problem.not_found
+  if entry.kind is :file { fail Problem.not_a_directory }
+  entry.id
+}
+
+fn Stripe.entries(self, directory: Id) -> edit Map<Text, Entry> {
   :directory(entries) = edit @node(directory).contents else panic("the node isn't a directory")
   entries
 }
 
-internal fn Stripe.look_up(self, _stripe: Int, directory: Id, name: Str) -> Id? {
+internal fn Stripe.look_up(self, _stripe: Int, directory: Id, name: Str) -> Entry? {
   @entries(directory).get(name)
 }
 
@@ -77,12 +95,12 @@ internal fn Stripe.entry_count(self, _stripe: Int, directory: Id) -> Size {
   @entries(directory).size
 }
 
-internal fn Stripe.names(self, _stripe: Int, directory: Id) -> List<Text> {
-  @entries(directory).keys()
+internal fn Stripe.list(self, _stripe: Int, directory: Id) -> List<Listed> {
+  @entries(directory).map((name, entry) => Listed { name, kind: entry.kind })
 }
 
-internal fn Stripe.link(edit self, _stripe: Int, directory: Id, name: Str, child: Id) {
-  if @entries(directory).put(name, child) is not none { panic("a name was linked twice") }
+internal fn Stripe.link(edit self, _stripe: Int, directory: Id, name: Str, entry: Entry) {
+  if @entries(directory).put(name, entry) is not none { panic("a name was linked twice") }
 }
 
 internal fn Stripe.unlink(edit self, _stripe: Int, directory: Id, name: Str) {

@@ -5,7 +5,7 @@ with Volume = format()
 test "directories can be made, listed and removed" {
   var session = Session.new()
   for path in ["/live", "/live/fx", "/archive"] { session.make_directory(path) }
-  expect session.list("/") == ["archive", "live"] and session.list("/live/") == ["fx"]
+  expect session.names_in("/") == ["archive", "live"] and session.names_in("/live/") == ["fx"]
   expect usage().directories == 4
 
   session.remove("/live/fx")

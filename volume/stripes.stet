@@ -1,8 +1,9 @@
 // Where the volume's state lives.
 //
-// Every directory is a *node*, with a lock of its own. The nodes are spread over *stripes*. The
-// runtime guards each stripe with a *latch* for the length of one of its methods, so those are all
-// short, and never wait. Each takes the number of its stripe first, which is how a call finds it.
+// Every directory and file is a *node*, with a lock of its own. The nodes are spread
+// over *stripes*. The runtime guards each stripe with a *latch* for the length of one of its
+// methods, so those are all short, and never wait. Each takes the number of its stripe first, which
+// is how a call finds it.
 
 part of groupfs
 
@@ -10,13 +11,15 @@ part of groupfs
 const root_stripe = 0
 const first_directory_stripe = 1
 const directory_stripes = 31
-const stripe_count = first_directory_stripe + directory_stripes
+const first_file_stripe = first_directory_stripe + directory_stripes
+const file_stripes = 64
+const stripe_count = first_file_stripe + file_stripes
 
 // Says where a node is. `volume` is a key that no other volume has.
 data Id { volume: tasks.Notify, stripe: Size, slot: Size }
 
 type Node { lock: Lock<tasks.Notify> = Lock.new(), contents: Contents }
-type Contents = vacant | directory(Map<Text, Id>)
+type Contents = vacant | directory(Map<Text, Entry>) | file(Inode)
 
 // One part of a volume's state, from `format`.
 pub port type Stripe {
@@ -25,6 +28,7 @@ pub port type Stripe {
   nodes: List<Node> = [],
   vacant_slots: List<Size> = [],
   sessions_started: Size = 0,
+  open_handles: Size = 0,
 
   // This keeps neighboring latches on different cache lines, which is up to eight times as fast.
   _padding: [u8; 128] = [0; 128],
@@ -63,6 +67,12 @@ internal fn Stripe.start_session(edit self, _stripe: Int) -> Session {
   }
 }
 
-internal fn Stripe.usage(self, _stripe: Int) -> Usage {
-  Usage { directories: @nodes.count(node => node.contents is :directory(_)) }
+internal fn Stripe.add_usage(self, _stripe: Int, edit total: Usage) {
+  for node in @nodes {
+    match node.contents {
+      :vacant => {}
+      :directory(_) => total.directories += 1
+      :file(_) => total.files += 1
+    }
+  }
 }

@@ -1,0 +1,115 @@
+// Creating, opening and closing files. None of this takes a file's own lock, so a directory is
+// never held up by an append.
+
+part of groupfs
+
+// How many stripes a new file tries, in search of one that has no open files.
+const stripe_tries = 4
+
+// `references` counts the file's name, if it still has one, and its open handles.
+type Inode { references: Size = 1 }
+
+// An open file, which is closed when it's dropped. It follows the file through renames, and several
+// threads may use it at once. `path` is the one that it was opened by.
+pub unique type File { id: Id, pub readonly path: Text } cleanup close_file(id)
+
+// Creates an empty file and opens it, or fails if the name is in use. Of several threads that
+// create the same name, exactly one succeeds.
+pub fn Session.create(edit self, path: Str) -> File fails Problem uses Volume, tasks {
+  names = parse(path)
+  name = names.last() else fail :exists
+  parent = @walk(names[..names.size - 1], :exclusive)
+  if parent.look_up(name) is not none { fail :exists }
+  @create_in(parent, name, path)
+}
+
+// Opens a file that exists.
+pub fn Session.open(self, path: Str) -> File fails Problem uses Volume, tasks {
+  names = parse(path)
+  name = names.last() else fail :is_a_directory
+  parent = @walk(names[..names.size - 1], :shared)
+  open_entry(parent.look_up(name) else fail :not_found, path)
+}
+
+// Opens a file, and creates it first if there's none. Threads that do this at once get the same
+// file.
+pub fn Session.open_or_create(edit self, path: Str) -> File fails Problem uses Volume, tasks {
+  names = parse(path)
+  name = names.last() else fail :is_a_directory
+  parent = @walk(names[..names.size - 1], :exclusive)
+  match parent.look_up(name) {
+    some(entry) => open_entry(entry, path)
+    none => @create_in(parent, name, path)
+  }
+}
+
+// Closes the file now, as dropping it would.
+pub fn File.close(take self) uses Volume {}
+
+fn Session.create_in(edit self, parent: Held, name: Str, path: Str) -> File {
+  stripe = @pick_file_stripe()
+  entry = atomic Volume[parent.id.stripe, stripe] {
+    added = Entry { kind: :file, id: Volume.add_node(stripe, :file(Inode {})) }
+    Volume.link(parent.id.stripe, parent.id, name, added)
+    added
+  }
+
+  open_entry(entry, path)
+}
+
+// Each append takes the latch of its file's stripe, so open files are kept apart where possible.
+fn Session.pick_file_stripe(edit self) -> Size {
+  var stripe: Size = first_file_stripe
+  for _ in 0..stripe_tries {
+    @nodes_made += 1
+    stripe = first_file_stripe + @nodes_made % file_stripes
+    if not Volume.has_open_files(stripe) { break }
+  }
+
+  stripe
+}
+
+// The caller holds the lock of the entry's directory, so the file can't go away first.
+fn open_entry(entry: Entry, path: Str) -> File {
+  if entry.kind is :directory { fail Problem.is_a_directory }
+  Volume.open_file(entry.id.stripe, entry.id)
+  File { id: entry.id, path }
+}
+
+// Keeps a file open while its name is unlinked, so that it's always a close that frees a file.
+fn keep_open(entry: Entry) -> File? {
+  if entry.kind is :file { open_entry(entry, "") } else { none }
+}
+
+fn close_file(file: Id) {
+  if Volume.close_unless_last(file.stripe, file) { return }
+  Volume.discard_file(file.stripe, file)
+}
+
+fn Stripe.inode(self, file: Id) -> edit Inode {
+  :file(inode) = edit @node(file).contents else panic("the node isn't a file")
+  inode
+}
+
+internal fn Stripe.has_open_files(self, _stripe: Int) -> Bool { @open_handles > 0 }
+
+internal fn Stripe.open_file(edit self, _stripe: Int, file: Id) {
+  @inode(file).references += 1
+  @open_handles += 1
+}
+
+internal fn Stripe.forget_name(edit self, _stripe: Int, file: Id) { @inode(file).references -= 1 }
+
+// Returns false, and changes nothing, if the caller has the file's last reference.
+internal fn Stripe.close_unless_last(edit self, _stripe: Int, file: Id) -> Bool {
+  edit inode = @inode(file)
+  if inode.references == 1 { return false }
+  inode.references -= 1
+  @open_handles -= 1
+  true
+}
+
+internal fn Stripe.discard_file(edit self, stripe: Int, file: Id) {
+  @open_handles -= 1
+  @discard_node(stripe, file)
+}

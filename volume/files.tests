@@ -1,0 +1,83 @@
+import cores
+
+with Volume = format()
+
+test "a file can be created, opened and removed" {
+  var session = Session.new()
+  session.make_directory("/live")
+  session.create("/fx").close()
+  expect session.list("/")
+    == [Listed { name: "fx", kind: :file }, Listed { name: "live", kind: :directory }]
+
+  expect session.open("/fx").path == "/fx"
+  session.remove("/fx")
+  expect session.open("/fx") fails :not_found
+  expect usage().files == 0
+}
+
+test "files and directories aren't mistaken for each other" {
+  var session = Session.new()
+  session.make_directory("/live")
+  session.create("/fx").close()
+  expect session.create(each("/", "/live", "/fx")) fails :exists
+  expect session.make_directory("/fx") fails :exists
+  expect session.open("/live") fails :is_a_directory
+  expect session.open_or_create("/live") fails :is_a_directory
+  expect session.create("/fx/usd") fails :not_a_directory
+  expect session.list("/fx") fails :not_a_directory
+}
+
+test "a removed file lasts until it's closed" {
+  var session = Session.new()
+  first = session.create("/fx")
+  second = session.open("/fx")
+  session.remove("/fx")
+  first.close()
+  expect session.list("/") == [] and usage().files == 1
+  second.close()
+  expect usage().files == 0
+}
+
+test "files that are open at once get different stripes" {
+  var sessions = List.filled_by(4, _ => Session.new())
+  files = List.filled_by(8, n => sessions[n % 4].create("/{n}"))
+  expect Set.of(files.map(file => file.id.stripe)).size == 8
+}
+
+test "of the threads that create one name, exactly one succeeds" {
+  outcomes = simulate(only: [], () => cores.map([0, 1, 2, 3], thread => {
+    var session = Session.new()
+    problem_of(() => {
+      if thread == 3 { session.make_directory("/fx") } else { session.create("/fx").close() }
+    })
+  }))
+
+  expect outcomes.count(outcome => outcome is none) == 1
+  expect outcomes.count(outcome => outcome == :exists) == 3
+  expect usage().files + usage().directories == 2
+}
+
+test "threads that open or create one name all get the same file" {
+  ids = simulate(only: [], () => cores.map([0, 1, 2], _ => {
+    var session = Session.new()
+    file = session.open_or_create("/fx")
+    file.id
+  }))
+
+  expect ids.all(id => id == ids[0]) and usage().files == 1
+}
+
+test "a file that is opened, closed and removed at once is freed" {
+  var first = Session.new()
+  first.create("/fx").close()
+  simulate(only: [], () => cores.each(3, thread => {
+    session = Session.new()
+    if thread == 0 {
+      session.remove("/fx")
+    } else {
+      session.open("/fx").close() catch :not_found {}
+    }
+  }))
+
+  expect usage().files == 0
+}
