@@ -4,9 +4,15 @@
 
 pub module
 
-part volume/stripes, volume/locking, volume/directories, volume/files
+part volume/stripes
+part volume/locking
+part volume/directories
+part volume/files
+part volume/groups
+part volume/contents
 
 import tasks
+import ./core/free_space { FreeSpace, Run }
 import ./core/lock { Lock, Mode }
 import ./core/paths
 
@@ -20,6 +26,7 @@ pub table Problem | message: Str {
   is_a_directory  | "the path names a directory"
   not_empty       | "the directory isn't empty"
   is_root         | "the root can't be moved, replaced or removed"
+  no_space        | "the device doesn't have enough free blocks"
   canceled        | "the task was canceled, or ran out of time, while it waited for a lock"
 }
 
@@ -27,30 +34,49 @@ Problem is Shown {
   fn text(self) -> Text { @message }
 }
 
+// The simulated device, which is split into `groups` allocation groups of equal size.
+//
+// `latency` is how long it takes to read or write a file's bytes, or to record that a group's
+// blocks were taken. The device has no queue, so any number of those can overlap.
+pub data Device {
+  groups: Size = 16,
+  blocks_per_group: Size = 1024,
+  block_size: Size = 4096,
+  latency: Duration = 0s,
+} where groups > 0, blocks_per_group > 0, block_size > 0, latency >= 0s
+
 pub type Kind = file | directory
 
 // A name in a directory.
 pub data Listed { name: Text, kind: Kind }
 
-// `files` includes those that have been removed but are still open.
-pub data Usage { directories: Size = 0, files: Size = 0 }
+// `files` includes those that have been removed but are still open. `free_blocks` has a count for
+// each group.
+pub data Usage { directories: Size = 0, files: Size = 0, free_blocks: List<Size> = [] }
 
 // Returns an empty volume, to be provided as in `with groupfs.Volume = groupfs.format() { … }`.
-pub fn format() -> List<Stripe> uses tasks {
+pub fn format(device: Device = Device {}) -> List<Stripe> uses tasks {
   volume = tasks.Notify.new()
-  var stripes = List.filled_by(stripe_count, number => Stripe { volume, number })
+  var stripes = List.filled_by(device.stripe_count(), number => Stripe { volume, number, device })
   _ = stripes[root_stripe].add_node(root_stripe, :directory(Map()))
+  for stripe in first_group_stripe..stripes.size {
+    _ = stripes[stripe].add_node(stripe, :group(Box.of(Group.new(device))))
+  }
+
   stripes
 }
 
 // Counts what the volume holds, including the root. It's exact if no other call is in progress.
 pub fn usage() -> Usage uses Volume {
   var total = Usage {}
-  for stripe in 0..stripe_count { Volume.add_usage(stripe, edit total) }
+  for stripe in 0..Volume.device_shape(root_stripe).stripe_count() {
+    Volume.add_usage(stripe, edit total)
+  }
+
   total
 }
 
 // One thread's way into the volume.
-pub unique type Session { root: Id, nodes_made: Size }
+pub unique type Session { device: Device, root: Id, nodes_made: Size }
 
 pub fn Session.new() -> Session uses Volume { Volume.start_session(root_stripe) }

@@ -7,3 +7,8 @@ fn problem_of(call: fn() fails Problem) -> Problem? {
 }
 
 fn Session.names_in(self, path: Str) -> List<Text> { @list(path).map(listed => copy listed.name) }
+
+// It holds 48 bytes, so that short appends cross blocks and groups, and fill it.
+const tiny = Device { groups: 3, blocks_per_group: 4, block_size: 4 }
+
+fn Session.text_of(self, path: Str) -> Text { @read(@open(path)).utf8_lossy() }

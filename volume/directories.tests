@@ -1,6 +1,6 @@
 import cores
 
-with Volume = format()
+with Volume = format(tiny)
 
 test "directories can be made, listed and removed" {
   var session = Session.new()

@@ -6,8 +6,9 @@ part of groupfs
 // How many stripes a new file tries, in search of one that has no open files.
 const stripe_tries = 4
 
-// `references` counts the file's name, if it still has one, and its open handles.
-type Inode { references: Size = 1 }
+// `references` counts the file's name, if it still has one, and its open handles. `extents` has its
+// blocks, in order.
+type Inode { references: Size = 1, size: Size = 0, extents: List<Extent> = [] }
 
 // An open file, which is closed when it's dropped. It follows the file through renames, and several
 // threads may use it at once. `path` is the one that it was opened by.
@@ -81,8 +82,11 @@ fn keep_open(entry: Entry) -> File? {
   if entry.kind is :file { open_entry(entry, "") } else { none }
 }
 
+// A cleanup that's interrupted runs again. That's safe here, since the last reference is only given
+// up by the last step.
 fn close_file(file: Id) {
   if Volume.close_unless_last(file.stripe, file) { return }
+  free_blocks_of(file)
   Volume.discard_file(file.stripe, file)
 }
 

@@ -1,6 +1,6 @@
 import cores
 
-with Volume = format()
+with Volume = format(tiny)
 
 test "a file can be created, opened and removed" {
   var session = Session.new()

@@ -1,7 +1,7 @@
 // Where the volume's state lives.
 //
-// Every directory and file is a *node*, with a lock of its own. The nodes are spread
-// over *stripes*. The runtime guards each stripe with a *latch* for the length of one of its
+// Every directory, file and allocation group is a *node*, with a lock of its own. The nodes are
+// spread over *stripes*. The runtime guards each stripe with a *latch* for the length of one of its
 // methods, so those are all short, and never wait. Each takes the number of its stripe first, which
 // is how a call finds it.
 
@@ -13,18 +13,23 @@ const first_directory_stripe = 1
 const directory_stripes = 31
 const first_file_stripe = first_directory_stripe + directory_stripes
 const file_stripes = 64
-const stripe_count = first_file_stripe + file_stripes
+
+// Each group is the only node in its stripe.
+const first_group_stripe = first_file_stripe + file_stripes
+
+fn Device.stripe_count(self) -> Size { first_group_stripe + @groups }
 
 // Says where a node is. `volume` is a key that no other volume has.
 data Id { volume: tasks.Notify, stripe: Size, slot: Size }
 
 type Node { lock: Lock<tasks.Notify> = Lock.new(), contents: Contents }
-type Contents = vacant | directory(Map<Text, Entry>) | file(Inode)
+type Contents = vacant | directory(Map<Text, Entry>) | file(Inode) | group(Box<Group>)
 
 // One part of a volume's state, from `format`.
 pub port type Stripe {
   volume: tasks.Notify,
   number: Size,
+  device: Device,
   nodes: List<Node> = [],
   vacant_slots: List<Size> = [],
   sessions_started: Size = 0,
@@ -57,11 +62,14 @@ internal fn Stripe.discard_node(edit self, _stripe: Int, id: Id) {
   @vacant_slots.push(id.slot)
 }
 
+internal fn Stripe.device_shape(self, _stripe: Int) -> Device { @device }
+
 internal fn Stripe.start_session(edit self, _stripe: Int) -> Session {
   @sessions_started += 1
 
   // Sessions start at different points of the round of stripes, so that they don't move in step.
   Session {
+    device: @device,
     root: Id { volume: @volume, stripe: root_stripe, slot: 0 },
     nodes_made: @sessions_started * 7,
   }
@@ -73,6 +81,7 @@ internal fn Stripe.add_usage(self, _stripe: Int, edit total: Usage) {
       :vacant => {}
       :directory(_) => total.directories += 1
       :file(_) => total.files += 1
+      :group(group) => total.free_blocks.push(group.space.free_blocks)
     }
   }
 }
