@@ -76,7 +76,7 @@ pub fn usage() -> Usage uses Volume {
   total
 }
 
-// One thread's way into the volume.
-pub unique type Session { device: Device, root: Id, nodes_made: Size }
+// One thread's way into the volume. `group` is where it will look for blocks first.
+pub unique type Session { device: Device, root: Id, pub readonly group: Size, nodes_made: Size }
 
 pub fn Session.new() -> Session uses Volume { Volume.start_session(root_stripe) }

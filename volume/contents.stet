@@ -25,7 +25,7 @@ pub fn Session.append(edit self, file: File, bytes: [u8]) -> ignorable Size fail
   _held = acquire(id, :exclusive)
   tail = Volume.tail(id.stripe, id)
   if bytes.size > tail.room {
-    @allocate_across_groups(id, (bytes.size - tail.room).ceil_div(@device.block_size))
+    @allocate(id, (bytes.size - tail.room).ceil_div(@device.block_size))
   }
 
   var done = 0

@@ -11,6 +11,8 @@ type Group { space: FreeSpace, bytes: List<u8> }
 // Some of a file's blocks. `first_block` is how many of the file's blocks come before them.
 data Extent { first_block: Size, group: Id, run: Run }
 
+type Attempt = locked | busy | too_full
+
 fn Group.new(device: Device) -> Group {
   Group {
     space: FreeSpace.new(device.blocks_per_group),
@@ -20,6 +22,35 @@ fn Group.new(device: Device) -> Group {
 
 fn Session.group_id(self, group: Size) -> Id {
   Id { volume: @root.volume, stripe: first_group_stripe + group, slot: 0 }
+}
+
+// Adds blocks to a file, or fails and adds none. It only waits if every group with room is in use.
+fn Session.allocate(edit self, file: Id, blocks: Size) {
+  held = @lock_group_with_room(blocks) else return @allocate_across_groups(file, blocks)
+  held.move_blocks_to(file, blocks)
+  @wait_for_device()
+}
+
+// Tries the session's own group, and then the others in turn. The session stays with the one that
+// it gets, so threads that have met in a group don't meet again at their next appends.
+fn Session.lock_group_with_room(edit self, blocks: Size) -> Held? {
+  var first_busy: Size? = none
+  for step in 0..@device.groups {
+    group = (@group + step) % @device.groups
+    id = @group_id(group)
+    match Volume.try_lock_with_room(id.stripe, id, blocks) {
+      :locked => {
+        @group = group
+        return Held { id, mode: :exclusive }
+      }
+      :busy => first_busy = first_busy else group
+      :too_full => {}
+    }
+  }
+
+  @group = try first_busy
+  held = acquire(@group_id(@group), :exclusive)
+  if Volume.free_blocks(held.id.stripe, held.id) >= blocks { held } else { none }
 }
 
 // Adds blocks to a file from as many groups as it takes, or fails and adds none. It keeps each lock
@@ -73,6 +104,11 @@ fn Stripe.group(self, id: Id) -> edit Group {
 
 internal fn Stripe.free_blocks(self, _stripe: Int, group: Id) -> Size {
   @group(group).space.free_blocks
+}
+
+internal fn Stripe.try_lock_with_room(edit self, stripe: Int, group: Id, blocks: Size) -> Attempt {
+  if @free_blocks(stripe, group) < blocks { return :too_full }
+  if @try_lock(stripe, group, :exclusive) { :locked } else { :busy }
 }
 
 internal fn Stripe.take_run(edit self, _stripe: Int, group: Id, most: Size) -> Run {

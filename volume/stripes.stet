@@ -65,13 +65,15 @@ internal fn Stripe.discard_node(edit self, _stripe: Int, id: Id) {
 internal fn Stripe.device_shape(self, _stripe: Int) -> Device { @device }
 
 internal fn Stripe.start_session(edit self, _stripe: Int) -> Session {
+  number = @sessions_started
   @sessions_started += 1
 
-  // Sessions start at different points of the round of stripes, so that they don't move in step.
+  // Sessions start in different groups, and at different points of the round of stripes.
   Session {
     device: @device,
     root: Id { volume: @volume, stripe: root_stripe, slot: 0 },
-    nodes_made: @sessions_started * 7,
+    group: number % @device.groups,
+    nodes_made: number * 7,
   }
 }
 

@@ -1,0 +1,58 @@
+import cores
+import sim
+
+with Volume = format(tiny)
+
+test "sessions start in different groups" {
+  expect List.filled_by(4, _ => Session.new().group) == [0, 1, 2, 0]
+}
+
+test "a thread moves past a group that is busy, and stays where it lands" {
+  var session = Session.new()
+  file = session.create("/fx")
+  busy = acquire(session.group_id(0), :exclusive)
+  session.append(file, "abcd")
+  _ = take busy
+  session.append(file, "efgh")
+  expect session.group == 1 and usage().free_blocks == [4, 2, 4]
+}
+
+test "a thread moves past a group that is too full" {
+  var session = Session.new()
+  file = session.create("/fx")
+  session.append(file, "x".repeat(12))
+  session.append(file, "y".repeat(8))
+  expect session.group == 1 and usage().free_blocks == [1, 2, 4]
+}
+
+test "an append that is canceled while every group is busy changes nothing" {
+  var session = Session.new()
+  file = session.create("/fx")
+  busy = List.filled_by(3, group => acquire(session.group_id(group), :exclusive))
+  bytes = each("abcd", "more than a group holds")
+  expect tasks.limit_waits(1s, () => session.append(file, bytes)) fails :canceled
+  expect usage().free_blocks == [4, 4, 4]
+  _ = take busy
+  expect session.append(file, bytes) == 0
+}
+
+// How long four threads take to append a block each, on a device where a write takes a second.
+fn time_to_append(groups: Size, files: Size) -> Duration {
+  sim.set_max_delay(0ms)
+  with Volume = format(Device { ..tiny, groups, latency: 1s }) {
+    start = Clock.monotonic()
+    cores.each(4, thread => {
+      var session = Session.new()
+      session.append(session.open_or_create("/{thread % files}"), "abcd")
+    })
+
+    Clock.monotonic() - start
+  }
+}
+
+test "appends to separate files run side by side" {
+  // Each append makes two writes: one to its group's record, and one of its own bytes.
+  expect time_to_append(groups: 4, files: 4) == 2s
+  expect time_to_append(groups: 4, files: 1) == 8s
+  expect time_to_append(groups: 1, files: 4) == 5s
+}
