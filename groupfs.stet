@@ -9,11 +9,12 @@ part volume/locking
 part volume/directories
 part volume/files
 part volume/groups
-part volume/contents
+part volume/contents, volume/renames
 
 import tasks
 import ./core/free_space { FreeSpace, Run }
 import ./core/lock { Lock, Mode }
+import ./core/order
 import ./core/paths
 
 locked port Volume = Stripe
@@ -22,9 +23,10 @@ pub table Problem | message: Str {
   bad_path        | "a path has to start with a slash, and can't have . or .. as a name"
   not_found       | "no such file or directory"
   exists          | "the name is already in use"
-  not_a_directory | "the path leads through a file"
-  is_a_directory  | "the path names a directory"
+  not_a_directory | "there is a file where a directory is needed"
+  is_a_directory  | "there is a directory where a file is needed"
   not_empty       | "the directory isn't empty"
+  into_itself     | "a directory can't be moved into itself"
   is_root         | "the root can't be moved, replaced or removed"
   no_space        | "the device doesn't have enough free blocks"
   canceled        | "the task was canceled, or ran out of time, while it waited for a lock"

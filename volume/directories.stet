@@ -13,7 +13,7 @@ pub fn Session.make_directory(edit self, path: Str) fails Problem uses Volume, t
   names = parse(path)
   name = names.last() else fail :exists
   parent = @walk(names[..names.size - 1], :exclusive)
-  if parent.look_up(name) is not none { fail :exists }
+  if look_up(parent.id, name) is not none { fail :exists }
 
   @nodes_made += 1
   stripe = first_directory_stripe + @nodes_made % directory_stripes
@@ -37,7 +37,7 @@ pub fn Session.remove(self, path: Str) fails Problem uses Volume, tasks {
   names = parse(path)
   name = names.last() else fail :is_root
   parent = @walk(names[..names.size - 1], :exclusive)
-  child = parent.look_up(name) else fail :not_found
+  child = look_up(parent.id, name) else fail :not_found
   if child.kind is :directory and not @is_empty_once_drained(child.id) { fail :not_empty }
   _removed = keep_open(child)
   atomic Volume[parent.id.stripe, child.id.stripe] { unlink(parent.id, name, child) }
@@ -61,7 +61,8 @@ fn parse(path: Str) -> List<Str> { paths.parse(path) else fail Problem.bad_path 
 fn Session.walk(self, names: [Str], mode: Mode) -> Held {
   var held = acquire(@root, if names.is_empty() { mode } else { :shared })
   for index, name in names {
-    held = acquire(held.subdirectory(name), if index + 1 == names.size { mode } else { :shared })
+    held =
+      acquire(subdirectory(held.id, name), if index + 1 == names.size { mode } else { :shared })
   }
 
   held
@@ -74,10 +75,10 @@ fn Session.is_empty_once_drained(self, directory: Id) -> Bool {
   Volume.entry_count(directory.stripe, directory) == 0
 }
 
-fn Held.look_up(self, name: Str) -> Entry? { Volume.look_up(@id.stripe, @id, name) }
+fn look_up(directory: Id, name: Str) -> Entry? { Volume.look_up(directory.stripe, directory, name) }
 
-fn Held.subdirectory(self, name: Str) -> Id {
-  entry = @look_up(name) else fail Problem.not_found
+fn subdirectory(directory: Id, name: Str) -> Id {
+  entry = look_up(directory, name) else fail Problem.not_found
   if entry.kind is :file { fail Problem.not_a_directory }
   entry.id
 }

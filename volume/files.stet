@@ -20,7 +20,7 @@ pub fn Session.create(edit self, path: Str) -> File fails Problem uses Volume, t
   names = parse(path)
   name = names.last() else fail :exists
   parent = @walk(names[..names.size - 1], :exclusive)
-  if parent.look_up(name) is not none { fail :exists }
+  if look_up(parent.id, name) is not none { fail :exists }
   @create_in(parent, name, path)
 }
 
@@ -29,7 +29,7 @@ pub fn Session.open(self, path: Str) -> File fails Problem uses Volume, tasks {
   names = parse(path)
   name = names.last() else fail :is_a_directory
   parent = @walk(names[..names.size - 1], :shared)
-  open_entry(parent.look_up(name) else fail :not_found, path)
+  open_entry(look_up(parent.id, name) else fail :not_found, path)
 }
 
 // Opens a file, and creates it first if there's none. Threads that do this at once get the same
@@ -38,7 +38,7 @@ pub fn Session.open_or_create(edit self, path: Str) -> File fails Problem uses V
   names = parse(path)
   name = names.last() else fail :is_a_directory
   parent = @walk(names[..names.size - 1], :exclusive)
-  match parent.look_up(name) {
+  match look_up(parent.id, name) {
     some(entry) => open_entry(entry, path)
     none => @create_in(parent, name, path)
   }

@@ -1,0 +1,113 @@
+// Moving files and directories.
+//
+// There's no lock for renames as a whole. A move walks to the directory where its two paths fork,
+// and locks the way down to each end, in the order of core/order. It keeps all of those locks, so
+// neither end can be moved under the other until it's done. Only the two directories that change
+// are locked exclusively, so other threads still walk through the rest.
+
+part of groupfs
+
+// What a rename does if its new name is in use.
+pub type Existing = replace | refuse
+
+// Both ends of a move, which stay as they were found until this is dropped.
+type Move { source: End, target: End, fork: Held }
+
+// One end of a move. `entry` is what the last name of its path stands for in `parent`.
+type End { parent: Id, entry: Entry?, is_empty_directory: Bool, locks: List<Held> }
+
+// Moves a file or a directory in one step. A file can replace a file, and a directory can replace
+// an empty directory.
+pub fn Session.rename(self, from: Str, to: Str, existing: Existing = :replace) fails Problem
+    uses Volume, tasks {
+  source = parse(from)
+  target = parse(to)
+  move = @lock_move(source, target, existing) else return
+  entry = move.source.entry else fail :not_found
+  if move.target.entry is some(replaced) {
+    if refusal_to_replace(entry.kind, replaced.kind, move.target.is_empty_directory, existing)
+        is some(problem) {
+      fail problem
+    }
+  }
+
+  _replaced = if move.target.entry is some(replaced) { keep_open(replaced) } else { none }
+  move.commit(entry, source[source.size - 1], target[target.size - 1])
+  _ = take move  // Freeing a large file takes a while, and doesn't need the directories.
+}
+
+fn refusal_to_replace(moved: Kind, replaced: Kind, is_empty: Bool, existing: Existing) -> Problem? {
+  if existing is :refuse { return :exists }
+  match (moved, replaced) {
+    (:file, :file) => none
+    (:file, :directory) => :is_a_directory
+    (:directory, :file) => :not_a_directory
+    (:directory, :directory) => if is_empty { none } else { :not_empty }
+  }
+}
+
+// Locks both ends of a move. Returns none if it's a move of a name onto itself, which does nothing.
+fn Session.lock_move(self, from: [Str], to: [Str], existing: Existing) -> Move? {
+  if from.is_empty() or to.is_empty() { fail Problem.is_root }
+  match order.relate(from, to) {
+    :forks(depth) => @lock_both_ends(from, to, depth, existing)
+    :into_itself => {
+      _ = @walk(to[..to.size - 1], :shared)  // A path that leads nowhere is reported as such.
+      fail Problem.into_itself
+    }
+    :same | :onto_ancestor => {
+      parent = @walk(from[..from.size - 1], :shared)
+      if look_up(parent.id, from[from.size - 1]) is none { fail Problem.not_found }
+      if existing is :refuse { fail Problem.exists }
+      if to.size < from.size { fail Problem.not_empty }
+      none
+    }
+  }
+}
+
+fn Session.lock_both_ends(self, from: [Str], to: [Str], depth: Size, existing: Existing) -> Move {
+  does_fork_change = min(from.size, to.size) == depth + 1
+  fork = @walk(from[..depth], if does_fork_change { :exclusive } else { :shared })
+  may_replace = existing is :replace
+  if from[depth] < to[depth] {
+    source = @lock_end(fork.id, from, depth, may_replace: false)
+    target = @lock_end(fork.id, to, depth, may_replace)
+    return Move { source, target, fork }
+  }
+
+  target = @lock_end(fork.id, to, depth, may_replace) catch problem {
+    // If both paths are wrong, it's the source that is reported, however the two are spelled.
+    _ = @lock_end(fork.id, from, depth, may_replace: false)
+    fail problem
+  }
+
+  source = @lock_end(fork.id, from, depth, may_replace: false)
+  Move { source, target, fork }
+}
+
+// Locks each directory from below the fork down to the parent of the last name.
+fn Session.lock_end(self, fork: Id, names: [Str], fork_depth: Size, may_replace: Bool) -> End {
+  last = names.size - 1
+  var parent = fork, locks = List<Held>()
+  for index in fork_depth..last {
+    parent = subdirectory(parent, names[index])
+    locks.push(acquire(parent, if index + 1 == last { :exclusive } else { :shared }))
+  }
+
+  entry = look_up(parent, names[last])
+  is_empty_directory =
+    may_replace and entry is some(Entry { kind: :directory, id }) and @is_empty_once_drained(id)
+  End { parent, entry, is_empty_directory, locks }
+}
+
+// The block keeps a thread that's stopped by a limit from leaving the entry in neither directory.
+fn Move.commit(self, entry: Entry, old_name: Str, new_name: Str) {
+  from = @source.parent
+  to = @target.parent
+  replaced_stripe = @target.entry?.id.stripe else to.stripe
+  atomic Volume[from.stripe, to.stripe, replaced_stripe] {
+    if @target.entry is some(replaced) { unlink(to, new_name, replaced) }
+    Volume.unlink(from.stripe, from, old_name)
+    Volume.link(to.stripe, to, new_name, entry)
+  }
+}
