@@ -21,7 +21,7 @@ pub fn Session.create(edit self, path: Str) -> File fails Problem uses Volume, t
   name = names.last() else fail :exists
   parent = @walk(names[..names.size - 1], :exclusive)
   if look_up(parent.id, name) is not none { fail :exists }
-  @create_in(parent, name, path)
+  @create_in(parent.id, name, path)
 }
 
 // Opens a file that exists.
@@ -40,18 +40,19 @@ pub fn Session.open_or_create(edit self, path: Str) -> File fails Problem uses V
   parent = @walk(names[..names.size - 1], :exclusive)
   match look_up(parent.id, name) {
     some(entry) => open_entry(entry, path)
-    none => @create_in(parent, name, path)
+    none => @create_in(parent.id, name, path)
   }
 }
 
 // Closes the file now, as dropping it would.
 pub fn File.close(take self) uses Volume {}
 
-fn Session.create_in(edit self, parent: Held, name: Str, path: Str) -> File {
+// The caller holds `parent` exclusively, and has seen that the name is free.
+fn Session.create_in(edit self, parent: Id, name: Str, path: Str) -> File {
   stripe = @pick_file_stripe()
-  entry = atomic Volume[parent.id.stripe, stripe] {
+  entry = atomic Volume[parent.stripe, stripe] {
     added = Entry { kind: :file, id: Volume.add_node(stripe, :file(Inode {})) }
-    Volume.link(parent.id.stripe, parent.id, name, added)
+    Volume.link(parent.stripe, parent, name, added)
     added
   }
 

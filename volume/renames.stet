@@ -36,6 +36,21 @@ pub fn Session.rename(self, from: Str, to: Str, existing: Existing = :replace) f
   _ = take move  // Freeing a large file takes a while, and doesn't need the directories.
 }
 
+// Moves a file to a name that isn't in use, and returns a new, empty file under the old name. No
+// other thread finds the old name missing. Handles that are already open stay with the moved file.
+pub fn Session.rotate(edit self, path: Str, to: Str) -> File fails Problem uses Volume, tasks {
+  source = parse(path)
+  target = parse(to)
+  move = @lock_move(source, target, :refuse) else panic("a move onto itself wasn't refused")
+  entry = move.source.entry else fail :not_found
+  if move.target.entry is not none { fail :exists }
+  if entry.kind is :directory { fail :is_a_directory }
+
+  name = source[source.size - 1]
+  move.commit(entry, name, target[target.size - 1])
+  @create_in(move.source.parent, name, path)
+}
+
 fn refusal_to_replace(moved: Kind, replaced: Kind, is_empty: Bool, existing: Existing) -> Problem? {
   if existing is :refuse { return :exists }
   match (moved, replaced) {

@@ -74,3 +74,35 @@ test "a move that is held up doesn't hold up moves elsewhere" {
   _held_up = session.lock_move(["a", "f"], ["b", "f"], :replace)
   session.rename("/c/g", "/d/g")
 }
+
+test "a rotation moves the file aside, and starts an empty one" {
+  var session = build(["/old/", "/fx"])
+  before = session.open("/fx")
+  after = session.rotate("/fx", "/old/fx")
+  session.append(before, " late")
+  session.append(after, "new")
+  expect session.text_of("/old/fx") == "/fx late" and session.text_of("/fx") == "new"
+}
+
+test "a rotation never replaces anything" {
+  var session = build(["/d/", "/fx", "/fx.1"])
+  expect session.rotate("/fx", each("/fx", "/fx.1", "/d")) fails :exists
+  expect session.rotate("/d", "/d.1") fails :is_a_directory
+  expect session.rotate("/x", "/x.1") fails :not_found
+  expect session.tree() == ["/d/", "/fx", "/fx.1"] and session.text_of("/fx.1") == "/fx.1"
+}
+
+test "a file that is being rotated can always be opened, and loses no record" {
+  first = build(["/live/", "/live/f", "/old/"])
+  simulate(only: [], () => cores.each(3, thread => {
+    var session = Session.new()
+    if thread == 2 {
+      session.append(session.open("/live/f"), "!")
+    } else {
+      session.rotate("/live/f", "/old/{thread}").close()
+    }
+  }))
+
+  all = ["/live/f", "/old/0", "/old/1"].map(path => first.text_of(path)).join("")
+  expect all.count("!") == 1 and all.replace("!", "") == "/live/f"
+}
