@@ -16,6 +16,7 @@ import ./core/free_space { FreeSpace, Run }
 import ./core/lock { Lock, Mode }
 import ./core/order
 import ./core/paths
+import ./core/report { Tally }
 
 locked port Volume = Stripe
 
@@ -46,6 +47,10 @@ pub data Device {
   block_size: Size = 4096,
   latency: Duration = 0s,
 } where groups > 0, blocks_per_group > 0, block_size > 0, latency >= 0s
+
+pub type Report = report.Report
+pub type Waits = report.Waits
+pub type Place = report.Place
 
 pub type Kind = file | directory
 
@@ -78,7 +83,29 @@ pub fn usage() -> Usage uses Volume {
   total
 }
 
-// One thread's way into the volume. `group` is where it will look for blocks first.
-pub unique type Session { device: Device, root: Id, pub readonly group: Size, nodes_made: Size }
+// Returns where threads have waited for locks since the last call, and starts counting again. A
+// wait is counted once it ends, even if that's by a cancel.
+pub fn take_wait_report() -> Report uses Volume {
+  var all = Tally.new()
+  for stripe in first_group_stripe..Volume.device_shape(root_stripe).stripe_count() {
+    all.add_all(Volume.take_waits(stripe))
+  }
 
-pub fn Session.new() -> Session uses Volume { Volume.start_session(root_stripe) }
+  all.report()
+}
+
+// One thread's way into the volume. `group` is where it will look for blocks first.
+pub unique type Session {
+  pub readonly name: Text,
+  device: Device,
+  root: Id,
+  pub readonly group: Size,
+  nodes_made: Size,
+}
+
+// `name` is what the report calls this thread. Without one, sessions are numbered.
+pub fn Session.new(name: Str? = none) -> Session uses Volume {
+  var session = Volume.start_session(root_stripe)
+  if name is some(given) { session.name = given }
+  session
+}

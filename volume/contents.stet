@@ -18,11 +18,11 @@ data Tail { size: Size, room: Size }
 // Adds bytes to the end of a file, and returns the offset of the first. They all appear at once,
 // and a call that fails adds none.
 pub fn Session.append(edit self, file: File, bytes: [u8]) -> ignorable Size fails Problem
-    uses Volume, tasks {
+    uses Volume, tasks, Clock {
   require file.id.volume == @root.volume
 
   id = file.id
-  _held = acquire(id, :exclusive)
+  _held = @lock_file(file)
   tail = Volume.tail(id.stripe, id)
   if bytes.size > tail.room {
     @allocate(id, (bytes.size - tail.room).ceil_div(@device.block_size))

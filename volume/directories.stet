@@ -9,7 +9,7 @@ part of groupfs
 data Entry { kind: Kind, id: Id }
 
 // Makes an empty directory. Of several threads that make the same one, exactly one succeeds.
-pub fn Session.make_directory(edit self, path: Str) fails Problem uses Volume, tasks {
+pub fn Session.make_directory(edit self, path: Str) fails Problem uses Volume, tasks, Clock {
   names = parse(path)
   name = names.last() else fail :exists
   parent = @walk(names[..names.size - 1], :exclusive)
@@ -24,7 +24,7 @@ pub fn Session.make_directory(edit self, path: Str) fails Problem uses Volume, t
 }
 
 // Returns what a directory held at one instant, sorted by name.
-pub fn Session.list(self, path: Str) -> List<Listed> fails Problem uses Volume, tasks {
+pub fn Session.list(self, path: Str) -> List<Listed> fails Problem uses Volume, tasks, Clock {
   directory = @walk(parse(path), :shared)
   var listing = Volume.list(directory.id.stripe, directory.id)
   _ = take directory
@@ -33,12 +33,12 @@ pub fn Session.list(self, path: Str) -> List<Listed> fails Problem uses Volume, 
 }
 
 // Removes a file or an empty directory. A file that's open stays usable until it's closed.
-pub fn Session.remove(self, path: Str) fails Problem uses Volume, tasks {
+pub fn Session.remove(self, path: Str) fails Problem uses Volume, tasks, Clock {
   names = parse(path)
   name = names.last() else fail :is_root
   parent = @walk(names[..names.size - 1], :exclusive)
   child = look_up(parent.id, name) else fail :not_found
-  if child.kind is :directory and not @is_empty_once_drained(child.id) { fail :not_empty }
+  if child.kind is :directory and not @is_empty_once_drained(child.id, names) { fail :not_empty }
   _removed = keep_open(child)
   atomic Volume[parent.id.stripe, child.id.stripe] { unlink(parent.id, name, child) }
   _ = take parent  // Freeing a large file takes a while, and doesn't need the directory.
@@ -59,10 +59,11 @@ fn parse(path: Str) -> List<Str> { paths.parse(path) else fail Problem.bad_path 
 // Locks the directory at `names` in `mode`. Each directory on the way is locked shared, and is let
 // go once its child is locked.
 fn Session.walk(self, names: [Str], mode: Mode) -> Held {
-  var held = acquire(@root, if names.is_empty() { mode } else { :shared })
+  var held = @lock_directory(@root, if names.is_empty() { mode } else { :shared }, names[..0])
   for index, name in names {
-    held =
-      acquire(subdirectory(held.id, name), if index + 1 == names.size { mode } else { :shared })
+    child = subdirectory(held.id, name)
+    is_last = index + 1 == names.size
+    held = @lock_directory(child, if is_last { mode } else { :shared }, names[..index + 1])
   }
 
   held
@@ -70,8 +71,8 @@ fn Session.walk(self, names: [Str], mode: Mode) -> Held {
 
 // Waits for the threads inside a directory to leave it, and says whether it's then empty. The
 // caller holds its parent exclusively, so nobody else can get in, and the answer stays true.
-fn Session.is_empty_once_drained(self, directory: Id) -> Bool {
-  _held = acquire(directory, :exclusive)
+fn Session.is_empty_once_drained(self, directory: Id, path: [Str]) -> Bool {
+  _held = @lock_directory(directory, :exclusive, path)
   Volume.entry_count(directory.stripe, directory) == 0
 }
 

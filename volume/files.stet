@@ -16,7 +16,7 @@ pub unique type File { id: Id, pub readonly path: Text } cleanup close_file(id)
 
 // Creates an empty file and opens it, or fails if the name is in use. Of several threads that
 // create the same name, exactly one succeeds.
-pub fn Session.create(edit self, path: Str) -> File fails Problem uses Volume, tasks {
+pub fn Session.create(edit self, path: Str) -> File fails Problem uses Volume, tasks, Clock {
   names = parse(path)
   name = names.last() else fail :exists
   parent = @walk(names[..names.size - 1], :exclusive)
@@ -25,7 +25,7 @@ pub fn Session.create(edit self, path: Str) -> File fails Problem uses Volume, t
 }
 
 // Opens a file that exists.
-pub fn Session.open(self, path: Str) -> File fails Problem uses Volume, tasks {
+pub fn Session.open(self, path: Str) -> File fails Problem uses Volume, tasks, Clock {
   names = parse(path)
   name = names.last() else fail :is_a_directory
   parent = @walk(names[..names.size - 1], :shared)
@@ -34,7 +34,8 @@ pub fn Session.open(self, path: Str) -> File fails Problem uses Volume, tasks {
 
 // Opens a file, and creates it first if there's none. Threads that do this at once get the same
 // file.
-pub fn Session.open_or_create(edit self, path: Str) -> File fails Problem uses Volume, tasks {
+pub fn Session.open_or_create(edit self, path: Str) -> File fails Problem
+    uses Volume, tasks, Clock {
   names = parse(path)
   name = names.last() else fail :is_a_directory
   parent = @walk(names[..names.size - 1], :exclusive)

@@ -49,7 +49,7 @@ fn Session.lock_group_with_room(edit self, blocks: Size) -> Held? {
   }
 
   @group = try first_busy
-  held = acquire(@group_id(@group), :exclusive)
+  held = @lock_group(@group)
   if Volume.free_blocks(held.id.stripe, held.id) >= blocks { held } else { none }
 }
 
@@ -58,7 +58,7 @@ fn Session.lock_group_with_room(edit self, blocks: Size) -> Held? {
 fn Session.allocate_across_groups(self, file: Id, blocks: Size) {
   var shares = List<(Held, Size)>(), missing = blocks
   for group in 0..@device.groups {
-    held = acquire(@group_id(group), :exclusive)
+    held = @lock_group(group)
     share = min(missing, Volume.free_blocks(held.id.stripe, held.id))
     shares.push((held, share))
     missing -= share

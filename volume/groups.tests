@@ -10,7 +10,7 @@ test "sessions start in different groups" {
 test "a thread moves past a group that is busy, and stays where it lands" {
   var session = Session.new()
   file = session.create("/fx")
-  busy = acquire(session.group_id(0), :exclusive)
+  busy = session.lock_group(0)
   session.append(file, "abcd")
   _ = take busy
   session.append(file, "efgh")
@@ -28,7 +28,7 @@ test "a thread moves past a group that is too full" {
 test "an append that is canceled while every group is busy changes nothing" {
   var session = Session.new()
   file = session.create("/fx")
-  busy = List.filled_by(3, group => acquire(session.group_id(group), :exclusive))
+  busy = List.filled_by(3, group => session.lock_group(group))
   bytes = each("abcd", "more than a group holds")
   expect tasks.limit_waits(1s, () => session.append(file, bytes)) fails :canceled
   expect usage().free_blocks == [4, 4, 4]

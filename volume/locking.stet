@@ -1,4 +1,7 @@
 // Taking a node's lock, and waiting for it if need be.
+//
+// A call takes either directories' locks, in the order of core/order, or one file's lock and then
+// groups' locks in rising order. No call takes both kinds, and none is held between calls.
 
 part of groupfs
 
@@ -14,16 +17,32 @@ fn withdraw(id: Id, mode: Mode, ticket: tasks.Notify) {
   Volume.withdraw(id.stripe, id, mode, ticket)
 }
 
-fn acquire(id: Id, mode: Mode) -> Held {
-  if Volume.try_lock(id.stripe, id, mode) { return Held { id, mode } }
-  wait_for_lock(id, mode)
+fn Session.lock_directory(self, directory: Id, mode: Mode, path: [Str]) -> Held {
+  try_lock(directory, mode) else @wait_for_lock(directory, mode, :directory(paths.text(path)))
 }
 
-fn wait_for_lock(id: Id, mode: Mode) -> Held {
+fn Session.lock_file(self, file: File) -> Held {
+  try_lock(file.id, :exclusive) else @wait_for_lock(file.id, :exclusive, :file(file.path))
+}
+
+fn Session.lock_group(self, group: Size) -> Held {
+  id = @group_id(group)
+  try_lock(id, :exclusive) else @wait_for_lock(id, :exclusive, :group(group))
+}
+
+fn try_lock(id: Id, mode: Mode) -> Held? {
+  if Volume.try_lock(id.stripe, id, mode) { Held { id, mode } } else { none }
+}
+
+fn Session.wait_for_lock(self, id: Id, mode: Mode, place: Place) -> Held {
+  start = Clock.monotonic()
   ticket = tasks.Notify.new()
   Volume.join_line(id.stripe, id, mode, ticket)
   in_line = InLine { id, mode, ticket }
   is_admitted = ticket.wait_until(() => not Volume.is_waiting(id.stripe, id, ticket))
+
+  // The record goes in the thread's own group, since the lock's stripe is already in demand.
+  Volume.record_wait(@group_id(@group).stripe, @name, place, Clock.monotonic() - start)
   if not is_admitted { fail Problem.canceled }
   in_line.cancel_cleanup()
   Held { id, mode }
@@ -59,4 +78,12 @@ internal fn Stripe.is_waiting(self, _stripe: Int, id: Id, ticket: tasks.Notify) 
 
 fn Node.wake_admitted(edit self) {
   while @lock.admit_next() is some(ticket) { ticket.wake_all() }
+}
+
+internal fn Stripe.record_wait(edit self, _stripe: Int, thread: Str, place: Place, time: Duration) {
+  @waits.add_wait(thread, place, time)
+}
+
+internal fn Stripe.take_waits(edit self, _stripe: Int) -> Tally {
+  replace(edit @waits, Tally.new())
 }

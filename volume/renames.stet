@@ -19,7 +19,7 @@ type End { parent: Id, entry: Entry?, is_empty_directory: Bool, locks: List<Held
 // Moves a file or a directory in one step. A file can replace a file, and a directory can replace
 // an empty directory.
 pub fn Session.rename(self, from: Str, to: Str, existing: Existing = :replace) fails Problem
-    uses Volume, tasks {
+    uses Volume, tasks, Clock {
   source = parse(from)
   target = parse(to)
   move = @lock_move(source, target, existing) else return
@@ -38,7 +38,8 @@ pub fn Session.rename(self, from: Str, to: Str, existing: Existing = :replace) f
 
 // Moves a file to a name that isn't in use, and returns a new, empty file under the old name. No
 // other thread finds the old name missing. Handles that are already open stay with the moved file.
-pub fn Session.rotate(edit self, path: Str, to: Str) -> File fails Problem uses Volume, tasks {
+pub fn Session.rotate(edit self, path: Str, to: Str) -> File fails Problem
+    uses Volume, tasks, Clock {
   source = parse(path)
   target = parse(to)
   move = @lock_move(source, target, :refuse) else panic("a move onto itself wasn't refused")
@@ -106,12 +107,14 @@ fn Session.lock_end(self, fork: Id, names: [Str], fork_depth: Size, may_replace:
   var parent = fork, locks = List<Held>()
   for index in fork_depth..last {
     parent = subdirectory(parent, names[index])
-    locks.push(acquire(parent, if index + 1 == last { :exclusive } else { :shared }))
+    mode: Mode = if index + 1 == last { :exclusive } else { :shared }
+    locks.push(@lock_directory(parent, mode, names[..index + 1]))
   }
 
   entry = look_up(parent, names[last])
-  is_empty_directory =
-    may_replace and entry is some(Entry { kind: :directory, id }) and @is_empty_once_drained(id)
+  is_empty_directory = may_replace
+    and entry is some(Entry { kind: :directory, id })
+    and @is_empty_once_drained(id, names)
   End { parent, entry, is_empty_directory, locks }
 }
 

@@ -34,6 +34,7 @@ pub port type Stripe {
   vacant_slots: List<Size> = [],
   sessions_started: Size = 0,
   open_handles: Size = 0,
+  waits: Tally = Tally.new(),
 
   // This keeps neighboring latches on different cache lines, which is up to eight times as fast.
   _padding: [u8; 128] = [0; 128],
@@ -70,6 +71,7 @@ internal fn Stripe.start_session(edit self, _stripe: Int) -> Session {
 
   // Sessions start in different groups, and at different points of the round of stripes.
   Session {
+    name: "session {number}",
     device: @device,
     root: Id { volume: @volume, stripe: root_stripe, slot: 0 },
     group: number % @device.groups,

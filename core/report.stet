@@ -1,0 +1,65 @@
+// What a wait for a lock is recorded as, and how the records are shown.
+
+import unicode
+
+// A lock that a thread waited for. A directory's path is the one by which the thread reached it,
+// and a file's is the one by which it was opened.
+pub type Place = directory(Text) | file(Text) | group(Size)
+
+Place is Shown {
+  fn text(self) -> Text {
+    match self {
+      :directory(path) => "directory {path}"
+      :file(path) => "file {path}"
+      :group(number) => "group {number}"
+    }
+  }
+}
+
+// All of one thread's waits at one place.
+pub data Waits { thread: Text, place: Place, count: Size, total: Duration, longest: Duration }
+
+// Where threads waited, with the longest total first. It prints as a table.
+pub data Report { rows: List<Waits> }
+
+// Adds up waits as they happen.
+pub type Tally { rows: Map<(Text, Place), Waits> = Map() }
+
+pub fn Tally.new() -> Tally { Tally {} }
+
+pub fn Tally.add_wait(edit self, thread: Str, place: Place, time: Duration) {
+  @add(Waits { thread, place, count: 1, total: time, longest: time })
+}
+
+pub fn Tally.add_all(edit self, other: Tally) {
+  for _, waits in other.rows { @add(waits) }
+}
+
+fn Tally.add(edit self, waits: Waits) {
+  key = (copy waits.thread, copy waits.place)
+  if edit @rows.get(key) is some(row) {
+    row.count += waits.count
+    row.total += waits.total
+    row.longest = max(row.longest, waits.longest)
+  } else {
+    @rows[key] = waits
+  }
+}
+
+pub fn Tally.report(self) -> Report {
+  var rows = @rows.values()
+  rows.sort_with((a, b) => a.total > b.total)
+  Report { rows }
+}
+
+Report is Shown {
+  fn text(self) -> Text {
+    if @rows.is_empty() { return "No thread waited." }
+    var lines: List<List<Text>> = [["thread", "waited for", "times", "total", "longest"]]
+    for row in @rows {
+      lines.push([row.thread, "{row.place}", "{row.count}", "{row.total}", "{row.longest}"])
+    }
+
+    unicode.format_table(lines, [:left, :left, :right, :right, :right]).trim_end()
+  }
+}
