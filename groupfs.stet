@@ -12,13 +12,13 @@ part volume/groups
 part volume/contents, volume/renames
 
 import tasks
-import ./core/free_space { FreeSpace, Run }
-import ./core/lock { Lock, Mode }
-import ./core/order
-import ./core/paths
-import ./core/report { Tally }
+import ./free_space { FreeSpace, Run }
+import ./lock { Lock, Mode }
+import ./order
+import ./paths
+import ./report { Tally }
 
-locked port Volume = Stripe
+pub locked port Volume = Stripe
 
 pub table Problem | message: Str {
   bad_path        | "a path has to start with a slash, and can't have . or .. as a name"

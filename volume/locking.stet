@@ -1,6 +1,6 @@
 // Taking a node's lock, and waiting for it if need be.
 //
-// A call takes either directories' locks, in the order of core/order, or one file's lock and then
+// A call takes either directories' locks, in the order of order.stet, or one file's lock and then
 // groups' locks in rising order. No call takes both kinds, and none is held between calls.
 
 part of groupfs

@@ -1,7 +1,7 @@
 // Moving files and directories.
 //
 // There's no lock for renames as a whole. A move walks to the directory where its two paths fork,
-// and locks the way down to each end, in the order of core/order. It keeps all of those locks, so
+// and locks the way down to each end, in the order of order.stet. It keeps all of those locks, so
 // neither end can be moved under the other until it's done. Only the two directories that change
 // are locked exclusively, so other threads still walk through the rest.
 

@@ -23,15 +23,15 @@ pub data Waits { thread: Text, place: Place, count: Size, total: Duration, longe
 pub data Report { rows: List<Waits> }
 
 // Adds up waits as they happen.
-pub type Tally { rows: Map<(Text, Place), Waits> = Map() }
+internal type Tally { rows: Map<(Text, Place), Waits> = Map() }
 
-pub fn Tally.new() -> Tally { Tally {} }
+internal fn Tally.new() -> Tally { Tally {} }
 
-pub fn Tally.add_wait(edit self, thread: Str, place: Place, time: Duration) {
+internal fn Tally.add_wait(edit self, thread: Str, place: Place, time: Duration) {
   @add(Waits { thread, place, count: 1, total: time, longest: time })
 }
 
-pub fn Tally.add_all(edit self, other: Tally) {
+internal fn Tally.add_all(edit self, other: Tally) {
   for _, waits in other.rows { @add(waits) }
 }
 
@@ -46,7 +46,7 @@ fn Tally.add(edit self, waits: Waits) {
   }
 }
 
-pub fn Tally.report(self) -> Report {
+internal fn Tally.report(self) -> Report {
   var rows = @rows.values()
   rows.sort_with((a, b) => a.total > b.total)
   Report { rows }

@@ -5,7 +5,7 @@
 //
 // Returns none if the path doesn't start at the root, or has a "." or a "..". Following ".." would
 // lock a parent after its child, which could deadlock.
-pub fn parse(path: Str) -> List<Str>? {
+internal fn parse(path: Str) -> List<Str>? {
   if not path.starts_with("/") { return none }
   var names = List<Str>()
   for name in path.split('/') {
@@ -16,4 +16,4 @@ pub fn parse(path: Str) -> List<Str>? {
   names
 }
 
-pub fn text(names: [Str]) -> Text { "/" + names.join("/") }
+internal fn text(names: [Str]) -> Text { "/" + names.join("/") }

@@ -3,10 +3,10 @@
 // Waiters get the lock in the order in which they asked, so a stream of walks through a directory
 // can't starve a thread that wants to change it.
 
-pub type Mode = shared | exclusive
+internal type Mode = shared | exclusive
 
 // A Ticket is whatever identifies a waiter to the lock's user.
-pub type Lock<Ticket: Plain + Equal> {
+internal type Lock<Ticket: Plain + Equal> {
   readers: Size = 0,
   has_writer: Bool = false,
   line: List<Waiter<Ticket>> = [],
@@ -16,16 +16,16 @@ pub type Lock<Ticket: Plain + Equal> {
 
 data Waiter<Ticket: Plain + Equal> { ticket: Ticket, mode: Mode }
 
-pub fn Lock.new() -> Lock<Ticket> { Lock {} }
+internal fn Lock.new() -> Lock<Ticket> { Lock {} }
 
-pub fn Lock.is_idle(self) -> Bool { @has_room_for(:exclusive) and @line.is_empty() }
+internal fn Lock.is_idle(self) -> Bool { @has_room_for(:exclusive) and @line.is_empty() }
 
-pub fn Lock.is_waiting(self, ticket: Ticket) -> Bool {
+internal fn Lock.is_waiting(self, ticket: Ticket) -> Bool {
   @line.any(waiter => waiter.ticket == ticket)
 }
 
 // Takes the lock if that needs no wait.
-pub fn Lock.try_acquire(edit self, mode: Mode) -> Bool {
+internal fn Lock.try_acquire(edit self, mode: Mode) -> Bool {
   claim result == (old @line.is_empty() and (old self).could_grant(mode))
   claim if result { @has_granted(old self, mode) } else { identical(self, old self) }
 
@@ -35,10 +35,12 @@ pub fn Lock.try_acquire(edit self, mode: Mode) -> Bool {
 }
 
 // Asks for the lock. After this, `release` or `withdraw`, call `admit_next` until it returns none.
-pub fn Lock.join_line(edit self, ticket: Ticket, mode: Mode) { @line.push(Waiter { ticket, mode }) }
+internal fn Lock.join_line(edit self, ticket: Ticket, mode: Mode) {
+  @line.push(Waiter { ticket, mode })
+}
 
 // Gives the lock to the longest waiter if it can have it now, and returns its ticket.
-pub fn Lock.admit_next(edit self) -> Ticket? {
+internal fn Lock.admit_next(edit self) -> Ticket? {
   spec line = old @line
 
   claim (result is not none) == (line.size > 0 and (old self).could_grant(line[0].mode))
@@ -55,7 +57,7 @@ pub fn Lock.admit_next(edit self) -> Ticket? {
   ticket
 }
 
-pub fn Lock.release(edit self, mode: Mode) {
+internal fn Lock.release(edit self, mode: Mode) {
   require if mode is :shared { @readers > 0 } else { @has_writer }
 
   claim not @has_writer and @readers == old @readers - Int(mode is :shared)
@@ -67,7 +69,7 @@ pub fn Lock.release(edit self, mode: Mode) {
 }
 
 // Undoes `join_line` for a waiter that has given up, even if it has been admitted in the meantime.
-pub fn Lock.withdraw(edit self, ticket: Ticket, mode: Mode) {
+internal fn Lock.withdraw(edit self, ticket: Ticket, mode: Mode) {
   match @line.find_where(waiter => waiter.ticket == ticket) {
     some(position) => @line.remove(position)
     none => @release(mode)

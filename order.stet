@@ -10,9 +10,9 @@
 // `no_circle_of_waits` shows that there can be no such threads.
 
 // How the two paths of a move are related. In `forks`, the number is how many names they share.
-pub type Relation = same | into_itself | onto_ancestor | forks(Size)
+internal type Relation = same | into_itself | onto_ancestor | forks(Size)
 
-pub fn relate(from: [Str], to: [Str]) -> Relation {
+internal fn relate(from: [Str], to: [Str]) -> Relation {
   claim match result {
     :same => from == to
     :into_itself => from.size < to.size and is_within(to, from)
@@ -40,17 +40,17 @@ pub fn relate(from: [Str], to: [Str]) -> Relation {
 }
 
 // Whether `path` is `ancestor`, or is somewhere below it.
-pub spec fn is_within(path: [Str], ancestor: [Str]) -> Bool {
+internal spec fn is_within(path: [Str], ancestor: [Str]) -> Bool {
   ancestor.size <= path.size and every i in 0..ancestor.size { path[i] == ancestor[i] }
 }
 
 // Whether two paths share their first `depth` names, and then go different ways.
-pub spec fn forks_at(a: [Str], b: [Str], depth: Int) -> Bool {
+internal spec fn forks_at(a: [Str], b: [Str], depth: Int) -> Bool {
   0 <= depth < min(a.size, b.size) and a[depth] != b[depth] and every i in 0..depth { a[i] == b[i] }
 }
 
 // Whether the directory at `a` has to be locked before the one at `b`.
-pub spec fn precedes(a: [Str], b: [Str]) -> Bool {
+internal spec fn precedes(a: [Str], b: [Str]) -> Bool {
   if a.size == 0 or b.size == 0 { return a.size < b.size }
   if a[0] == b[0] { precedes(a[1..], b[1..]) } else { a[0] < b[0] }
 }

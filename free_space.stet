@@ -1,20 +1,20 @@
 // One allocation group's record of which of its blocks are free.
 
 // Blocks that are next to each other, numbered from the start of their group.
-pub data Run { start: Size, count: Size }
+internal data Run { start: Size, count: Size }
 
 // Each bit of `words` is set if its block is free. A search starts at `cursor`, where the last one
 // ended, so that a growing file gets neighboring blocks and the full ones aren't scanned again.
-pub type FreeSpace { words: List<u64>, cursor: Size = 0, pub readonly free_blocks: Size = 0 }
+internal type FreeSpace { words: List<u64>, cursor: Size = 0, pub readonly free_blocks: Size = 0 }
 
-pub fn FreeSpace.new(blocks: Size) -> FreeSpace {
+internal fn FreeSpace.new(blocks: Size) -> FreeSpace {
   var space = FreeSpace { words: List.filled(blocks.ceil_div(64), u64(0)) }
   space.give_back(Run { start: 0, count: blocks })
   space
 }
 
 // Takes the next free block, and the free ones that directly follow it, up to `most` in all.
-pub fn FreeSpace.take_run(edit self, most: Size) -> Run {
+internal fn FreeSpace.take_run(edit self, most: Size) -> Run {
   require most > 0, @free_blocks > 0
 
   start = @next_free_block()
@@ -33,7 +33,7 @@ pub fn FreeSpace.take_run(edit self, most: Size) -> Run {
   Run { start, count: end - start }
 }
 
-pub fn FreeSpace.give_back(edit self, run: Run) {
+internal fn FreeSpace.give_back(edit self, run: Run) {
   end = run.start + run.count
   var at = run.start
   while at < end {

@@ -1,0 +1,219 @@
+// A plain file system to compare the package with, and the steps that both of them can take. The
+// model is one map from whole paths to contents, and shares no code with the package.
+
+import groupfs { Device, Existing, Problem, Session }
+
+// With so few names, random paths often meet.
+pub type Name = a | b
+pub type Names = List<Name> where it.size <= 4
+
+pub type Step =
+  | make_directory(Names)
+  | create(Names)
+  | open_or_create(Names)
+  | remove(Names)
+  | rename(Names, Names, Existing)
+  | rotate(Names, Names)
+  | list(Names)
+  | append(Names, u8)
+  | read(Names)
+
+// What a step returned, as text, or what it failed with.
+pub type Outcome = ok(Text) | failed(Problem)
+
+pub const device = Device { groups: 3, blocks_per_group: 5, block_size: 4 }
+
+// A tree for tests to start from, so that most steps find something to work on.
+pub const first_steps: List<Step> = [
+  :make_directory([:a]),
+  :make_directory([:b]),
+  :make_directory([:a, :a]),
+  :make_directory([:b, :b]),
+  :make_directory([:a, :a, :b]),
+  :create([:a, :b]),
+  :create([:b, :b, :a]),
+  :append([:a, :b], 6),
+]
+
+fn path(names: [Name]) -> Text { "/" + names.map(name => name.name).join("/") }
+
+fn record(seed: u8) -> Text { "{seed}abcdefghijklmnopqrstuvwxyz".first_bytes(seed % 27) }
+
+pub fn run(edit session: Session, step: Step) -> Outcome {
+  var answer = ""
+  match step {
+    :make_directory(at) => session.make_directory(path(at))
+    :create(at) => session.create(path(at)).close()
+    :open_or_create(at) => session.open_or_create(path(at)).close()
+    :remove(at) => session.remove(path(at))
+    :rename(from, to, existing) => session.rename(path(from), path(to), existing)
+    :rotate(from, to) => session.rotate(path(from), path(to)).close()
+    :list(at) => for item in session.list(path(at)) { answer.add("{item.name} {item.kind}, ") }
+    :append(at, seed) => answer = "{session.append(session.open(path(at)), record(seed))}"
+    :read(at) => answer = session.read(session.open(path(at))).utf8_lossy()
+  } catch problem {
+    return :failed(problem)
+  }
+
+  :ok(answer)
+}
+
+pub type Item = directory | file(Text)
+pub data Model { items: Map<List<Name>, Item> = Map.of_pairs([([], :directory)]) }
+
+pub fn Model.run(edit self, step: Step) -> Outcome {
+  :ok(@answer(step) catch problem { return :failed(problem) })
+}
+
+pub fn Model.free_blocks(self) -> Int {
+  15 - @items.values().sum(item => if item is :file(text) { text.size.ceil_div(4) } else { 0 })
+}
+
+fn Model.answer(edit self, step: Step) -> Text fails Problem {
+  match step {
+    :make_directory(at) => @add(at, :directory)
+    :create(at) => @add(at, :file(""))
+    :open_or_create(at) => if @items.has(at) { _ = @text(at) } else { @add(at, :file("")) }
+    :remove(at) => {
+      if at.is_empty() { fail :is_root }
+      _ = @item(at)
+      if @has_children(at) { fail :not_empty }
+      _ = @items.swap_remove(at)
+    }
+    :rename(from, to, existing) => {
+      @check_move(from, to, existing)
+      @move(from, to)
+    }
+    :rotate(from, to) => {
+      @check_move(from, to, :refuse)
+      _ = @text(from)
+      @move(from, to)
+      @add(from, :file(""))
+    }
+    :list(at) => return @listing(at)
+    :append(at, seed) => {
+      before = @text(at)
+      after = before + record(seed)
+      if after.size.ceil_div(4) - before.size.ceil_div(4) > @free_blocks() { fail :no_space }
+      @items[at] = :file(after)
+      return "{before.size}"
+    }
+    :read(at) => return @text(at)
+  }
+
+  ""
+}
+
+fn Model.check_parents(self, at: [Name]) fails Problem {
+  for depth in 0..at.size {
+    parent = @items.get(at[..depth]) else fail :not_found
+    if parent is :file(_) { fail :not_a_directory }
+  }
+}
+
+fn Model.item(self, at: [Name]) -> Item fails Problem {
+  @check_parents(at)
+  @items.get(at) else fail :not_found
+}
+
+fn Model.text(self, at: [Name]) -> Text fails Problem {
+  :file(text) = @item(at) else fail :is_a_directory
+  text
+}
+
+fn Model.listing(self, at: List<Name>) -> Text fails Problem {
+  if @item(at) is :file(_) { fail :not_a_directory }
+  var lines = ""
+  for name in Name.all {
+    item = @items.get(at + [name]) else continue
+    lines.add("{name} {if item is :directory { "directory" } else { "file" }}, ")
+  }
+
+  lines
+}
+
+fn Model.add(edit self, at: List<Name>, item: Item) fails Problem {
+  @check_parents(at)
+  if @items.has(at) { fail :exists }
+  @items[at] = item
+}
+
+fn is_below(inner: [Name], outer: [Name]) -> Bool {
+  inner.size > outer.size and inner[..outer.size] == outer
+}
+
+fn Model.has_children(self, at: [Name]) -> Bool { @items.any((other, _) => is_below(other, at)) }
+
+// These are Linux's rules, in its order.
+fn Model.check_move(self, from: [Name], to: [Name], existing: Existing) fails Problem {
+  if from.is_empty() or to.is_empty() { fail :is_root }
+  @check_parents(from)
+  @check_parents(to)
+  moved = @item(from)
+  if is_below(to, from) { fail :into_itself }
+  replaced = @items.get(to) else return
+  if existing is :refuse { fail :exists }
+  if from == to { return }
+  if is_below(from, to) { fail :not_empty }
+  if moved is :directory and replaced is not :directory { fail :not_a_directory }
+  if moved is not :directory and replaced is :directory { fail :is_a_directory }
+  if @has_children(to) { fail :not_empty }
+}
+
+fn Model.move(edit self, from: List<Name>, to: List<Name>) {
+  if from == to { return }
+  _ = @items.swap_remove(to)
+  @items = Map.of(@items.entry_list(), entry => {
+    is_moved = entry.key == from or is_below(entry.key, from)
+    (if is_moved { to + entry.key[from.size..] } else { copy entry.key }, copy entry.value)
+  })
+}
+
+// Reads the whole volume back through its root.
+pub fn snapshot() -> Model {
+  session = Session.new()
+  var found = Model {}, to_visit: List<List<Name>> = [[]]
+  while to_visit.pop() is some(directory) {
+    for listed in session.list(path(directory)) {
+      at = directory + [Name.from_name(listed.name) else panic("no step uses that name")]
+      if listed.kind is :directory {
+        found.items[at] = :directory
+        to_visit.push(at)
+      } else {
+        found.items[at] = :file(session.read(session.open(path(at))).utf8_lossy())
+      }
+    }
+  }
+
+  found
+}
+
+// Whether every node and every used block is one that can be reached from the root.
+pub fn is_all_accounted_for() -> Bool {
+  found = snapshot()
+  usage = groupfs.usage()
+  usage.directories + usage.files == found.items.size
+    and usage.free_blocks.sum() == found.free_blocks()
+}
+
+test "one thread's steps agree with the model" (steps: List<Step>) {
+  with groupfs.Volume = groupfs.format(device) {
+    var session = Session.new(), model = Model {}
+    for step in first_steps + steps { expect run(edit session, step) == model.run(step) }
+    expect snapshot() == model and is_all_accounted_for()
+  }
+}
+
+test "every rename among short paths agrees with the model" {
+  var all: List<Names> = [[]]
+  for index in 0..7 {
+    for name in Name.all { all.push(all[index] + [name]) }
+  }
+
+  step = Step.rename(each(all), each(all), each(Existing.all))
+  with groupfs.Volume = groupfs.format(device) {
+    var session = Session.new(), model = Model {}
+    for next in first_steps + [step] { expect run(edit session, next) == model.run(next) }
+    expect snapshot() == model and is_all_accounted_for()
+  }
+}
