@@ -12,8 +12,9 @@ const max_piece = 64 << 10
 // Some bytes that are next to each other on the device. `at` counts from the start of their group.
 data Piece { group: Id, at: Size, size: Size }
 
-// Where a file ends, and how many more bytes its blocks have room for.
-data Tail { size: Size, room: Size }
+// Where a file ends, and how many more bytes its blocks have room for. `spare` is the first piece
+// of that room.
+data Tail { size: Size, room: Size, spare: Piece? }
 
 // Adds bytes to the end of a file, and returns the offset of the first. They all appear at once,
 // and a call that fails adds none.
@@ -22,21 +23,27 @@ pub fn Session.append(edit self, file: File, bytes: [u8]) -> ignorable Size fail
   require file.id.volume == @root.volume
 
   id = file.id
-  _held = @lock_file(file)
-  tail = Volume.tail(id.stripe, id)
+  (held, tail) = @lock_file(file)
   if bytes.size > tail.room {
     @allocate(id, (bytes.size - tail.room).ceil_div(@device.block_size))
   }
 
   var done = 0
   while done < bytes.size {
-    piece = Volume.locate(id.stripe, id, tail.size + done, bytes.size - done)
-    Volume.write(piece.group.stripe, piece, bytes[done..done + piece.size])
-    done += piece.size
+    piece = if done == 0 and tail.spare is some(spare) {
+      spare
+    } else {
+      Volume.locate(id.stripe, id, tail.size + done)
+    }
+
+    count = min(piece.size, bytes.size - done)
+    Volume.write(piece.group.stripe, piece, bytes[done..done + count])
+    done += count
   }
 
   @wait_for_device()
-  Volume.set_size(id.stripe, id, tail.size + bytes.size)
+  Volume.set_size_and_unlock(id.stripe, id, tail.size + bytes.size)
+  held.cancel_cleanup()
   tail.size
 }
 
@@ -50,8 +57,8 @@ pub fn Session.read(self, file: File, at: Size = 0, most: Size = Size.largest())
   var bytes = List<u8>()
   bytes.reserve(count)
   while bytes.size < count {
-    piece = Volume.locate(file.id.stripe, file.id, at + bytes.size, count - bytes.size)
-    Volume.read(piece.group.stripe, piece, edit bytes)
+    piece = Volume.locate(file.id.stripe, file.id, at + bytes.size)
+    Volume.read(piece.group.stripe, piece, min(piece.size, count - bytes.size), edit bytes)
   }
 
   @wait_for_device()
@@ -60,13 +67,18 @@ pub fn Session.read(self, file: File, at: Size = 0, most: Size = Size.largest())
 
 pub fn File.size(self) -> Size uses Volume { Volume.tail(@id.stripe, @id).size }
 
-internal fn Stripe.tail(self, _stripe: Int, file: Id) -> Tail {
-  inode = @inode(file)
-  Tail { size: inode.size, room: inode.blocks() * @device.block_size - inode.size }
+internal fn Stripe.try_lock_file(edit self, stripe: Int, file: Id) -> Tail? {
+  if @try_lock(stripe, file, :exclusive) { @tail(stripe, file) } else { none }
 }
 
-// Returns the piece of the device that starts at a file's byte `offset`, of at most `most` bytes.
-internal fn Stripe.locate(self, _stripe: Int, file: Id, offset: Size, most: Size) -> Piece {
+internal fn Stripe.tail(self, stripe: Int, file: Id) -> Tail {
+  size = @inode(file).size
+  room = @inode(file).blocks() * @device.block_size - size
+  Tail { size, room, spare: if room > 0 { @locate(stripe, file, size) } else { none } }
+}
+
+// Returns the piece of the device that starts at a file's byte `offset`.
+internal fn Stripe.locate(self, _stripe: Int, file: Id, offset: Size) -> Piece {
   extents = @inode(file).extents[..]
   block_size = @device.block_size
   extent = extents[extents.partition_point(each => each.first_block * block_size <= offset) - 1]
@@ -74,18 +86,19 @@ internal fn Stripe.locate(self, _stripe: Int, file: Id, offset: Size, most: Size
   Piece {
     group: extent.group,
     at: extent.run.start * block_size + skipped,
-    size: min(extent.run.count * block_size - skipped, min(most, max_piece)),
+    size: min(extent.run.count * block_size - skipped, max_piece),
   }
 }
 
-internal fn Stripe.set_size(edit self, _stripe: Int, file: Id, size: Size) {
+internal fn Stripe.set_size_and_unlock(edit self, stripe: Int, file: Id, size: Size) uses tasks {
   @inode(file).size = size
+  @unlock(stripe, file, :exclusive)
 }
 
 internal fn Stripe.write(edit self, _stripe: Int, piece: Piece, bytes: [u8]) {
-  @group(piece.group).bytes[piece.at..piece.at + piece.size].copy_from(bytes)
+  @group(piece.group).bytes[piece.at..piece.at + bytes.size].copy_from(bytes)
 }
 
-internal fn Stripe.read(self, _stripe: Int, piece: Piece, edit out: List<u8>) {
-  out.extend(@group(piece.group).bytes[piece.at..piece.at + piece.size])
+internal fn Stripe.read(self, _stripe: Int, piece: Piece, count: Size, edit out: List<u8>) {
+  out.extend(@group(piece.group).bytes[piece.at..piece.at + count])
 }

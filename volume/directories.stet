@@ -8,25 +8,30 @@ part of groupfs
 // What a name in a directory stands for.
 data Entry { kind: Kind, id: Id }
 
+// A directory that's locked, and what the next name of the path stands for in it.
+type Visit { held: Held, entry: Entry? }
+type VisitAttempt = found(Entry?) | busy
+
 // Makes an empty directory. Of several threads that make the same one, exactly one succeeds.
 pub fn Session.make_directory(edit self, path: Str) fails Problem uses Volume, tasks, Clock {
   names = parse(path)
   name = names.last() else fail :exists
-  parent = @walk(names[..names.size - 1], :exclusive)
-  if look_up(parent.id, name) is not none { fail :exists }
+  parent = @walk_to_parent(names, :exclusive)
+  if parent.entry is not none { fail :exists }
 
   @nodes_made += 1
   stripe = first_directory_stripe + @nodes_made % directory_stripes
-  atomic Volume[parent.id.stripe, stripe] {
+  atomic Volume[parent.held.id.stripe, stripe] {
     id = Volume.add_node(stripe, :directory(Map()))
-    Volume.link(parent.id.stripe, parent.id, name, Entry { kind: :directory, id })
+    Volume.link(parent.held.id.stripe, parent.held.id, name, Entry { kind: :directory, id })
   }
 }
 
 // Returns what a directory held at one instant, sorted by name.
 pub fn Session.list(self, path: Str) -> List<Listed> fails Problem uses Volume, tasks, Clock {
-  directory = @walk(parse(path), :shared)
-  var listing = Volume.list(directory.id.stripe, directory.id)
+  names = parse(path)
+  directory = @walk(names, names.size, :shared)
+  var listing = Volume.list(directory.held.id.stripe, directory.held.id)
   _ = take directory
   listing.sort_by(listed => listed.name[..])
   listing
@@ -36,11 +41,11 @@ pub fn Session.list(self, path: Str) -> List<Listed> fails Problem uses Volume, 
 pub fn Session.remove(self, path: Str) fails Problem uses Volume, tasks, Clock {
   names = parse(path)
   name = names.last() else fail :is_root
-  parent = @walk(names[..names.size - 1], :exclusive)
-  child = look_up(parent.id, name) else fail :not_found
+  parent = @walk_to_parent(names, :exclusive)
+  child = parent.entry else fail :not_found
   if child.kind is :directory and not @is_empty_once_drained(child.id, names) { fail :not_empty }
   _removed = keep_open(child)
-  atomic Volume[parent.id.stripe, child.id.stripe] { unlink(parent.id, name, child) }
+  atomic Volume[parent.held.id.stripe, child.id.stripe] { unlink(parent.held.id, name, child) }
   _ = take parent  // Freeing a large file takes a while, and doesn't need the directory.
 }
 
@@ -56,30 +61,32 @@ fn unlink(parent: Id, name: Str, entry: Entry) {
 
 fn parse(path: Str) -> List<Str> { paths.parse(path) else fail Problem.bad_path }
 
-// Locks the directory at `names` in `mode`. Each directory on the way is locked shared, and is let
-// go once its child is locked.
-fn Session.walk(self, names: [Str], mode: Mode) -> Held {
-  var held = @lock_directory(@root, if names.is_empty() { mode } else { :shared }, names[..0])
-  for index, name in names {
-    child = subdirectory(held.id, name)
-    is_last = index + 1 == names.size
-    held = @lock_directory(child, if is_last { mode } else { :shared }, names[..index + 1])
+// Locks the directory that the first `depth` names lead to, in `mode`. Each directory on the way is
+// locked shared, and is let go once its child is locked.
+fn Session.walk(self, names: [Str], depth: Size, mode: Mode) -> Visit {
+  var visit = @lock_directory(@root, if depth == 0 { mode } else { :shared }, names, 0)
+  for above in 0..depth {
+    child = subdirectory(visit.entry)
+    visit =
+      @lock_directory(child, if above + 1 == depth { mode } else { :shared }, names, above + 1)
   }
 
-  held
+  visit
+}
+
+fn Session.walk_to_parent(self, names: [Str], mode: Mode) -> Visit {
+  @walk(names, names.size - 1, mode)
 }
 
 // Waits for the threads inside a directory to leave it, and says whether it's then empty. The
 // caller holds its parent exclusively, so nobody else can get in, and the answer stays true.
-fn Session.is_empty_once_drained(self, directory: Id, path: [Str]) -> Bool {
-  _held = @lock_directory(directory, :exclusive, path)
+fn Session.is_empty_once_drained(self, directory: Id, names: [Str]) -> Bool {
+  _visit = @lock_directory(directory, :exclusive, names, names.size)
   Volume.entry_count(directory.stripe, directory) == 0
 }
 
-fn look_up(directory: Id, name: Str) -> Entry? { Volume.look_up(directory.stripe, directory, name) }
-
-fn subdirectory(directory: Id, name: Str) -> Id {
-  entry = look_up(directory, name) else fail Problem.not_found
+fn subdirectory(found: Entry?) -> Id {
+  entry = found else fail Problem.not_found
   if entry.kind is :file { fail Problem.not_a_directory }
   entry.id
 }
@@ -89,8 +96,18 @@ fn Stripe.entries(self, directory: Id) -> edit Map<Text, Entry> {
   entries
 }
 
-internal fn Stripe.look_up(self, _stripe: Int, directory: Id, name: Str) -> Entry? {
-  @entries(directory).get(name)
+internal fn Stripe.try_visit(
+  edit self,
+  stripe: Int,
+  directory: Id,
+  mode: Mode,
+  name: Str?,
+) -> VisitAttempt {
+  if @try_lock(stripe, directory, mode) { :found(@look_up(stripe, directory, name)) } else { :busy }
+}
+
+internal fn Stripe.look_up(self, _stripe: Int, directory: Id, name: Str?) -> Entry? {
+  @entries(directory).get(try name)
 }
 
 internal fn Stripe.entry_count(self, _stripe: Int, directory: Id) -> Size {

@@ -29,7 +29,7 @@ test "a refusal says what's wrong, and leaves no lock behind" {
 test "a walk that waits holds the parent, and has let go of everything above it" {
   var session = Session.new()
   for path in ["/a", "/a/b", "/a/b/c"] { session.make_directory(path) }
-  var busy = some(session.walk(["a", "b"], :exclusive))
+  var busy = some(session.walk(["a", "b"], 2, :exclusive))
   (_, names) = tasks.all(
     () => {
       _ = tasks.sleep(1s)

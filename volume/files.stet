@@ -19,17 +19,17 @@ pub unique type File { id: Id, pub readonly path: Text } cleanup close_file(id)
 pub fn Session.create(edit self, path: Str) -> File fails Problem uses Volume, tasks, Clock {
   names = parse(path)
   name = names.last() else fail :exists
-  parent = @walk(names[..names.size - 1], :exclusive)
-  if look_up(parent.id, name) is not none { fail :exists }
-  @create_in(parent.id, name, path)
+  parent = @walk_to_parent(names, :exclusive)
+  if parent.entry is not none { fail :exists }
+  @create_in(parent.held.id, name, path)
 }
 
 // Opens a file that exists.
 pub fn Session.open(self, path: Str) -> File fails Problem uses Volume, tasks, Clock {
   names = parse(path)
-  name = names.last() else fail :is_a_directory
-  parent = @walk(names[..names.size - 1], :shared)
-  open_entry(look_up(parent.id, name) else fail :not_found, path)
+  if names.is_empty() { fail :is_a_directory }
+  parent = @walk_to_parent(names, :shared)
+  open_entry(parent.entry else fail :not_found, path)
 }
 
 // Opens a file, and creates it first if there's none. Threads that do this at once get the same
@@ -38,10 +38,10 @@ pub fn Session.open_or_create(edit self, path: Str) -> File fails Problem
     uses Volume, tasks, Clock {
   names = parse(path)
   name = names.last() else fail :is_a_directory
-  parent = @walk(names[..names.size - 1], :exclusive)
-  match look_up(parent.id, name) {
+  parent = @walk_to_parent(names, :exclusive)
+  match parent.entry {
     some(entry) => open_entry(entry, path)
-    none => @create_in(parent.id, name, path)
+    none => @create_in(parent.held.id, name, path)
   }
 }
 

@@ -2,6 +2,9 @@
 //
 // A call takes either directories' locks, in the order of order.stet, or one file's lock and then
 // groups' locks in rising order. No call takes both kinds, and none is held between calls.
+//
+// Most of a call's time goes to latches. So if a lock is free, it's taken in the same visit to its
+// stripe that reads what the caller needs next.
 
 part of groupfs
 
@@ -17,21 +20,32 @@ fn withdraw(id: Id, mode: Mode, ticket: tasks.Notify) {
   Volume.withdraw(id.stripe, id, mode, ticket)
 }
 
-fn Session.lock_directory(self, directory: Id, mode: Mode, path: [Str]) -> Held {
-  try_lock(directory, mode) else @wait_for_lock(directory, mode, :directory(paths.text(path)))
+// Locks the directory that the first `depth` names of a path lead to, and looks up the next one.
+fn Session.lock_directory(self, id: Id, mode: Mode, names: [Str], depth: Size) -> Visit {
+  next = names.get(depth)
+  if Volume.try_visit(id.stripe, id, mode, next) is :found(entry) {
+    return Visit { held: Held { id, mode }, entry }
+  }
+
+  held = @wait_for_lock(id, mode, :directory(paths.text(names[..depth])))
+  Visit { held, entry: Volume.look_up(id.stripe, id, next) }
 }
 
-fn Session.lock_file(self, file: File) -> Held {
-  try_lock(file.id, :exclusive) else @wait_for_lock(file.id, :exclusive, :file(file.path))
+// Locks a file, and returns where it ends.
+fn Session.lock_file(self, file: File) -> (Held, Tail) {
+  id = file.id
+  if Volume.try_lock_file(id.stripe, id) is some(tail) {
+    return (Held { id, mode: :exclusive }, tail)
+  }
+
+  held = @wait_for_lock(id, :exclusive, :file(file.path))
+  (held, Volume.tail(id.stripe, id))
 }
 
 fn Session.lock_group(self, group: Size) -> Held {
   id = @group_id(group)
-  try_lock(id, :exclusive) else @wait_for_lock(id, :exclusive, :group(group))
-}
-
-fn try_lock(id: Id, mode: Mode) -> Held? {
-  if Volume.try_lock(id.stripe, id, mode) { Held { id, mode } } else { none }
+  if Volume.try_lock(id.stripe, id, :exclusive) { return Held { id, mode: :exclusive } }
+  @wait_for_lock(id, :exclusive, :group(group))
 }
 
 fn Session.wait_for_lock(self, id: Id, mode: Mode, place: Place) -> Held {

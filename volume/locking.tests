@@ -25,7 +25,7 @@ test "the report adds up a thread's waits for a directory, even those that it ga
   var session = Session.new()
   session.make_directory("/a")
   session.make_directory("/a/b")
-  _busy = session.walk(["a", "b"], :exclusive)
+  _busy = session.walk(["a", "b"], 2, :exclusive)
   expect tasks.limit_waits(3s, () => session.create("/a/b/f")) fails :canceled
   expect tasks.limit_waits(1s, () => session.remove("/a/b")) fails :canceled
   expect take_wait_report().rows
@@ -48,7 +48,7 @@ test "a thread that panics lets go of its locks and its files" {
   tasks.isolated(() => {
     var session = Session.new()
     file = session.create("/fx")
-    _root = session.walk([], :exclusive)
+    _root = session.walk([], 0, :exclusive)
     _file = session.lock_file(file)
     if file.size() == 0 { panic("a bug in the caller") }
   }) catch tasks.StopReport(_) {}

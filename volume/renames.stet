@@ -11,10 +11,10 @@ part of groupfs
 pub type Existing = replace | refuse
 
 // Both ends of a move, which stay as they were found until this is dropped.
-type Move { source: End, target: End, fork: Held }
+type Move { source: End, target: End, fork: Visit }
 
 // One end of a move. `entry` is what the last name of its path stands for in `parent`.
-type End { parent: Id, entry: Entry?, is_empty_directory: Bool, locks: List<Held> }
+type End { parent: Id, entry: Entry?, is_empty_directory: Bool, visits: List<Visit> }
 
 // Moves a file or a directory in one step. A file can replace a file, and a directory can replace
 // an empty directory.
@@ -68,12 +68,12 @@ fn Session.lock_move(self, from: [Str], to: [Str], existing: Existing) -> Move? 
   match order.relate(from, to) {
     :forks(depth) => @lock_both_ends(from, to, depth, existing)
     :into_itself => {
-      _ = @walk(to[..to.size - 1], :shared)  // A path that leads nowhere is reported as such.
+      _parent = @walk_to_parent(to, :shared)  // A path that leads nowhere is reported as such.
       fail Problem.into_itself
     }
     :same | :onto_ancestor => {
-      parent = @walk(from[..from.size - 1], :shared)
-      if look_up(parent.id, from[from.size - 1]) is none { fail Problem.not_found }
+      parent = @walk_to_parent(from, :shared)
+      if parent.entry is none { fail Problem.not_found }
       if existing is :refuse { fail Problem.exists }
       if to.size < from.size { fail Problem.not_empty }
       none
@@ -83,39 +83,40 @@ fn Session.lock_move(self, from: [Str], to: [Str], existing: Existing) -> Move? 
 
 fn Session.lock_both_ends(self, from: [Str], to: [Str], depth: Size, existing: Existing) -> Move {
   does_fork_change = min(from.size, to.size) == depth + 1
-  fork = @walk(from[..depth], if does_fork_change { :exclusive } else { :shared })
+  fork = @walk(from, depth, if does_fork_change { :exclusive } else { :shared })
   may_replace = existing is :replace
   if from[depth] < to[depth] {
-    source = @lock_end(fork.id, from, depth, may_replace: false)
-    target = @lock_end(fork.id, to, depth, may_replace)
+    source = @lock_end(fork.held.id, from, depth, may_replace: false)
+    target = @lock_end(fork.held.id, to, depth, may_replace)
     return Move { source, target, fork }
   }
 
-  target = @lock_end(fork.id, to, depth, may_replace) catch problem {
+  target = @lock_end(fork.held.id, to, depth, may_replace) catch problem {
     // If both paths are wrong, it's the source that is reported, however the two are spelled.
-    _ = @lock_end(fork.id, from, depth, may_replace: false)
+    _source = @lock_end(fork.held.id, from, depth, may_replace: false)
     fail problem
   }
 
-  source = @lock_end(fork.id, from, depth, may_replace: false)
+  source = @lock_end(fork.held.id, from, depth, may_replace: false)
   Move { source, target, fork }
 }
 
 // Locks each directory from below the fork down to the parent of the last name.
 fn Session.lock_end(self, fork: Id, names: [Str], fork_depth: Size, may_replace: Bool) -> End {
-  last = names.size - 1
-  var parent = fork, locks = List<Held>()
-  for index in fork_depth..last {
-    parent = subdirectory(parent, names[index])
-    mode: Mode = if index + 1 == last { :exclusive } else { :shared }
-    locks.push(@lock_directory(parent, mode, names[..index + 1]))
+  var parent = fork, entry = Volume.look_up(fork.stripe, fork, names[fork_depth])
+  var visits = List<Visit>()
+  for depth in fork_depth + 1..names.size {
+    parent = subdirectory(entry)
+    mode: Mode = if depth + 1 == names.size { :exclusive } else { :shared }
+    visit = @lock_directory(parent, mode, names, depth)
+    entry = visit.entry
+    visits.push(visit)
   }
 
-  entry = look_up(parent, names[last])
   is_empty_directory = may_replace
     and entry is some(Entry { kind: :directory, id })
     and @is_empty_once_drained(id, names)
-  End { parent, entry, is_empty_directory, locks }
+  End { parent, entry, is_empty_directory, visits }
 }
 
 // The block keeps a thread that's stopped by a limit from leaving the entry in neither directory.
