@@ -8,6 +8,8 @@
 
 part of groupfs
 
+const retries = 7
+
 // A lock that this thread holds, until the value is dropped.
 unique type Held { id: Id, mode: Mode } cleanup unlock(id, mode)
 
@@ -50,14 +52,34 @@ fn Session.lock_group(self, group: Size) -> Held {
 
 fn Session.wait_for_lock(self, id: Id, mode: Mode, place: Place) -> Held {
   start = Clock.monotonic()
-  ticket = tasks.Notify.new()
-  Volume.join_line(id.stripe, id, mode, ticket)
-  in_line = InLine { id, mode, ticket }
-  is_admitted = ticket.wait_until(() => not Volume.is_waiting(id.stripe, id, ticket))
+  held = retry_briefly(id, mode) else wait_in_line(id, mode)
 
   // The record goes in the thread's own group, since the lock's stripe is already in demand.
   Volume.record_wait(@group_id(@group).stripe, @name, place, Clock.monotonic() - start)
-  if not is_admitted { fail Problem.canceled }
+  held else fail Problem.canceled
+}
+
+// Most locks are held for far less time than it takes to wake a thread. So a thread first tries
+// again a few times, and stays off the latch for twice as long each time. It can't overtake the
+// line.
+fn retry_briefly(id: Id, mode: Mode) -> Held? {
+  for round in 0..retries {
+    for _ in 0..1 << round {
+      if tasks.sleep(0s) is not :woke { return none }
+    }
+
+    if Volume.try_lock(id.stripe, id, mode) { return Held { id, mode } }
+  }
+
+  none
+}
+
+// Returns none if the task is canceled first.
+fn wait_in_line(id: Id, mode: Mode) -> Held? {
+  ticket = tasks.Notify.new()
+  Volume.join_line(id.stripe, id, mode, ticket)
+  in_line = InLine { id, mode, ticket }
+  if not ticket.wait_until(() => not Volume.is_waiting(id.stripe, id, ticket)) { return none }
   in_line.cancel_cleanup()
   Held { id, mode }
 }
