@@ -5,6 +5,9 @@
 
 part of groupfs
 
+// A listing lets go of the latch after this many names, as other directories share it.
+const names_per_page = 256
+
 // What a name in a directory stands for.
 data Entry { kind: Kind, id: Id }
 
@@ -31,7 +34,12 @@ pub fn Session.make_directory(edit self, path: Str) fails Problem uses Volume, t
 pub fn Session.list(self, path: Str) -> List<Listed> fails Problem uses Volume, tasks, Clock {
   names = parse(path)
   directory = @walk(names, names.size, :shared)
-  var listing = Volume.list(directory.held.id.stripe, directory.held.id)
+  id = directory.held.id
+  var listing = List<Listed>()
+  for first in 0..Volume.entry_count(id.stripe, id) by names_per_page {
+    listing.append(Volume.list_page(id.stripe, id, first))
+  }
+
   _ = take directory
   listing.sort_by(listed => listed.name[..])
   listing
@@ -114,8 +122,11 @@ internal fn Stripe.entry_count(self, _stripe: Int, directory: Id) -> Size {
   @entries(directory).size
 }
 
-internal fn Stripe.list(self, _stripe: Int, directory: Id) -> List<Listed> {
-  @entries(directory).map((name, entry) => Listed { name, kind: entry.kind })
+internal fn Stripe.list_page(self, _stripe: Int, directory: Id, first: Size) -> List<Listed> {
+  entries = @entries(directory)
+  List.filled_by(min(names_per_page, entries.size - first), i => {
+    Listed { name: entries.key_at(first + i), kind: entries.value_at(first + i).kind }
+  })
 }
 
 internal fn Stripe.link(edit self, _stripe: Int, directory: Id, name: Str, entry: Entry) {

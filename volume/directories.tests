@@ -60,3 +60,10 @@ test "a directory is never removed from under a thread that is adding to it" {
     expect usage().directories == 3
   }
 }
+
+test "a listing of several pages has every name once" {
+  var session = Session.new()
+  names = List.filled_by(each(256, 257, 600), n => n.zero_pad(3))
+  for name in reverse names { session.make_directory("/{name}") }
+  expect session.names_in("/") == names
+}
