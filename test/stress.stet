@@ -1,0 +1,124 @@
+// Runs the package on real threads, and at sizes that the simulated tests don't reach.
+
+import cores
+import groupfs { Device, Session }
+import random
+
+const threads = 4
+
+fn check(holds: Bool, what: Str) {
+  if not holds { panic("it isn't so that {what}") }
+}
+
+// Threads move directories into each other at random. A loop would take some out of reach.
+fn shuffle_directories() {
+  var first = Session.new()
+  for a in 0..3 {
+    first.make_directory("/{a}")
+    for b in 0..3 {
+      first.make_directory("/{a}/{b}")
+      for c in 0..2 { first.make_directory("/{a}/{b}/{c}") }
+    }
+  }
+
+  moves = cores.map(List.filled_by(threads, thread => u64(thread)), seed => {
+    session = Session.new()
+    var rng = random.new(seed), moved = 0
+    for _ in 0..50_000 {
+      session.rename(random_path(edit rng), random_path(edit rng), :refuse) catch :not_found
+          | :exists | :into_itself {
+        continue
+      }
+
+      moved += 1
+    }
+
+    moved
+  })
+
+  check(moves.sum() > 1000, "many moves succeeded")
+  check(count_directories(first, "") == 31, "every directory can be reached")
+}
+
+fn random_path(edit rng: random.Rng) -> Text {
+  List.filled_by(1 + rng.below(4), _ => "/{rng.below(3)}").join("")
+}
+
+fn count_directories(session: Session, path: Str) -> Int {
+  var count = 1
+  for listed in session.list("{path}/") {
+    count += count_directories(session, "{path}/{listed.name}")
+  }
+
+  count
+}
+
+// Every thread tries to create every name, in one directory.
+fn race_to_create() {
+  names = 100_000
+  wins = cores.map(List.filled_by(threads, thread => thread), _ => {
+    var session = Session.new(), won = 0
+    for name in 0..names {
+      session.create("/{name}").close() catch :exists { continue }
+      won += 1
+    }
+
+    won
+  })
+
+  check(wins.sum() == names and Session.new().list("/").size == names, "each name had one winner")
+}
+
+// Each thread numbers its records, and appends them to a shared file and to one that it rotates.
+fn capture_and_rotate() {
+  (rotations, per_file) = (20, 5000)
+  var first = Session.new()
+  all = first.create("/all")
+  cores.each(threads, thread => {
+    var session = Session.new(), file = session.create("/{thread}")
+    for rotation in 0..rotations {
+      for n in rotation * per_file..(rotation + 1) * per_file {
+        record = "{thread} {n}\n"
+        session.append(file, record)
+        session.append(all, record)
+      }
+
+      file = session.rotate("/{thread}", "/{thread}.{rotation}")
+    }
+  })
+
+  mixed = first.read(all).utf8_lossy()
+  for thread in 0..threads {
+    expected = List.filled_by(rotations * per_file, n => "{thread} {n}")
+    own = List.filled_by(rotations, n => first.read(first.open("/{thread}.{n}"))).flatten()
+    check(own == (expected.join("\n") + "\n").bytes, "the rotated files have every record")
+    lines = mixed.lines().filter(line => line.starts_with("{thread} "))
+    check(lines.join("\n") == expected.join("\n"), "the shared file has every record, in order")
+  }
+}
+
+// One append fills the whole device, at the bottom of a very deep tree.
+fn fill_the_device(device: Device) {
+  var session = Session.new(), path = ""
+  for _ in 0..2000 {
+    path.add("/d")
+    session.make_directory(path)
+  }
+
+  file = session.create("{path}/f")
+  blocks = device.groups * device.blocks_per_group
+  bytes = List.filled_by(blocks * device.block_size, i => u8(i % 251))
+  session.append(file, bytes)
+  check(groupfs.usage().free_blocks.sum() == 0 and session.read(file) == bytes, "it all reads back")
+  session.rename("{path}/f", "/f")
+  session.remove("/f")
+  file.close()
+  check(groupfs.usage().free_blocks.sum() == blocks, "every block is free again")
+}
+
+fn main() {
+  with groupfs.Volume = groupfs.format() { shuffle_directories() }
+  with groupfs.Volume = groupfs.format() { race_to_create() }
+  with groupfs.Volume = groupfs.format(Device { groups: 3 }) { capture_and_rotate() }
+  with groupfs.Volume = groupfs.format() { fill_the_device(Device {}) }
+}
