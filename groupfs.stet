@@ -9,7 +9,7 @@ part volume/locking
 part volume/directories
 part volume/files
 part volume/groups
-part volume/contents, volume/renames
+part volume/contents, volume/renames, volume/proved
 
 import tasks
 import ./free_space { FreeSpace, Run }

@@ -44,6 +44,7 @@ fn random_path(edit rng: random.Rng) -> Text {
   List.filled_by(1 + rng.below(4), _ => "/{rng.below(3)}").join("")
 }
 
+// allow(may-not-terminate): the tree has only 31 directories.
 fn count_directories(session: Session, path: Str) -> Int {
   var count = 1
   for listed in session.list("{path}/") {

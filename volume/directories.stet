@@ -72,8 +72,13 @@ fn parse(path: Str) -> List<Str> { paths.parse(path) else fail Problem.bad_path 
 // Locks the directory that the first `depth` names lead to, in `mode`. Each directory on the way is
 // locked shared, and is let go once its child is locked.
 fn Session.walk(self, names: [Str], depth: Size, mode: Mode) -> Visit {
+  claim if succeeds { result.held.mode == mode }
+  claim has_only_locked(names, 0, depth)
+
   var visit = @lock_directory(@root, if depth == 0 { mode } else { :shared }, names, 0)
   for above in 0..depth {
+    invariant has_only_locked(names, 0, above)
+
     child = subdirectory(visit.entry)
     visit =
       @lock_directory(child, if above + 1 == depth { mode } else { :shared }, names, above + 1)

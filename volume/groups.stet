@@ -56,8 +56,14 @@ fn Session.lock_group_with_room(edit self, blocks: Size) -> Held? {
 // Adds blocks to a file from as many groups as it takes, or fails and adds none. It keeps each lock
 // until it has enough, so it only fails if the whole device is short of blocks at one instant.
 fn Session.allocate_across_groups(self, file: Id, blocks: Size) {
+  claim before Session.lock_group(_, next) {
+    every Session.lock_group(_, earlier) returned _ { earlier < next }
+  }
+
   var shares = List<(Held, Size)>(), missing = blocks
   for group in 0..@device.groups {
+    invariant every Session.lock_group(_, earlier) returned _ { earlier < group }
+
     held = @lock_group(group)
     share = min(missing, Volume.free_blocks(held.id.stripe, held.id))
     shares.push((held, share))

@@ -24,6 +24,8 @@ fn withdraw(id: Id, mode: Mode, ticket: tasks.Notify) {
 
 // Locks the directory that the first `depth` names of a path lead to, and looks up the next one.
 fn Session.lock_directory(self, id: Id, mode: Mode, names: [Str], depth: Size) -> Visit {
+  claim if succeeds { result.held.id == id and result.held.mode == mode }
+
   next = names.get(depth)
   if Volume.try_visit(id.stripe, id, mode, next) is :found(entry) {
     return Visit { held: Held { id, mode }, entry }

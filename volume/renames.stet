@@ -64,6 +64,11 @@ fn refusal_to_replace(moved: Kind, replaced: Kind, is_empty: Bool, existing: Exi
 
 // Locks both ends of a move. Returns none if it's a move of a name onto itself, which does nothing.
 fn Session.lock_move(self, from: [Str], to: [Str], existing: Existing) -> Move? {
+  // Neither end of a move is ever inside the other.
+  claim if succeeds and result is not none {
+    not order.is_within(to, from) and not order.is_within(from, to)
+  }
+
   if from.is_empty() or to.is_empty() { fail Problem.is_root }
   match order.relate(from, to) {
     :forks(depth) => @lock_both_ends(from, to, depth, existing)
@@ -82,6 +87,13 @@ fn Session.lock_move(self, from: [Str], to: [Str], existing: Existing) -> Move? 
 }
 
 fn Session.lock_both_ends(self, from: [Str], to: [Str], depth: Size, existing: Existing) -> Move {
+  proved require order.forks_at(from, to, depth)
+
+  proof order.ancestors_come_first(from)
+  proof order.ancestors_come_first(to)
+  proof order.smaller_branch_comes_first(from, to, depth)
+  proof order.smaller_branch_comes_first(to, from, depth)
+
   does_fork_change = min(from.size, to.size) == depth + 1
   fork = @walk(from, depth, if does_fork_change { :exclusive } else { :shared })
   may_replace = existing is :replace
@@ -103,9 +115,13 @@ fn Session.lock_both_ends(self, from: [Str], to: [Str], depth: Size, existing: E
 
 // Locks each directory from below the fork down to the parent of the last name.
 fn Session.lock_end(self, fork: Id, names: [Str], fork_depth: Size, may_replace: Bool) -> End {
+  claim has_only_locked(names, fork_depth + 1, names.size)
+
   var parent = fork, entry = Volume.look_up(fork.stripe, fork, names[fork_depth])
   var visits = List<Visit>()
   for depth in fork_depth + 1..names.size {
+    invariant has_only_locked(names, fork_depth + 1, depth - 1)
+
     parent = subdirectory(entry)
     mode: Mode = if depth + 1 == names.size { :exclusive } else { :shared }
     visit = @lock_directory(parent, mode, names, depth)
