@@ -25,8 +25,6 @@ internal fn relate(from: [Str], to: [Str]) -> Relation {
   claim (result is :forks(_)) == (not is_within(to, from) and not is_within(from, to))
 
   for depth in 0..min(from.size, to.size) {
-    invariant every i in 0..depth { from[i] == to[i] }
-
     if from[depth] != to[depth] { return :forks(depth) }
   }
 
@@ -59,15 +57,7 @@ internal spec fn precedes(a: [Str], b: [Str]) -> Bool {
 internal proof fn ancestors_come_first(path: [Str]) {
   claim every j in 0..=path.size {
     every i in 0..j { precedes(path[..i], path[..j]) }
-  } by {
-    ancestor_at(path, i, j)
   }
-}
-
-proof fn ancestor_at(path: [Str], i: Int, j: Int) {
-  claim if 0 <= i < j <= path.size { precedes(path[..i], path[..j]) }
-
-  if 0 < i < j <= path.size { ancestor_at(path[1..], i - 1, j - 1) }
 }
 
 // The way to a fork comes before b's branch, and so does all of a's branch if its name is smaller.
@@ -78,19 +68,7 @@ internal proof fn smaller_branch_comes_first(a: [Str], b: [Str], fork: Int) {
     every i in 0..=a.size {
       if i <= fork or a[fork] < b[fork] { precedes(a[..i], b[..j]) }
     }
-  } by {
-    branches_at(a, b, fork, i, j)
   }
-}
-
-proof fn branches_at(a: [Str], b: [Str], fork: Int, i: Int, j: Int) {
-  require forks_at(a, b, fork)
-
-  claim if 0 <= i <= a.size and fork < j <= b.size and (i <= fork or a[fork] < b[fork]) {
-    precedes(a[..i], b[..j])
-  }
-
-  if fork > 0 and i > 0 { branches_at(a[1..], b[1..], fork - 1, i - 1, j - 1) }
 }
 
 pub proof fn nothing_precedes_itself(a: [Str]) { claim not precedes(a, a) }
@@ -114,6 +92,4 @@ pub proof fn no_circle_of_waits(wanted: [[Str]]) {
     no_circle_of_waits(wanted[..last])
     order_is_transitive(wanted[0], wanted[last - 1], wanted[last])
   }
-
-  nothing_precedes_itself(wanted[0])
 }

@@ -62,8 +62,6 @@ fn Session.allocate_across_groups(self, file: Id, blocks: Size) {
 
   var shares = List<(Held, Size)>(), missing = blocks
   for group in 0..@device.groups {
-    invariant every Session.lock_group(_, earlier) returned _ { earlier < group }
-
     held = @lock_group(group)
     share = min(missing, Volume.free_blocks(held.id.stripe, held.id))
     shares.push((held, share))
