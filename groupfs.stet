@@ -6,10 +6,13 @@ pub module
 
 part volume/stripes
 part volume/locking
+part volume/halves
 part volume/directories
 part volume/files
 part volume/groups
-part volume/contents, volume/renames, volume/proved
+part volume/contents
+part volume/renames
+part volume/proved
 
 import tasks
 import ./free_space { FreeSpace, Run }

@@ -3,11 +3,14 @@
 import cores
 import groupfs { Device, Session }
 import random
+import tasks
 
 const threads = 4
 
 fn check(holds: Bool, what: Str) {
-  if not holds { panic("it isn't so that {what}") }
+  if holds { return }
+  Log.line("expected that {what}")
+  panic("a check failed")
 }
 
 // Threads move directories into each other at random. A loop would take some out of reach.
@@ -98,6 +101,38 @@ fn capture_and_rotate() {
   }
 }
 
+// Threads work until a limit on CPU time stops them, wherever they happen to be in a call.
+fn stop_at_any_point(device: Device, thread_count: Size) {
+  var first = Session.new()
+  for path in ["/a", "/b"] { first.make_directory(path) }
+  cores.each(thread_count, thread => {
+    (here, there, log) = ("/a/{thread}", "/b/{thread}", "/a/{thread}.log")
+    var outside = Session.new()
+    outside.make_directory(here)
+    for _ in 0..100 {
+      tasks.isolated(limits: tasks.Limits { cpu: :total(5ms) }, () => {
+        var session = Session.new()
+        loop {
+          session.rename(here, there) catch :not_found {}
+          session.rename(there, here)
+          session.append(session.open_or_create(log), "a record of a few blocks")
+          session.rename(log, "{log}.1")
+        }
+      }) catch tasks.StopReport(report) {
+        check(report.reason is :cpu, "it was the limit that stopped the thread")
+      }
+    }
+
+    for path in [here, there, log, "{log}.1"] {
+      outside.remove(path) catch :not_found {}
+    }
+  })
+
+  usage = groupfs.usage()
+  check(usage.directories == 3 and usage.files == 0, "no directory or file was lost")
+  check(usage.free_blocks.sum() == device.groups * device.blocks_per_group, "no block was lost")
+}
+
 // One append fills the whole device, at the bottom of a very deep tree.
 fn fill_the_device(device: Device) {
   var session = Session.new(), path = ""
@@ -121,5 +156,12 @@ fn main() {
   with groupfs.Volume = groupfs.format() { shuffle_directories() }
   with groupfs.Volume = groupfs.format() { race_to_create() }
   with groupfs.Volume = groupfs.format(Device { groups: 3 }) { capture_and_rotate() }
+  small_blocks = Device { block_size: 8 }
+
+  // Several threads are mostly stopped as they wait, and a single one in the middle of its changes.
+  for count in [threads, 1] {
+    with groupfs.Volume = groupfs.format(small_blocks) { stop_at_any_point(small_blocks, count) }
+  }
+
   with groupfs.Volume = groupfs.format() { fill_the_device(Device {}) }
 }

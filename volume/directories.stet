@@ -24,10 +24,8 @@ pub fn Session.make_directory(edit self, path: Str) fails Problem uses Volume, t
 
   @nodes_made += 1
   stripe = first_directory_stripe + @nodes_made % directory_stripes
-  atomic Volume[parent.held.id.stripe, stripe] {
-    id = Volume.add_node(stripe, :directory(Map()))
-    Volume.link(parent.held.id.stripe, parent.held.id, name, Entry { kind: :directory, id })
-  }
+  entry = Entry { kind: :directory, id: Volume.add_node(stripe, :directory(Map())) }
+  finish(:link(Link { directory: parent.held.id, name, entry }))
 }
 
 // Returns what a directory held at one instant, sorted by name.
@@ -53,18 +51,9 @@ pub fn Session.remove(self, path: Str) fails Problem uses Volume, tasks, Clock {
   child = parent.entry else fail :not_found
   if child.kind is :directory and not @is_empty_once_drained(child.id, names) { fail :not_empty }
   _removed = keep_open(child)
-  atomic Volume[parent.held.id.stripe, child.id.stripe] { unlink(parent.held.id, name, child) }
+  Volume.unlink(parent.held.id.stripe, parent.held.id, name)
+  finish(:release_name(child))
   _ = take parent  // Freeing a large file takes a while, and doesn't need the directory.
-}
-
-// Removes the name of a drained directory, or of a file that's kept open. Call it in an atomic
-// block that holds both stripes.
-fn unlink(parent: Id, name: Str, entry: Entry) {
-  Volume.unlink(parent.stripe, parent, name)
-  match entry.kind {
-    :directory => Volume.discard_node(entry.id.stripe, entry.id)
-    :file => Volume.forget_name(entry.id.stripe, entry.id)
-  }
 }
 
 fn parse(path: Str) -> List<Str> { paths.parse(path) else fail Problem.bad_path }
@@ -134,8 +123,9 @@ internal fn Stripe.list_page(self, _stripe: Int, directory: Id, first: Size) -> 
   })
 }
 
-internal fn Stripe.link(edit self, _stripe: Int, directory: Id, name: Str, entry: Entry) {
-  if @entries(directory).put(name, entry) is not none { panic("a name was linked twice") }
+internal fn Stripe.link(edit self, _stripe: Int, link: Link) {
+  replaced = @entries(link.directory).put(link.name, link.entry)
+  if replaced != link.replaced { panic("a directory changed while it was locked") }
 }
 
 internal fn Stripe.unlink(edit self, _stripe: Int, directory: Id, name: Str) {

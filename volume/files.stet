@@ -18,7 +18,7 @@ pub unique type File { id: Id, pub readonly path: Text } cleanup close_file(id)
 // create the same name, exactly one succeeds.
 pub fn Session.create(edit self, path: Str) -> File fails Problem uses Volume, tasks, Clock {
   // The name was seen to be free, under an exclusive lock on the directory that it's added to.
-  claim before Volume.link(_, directory) {
+  claim before Session.create_in(_, directory) {
     any Session.walk_to_parent(_, _, _) returned visit {
       visit.held.id == directory and visit.held.mode is :exclusive and visit.entry is none
     }
@@ -57,15 +57,8 @@ pub fn File.close(take self) uses Volume {}
 
 // The caller holds `parent` exclusively, and has seen that the name is free.
 fn Session.create_in(edit self, parent: Id, name: Str, path: Str) -> File {
-  claim before Volume.link(_, directory) { directory == parent }
-
-  stripe = @pick_file_stripe()
-  entry = atomic Volume[parent.stripe, stripe] {
-    added = Entry { kind: :file, id: Volume.add_node(stripe, :file(Inode {})) }
-    Volume.link(parent.stripe, parent, name, added)
-    added
-  }
-
+  entry = Entry { kind: :file, id: Volume.add_node(@pick_file_stripe(), :file(Inode {})) }
+  finish(:link(Link { directory: parent, name, entry }))
   open_entry(entry, path)
 }
 

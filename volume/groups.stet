@@ -77,23 +77,16 @@ fn Session.allocate_across_groups(self, file: Id, blocks: Size) {
 fn Held.move_blocks_to(self, file: Id, blocks: Size) {
   var left = blocks
   while left > 0 {
-    left -= atomic Volume[@id.stripe, file.stripe] {
-      run = Volume.take_run(@id.stripe, @id, left)
-      Volume.add_extent(file.stripe, file, @id, run)
-      run.count
-    }
+    run = Volume.take_run(@id.stripe, @id, left)
+    finish(:add_extent(file, @id, run))
+    left -= run.count
   }
 }
 
 // Gives back the blocks of a file that no other thread can reach. That needs no group's lock, so a
 // close never waits: a holder only relies on there being at least as many blocks as it counted.
 fn free_blocks_of(file: Id) {
-  while Volume.last_extent(file.stripe, file) is some(extent) {
-    atomic Volume[extent.group.stripe, file.stripe] {
-      Volume.drop_last_extent(file.stripe, file)
-      Volume.give_back(extent.group.stripe, extent.group, extent.run)
-    }
-  }
+  while Volume.pop_extent(file.stripe, file) is some(extent) { finish(:give_back(extent)) }
 }
 
 // A cancel only cuts the delay short, so a call that has begun to change things always finishes.
@@ -139,10 +132,6 @@ internal fn Stripe.add_extent(edit self, _stripe: Int, file: Id, group: Id, run:
   }
 }
 
-internal fn Stripe.last_extent(self, _stripe: Int, file: Id) -> Extent? {
-  @inode(file).extents.last()
-}
-
-internal fn Stripe.drop_last_extent(edit self, _stripe: Int, file: Id) {
-  _ = @inode(file).extents.pop()
+internal fn Stripe.pop_extent(edit self, _stripe: Int, file: Id) -> Extent? {
+  @inode(file).extents.pop()
 }

@@ -135,14 +135,10 @@ fn Session.lock_end(self, fork: Id, names: [Str], fork_depth: Size, may_replace:
   End { parent, entry, is_empty_directory, visits }
 }
 
-// The block keeps a thread that's stopped by a limit from leaving the entry in neither directory.
+// Whatever this replaces has to be a drained directory, or a file that's kept open.
 fn Move.commit(self, entry: Entry, old_name: Str, new_name: Str) {
-  from = @source.parent
-  to = @target.parent
-  replaced_stripe = @target.entry?.id.stripe else to.stripe
-  atomic Volume[from.stripe, to.stripe, replaced_stripe] {
-    if @target.entry is some(replaced) { unlink(to, new_name, replaced) }
-    Volume.unlink(from.stripe, from, old_name)
-    Volume.link(to.stripe, to, new_name, entry)
-  }
+  link = Link { directory: @target.parent, name: new_name, entry, replaced: @target.entry }
+  Volume.unlink(@source.parent.stripe, @source.parent, old_name)
+  _release = @target.entry.map(replaced => Owed { half: :release_name(replaced) })
+  finish(:link(link))
 }

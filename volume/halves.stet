@@ -1,0 +1,28 @@
+// Changes that span two stripes, such as taking a name out of one directory and into another.
+//
+// The locks keep other threads from seeing such a change half made. But a thread can be stopped
+// between the halves, by a limit on its CPU time or memory. So the second half is always run as a
+// cleanup, which happens even then, and before the thread's locks are released.
+
+part of groupfs
+
+// Each of these is one call of the volume, so it either has run or hasn't.
+type SecondHalf = link(Link) | release_name(Entry) | add_extent(Id, Id, Run) | give_back(Extent)
+
+// A name that's to be put in a directory, and the entry that it takes the place of.
+data Link { directory: Id, name: Text, entry: Entry, replaced: Entry? = none }
+
+// Build this as the very next thing after the first half. A thread isn't stopped in between.
+unique type Owed { half: SecondHalf } cleanup run_half(half)
+
+fn finish(take half: SecondHalf) { _owed = Owed { half } }
+
+fn run_half(half: SecondHalf) {
+  match half {
+    :link(link) => Volume.link(link.directory.stripe, link)
+    :release_name(Entry { kind: :directory, id }) => Volume.discard_node(id.stripe, id)
+    :release_name(Entry { kind: :file, id }) => Volume.forget_name(id.stripe, id)
+    :add_extent(file, group, run) => Volume.add_extent(file.stripe, file, group, run)
+    :give_back(extent) => Volume.give_back(extent.group.stripe, extent.group, extent.run)
+  }
+}
