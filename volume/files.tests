@@ -1,4 +1,5 @@
 import cores
+import sim
 
 with Volume = format(tiny)
 
@@ -80,4 +81,16 @@ test "a file that is opened, closed and removed at once is freed" {
   }))
 
   expect usage().files == 0
+}
+
+test "a file is refused by any volume but its own" {
+  sim.allow_panics(1)
+  var session = Session.new()
+  file = session.create("/fx")
+  with Volume = format(tiny) {
+    expect tasks.isolated(() => Session.new().read(file)) fails tasks.StopReport {
+      reason: :panic,
+      ..,
+    }
+  }
 }

@@ -56,3 +56,22 @@ test "appends to separate files run side by side" {
   expect time_to_append(groups: 4, files: 1) == 8s
   expect time_to_append(groups: 1, files: 4) == 5s
 }
+
+test "a thread that waited for a group looks elsewhere if it filled up meanwhile" {
+  var first = Session.new()
+  filler = first.create("/filler")
+  var busy = List.filled_by(3, group => first.lock_group(group))
+  _ = tasks.all(
+    () => {
+      _ = tasks.sleep(1s)
+      busy[1].move_blocks_to(filler.id, 4)
+      busy.clear()
+    },
+    () => {
+      var second = Session.new()
+      second.append(second.create("/fx"), "abcd")
+    },
+  )
+
+  expect first.text_of("/fx") == "abcd" and usage().free_blocks == [3, 0, 4]
+}

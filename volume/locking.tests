@@ -58,3 +58,8 @@ test "a thread that panics lets go of its locks and its files" {
   session.remove("/fx")
   expect usage().files == 0
 }
+
+test "each kind of place has a name in the report" {
+  places: List<Place> = [:directory("/live"), :file("/live/fx"), :group(3)]
+  expect places.map(place => "{place}") == ["directory /live", "file /live/fx", "group 3"]
+}
