@@ -33,7 +33,8 @@ internal fn append_to(edit session: Session, file: File, bytes: [u8]) {
   // An append locks no directory, and only one file, which comes before any group.
   claim Session.lock_directory never called
   claim Session.lock_file.calls.size <= 1
-  claim before Session.allocate { Session.lock_file returned _ }
+  claim before Session.lock_group { Session.lock_file returned _ }
+  claim before Volume.try_lock_with_room { Session.lock_file returned _ }
 
   session.append(file, bytes)
 }
