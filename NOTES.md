@@ -11,7 +11,23 @@
 1. Threads never deadlock, because all of them take locks in one order.
 2. Renames never make a directory loop or cut off a subtree, however many run at once.
 3. When several threads exclusively create the same name, exactly one succeeds.
-4. Appends to separate files don't wait for each other, as long as there's a group for each thread.
+4. Appends to separate files don't wait for each other, while each thread has a group with room.
 5. An append lands whole and once, or not at all, and never changes another file's bytes.
 6. No space is lost: a file's blocks are free again once it's removed and closed.
 7. Each time that a thread has to wait for a lock, the report shows it.
+
+## Other rules that a user would notice
+- Names are compared byte by byte, and have no limit on their length. Extra slashes in a path are
+  ignored, even after a file's name.
+- An open file follows its contents through a rename or a rotation. One that's removed or replaced
+  stays usable, and keeps its blocks, until its last handle is closed.
+- A rename replaces a file with a file, or an empty directory with a directory. A rotation never
+  replaces anything. If both of a move's paths are wrong, the source's problem is reported.
+- Files only grow. An append fails with `no_space` only if the whole device lacks the blocks.
+- An append that no one group has room for holds several groups, so others may wait behind it.
+- Sessions start in the groups in turn, and stay in the last one that they were steered to.
+- The device's latency is paid once for each read and each append, and once more when an append
+  takes blocks. Changing a directory and freeing blocks take no device time.
+- A cancel only ends a wait for a lock. A call that has its locks finishes, and skips what's left
+  of the device's latency.
+- The report has a row for each thread's name and place, and grows until it's taken.

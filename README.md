@@ -1,4 +1,122 @@
 # groupfs
 
-A concurrent file system on a simulated device, with independent allocation groups and a lock for
-each directory. SPEC.md describes it, and NOTES.md has the rules that it must keep.
+A file system on a simulated device, for many threads that create, append to and rotate files at
+once. The device is split into allocation groups, each with its own lock and record of free space,
+and every directory and file has a lock of its own. A report shows where threads waited. Everything
+is in memory, and nothing survives a restart.
+
+## Using it
+
+Add it with `stet add DIR desk/groupfs`, and put `may use tasks, Clock` under its entry in
+package.stet. Provide a volume around your threads, and give each thread a session:
+
+```stet
+import cores
+import desk/groupfs { Device, Session }
+
+fn main() {
+  with groupfs.Volume = groupfs.format(Device { groups: 4, latency: 1ms }) {
+    var setup = Session.new("setup")
+    setup.make_directory("/live")
+    setup.make_directory("/archive")
+
+    cores.each(4, thread => {
+      var session = Session.new("capture {thread}")
+      file = session.create("/live/{thread}.log")
+      session.append(file, "EURUSD 1.0842\n")
+      session.rotate("/live/{thread}.log", "/archive/{thread}.log").close()
+    })
+
+    Console.print(setup.read(setup.open("/archive/2.log")).utf8_lossy())
+    Console.print("{groupfs.take_wait_report()}")
+  }
+}
+```
+
+| Call | What it does |
+|-|-|
+| `format(device)` | Makes an empty volume. By default it has 16 groups of 4 MiB, and no latency. |
+| `session.create(path)` | Creates a file and opens it, or fails with `exists`. |
+| `session.open(path)`, `open_or_create(path)` | Opens a file. Dropping it closes it, and threads may share it. |
+| `session.append(file, bytes)` | Adds all of the bytes or none, and returns their offset. |
+| `session.read(file, at, most)`, `file.size()` | Reads, without taking a lock. `at` and `most` are optional. |
+| `session.make_directory(path)`, `list(path)` | Makes or lists a directory. |
+| `session.remove(path)` | Removes a file or an empty directory. |
+| `session.rename(from, to)` | Moves a file or a directory, and replaces `to` unless you pass `:refuse`. |
+| `session.rotate(path, to)` | Moves a file aside and returns a new one at `path`, in one step. |
+| `usage()` | Counts directories, files and each group's free blocks. |
+| `take_wait_report()` | Returns the waits since the last report, as rows that print as a table. |
+
+Paths start with `/`, and have no `.` or `..`. A call that's refused fails with a `Problem`, and
+changes no file or directory. A wait for a lock ends at the task's deadline or cancel.
+
+demo/main.stet runs four capture threads on one group and then on four. Build it with
+`stet build demo/main.stet -o tmp/demo`, and run `tmp/demo`. The times vary, and a few waits of
+microseconds for a directory may show too:
+
+    With 1 group: 12 files in 667 ms
+    thread    waited for  times      total  longest
+    futures   group 0       150    343.8ms  3.175ms
+    fx        group 0       150  340.671ms  2.368ms
+    equities  group 0       150  340.552ms  2.406ms
+    bonds     group 0       149  339.973ms  2.422ms
+
+    With 4 groups: 12 files in 325 ms
+    No thread waited.
+
+## How it locks
+
+- **A walk** locks each directory shared, and lets it go once it has the child. Only a directory
+  that changes is locked exclusively.
+- **A rename** walks to where its two paths fork, and then locks the way down to both ends, smaller
+  name first. So directories are always locked in the order of their paths, and there's no lock for
+  renames as a whole. order.stet has the argument.
+- **An append** locks its file, and no directory. If it needs blocks, it tries its session's group,
+  and moves on to another if that's busy or too full. Only if no one group has room does it lock
+  several, in rising order.
+
+Below those locks, each step holds a short latch of the runtime's. Time spent on latches isn't in
+the report.
+
+## Speed
+
+From bench/main.stet on four cores, with no latency, in millions of calls a second:
+
+| Load | 1 thread | 4 threads |
+|-|-:|-:|
+| Append 64 bytes, a file each | 13 | 26 |
+| Append 4 KiB, a file each | 1.6 | 4.6 |
+| Append 64 bytes, one file | 11 | 1 to 2.5 |
+| Create or remove, a directory each | 3 | 1.8 |
+| Create or remove, one directory | 3 | 0.5 |
+| Rotate or remove, directories each | 2.2 | 1.7 |
+
+A single thread pays almost nothing for latches. Calls that take a path don't get faster with more
+threads, as they all pass the root's latch, so keep a file open to append to it.
+
+## What's proved
+
+- Each call that takes a path locks directories in the order of their paths, and locks no file or
+  group. That order has no circles.
+- An append locks no directory, and locks its one file before any group. When it gathers blocks from
+  several groups, it locks them in rising order.
+- A rename or a rotation only moves something if neither of its paths is inside the other.
+- `create` only adds a file after it has found the name free under an exclusive lock.
+- A lock's record never shows a writer together with another holder, and waiters are let in from the
+  front of its line.
+
+Each of those is about one call, and takes it that a walk finds the directory that a path names,
+which is only tested. That they add up, across threads, to no deadlocks, no loops or detached
+subtrees, and one winner for each name is also only tested. order.stet and volume/renames.stet say
+why.
+
+## What's only tested
+
+- Those three rules, in simulations that try many orders of threads, with and without cancels, and
+  on real threads in test/stress.stet. That script also stops threads in the middle of calls.
+- Every call's answers, and the count of free blocks, against a plain model.
+- That appends to separate files overlap, that records are never mixed, the steering between
+  groups, and the report.
+
+At run time, a panic stops a block from being freed twice, and a session or a file from being used
+with another volume.
