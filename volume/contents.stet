@@ -1,20 +1,35 @@
 // Appending to files, and reading them.
 //
-// A file only grows, and its size moves once the new bytes are on the device. So the bytes below
-// the size never change, and a read needs no lock.
+// The device only has memory behind the blocks that are in use, and that memory is kept with the
+// file that has them. So an append that needs no blocks is one visit, to its file's stripe.
+//
+// A file only grows, so only its last extent ever changes. The others are frozen, and a reader
+// copies them with no lock and no latch.
 
 part of groupfs
 
-// The most bytes that are copied in one visit to a group's stripe, so that its latch is never held
-// for long.
-const max_piece = 64 << 10
+import hint
 
-// Some bytes that are next to each other on the device. `at` counts from the start of their group.
-data Piece { group: Id, at: Size, size: Size }
+// The most bytes in an extent, unless a single block is larger. A visit copies no more than that.
+const max_extent = 32 << 10
 
-// Where a file ends, and how many more bytes its blocks have room for. `spare` is the first piece
-// of that room.
-data Tail { size: Size, room: Size, spare: Piece? }
+// The most extents that a read or a release handles in one visit, so that no latch is held for
+// long.
+const extents_per_visit = 64
+
+// Some of a file's blocks, with the bytes that are in them. `offset` is where those are in the
+// file.
+data Extent { offset: Size, blocks: Blocks, bytes: Frozen<List<u8>> }
+
+// A file's last extent. `capacity` is how many bytes its blocks can hold.
+type Tail { offset: Size = 0, blocks: Blocks = no_blocks, capacity: Size = 0, bytes: List<u8> = [] }
+
+// Where a file ends, and how many more bytes its last block has room for.
+data Ending { size: Size, room: Size }
+
+// What a read has to copy: `frozen` from offset `at` on, and then `rest`. If there are more extents
+// than one visit handles, that's fewer than the `count` bytes that the read will return.
+data Reading { count: Size, frozen: List<Extent> = [], rest: List<u8> = [] }
 
 // Adds bytes to the end of a file, and returns the offset of the first. They all appear at once,
 // and a call that fails adds none.
@@ -22,29 +37,38 @@ pub fn Session.append(edit self, file: File, bytes: [u8]) -> ignorable Size fail
     uses Volume, tasks, Clock {
   require file.id.volume == @root.volume
 
-  id = file.id
-  (held, tail) = @lock_file(file)
-  if bytes.size > tail.room {
-    @allocate(id, (bytes.size - tail.room).ceil_div(@device.block_size))
+  if @device.latency == 0s and Volume.try_append(file.id.stripe, file.id, bytes) is some(offset) {
+    return offset
   }
 
-  var done = 0
-  while done < bytes.size {
-    piece = if done == 0 and tail.spare is some(spare) {
-      spare
-    } else {
-      Volume.locate(id.stripe, id, tail.size + done)
-    }
+  @append_under_lock(file, bytes)
+}
 
-    count = min(piece.size, bytes.size - done)
-    Volume.write(piece.group.stripe, piece, bytes[done..done + count])
-    done += count
+fn Session.append_under_lock(edit self, file: File, bytes: [u8]) -> Size {
+  hint.no_inline()
+  id = file.id
+  (held, ending) = @lock_file(file)
+  unwritten = LooseBlocks { file: id }
+  head = bytes.first_items(ending.room)
+  var taken = List<Blocks>()
+  if head.size < bytes.size {
+    @allocate(id, (bytes.size - head.size).ceil_div(@device.block_size), edit taken)
+  }
+
+  var frozen = List<Extent>(), tail: Tail? = none, done = head.size
+  for blocks in taken {
+    if tail.take() is some(full) { frozen.push(full.freeze()) }
+    capacity = blocks.run.count * @device.block_size
+    piece = bytes[done..].first_items(capacity)
+    tail = Tail.new(ending.size + done, blocks, capacity, piece)
+    done += piece.size
   }
 
   @wait_for_device()
-  Volume.set_size_and_unlock(id.stripe, id, tail.size + bytes.size)
+  Volume.finish_append(id.stripe, id, head, frozen, tail)
+  unwritten.cancel_cleanup()
   held.cancel_cleanup()
-  tail.size
+  ending.size
 }
 
 // Returns up to `most` of a file's bytes, from offset `at` on. There are fewer if the file ends
@@ -53,52 +77,101 @@ pub fn Session.read(self, file: File, at: Size = 0, most: Size = Size.largest())
     uses Volume, tasks {
   require file.id.volume == @root.volume
 
-  count = (file.size() - at).clamp(0, most)
+  var reading = Volume.start_read(file.id.stripe, file.id, at, most)
+  @wait_for_device()
+  if reading.frozen.is_empty() { return reading.rest }
+
+  count = reading.count
   var bytes = List<u8>()
   bytes.reserve(count)
-  while bytes.size < count {
-    piece = Volume.locate(file.id.stripe, file.id, at + bytes.size)
-    Volume.read(piece.group.stripe, piece, min(piece.size, count - bytes.size), edit bytes)
-  }
+  loop {
+    for extent in reading.frozen {
+      bytes.extend(extent.bytes[at + bytes.size - extent.offset..].first_items(count - bytes.size))
+    }
 
-  @wait_for_device()
-  bytes
-}
-
-pub fn File.size(self) -> Size uses Volume { Volume.tail(@id.stripe, @id).size }
-
-internal fn Stripe.try_lock_file(edit self, stripe: Int, file: Id) -> Tail? {
-  if @try_lock(stripe, file, :exclusive) { @tail(stripe, file) } else { none }
-}
-
-internal fn Stripe.tail(self, stripe: Int, file: Id) -> Tail {
-  size = @inode(file).size
-  room = @inode(file).blocks() * @device.block_size - size
-  Tail { size, room, spare: if room > 0 { @locate(stripe, file, size) } else { none } }
-}
-
-// Returns the piece of the device that starts at a file's byte `offset`.
-internal fn Stripe.locate(self, _stripe: Int, file: Id, offset: Size) -> Piece {
-  extents = @inode(file).extents[..]
-  block_size = @device.block_size
-  extent = extents[extents.partition_point(each => each.first_block * block_size <= offset) - 1]
-  skipped = offset - extent.first_block * block_size
-  Piece {
-    group: extent.group,
-    at: extent.run.start * block_size + skipped,
-    size: min(extent.run.count * block_size - skipped, max_piece),
+    bytes.extend(reading.rest)
+    if bytes.size == count { return bytes }
+    reading = Volume.start_read(file.id.stripe, file.id, at + bytes.size, count - bytes.size)
   }
 }
 
-internal fn Stripe.set_size_and_unlock(edit self, stripe: Int, file: Id, size: Size) uses tasks {
-  @inode(file).size = size
+pub fn File.size(self) -> Size uses Volume { Volume.file_size(@id.stripe, @id) }
+
+fn Tail.new(offset: Size, blocks: Blocks, capacity: Size, first_bytes: [u8]) -> Tail {
+  var bytes = List<u8>()
+
+  // Most files stay small, so the first extent only gets memory as it needs it.
+  if offset > 0 { bytes.reserve_exact(min(capacity, max_extent)) }
+  bytes.extend(first_bytes)
+  Tail { offset, blocks, capacity, bytes }
+}
+
+fn Tail.end(self) -> Size { @offset + @bytes.size }
+
+fn Tail.freeze(take self) -> Extent {
+  Extent { offset: @offset, blocks: @blocks, bytes: Frozen.of(take @bytes) }
+}
+
+// Appends if that needs no wait and no blocks. Nobody could see a lock that's taken and released
+// within one visit, so it's enough that the file's is free.
+internal fn Stripe.try_append(edit self, _stripe: Int, file: Id, bytes: [u8]) -> Size? {
+  edit node = @node(file)
+  if not node.lock.is_idle() { return none }
+  edit tail = node.inode().tail
+  if bytes.size > tail.capacity - tail.bytes.size { return none }
+  offset = tail.end()
+  tail.bytes.extend(bytes)
+  offset
+}
+
+internal fn Stripe.try_lock_file(edit self, stripe: Int, file: Id) -> Ending? {
+  if @try_lock(stripe, file, :exclusive) { @ending(stripe, file) } else { none }
+}
+
+internal fn Stripe.ending(self, _stripe: Int, file: Id) -> Ending {
+  tail = @inode(file).tail
+  Ending { size: tail.end(), room: tail.capacity - tail.bytes.size }
+}
+
+// Adds `head` to the file's last block, and then the new extents, which have all of its loose
+// blocks. It also unlocks the file.
+internal fn Stripe.finish_append(
+  edit self,
+  stripe: Int,
+  file: Id,
+  head: [u8],
+  take frozen: List<Extent>,
+  take tail: Tail?,
+) uses tasks {
+  edit inode = @inode(file)
+  inode.tail.bytes.extend(head)
+  if take tail is some(new_tail) {
+    full = replace(edit inode.tail, new_tail)
+    if full.capacity > 0 { inode.frozen.push(full.freeze()) }
+    inode.frozen.append(frozen)
+    inode.loose.clear()
+  }
+
   @unlock(stripe, file, :exclusive)
 }
 
-internal fn Stripe.write(edit self, _stripe: Int, piece: Piece, bytes: [u8]) {
-  @group(piece.group).bytes[piece.at..piece.at + bytes.size].copy_from(bytes)
-}
+internal fn Stripe.file_size(self, _stripe: Int, file: Id) -> Size { @inode(file).tail.end() }
 
-internal fn Stripe.read(self, _stripe: Int, piece: Piece, count: Size, edit out: List<u8>) {
-  out.extend(@group(piece.group).bytes[piece.at..piece.at + count])
+internal fn Stripe.start_read(self, _stripe: Int, file: Id, at: Size, most: Size) -> Reading {
+  Inode { frozen, tail, .. } = @inode(file)
+  var reading = Reading { count: (tail.end() - at).clamp(0, most) }
+  if reading.count == 0 { return reading }
+  end = at + reading.count
+  if at < tail.offset {
+    first = frozen.partition_point(extent => extent.offset <= at) - 1
+    wanted = frozen[first..frozen.partition_point(extent => extent.offset < end)]
+    reading.frozen = copy wanted.first_items(extents_per_visit)
+    if wanted.size > extents_per_visit { return reading }
+  }
+
+  if end > tail.offset {
+    reading.rest = copy tail.bytes[max(at - tail.offset, 0)..end - tail.offset]
+  }
+
+  reading
 }

@@ -49,6 +49,24 @@ test "an append of many pieces reads back the same" {
   }
 }
 
+test "any range of a file with more extents than one visit handles reads back, and all are freed" {
+  with Volume = format(Device { groups: 2, blocks_per_group: 100, block_size: 2, latency: 1ms }) {
+    var session = Session.new()
+    file = session.create("/fx")
+    bytes = List.filled_by(301, i => u8(i % 251))
+    for record in bytes.chunks(2) { session.append(file, record) }
+    for at in [0, 1, 43, 172, 299, 300, 301] {
+      for most in [0, 1, 128, 129, 257, 300, 400] {
+        expect session.read(file, at, most) == bytes[at..].first_items(most)
+      }
+    }
+
+    session.remove("/fx")
+    file.close()
+    expect usage().free_blocks == [100, 100]
+  }
+}
+
 test "threads that append to one file never mix their records, and readers see whole ones" {
   var first = Session.new()
   file = first.create("/fx")

@@ -6,9 +6,14 @@ part of groupfs
 // How many stripes a new file tries, in search of one that has no open files.
 const stripe_tries = 4
 
-// `references` counts the file's name, if it still has one, and its open handles. `extents` has its
-// blocks, in order.
-type Inode { references: Size = 1, size: Size = 0, extents: List<Extent> = [] }
+// `references` counts the file's name, if it still has one, and its open handles. Its bytes are in
+// `frozen` and then `tail`. `loose` has the blocks that are on their way in or out.
+type Inode {
+  tail: Tail = Tail {},
+  frozen: List<Extent> = [],
+  loose: List<Blocks> = [],
+  references: Size = 1,
+}
 
 // An open file, which is closed when it's dropped. It follows the file through renames, and several
 // threads may use it at once. `path` is the one that it was opened by.
@@ -89,15 +94,15 @@ fn keep_open(entry: Entry) -> File? {
 // A cleanup that's interrupted runs again. That's safe here, since the last reference is only given
 // up by the last step.
 fn close_file(file: Id) {
-  if Volume.close_unless_last(file.stripe, file) { return }
-  free_blocks_of(file)
-  Volume.discard_file(file.stripe, file)
+  while Volume.close_file(file.stripe, file) is some(freed) { finish(:give_back(freed)) }
 }
 
-fn Stripe.inode(self, file: Id) -> edit Inode {
-  :file(inode) = edit @node(file).contents else panic("the node isn't a file")
+fn Node.inode(self) -> edit Inode {
+  :file(inode) = edit @contents else panic("the node isn't a file")
   inode
 }
+
+fn Stripe.inode(self, file: Id) -> edit Inode { @node(file).inode() }
 
 internal fn Stripe.has_open_files(self, _stripe: Int) -> Bool { @open_handles > 0 }
 
@@ -108,16 +113,25 @@ internal fn Stripe.open_file(edit self, _stripe: Int, file: Id) {
 
 internal fn Stripe.forget_name(edit self, _stripe: Int, file: Id) { @inode(file).references -= 1 }
 
-// Returns false, and changes nothing, if the caller has the file's last reference.
-internal fn Stripe.close_unless_last(edit self, _stripe: Int, file: Id) -> Bool {
+// Gives up a reference, and returns none. But while the caller has the last one and the file has
+// blocks, this returns some of those instead, and has to be called again.
+internal fn Stripe.close_file(edit self, stripe: Int, file: Id) -> Freed? {
   edit inode = @inode(file)
-  if inode.references == 1 { return false }
-  inode.references -= 1
+  if inode.references > 1 {
+    inode.references -= 1
+  } else {
+    inode.loosen_last_extents()
+    if @pop_loose(stripe, file) is some(freed) { return freed }
+    @discard_node(stripe, file)
+  }
+
   @open_handles -= 1
-  true
+  none
 }
 
-internal fn Stripe.discard_file(edit self, stripe: Int, file: Id) {
-  @open_handles -= 1
-  @discard_node(stripe, file)
+fn Inode.loosen_last_extents(edit self) {
+  if @tail.capacity > 0 { @loose.push(replace(edit @tail, Tail {}).blocks) }
+  while @loose.size < extents_per_visit and @frozen.pop() is some(extent) {
+    @loose.push(extent.blocks)
+  }
 }

@@ -6,28 +6,34 @@
 part of groupfs
 
 // A part of the device, with its own record of free space.
-type Group { space: FreeSpace, bytes: List<u8> }
+type Group { space: FreeSpace }
 
-// Some of a file's blocks. `first_block` is how many of the file's blocks come before them.
-data Extent { first_block: Size, group: Id, run: Run }
+// Blocks that are next to each other on the device.
+data Blocks { group: Size, run: Run }
+
+const no_blocks = Blocks { group: 0, run: Run { start: 0, count: 0 } }
+
+// Runs that are on their way back to one group.
+data Freed { group: Id, runs: List<Run> }
+
+// The blocks that an append has taken for a file, which go back if it's stopped before it ends.
+unique type LooseBlocks { file: Id } cleanup give_back_loose(file)
 
 type Attempt = locked | busy | too_full
 
-fn Group.new(device: Device) -> Group {
-  Group {
-    space: FreeSpace.new(device.blocks_per_group),
-    bytes: List.filled(device.blocks_per_group * device.block_size, u8(0)),
-  }
+fn Group.new(device: Device) -> Group { Group { space: FreeSpace.new(device.blocks_per_group) } }
+
+fn Id.of_group(volume: tasks.Notify, group: Size) -> Id {
+  Id { volume, stripe: first_group_stripe + group, slot: 0 }
 }
 
-fn Session.group_id(self, group: Size) -> Id {
-  Id { volume: @root.volume, stripe: first_group_stripe + group, slot: 0 }
-}
+fn Session.group_id(self, group: Size) -> Id { Id.of_group(@root.volume, group) }
 
-// Adds blocks to a file, or fails and adds none. It only waits if every group with room is in use.
-fn Session.allocate(edit self, file: Id, blocks: Size) {
-  held = @lock_group_with_room(blocks) else return @allocate_across_groups(file, blocks)
-  held.move_blocks_to(file, blocks)
+// Adds loose blocks to a file, and lists them in `taken`, or fails and adds none. It only waits if
+// every group with room is in use.
+fn Session.allocate(edit self, file: Id, blocks: Size, edit taken: List<Blocks>) {
+  held = @lock_group_with_room(blocks) else return @allocate_across_groups(file, blocks, edit taken)
+  held.move_blocks_to(file, blocks, edit taken)
   @wait_for_device()
 }
 
@@ -55,7 +61,7 @@ fn Session.lock_group_with_room(edit self, blocks: Size) -> Held? {
 
 // Adds blocks to a file from as many groups as it takes, or fails and adds none. It keeps each lock
 // until it has enough, so it only fails if the whole device is short of blocks at one instant.
-fn Session.allocate_across_groups(self, file: Id, blocks: Size) {
+fn Session.allocate_across_groups(self, file: Id, blocks: Size, edit taken: List<Blocks>) {
   claim before Session.lock_group(_, next) {
     every Session.lock_group(_, earlier) returned _ { earlier < next }
   }
@@ -70,23 +76,24 @@ fn Session.allocate_across_groups(self, file: Id, blocks: Size) {
   }
 
   if missing > 0 { fail Problem.no_space }
-  for (held, share) in shares { held.move_blocks_to(file, share) }
+  for (held, share) in shares { held.move_blocks_to(file, share, edit taken) }
   @wait_for_device()
 }
 
-fn Held.move_blocks_to(self, file: Id, blocks: Size) {
-  var left = blocks
+fn Held.move_blocks_to(self, file: Id, count: Size, edit taken: List<Blocks>) {
+  var left = count
   while left > 0 {
-    run = Volume.take_run(@id.stripe, @id, left)
-    finish(:add_extent(file, @id, run))
-    left -= run.count
+    blocks = Volume.take_blocks(@id.stripe, @id, left)
+    finish(:add_loose(file, blocks))
+    taken.push(blocks)
+    left -= blocks.run.count
   }
 }
 
-// Gives back the blocks of a file that no other thread can reach. That needs no group's lock, so a
-// close never waits: a holder only relies on there being at least as many blocks as it counted.
-fn free_blocks_of(file: Id) {
-  while Volume.pop_extent(file.stripe, file) is some(extent) { finish(:give_back(extent)) }
+// Giving blocks back needs no group's lock, so a close never waits: a holder only relies on there
+// being at least as many blocks as it counted.
+fn give_back_loose(file: Id) {
+  while Volume.pop_loose(file.stripe, file) is some(freed) { finish(:give_back(freed)) }
 }
 
 // A cancel only cuts the delay short, so a call that has begun to change things always finishes.
@@ -108,30 +115,31 @@ internal fn Stripe.try_lock_with_room(edit self, stripe: Int, group: Id, blocks:
   if @try_lock(stripe, group, :exclusive) { :locked } else { :busy }
 }
 
-internal fn Stripe.take_run(edit self, _stripe: Int, group: Id, most: Size) -> Run {
-  @group(group).space.take_run(most)
+// Takes the blocks for one extent, which may be fewer than `most`.
+internal fn Stripe.take_blocks(edit self, _stripe: Int, group: Id, most: Size) -> Blocks {
+  blocks_per_extent = max(max_extent / @device.block_size, 1)
+  run = @group(group).space.take_run(min(most, blocks_per_extent))
+  Blocks { group: group.stripe - first_group_stripe, run }
 }
 
-internal fn Stripe.give_back(edit self, _stripe: Int, group: Id, run: Run) {
-  @group(group).space.give_back(run)
+internal fn Stripe.give_back(edit self, _stripe: Int, freed: Freed) {
+  edit space = @group(freed.group).space
+  for run in freed.runs { space.give_back(run) }
 }
 
-fn Inode.blocks(self) -> Size {
-  last = @extents.last() else return 0
-  last.first_block + last.run.count
+internal fn Stripe.add_loose(edit self, _stripe: Int, file: Id, blocks: Blocks) {
+  @inode(file).loose.push(blocks)
 }
 
-internal fn Stripe.add_extent(edit self, _stripe: Int, file: Id, group: Id, run: Run) {
-  edit inode = @inode(file)
-  if edit inode.extents.last() is some(last)
-      and last.group == group
-      and last.run.start + last.run.count == run.start {
-    last.run.count += run.count
-  } else {
-    inode.extents.push(Extent { first_block: inode.blocks(), group, run })
+// Takes out the file's last few loose runs that are in one group.
+internal fn Stripe.pop_loose(edit self, _stripe: Int, file: Id) -> Freed? {
+  edit loose = @inode(file).loose
+  group = (try loose.last()).group
+  var runs = List<Run>()
+  while runs.size < extents_per_visit and loose.last() is some(blocks) and blocks.group == group {
+    runs.push(blocks.run)
+    loose.pop()
   }
-}
 
-internal fn Stripe.pop_extent(edit self, _stripe: Int, file: Id) -> Extent? {
-  @inode(file).extents.pop()
+  Freed { group: Id.of_group(file.volume, group), runs }
 }

@@ -64,7 +64,8 @@ test "a thread that waited for a group looks elsewhere if it filled up meanwhile
   _ = tasks.all(
     () => {
       _ = tasks.sleep(1s)
-      busy[1].move_blocks_to(filler.id, 4)
+      var taken = List<Blocks>()
+      busy[1].move_blocks_to(filler.id, 4, edit taken)
       busy.clear()
     },
     () => {

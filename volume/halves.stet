@@ -7,7 +7,7 @@
 part of groupfs
 
 // Each of these is one call of the volume, so it either has run or hasn't.
-type SecondHalf = link(Link) | release_name(Entry) | add_extent(Id, Id, Run) | give_back(Extent)
+type SecondHalf = link(Link) | release_name(Entry) | add_loose(Id, Blocks) | give_back(Freed)
 
 // A name that's to be put in a directory, and the entry that it takes the place of.
 data Link { directory: Id, name: Text, entry: Entry, replaced: Entry? = none }
@@ -22,7 +22,7 @@ fn run_half(half: SecondHalf) {
     :link(link) => Volume.link(link.directory.stripe, link)
     :release_name(Entry { kind: :directory, id }) => Volume.discard_node(id.stripe, id)
     :release_name(Entry { kind: :file, id }) => Volume.forget_name(id.stripe, id)
-    :add_extent(file, group, run) => Volume.add_extent(file.stripe, file, group, run)
-    :give_back(extent) => Volume.give_back(extent.group.stripe, extent.group, extent.run)
+    :add_loose(file, blocks) => Volume.add_loose(file.stripe, file, blocks)
+    :give_back(freed) => Volume.give_back(freed.group.stripe, freed)
   }
 }

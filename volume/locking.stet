@@ -36,14 +36,14 @@ fn Session.lock_directory(self, id: Id, mode: Mode, names: [Str], depth: Size) -
 }
 
 // Locks a file, and returns where it ends.
-fn Session.lock_file(self, file: File) -> (Held, Tail) {
+fn Session.lock_file(self, file: File) -> (Held, Ending) {
   id = file.id
-  if Volume.try_lock_file(id.stripe, id) is some(tail) {
-    return (Held { id, mode: :exclusive }, tail)
+  if Volume.try_lock_file(id.stripe, id) is some(ending) {
+    return (Held { id, mode: :exclusive }, ending)
   }
 
   held = @wait_for_lock(id, :exclusive, :file(file.path))
-  (held, Volume.tail(id.stripe, id))
+  (held, Volume.ending(id.stripe, id))
 }
 
 fn Session.lock_group(self, group: Size) -> Held {
