@@ -8,6 +8,8 @@ part volume/stripes
 part volume/locking
 part volume/halves
 part volume/directories
+part volume/lanes
+part volume/quick
 part volume/files
 part volume/groups
 part volume/contents
@@ -102,6 +104,7 @@ pub unique type Session {
   pub readonly name: Text,
   device: Device,
   root: Id,
+  lane: Size,
   pub readonly group: Size,
   nodes_made: Size,
 }

@@ -18,7 +18,14 @@ data Waiter<Ticket: Plain + Equal> { ticket: Ticket, mode: Mode }
 
 internal fn Lock.new() -> Lock<Ticket> { Lock {} }
 
-internal fn Lock.is_idle(self) -> Bool { @has_room_for(:exclusive) and @line.is_empty() }
+internal fn Lock.is_idle(self) -> Bool { @is_open_to(:exclusive) }
+
+// Whether `try_acquire` would succeed.
+internal fn Lock.is_open_to(self, mode: Mode) -> Bool {
+  claim result == (@line.is_empty() and @could_grant(mode))
+
+  @line.is_empty() and @has_room_for(mode)
+}
 
 internal fn Lock.is_waiting(self, ticket: Ticket) -> Bool {
   @line.any(waiter => waiter.ticket == ticket)
@@ -29,7 +36,7 @@ internal fn Lock.try_acquire(edit self, mode: Mode) -> Bool {
   claim result == (old @line.is_empty() and (old self).could_grant(mode))
   claim if result { @has_granted(old self, mode) } else { identical(self, old self) }
 
-  if not @line.is_empty() or not @has_room_for(mode) { return false }
+  if not @is_open_to(mode) { return false }
   @grant(mode)
   true
 }

@@ -16,4 +16,14 @@ internal fn parse(path: Str) -> List<Str>? {
   names
 }
 
+// Splits a path at its last slash, into its directory and a name that could be in one. The
+// directory isn't checked, and is empty for the root. Returns none if the path doesn't end in such
+// a name.
+internal fn split_last(path: Str) -> (Str, Str)? {
+  if not path.starts_with("/") { return none }
+  (directory, after) = path.cut_last('/')
+  name = try after
+  if name.is_empty() or name == "." or name == ".." { none } else { (directory, name) }
+}
+
 internal fn text(names: [Str]) -> Text { "/" + names.join("/") }

@@ -12,3 +12,12 @@ test "a path's text reads back as the same names" (path: Text) {
   rooted = "/{path}"
   if parse(rooted) is some(names) { expect parse(text(names)) == names }
 }
+
+test "a path's last name is the one that parsing finds" {
+  path = each("", "/", "a") + each("", "/", "/a", "/..") + each("", "/", "/b", "/.", "/..", "/b/")
+  if split_last(path) is some((directory, name)) {
+    expect parse(path) == parse("{directory}/").map(names => names + [name])
+  } else {
+    expect parse(path) is none or path.ends_with("/")
+  }
+}

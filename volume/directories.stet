@@ -1,18 +1,20 @@
 // Walking down the tree, and making, listing and removing directories.
 //
 // A thread only asks for a directory's lock while it holds the parent's. So a thread that holds a
-// parent exclusively knows that nobody is on the way into its children.
+// parent exclusively, and has recalled a child from the lanes, knows that nobody is on the way in.
 
 part of groupfs
 
 // A listing lets go of the latch after this many names, as other directories share it.
 const names_per_page = 256
 
-// What a name in a directory stands for.
-data Entry { kind: Kind, id: Id }
+// What a name in a directory stands for, and which lanes know that.
+data Entry { kind: Kind, id: Id, lanes: LaneSet = 0 }
 
 // A directory that's locked, and what the next name of the path stands for in it.
 type Visit { held: Held, entry: Entry? }
+
+// What a name stood for, unless its directory's lock was busy.
 type VisitAttempt = found(Entry?) | busy
 
 // Makes an empty directory. Of several threads that make the same one, exactly one succeeds.
@@ -30,7 +32,12 @@ pub fn Session.make_directory(edit self, path: Str) fails Problem uses Volume, t
 
 // Returns what a directory held at one instant, sorted by name.
 pub fn Session.list(self, path: Str) -> List<Listed> fails Problem uses Volume, tasks, Clock {
-  names = parse(path)
+  var listing = @list_quickly(path) else @list_under_lock(parse(path))
+  listing.sort_by(listed => listed.name[..])
+  listing
+}
+
+fn Session.list_under_lock(self, names: [Str]) -> List<Listed> {
   directory = @walk(names, names.size, :shared)
   id = directory.held.id
   var listing = List<Listed>()
@@ -38,22 +45,34 @@ pub fn Session.list(self, path: Str) -> List<Listed> fails Problem uses Volume, 
     listing.append(Volume.list_page(id.stripe, id, first))
   }
 
-  _ = take directory
-  listing.sort_by(listed => listed.name[..])
   listing
 }
 
 // Removes a file or an empty directory. A file that's open stays usable until it's closed.
 pub fn Session.remove(self, path: Str) fails Problem uses Volume, tasks, Clock {
+  if @remove_quickly(path) { return }
   names = parse(path)
   name = names.last() else fail :is_root
   parent = @walk_to_parent(names, :exclusive)
+  directory = parent.held.id
   child = parent.entry else fail :not_found
-  if child.kind is :directory and not @is_empty_once_drained(child.id, names) { fail :not_empty }
-  _removed = keep_open(child)
-  Volume.unlink(parent.held.id.stripe, parent.held.id, name)
-  finish(:release_name(child))
+  if child.kind is :directory and not @is_empty_once_drained(directory, child, names) {
+    fail :not_empty
+  }
+
+  Volume.unlink(directory.stripe, directory, name)
+  _unlinked = Unlinked.of(child)
   _ = take parent  // Freeing a large file takes a while, and doesn't need the directory.
+}
+
+// Something that has lost its name, which is given up when this is dropped.
+type Unlinked = file(Unnamed) | directory(Owed)
+
+fn Unlinked.of(entry: Entry) -> Unlinked {
+  match entry.kind {
+    :file => :file(Unnamed { id: entry.id })
+    :directory => :directory(Owed { half: :discard_directory(entry.id) })
+  }
 }
 
 fn parse(path: Str) -> List<Str> { paths.parse(path) else fail Problem.bad_path }
@@ -68,7 +87,7 @@ fn Session.walk(self, names: [Str], depth: Size, mode: Mode) -> Visit {
   for above in 0..depth {
     invariant has_only_locked(names, 0, above)
 
-    child = subdirectory(visit.entry)
+    child = @pass_into(visit.held.id, names[above], visit.entry)
     visit =
       @lock_directory(child, if above + 1 == depth { mode } else { :shared }, names, above + 1)
   }
@@ -82,15 +101,10 @@ fn Session.walk_to_parent(self, names: [Str], mode: Mode) -> Visit {
 
 // Waits for the threads inside a directory to leave it, and says whether it's then empty. The
 // caller holds its parent exclusively, so nobody else can get in, and the answer stays true.
-fn Session.is_empty_once_drained(self, directory: Id, names: [Str]) -> Bool {
-  _visit = @lock_directory(directory, :exclusive, names, names.size)
-  Volume.entry_count(directory.stripe, directory) == 0
-}
-
-fn subdirectory(found: Entry?) -> Id {
-  entry = found else fail Problem.not_found
-  if entry.kind is :file { fail Problem.not_a_directory }
-  entry.id
+fn Session.is_empty_once_drained(self, parent: Id, entry: Entry, names: [Str]) -> Bool {
+  @recall(parent, names, entry)
+  _visit = @lock_directory(entry.id, :exclusive, names, names.size)
+  Volume.entry_count(entry.id.stripe, entry.id) == 0
 }
 
 fn Stripe.entries(self, directory: Id) -> edit Map<Text, Entry> {
@@ -125,7 +139,7 @@ internal fn Stripe.list_page(self, _stripe: Int, directory: Id, first: Size) -> 
 
 internal fn Stripe.link(edit self, _stripe: Int, link: Link) {
   replaced = @entries(link.directory).put(link.name, link.entry)
-  if replaced != link.replaced { panic("a directory changed while it was locked") }
+  if replaced?.id != link.replaced { panic("a directory changed while it was locked") }
 }
 
 internal fn Stripe.unlink(edit self, _stripe: Int, directory: Id, name: Str) {

@@ -12,12 +12,17 @@ type Inode {
   tail: Tail = Tail {},
   frozen: List<Extent> = [],
   loose: List<Blocks> = [],
-  references: Size = 1,
+  references: Size,
 }
 
 // An open file, which is closed when it's dropped. It follows the file through renames, and several
 // threads may use it at once. `path` is the one that it was opened by.
-pub unique type File { id: Id, pub readonly path: Text } cleanup close_file(id)
+pub unique type File { id: Id, pub readonly path: Text } cleanup release(id, :handle)
+
+// A file that counts a name which no directory has, until this is dropped.
+unique type Unnamed { id: Id } cleanup release(id, :name)
+
+type Reference = name | handle
 
 // Creates an empty file and opens it, or fails if the name is in use. Of several threads that
 // create the same name, exactly one succeeds.
@@ -29,6 +34,7 @@ pub fn Session.create(edit self, path: Str) -> File fails Problem uses Volume, t
     }
   }
 
+  if @create_quickly(path) is some(file) { return file }
   names = parse(path)
   name = names.last() else fail :exists
   parent = @walk_to_parent(names, :exclusive)
@@ -38,21 +44,27 @@ pub fn Session.create(edit self, path: Str) -> File fails Problem uses Volume, t
 
 // Opens a file that exists.
 pub fn Session.open(self, path: Str) -> File fails Problem uses Volume, tasks, Clock {
+  if @open_quickly(path) is some(file) { return file }
   names = parse(path)
   if names.is_empty() { fail :is_a_directory }
   parent = @walk_to_parent(names, :shared)
-  open_entry(parent.entry else fail :not_found, path)
+  open_held_entry(parent.entry else fail :not_found, path)
 }
 
 // Opens a file, and creates it first if there's none. Threads that do this at once get the same
 // file.
 pub fn Session.open_or_create(edit self, path: Str) -> File fails Problem
     uses Volume, tasks, Clock {
+  quick = @open_quickly(path) catch :not_found {
+    @create_quickly(path) catch :exists { none }
+  }
+
+  if take quick is some(file) { return file }
   names = parse(path)
   name = names.last() else fail :is_a_directory
   parent = @walk_to_parent(names, :exclusive)
   match parent.entry {
-    some(entry) => open_entry(entry, path)
+    some(entry) => open_held_entry(entry, path)
     none => @create_in(parent.held.id, name, path)
   }
 }
@@ -62,10 +74,19 @@ pub fn File.close(take self) uses Volume {}
 
 // The caller holds `parent` exclusively, and has seen that the name is free.
 fn Session.create_in(edit self, parent: Id, name: Str, path: Str) -> File {
-  entry = Entry { kind: :file, id: Volume.add_node(@pick_file_stripe(), :file(Inode {})) }
-  finish(:link(Link { directory: parent, name, entry }))
-  open_entry(entry, path)
+  (file, unnamed) = @new_file(path)
+  Volume.link(parent.stripe, Link { directory: parent, name, entry: file.entry() })
+  unnamed.cancel_cleanup()
+  file
 }
+
+// Makes a file and opens it. Once it's in a directory, cancel the cleanup of its Unnamed.
+fn Session.new_file(edit self, take path: Text) -> (File, Unnamed) {
+  id = Volume.add_file(@pick_file_stripe())
+  (File { id, path }, Unnamed { id })
+}
+
+fn File.entry(self) -> Entry { Entry { kind: :file, id: @id } }
 
 // Each append takes the latch of its file's stripe, so open files are kept apart where possible.
 fn Session.pick_file_stripe(edit self) -> Size {
@@ -79,22 +100,21 @@ fn Session.pick_file_stripe(edit self) -> Size {
   stripe
 }
 
-// The caller holds the lock of the entry's directory, so the file can't go away first.
-fn open_entry(entry: Entry, path: Str) -> File {
+// Returns none if the file has been removed and freed since the entry was read.
+fn open_entry(entry: Entry, take path: Text) -> File? {
   if entry.kind is :directory { fail Problem.is_a_directory }
-  Volume.open_file(entry.id.stripe, entry.id)
-  File { id: entry.id, path }
+  if Volume.try_open(entry.id.stripe, entry.id) { File { id: entry.id, path } } else { none }
 }
 
-// Keeps a file open while its name is unlinked, so that it's always a close that frees a file.
-fn keep_open(entry: Entry) -> File? {
-  if entry.kind is :file { open_entry(entry, "") } else { none }
+// The caller holds the lock of the entry's directory, so the file can't go away first.
+fn open_held_entry(entry: Entry, path: Str) -> File {
+  open_entry(entry, path) else panic("a file was freed while it had a name")
 }
 
-// A cleanup that's interrupted runs again. That's safe here, since the last reference is only given
-// up by the last step.
-fn close_file(file: Id) {
-  while Volume.close_file(file.stripe, file) is some(freed) { finish(:give_back(freed)) }
+// A cleanup that's interrupted runs again. That's safe here, since the reference is only given up
+// by the last step.
+fn release(file: Id, reference: Reference) {
+  while Volume.release(file.stripe, file, reference) is some(freed) { finish(:give_back(freed)) }
 }
 
 fn Node.inode(self) -> edit Inode {
@@ -106,26 +126,34 @@ fn Stripe.inode(self, file: Id) -> edit Inode { @node(file).inode() }
 
 internal fn Stripe.has_open_files(self, _stripe: Int) -> Bool { @open_handles > 0 }
 
-internal fn Stripe.open_file(edit self, _stripe: Int, file: Id) {
-  @inode(file).references += 1
+// The new file counts one name and one handle.
+internal fn Stripe.add_file(edit self, stripe: Int) -> Id {
   @open_handles += 1
+  @add_node(stripe, :file(Inode { references: 2 }))
 }
 
-internal fn Stripe.forget_name(edit self, _stripe: Int, file: Id) { @inode(file).references -= 1 }
+internal fn Stripe.try_open(edit self, _stripe: Int, file: Id) -> Bool {
+  edit node = @node(file)
+  if node.generation != file.generation { return false }
+  node.inode().references += 1
+  @open_handles += 1
+  true
+}
 
 // Gives up a reference, and returns none. But while the caller has the last one and the file has
 // blocks, this returns some of those instead, and has to be called again.
-internal fn Stripe.close_file(edit self, stripe: Int, file: Id) -> Freed? {
-  edit inode = @inode(file)
-  if inode.references > 1 {
-    inode.references -= 1
+internal fn Stripe.release(edit self, stripe: Int, file: Id, reference: Reference) -> Freed? {
+  edit node = @node(file)
+  if node.inode().references > 1 {
+    node.inode().references -= 1
   } else {
-    inode.loosen_last_extents()
+    node.generation = file.generation + 1  // Nobody can open it from here on.
+    node.inode().loosen_last_extents()
     if @pop_loose(stripe, file) is some(freed) { return freed }
     @discard_node(stripe, file)
   }
 
-  @open_handles -= 1
+  if reference is :handle { @open_handles -= 1 }
   none
 }
 

@@ -7,10 +7,16 @@
 part of groupfs
 
 // Each of these is one call of the volume, so it either has run or hasn't.
-type SecondHalf = link(Link) | release_name(Entry) | add_loose(Id, Blocks) | give_back(Freed)
+type SecondHalf =
+  | link(Link)
+  | discard_directory(Id)
+  | add_loose(Id, Blocks)
+  | give_back(Freed)
+  | teach(Route, Id)
+  | unmark(Route)
 
-// A name that's to be put in a directory, and the entry that it takes the place of.
-data Link { directory: Id, name: Text, entry: Entry, replaced: Entry? = none }
+// A name that's to be put in a directory, and the node that it takes the place of.
+data Link { directory: Id, name: Text, entry: Entry, replaced: Id? = none }
 
 // Build this as the very next thing after the first half. A thread isn't stopped in between.
 unique type Owed { half: SecondHalf } cleanup run_half(half)
@@ -20,9 +26,10 @@ fn finish(take half: SecondHalf) { _owed = Owed { half } }
 fn run_half(half: SecondHalf) {
   match half {
     :link(link) => Volume.link(link.directory.stripe, link)
-    :release_name(Entry { kind: :directory, id }) => Volume.discard_node(id.stripe, id)
-    :release_name(Entry { kind: :file, id }) => Volume.forget_name(id.stripe, id)
+    :discard_directory(id) => Volume.discard_node(id.stripe, id)
     :add_loose(file, blocks) => Volume.add_loose(file.stripe, file, blocks)
     :give_back(freed) => Volume.give_back(freed.group.stripe, freed)
+    :teach(route, child) => Volume.add_route(first_lane_stripe + route.lane, route, child)
+    :unmark(route) => Volume.mark_route(route.parent.stripe, route, false)
   }
 }

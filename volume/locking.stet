@@ -1,7 +1,8 @@
 // Taking a node's lock, and waiting for it if need be.
 //
 // A call takes either directories' locks, in the order of order.stet, or one file's lock and then
-// groups' locks in rising order. No call takes both kinds, and none is held between calls.
+// groups' locks in rising order. No call takes both kinds, and none is held between calls. The lock
+// of a lane's share may be taken at any point, since its holders never wait.
 //
 // Most of a call's time goes to latches. So if a lock is free, it's taken in the same visit to its
 // stripe that reads what the caller needs next.
@@ -50,6 +51,12 @@ fn Session.lock_group(self, group: Size) -> Held {
   id = @group_id(group)
   if Volume.try_lock(id.stripe, id, :exclusive) { return Held { id, mode: :exclusive } }
   @wait_for_lock(id, :exclusive, :group(group))
+}
+
+// Locks a lane's share of the directory at `names`, against the walks that pass through it.
+fn Session.lock_share(self, id: Id, names: [Str]) -> Held {
+  if Volume.try_lock(id.stripe, id, :exclusive) { return Held { id, mode: :exclusive } }
+  @wait_for_lock(id, :exclusive, :directory(paths.text(names)))
 }
 
 fn Session.wait_for_lock(self, id: Id, mode: Mode, place: Place) -> Held {

@@ -31,8 +31,8 @@ pub fn Session.rename(self, from: Str, to: Str, existing: Existing = :replace) f
     }
   }
 
-  _replaced = if move.target.entry is some(replaced) { keep_open(replaced) } else { none }
-  move.commit(entry, source[source.size - 1], target[target.size - 1])
+  @recall(move.source.parent, source, entry)
+  _replaced = move.commit(entry, source[source.size - 1], target[target.size - 1])
   _ = take move  // Freeing a large file takes a while, and doesn't need the directories.
 }
 
@@ -48,7 +48,7 @@ pub fn Session.rotate(edit self, path: Str, to: Str) -> File fails Problem
   if entry.kind is :directory { fail :is_a_directory }
 
   name = source[source.size - 1]
-  move.commit(entry, name, target[target.size - 1])
+  _ = move.commit(entry, name, target[target.size - 1])
   @create_in(move.source.parent, name, path)
 }
 
@@ -122,7 +122,7 @@ fn Session.lock_end(self, fork: Id, names: [Str], fork_depth: Size, may_replace:
   for depth in fork_depth + 1..names.size {
     invariant has_only_locked(names, fork_depth + 1, depth - 1)
 
-    parent = subdirectory(entry)
+    parent = @pass_into(parent, names[depth - 1], entry)
     mode: Mode = if depth + 1 == names.size { :exclusive } else { :shared }
     visit = @lock_directory(parent, mode, names, depth)
     entry = visit.entry
@@ -130,15 +130,19 @@ fn Session.lock_end(self, fork: Id, names: [Str], fork_depth: Size, may_replace:
   }
 
   is_empty_directory = may_replace
-    and entry is some(Entry { kind: :directory, id })
-    and @is_empty_once_drained(id, names)
+    and entry is some(last)
+    and last.kind is :directory
+    and @is_empty_once_drained(parent, last, names)
   End { parent, entry, is_empty_directory, visits }
 }
 
-// Whatever this replaces has to be a drained directory, or a file that's kept open.
-fn Move.commit(self, entry: Entry, old_name: Str, new_name: Str) {
-  link = Link { directory: @target.parent, name: new_name, entry, replaced: @target.entry }
+// No lane may know either name, and a directory that this replaces has to be drained. Returns what
+// it replaced.
+fn Move.commit(self, moved: Entry, old_name: Str, new_name: Str) -> Unlinked? {
+  entry = Entry { ..moved, lanes: 0 }
+  link = Link { directory: @target.parent, name: new_name, entry, replaced: @target.entry?.id }
   Volume.unlink(@source.parent.stripe, @source.parent, old_name)
-  _release = @target.entry.map(replaced => Owed { half: :release_name(replaced) })
+  replaced = @target.entry.map(Unlinked.of)
   finish(:link(link))
+  replaced
 }

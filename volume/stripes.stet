@@ -1,9 +1,9 @@
 // Where the volume's state lives.
 //
-// Every directory, file and allocation group is a *node*, with a lock of its own. The nodes are
-// spread over *stripes*. The runtime guards each stripe with a *latch* for the length of one of its
-// methods, so those are all short, and never wait. Each takes the number of its stripe first, which
-// is how a call finds it.
+// Every directory, file, allocation group and share is a *node*, with a lock of its own. The nodes
+// are spread over *stripes*. The runtime guards each stripe with a *latch* for the length of one of
+// its methods, so those are all short, and never wait. Each takes the number of its stripe first,
+// which is how a call finds it.
 
 part of groupfs
 
@@ -11,7 +11,13 @@ part of groupfs
 const root_stripe = 0
 const first_directory_stripe = 1
 const directory_stripes = 31
-const first_file_stripe = first_directory_stripe + directory_stripes
+
+// Each lane has a stripe to itself, and a bit in a LaneSet.
+const first_lane_stripe = first_directory_stripe + directory_stripes
+const lanes = 16
+type LaneSet = u16
+
+const first_file_stripe = first_lane_stripe + lanes
 const file_stripes = 64
 
 // Each group is the only node in its stripe.
@@ -19,11 +25,18 @@ const first_group_stripe = first_file_stripe + file_stripes
 
 fn Device.stripe_count(self) -> Size { first_group_stripe + @groups }
 
-// Says where a node is. `volume` is a key that no other volume has.
-data Id { volume: tasks.Notify, stripe: Size, slot: Size }
+// Says where a node is. `volume` is a key that no other volume has, and `generation` tells a file
+// from the earlier ones in its slot.
+data Id { volume: tasks.Notify, stripe: Size, slot: Size, generation: Size = 0 }
 
-type Node { lock: Lock<tasks.Notify> = Lock.new(), contents: Contents }
-type Contents = vacant | directory(Map<Text, Entry>) | file(Inode) | group(Box<Group>)
+type Node { lock: Lock<tasks.Notify> = Lock.new(), generation: Size = 0, contents: Contents }
+
+type Contents =
+  | vacant
+  | directory(Map<Text, Entry>)
+  | file(Inode)
+  | group(Box<Group>)
+  | share(Share)
 
 // One part of a volume's state, from `format`.
 pub port type Stripe {
@@ -32,6 +45,7 @@ pub port type Stripe {
   device: Device,
   nodes: List<Node> = [],
   vacant_slots: List<Size> = [],
+  share_slots: List<Size?> = [],
   sessions_started: Size = 0,
   open_handles: Size = 0,
   waits: Tally = Tally.new(),
@@ -40,9 +54,17 @@ pub port type Stripe {
   _padding: [u8; 128] = [0; 128],
 }
 
-fn Stripe.node(self, id: Id) -> edit Node {
+fn Stripe.check_volume(self, id: Id) {
   if id.volume != @volume { panic("a session or a file was used with another volume") }
+}
+
+fn Stripe.node(self, id: Id) -> edit Node {
+  @check_volume(id)
   @nodes[id.slot]
+}
+
+fn Stripe.id_of(self, slot: Size) -> Id {
+  Id { volume: @volume, stripe: @number, slot, generation: @nodes[slot].generation }
 }
 
 internal fn Stripe.add_node(edit self, _stripe: Int, take contents: Contents) -> Id {
@@ -53,7 +75,7 @@ internal fn Stripe.add_node(edit self, _stripe: Int, take contents: Contents) ->
 
   slot = @vacant_slots.remove(@vacant_slots.size - 1)
   @nodes[slot].contents = contents
-  Id { volume: @volume, stripe: @number, slot }
+  @id_of(slot)
 }
 
 internal fn Stripe.discard_node(edit self, _stripe: Int, id: Id) {
@@ -74,6 +96,7 @@ internal fn Stripe.start_session(edit self, _stripe: Int) -> Session {
     name: "session {number}",
     device: @device,
     root: Id { volume: @volume, stripe: root_stripe, slot: 0 },
+    lane: number % lanes,
     group: number % @device.groups,
     nodes_made: number * 7,
   }
@@ -82,7 +105,7 @@ internal fn Stripe.start_session(edit self, _stripe: Int) -> Session {
 internal fn Stripe.add_usage(self, _stripe: Int, edit total: Usage) {
   for node in @nodes {
     match node.contents {
-      :vacant => {}
+      :vacant | :share(_) => {}
       :directory(_) => total.directories += 1
       :file(_) => total.files += 1
       :group(group) => total.free_blocks.push(group.space.free_blocks)

@@ -1,0 +1,117 @@
+// Walking without touching the directories that every thread passes.
+//
+// Each session belongs to a *lane*, which has a *share* of every directory that its sessions have
+// walked through. A share is a lock, and a copy of the names of the subdirectories that they took.
+// A walk hands locks from parent to child along its lane's shares, and ends holding the last one
+// until it has been into the directory that it wants. So walks in different lanes never meet.
+//
+// A directory's entry says which lanes know it. Before that name is removed or moved, it's recalled
+// from each of them, under the exclusive lock of the parent's share.
+//
+// A thread that holds a share never waits for anything. If a lock is busy or a name isn't in the
+// lane, it lets go, and starts again from the root with the directories' own locks, which also
+// teaches the lane. So shares come last in the order of locks.
+
+part of groupfs
+
+type Share { subdirectories: Map<Text, Id> = Map() }
+
+// A directory that can't be moved or removed until this is dropped. The root needs no lock for
+// that.
+type Reached { directory: Id, parent_share: Held? }
+
+// One name of a directory, in one lane.
+data Route { lane: Size, parent: Id, name: Text }
+
+// Returns none if the lane doesn't know the way, or a name on it is being recalled.
+fn Session.reach(self, directory: Str) -> Reached? {
+  if directory.is_empty() { return Reached { directory: @root, parent_share: none } }
+  (id, share) = try Volume.walk_lane(first_lane_stripe + @lane, @root, directory)
+  Reached { directory: id, parent_share: Held { id: share, mode: :shared } }
+}
+
+// Returns the subdirectory that a name stands for, and teaches it to the session's lane. The caller
+// holds `parent`.
+fn Session.pass_into(self, parent: Id, name: Str, found: Entry?) -> Id {
+  entry = found else fail Problem.not_found
+  if entry.kind is :file { fail Problem.not_a_directory }
+  if not entry.is_known_in(@lane) {
+    route = Route { lane: @lane, parent, name }
+    Volume.mark_route(parent.stripe, route, true)
+    finish(:teach(route, entry.id))
+  }
+
+  entry.id
+}
+
+// Makes every lane forget the last name of a path, once the walks that have used it are over. The
+// caller holds `parent` exclusively, so no lane can learn it again.
+fn Session.recall(self, parent: Id, names: [Str], entry: Entry) {
+  last = names.size - 1
+  for lane in 0..lanes {
+    if not entry.is_known_in(lane) { continue }
+    route = Route { lane, parent, name: names[last] }
+    share = Volume.share_of(first_lane_stripe + lane, parent)
+    _held = @lock_share(share, names[..last])
+    Volume.forget_route(share.stripe, share, route.name)
+    finish(:unmark(route))
+  }
+}
+
+fn Entry.is_known_in(self, lane: Size) -> Bool { (@lanes >> lane) & 1 == 1 }
+
+// Numbers the directories with few gaps. One that takes over a removed directory's number also gets
+// its shares, which are empty by then.
+fn Id.directory_number(self) -> Size { @slot * first_lane_stripe + @stripe }
+
+fn Node.share(self) -> edit Share {
+  :share(share) = edit @contents else panic("the node isn't a share")
+  share
+}
+
+// Returns the directory that a path leads to, and the share of its parent, which is left locked.
+// The shares before that are locked and let go within this visit, so it's enough that they could
+// be.
+internal fn Stripe.walk_lane(edit self, stripe: Int, root: Id, path: Str) -> (Id, Id)? {
+  @check_volume(root)
+  var directory = root, last: Size? = none
+  for name in path.split('/') {
+    if name.is_empty() { continue }
+    slot = try @share_slot(directory)
+    node = @nodes[slot]
+    if not node.lock.is_open_to(:shared) { return none }
+    directory = try node.share().subdirectories.get(name)
+    last = slot
+  }
+
+  share = @id_of(try last)
+  if @try_lock(stripe, share, :shared) { (directory, share) } else { none }
+}
+
+fn Stripe.share_slot(self, directory: Id) -> Size? {
+  try @share_slots.get(directory.directory_number())
+}
+
+// Returns the lane's share of a directory, which is made if there's none.
+internal fn Stripe.share_of(edit self, stripe: Int, directory: Id) -> Id {
+  if @share_slot(directory) is some(slot) { return @id_of(slot) }
+  share = @add_node(stripe, :share(Share {}))
+  @share_slots.grow_to(directory.directory_number() + 1, none)
+  @share_slots[directory.directory_number()] = share.slot
+  share
+}
+
+internal fn Stripe.add_route(edit self, stripe: Int, route: Route, child: Id) {
+  share = @share_of(stripe, route.parent)
+  @node(share).share().subdirectories[route.name] = child
+}
+
+internal fn Stripe.forget_route(edit self, _stripe: Int, share: Id, name: Str) {
+  @node(share).share().subdirectories.swap_remove(name)
+}
+
+internal fn Stripe.mark_route(edit self, _stripe: Int, route: Route, is_known: Bool) {
+  edit entry = @entries(route.parent)[route.name]
+  bit = LaneSet(1) << route.lane
+  entry.lanes = if is_known { entry.lanes | bit } else { entry.lanes & ~bit }
+}
