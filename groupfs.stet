@@ -14,6 +14,7 @@ part volume/files
 part volume/groups
 part volume/contents
 part volume/renames
+part volume/quick_moves
 part volume/proved
 
 import tasks

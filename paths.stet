@@ -26,4 +26,15 @@ internal fn split_last(path: Str) -> (Str, Str)? {
   if name.is_empty() or name == "." or name == ".." { none } else { (directory, name) }
 }
 
+// Whether the directory at `a` is locked before the one at `b`, as order.stet has it.
+internal fn precedes(a: Str, b: Str) -> Bool {
+  var left = a, right = b
+  loop {
+    (left_name, left_rest) = left.trim_start_chars("/").cut('/')
+    (right_name, right_rest) = right.trim_start_chars("/").cut('/')
+    if left_name != right_name or left_name.is_empty() { return left_name < right_name }
+    (left, right) = (left_rest else "", right_rest else "")
+  }
+}
+
 internal fn text(names: [Str]) -> Text { "/" + names.join("/") }

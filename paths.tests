@@ -21,3 +21,9 @@ test "a path's last name is the one that parsing finds" {
     expect parse(path) is none or path.ends_with("/")
   }
 }
+
+test "directories are in the order of their names, however their paths are spelled" {
+  all = ["", "/", "/a", "//a/", "/a/b", "/a//c", "/a-b", "/ab", "/b", "/b/a"]
+  (a, b) = (each(all), each(all))
+  expect precedes(a, b) == ((parse(a) else []) < (parse(b) else []))
+}

@@ -9,6 +9,7 @@ part of groupfs
 // Each of these is one call of the volume, so it either has run or hasn't.
 type SecondHalf =
   | link(Link)
+  | set_and_unlock(Id, Text, Entry?)
   | discard_directory(Id)
   | add_loose(Id, Blocks)
   | give_back(Freed)
@@ -26,6 +27,7 @@ fn finish(take half: SecondHalf) { _owed = Owed { half } }
 fn run_half(half: SecondHalf) {
   match half {
     :link(link) => Volume.link(link.directory.stripe, link)
+    :set_and_unlock(id, name, entry) => Volume.set_and_unlock(id.stripe, id, name, entry)
     :discard_directory(id) => Volume.discard_node(id.stripe, id)
     :add_loose(file, blocks) => Volume.add_loose(file.stripe, file, blocks)
     :give_back(freed) => Volume.give_back(freed.group.stripe, freed)

@@ -14,7 +14,9 @@
 
 part of groupfs
 
-type Share { subdirectories: Map<Text, Id> = Map() }
+// `above` is the slot of the share that the last walk came from. It can't change while that one is
+// held.
+type Share { subdirectories: Map<Text, Id> = Map(), above: Size? = none }
 
 // A directory that can't be moved or removed until this is dropped. The root needs no lock for
 // that.
@@ -70,22 +72,28 @@ fn Node.share(self) -> edit Share {
 }
 
 // Returns the directory that a path leads to, and the share of its parent, which is left locked.
-// The shares before that are locked and let go within this visit, so it's enough that they could
-// be.
 internal fn Stripe.walk_lane(edit self, stripe: Int, root: Id, path: Str) -> (Id, Id)? {
+  (directory, last) = try @follow(root, path)
+  share = @id_of(try last)
+  if @try_lock(stripe, share, :shared) { (directory, share) } else { none }
+}
+
+// Returns the directory that a path leads to, and the slot of the last share on the way. Nobody
+// could see a lock that's handed on within one visit, so it's enough that each could be taken.
+fn Stripe.follow(edit self, root: Id, path: Str) -> (Id, Size?)? {
   @check_volume(root)
   var directory = root, last: Size? = none
   for name in path.split('/') {
     if name.is_empty() { continue }
     slot = try @share_slot(directory)
-    node = @nodes[slot]
+    edit node = @nodes[slot]
     if not node.lock.is_open_to(:shared) { return none }
+    node.share().above = last
     directory = try node.share().subdirectories.get(name)
     last = slot
   }
 
-  share = @id_of(try last)
-  if @try_lock(stripe, share, :shared) { (directory, share) } else { none }
+  (directory, last)
 }
 
 fn Stripe.share_slot(self, directory: Id) -> Size? {

@@ -98,9 +98,12 @@ internal fn Stripe.try_lock(edit self, _stripe: Int, id: Id, mode: Mode) -> Bool
 }
 
 internal fn Stripe.unlock(edit self, _stripe: Int, id: Id, mode: Mode) uses tasks {
-  edit node = @node(id)
-  node.lock.release(mode)
-  node.wake_admitted()
+  @node(id).unlock(mode)
+}
+
+fn Node.unlock(edit self, mode: Mode) {
+  @lock.release(mode)
+  @wake_admitted()
 }
 
 internal fn Stripe.join_line(edit self, _stripe: Int, id: Id, mode: Mode, ticket: tasks.Notify)

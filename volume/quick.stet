@@ -7,12 +7,12 @@
 part of groupfs
 
 // What a name has to stand for, if a change to it is to go ahead.
-type Wanted = nothing | file
+type Wanted = nothing | file | file_or_nothing
 
 table Wanted.is_met_by(self, found: Kind?) -> Bool {
-  :nothing | none  => true
-  :file    | :file => true
-  _        | _     => false
+  :nothing or :file_or_nothing | none  => true
+  :file or :file_or_nothing    | :file => true
+  _                            | _     => false
 }
 
 fn Session.create_quickly(edit self, path: Str) -> File? fails Problem {

@@ -20,6 +20,8 @@ type End { parent: Id, entry: Entry?, is_empty_directory: Bool, visits: List<Vis
 // an empty directory.
 pub fn Session.rename(self, from: Str, to: Str, existing: Existing = :replace) fails Problem
     uses Volume, tasks, Clock {
+  at_target: Wanted = if existing is :replace { :file_or_nothing } else { :nothing }
+  if @move_quickly(from, to, at_target, none) { return }
   source = parse(from)
   target = parse(to)
   move = @lock_move(source, target, existing) else return
@@ -40,6 +42,7 @@ pub fn Session.rename(self, from: Str, to: Str, existing: Existing = :replace) f
 // other thread finds the old name missing. Handles that are already open stay with the moved file.
 pub fn Session.rotate(edit self, path: Str, to: Str) -> File fails Problem
     uses Volume, tasks, Clock {
+  if @rotate_quickly(path, to) is some(file) { return file }
   source = parse(path)
   target = parse(to)
   move = @lock_move(source, target, :refuse) else panic("a move onto itself wasn't refused")
