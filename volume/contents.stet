@@ -31,14 +31,21 @@ data Ending { size: Size, room: Size }
 // than one visit handles, that's fewer than the `count` bytes that the read will return.
 data Reading { count: Size, frozen: List<Extent> = [], rest: List<u8> = [] }
 
+type AppendAttempt = appended(Size) | needs_blocks | busy
+
 // Adds bytes to the end of a file, and returns the offset of the first. They all appear at once,
 // and a call that fails adds none.
 pub fn Session.append(edit self, file: File, bytes: [u8]) -> ignorable Size fails Problem
     uses Volume, tasks, Clock {
   require file.id.volume == @root.volume
 
-  if @device.latency == 0s and Volume.try_append(file.id.stripe, file.id, bytes) is some(offset) {
-    return offset
+  if @device.latency > 0s { return @append_under_lock(file, bytes) }
+  for _ in 0..quick_tries {
+    match Volume.try_append(file.id.stripe, file.id, bytes) {
+      :appended(offset) => return offset
+      :needs_blocks => break
+      :busy => @wait_until_free(file.id, :exclusive, :file(file.path))
+    }
   }
 
   @append_under_lock(file, bytes)
@@ -114,14 +121,14 @@ fn Tail.freeze(take self) -> Extent {
 
 // Appends if that needs no wait and no blocks. Nobody could see a lock that's taken and released
 // within one visit, so it's enough that the file's is free.
-internal fn Stripe.try_append(edit self, _stripe: Int, file: Id, bytes: [u8]) -> Size? {
+internal fn Stripe.try_append(edit self, _stripe: Int, file: Id, bytes: [u8]) -> AppendAttempt {
   edit node = @node(file)
-  if not node.lock.is_idle() { return none }
+  if not node.lock.is_idle() { return :busy }
   edit tail = node.inode().tail
-  if bytes.size > tail.capacity - tail.bytes.size { return none }
+  if bytes.size > tail.capacity - tail.bytes.size { return :needs_blocks }
   offset = tail.end()
   tail.bytes.extend(bytes)
-  offset
+  :appended(offset)
 }
 
 internal fn Stripe.try_lock_file(edit self, stripe: Int, file: Id) -> Ending? {

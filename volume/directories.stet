@@ -14,8 +14,8 @@ data Entry { kind: Kind, id: Id, lanes: LaneSet = 0 }
 // A directory that's locked, and what the next name of the path stands for in it.
 type Visit { held: Held, entry: Entry? }
 
-// What a name stood for, unless its directory's lock was busy.
-type VisitAttempt = found(Entry?) | busy
+// What a name stood for. A visit returns none in place of this if the directory's lock was busy.
+data Found { entry: Entry? }
 
 // Makes an empty directory. Of several threads that make the same one, exactly one succeeds.
 pub fn Session.make_directory(edit self, path: Str) fails Problem uses Volume, tasks, Clock {
@@ -118,8 +118,9 @@ internal fn Stripe.try_visit(
   directory: Id,
   mode: Mode,
   name: Str?,
-) -> VisitAttempt {
-  if @try_lock(stripe, directory, mode) { :found(@look_up(stripe, directory, name)) } else { :busy }
+) -> Found? {
+  if not @try_lock(stripe, directory, mode) { return none }
+  Found { entry: @look_up(stripe, directory, name) }
 }
 
 internal fn Stripe.look_up(self, _stripe: Int, directory: Id, name: Str?) -> Entry? {

@@ -8,9 +8,9 @@
 // A directory's entry says which lanes know it. Before that name is removed or moved, it's recalled
 // from each of them, under the exclusive lock of the parent's share.
 //
-// A thread that holds a share never waits for anything. If a lock is busy or a name isn't in the
-// lane, it lets go, and starts again from the root with the directories' own locks, which also
-// teaches the lane. So shares come last in the order of locks.
+// A thread that holds a share never waits for anything. So shares come last in the order of locks.
+// If a name isn't in the lane, the walk starts again from the root with the directories' own locks,
+// which also teaches the lane.
 
 part of groupfs
 

@@ -14,21 +14,23 @@ const retries = 7
 // A lock that this thread holds, until the value is dropped.
 unique type Held { id: Id, mode: Mode } cleanup unlock(id, mode)
 
+// Stands for a thread in a lock's line. One that doesn't keep the lock only wants to hear that its
+// turn has come.
+data Ticket { key: tasks.Notify, mode: Mode, keeps_lock: Bool }
+
 // A place in a lock's line, which is given up if the value is dropped.
-unique type InLine { id: Id, mode: Mode, ticket: tasks.Notify } cleanup withdraw(id, mode, ticket)
+unique type InLine { id: Id, ticket: Ticket } cleanup withdraw(id, ticket)
 
 fn unlock(id: Id, mode: Mode) { Volume.unlock(id.stripe, id, mode) }
 
-fn withdraw(id: Id, mode: Mode, ticket: tasks.Notify) {
-  Volume.withdraw(id.stripe, id, mode, ticket)
-}
+fn withdraw(id: Id, ticket: Ticket) { Volume.withdraw(id.stripe, id, ticket) }
 
 // Locks the directory that the first `depth` names of a path lead to, and looks up the next one.
 fn Session.lock_directory(self, id: Id, mode: Mode, names: [Str], depth: Size) -> Visit {
   claim if succeeds { result.held.id == id and result.held.mode == mode }
 
   next = names.get(depth)
-  if Volume.try_visit(id.stripe, id, mode, next) is :found(entry) {
+  if Volume.try_visit(id.stripe, id, mode, next) is some(Found { entry }) {
     return Visit { held: Held { id, mode }, entry }
   }
 
@@ -61,36 +63,58 @@ fn Session.lock_share(self, id: Id, names: [Str]) -> Held {
 
 fn Session.wait_for_lock(self, id: Id, mode: Mode, place: Place) -> Held {
   start = Clock.monotonic()
-  held = retry_briefly(id, mode) else wait_in_line(id, mode)
+  var held = retry_briefly(() => {
+    if Volume.try_lock(id.stripe, id, mode) { Held { id, mode } } else { none }
+  })
 
-  // The record goes in the thread's own group, since the lock's stripe is already in demand.
-  Volume.record_wait(@group_id(@group).stripe, @name, place, Clock.monotonic() - start)
+  if held is none and wait_in_line(id, mode, keeps_lock: true) { held = Held { id, mode } }
+  @record_wait(place, start)
   held else fail Problem.canceled
+}
+
+// Waits for a turn at a lock, and doesn't take it. A lock that's handed to a sleeping thread stays
+// busy until that wakes, so everyone else joins the line too, and the line never empties. The
+// caller holds no lock, and tries again afterward. It does no harm if the node is gone.
+fn Session.wait_until_free(self, id: Id, mode: Mode, place: Place) {
+  start = Clock.monotonic()
+  is_free = retry_briefly(() => if Volume.is_open_to(id.stripe, id, mode) { true } else { none })
+    else wait_in_line(id, mode, keeps_lock: false)
+  @record_wait(place, start)
+  if not is_free { fail Problem.canceled }
+}
+
+// The record goes in the thread's own group, since the lock's stripe is already in demand.
+fn Session.record_wait(self, place: Place, start: MonotonicTime) {
+  Volume.record_wait(@group_id(@group).stripe, @name, place, Clock.monotonic() - start)
 }
 
 // Most locks are held for far less time than it takes to wake a thread. So a thread first tries
 // again a few times, and stays off the latch for twice as long each time. It can't overtake the
 // line.
-fn retry_briefly(id: Id, mode: Mode) -> Held? {
+fn retry_briefly<T>(attempt: fn() -> T?) -> T? {
   for round in 0..retries {
     for _ in 0..1 << round {
       if tasks.sleep(0s) is not :woke { return none }
     }
 
-    if Volume.try_lock(id.stripe, id, mode) { return Held { id, mode } }
+    if attempt() is some(result) { return result }
   }
 
   none
 }
 
-// Returns none if the task is canceled first.
-fn wait_in_line(id: Id, mode: Mode) -> Held? {
-  ticket = tasks.Notify.new()
-  Volume.join_line(id.stripe, id, mode, ticket)
-  in_line = InLine { id, mode, ticket }
-  if not ticket.wait_until(() => not Volume.is_waiting(id.stripe, id, ticket)) { return none }
+// Returns false if the task is canceled first.
+fn wait_in_line(id: Id, mode: Mode, keeps_lock: Bool) -> Bool {
+  ticket = Ticket { key: tasks.Notify.new(), mode, keeps_lock }
+  Volume.join_line(id.stripe, id, ticket)
+  in_line = InLine { id, ticket }
+  if not ticket.key.wait_until(() => not Volume.is_waiting(id.stripe, id, ticket)) { return false }
   in_line.cancel_cleanup()
-  Held { id, mode }
+  true
+}
+
+internal fn Stripe.is_open_to(self, _stripe: Int, id: Id, mode: Mode) -> Bool {
+  @node(id).lock.is_open_to(mode)
 }
 
 internal fn Stripe.try_lock(edit self, _stripe: Int, id: Id, mode: Mode) -> Bool {
@@ -106,26 +130,27 @@ fn Node.unlock(edit self, mode: Mode) {
   @wake_admitted()
 }
 
-internal fn Stripe.join_line(edit self, _stripe: Int, id: Id, mode: Mode, ticket: tasks.Notify)
-    uses tasks {
+internal fn Stripe.join_line(edit self, _stripe: Int, id: Id, ticket: Ticket) uses tasks {
   edit node = @node(id)
-  node.lock.join_line(ticket, mode)
+  node.lock.join_line(ticket, ticket.mode)
   node.wake_admitted()  // The holder may have left since `try_lock`.
 }
 
-internal fn Stripe.withdraw(edit self, _stripe: Int, id: Id, mode: Mode, ticket: tasks.Notify)
-    uses tasks {
+internal fn Stripe.withdraw(edit self, _stripe: Int, id: Id, ticket: Ticket) uses tasks {
   edit node = @node(id)
-  node.lock.withdraw(ticket, mode)
+  if ticket.keeps_lock or node.lock.is_waiting(ticket) { node.lock.withdraw(ticket, ticket.mode) }
   node.wake_admitted()
 }
 
-internal fn Stripe.is_waiting(self, _stripe: Int, id: Id, ticket: tasks.Notify) -> Bool {
+internal fn Stripe.is_waiting(self, _stripe: Int, id: Id, ticket: Ticket) -> Bool {
   @node(id).lock.is_waiting(ticket)
 }
 
 fn Node.wake_admitted(edit self) {
-  while @lock.admit_next() is some(ticket) { ticket.wake_all() }
+  while @lock.admit_next() is some(ticket) {
+    if not ticket.keeps_lock { @lock.release(ticket.mode) }
+    ticket.key.wake_all()
+  }
 }
 
 internal fn Stripe.record_wait(edit self, _stripe: Int, thread: Str, place: Place, time: Duration) {

@@ -1,10 +1,14 @@
-// The quick way to make a call, for when the session's lane knows the path and no lock is busy.
+// The quick way to make a call, for when the session's lane knows the path.
 //
 // Each of these either makes the whole call, or changes nothing and leaves it to the ordinary way.
-// None of them waits. A directory is read or changed in one visit. Nobody could see a lock that's
-// taken and released within that, so it's enough that the directory's could be taken.
+// A directory is read or changed in one visit. Nobody could see a lock that's taken and released
+// within that, so it's enough that the directory's could be taken. If it can't, the call lets go of
+// all that it holds, waits until the lock is free, and tries again.
 
 part of groupfs
+
+// After finding a lock busy this many times, a call takes the ordinary way, where it can't starve.
+const quick_tries = 8
 
 // What a name has to stand for, if a change to it is to go ahead.
 type Wanted = nothing | file | file_or_nothing
@@ -15,47 +19,75 @@ table Wanted.is_met_by(self, found: Kind?) -> Bool {
   _                            | _     => false
 }
 
+// Runs `visit` on a directory while nothing can move it. That returns none if the directory's lock
+// isn't open to `mode`.
+fn Session.visit_quickly<T>(self, path: Str, mode: Mode, visit: fn(Id) -> T?) -> T? {
+  for _ in 0..quick_tries {
+    reached = try @reach(path)
+    directory = reached.directory
+    if visit(directory) is some(result) { return result }
+    _ = take reached
+    @wait_for_directory(directory, mode, path)
+  }
+
+  none
+}
+
+// The path is one that the lane knows, so it has no bad names.
+fn Session.wait_for_directory(self, directory: Id, mode: Mode, path: Str) {
+  @wait_until_free(directory, mode, :directory(paths.text(parse("{path}/"))))
+}
+
 fn Session.create_quickly(edit self, path: Str) -> File? fails Problem {
   (parent, name) = try paths.split_last(path)
-  reached = try @reach(parent)
-  directory = reached.directory
   (file, unnamed) = @new_file(path)
-  :found(earlier) =
-    Volume.try_set(directory.stripe, directory, name, :nothing, file.entry()) else return none
-  if earlier is not none { fail :exists }
-  unnamed.cancel_cleanup()
+  var unlinked = some(unnamed)
+  earlier = try @visit_quickly(parent, :exclusive, directory => {
+    found = try Volume.try_set(directory.stripe, directory, name, :nothing, file.entry())
+    if found.entry is none { keep_name(edit unlinked) }
+    found
+  })
+
+  if earlier.entry is not none { fail :exists }
   file
+}
+
+// Call this as the very next thing after the file was put in a directory.
+fn keep_name(edit unlinked: Unnamed?) {
+  if unlinked.take() is some(unnamed) { unnamed.cancel_cleanup() }
 }
 
 fn Session.open_quickly(self, path: Str) -> File? fails Problem {
   (parent, name) = try paths.split_last(path)
-  reached = try @reach(parent)
-  :found(found) =
-    Volume.try_look_up(reached.directory.stripe, reached.directory, name) else return none
-  _ = take reached
-  open_entry(found else fail :not_found, path)
+  found = try @visit_quickly(parent, :shared, directory => {
+    Volume.try_look_up(directory.stripe, directory, name)
+  })
+
+  open_entry(found.entry else fail :not_found, path)
 }
 
 // Returns whether it removed a file.
 fn Session.remove_quickly(self, path: Str) -> Bool {
   (parent, name) = paths.split_last(path) else return false
-  reached = @reach(parent) else return false
-  attempt = Volume.try_set(reached.directory.stripe, reached.directory, name, :file, none)
-  :found(some(Entry { kind: :file, id, .. })) = attempt else return false
-  _unnamed = Unnamed { id }
-  _ = take reached  // Freeing a large file takes a while.
-  true
+  removed = @visit_quickly(parent, :exclusive, directory => {
+    found = try Volume.try_set(directory.stripe, directory, name, :file, none)
+    is_file = found.entry?.kind == :file
+    some(if is_file { found.entry.map(entry => Unnamed { id: entry.id }) } else { none })
+  })
+
+  removed is some(some(_))
 }
 
 fn Session.list_quickly(self, path: Str) -> List<Listed>? {
   if not path.starts_with("/") { return none }
-  reached = try @reach(if path == "/" { "" } else { path })
-  Volume.try_list(reached.directory.stripe, reached.directory)
+  try @visit_quickly(if path == "/" { "" } else { path }, :shared, directory => {
+    Volume.try_list(directory.stripe, directory)
+  })
 }
 
-internal fn Stripe.try_look_up(self, stripe: Int, directory: Id, name: Str) -> VisitAttempt {
-  if not @node(directory).lock.is_open_to(:shared) { return :busy }
-  :found(@look_up(stripe, directory, name))
+internal fn Stripe.try_look_up(self, stripe: Int, directory: Id, name: Str) -> Found? {
+  if not @is_open_to(stripe, directory, :shared) { return none }
+  Found { entry: @look_up(stripe, directory, name) }
 }
 
 // Makes a name stand for `entry`, or removes it, but only if it stands for what's wanted.
@@ -66,18 +98,19 @@ internal fn Stripe.try_set(
   name: Str,
   wanted: Wanted,
   entry: Entry?,
-) -> VisitAttempt {
-  if not @node(directory).lock.is_idle() { return :busy }
+) -> Found? {
+  if not @node(directory).lock.is_idle() { return none }
   edit entries = @entries(directory)
   found: Entry? = entries.get(name)
   if wanted.is_met_by(found?.kind) { set_entry(edit entries, name, entry) }
-  :found(found)
+  Found { entry: found }
 }
 
-internal fn Stripe.try_list(self, stripe: Int, directory: Id) -> List<Listed>? {
-  if not @node(directory).lock.is_open_to(:shared) { return none }
-  if @entry_count(stripe, directory) > names_per_page { return none }
-  @list_page(stripe, directory, 0)
+// Returns none if the lock is busy, and no listing if that would take more than one page.
+internal fn Stripe.try_list(self, stripe: Int, directory: Id) -> List<Listed>?? {
+  if not @is_open_to(stripe, directory, :shared) { return none }
+  is_short = @entry_count(stripe, directory) <= names_per_page
+  some(if is_short { @list_page(stripe, directory, 0) } else { none })
 }
 
 fn set_entry(edit entries: Map<Text, Entry>, name: Str, entry: Entry?) {

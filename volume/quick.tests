@@ -1,3 +1,5 @@
+import sim
+
 with Volume = format(tiny)
 
 test "calls in a directory that the lane knows don't touch the directories above it" {
@@ -13,10 +15,35 @@ test "a quick call leaves a directory alone while it's locked against it" {
   var session = build(["/a/", "/a/f"])
   mode = each(Mode.all)
   _busy = session.walk(["a"], 1, mode)
-  expect session.create_quickly("/a/g") is none and not session.remove_quickly("/a/f")
-  expect (session.open_quickly("/a/f") is not none) == (mode is :shared)
-  expect (session.list_quickly("/a") is not none) == (mode is :shared)
+  read_problem: Problem? = if mode is :shared { none } else { :canceled }
+  expect problem_within_1s(() => _ = session.create_quickly("/a/g")) == :canceled
+  expect problem_within_1s(() => _ = session.remove_quickly("/a/f")) == :canceled
+  expect problem_within_1s(() => _ = session.open_quickly("/a/f")) == read_problem
+  expect problem_within_1s(() => _ = session.list_quickly("//a/")) == read_problem
   expect usage().files == 1
+  expect take_wait_report().rows.map(row => copy row.place) == [:directory("/a")]
+}
+
+fn problem_within_1s(call: fn() fails Problem) -> Problem? {
+  problem_of(() => tasks.limit_waits(1s, call))
+}
+
+test "a quick call that waits holds nothing, and isn't handed the lock" {
+  sim.set_max_delay(0ms)
+  session = build(["/a/", "/a/f"])
+  var busy = some(session.walk(["a"], 1, :exclusive))
+  _ = tasks.all(
+    () => {
+      _ = tasks.sleep(1s)
+      id = (busy else panic("it's still held")).held.id
+      session.rename("/a", "/b")
+      busy = none
+      expect Volume.is_open_to(id.stripe, id, :exclusive)
+    },
+    () => { expect session.remove("/a/f") fails :not_found },
+  )
+
+  expect session.names_in("/b") == ["f"]
 }
 
 test "a bad path is refused even if the lane knows most of it" {

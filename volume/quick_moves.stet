@@ -16,16 +16,17 @@ unique type HeldWays { ways: Ways } cleanup release_ways(ways)
 type Spot { directory: Id, name: Str }
 
 // A file that takes the name which another is moved away from.
-type Successor { entry: Entry, unnamed: Unnamed }
+type Successor { entry: Entry? = none, unlinked: Unnamed? = none }
 
-// What a quick move replaced, if it was made.
-type MoveAttempt = moved(Entry?) | refused
+// How a try at a quick move ended. `moved` has the file that it replaced.
+type MoveAttempt = moved(Unlinked?) | refused | source_busy | target_busy
+type MoveWithin = moved(Entry?) | refused | busy
 
 fn release_ways(ways: Ways) { Volume.release_ways(ways.lane_stripe, ways) }
 
 fn Session.rotate_quickly(edit self, path: Str, to: Str) -> File? {
   (file, unnamed) = @new_file(path)
-  successor = Successor { entry: file.entry(), unnamed }
+  successor = Successor { entry: file.entry(), unlinked: unnamed }
   if @move_quickly(path, to, :nothing, successor) { file } else { none }
 }
 
@@ -35,62 +36,96 @@ fn Session.move_quickly(
   from: Str,
   to: Str,
   at_target: Wanted,
-  take successor: Successor?,
+  take successor: Successor = Successor {},
 ) -> Bool {
   (from_parent, old_name) = paths.split_last(from) else return false
   (to_parent, new_name) = paths.split_last(to) else return false
-  (source_id, target_id, ways) =
-    Volume.hold_ways(first_lane_stripe + @lane, @root, from_parent, to_parent) else return false
-  held_ways = HeldWays { ways }
-  source = Spot { directory: source_id, name: old_name }
-  target = Spot { directory: target_id, name: new_name }
-  left_behind = successor?.entry
+  is_source_first = paths.precedes(from_parent, to_parent)
+  for _ in 0..quick_tries {
+    (source_id, target_id, ways) =
+      Volume.hold_ways(first_lane_stripe + @lane, @root, from_parent, to_parent) else return false
+    held_ways = HeldWays { ways }
+    source = Spot { directory: source_id, name: old_name }
+    target = Spot { directory: target_id, name: new_name }
+    attempt = if source_id == target_id {
+      move_within(source, new_name, at_target, edit successor)
+    } else if is_source_first {
+      move_source_first(source, target, at_target, edit successor)
+    } else {
+      move_target_first(source, target, at_target, edit successor)
+    }
 
-  var last_step: Owed? = none, attempt = MoveAttempt.refused
-  if source_id == target_id {
-    attempt = Volume.try_move_within(source_id.stripe, source, new_name, at_target, left_behind)
-  } else if paths.precedes(from_parent, to_parent) {
-    (held, moved) = source.try_lock(:file) else return false
-    replaced = target.try_set(at_target, moved) else return false
-    last_step = source.set_and_unlock_later(held, left_behind)
-    attempt = :moved(replaced.entry)
-  } else {
-    (held, replaced) = target.try_lock(at_target) else return false
-    moved = source.try_set(:file, left_behind) else return false
-    last_step = target.set_and_unlock_later(held, moved.entry)
-    attempt = :moved(replaced)
+    _ = take held_ways  // This comes before a wait, and before a replaced file is freed.
+    match attempt {
+      :moved(_) => return true
+      :refused => return false
+      :source_busy => @wait_for_directory(source_id, :exclusive, from_parent)
+      :target_busy => @wait_for_directory(target_id, :exclusive, to_parent)
+    }
   }
 
-  :moved(replaced) = attempt else return false
-  if take successor is some(named) { named.keep() }
-  _replaced = replaced.map(Unlinked.of)
-  _ = take last_step
-  _ = take held_ways  // Freeing a large file takes a while.
-  true
+  false
 }
 
-fn Successor.keep(take self) { (take @unnamed).cancel_cleanup() }
-
-// Locks the directory and returns the name's entry, unless the lock is busy or the entry isn't
-// what's wanted.
-fn Spot.try_lock(self, wanted: Wanted) -> (Held, Entry?)? {
-  :found(entry) =
-    Volume.try_visit(@directory.stripe, @directory, :exclusive, @name) else return none
-  held = Held { id: @directory, mode: :exclusive }
-  if wanted.is_met_by(entry?.kind) { (held, entry) } else { none }
+fn move_within(
+  source: Spot,
+  new_name: Str,
+  at_target: Wanted,
+  edit successor: Successor,
+) -> MoveAttempt {
+  stripe = source.directory.stripe
+  match Volume.try_move_within(stripe, source, new_name, at_target, successor.entry) {
+    :moved(replaced) => settle(replaced, edit successor)
+    :refused => :refused
+    :busy => :source_busy
+  }
 }
 
-// What a name stood for before it was changed.
-data Previous { entry: Entry? }
-
-// Returns none, and changes nothing, if the lock is busy or the name's entry isn't what's wanted.
-fn Spot.try_set(self, wanted: Wanted, entry: Entry?) -> Previous? {
-  :found(found) =
-    Volume.try_set(@directory.stripe, @directory, @name, wanted, entry) else return none
-  if wanted.is_met_by(found?.kind) { Previous { entry: found } } else { none }
+fn move_source_first(
+  source: Spot,
+  target: Spot,
+  at_target: Wanted,
+  edit successor: Successor,
+) -> MoveAttempt {
+  (held, moved) = source.try_lock() else return :source_busy
+  if moved?.kind != :file { return :refused }
+  replaced = target.try_set(at_target, moved) else return :target_busy
+  if not at_target.is_met_by(replaced.entry?.kind) { return :refused }
+  _second_half = source.owe_change(held, successor.entry)
+  settle(replaced.entry, edit successor)
 }
 
-fn Spot.set_and_unlock_later(self, take held: Held, entry: Entry?) -> Owed {
+fn move_target_first(
+  source: Spot,
+  target: Spot,
+  at_target: Wanted,
+  edit successor: Successor,
+) -> MoveAttempt {
+  (held, replaced) = target.try_lock() else return :target_busy
+  if not at_target.is_met_by(replaced?.kind) { return :refused }
+  moved = source.try_set(:file, successor.entry) else return :source_busy
+  if moved.entry?.kind != :file { return :refused }
+  _second_half = target.owe_change(held, moved.entry)
+  settle(replaced, edit successor)
+}
+
+// Accounts for the name that a move has given, and the one that it has taken away.
+fn settle(replaced: Entry?, edit successor: Successor) -> MoveAttempt {
+  keep_name(edit successor.unlinked)
+  :moved(replaced.map(Unlinked.of))
+}
+
+fn Spot.try_lock(self) -> (Held, Entry?)? {
+  found = try Volume.try_visit(@directory.stripe, @directory, :exclusive, @name)
+  (Held { id: @directory, mode: :exclusive }, found.entry)
+}
+
+fn Spot.try_set(self, wanted: Wanted, entry: Entry?) -> Found? {
+  Volume.try_set(@directory.stripe, @directory, @name, wanted, entry)
+}
+
+// When the result is dropped, the name is changed and the directory is unlocked.
+fn Spot.owe_change(self, take held: Held, entry: Entry?) -> Owed {
   held.cancel_cleanup()
   Owed { half: :set_and_unlock(@directory, @name, entry) }
 }
@@ -108,8 +143,9 @@ internal fn Stripe.try_move_within(
   new_name: Str,
   at_target: Wanted,
   left_behind: Entry?,
-) -> MoveAttempt {
-  if source.name == new_name or not @node(source.directory).lock.is_idle() { return :refused }
+) -> MoveWithin {
+  if source.name == new_name { return :refused }
+  if not @node(source.directory).lock.is_idle() { return :busy }
   edit entries = @entries(source.directory)
   moved: Entry? = entries.get(source.name)
   replaced: Entry? = entries.get(new_name)

@@ -9,7 +9,7 @@ test "a file is moved quickly between any two directories that the lane knows" {
   (from, to) = ("{each(directories)}f", "{each(directories)}g")
   session = build(["/a/", "/a/b/", "/z/", "/a/b/x", "/z/x", from])
   if each(true, false) { Session.new().create(to).close() }
-  expect session.move_quickly(from, to, :file_or_nothing, none)
+  expect session.move_quickly(from, to, :file_or_nothing)
   expect session.text_of(to) == from and is_everything_reachable()
   expect session.open(from) fails :not_found
 }
@@ -26,7 +26,8 @@ test "a quick move that meets a busy directory changes nothing, and leaves nothi
   var session = build(["/a/", "/a/f", "/z/", "/z/f"])
   (from, to) = each(("/a/f", "/z/g"), ("/z/f", "/a/g"), ("/a/f", "/a/g"))
   busy = session.walk(["a"], 1, each(Mode.all))
-  expect session.rotate_quickly(from, to) is none
+  expect tasks.limit_waits(1s, () => session.rotate(from, to)) fails :canceled
+  expect take_wait_report().rows.map(row => copy row.place) == [:directory("/a")]
   _ = take busy
   expect session.tree() == ["/a/", "/a/f", "/z/", "/z/f"] and is_everything_reachable()
   session.rename("/a", "/z/a")

@@ -21,7 +21,7 @@ type End { parent: Id, entry: Entry?, is_empty_directory: Bool, visits: List<Vis
 pub fn Session.rename(self, from: Str, to: Str, existing: Existing = :replace) fails Problem
     uses Volume, tasks, Clock {
   at_target: Wanted = if existing is :replace { :file_or_nothing } else { :nothing }
-  if @move_quickly(from, to, at_target, none) { return }
+  if @move_quickly(from, to, at_target) { return }
   source = parse(from)
   target = parse(to)
   move = @lock_move(source, target, existing) else return

@@ -29,7 +29,7 @@ fn Device.stripe_count(self) -> Size { first_group_stripe + @groups }
 // from the earlier ones in its slot.
 data Id { volume: tasks.Notify, stripe: Size, slot: Size, generation: Size = 0 }
 
-type Node { lock: Lock<tasks.Notify> = Lock.new(), generation: Size = 0, contents: Contents }
+type Node { lock: Lock<Ticket> = Lock.new(), generation: Size = 0, contents: Contents }
 
 type Contents =
   | vacant
