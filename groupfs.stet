@@ -12,6 +12,7 @@ part volume/lanes
 part volume/quick
 part volume/files
 part volume/groups
+part volume/spares
 part volume/contents
 part volume/renames
 part volume/quick_moves
@@ -81,10 +82,9 @@ pub fn format(device: Device = Device {}) -> List<Stripe> uses tasks {
 
 // Counts what the volume holds, including the root. It's exact if no other call is in progress.
 pub fn usage() -> Usage uses Volume {
-  var total = Usage {}
-  for stripe in 0..Volume.device_shape(root_stripe).stripe_count() {
-    Volume.add_usage(stripe, edit total)
-  }
+  device = Volume.device_shape(root_stripe)
+  var total = Usage { free_blocks: List.filled(device.groups, 0) }
+  for stripe in 0..device.stripe_count() { Volume.add_usage(stripe, edit total) }
 
   total
 }

@@ -21,11 +21,18 @@ const extents_per_visit = 64
 // file.
 data Extent { offset: Size, blocks: Blocks, bytes: Frozen<List<u8>> }
 
-// A file's last extent. `capacity` is how many bytes its blocks can hold.
-type Tail { offset: Size = 0, blocks: Blocks = no_blocks, capacity: Size = 0, bytes: List<u8> = [] }
+// A file's last extent. `capacity` is how many bytes its blocks can hold, including the spare ones.
+// If `is_lent`, its group has the slot among its borrowers.
+type Tail {
+  bytes: List<u8> = [],
+  capacity: Size = 0,
+  offset: Size = 0,
+  blocks: Blocks = no_blocks,
+  is_lent: Bool = false,
+}
 
-// Where a file ends, and how many more bytes its last block has room for.
-data Ending { size: Size, room: Size }
+// Where a file ends, how many more bytes its last used block has room for, and its tail's blocks.
+data Ending { size: Size, room: Size, blocks: Blocks }
 
 // What a read has to copy: `frozen` from offset `at` on, and then `rest`. If there are more extents
 // than one visit handles, that's fewer than the `count` bytes that the read will return.
@@ -41,7 +48,7 @@ pub fn Session.append(edit self, file: File, bytes: [u8]) -> ignorable Size fail
 
   if @device.latency > 0s { return @append_under_lock(file, bytes) }
   for _ in 0..quick_tries {
-    match Volume.try_append(file.id.stripe, file.id, bytes) {
+    match Volume.try_append(file.id.stripe, file.id, @group, bytes) {
       :appended(offset) => return offset
       :needs_blocks => break
       :busy => @wait_until_free(file.id, :exclusive, :file(file.path))
@@ -57,9 +64,10 @@ fn Session.append_under_lock(edit self, file: File, bytes: [u8]) -> Size {
   (held, ending) = @lock_file(file)
   unwritten = LooseBlocks { file: id }
   head = bytes.first_items(ending.room)
-  var taken = List<Blocks>()
+  var taken = List<Blocks>(), lender: Held? = none
   if head.size < bytes.size {
-    @allocate(id, (bytes.size - head.size).ceil_div(@device.block_size), edit taken)
+    needed = (bytes.size - head.size).ceil_div(@device.block_size)
+    lender = @allocate(id, ending.blocks, needed, edit taken)
   }
 
   var frozen = List<Extent>(), tail: Tail? = none, done = head.size
@@ -71,6 +79,7 @@ fn Session.append_under_lock(edit self, file: File, bytes: [u8]) -> Size {
     done += piece.size
   }
 
+  if edit tail is some(last) { last.is_lent = lender is not none }
   @wait_for_device()
   Volume.finish_append(id.stripe, id, head, frozen, tail)
   unwritten.cancel_cleanup()
@@ -115,17 +124,30 @@ fn Tail.new(offset: Size, blocks: Blocks, capacity: Size, first_bytes: [u8]) -> 
 
 fn Tail.end(self) -> Size { @offset + @bytes.size }
 
+// How many more bytes the last block that's in use has room for.
+fn Tail.room(self, block_size: Size) -> Size { @used_blocks(block_size) * block_size - @bytes.size }
+
 fn Tail.freeze(take self) -> Extent {
   Extent { offset: @offset, blocks: @blocks, bytes: Frozen.of(take @bytes) }
 }
 
-// Appends if that needs no wait and no blocks. Nobody could see a lock that's taken and released
-// within one visit, so it's enough that the file's is free.
-internal fn Stripe.try_append(edit self, _stripe: Int, file: Id, bytes: [u8]) -> AppendAttempt {
+// Appends if that needs no wait, and no blocks but spare ones from `group`. Nobody could see a lock
+// that's taken and released within one visit, so it's enough that the file's is free.
+internal fn Stripe.try_append(
+  edit self,
+  _stripe: Int,
+  file: Id,
+  group: Size,
+  bytes: [u8],
+) -> AppendAttempt {
   edit node = @node(file)
   if not node.lock.is_idle() { return :busy }
   edit tail = node.inode().tail
   if bytes.size > tail.capacity - tail.bytes.size { return :needs_blocks }
+  if tail.blocks.group != group and bytes.size > tail.room(@device.block_size) {
+    return :needs_blocks
+  }
+
   offset = tail.end()
   tail.bytes.extend(bytes)
   :appended(offset)
@@ -137,7 +159,7 @@ internal fn Stripe.try_lock_file(edit self, stripe: Int, file: Id) -> Ending? {
 
 internal fn Stripe.ending(self, _stripe: Int, file: Id) -> Ending {
   tail = @inode(file).tail
-  Ending { size: tail.end(), room: tail.capacity - tail.bytes.size }
+  Ending { size: tail.end(), room: tail.room(@device.block_size), blocks: tail.blocks }
 }
 
 // Adds `head` to the file's last block, and then the new extents, which have all of its loose
@@ -150,10 +172,11 @@ internal fn Stripe.finish_append(
   take frozen: List<Extent>,
   take tail: Tail?,
 ) uses tasks {
-  edit inode = @inode(file)
-  inode.tail.bytes.extend(head)
+  @inode(file).tail.bytes.extend(head)
   if take tail is some(new_tail) {
-    full = replace(edit inode.tail, new_tail)
+    var full = replace(edit @inode(file).tail, new_tail)
+    @pass_over_spares(edit full)
+    edit inode = @inode(file)
     if full.capacity > 0 { inode.frozen.push(full.freeze()) }
     inode.frozen.append(frozen)
     inode.loose.clear()

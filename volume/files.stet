@@ -6,8 +6,13 @@ part of groupfs
 // How many stripes a new file tries, in search of one that has no open files.
 const stripe_tries = 4
 
+// A stripe keeps the memory of this many freed files, if they had no more than `small_file` bytes.
+const max_warm_slots = 16
+const small_file = 4096
+
 // `references` counts the file's name, if it still has one, and its open handles. Its bytes are in
-// `frozen` and then `tail`. `loose` has the blocks that are on their way in or out.
+// `frozen` and then `tail`. `loose` has the blocks that are on their way in or out. An inode
+// with no references stays in its slot, for the next file.
 type Inode {
   tail: Tail = Tail {},
   frozen: List<Extent> = [],
@@ -129,7 +134,9 @@ internal fn Stripe.has_open_files(self, _stripe: Int) -> Bool { @open_handles > 
 // The new file counts one name and one handle.
 internal fn Stripe.add_file(edit self, stripe: Int) -> Id {
   @open_handles += 1
-  @add_node(stripe, :file(Inode { references: 2 }))
+  slot = @vacant_slots.pop() else return @add_node(stripe, :file(Inode { references: 2 }))
+  @nodes[slot].inode().references = 2
+  @id_of(slot)
 }
 
 internal fn Stripe.try_open(edit self, _stripe: Int, file: Id) -> Bool {
@@ -143,23 +150,41 @@ internal fn Stripe.try_open(edit self, _stripe: Int, file: Id) -> Bool {
 // Gives up a reference, and returns none. But while the caller has the last one and the file has
 // blocks, this returns some of those instead, and has to be called again.
 internal fn Stripe.release(edit self, stripe: Int, file: Id, reference: Reference) -> Freed? {
-  edit node = @node(file)
-  if node.inode().references > 1 {
-    node.inode().references -= 1
-  } else {
-    node.generation = file.generation + 1  // Nobody can open it from here on.
-    node.inode().loosen_last_extents()
+  if @inode(file).references == 1 {
+    @node(file).generation = file.generation + 1  // Nobody can open it from here on.
+    @inode(file).loosen_last_extents()
     if @pop_loose(stripe, file) is some(freed) { return freed }
-    @discard_node(stripe, file)
+    @vacate(file)
   }
 
+  @inode(file).references -= 1
   if reference is :handle { @open_handles -= 1 }
   none
 }
 
+// A tail that's on loan is left alone, since its blocks will become spare ones.
 fn Inode.loosen_last_extents(edit self) {
-  if @tail.capacity > 0 { @loose.push(replace(edit @tail, Tail {}).blocks) }
+  if @tail.capacity > 0 and not @tail.is_lent { @loose.push(replace(edit @tail, Tail {}).blocks) }
+
   while @loose.size < extents_per_visit and @frozen.pop() is some(extent) {
     @loose.push(extent.blocks)
   }
+}
+
+// Makes a slot ready for the next file. A little of the last one's memory may be kept for that.
+fn Stripe.vacate(edit self, file: Id) {
+  is_worth_keeping = @vacant_slots.size < max_warm_slots
+  edit node = @node(file)
+  if not node.lock.is_idle() { panic("a file was freed while it was locked") }
+  edit inode = node.inode()
+  if is_worth_keeping and inode.tail.end() <= small_file {
+    inode.tail.bytes.clear()
+  } else {
+    inode.tail.bytes = []
+  }
+
+  inode.tail.offset = 0
+  inode.frozen = []
+  inode.loose = []
+  @vacant_slots.push(file.slot)
 }

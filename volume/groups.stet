@@ -6,7 +6,7 @@
 part of groupfs
 
 // A part of the device, with its own record of free space.
-type Group { space: FreeSpace }
+type Group { space: FreeSpace, borrowers: Set<Borrower> = Set() }
 
 // Blocks that are next to each other on the device.
 data Blocks { group: Size, run: Run }
@@ -19,7 +19,8 @@ data Freed { group: Id, runs: List<Run> }
 // The blocks that an append has taken for a file, which go back if it's stopped before it ends.
 unique type LooseBlocks { file: Id } cleanup give_back_loose(file)
 
-type Attempt = locked | busy | too_full
+// With `locked_but_short`, there's only room if the group's spare blocks make it up.
+type Attempt = locked | locked_but_short | busy | too_full
 
 fn Group.new(device: Device) -> Group { Group { space: FreeSpace.new(device.blocks_per_group) } }
 
@@ -27,14 +28,35 @@ fn Id.of_group(volume: tasks.Notify, group: Size) -> Id {
   Id { volume, stripe: first_group_stripe + group, slot: 0 }
 }
 
+fn Id.group_number(self) -> Size { @stripe - first_group_stripe }
+
 fn Session.group_id(self, group: Size) -> Id { Id.of_group(@root.volume, group) }
 
 // Adds loose blocks to a file, and lists them in `taken`, or fails and adds none. It only waits if
-// every group with room is in use.
-fn Session.allocate(edit self, file: Id, blocks: Size, edit taken: List<Blocks>) {
-  held = @lock_group_with_room(blocks) else return @allocate_across_groups(file, blocks, edit taken)
+// every group with room is in use. `last` has the blocks of the file's tail.
+//
+// If the last run is on loan, this returns the group's lock, to be held until that's in the tail.
+fn Session.allocate(
+  edit self,
+  file: Id,
+  last: Blocks,
+  blocks: Size,
+  edit taken: List<Blocks>,
+) -> Held? {
+  held = @lock_group_with_room(blocks) else {
+    @allocate_across_groups(file, blocks, edit taken)
+    return none
+  }
+
+  if @device.spares_to_ask(last, @group, blocks) is some(asked) {
+    spares = Volume.lend(held.id.stripe, held.id, file, blocks, asked)
+    held.move_blocks_to(file, blocks, edit taken, spares)
+    return held
+  }
+
   held.move_blocks_to(file, blocks, edit taken)
   @wait_for_device()
+  none
 }
 
 // Tries the session's own group, and then the others in turn. The session stays with the one that
@@ -49,6 +71,12 @@ fn Session.lock_group_with_room(edit self, blocks: Size) -> Held? {
         @group = group
         return Held { id, mode: :exclusive }
       }
+      :locked_but_short => {
+        held = Held { id, mode: :exclusive }
+        if held.make_room(blocks) < blocks { continue }
+        @group = group
+        return held
+      }
       :busy => first_busy = first_busy else group
       :too_full => {}
     }
@@ -56,7 +84,7 @@ fn Session.lock_group_with_room(edit self, blocks: Size) -> Held? {
 
   @group = try first_busy
   held = @lock_group(@group)
-  if Volume.free_blocks(held.id.stripe, held.id) >= blocks { held } else { none }
+  if held.make_room(blocks) >= blocks { held } else { none }
 }
 
 // Adds blocks to a file from as many groups as it takes, or fails and adds none. It keeps each lock
@@ -69,7 +97,7 @@ fn Session.allocate_across_groups(self, file: Id, blocks: Size, edit taken: List
   var shares = List<(Held, Size)>(), missing = blocks
   for group in 0..@device.groups {
     held = @lock_group(group)
-    share = min(missing, Volume.free_blocks(held.id.stripe, held.id))
+    share = min(missing, held.make_room(missing))
     shares.push((held, share))
     missing -= share
     if missing == 0 { break }
@@ -80,10 +108,11 @@ fn Session.allocate_across_groups(self, file: Id, blocks: Size, edit taken: List
   @wait_for_device()
 }
 
-fn Held.move_blocks_to(self, file: Id, count: Size, edit taken: List<Blocks>) {
-  var left = count
+// The last run may have up to `spares` more blocks.
+fn Held.move_blocks_to(self, file: Id, count: Size, edit taken: List<Blocks>, spares: Size = 0) {
+  var left: Int = count
   while left > 0 {
-    blocks = Volume.take_blocks(@id.stripe, @id, left)
+    blocks = Volume.take_blocks(@id.stripe, @id, left + spares)
     finish(:add_loose(file, blocks))
     taken.push(blocks)
     left -= blocks.run.count
@@ -111,15 +140,19 @@ internal fn Stripe.free_blocks(self, _stripe: Int, group: Id) -> Size {
 }
 
 internal fn Stripe.try_lock_with_room(edit self, stripe: Int, group: Id, blocks: Size) -> Attempt {
-  if @free_blocks(stripe, group) < blocks { return :too_full }
-  if @try_lock(stripe, group, :exclusive) { :locked } else { :busy }
+  is_short = @free_blocks(stripe, group) < blocks
+  if is_short and (@group(group).borrowers.is_empty() or blocks > @device.blocks_per_group) {
+    return :too_full
+  }
+
+  if not @try_lock(stripe, group, :exclusive) { return :busy }
+  if is_short { :locked_but_short } else { :locked }
 }
 
 // Takes the blocks for one extent, which may be fewer than `most`.
 internal fn Stripe.take_blocks(edit self, _stripe: Int, group: Id, most: Size) -> Blocks {
-  blocks_per_extent = max(max_extent / @device.block_size, 1)
-  run = @group(group).space.take_run(min(most, blocks_per_extent))
-  Blocks { group: group.stripe - first_group_stripe, run }
+  run = @group(group).space.take_run(min(most, @device.blocks_per_extent()))
+  Blocks { group: group.group_number(), run }
 }
 
 internal fn Stripe.give_back(edit self, _stripe: Int, freed: Freed) {

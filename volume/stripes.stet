@@ -46,6 +46,7 @@ pub port type Stripe {
   nodes: List<Node> = [],
   vacant_slots: List<Size> = [],
   share_slots: List<Size?> = [],
+  passed_over: Map<Size, List<Run>> = Map(),
   sessions_started: Size = 0,
   open_handles: Size = 0,
   waits: Tally = Tally.new(),
@@ -107,8 +108,14 @@ internal fn Stripe.add_usage(self, _stripe: Int, edit total: Usage) {
     match node.contents {
       :vacant | :share(_) => {}
       :directory(_) => total.directories += 1
-      :file(_) => total.files += 1
-      :group(group) => total.free_blocks.push(group.space.free_blocks)
+      :file(Inode { tail, references, .. }) => {
+        total.files += Int(references > 0)
+        spares = tail.blocks.run.count - tail.used_blocks(@device.block_size)
+        total.free_blocks[tail.blocks.group] += spares
+      }
+      :group(group) => total.free_blocks[@number - first_group_stripe] += group.space.free_blocks
     }
   }
+
+  for group, runs in @passed_over { total.free_blocks[group] += runs.sum(run => run.count) }
 }
