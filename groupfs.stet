@@ -108,6 +108,7 @@ pub unique type Session {
   lane: Size,
   pub readonly group: Size,
   nodes_made: Size,
+  stripes_in_use: u8 = 0,
 }
 
 // `name` is what the report calls this thread. Without one, sessions are numbered.

@@ -3,7 +3,10 @@
 
 part of groupfs
 
-// How many stripes a new file tries, in search of one that has no open files.
+// A session forgets which of its stripes had open files after it has passed this many.
+const stripe_memory = 256
+
+// How many other lanes' stripes a new file tries, if all of its own lane's have open files.
 const stripe_tries = 4
 
 // A stripe keeps the memory of this many freed files, if they had no more than `small_file` bytes.
@@ -87,22 +90,34 @@ fn Session.create_in(edit self, parent: Id, name: Str, path: Str) -> File {
 
 // Makes a file and opens it. Once it's in a directory, cancel the cleanup of its Unnamed.
 fn Session.new_file(edit self, take path: Text) -> (File, Unnamed) {
-  id = Volume.add_file(@pick_file_stripe())
+  id = @add_file()
   (File { id, path }, Unnamed { id })
 }
 
 fn File.entry(self) -> Entry { Entry { kind: :file, id: @id } }
 
 // Each append takes the latch of its file's stripe, so open files are kept apart where possible.
-fn Session.pick_file_stripe(edit self) -> Size {
-  var stripe: Size = first_file_stripe
-  for _ in 0..stripe_tries {
+fn Session.add_file(edit self) -> Id {
+  for _ in 0..file_stripes_per_lane {
     @nodes_made += 1
-    stripe = first_file_stripe + @nodes_made % file_stripes
-    if not Volume.has_open_files(stripe) { break }
+    if @nodes_made % stripe_memory == 0 { @stripes_in_use = 0 }
+    turn = @nodes_made % file_stripes_per_lane
+    if (@stripes_in_use >> turn) & 1 == 1 { continue }
+    stripe = first_file_stripe + @lane * file_stripes_per_lane + turn
+    if Volume.add_file_unless_in_use(stripe) is some(id) { return id }
+    @stripes_in_use |= u8(1) << turn
   }
 
-  stripe
+  for _ in 1..stripe_tries {
+    if Volume.add_file_unless_in_use(@next_file_stripe()) is some(id) { return id }
+  }
+
+  Volume.add_file(@next_file_stripe())
+}
+
+fn Session.next_file_stripe(edit self) -> Size {
+  @nodes_made += 1
+  first_file_stripe + @nodes_made % file_stripes
 }
 
 // Returns none if the file has been removed and freed since the entry was read.
@@ -129,7 +144,9 @@ fn Node.inode(self) -> edit Inode {
 
 fn Stripe.inode(self, file: Id) -> edit Inode { @node(file).inode() }
 
-internal fn Stripe.has_open_files(self, _stripe: Int) -> Bool { @open_handles > 0 }
+internal fn Stripe.add_file_unless_in_use(edit self, stripe: Int) -> Id? {
+  if @open_handles > 0 { none } else { @add_file(stripe) }
+}
 
 // The new file counts one name and one handle.
 internal fn Stripe.add_file(edit self, stripe: Int) -> Id {

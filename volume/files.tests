@@ -45,6 +45,12 @@ test "files that are open at once get different stripes" {
   expect Set.of(files.map(file => file.id.stripe)).size == 8
 }
 
+test "so do many files that one session opens, to hand out to threads" {
+  var session = Session.new()
+  files = List.filled_by(20, n => session.create("/{n}"))
+  expect Set.of(files.map(file => file.id.stripe)).size == 20
+}
+
 test "of the threads that create one name, exactly one succeeds" {
   outcomes = simulate(only: [], () => cores.map([0, 1, 2, 3], thread => {
     var session = Session.new()

@@ -10,15 +10,17 @@ part of groupfs
 // Every walk starts at the root, so it has a stripe to itself.
 const root_stripe = 0
 const first_directory_stripe = 1
-const directory_stripes = 31
+const directory_stripes = 63
 
 // Each lane has a stripe to itself, and a bit in a LaneSet.
 const first_lane_stripe = first_directory_stripe + directory_stripes
 const lanes = 16
 type LaneSet = u16
 
+// Each lane has stripes of its own for the files that it makes, and a bit for each in a u8.
 const first_file_stripe = first_lane_stripe + lanes
-const file_stripes = 64
+const file_stripes_per_lane = 8
+const file_stripes = lanes * file_stripes_per_lane
 
 // Each group is the only node in its stripe.
 const first_group_stripe = first_file_stripe + file_stripes
