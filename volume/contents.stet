@@ -13,6 +13,13 @@ import hint
 // The most bytes in an extent, unless a single block is larger. A visit copies no more than that.
 const max_extent = 32 << 10
 
+// A file's first extent gets this much memory to begin with, and grows fourfold.
+const least_memory = 64
+
+// Later extents are cleared this far ahead of the appends. Leaving a latch waits for every store
+// before it, so it's cheaper to take a page's cache misses together than a few at each append.
+const write_ahead = 4096
+
 // The most extents that a read or a release handles in one visit, so that no latch is held for
 // long.
 const extents_per_visit = 64
@@ -22,9 +29,11 @@ const extents_per_visit = 64
 data Extent { offset: Size, blocks: Blocks, bytes: Frozen<List<u8>> }
 
 // A file's last extent. `capacity` is how many bytes its blocks can hold, including the spare ones.
-// If `is_lent`, its group has the slot among its borrowers.
+// The file's bytes are the first `used` of `memory`, which grows up to that. If `is_lent`, its
+// group has the slot among its borrowers.
 type Tail {
-  bytes: List<u8> = [],
+  memory: List<u8> = [],
+  used: Size = 0,
   capacity: Size = 0,
   offset: Size = 0,
   blocks: Blocks = no_blocks,
@@ -46,6 +55,16 @@ pub fn Session.append(edit self, file: File, bytes: [u8]) -> ignorable Size fail
     uses Volume, tasks, Clock {
   require file.id.volume == @root.volume
 
+  if @device.latency == 0s
+      and Volume.try_append(file.id.stripe, file.id, @group, bytes) is :appended(offset) {
+    return offset
+  }
+
+  @append_slowly(file, bytes)
+}
+
+fn Session.append_slowly(edit self, file: File, bytes: [u8]) -> Size {
+  hint.no_inline()
   if @device.latency > 0s { return @append_under_lock(file, bytes) }
   for _ in 0..quick_tries {
     match Volume.try_append(file.id.stripe, file.id, @group, bytes) {
@@ -59,7 +78,6 @@ pub fn Session.append(edit self, file: File, bytes: [u8]) -> ignorable Size fail
 }
 
 fn Session.append_under_lock(edit self, file: File, bytes: [u8]) -> Size {
-  hint.no_inline()
   id = file.id
   (held, ending) = @lock_file(file)
   unwritten = LooseBlocks { file: id }
@@ -114,21 +132,40 @@ pub fn Session.read(self, file: File, at: Size = 0, most: Size = Size.largest())
 pub fn File.size(self) -> Size uses Volume { Volume.file_size(@id.stripe, @id) }
 
 fn Tail.new(offset: Size, blocks: Blocks, capacity: Size, first_bytes: [u8]) -> Tail {
-  var bytes = List<u8>()
+  var tail = Tail { offset, blocks, capacity }
 
   // Most files stay small, so the first extent only gets memory as it needs it.
-  if offset > 0 { bytes.reserve_exact(min(capacity, max_extent)) }
-  bytes.extend(first_bytes)
-  Tail { offset, blocks, capacity, bytes }
+  if offset > 0 { tail.memory.reserve_exact(min(capacity, max_extent)) }
+  tail.add(first_bytes)
+  tail
 }
 
-fn Tail.end(self) -> Size { @offset + @bytes.size }
+fn Tail.end(self) -> Size { @offset + @used }
+
+// Adds bytes that fit in the tail's blocks.
+inline fn Tail.add(edit self, bytes: [u8]) {
+  end = @used + bytes.size
+  if end <= @memory.size { @memory[@used..end].copy_from(bytes) } else { @grow_with(bytes) }
+  @used = end
+}
+
+fn Tail.grow_with(edit self, bytes: [u8]) {
+  hint.no_inline()
+  end = @used + bytes.size
+  wanted = if @offset == 0 { max(least_memory, 4 * @memory.size) } else { end + write_ahead }
+  size = wanted.clamp(end, @capacity)
+  @memory.truncate(@used)
+  if @offset == 0 { @memory.reserve_exact(size - @used) }
+  @memory.extend(bytes)
+  @memory.grow_to(size, 0)
+}
 
 // How many more bytes the last block that's in use has room for.
-fn Tail.room(self, block_size: Size) -> Size { @used_blocks(block_size) * block_size - @bytes.size }
+fn Tail.room(self, block_size: Size) -> Size { @used_blocks(block_size) * block_size - @used }
 
 fn Tail.freeze(take self) -> Extent {
-  Extent { offset: @offset, blocks: @blocks, bytes: Frozen.of(take @bytes) }
+  @memory.truncate(@used)
+  Extent { offset: @offset, blocks: @blocks, bytes: Frozen.of(take @memory) }
 }
 
 // Appends if that needs no wait, and no blocks but spare ones from `group`. Nobody could see a lock
@@ -143,13 +180,12 @@ internal fn Stripe.try_append(
   edit node = @node(file)
   if not node.lock.is_idle() { return :busy }
   edit tail = node.inode().tail
-  if bytes.size > tail.capacity - tail.bytes.size { return :needs_blocks }
-  if tail.blocks.group != group and bytes.size > tail.room(@device.block_size) {
-    return :needs_blocks
-  }
-
+  is_own_group = tail.blocks.group == group
+  room = if is_own_group { tail.capacity - tail.used } else { tail.room(@device.block_size) }
+  if bytes.size > room { return :needs_blocks }
   offset = tail.end()
-  tail.bytes.extend(bytes)
+  tail.add(bytes)
+  for line in 0..4 { tail.memory.prefetch(tail.used + write_ahead + 64 * line) }
   :appended(offset)
 }
 
@@ -172,7 +208,7 @@ internal fn Stripe.finish_append(
   take frozen: List<Extent>,
   take tail: Tail?,
 ) uses tasks {
-  @inode(file).tail.bytes.extend(head)
+  @inode(file).tail.add(head)
   if take tail is some(new_tail) {
     var full = replace(edit @inode(file).tail, new_tail)
     @pass_over_spares(edit full)
@@ -200,7 +236,7 @@ internal fn Stripe.start_read(self, _stripe: Int, file: Id, at: Size, most: Size
   }
 
   if end > tail.offset {
-    reading.rest = copy tail.bytes[max(at - tail.offset, 0)..end - tail.offset]
+    reading.rest = copy tail.memory[max(at - tail.offset, 0)..end - tail.offset]
   }
 
   reading

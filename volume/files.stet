@@ -9,7 +9,7 @@ const stripe_memory = 256
 // How many other lanes' stripes a new file tries, if all of its own lane's have open files.
 const stripe_tries = 4
 
-// A stripe keeps the memory of this many freed files, if they had no more than `small_file` bytes.
+// A stripe keeps the memory of this many freed files, if it's no more than `small_file` bytes.
 const max_warm_slots = 16
 const small_file = 4096
 
@@ -194,12 +194,8 @@ fn Stripe.vacate(edit self, file: Id) {
   edit node = @node(file)
   if not node.lock.is_idle() { panic("a file was freed while it was locked") }
   edit inode = node.inode()
-  if is_worth_keeping and inode.tail.end() <= small_file {
-    inode.tail.bytes.clear()
-  } else {
-    inode.tail.bytes = []
-  }
-
+  if not is_worth_keeping or inode.tail.memory.size > small_file { inode.tail.memory = [] }
+  inode.tail.used = 0
   inode.tail.offset = 0
   inode.frozen = []
   inode.loose = []

@@ -51,7 +51,7 @@ pub fn Session.rotate(edit self, path: Str, to: Str) -> File fails Problem
   if entry.kind is :directory { fail :is_a_directory }
 
   name = source[source.size - 1]
-  _ = move.commit(entry, name, target[target.size - 1])
+  _nothing_replaced = move.commit(entry, name, target[target.size - 1])
   @create_in(move.source.parent, name, path)
 }
 

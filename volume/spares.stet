@@ -45,7 +45,7 @@ fn Held.make_room(self, blocks: Size) -> Size {
   Volume.free_blocks(@id.stripe, @id)
 }
 
-fn Tail.used_blocks(self, block_size: Size) -> Size { @bytes.size.ceil_div(block_size) }
+fn Tail.used_blocks(self, block_size: Size) -> Size { @used.ceil_div(block_size) }
 
 // Cuts the tail down to the blocks that it has written in, and returns the rest.
 fn Tail.trim(edit self, block_size: Size) -> Run? {
@@ -55,7 +55,8 @@ fn Tail.trim(edit self, block_size: Size) -> Run? {
   if spare.count == 0 { return none }
   @blocks.run.count = used
   @capacity = used * block_size
-  if spare.count * 4 > used { @bytes.shrink_to_fit() }
+  @memory.truncate(@capacity)
+  if spare.count * 4 > used { @memory.shrink_to_fit() }
   spare
 }
 
