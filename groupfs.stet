@@ -21,6 +21,7 @@ part volume/proved
 import tasks
 import ./free_space { FreeSpace, Run }
 import ./lock { Lock, Mode }
+import ./name_map { NameMap, Slot }
 import ./order
 import ./paths
 import ./report { Tally }
@@ -72,7 +73,7 @@ pub data Usage { directories: Size = 0, files: Size = 0, free_blocks: List<Size>
 pub fn format(device: Device = Device {}) -> List<Stripe> uses tasks {
   volume = tasks.Notify.new()
   var stripes = List.filled_by(device.stripe_count(), number => Stripe { volume, number, device })
-  _ = stripes[root_stripe].add_node(root_stripe, :directory(Map()))
+  _ = stripes[root_stripe].add_node(root_stripe, :directory(NameMap.new()))
   for stripe in first_group_stripe..stripes.size {
     _ = stripes[stripe].add_node(stripe, :group(Box.of(Group.new(device))))
   }

@@ -17,6 +17,9 @@ type Visit { held: Held, entry: Entry? }
 // What a name stood for. A visit returns none in place of this if the directory's lock was busy.
 data Found { entry: Entry? }
 
+// Some of a directory's names. Those in slots are only made into text once the latch is let go.
+data Page { slots: List<Slot<Entry>>, others: List<Listed>, is_last: Bool }
+
 // Makes an empty directory. Of several threads that make the same one, exactly one succeeds.
 pub fn Session.make_directory(edit self, path: Str) fails Problem uses Volume, tasks, Clock {
   names = parse(path)
@@ -26,7 +29,7 @@ pub fn Session.make_directory(edit self, path: Str) fails Problem uses Volume, t
 
   @nodes_made += 1
   stripe = first_directory_stripe + @nodes_made % directory_stripes
-  entry = Entry { kind: :directory, id: Volume.add_node(stripe, :directory(Map())) }
+  entry = Entry { kind: :directory, id: Volume.add_node(stripe, :directory(NameMap.new())) }
   finish(:link(Link { directory: parent.held.id, name, entry }))
 }
 
@@ -40,12 +43,23 @@ pub fn Session.list(self, path: Str) -> List<Listed> fails Problem uses Volume, 
 fn Session.list_under_lock(self, names: [Str]) -> List<Listed> {
   directory = @walk(names, names.size, :shared)
   id = directory.held.id
-  var listing = List<Listed>()
-  for first in 0..Volume.entry_count(id.stripe, id) by names_per_page {
-    listing.append(Volume.list_page(id.stripe, id, first))
+  var listing = List<Listed>(), number = 0
+  loop {
+    page = Volume.list_page(id.stripe, id, number)
+    is_last = page.is_last
+    listing.append(page.listing())
+    if is_last { return listing }
+    number += 1
+  }
+}
+
+fn Page.listing(take self) -> List<Listed> {
+  @others.reserve(@slots.size)
+  for slot in @slots {
+    @others.push(Listed { name: slot.name(), kind: slot.value.kind })
   }
 
-  listing
+  @others
 }
 
 // Removes a file or an empty directory. A file that's open stays usable until it's closed.
@@ -104,10 +118,10 @@ fn Session.walk_to_parent(self, names: [Str], mode: Mode) -> Visit {
 fn Session.is_empty_once_drained(self, parent: Id, entry: Entry, names: [Str]) -> Bool {
   @recall(parent, names, entry)
   _visit = @lock_directory(entry.id, :exclusive, names, names.size)
-  Volume.entry_count(entry.id.stripe, entry.id) == 0
+  Volume.is_empty(entry.id.stripe, entry.id)
 }
 
-fn Stripe.entries(self, directory: Id) -> edit Map<Text, Entry> {
+fn Stripe.entries(self, directory: Id) -> edit NameMap<Entry> {
   :directory(entries) = edit @node(directory).contents else panic("the node isn't a directory")
   entries
 }
@@ -127,22 +141,34 @@ internal fn Stripe.look_up(self, _stripe: Int, directory: Id, name: Str?) -> Ent
   @entries(directory).get(try name)
 }
 
-internal fn Stripe.entry_count(self, _stripe: Int, directory: Id) -> Size {
-  @entries(directory).size
+internal fn Stripe.is_empty(self, _stripe: Int, directory: Id) -> Bool {
+  @entries(directory).is_empty()
 }
 
-internal fn Stripe.list_page(self, _stripe: Int, directory: Id, first: Size) -> List<Listed> {
+internal fn Stripe.list_page(self, _stripe: Int, directory: Id, number: Size) -> Page {
   entries = @entries(directory)
-  List.filled_by(min(names_per_page, entries.size - first), i => {
-    Listed { name: entries.key_at(first + i), kind: entries.value_at(first + i).kind }
-  })
+  others = entries.other_names()
+  first = number * names_per_page
+  Page {
+    slots: if number == 0 { entries.filled_slots() } else { [] },
+    others: List.filled_by(min(names_per_page, others.size - first), i => {
+      Listed { name: others.key_at(first + i), kind: others.value_at(first + i).kind }
+    }),
+    is_last: others.size - first <= names_per_page,
+  }
 }
 
 internal fn Stripe.link(edit self, _stripe: Int, link: Link) {
-  replaced = @entries(link.directory).put(link.name, link.entry)
-  if replaced?.id != link.replaced { panic("a directory changed while it was locked") }
+  edit entries = @entries(link.directory)
+  if entries.get(link.name)?.id != link.replaced {
+    panic("a directory changed while it was locked")
+  }
+
+  entries.set(link.name, link.entry)
 }
 
 internal fn Stripe.unlink(edit self, _stripe: Int, directory: Id, name: Str) {
-  _ = @entries(directory).swap_remove(name) else panic("a missing name was unlinked")
+  edit entries = @entries(directory)
+  if entries.get(name) is none { panic("a missing name was unlinked") }
+  entries.set(name, none)
 }

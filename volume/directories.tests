@@ -63,7 +63,8 @@ test "a directory is never removed from under a thread that is adding to it" {
 
 test "a listing of several pages has every name once" {
   var session = Session.new()
-  names = List.filled_by(each(256, 257, 600), n => n.zero_pad(3))
+  width = each(3, 40)  // Long names are all in the pages, and short ones mostly in slots.
+  names = List.filled_by(each(256, 257, 600), n => n.zero_pad(width))
   for name in reverse names { session.make_directory("/{name}") }
   expect session.names_in("/") == names
 }

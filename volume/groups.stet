@@ -25,10 +25,10 @@ type Attempt = locked | locked_but_short | busy | too_full
 fn Group.new(device: Device) -> Group { Group { space: FreeSpace.new(device.blocks_per_group) } }
 
 fn Id.of_group(volume: tasks.Notify, group: Size) -> Id {
-  Id { volume, stripe: first_group_stripe + group, slot: 0 }
+  Id { volume, stripe: u32(first_group_stripe + group), slot: 0 }
 }
 
-fn Id.group_number(self) -> Size { @stripe - first_group_stripe }
+fn Id.group_number(self) -> Size { Int(@stripe) - first_group_stripe }
 
 fn Session.group_id(self, group: Size) -> Id { Id.of_group(@root.volume, group) }
 

@@ -16,7 +16,7 @@ part of groupfs
 
 // `above` is the slot of the share that the last walk came from. It can't change while that one is
 // held.
-type Share { subdirectories: Map<Text, Id> = Map(), above: Size? = none }
+type Share { subdirectories: NameMap<Id> = NameMap.new(), above: Size? = none }
 
 // A directory that can't be moved or removed until this is dropped. The root needs no lock for
 // that.
@@ -64,7 +64,7 @@ fn Entry.is_known_in(self, lane: Size) -> Bool { (@lanes >> lane) & 1 == 1 }
 
 // Numbers the directories with few gaps. One that takes over a removed directory's number also gets
 // its shares, which are empty by then.
-fn Id.directory_number(self) -> Size { @slot * first_lane_stripe + @stripe }
+fn Id.directory_number(self) -> Size { Int(@slot) * first_lane_stripe + @stripe }
 
 fn Node.share(self) -> edit Share {
   :share(share) = edit @contents else panic("the node isn't a share")
@@ -111,15 +111,17 @@ internal fn Stripe.share_of(edit self, stripe: Int, directory: Id) -> Id {
 
 internal fn Stripe.add_route(edit self, stripe: Int, route: Route, child: Id) {
   share = @share_of(stripe, route.parent)
-  @node(share).share().subdirectories[route.name] = child
+  @node(share).share().subdirectories.set(route.name, child)
 }
 
 internal fn Stripe.forget_route(edit self, _stripe: Int, share: Id, name: Str) {
-  @node(share).share().subdirectories.swap_remove(name)
+  @node(share).share().subdirectories.set(name, none)
 }
 
 internal fn Stripe.mark_route(edit self, _stripe: Int, route: Route, is_known: Bool) {
-  edit entry = @entries(route.parent)[route.name]
+  edit entries = @entries(route.parent)
+  entry = entries.get(route.name) else panic("a directory changed while it was locked")
   bit = LaneSet(1) << route.lane
-  entry.lanes = if is_known { entry.lanes | bit } else { entry.lanes & ~bit }
+  lanes_now = if is_known { entry.lanes | bit } else { entry.lanes & ~bit }
+  entries.set(route.name, Entry { ..entry, lanes: lanes_now })
 }

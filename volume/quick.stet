@@ -80,9 +80,11 @@ fn Session.remove_quickly(self, path: Str) -> Bool {
 
 fn Session.list_quickly(self, path: Str) -> List<Listed>? {
   if not path.starts_with("/") { return none }
-  try @visit_quickly(if path == "/" { "" } else { path }, :shared, directory => {
+  page = try @visit_quickly(if path == "/" { "" } else { path }, :shared, directory => {
     Volume.try_list(directory.stripe, directory)
   })
+
+  if page.is_last { page.listing() } else { none }
 }
 
 internal fn Stripe.try_look_up(self, stripe: Int, directory: Id, name: Str) -> Found? {
@@ -101,21 +103,12 @@ internal fn Stripe.try_set(
 ) -> Found? {
   if not @node(directory).lock.is_idle() { return none }
   edit entries = @entries(directory)
-  found: Entry? = entries.get(name)
-  if wanted.is_met_by(found?.kind) { set_entry(edit entries, name, entry) }
+  found = entries.get(name)
+  if wanted.is_met_by(found?.kind) { entries.set(name, entry) }
   Found { entry: found }
 }
 
-// Returns none if the lock is busy, and no listing if that would take more than one page.
-internal fn Stripe.try_list(self, stripe: Int, directory: Id) -> List<Listed>?? {
-  if not @is_open_to(stripe, directory, :shared) { return none }
-  is_short = @entry_count(stripe, directory) <= names_per_page
-  some(if is_short { @list_page(stripe, directory, 0) } else { none })
-}
-
-fn set_entry(edit entries: Map<Text, Entry>, name: Str, entry: Entry?) {
-  match entry {
-    some(given) => entries.set(name, given)
-    none => _ = entries.swap_remove(name)
-  }
+// Returns a directory's first page.
+internal fn Stripe.try_list(self, stripe: Int, directory: Id) -> Page? {
+  if @is_open_to(stripe, directory, :shared) { @list_page(stripe, directory, 0) } else { none }
 }

@@ -132,7 +132,7 @@ fn Spot.owe_change(self, take held: Held, entry: Entry?) -> Owed {
 
 internal fn Stripe.set_and_unlock(edit self, stripe: Int, directory: Id, name: Str, entry: Entry?)
     uses tasks {
-  set_entry(edit @entries(directory), name, entry)
+  @entries(directory).set(name, entry)
   @unlock(stripe, directory, :exclusive)
 }
 
@@ -147,11 +147,11 @@ internal fn Stripe.try_move_within(
   if source.name == new_name { return :refused }
   if not @node(source.directory).lock.is_idle() { return :busy }
   edit entries = @entries(source.directory)
-  moved: Entry? = entries.get(source.name)
-  replaced: Entry? = entries.get(new_name)
+  moved = entries.get(source.name)
+  replaced = entries.get(new_name)
   if moved?.kind != :file or not at_target.is_met_by(replaced?.kind) { return :refused }
-  set_entry(edit entries, source.name, left_behind)
-  set_entry(edit entries, new_name, moved)
+  entries.set(source.name, left_behind)
+  entries.set(new_name, moved)
   :moved(replaced)
 }
 

@@ -29,16 +29,11 @@ fn Device.stripe_count(self) -> Size { first_group_stripe + @groups }
 
 // Says where a node is. `volume` is a key that no other volume has, and `generation` tells a file
 // from the earlier ones in its slot.
-data Id { volume: tasks.Notify, stripe: Size, slot: Size, generation: Size = 0 }
+data Id { volume: tasks.Notify, stripe: u32, slot: u32, generation: Size = 0 }
 
 type Node { lock: Lock<Ticket> = Lock.new(), generation: Size = 0, contents: Contents }
 
-type Contents =
-  | vacant
-  | directory(Map<Text, Entry>)
-  | file(Inode)
-  | group(Box<Group>)
-  | share(Share)
+type Contents = vacant | directory(NameMap<Entry>) | file(Inode) | group(Box<Group>) | share(Share)
 
 // One part of a volume's state, from `format`.
 pub port type Stripe {
@@ -67,7 +62,7 @@ fn Stripe.node(self, id: Id) -> edit Node {
 }
 
 fn Stripe.id_of(self, slot: Size) -> Id {
-  Id { volume: @volume, stripe: @number, slot, generation: @nodes[slot].generation }
+  Id { volume: @volume, stripe: u32(@number), slot: u32(slot), generation: @nodes[slot].generation }
 }
 
 internal fn Stripe.add_node(edit self, _stripe: Int, take contents: Contents) -> Id {

@@ -1,0 +1,138 @@
+// A map from names, for directories that several cores take turns at.
+//
+// What a change costs there is the cache lines that it has to fetch from another core. So a short
+// name is kept in a slot together with its value, and a change writes nothing but slots, not even a
+// count. Names that are long, or find no slot, go in an ordinary Map. That also bounds the harm
+// from names that were chosen to collide.
+
+// A name is at most this many slots from where its hash points.
+const window = 4
+const max_slots = 512
+const max_short_name = 31
+
+// A short name's bytes, padded with zeros, and its size in the last byte.
+type Packed = [u64; 4]
+
+internal type Slot<Value: Plain> { packed: Packed, pub readonly value: Value }
+
+// The number of slots is zero or a power of two. No empty slot lies between a name and its home.
+internal type NameMap<Value: Plain> {
+  slots: List<Slot<Value>?> = [],
+  rest: Map<Text, Value> = Map(),
+}
+
+internal fn NameMap.new() -> NameMap<Value> { NameMap {} }
+
+internal fn NameMap.get(self, name: Str) -> Value? {
+  if pack(name) is some(packed) and @find(packed) is some(at) { return @slots[at]?.value }
+  if @rest.is_empty() { none } else { @rest.get(name) }
+}
+
+// Makes a name stand for a value, or removes it.
+internal fn NameMap.set(edit self, name: Str, value: Value?) {
+  packed = pack(name)
+  if packed is some(short) and @find(short) is some(at) {
+    match value {
+      some(given) => @slots[at] = Slot { packed: short, value: given }
+      none => @vacate(at)
+    }
+
+    return
+  }
+
+  given = value else {
+    @rest.swap_remove(name)
+    return
+  }
+
+  if packed is some(short) and (@rest.is_empty() or not @rest.has(name)) {
+    @insert(Slot { packed: short, value: given })
+  } else {
+    @rest.set(name, given)
+  }
+}
+
+internal fn NameMap.is_empty(self) -> Bool { @rest.is_empty() and @slots.all(slot => slot is none) }
+
+// The names in slots, in no order. Those and `other_names` are all of them.
+internal fn NameMap.filled_slots(self) -> List<Slot<Value>> { @slots.filter_map(slot => slot) }
+
+internal fn NameMap.other_names(self) -> read Map<Text, Value> { @rest }
+
+internal fn Slot.name(self) -> Text {
+  var bytes = [u8(0); 32]
+  for i, word in @packed { bytes.store_le64(8 * i, word) }
+  bytes[..bytes[max_short_name]].utf8() else panic("a name was packed wrongly")
+}
+
+fn pack(name: Str) -> Packed? {
+  if name.size > max_short_name { return none }
+  var packed: Packed = [0; 4]
+  for i in 0..4 {
+    if 8 * i < name.size {
+      packed[i] = name.bytes[8 * i..].first_items(8).load_le64_padded()
+    }
+  }
+
+  packed[3] |= u64(name.size) << 56
+  packed
+}
+
+fn home(packed: Packed, slots: Size) -> Size {
+  low = (packed[0] *% 0x9e37_79b9_7f4a_7c15) ^ (packed[1] *% 0xc2b2_ae3d_27d4_eb4f)
+  high = (packed[2] *% 0x1656_67b1_9e37_79f9) ^ (packed[3] *% 0xd6e8_feb8_6659_fd93)
+  mixed = low ^ high
+  Size(((mixed ^ (mixed >> 32)) *% 0x9e37_79b9_7f4a_7c15) >> 48) & (slots - 1)
+}
+
+fn NameMap.find(self, packed: Packed) -> Size? {
+  if @slots.is_empty() { return none }
+  start = home(packed, @slots.size)
+  for step in 0..window {
+    at = (start + step) & (@slots.size - 1)
+    if (try @slots[at]).packed == packed { return at }
+  }
+
+  none
+}
+
+// Adds a name that isn't there. The slots double whenever a name finds none, up to their limit.
+fn NameMap.insert(edit self, slot: Slot<Value>) {
+  while not @place(slot) {
+    if @slots.size == max_slots { return @rest.set(slot.name(), slot.value) }
+    earlier = replace(edit @slots, List.filled(max(2 * @slots.size, window), none))
+    for moved in earlier {
+      if moved is some(filled) and not @place(filled) { @rest.set(filled.name(), filled.value) }
+    }
+  }
+}
+
+fn NameMap.place(edit self, slot: Slot<Value>) -> Bool {
+  if @slots.is_empty() { return false }
+  start = home(slot.packed, @slots.size)
+  for step in 0..window {
+    edit place = @slots[(start + step) & (@slots.size - 1)]
+    if place is none {
+      place = slot
+      return true
+    }
+  }
+
+  false
+}
+
+// Empties a slot, and moves back each later name that would be cut off from its home.
+fn NameMap.vacate(edit self, at: Size) {
+  mask = @slots.size - 1
+  var gap = at, distance = 1
+  @slots[gap] = none
+  while distance < window and @slots[(gap + distance) & mask] is some(later) {
+    next = (gap + distance) & mask
+    if (next - home(later.packed, @slots.size)) & mask >= distance {
+      @slots.swap(gap, next)
+      (gap, distance) = (next, 1)
+    } else {
+      distance += 1
+    }
+  }
+}
