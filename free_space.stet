@@ -1,5 +1,8 @@
 // One allocation group's record of which of its blocks are free.
 
+// How far a search for a long run goes, in words of the bitmap.
+const words_to_seek = 128
+
 // Blocks that are next to each other, numbered from the start of their group.
 internal data Run { start: Size, count: Size }
 
@@ -31,6 +34,31 @@ internal fn FreeSpace.take_run(edit self, most: Size) -> Run {
   @cursor = end % (@words.size * 64)
   @free_blocks -= end - start
   Run { start, count: end - start }
+}
+
+// Moves the cursor past short holes, to `count` free blocks in a row, if it finds them nearby.
+internal fn FreeSpace.seek_run(edit self, count: Size) {
+  require count > 0
+
+  wanted = min(count, 64)
+  var index = @cursor / 64, starts = @words[index] & (~u64(0) <<% (@cursor % 64))
+  for _ in 0..words_to_seek {
+    // Each bit that's left starts a run of `length` free blocks.
+    var length = 1
+    while length < wanted {
+      shift = min(length, wanted - length)
+      starts &= starts >> shift
+      length += shift
+    }
+
+    if starts != 0 {
+      @cursor = index * 64 + starts.trailing_zeros()
+      return
+    }
+
+    index = if index + 1 == @words.size { 0 } else { index + 1 }
+    starts = @words[index]
+  }
 }
 
 internal fn FreeSpace.give_back(edit self, run: Run) {

@@ -14,6 +14,18 @@ test "a search goes around to blocks that were freed behind it" {
   expect space.take_run(9) == Run { start: 2, count: 3 }
 }
 
+test "a seek passes holes that are too short, and stays put if there are only those" {
+  var space = FreeSpace.new(200)
+  _ = space.take_run(200)
+  for (start, count) in [(3, 2), (10, 7), (70, 8), (130, 20)] {
+    space.give_back(Run { start, count })
+  }
+
+  (count, start) = each((1, 3), (3, 10), (8, 70), (9, 130), (21, 3), (500, 3))
+  space.seek_run(count)
+  expect space.take_run(1).start == start
+}
+
 type Step = allocate(u8) | free(u8)
 
 test "it agrees with a list of flags" (blocks: u8, steps: List<Step>) {

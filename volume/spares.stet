@@ -19,12 +19,12 @@ data Borrower { stripe: Size, slot: Size }
 fn Device.blocks_per_extent(self) -> Size { max(max_extent / @block_size, 1) }
 
 // How many spare blocks to ask `group` for, along with the `needed` ones. Returns none if the file
-// shouldn't borrow. Each extent may be twice as long as the last, so small files waste little.
+// shouldn't borrow. Each extent may be eight times as long as the last, so a small file has few.
 fn Device.spares_to_ask(self, last: Blocks, group: Size, needed: Size) -> Size? {
   most = @blocks_per_extent()
   if @latency > 0s or needed > most.ceil_div(4) { return none }
   if last.group != group { return 0 }
-  (2 * last.run.count).clamp(needed, most) - needed
+  (8 * last.run.count).clamp(needed, most) - needed
 }
 
 // Returns how many blocks the group has to give, after it has taken back its spare ones if that
@@ -90,7 +90,9 @@ internal fn Stripe.lend(
 ) -> Size {
   edit group = @group(id)
   group.borrowers.add(Borrower { stripe: file.stripe, slot: file.slot })
-  min(spares, (group.space.free_blocks - needed) / lending_divisor)
+  lent = min(spares, (group.space.free_blocks - needed) / lending_divisor)
+  group.space.seek_run(needed + lent)
+  lent
 }
 
 internal fn Stripe.last_borrower(self, _stripe: Int, group: Id) -> Borrower? {

@@ -9,7 +9,7 @@ fn spare_blocks(group: Size) -> Size {
   usage().free_blocks[group] - Volume.free_blocks(id.stripe, id)
 }
 
-// Returns a file of four blocks, whose tail has three spare ones.
+// Returns a file of four blocks, whose tail has five spare ones.
 fn Session.growing_file(edit self, path: Str) -> File {
   file = @create(path)
   for _ in 0..4 { @append(file, "abcd") }
@@ -19,10 +19,10 @@ fn Session.growing_file(edit self, path: Str) -> File {
 test "a growing file borrows blocks, which count as free, and uses them without its group" {
   var session = Session.new()
   file = session.growing_file("/f")
-  expect spare_blocks(0) == 3 and usage().free_blocks == [60, 64]
+  expect spare_blocks(0) == 5 and usage().free_blocks == [60, 64]
   _busy = session.lock_group(0)
-  session.append(file, "x".repeat(12))
-  expect session.group == 0 and usage().free_blocks == [57, 64]
+  session.append(file, "x".repeat(20))
+  expect session.group == 0 and usage().free_blocks == [55, 64]
 }
 
 test "a device with latency lends nothing" {
@@ -37,10 +37,10 @@ test "a device with latency lends nothing" {
 test "spare blocks are taken back from open files, freed files and stripes, to fill the device" {
   var session = Session.new()
   open = session.growing_file("/open")
-  session.append(session.growing_file("/passed"), "x".repeat(16))
+  session.append(session.growing_file("/passed"), "x".repeat(24))
   session.growing_file("/freed").close()
   session.remove("/freed")
-  session.append(session.create("/rest"), "x".repeat(each(52, 116) * 4))
+  session.append(session.create("/rest"), "x".repeat(each(50, 114) * 4))
   expect usage().free_blocks[0] == 0 and session.read(open).size == 16
 }
 
