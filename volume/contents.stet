@@ -99,9 +99,10 @@ fn Session.append_under_lock(edit self, file: File, bytes: [u8]) -> Size {
 
   if edit tail is some(last) { last.is_lent = lender is not none }
   @wait_for_device()
-  Volume.finish_append(id.stripe, id, head, frozen, tail)
+  passed_over = Volume.finish_append(id.stripe, id, head, frozen, tail)
   unwritten.cancel_cleanup()
   held.cancel_cleanup()
+  if take passed_over is some(freed) { finish(:give_back(freed)) }
   ending.size
 }
 
@@ -200,6 +201,9 @@ internal fn Stripe.ending(self, _stripe: Int, file: Id) -> Ending {
 
 // Adds `head` to the file's last block, and then the new extents, which have all of its loose
 // blocks. It also unlocks the file.
+//
+// If the new tail is on loan, the caller holds its group's lock, and so can give back the spare
+// blocks that this returns. Left here, they would break up the group's long runs.
 internal fn Stripe.finish_append(
   edit self,
   stripe: Int,
@@ -207,7 +211,8 @@ internal fn Stripe.finish_append(
   head: [u8],
   take frozen: List<Extent>,
   take tail: Tail?,
-) uses tasks {
+) -> Freed? uses tasks {
+  lender = if tail is some(last) and last.is_lent { last.blocks.group } else { none }
   @inode(file).tail.add(head)
   if take tail is some(new_tail) {
     var full = replace(edit @inode(file).tail, new_tail)
@@ -219,6 +224,7 @@ internal fn Stripe.finish_append(
   }
 
   @unlock(stripe, file, :exclusive)
+  @take_passed_over(Id.of_group(file.volume, try lender))
 }
 
 internal fn Stripe.file_size(self, _stripe: Int, file: Id) -> Size { @inode(file).tail.end() }

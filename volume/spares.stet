@@ -74,6 +74,10 @@ internal fn Stripe.take_spares(edit self, _stripe: Int, slot: Size, group: Id) -
     return Freed { group, runs: [spare] }
   }
 
+  @take_passed_over(group)
+}
+
+fn Stripe.take_passed_over(edit self, group: Id) -> Freed? {
   edit runs = try @passed_over.get(group.group_number())
   if runs.is_empty() { return none }
   Freed { group, runs: runs.split_off(max(runs.size - extents_per_visit, 0)) }

@@ -25,6 +25,15 @@ test "a growing file borrows blocks, which count as free, and uses them without 
   expect session.group == 0 and usage().free_blocks == [55, 64]
 }
 
+test "spare blocks that a file passes over go straight back with its next loan" {
+  with Volume = format(Device { ..roomy, blocks_per_group: 1000 }) {
+    var session = Session.new()
+    file = session.growing_file("/f")
+    session.append(file, "x".repeat(24))
+    expect spare_blocks(0) == 58 and usage().free_blocks[0] == 990
+  }
+}
+
 test "a device with latency lends nothing" {
   with Volume = format(Device { ..roomy, latency: 1ms }) {
     var session = Session.new()
@@ -37,10 +46,11 @@ test "a device with latency lends nothing" {
 test "spare blocks are taken back from open files, freed files and stripes, to fill the device" {
   var session = Session.new()
   open = session.growing_file("/open")
-  session.append(session.growing_file("/passed"), "x".repeat(24))
+  var other = Session.new()  // It uses the other group, so it passes over the spare blocks.
+  other.append(session.growing_file("/passed"), "abcd")
   session.growing_file("/freed").close()
   session.remove("/freed")
-  session.append(session.create("/rest"), "x".repeat(each(50, 114) * 4))
+  session.append(session.create("/rest"), "x".repeat(each(56, 119) * 4))
   expect usage().free_blocks[0] == 0 and session.read(open).size == 16
 }
 
