@@ -65,32 +65,47 @@ internal fn Slot.name(self) -> Text {
   bytes[..bytes[max_short_name]].utf8() else panic("a name was packed wrongly")
 }
 
-fn pack(name: Str) -> Packed? {
+inline fn pack(name: Str) -> Packed? {
   if name.size > max_short_name { return none }
-  var packed: Packed = [0; 4]
-  for i in 0..4 {
-    if 8 * i < name.size {
-      packed[i] = name.bytes[8 * i..].first_items(8).load_le64_padded()
-    }
-  }
-
-  packed[3] |= u64(name.size) << 56
-  packed
+  bytes = name.bytes
+  [
+    word_at(bytes, 0),
+    word_at(bytes, 8),
+    word_at(bytes, 16),
+    word_at(bytes, 24) | (u64(name.size) << 56),
+  ]
 }
 
-fn home(packed: Packed, slots: Size) -> Size {
+// Returns eight bytes from `at` on, padded with zeros.
+inline fn word_at(bytes: [u8], at: Size) -> u64 {
+  left = bytes.size - at
+  if left <= 0 { return 0 }
+  if left >= 8 { return bytes.load_le64(at) }
+  if at == 0 {
+    bytes.load_le64_padded()
+  } else {
+    bytes.load_le64(bytes.size - 8) >> (64 - 8 * left)
+  }
+}
+
+// Comparing whole arrays would read back, as one vector, words that were only just stored.
+inline fn is_same(a: Packed, b: Packed) -> Bool {
+  a[0] == b[0] and a[1] == b[1] and a[2] == b[2] and a[3] == b[3]
+}
+
+inline fn home(packed: Packed, slots: Size) -> Size {
   low = (packed[0] *% 0x9e37_79b9_7f4a_7c15) ^ (packed[1] *% 0xc2b2_ae3d_27d4_eb4f)
   high = (packed[2] *% 0x1656_67b1_9e37_79f9) ^ (packed[3] *% 0xd6e8_feb8_6659_fd93)
   mixed = low ^ high
   Size(((mixed ^ (mixed >> 32)) *% 0x9e37_79b9_7f4a_7c15) >> 48) & (slots - 1)
 }
 
-fn NameMap.find(self, packed: Packed) -> Size? {
+inline fn NameMap.find(self, packed: Packed) -> Size? {
   if @slots.is_empty() { return none }
   start = home(packed, @slots.size)
   for step in 0..window {
     at = (start + step) & (@slots.size - 1)
-    if (try @slots[at]).packed == packed { return at }
+    if is_same((try @slots[at]).packed, packed) { return at }
   }
 
   none

@@ -8,12 +8,22 @@
 internal fn parse(path: Str) -> List<Str>? {
   if not path.starts_with("/") { return none }
   var names = List<Str>()
-  for name in path.split('/') {
+  var at = 0
+  while next_name(path, edit at) is some(name) {
     if name == "." or name == ".." { return none }
-    if not name.is_empty() { names.push(name) }
+    names.push(name)
   }
 
   names
+}
+
+// Returns the first name from offset `at` on, and moves `at` past it. Names are short, so a plain
+// loop beats a search.
+internal inline fn next_name(path: Str, edit at: Int) -> Str? {
+  while at < path.size and path[at] == '/' { at += 1 }
+  start = at
+  while at < path.size and path[at] != '/' { at += 1 }
+  if at == start { none } else { path[start..at] }
 }
 
 // Splits a path at its last slash, into its directory and a name that could be in one. The
@@ -21,19 +31,19 @@ internal fn parse(path: Str) -> List<Str>? {
 // a name.
 internal fn split_last(path: Str) -> (Str, Str)? {
   if not path.starts_with("/") { return none }
-  (directory, after) = path.cut_last('/')
-  name = try after
+  var slash = path.size - 1
+  while path[slash] != '/' { slash -= 1 }
+  (directory, name) = (path[..slash], path[slash + 1..])
   if name.is_empty() or name == "." or name == ".." { none } else { (directory, name) }
 }
 
 // Whether the directory at `a` is locked before the one at `b`, as order.stet has it.
 internal fn precedes(a: Str, b: Str) -> Bool {
-  var left = a, right = b
+  var in_a = 0, in_b = 0
   loop {
-    (left_name, left_rest) = left.trim_start_chars("/").cut('/')
-    (right_name, right_rest) = right.trim_start_chars("/").cut('/')
-    if left_name != right_name or left_name.is_empty() { return left_name < right_name }
-    (left, right) = (left_rest else "", right_rest else "")
+    from_b = next_name(b, edit in_b) else return false
+    from_a = next_name(a, edit in_a) else return true
+    if from_a != from_b { return from_a < from_b }
   }
 }
 

@@ -20,6 +20,9 @@ const least_memory = 64
 // before it, so it's cheaper to take a page's cache misses together than a few at each append.
 const write_ahead = 4096
 
+// An append of this many bytes has enough misses of its own, and clears nothing.
+const long_record = 1024
+
 // The most extents that a read or a release handles in one visit, so that no latch is held for
 // long.
 const extents_per_visit = 64
@@ -153,7 +156,14 @@ inline fn Tail.add(edit self, bytes: [u8]) {
 fn Tail.grow_with(edit self, bytes: [u8]) {
   hint.no_inline()
   end = @used + bytes.size
-  wanted = if @offset == 0 { max(least_memory, 4 * @memory.size) } else { end + write_ahead }
+  wanted = if @offset == 0 {
+    max(least_memory, 4 * @memory.size)
+  } else if bytes.size < long_record {
+    end + write_ahead
+  } else {
+    end
+  }
+
   size = wanted.clamp(end, @capacity)
   @memory.truncate(@used)
   if @offset == 0 { @memory.reserve_exact(size - @used) }

@@ -82,9 +82,8 @@ internal fn Stripe.walk_lane(edit self, stripe: Int, root: Id, path: Str) -> (Id
 // could see a lock that's handed on within one visit, so it's enough that each could be taken.
 fn Stripe.follow(edit self, root: Id, path: Str) -> (Id, Size?)? {
   @check_volume(root)
-  var directory = root, last: Size? = none
-  for name in path.split('/') {
-    if name.is_empty() { continue }
+  var directory = root, last: Size? = none, at = 0
+  while paths.next_name(path, edit at) is some(name) {
     slot = try @share_slot(directory)
     edit node = @nodes[slot]
     if not node.lock.is_open_to(:shared) { return none }

@@ -107,8 +107,10 @@ internal fn Stripe.add_usage(self, _stripe: Int, edit total: Usage) {
       :directory(_) => total.directories += 1
       :file(Inode { tail, references, .. }) => {
         total.files += Int(references > 0)
-        spares = tail.blocks.run.count - tail.used_blocks(@device.block_size)
-        total.free_blocks[tail.blocks.group] += spares
+        if tail.capacity - tail.used >= @device.block_size {
+          spares = tail.blocks.run.count - tail.used_blocks(@device.block_size)
+          total.free_blocks[tail.blocks.group] += spares
+        }
       }
       :group(group) => total.free_blocks[@number - first_group_stripe] += group.space.free_blocks
     }
