@@ -101,6 +101,53 @@ fn capture_and_rotate() {
   }
 }
 
+// Two threads move their files back and forth, while two others swap the directories that those are
+// in. A file that went into a directory as it was being replaced would be lost.
+fn move_files_among_moving_directories() {
+  var first = Session.new()
+  for path in ["/0", "/0/in", "/1", "/1/in"] { first.make_directory(path) }
+  for file in 0..2 { first.append(first.create("/0/in/{file}"), "file {file}") }
+  cores.each(threads, thread => {
+    var session = Session.new(), rng = random.new(u64(thread))
+    for _ in 0..100_000 {
+      (from, to) = (rng.below(2), rng.below(2))
+      if thread < 2 {
+        session.rename("/{from}/in/{thread}", "/{to}/in/{thread}") catch :not_found {}
+      } else {
+        session.rename("/{from}/in", "/{to}/in") catch :not_found | :not_empty {}
+        session.make_directory("/{from}/in") catch :exists {}
+      }
+    }
+  })
+
+  for file in 0..2 {
+    places = [0, 1].filter(top => first.list("/{top}/in").any(listed => listed.name == "{file}"))
+    check(places.size == 1, "each file is in one place")
+    check(first.read(first.open("/{places[0]}/in/{file}")) == "file {file}".bytes, "it's whole")
+  }
+}
+
+// Threads append until they're refused, which has to be when the last spare block is used.
+fn fill_from_every_thread(device: Device) {
+  for round in 0..20 {
+    cores.each(threads, thread => {
+      var session = Session.new()
+      files = List.filled_by(3, n => session.create("/{thread}.{n}"))
+      var count = 0
+      loop {
+        session.append(files[count % 3], [u8(round); 100]) catch :no_space { break }
+        count += 1
+      }
+
+      check(groupfs.usage().free_blocks.sum() == 0, "an append is only refused on a full device")
+    })
+
+    session = Session.new()
+    for listed in session.list("/") { session.remove("/{listed.name}") }
+    check(groupfs.usage().free_blocks.sum() == device.groups * device.blocks_per_group, "all freed")
+  }
+}
+
 // Threads work until a limit on CPU time stops them, wherever they happen to be in a call.
 fn stop_at_any_point(device: Device, thread_count: Size) {
   var first = Session.new()
@@ -117,13 +164,16 @@ fn stop_at_any_point(device: Device, thread_count: Size) {
           session.rename(there, here)
           session.append(session.open_or_create(log), "a record of a few blocks")
           session.rename(log, "{log}.1")
+          session.rename("{log}.1", "{there}.1")
+          session.remove("{log}.2") catch :not_found {}
+          session.append(session.rotate("{there}.1", "{log}.2"), "another record")
         }
       }) catch tasks.StopReport(report) {
         check(report.reason is :cpu, "it was the limit that stopped the thread")
       }
     }
 
-    for path in [here, there, log, "{log}.1"] {
+    for path in [here, there, log, "{log}.1", "{log}.2", "{there}.1"] {
       outside.remove(path) catch :not_found {}
     }
   })
@@ -156,6 +206,9 @@ fn main() {
   with groupfs.Volume = groupfs.format() { shuffle_directories() }
   with groupfs.Volume = groupfs.format() { race_to_create() }
   with groupfs.Volume = groupfs.format(Device { groups: 3 }) { capture_and_rotate() }
+  with groupfs.Volume = groupfs.format() { move_files_among_moving_directories() }
+  three_groups = Device { groups: 3, blocks_per_group: 500 }
+  with groupfs.Volume = groupfs.format(three_groups) { fill_from_every_thread(three_groups) }
   small_blocks = Device { block_size: 8 }
 
   // Several threads are mostly stopped as they wait, and a single one in the middle of its changes.

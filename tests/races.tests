@@ -11,10 +11,12 @@ import ./model { Model, Name, Names, Step, device, first_steps, is_all_accounted
 
 with groupfs.Volume = groupfs.format(Device { ..device, latency: 1ms })
 
-// Builds the starting tree, and returns its model.
-fn set_up() -> Model {
+// Builds the starting tree, and returns its model. If `is_known`, so many sessions have walked the
+// tree that later ones take the quick way.
+fn set_up(is_known: Bool) -> Model {
   var session = Session.new(), plain = Model {}
   for step in first_steps { expect run(edit session, step) == plain.run(step) }
+  for _ in 0..16 * Int(is_known) { expect model.snapshot() == plain }
   plain
 }
 
@@ -52,14 +54,23 @@ fn run_all(script: [Step]) {
 }
 
 test "whatever threads do at once, they finish, and no subtree or block is lost" (seed: u64) {
-  _ = set_up()
+  _ = set_up(is_known: seed % 2 == 0)
   scripts = busy_scripts(seed)
   simulate(only: [], () => cores.each(4, thread => run_all(scripts[thread])))
   expect is_all_accounted_for()
 }
 
+test "the same holds with no latency, where appends borrow blocks" (seed: u64) {
+  with groupfs.Volume = groupfs.format(device) {
+    _ = set_up(is_known: true)
+    scripts = busy_scripts(seed)
+    simulate(only: [], () => cores.each(4, thread => run_all(scripts[thread])))
+    expect is_all_accounted_for()
+  }
+}
+
 test "threads that are canceled at any point leave nothing locked or lost" (seed: u64) {
-  _ = set_up()
+  _ = set_up(is_known: seed % 2 == 0)
   scripts = busy_scripts(seed)
   simulate(only: [], () => cores.each(4, thread => {
     tasks.limit_waits(1ms * Sim.below(4), () => run_all(scripts[thread]))
@@ -72,7 +83,7 @@ test "threads that are canceled at any point leave nothing locked or lost" (seed
 
 // With deeper paths, a call may finish inside a directory that has been moved (see NOTES.md).
 test "on paths of up to two names, calls act as if they ran one at a time" (seed: u64) {
-  start = set_up()
+  start = set_up(is_known: seed % 2 == 0)
   var rng = random.new(seed)
   scripts = List.filled_by(3, _ => List.filled_by(3, _ => random_step(edit rng, 2)))
   calls = simulate(only: [], () => cores.map(scripts, script => {
