@@ -29,6 +29,29 @@ internal fn call_on_paths(
   }
 }
 
+type QuickCall = list | remove | create | open | rename | rotate
+
+// Makes any one of the calls in the quick way.
+internal fn call_quickly(
+  edit session: Session,
+  call: QuickCall,
+  path: Str,
+  to: Str,
+  wanted: Wanted,
+) {
+  // It only takes locks that are free, and is never handed one after a wait.
+  claim Session.wait_for_lock never called
+
+  match call {
+    :list => _ = session.list_quickly(path)
+    :remove => _ = session.remove_quickly(path)
+    :create => if session.create_quickly(path) is some(file) { file.close() }
+    :open => if session.open_quickly(path) is some(file) { file.close() }
+    :rename => _ = session.move_quickly(path, to, wanted)
+    :rotate => if session.rotate_quickly(path, to) is some(file) { file.close() }
+  }
+}
+
 internal fn append_to(edit session: Session, file: File, bytes: [u8]) {
   // An append locks no directory, and only one file, which comes before any group.
   claim Session.lock_directory never called
