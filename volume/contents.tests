@@ -67,6 +67,17 @@ test "any range of a file with more extents than one visit handles reads back, a
   }
 }
 
+test "an append that fits in the last block still waits for one that holds the file" {
+  var session = Session.new()
+  file = session.create("/fx")
+  session.append(file, "a")
+  appending = session.lock_file(file)
+  expect tasks.limit_waits(1s, () => session.append(file, "b")) fails :canceled
+  expect take_wait_report().rows.map(row => copy row.place) == [:file("/fx")]
+  _ = take appending
+  expect session.append(file, "c") == 1 and session.text_of("/fx") == "ac"
+}
+
 test "threads that append to one file never mix their records, and readers see whole ones" {
   var first = Session.new()
   file = first.create("/fx")
