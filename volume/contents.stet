@@ -8,8 +8,6 @@
 
 part of groupfs
 
-import hint
-
 // The most bytes in an extent, unless a single block is larger. A visit copies no more than that.
 const max_extent = 32 << 10
 
@@ -67,7 +65,6 @@ pub fn Session.append(edit self, file: File, bytes: [u8]) -> ignorable Size fail
 }
 
 fn Session.append_slowly(edit self, file: File, bytes: [u8]) -> Size {
-  hint.no_inline()
   if @device.latency > 0s { return @append_under_lock(file, bytes) }
   for _ in 0..quick_tries {
     match Volume.try_append(file.id.stripe, file.id, @group, bytes) {
@@ -154,7 +151,6 @@ inline fn Tail.add(edit self, bytes: [u8]) {
 }
 
 fn Tail.grow_with(edit self, bytes: [u8]) {
-  hint.no_inline()
   end = @used + bytes.size
   wanted = if @offset == 0 {
     max(least_memory, 4 * @memory.size)

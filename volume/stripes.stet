@@ -7,7 +7,7 @@
 
 part of groupfs
 
-// Every walk starts at the root, so it has a stripe to itself.
+// Every walk outside a lane starts at the root, so it has a stripe to itself.
 const root_stripe = 0
 const first_directory_stripe = 1
 const directory_stripes = 63
