@@ -2,10 +2,16 @@
 
 ## Open questions about the spec
 - **Does anything have to survive a restart?** The spec is about concurrency, and its device is
-  simulated, so nothing does. Files' bytes are on the device, and directories are in memory.
+  simulated, so nothing does. The device only has memory behind the blocks that are in use, and
+  directories are in memory.
 - **Is a whole path looked up at one instant?** It can't be if a walk lets go of each parent, as the
   spec asks. A call that has already passed a directory goes on inside it if that directory is
   moved, as on Linux.
+- **Does every walk have to pass the directories' own locks?** It's taken that handing on a lane's
+  own lock on each directory is what the spec asks too. The first walk, and each call that makes,
+  moves or removes a directory, uses the directories' own.
+- **How quiet is the quiet feed?** TICKET.md doesn't say. bench/desk.stet gives it one record in 50,
+  unless it's told otherwise.
 
 ## Rules that must always hold
 1. Threads never deadlock, because all of them take locks in one order.
@@ -30,4 +36,6 @@
   takes blocks. Changing a directory and freeing blocks take no device time.
 - A cancel only ends a wait for a lock. A call that has its locks finishes, and skips what's left
   of the device's latency.
+- A call that finds a lock busy may be overtaken up to eight times before it keeps its place in
+  line. Each of those waits counts in the report. Waiting for a latch doesn't.
 - The report has a row for each thread's name and place, and grows until it's taken.

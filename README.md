@@ -68,53 +68,81 @@ microseconds for a directory may show too:
 
 - **A walk** locks each directory shared, and lets it go once it has the child. Only a directory
   that changes is locked exclusively.
+- **A lane** is one of 16 that sessions are dealt into. It has its own lock, a *share*, on each
+  directory that it has walked through, so later walks hand those locks down and never meet another
+  lane's. Moving or removing a directory first takes each share that leads to it.
 - **A rename** walks to where its two paths fork, and then locks the way down to both ends, smaller
   name first. So directories are always locked in the order of their paths, and there's no lock for
   renames as a whole. order.stet has the argument.
-- **An append** locks its file, and no directory. If it needs blocks, it tries its session's group,
-  and moves on to another if that's busy or too full. Only if no one group has room does it lock
-  several, in rising order.
+- **The quick way** is taken by a listing or a call on a file, if its lane knows the path. It
+  changes a directory in one step if the lock is free, and a move takes its two in the same order.
+  If a lock is busy, it lets go of everything, waits and tries again, and in the end takes the
+  ordinary way.
+- **An append** takes no directory's lock, and is one step if its file's lock is free and it needs
+  no blocks. Otherwise it locks its file and tries its session's group, and moves on to another if
+  that's busy or too full. Only if no one group has room does it lock several, in rising order.
+- **A group** on a device with no latency lends a growing file up to 32 KiB ahead. Those blocks
+  count as free until they're written, and the group takes them back if it runs short.
 
 Below those locks, each step holds a short latch of the runtime's. Time spent on latches isn't in
-the report.
+the report, so with no latency, threads that only meet for single steps may show no waits.
 
 ## Speed
 
-From bench/main.stet on four cores, with no latency, in millions of calls a second:
+bench/desk.stet runs a trading desk's day: 64 million records, with rotations, markers and a reader,
+on 16 groups of 32 MiB. On four cores, with the figures from before it was tuned in brackets:
+
+| Capture threads | 1 record in 50 is quiet | 1 in 4 is quiet | Peak memory, at 1 in 50 |
+|-:|-:|-:|-:|
+| 1 | 4.5 s (33) | 8.8 s (46) | 27 MiB (36) |
+| 4 | 1.4 s (3.9) | 2.5 s (9.6) | 84 MiB (136) |
+| 16 | 1.1 s (14) | 2.3 s (80) | 329 MiB (543) |
+
+Most of the time goes to each append's one latch, and to cache lines that the reader has had. So one
+thread's time varies by a third, with which cores it and the reader get. Most of the memory is the
+files' own bytes, since the device only has memory behind the blocks that are in use.
+
+From bench/main.stet, with no latency, in millions of calls a second:
 
 | Load | 1 thread | 4 threads |
 |-|-:|-:|
-| Append 64 bytes, a file each | 13 | 26 |
-| Append 4 KiB, a file each | 1.6 | 4.6 |
-| Append 64 bytes, one file | 11 | 1 to 2.5 |
-| Create or remove, a directory each | 3 | 1.8 |
-| Create or remove, one directory | 3 | 0.5 |
-| Rotate or remove, directories each | 2.2 | 1.7 |
+| Append 64 bytes, a file each | 100 | 145 |
+| Append 4 KiB, a file each | 4 | 7.8 |
+| Append 64 bytes, one file | 80 | 15 |
+| Create or remove, a directory each | 10 | 24 |
+| Create or remove, one directory | 10 | 3.5 |
+| Rotate or remove, directories each | 6.5 | 16 |
 
-A single thread pays almost nothing for latches. Calls that take a path don't get faster with more
-threads, as they all pass the root's latch, so keep a file open to append to it.
+A program with a single thread pays almost nothing for latches. Making, moving or removing a
+directory always passes the root's latch, so those calls don't get faster with more threads.
 
 ## What's proved
 
-- Each call that takes a path locks directories in the order of their paths, and locks no file or
-  group. That order has no circles.
+- Each call that takes a path in the ordinary way locks directories in the order of their paths.
+  That order has no circles. No call that takes a path locks a file or a group.
+- A call in the quick way never waits to be handed a lock.
 - An append locks no directory, and locks its one file before any group. When it gathers blocks from
   several groups, it locks them in rising order.
-- A rename or a rotation only moves something if neither of its paths is inside the other.
-- `create` only adds a file after it has found the name free under an exclusive lock.
+- In the ordinary way, which is the only one for a directory, a rename or a rotation only moves
+  something if neither of its paths is inside the other.
+- `create` only adds a file after it has found the name free, either under an exclusive lock, or in
+  the same step while nobody has the lock.
 - A lock's record never shows a writer together with another holder, and waiters are let in from the
   front of its line.
 
-Each of those is about one call, and takes it that a walk finds the directory that a path names,
-which is only tested. That they add up, across threads, to no deadlocks, no loops or detached
-subtrees, and one winner for each name is also only tested. order.stet and volume/renames.stet say
-why.
+Each of those is about one call. They take it that a walk finds the directory that a path names, and
+that a directory finds the names that it holds, which are only tested. That they add up, across
+threads, to no deadlocks, no loops or detached subtrees, and one winner for each name is also only
+tested. order.stet and volume/renames.stet say why.
 
 ## What's only tested
 
 - Those three rules, in simulations that try many orders of threads, with and without cancels, and
   on real threads in test/stress.stet. That script also stops threads in the middle of calls.
-- Every call's answers, and the count of free blocks, against a plain model.
+- Every call's answers, each session's group and each group's free blocks, against plain models.
+- That the quick way moves only files, takes its locks in order, and holds nothing while it waits,
+  and that a lane forgets a directory before it's moved or removed.
+- That spare blocks are all taken back before an append is refused.
 - That appends to separate files overlap, that records are never mixed, the steering between
   groups, and the report.
 
