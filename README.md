@@ -123,8 +123,8 @@ directory always passes the root's latch, so those calls don't get faster with m
 - A call in the quick way never waits to be handed a lock.
 - An append locks no directory, and locks its one file before any group. When it gathers blocks from
   several groups, it locks them in rising order.
-- In the ordinary way, which is the only one for a directory, a rename or a rotation only moves
-  something if neither of its paths is inside the other.
+- In the ordinary way, a rename or a rotation only moves something if neither of its paths is inside
+  the other.
 - `create` only adds a file after it has found the name free, either under an exclusive lock, or in
   the same step while nobody has the lock.
 - A lock's record never shows a writer together with another holder, and waiters are let in from the
@@ -140,8 +140,8 @@ tested. order.stet and volume/renames.stet say why.
 - Those three rules, in simulations that try many orders of threads, with and without cancels, and
   on real threads in test/stress.stet. That script also stops threads in the middle of calls.
 - Every call's answers, each session's group and each group's free blocks, against plain models.
-- That the quick way moves only files, takes its locks in order, and holds nothing while it waits,
-  and that a lane forgets a directory before it's moved or removed.
+- That the quick way moves only files and holds nothing while it waits, the order that it gives two
+  paths, and that a lane forgets a directory before it's moved or removed.
 - That spare blocks are all taken back before an append is refused.
 - That appends to separate files overlap, that records are never mixed, the steering between
   groups, and the report.
