@@ -94,17 +94,26 @@ fn Session.allocate_across_groups(self, file: Id, blocks: Size, edit taken: List
     every Session.lock_group(_, earlier) returned _ { earlier < next }
   }
 
-  var shares = List<(Held, Size)>(), missing = blocks
+  var groups = List<Held>(), found = 0
   for group in 0..@device.groups {
     held = @lock_group(group)
-    share = min(missing, held.make_room(missing))
-    shares.push((held, share))
-    missing -= share
-    if missing == 0 { break }
+    found += held.make_room(blocks - found)
+    groups.push(held)
+    if found >= blocks { break }
   }
 
-  if missing > 0 { fail Problem.no_space }
-  for (held, share) in shares { held.move_blocks_to(file, share, edit taken) }
+  // While this waited for a later group, blocks may have been taken there and freed in an earlier
+  // one. Now that none can be taken, they're counted again.
+  free = groups.map(held => Volume.free_blocks(held.id.stripe, held.id))
+  if free.sum() < blocks { fail Problem.no_space }
+
+  var missing = blocks
+  for group, held in groups {
+    count = min(missing, free[group])
+    held.move_blocks_to(file, count, edit taken)
+    missing -= count
+  }
+
   @wait_for_device()
 }
 

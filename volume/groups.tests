@@ -76,3 +76,29 @@ test "a thread that waited for a group looks elsewhere if it filled up meanwhile
 
   expect first.text_of("/fx") == "abcd" and usage().free_blocks == [3, 0, 4]
 }
+
+test "an append isn't refused when blocks are freed behind it and taken ahead of it" {
+  var first = Session.new(), second = Session.new(), third = Session.new()
+  first.append(first.create("/old"), "x".repeat(16))
+  second.append(second.create("/kept"), "x".repeat(12))
+  expect usage().free_blocks == [0, 1, 4]
+
+  // The append needs five blocks, and the device never has fewer. It has counted group 0's by the
+  // time that it waits for group 1.
+  var busy = some(second.lock_group(1))
+  _ = tasks.all(
+    () => {
+      _ = tasks.sleep(1s)
+      third.remove("/old")
+      third.append(third.create("/new"), "x".repeat(16))
+      expect usage().free_blocks == [4, 1, 0]
+      busy = none
+    },
+    () => {
+      var session = Session.new()
+      session.append(session.create("/fx"), "y".repeat(20))
+    },
+  )
+
+  expect first.text_of("/fx") == "y".repeat(20) and usage().free_blocks == [0, 0, 0]
+}
