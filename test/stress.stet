@@ -183,6 +183,27 @@ fn stop_at_any_point(device: Device, thread_count: Size) {
   check(usage.free_blocks.sum() == device.groups * device.blocks_per_group, "no block was lost")
 }
 
+// A rotation is one step, so wherever its thread is stopped, the old name is never missing.
+fn stop_while_rotating(path: Str) {
+  var outside = Session.new()
+  outside.create(path).close()
+  for _ in 0..100 {
+    tasks.isolated(limits: tasks.Limits { cpu: :total(5ms) }, () => {
+      var session = Session.new()
+      loop {
+        session.remove("/old") catch :not_found {}
+        session.rotate(path, "/old").close()
+      }
+    }) catch tasks.StopReport(report) {
+      check(report.reason is :cpu, "it was the limit that stopped the thread")
+    }
+
+    names = outside.list("/").map(listed => copy listed.name)
+    check(names.has("log"), "a rotation that was stopped left the old name in use")
+    check(groupfs.usage().files == names.size, "it lost no file")
+  }
+}
+
 // One append fills the whole device, at the bottom of a very deep tree.
 fn fill_the_device(device: Device) {
   var session = Session.new(), path = ""
@@ -214,6 +235,11 @@ fn main() {
   // Several threads are mostly stopped as they wait, and a single one in the middle of its changes.
   for count in [threads, 1] {
     with groupfs.Volume = groupfs.format(small_blocks) { stop_at_any_point(small_blocks, count) }
+  }
+
+  // A path that ends in a slash always takes the ordinary way.
+  for path in ["/log", "/log/"] {
+    with groupfs.Volume = groupfs.format() { stop_while_rotating(path) }
   }
 
   with groupfs.Volume = groupfs.format() { fill_the_device(Device {}) }

@@ -74,7 +74,7 @@ pub fn Session.remove(self, path: Str) fails Problem uses Volume, tasks, Clock {
     fail :not_empty
   }
 
-  Volume.unlink(directory.stripe, directory, name)
+  Volume.unlink(directory.stripe, directory, name, none)
   _unlinked = Unlinked.of(child)
   _ = take parent  // Freeing a large file takes a while, and doesn't need the directory.
 }
@@ -167,8 +167,9 @@ internal fn Stripe.link(edit self, _stripe: Int, link: Link) {
   entries.set(link.name, link.entry)
 }
 
-internal fn Stripe.unlink(edit self, _stripe: Int, directory: Id, name: Str) {
+// Takes a name from what it stands for. A rotation gives it to `left_behind` in the same step.
+internal fn Stripe.unlink(edit self, _stripe: Int, directory: Id, name: Str, left_behind: Entry?) {
   edit entries = @entries(directory)
   if entries.get(name) is none { panic("a missing name was unlinked") }
-  entries.set(name, none)
+  entries.set(name, left_behind)
 }

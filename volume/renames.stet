@@ -50,9 +50,11 @@ pub fn Session.rotate(edit self, path: Str, to: Str) -> File fails Problem
   if move.target.entry is not none { fail :exists }
   if entry.kind is :directory { fail :is_a_directory }
 
-  name = source[source.size - 1]
-  _nothing_replaced = move.commit(entry, name, target[target.size - 1])
-  @create_in(move.source.parent, name, path)
+  (file, unnamed) = @new_file(path)
+  successor = Successor { entry: file.entry(), unlinked: unnamed }
+  _nothing_replaced =
+    move.commit(entry, source[source.size - 1], target[target.size - 1], successor)
+  file
 }
 
 fn refusal_to_replace(moved: Kind, replaced: Kind, is_empty: Bool, existing: Existing) -> Problem? {
@@ -141,10 +143,17 @@ fn Session.lock_end(self, fork: Id, names: [Str], fork_depth: Size, may_replace:
 
 // No lane may know either name, and a directory that this replaces has to be drained. Returns what
 // it replaced.
-fn Move.commit(self, moved: Entry, old_name: Str, new_name: Str) -> Unlinked? {
+fn Move.commit(
+  self,
+  moved: Entry,
+  old_name: Str,
+  new_name: Str,
+  take successor: Successor = Successor {},
+) -> Unlinked? {
   entry = Entry { ..moved, lanes: 0 }
   link = Link { directory: @target.parent, name: new_name, entry, replaced: @target.entry?.id }
-  Volume.unlink(@source.parent.stripe, @source.parent, old_name)
+  Volume.unlink(@source.parent.stripe, @source.parent, old_name, successor.entry)
+  keep_name(edit successor.unlinked)
   replaced = @target.entry.map(Unlinked.of)
   finish(:link(link))
   replaced
