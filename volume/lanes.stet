@@ -49,6 +49,11 @@ fn Session.pass_into(self, parent: Id, name: Str, found: Entry?) -> Id {
 // Makes every lane forget the last name of a path, once the walks that have used it are over. The
 // caller holds `parent` exclusively, so no lane can learn it again.
 fn Session.recall(self, parent: Id, names: [Str], entry: Entry) {
+  // It only waits for a share, and holds none then, or when it ends.
+  claim never uses tasks except [Session.lock_share, Volume]
+  claim before Session.lock_share { holds_no_recalled_share() }
+  claim holds_no_recalled_share()
+
   last = names.size - 1
   for lane in 0..lanes {
     if not entry.is_known_in(lane) { continue }

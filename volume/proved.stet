@@ -17,6 +17,22 @@ internal fn call_on_paths(
   claim Session.lock_file never called and Session.lock_group never called
   claim Volume.try_lock_with_room never called
 
+  // Shares are only taken by the quick way and by a recall, whose own claims say that they hold
+  // none when they wait or end.
+  claim never uses Volume.walk_lane except [
+    Session.list_quickly,
+    Session.remove_quickly,
+    Session.create_quickly,
+    Session.open_quickly,
+  ]
+  claim never uses Volume.hold_ways except [Session.move_quickly]
+  claim never uses Session.lock_share except [Session.recall]
+
+  // There's no other way to take a lock, or to wait.
+  claim never uses Volume.try_visit except [Session.lock_directory, Session.move_quickly]
+  claim never uses Volume.try_lock except [Session.lock_directory, Session.lock_share]
+  claim never uses tasks except [Session.wait_for_lock, Session.wait_until_free, Volume]
+
   match call {
     :make_directory => session.make_directory(path)
     :list => _ = session.list(path)
@@ -41,6 +57,13 @@ internal fn call_quickly(
 ) {
   // It only takes locks that are free, and is never handed one after a wait.
   claim Session.wait_for_lock never called
+  claim Volume.try_lock never called
+
+  // It holds nothing when it waits, when it starts another try, or when it ends.
+  claim before Session.wait_until_free { holds_no_quick_lock() }
+  claim before Volume.walk_lane { holds_no_quick_lock() }
+  claim before Volume.hold_ways { holds_no_quick_lock() }
+  claim holds_no_quick_lock()
 
   match call {
     :list => _ = session.list_quickly(path)
@@ -58,6 +81,19 @@ internal fn append_to(edit session: Session, file: File, bytes: [u8]) {
   claim Session.lock_file.calls.size <= 1
   claim before Session.lock_group { Session.lock_file returned _ }
   claim before Volume.try_lock_with_room { Session.lock_file returned _ }
+
+  // When it may wait for a group it holds only lower ones, and before it has its file, none.
+  claim before Session.lock_group(_, next) { holds_only_groups_below(next) }
+  claim before Session.wait_until_free { Session.lock_file never called }
+
+  // There's no other way to take a lock, or to wait for anything but the device.
+  claim never uses Volume.try_lock except [Session.lock_file, Session.lock_group]
+  claim never uses tasks except [
+    Session.wait_for_lock,
+    Session.wait_until_free,
+    Session.wait_for_device,
+    Volume,
+  ]
 
   session.append(file, bytes)
 }
@@ -77,3 +113,30 @@ spec fn has_only_locked(names: [Str], low: Int, high: Int) -> Bool {
     identical(path, names) and low <= depth <= high
   }
 }
+
+// Whether each share and directory that the quick way has locked has been let go since.
+spec fn holds_no_quick_lock() -> Bool {
+  (after Volume.walk_lane returned some((_, share)) { is_unlocked(share, :shared) })
+    and (after Volume.hold_ways returned some((_, _, ways)) {
+      Volume.release_ways(ways.lane_stripe, ways) called
+    })
+    and (after Volume.try_visit(_, id, mode, _) returned some(_) {
+      is_unlocked(id, mode) or Volume.set_and_unlock(id.stripe, id) called
+    })
+}
+
+// Whether each share that a recall has locked has been let go since.
+spec fn holds_no_recalled_share() -> Bool {
+  after Session.lock_share(_, share, _) returned _ { is_unlocked(share, :exclusive) }
+}
+
+spec fn holds_only_groups_below(next: Int) -> Bool {
+  (after Volume.try_lock_with_room(_, id, _) returned :locked | :locked_but_short {
+    is_unlocked(id, :exclusive)
+  })
+    and (after Session.lock_group(_, group) returned held {
+      group < next or is_unlocked(held.id, :exclusive)
+    })
+}
+
+spec fn is_unlocked(id: Id, mode: Mode) -> Bool { Volume.unlock(id.stripe, id, mode) called }
