@@ -93,8 +93,24 @@ pub fn usage() -> Usage uses Volume {
 // Returns where threads have waited for locks since the last call, and starts counting again. A
 // wait is counted once it ends, even if that's by a cancel.
 pub fn take_wait_report() -> Report uses Volume {
+  // Every group's stripe is asked, and the report counts each wait that they had, once.
+  claim any Volume.device_shape returned device { Volume.take_waits.calls.size == device.groups }
+  claim before Volume.take_waits(stripe) {
+    stripe == first_group_stripe + Volume.take_waits.calls.size
+  }
+
+  claim every key: report.RowKey {
+    result.count(key) == Volume.take_waits.calls.sum(call => if call.result is some(tally) {
+      tally.count(key)
+    } else {
+      0
+    })
+  }
+
   var all = Tally.new()
   for stripe in first_group_stripe..Volume.device_shape(root_stripe).stripe_count() {
+    invariant Volume.take_waits.calls.size == stripe - first_group_stripe
+
     all.add_all(Volume.take_waits(stripe))
   }
 
@@ -111,6 +127,8 @@ pub unique type Session {
   nodes_made: Size,
   stripes_in_use: u8 = 0,
 }
+  // A recall visits its lane, and the report visits its group.
+  claim @lane < lanes, @group < @device.groups
 
 // `name` is what the report calls this thread. Without one, sessions are numbered.
 pub fn Session.new(name: Str? = none) -> Session uses Volume {

@@ -62,6 +62,8 @@ fn Session.lock_share(self, id: Id, names: [Str]) -> Held {
 }
 
 fn Session.wait_for_lock(self, id: Id, mode: Mode, place: Place) -> Held {
+  claim @has_recorded_one_wait(place)
+
   start = Clock.monotonic()
   var held = retry_briefly(() => {
     if Volume.try_lock(id.stripe, id, mode) { Held { id, mode } } else { none }
@@ -76,6 +78,9 @@ fn Session.wait_for_lock(self, id: Id, mode: Mode, place: Place) -> Held {
 // busy until that wakes, so everyone else joins the line too, and the line never empties. The
 // caller holds no lock, and tries again afterward. It does no harm if the node is gone.
 fn Session.wait_until_free(self, id: Id, mode: Mode, place: Place) {
+  claim @has_recorded_one_wait(place)
+  claim before Volume.join_line(_, _, ticket) { not ticket.keeps_lock }
+
   start = Clock.monotonic()
   is_free = retry_briefly(() => if Volume.is_open_to(id.stripe, id, mode) { true } else { none })
     else wait_in_line(id, mode, keeps_lock: false)
@@ -154,9 +159,15 @@ fn Node.wake_admitted(edit self) {
 }
 
 internal fn Stripe.record_wait(edit self, _stripe: Int, thread: Str, place: Place, time: Duration) {
+  claim every key: report.RowKey {
+    @waits.count(key) == (old @waits).count(key) + Int(key.0 == thread and key.1 == place)
+  }
+
   @waits.add_wait(thread, place, time)
 }
 
 internal fn Stripe.take_waits(edit self, _stripe: Int) -> Tally {
+  claim identical(result, old @waits)
+
   replace(edit @waits, Tally.new())
 }

@@ -140,3 +140,13 @@ spec fn holds_only_groups_below(next: Int) -> Bool {
 }
 
 spec fn is_unlocked(id: Id, mode: Mode) -> Bool { Volume.unlock(id.stripe, id, mode) called }
+
+// Whether there has been just one record of a wait, under this thread's name, in a group's stripe.
+spec fn Session.has_recorded_one_wait(self, place: Place) -> Bool {
+  Volume.record_wait.calls.size == 1
+    and every Volume.record_wait(stripe, thread, at, _) returned _ {
+      first_group_stripe <= stripe < first_group_stripe + @device.groups
+        and thread == @name
+        and at == place
+    }
+}

@@ -51,6 +51,8 @@ pub port type Stripe {
   // This keeps neighboring latches on different cache lines, which is up to eight times as fast.
   _padding: [u8; 128] = [0; 128],
 }
+  // No other step loses the record of a wait.
+  claim every pub method except [record_wait, take_waits] { identical(@waits, old @waits) }
 
 fn Stripe.check_volume(self, id: Id) {
   if id.volume != @volume { panic("a session or a file was used with another volume") }
