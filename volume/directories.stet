@@ -97,9 +97,40 @@ fn Session.walk(self, names: [Str], depth: Size, mode: Mode) -> Visit {
   claim if succeeds { result.held.mode == mode }
   claim has_only_locked(names, 0, depth)
 
+  // It locks the root, and then each directory that the one before had under the next name.
+  claim before Session.lock_directory(_, id, _, _, at) {
+    at == Session.lock_directory.calls.size
+      and if at == 0 { id == @root } else { was_found_above(id, at) }
+  }
+
+  // It lets go of all but the last, and still has a directory's parent when it asks for that one.
+  claim if succeeds {
+    after Session.lock_directory(_, id, _, _, at) returned _ {
+      at == depth or is_unlocked(id, :shared)
+    }
+  }
+
+  claim before Session.lock_directory(_, _, _, _, at) { Volume.unlock.calls.size == max(at - 1, 0) }
+  claim if succeeds { Volume.unlock.calls.size == depth }
+  claim if succeeds {
+    has_visited(result.held.id, mode, names, depth, result.entry)
+  }
+
+  // Its lane is only taught what the directory that it holds has just shown.
+  claim before Session.pass_into(_, parent, name, found) {
+    above = Volume.unlock.calls.size
+    name == names.get(above) and has_visited(parent, :shared, names, above, found)
+  }
+
   var visit = @lock_directory(@root, if depth == 0 { mode } else { :shared }, names, 0)
   for above in 0..depth {
     invariant has_only_locked(names, 0, above)
+    invariant Session.lock_directory.calls.size == above + 1 and Volume.unlock.calls.size == above
+    invariant has_visited(visit.held.id, visit.held.mode, names, above, visit.entry)
+    invariant above == depth or visit.held.mode is :shared
+    invariant after Session.lock_directory(_, id, _, _, at) returned _ {
+      if at == above { id == visit.held.id } else { at < above and is_unlocked(id, :shared) }
+    }
 
     child = @pass_into(visit.held.id, names[above], visit.entry)
     visit =
@@ -116,6 +147,19 @@ fn Session.walk_to_parent(self, names: [Str], mode: Mode) -> Visit {
 // Waits for the threads inside a directory to leave it, and says whether it's then empty. The
 // caller holds its parent exclusively, so nobody else can get in, and the answer stays true.
 fn Session.is_empty_once_drained(self, parent: Id, entry: Entry, names: [Str]) -> Bool {
+  claim before Session.lock_directory(_, id, mode, path, depth) {
+    Session.recall(_, parent, names, entry) returned _
+      and id == entry.id
+      and mode is :exclusive
+      and path == names
+      and depth == names.size
+  }
+
+  claim before Volume.is_empty { Session.lock_directory returned _ and locks_held() == 1 }
+  claim if succeeds {
+    Volume.is_empty(entry.id.stripe, entry.id) returned result and locks_held() == 0
+  }
+
   @recall(parent, names, entry)
   _visit = @lock_directory(entry.id, :exclusive, names, names.size)
   Volume.is_empty(entry.id.stripe, entry.id)
@@ -128,13 +172,13 @@ fn Stripe.entries(self, directory: Id) -> edit NameMap<Entry> {
 
 internal fn Stripe.try_visit(
   edit self,
-  stripe: Int,
+  _stripe: Int,
   directory: Id,
   mode: Mode,
   name: Str?,
 ) -> Found? {
-  if not @try_lock(stripe, directory, mode) { return none }
-  Found { entry: @look_up(stripe, directory, name) }
+  if not @node(directory).lock.try_acquire(mode) { return none }
+  Found { entry: if name is some(given) { @entries(directory).get(given) } else { none } }
 }
 
 internal fn Stripe.look_up(self, _stripe: Int, directory: Id, name: Str?) -> Entry? {

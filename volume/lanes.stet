@@ -35,6 +35,17 @@ fn Session.reach(self, directory: Str) -> Reached? {
 // Returns the subdirectory that a name stands for, and teaches it to the session's lane. The caller
 // holds `parent`.
 fn Session.pass_into(self, parent: Id, name: Str, found: Entry?) -> Id {
+  // A lane only learns what the directory has under a name, and only once that entry names the
+  // lane.
+  claim before finish(half) {
+    half is :teach(route, child)
+      and route.lane == @lane
+      and route.parent == parent
+      and route.name == name
+      and is_directory(found, child)
+      and Volume.mark_route(parent.stripe, route, true) returned _
+  }
+
   entry = found else fail Problem.not_found
   if entry.kind is :file { fail Problem.not_a_directory }
   if not entry.is_known_in(@lane) {
@@ -53,16 +64,45 @@ fn Session.recall(self, parent: Id, names: [Str], entry: Entry) {
   claim never uses tasks except [Session.lock_share, Volume]
   claim before Session.lock_share { holds_no_recalled_share() }
   claim holds_no_recalled_share()
+  claim if succeeds { locks_held() == 0 }
+
+  // Each lane that knew the name forgets it, while this thread has the lane's share to itself.
+  claim if succeeds {
+    every lane in 0..lanes {
+      if has_lane(entry.lanes, lane) { Session.recall_from(_, lane, parent, names) returned _ }
+    }
+  }
+
+  for lane in 0..lanes {
+    if entry.is_known_in(lane) { @recall_from(lane, parent, names) }
+  }
+}
+
+fn Session.recall_from(self, lane: Size, parent: Id, names: [Str]) {
+  claim if succeeds { Volume.forget_route called }
+  claim before Volume.forget_route(stripe, share, name) {
+    Volume.share_of(first_lane_stripe + lane, parent) returned share
+      and Session.lock_share(_, share) returned _
+      and Volume.unlock never called
+      and stripe == share.stripe
+      and name == names.last()
+  }
+
+  // The directory's entry names the lane until then.
+  claim before finish(half) {
+    Volume.forget_route returned _
+      and half is :unmark(route)
+      and route.lane == lane
+      and route.parent == parent
+      and route.name == names.last()
+  }
 
   last = names.size - 1
-  for lane in 0..lanes {
-    if not entry.is_known_in(lane) { continue }
-    route = Route { lane, parent, name: names[last] }
-    share = Volume.share_of(first_lane_stripe + lane, parent)
-    _held = @lock_share(share, names[..last])
-    Volume.forget_route(share.stripe, share, route.name)
-    finish(:unmark(route))
-  }
+  route = Route { lane, parent, name: names[last] }
+  share = Volume.share_of(first_lane_stripe + lane, parent)
+  _held = @lock_share(share, names[..last])
+  Volume.forget_route(share.stripe, share, route.name)
+  finish(:unmark(route))
 }
 
 fn Entry.is_known_in(self, lane: Size) -> Bool { (@lanes >> lane) & 1 == 1 }

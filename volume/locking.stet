@@ -29,6 +29,16 @@ fn withdraw(id: Id, ticket: Ticket) { Volume.withdraw(id.stripe, id, ticket) }
 fn Session.lock_directory(self, id: Id, mode: Mode, names: [Str], depth: Size) -> Visit {
   claim if succeeds { result.held.id == id and result.held.mode == mode }
 
+  // The name is looked up in the step that takes the lock, or after it, and the lock is kept.
+  claim if succeeds {
+    Volume.try_visit(id.stripe, id, mode, names.get(depth)) returned some(Found {
+      entry: result.entry,
+    }) or Volume.look_up(id.stripe, id, names.get(depth)) returned result.entry
+  }
+
+  claim before Volume.look_up { Session.wait_for_lock(_, id, mode) returned _ }
+  claim if succeeds { Volume.unlock never called }
+
   next = names.get(depth)
   if Volume.try_visit(id.stripe, id, mode, next) is some(Found { entry }) {
     return Visit { held: Held { id, mode }, entry }
@@ -57,12 +67,24 @@ fn Session.lock_group(self, group: Size) -> Held {
 
 // Locks a lane's share of the directory at `names`, against the walks that pass through it.
 fn Session.lock_share(self, id: Id, names: [Str]) -> Held {
+  claim if succeeds {
+    Volume.try_lock(id.stripe, id, :exclusive) returned true
+      or Session.wait_for_lock(_, id, :exclusive) returned _
+  }
+
   if Volume.try_lock(id.stripe, id, :exclusive) { return Held { id, mode: :exclusive } }
   @wait_for_lock(id, :exclusive, :directory(paths.text(names)))
 }
 
 fn Session.wait_for_lock(self, id: Id, mode: Mode, place: Place) -> Held {
   claim @has_recorded_one_wait(place)
+  claim if succeeds {
+    result.id == id and result.mode == mode and Volume.unlock never called
+  }
+
+  claim if succeeds {
+    Volume.try_lock(id.stripe, id, mode) returned true or wait_in_line(id, mode, true) returned true
+  }
 
   start = Clock.monotonic()
   var held = retry_briefly(() => {

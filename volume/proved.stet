@@ -17,6 +17,21 @@ internal fn call_on_paths(
   claim Session.lock_file never called and Session.lock_group never called
   claim Volume.try_lock_with_room never called
 
+  // A directory only loses its name once every lane has forgotten it.
+  claim before Volume.unlink(stripe, directory, name, _) {
+    stripe == directory.stripe and (call is not :remove or may_remove(directory, name))
+  }
+
+  claim never uses Volume.unlink except [Session.remove, Move.commit]
+
+  claim before Move.commit(move, moved, old_name, new_name, _) {
+    move.may_commit(moved, old_name, new_name)
+  }
+
+  // Nothing else changes what a lane knows.
+  claim never uses Volume.forget_route except [Session.recall_from]
+  claim never uses Session.pass_into except [Session.walk, Session.lock_end]
+
   // Shares are only taken by the quick way and by a recall, whose own claims say that they hold
   // none when they wait or end.
   claim never uses Volume.walk_lane except [
@@ -149,4 +164,105 @@ spec fn Session.has_recorded_one_wait(self, place: Place) -> Bool {
         and thread == @name
         and at == place
     }
+}
+
+// Whether a directory was locked as the one at some depth of a path, and had `entry` under the next
+// name.
+spec fn has_visited(directory: Id, mode: Mode, names: [Str], depth: Int, entry: Entry?) -> Bool {
+  any Session.lock_directory(_, id, locked_as, path, at) returned visit {
+    id == directory
+      and locked_as == mode
+      and identical(path, names)
+      and at == depth
+      and visit.entry == entry
+  }
+}
+
+// The same, for a directory from a move's fork down. The last one is locked exclusively.
+spec fn has_reached(
+  fork: Id,
+  fork_depth: Int,
+  names: [Str],
+  depth: Int,
+  directory: Id,
+  entry: Entry?,
+) -> Bool {
+  if depth == fork_depth {
+    directory == fork
+      and any Volume.look_up(_, id, name) returned found {
+        id == fork and name == names.get(depth) and found == entry
+      }
+  } else {
+    has_visited(
+      directory,
+      if depth + 1 == names.size { :exclusive } else { :shared },
+      names,
+      depth,
+      entry,
+    )
+  }
+}
+
+// Whether the directory that was locked one level up had this one under the path's next name.
+spec fn was_found_above(id: Id, depth: Int) -> Bool {
+  any Session.lock_directory(_, _, _, _, above) returned parent {
+    above == depth - 1 and is_directory(parent.entry, id)
+  }
+}
+
+spec fn is_directory(found: Entry?, id: Id) -> Bool {
+  found is some(entry) and entry.kind is :directory and entry.id == id
+}
+
+spec fn has_lane(set: LaneSet, lane: Int) -> Bool { 0 <= lane < 16 and set & (1 << lane) != 0 }
+
+// How many of the locks that were taken in the ordinary way are still held.
+spec fn locks_held() -> Int {
+  Session.lock_directory.calls.size + Session.lock_share.calls.size - Volume.unlock.calls.size
+}
+
+// Whether a name was found under an exclusive lock, and is a file's or a drained, empty
+// directory's.
+spec fn may_remove(directory: Id, name: Str) -> Bool {
+  any Session.walk_to_parent(_, names, mode) returned parent {
+    mode is :exclusive
+      and parent.held.id == directory
+      and name == names.last()
+      and parent.entry is some(entry)
+      and (entry.kind is :file
+        or Session.is_empty_once_drained(_, directory, entry, names) returned true)
+  }
+}
+
+// Whether this is the move that was locked, every lane has forgotten a directory that it moves, and
+// one that it replaces is empty.
+spec fn Move.may_commit(self, moved: Entry, old_name: Str, new_name: Str) -> Bool {
+  any Session.lock_move(_, from, to, _) returned some(locked) {
+    identical(locked, self)
+      and old_name == from.last()
+      and new_name == to.last()
+      and @source.entry == moved
+      and (moved.kind is :file or Session.recall(_, @source.parent, from, moved) returned _)
+      and (@target.entry?.kind != :directory or @target.is_empty_directory)
+  }
+}
+
+// Whether each end was found by its own path, in a directory that's locked exclusively.
+spec fn Move.is_locked_for(self, from: [Str], to: [Str]) -> Bool {
+  @source.is_locked_for(from)
+    and @target.is_locked_for(to)
+    and @target.has_been_drained_if_empty(to)
+}
+
+spec fn End.is_locked_for(self, names: [Str]) -> Bool {
+  Session.lock_directory(_, @parent, :exclusive) returned _
+    and any Session.lock_end(_, _, path, _, _) returned end {
+      identical(path, names) and identical(end, self)
+    }
+}
+
+spec fn End.has_been_drained_if_empty(self, names: [Str]) -> Bool {
+  not @is_empty_directory
+    or (@entry is some(entry)
+      and Session.is_empty_once_drained(_, @parent, entry, names) returned true)
 }

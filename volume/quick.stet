@@ -91,7 +91,7 @@ fn Session.list_quickly(self, path: Str) -> List<Listed>? {
 
 internal fn Stripe.try_look_up(self, stripe: Int, directory: Id, name: Str) -> Found? {
   if not @is_open_to(stripe, directory, :shared) { return none }
-  Found { entry: @look_up(stripe, directory, name) }
+  Found { entry: @entries(directory).get(name) }
 }
 
 // Makes a name stand for `entry`, or removes it, but only if it stands for what's wanted.

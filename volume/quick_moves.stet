@@ -130,10 +130,10 @@ fn Spot.owe_change(self, take held: Held, entry: Entry?) -> Owed {
   Owed { half: :set_and_unlock(@directory, @name, entry) }
 }
 
-internal fn Stripe.set_and_unlock(edit self, stripe: Int, directory: Id, name: Str, entry: Entry?)
+internal fn Stripe.set_and_unlock(edit self, _stripe: Int, directory: Id, name: Str, entry: Entry?)
     uses tasks {
   @entries(directory).set(name, entry)
-  @unlock(stripe, directory, :exclusive)
+  @node(directory).unlock(:exclusive)
 }
 
 internal fn Stripe.try_move_within(

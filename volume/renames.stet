@@ -74,6 +74,8 @@ fn Session.lock_move(self, from: [Str], to: [Str], existing: Existing) -> Move? 
     not order.is_within(to, from) and not order.is_within(from, to)
   }
 
+  claim if succeeds and result is some(move) { move.is_locked_for(from, to) }
+
   if from.is_empty() or to.is_empty() { fail Problem.is_root }
   match order.relate(from, to) {
     :forks(depth) => @lock_both_ends(from, to, depth, existing)
@@ -93,6 +95,16 @@ fn Session.lock_move(self, from: [Str], to: [Str], existing: Existing) -> Move? 
 
 fn Session.lock_both_ends(self, from: [Str], to: [Str], depth: Size, existing: Existing) -> Move {
   proved require order.forks_at(from, to, depth)
+
+  // Both ends go on from the directory where the paths fork.
+  claim before Session.lock_end(_, fork, _, fork_depth, _) {
+    fork_depth == depth
+      and any Session.walk(_, names, at, _) returned visit {
+        identical(names, from) and at == depth and visit.held.id == fork
+      }
+  }
+
+  claim if succeeds { result.is_locked_for(from, to) }
 
   proof order.ancestors_come_first(from)
   proof order.ancestors_come_first(to)
@@ -120,12 +132,39 @@ fn Session.lock_both_ends(self, from: [Str], to: [Str], depth: Size, existing: E
 
 // Locks each directory from below the fork down to the parent of the last name.
 fn Session.lock_end(self, fork: Id, names: [Str], fork_depth: Size, may_replace: Bool) -> End {
+  proved require fork_depth < names.size
+
   claim has_only_locked(names, fork_depth + 1, names.size)
+
+  // Each directory is the one that the fork, or the one before, had under the next name.
+  claim before Session.lock_directory(_, id, _, _, depth) {
+    depth == fork_depth + 1 + Session.lock_directory.calls.size
+      and if depth == fork_depth + 1 {
+        any Volume.look_up(_, directory, name) returned found {
+          directory == fork and name == names[fork_depth] and is_directory(found, id)
+        }
+      } else {
+        was_found_above(id, depth)
+      }
+  }
+
+  claim if succeeds {
+    has_reached(fork, fork_depth, names, names.size - 1, result.parent, result.entry)
+  }
+
+  claim before Session.pass_into(_, parent, name, found) {
+    above = fork_depth + Session.lock_directory.calls.size
+    name == names.get(above) and has_reached(fork, fork_depth, names, above, parent, found)
+  }
+
+  claim if succeeds { result.has_been_drained_if_empty(names) }
 
   var parent = fork, entry = Volume.look_up(fork.stripe, fork, names[fork_depth])
   var visits = List<Visit>()
   for depth in fork_depth + 1..names.size {
     invariant has_only_locked(names, fork_depth + 1, depth - 1)
+    invariant Session.lock_directory.calls.size == depth - fork_depth - 1
+    invariant has_reached(fork, fork_depth, names, depth - 1, parent, entry)
 
     parent = @pass_into(parent, names[depth - 1], entry)
     mode: Mode = if depth + 1 == names.size { :exclusive } else { :shared }
