@@ -22,9 +22,19 @@ data Link { directory: Id, name: Text, entry: Entry, replaced: Id? = none }
 // Build this as the very next thing after the first half. A thread isn't stopped in between.
 unique type Owed { half: SecondHalf } cleanup run_half(half)
 
-fn finish(take half: SecondHalf) { _owed = Owed { half } }
+fn finish(take half: SecondHalf) {
+  claim if succeeds { run_half(half) called and run_half.calls.size == 1 }
+
+  _owed = Owed { half }
+}
 
 fn run_half(half: SecondHalf) {
+  claim before Volume.add_route(stripe, route, child) {
+    half == :teach(route, child) and stripe == first_lane_stripe + route.lane
+  }
+
+  claim before Volume.mark_route(_, route, _) { half == :unmark(route) }
+
   match half {
     :link(link) => Volume.link(link.directory.stripe, link)
     :set_and_unlock(id, name, entry) => Volume.set_and_unlock(id.stripe, id, name, entry)

@@ -28,6 +28,11 @@ internal fn call_on_paths(
     move.may_commit(moved, old_name, new_name)
   }
 
+  // A move still has all of its locks when it commits.
+  claim before Move.commit {
+    after Session.lock_move returned _ { locks_held() == 0 }
+  }
+
   // Nothing else changes what a lane knows.
   claim never uses Volume.forget_route except [Session.recall_from]
   claim never uses Session.pass_into except [Session.walk, Session.lock_end]
@@ -265,4 +270,9 @@ spec fn End.has_been_drained_if_empty(self, names: [Str]) -> Bool {
   not @is_empty_directory
     or (@entry is some(entry)
       and Session.is_empty_once_drained(_, @parent, entry, names) returned true)
+}
+
+// Whether a lock is held for the fork, and for each directory from there down to both ends.
+spec fn holds_both_ways(from: [Str], to: [Str], fork_depth: Int) -> Bool {
+  locks_held() == 1 + (from.size - 1 - fork_depth) + (to.size - 1 - fork_depth)
 }

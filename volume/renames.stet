@@ -75,6 +75,9 @@ fn Session.lock_move(self, from: [Str], to: [Str], existing: Existing) -> Move? 
   }
 
   claim if succeeds and result is some(move) { move.is_locked_for(from, to) }
+  claim if succeeds and result is not none {
+    order.relate(from, to) is :forks(depth) and holds_both_ways(from, to, depth)
+  }
 
   if from.is_empty() or to.is_empty() { fail Problem.is_root }
   match order.relate(from, to) {
@@ -105,6 +108,7 @@ fn Session.lock_both_ends(self, from: [Str], to: [Str], depth: Size, existing: E
   }
 
   claim if succeeds { result.is_locked_for(from, to) }
+  claim if succeeds { holds_both_ways(from, to, depth) }
 
   proof order.ancestors_come_first(from)
   proof order.ancestors_come_first(to)
@@ -158,12 +162,14 @@ fn Session.lock_end(self, fork: Id, names: [Str], fork_depth: Size, may_replace:
   }
 
   claim if succeeds { result.has_been_drained_if_empty(names) }
+  claim if succeeds { locks_held() == names.size - 1 - fork_depth }
 
   var parent = fork, entry = Volume.look_up(fork.stripe, fork, names[fork_depth])
   var visits = List<Visit>()
   for depth in fork_depth + 1..names.size {
     invariant has_only_locked(names, fork_depth + 1, depth - 1)
     invariant Session.lock_directory.calls.size == depth - fork_depth - 1
+    invariant locks_held() == depth - fork_depth - 1
     invariant has_reached(fork, fork_depth, names, depth - 1, parent, entry)
 
     parent = @pass_into(parent, names[depth - 1], entry)
@@ -189,6 +195,20 @@ fn Move.commit(
   new_name: Str,
   take successor: Successor = Successor {},
 ) -> Unlinked? {
+  // What loses its old name gets the new one, nothing else changes, and no lock is let go.
+  claim Volume.unlink(@source.parent.stripe, @source.parent, old_name, successor.entry) called
+  claim any Volume.link(stripe, link) returned _ {
+    stripe == @target.parent.stripe
+      and link.directory == @target.parent
+      and link.name == new_name
+      and link.entry == Entry { kind: moved.kind, id: moved.id, lanes: 0 }
+      and link.replaced == @target.entry?.id
+  }
+
+  claim if succeeds {
+    Volume.unlink.calls.size == 1 and Volume.link.calls.size == 1 and Volume.unlock never called
+  }
+
   entry = Entry { ..moved, lanes: 0 }
   link = Link { directory: @target.parent, name: new_name, entry, replaced: @target.entry?.id }
   Volume.unlink(@source.parent.stripe, @source.parent, old_name, successor.entry)
