@@ -5,6 +5,8 @@
 // count. Names that are long, or find no slot, go in an ordinary Map. That also bounds the harm
 // from names that were chosen to collide.
 
+part proofs/name_map
+
 // A name is at most this many slots from where its hash points.
 const window = 4
 const max_slots = 512
@@ -13,7 +15,12 @@ const max_short_name = 31
 // A short name's bytes, padded with zeros, and its size in the last byte.
 type Packed = [u64; 4]
 
-internal type Slot<Value: Plain> { packed: Packed, pub readonly value: Value }
+internal type Slot<Value: Plain> {
+  packed: Packed,
+  text: ProofOnly<Text>,
+  pub readonly value: Value,
+}
+  claim spells(@packed, @text)
 
 // The number of slots is zero or a power of two. No empty slot lies between a name and its home.
 internal type NameMap<Value: Plain> {
@@ -33,7 +40,7 @@ internal fn NameMap.set(edit self, name: Str, value: Value?) {
   packed = pack(name)
   if packed is some(short) and @find(short) is some(at) {
     match value {
-      some(given) => @slots[at] = Slot { packed: short, value: given }
+      some(given) => @slots[at] = Slot { packed: short, text: proof_only(name), value: given }
       none => @vacate(at)
     }
 
@@ -46,7 +53,7 @@ internal fn NameMap.set(edit self, name: Str, value: Value?) {
   }
 
   if packed is some(short) and (@rest.is_empty() or not @rest.has(name)) {
-    @insert(Slot { packed: short, value: given })
+    @insert(Slot { packed: short, text: proof_only(name), value: given })
   } else {
     @rest.set(name, given)
   }
@@ -60,14 +67,27 @@ internal fn NameMap.filled_slots(self) -> List<Slot<Value>> { @slots.filter_map(
 internal fn NameMap.other_names(self) -> read Map<Text, Value> { @rest }
 
 internal fn Slot.name(self) -> Text {
+  claim result == @text
+
   var bytes = [u8(0); 32]
   for i, word in @packed { bytes.store_le64(8 * i, word) }
+  prove every i in 0..32 { bytes[i] == byte_at(@packed, i) }
+  proof unfold spells(@packed, @text)
   bytes[..bytes[max_short_name]].utf8() else panic("a name was packed wrongly")
 }
 
 inline fn pack(name: Str) -> Packed? {
+  claim if result is some(packed) { spells(packed, name) } else { name.size > max_short_name }
+
   if name.size > max_short_name { return none }
   bytes = name.bytes
+  proof words_spell(
+    bytes,
+    word_at(bytes, 0),
+    word_at(bytes, 8),
+    word_at(bytes, 16),
+    word_at(bytes, 24),
+  )
   [
     word_at(bytes, 0),
     word_at(bytes, 8),
@@ -78,6 +98,8 @@ inline fn pack(name: Str) -> Packed? {
 
 // Returns eight bytes from `at` on, padded with zeros.
 inline fn word_at(bytes: [u8], at: Size) -> u64 {
+  claim is_word_at(result, bytes, at)
+
   left = bytes.size - at
   if left <= 0 { return 0 }
   if left >= 8 { return bytes.load_le64(at) }
