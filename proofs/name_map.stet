@@ -46,3 +46,101 @@ proof fn packing_is_exact(a: Packed, a_name: [u8], b: Packed, b_name: [u8]) {
 
   claim (a[0] == b[0] and a[1] == b[1] and a[2] == b[2] and a[3] == b[3]) == (a_name == b_name)
 }
+
+// The powers of two from `window` to `max_slots`.
+spec fn is_table_size(size: Int) -> Bool { size is 4 | 8 | 16 | 32 | 64 | 128 | 256 | 512 }
+
+spec fn wrapped(at: Int, size: Int) -> Int {
+  if at < 0 { at + size } else if at >= size { at - size } else { at }
+}
+
+spec fn is_at<Value: Plain>(slots: [Slot<Value>?], at: Int, name: Str) -> Bool {
+  0 <= at < slots.size and slots[at] is some(slot) and slot.text == name
+}
+
+spec fn position<Value: Plain>(slots: [Slot<Value>?], name: Str) -> Int? {
+  opaque
+
+  claim match result {
+    some(at) => is_at(slots, at, name)
+    none => every at in 0..slots.size { not is_at(slots, at, name) }
+  }
+
+  slots.find_where(slot => slot is some(filled) and filled.text == name)
+}
+
+spec fn value_in<Value: Plain>(slots: [Slot<Value>?], name: Str) -> Value? {
+  slots[try position(slots, name)]?.value
+}
+
+spec fn has_no_name_twice<Value: Plain>(slots: [Slot<Value>?]) -> Bool {
+  every i in 0..slots.size {
+    every j in 0..slots.size {
+      if i != j and slots[i] is some(a) and slots[j] is some(b) { a.text != b.text }
+    }
+  }
+}
+
+// Whether a search from its home gets to the name in a slot.
+spec fn is_findable<Value: Plain>(slots: [Slot<Value>?], at: Int) -> Bool {
+  require 0 <= at < slots.size <= max_slots
+
+  slot = slots[at] else return true
+  start = home(slot.packed, slots.size)
+  steps = wrapped(at - start, slots.size)
+  steps < window and every passed in 0..slots.size {
+    if wrapped(passed - start, slots.size) < steps { slots[passed] is not none }
+  }
+}
+
+// The same, but a name that's at least `distance` past `gap` may have that in its way.
+spec fn is_findable_but_for<Value: Plain>(
+  slots: [Slot<Value>?],
+  at: Int,
+  gap: Int,
+  distance: Int,
+) -> Bool {
+  require 0 <= at < slots.size <= max_slots
+
+  slot = slots[at] else return true
+  start = home(slot.packed, slots.size)
+  steps = wrapped(at - start, slots.size)
+  steps < window and every passed in 0..slots.size {
+    if wrapped(passed - start, slots.size) < steps {
+      slots[passed] is not none or (passed == gap and wrapped(at - gap, slots.size) >= distance)
+    }
+  }
+}
+
+// Whether this is the map `before`, with one more name.
+spec fn NameMap.is_with(self, before: NameMap<Value>, slot: Slot<Value>) -> Bool {
+  every name: Text {
+    identical(
+      @value_of(name),
+      if name == slot.text { some(slot.value) } else { before.value_of(name) },
+    )
+  }
+}
+
+spec fn NameMap.has_same_names(self, other: NameMap<Value>) -> Bool {
+  every name: Text { identical(@value_of(name), other.value_of(name)) }
+}
+
+proof fn emptying_forgets_one<Value: Plain>(slots: [Slot<Value>?], at: Int) {
+  require 0 <= at < slots.size, has_no_name_twice(slots)
+
+  claim every name: Text {
+    identical(
+      value_in(slots.with_item_at(at, none), name),
+      if is_at(slots, at, name) { none } else { value_in(slots, name) },
+    )
+  }
+}
+
+proof fn swapping_keeps_names<Value: Plain>(slots: [Slot<Value>?], i: Int, j: Int) {
+  require 0 <= i < slots.size, 0 <= j < slots.size, has_no_name_twice(slots)
+
+  spec swapped = slots.with_item_at(i, slots[j]).with_item_at(j, slots[i])
+  claim has_no_name_twice(swapped)
+  claim every name: Text { identical(value_in(swapped, name), value_in(slots, name)) }
+}
