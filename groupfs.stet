@@ -17,6 +17,7 @@ part volume/contents
 part volume/renames
 part volume/quick_moves
 part volume/proved
+part proofs/names
 
 import tasks
 import ./free_space { FreeSpace, Run }

@@ -177,15 +177,26 @@ internal fn Stripe.try_visit(
   mode: Mode,
   name: Str?,
 ) -> Found? {
+  claim (result is not none) == (old self).is_open(directory, mode)
+  claim if result is some(found) {
+    not @is_open(directory, :exclusive)
+      and (name is none
+        or (name is some(given) and found.entry == @entry_of(directory.slot, given)))
+  }
+
   if not @node(directory).lock.try_acquire(mode) { return none }
   Found { entry: if name is some(given) { @entries(directory).get(given) } else { none } }
 }
 
 internal fn Stripe.look_up(self, _stripe: Int, directory: Id, name: Str?) -> Entry? {
+  claim if name is some(given) { result == @entry_of(directory.slot, given) }
+
   @entries(directory).get(try name)
 }
 
 internal fn Stripe.is_empty(self, _stripe: Int, directory: Id) -> Bool {
+  claim result == every name: Text { @entry_of(directory.slot, name) is none }
+
   @entries(directory).is_empty()
 }
 
@@ -203,6 +214,9 @@ internal fn Stripe.list_page(self, _stripe: Int, directory: Id, number: Size) ->
 }
 
 internal fn Stripe.link(edit self, _stripe: Int, link: Link) {
+  claim (old self).entry_of(link.directory.slot, link.name)?.id == link.replaced
+  claim @has_only_set(old self, link.directory, link.name, link.entry)
+
   edit entries = @entries(link.directory)
   if entries.get(link.name)?.id != link.replaced {
     panic("a directory changed while it was locked")
@@ -213,6 +227,8 @@ internal fn Stripe.link(edit self, _stripe: Int, link: Link) {
 
 // Takes a name from what it stands for. A rotation gives it to `left_behind` in the same step.
 internal fn Stripe.unlink(edit self, _stripe: Int, directory: Id, name: Str, left_behind: Entry?) {
+  claim @has_only_set(old self, directory, name, left_behind)
+
   edit entries = @entries(directory)
   if entries.get(name) is none { panic("a missing name was unlinked") }
   entries.set(name, left_behind)

@@ -146,6 +146,11 @@ fn Stripe.share_slot(self, directory: Id) -> Size? {
 
 // Returns the lane's share of a directory, which is made if there's none.
 internal fn Stripe.share_of(edit self, stripe: Int, directory: Id) -> Id {
+  claim @share_slot(directory) == result.slot
+  claim every number, slot in old @share_slots {
+    slot is none or @share_slots.get(number) == some(slot)
+  }
+
   if @share_slot(directory) is some(slot) { return @id_of(slot) }
   share = @add_node(stripe, :share(Share {}))
   @share_slots.grow_to(directory.directory_number() + 1, none)
@@ -154,15 +159,29 @@ internal fn Stripe.share_of(edit self, stripe: Int, directory: Id) -> Id {
 }
 
 internal fn Stripe.add_route(edit self, stripe: Int, route: Route, child: Id) {
+  claim @share_slot(route.parent) is some(slot)
+    and @has_only_routed(old self, slot, route.name, child)
+
   share = @share_of(stripe, route.parent)
   @node(share).share().subdirectories.set(route.name, child)
 }
 
 internal fn Stripe.forget_route(edit self, _stripe: Int, share: Id, name: Str) {
+  claim @has_only_routed(old self, share.slot, name, none)
+
   @node(share).share().subdirectories.set(name, none)
 }
 
 internal fn Stripe.mark_route(edit self, _stripe: Int, route: Route, is_known: Bool) {
+  // It changes what one entry says of one lane.
+  claim (old self).entry_of(route.parent.slot, route.name) is some(was)
+    and @entry_of(route.parent.slot, route.name) is some(now)
+    and @has_only_set(old self, route.parent, route.name, Entry { ..was, lanes: now.lanes })
+    and every lane in 0..lanes {
+      has_lane(now.lanes, lane)
+        == if lane == route.lane { is_known } else { has_lane(was.lanes, lane) }
+    }
+
   edit entries = @entries(route.parent)
   entry = entries.get(route.name) else panic("a directory changed while it was locked")
   bit = LaneSet(1) << route.lane

@@ -132,6 +132,8 @@ fn Spot.owe_change(self, take held: Held, entry: Entry?) -> Owed {
 
 internal fn Stripe.set_and_unlock(edit self, _stripe: Int, directory: Id, name: Str, entry: Entry?)
     uses tasks {
+  claim @has_only_set(old self, directory, name, entry)
+
   @entries(directory).set(name, entry)
   @node(directory).unlock(:exclusive)
 }
@@ -144,6 +146,31 @@ internal fn Stripe.try_move_within(
   at_target: Wanted,
   left_behind: Entry?,
 ) -> MoveWithin {
+  spec was = old self
+  spec here = source.directory.slot
+
+  claim if result is :moved(replaced) {
+    was.is_open(source.directory, :exclusive)
+      and replaced == was.entry_of(here, new_name)
+      and at_target.allows(replaced)
+      and every slot: Size {
+        every name: Text {
+          @entry_of(slot, name)
+            == if slot == here and name == new_name {
+              was.entry_of(here, source.name)
+            } else if slot == here and name == source.name {
+              left_behind
+            } else {
+              was.entry_of(slot, name)
+            }
+        }
+      }
+  } else {
+    @has_same_names(was)
+  }
+
+  claim if left_behind?.kind != :directory { @has_same_directories(was) }
+
   if source.name == new_name { return :refused }
   if not @node(source.directory).lock.is_idle() { return :busy }
   edit entries = @entries(source.directory)

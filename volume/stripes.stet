@@ -53,6 +53,18 @@ pub port type Stripe {
 }
   // No other step loses the record of a wait.
   claim every pub method except [record_wait, take_waits] { identical(@waits, old @waits) }
+  // No other step changes what a name stands for.
+  claim every pub method except [
+    add_node,
+    link,
+    unlink,
+    try_set,
+    set_and_unlock,
+    try_move_within,
+    mark_route,
+  ] { @has_same_names(old self) }
+  // No other step changes what a lane knows.
+  claim every pub method except [add_node, add_route, forget_route] { @has_same_routes(old self) }
 
 fn Stripe.check_volume(self, id: Id) {
   if id.volume != @volume { panic("a session or a file was used with another volume") }
@@ -68,17 +80,24 @@ fn Stripe.id_of(self, slot: Size) -> Id {
 }
 
 internal fn Stripe.add_node(edit self, _stripe: Int, take contents: Contents) -> Id {
+  claim if contents is not :directory(_)
+      or (contents is :directory(entries) and entries.is_empty()) {
+    @has_same_names(old self)
+  }
+
   if @vacant_slots.is_empty() {
     @vacant_slots.push(@nodes.size)
     @nodes.push(Node { contents: :vacant })
   }
 
   slot = @vacant_slots.remove(@vacant_slots.size - 1)
+  if @nodes[slot].contents is not :vacant { panic("a slot was given to two nodes") }
   @nodes[slot].contents = contents
   @id_of(slot)
 }
 
 internal fn Stripe.discard_node(edit self, _stripe: Int, id: Id) {
+  if not @entries(id).is_empty() { panic("a directory was discarded with names in it") }
   edit node = @node(id)
   if not node.lock.is_idle() { panic("a node was discarded while it was locked") }
   node.contents = :vacant
