@@ -66,3 +66,56 @@ spec fn Stripe.has_only_routed(self, was: Stripe, share: Int, changed: Str, chil
     }
   }
 }
+
+// Whether a path's last name was found free, under an exclusive lock that hasn't been let go since.
+spec fn is_kept_free(path: Str, directory: Id, name: Str) -> Bool {
+  (after Session.walk_to_parent returned _ { Volume.unlock never called })
+    and any Session.walk_to_parent(_, names, _) returned parent {
+      paths.parse(path) == names
+        and name == names.last()
+        and parent.held.id == directory
+        and parent.held.mode is :exclusive
+        and parent.entry is none
+    }
+}
+
+// Whether one name has been added, in place of nothing, and no lock has been let go.
+spec fn has_only_linked(directory: Id, name: Str, entry: Entry) -> Bool {
+  Volume.link.calls.size == 1
+    and Volume.unlock never called
+    and every Volume.link(stripe, link) returned _ {
+      stripe == directory.stripe
+        and link.directory == directory
+        and link.name == name
+        and link.entry == entry
+        and link.replaced is none
+    }
+}
+
+// Takes the deciding steps of any number of quick creates of one name, in the order that the latch
+// let them in, and returns how many won. It's never run.
+internal fn race_to_create(edit stripe: Stripe, directory: Id, name: Str, files: [Entry]) -> Size {
+  spec is_free = (old stripe).entry_of(directory.slot, name) is none
+
+  claim result <= Int(is_free)
+  claim if is_free and (old stripe).is_open(directory, :exclusive) and files.size > 0 {
+    result == 1 and stripe.entry_of(directory.slot, name) == files[0]
+  }
+
+  var winners = 0
+  for turn, file in files {
+    invariant winners + Int(stripe.entry_of(directory.slot, name) is none) == Int(is_free)
+    invariant if is_free and (old stripe).is_open(directory, :exclusive) {
+      if turn == 0 {
+        identical(stripe, old stripe)
+      } else {
+        stripe.entry_of(directory.slot, name) == files[0]
+      }
+    }
+
+    answer = stripe.try_set(directory.stripe, directory, name, :nothing, file)
+    winners += Int(answer is some(Found { entry: none }))
+  }
+
+  winners
+}

@@ -22,6 +22,17 @@ data Page { slots: List<Slot<Entry>>, others: List<Listed>, is_last: Bool }
 
 // Makes an empty directory. Of several threads that make the same one, exactly one succeeds.
 pub fn Session.make_directory(edit self, path: Str) fails Problem uses Volume, tasks, Clock {
+  claim before finish(half) {
+    if half is :link(link) {
+      link.replaced is none and is_kept_free(path, link.directory, link.name)
+    }
+  }
+
+  claim if succeeds { Volume.link called }
+  claim every Session.walk_to_parent returned parent {
+    if parent.entry is none { succeeds } else { fails :exists }
+  }
+
   names = parse(path)
   name = names.last() else fail :exists
   parent = @walk_to_parent(names, :exclusive)

@@ -35,11 +35,17 @@ type Reference = name | handle
 // Creates an empty file and opens it, or fails if the name is in use. Of several threads that
 // create the same name, exactly one succeeds.
 pub fn Session.create(edit self, path: Str) -> File fails Problem uses Volume, tasks, Clock {
-  // The name was seen to be free, under an exclusive lock on the directory that it's added to.
-  claim before Session.create_in(_, directory) {
-    any Session.walk_to_parent(_, _, _) returned visit {
-      visit.held.id == directory and visit.held.mode is :exclusive and visit.entry is none
-    }
+  claim before Session.create_in(_, directory, name, _) { is_kept_free(path, directory, name) }
+
+  // It succeeds by adding the name, always if it finds that free, and otherwise it's refused.
+  claim if succeeds {
+    Session.create_quickly returned some(_) or Session.create_in returned _
+  }
+
+  claim if Session.create_quickly returned some(_) { succeeds }
+  claim every Session.create_quickly failed problem { fails problem }
+  claim every Session.walk_to_parent returned parent {
+    if parent.entry is none { succeeds } else { fails :exists }
   }
 
   if @create_quickly(path) is some(file) { return file }
@@ -63,6 +69,9 @@ pub fn Session.open(self, path: Str) -> File fails Problem uses Volume, tasks, C
 // file.
 pub fn Session.open_or_create(edit self, path: Str) -> File fails Problem
     uses Volume, tasks, Clock {
+  claim before Session.create_in(_, directory, name, _) { is_kept_free(path, directory, name) }
+  claim never fails :exists
+
   quick = @open_quickly(path) catch :not_found {
     @create_quickly(path) catch :exists { none }
   }
@@ -82,6 +91,8 @@ pub fn File.close(take self) uses Volume {}
 
 // The caller holds `parent` exclusively, and has seen that the name is free.
 fn Session.create_in(edit self, parent: Id, name: Str, path: Str) -> File {
+  claim if succeeds { has_only_linked(parent, name, result.entry()) }
+
   (file, unnamed) = @new_file(path)
   Volume.link(parent.stripe, Link { directory: parent, name, entry: file.entry() })
   unnamed.cancel_cleanup()

@@ -34,6 +34,7 @@ fn run_half(half: SecondHalf) {
   }
 
   claim before Volume.mark_route(_, route, _) { half == :unmark(route) }
+  claim before Volume.link(stripe, link) { half == :link(link) and stripe == link.directory.stripe }
 
   match half {
     :link(link) => Volume.link(link.directory.stripe, link)

@@ -39,7 +39,25 @@ fn Session.wait_for_directory(self, directory: Id, mode: Mode, path: Str) {
 }
 
 fn Session.create_quickly(edit self, path: Str) -> File? fails Problem {
-  claim before Volume.try_set(_, _, _, wanted, _) { wanted is :nothing }
+  claim before Volume.try_set(_, directory, name, wanted, _) {
+    wanted is :nothing
+      and paths.split_last(path) is some((parent, last))
+      and name == last
+      and any Session.reach(_, walked) returned some(reached) {
+        walked == parent and reached.directory == directory
+      }
+  }
+
+  // It succeeds if that step found the name free, and is refused if it didn't.
+  claim every Volume.try_set(_, _, _, _, added) returned answer {
+    match answer {
+      some(Found { entry: none }) => succeeds and result is some(file) and added == file.entry()
+      some(_) => fails :exists
+      none => true
+    }
+  }
+
+  claim if succeeds and result is not none { Volume.try_set returned some(Found { entry: none }) }
 
   (parent, name) = try paths.split_last(path)
   (file, unnamed) = @new_file(path)

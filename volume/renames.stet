@@ -42,6 +42,18 @@ pub fn Session.rename(self, from: Str, to: Str, existing: Existing = :replace) f
 // other thread finds the old name missing. Handles that are already open stay with the moved file.
 pub fn Session.rotate(edit self, path: Str, to: Str) -> File fails Problem
     uses Volume, tasks, Clock {
+  // It never replaces anything, and is refused if its file is there and the new name is in use.
+  claim before Session.move_quickly(_, _, _, at_target, _) { at_target is :nothing }
+  claim before Move.commit(move, _, _, _, successor) {
+    move.target.entry is none and successor.entry is not none
+  }
+
+  claim every Session.lock_move returned locked {
+    if locked is some(move) and move.source.entry is not none and move.target.entry is not none {
+      fails :exists
+    }
+  }
+
   if @rotate_quickly(path, to) is some(file) { return file }
   source = parse(path)
   target = parse(to)
