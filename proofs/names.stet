@@ -119,3 +119,25 @@ internal fn race_to_create(edit stripe: Stripe, directory: Id, name: Str, files:
 
   winners
 }
+
+// Whether this is the last spot that was locked, and its name didn't stand for a directory.
+spec fn Spot.is_held_without_directory(self) -> Bool {
+  last Volume.try_visit(_, @directory, Mode.exclusive, some(@name)) returned some(found)
+    and found.entry?.kind != :directory
+}
+
+spec fn Spot.was_set(self, wanted: Wanted, entry: Entry?) -> Bool {
+  last Volume.try_set(_, @directory, @name, wanted, entry) returned some(found)
+    and wanted.allows(found.entry)
+}
+
+spec fn Spot.was_left_with(self, entry: Entry?) -> Bool {
+  Volume.set_and_unlock(@directory.stripe, @directory, @name, entry) called
+}
+
+spec fn has_changed_no_name() -> Bool {
+  Volume.set_and_unlock never called
+    and every Volume.try_set(_, _, _, wanted, _) returned answer {
+      if answer is some(found) { not wanted.allows(found.entry) }
+    }
+}

@@ -85,6 +85,24 @@ internal fn call_quickly(
   claim before Volume.hold_ways { holds_no_quick_lock() }
   claim holds_no_quick_lock()
 
+  // It still holds the share that led to a directory when it goes into that.
+  claim before Volume.try_look_up(_, directory, _) { (old session).holds_share_above(directory) }
+  claim before Volume.try_list(_, directory) { (old session).holds_share_above(directory) }
+  claim before Volume.try_set(_, directory, _, _, _) {
+    call is :rename | :rotate or (old session).holds_share_above(directory)
+  }
+
+  // It never gives a name to a directory, or takes one from it. The steps' own claims do the rest.
+  claim before Volume.try_set(_, _, _, _, entry) { entry?.kind != :directory }
+  claim before Volume.try_move_within(_, _, _, _, left_behind) { left_behind?.kind != :directory }
+  claim before Spot.owe_change(spot, _, entry) {
+    entry?.kind != :directory and spot.is_held_without_directory()
+  }
+
+  claim never uses Volume.unlink
+  claim never uses Volume.link except [run_half]
+  claim never uses finish except [release]
+
   match call {
     :list => _ = session.list_quickly(path)
     :remove => _ = session.remove_quickly(path)
@@ -275,4 +293,19 @@ spec fn End.has_been_drained_if_empty(self, names: [Str]) -> Bool {
 // Whether a lock is held for the fork, and for each directory from there down to both ends.
 spec fn holds_both_ways(from: [Str], to: [Str], fork_depth: Int) -> Bool {
   locks_held() == 1 + (from.size - 1 - fork_depth) + (to.size - 1 - fork_depth)
+}
+
+// The root has nothing above it, and needs no share.
+spec fn Session.holds_share_above(self, directory: Id) -> Bool {
+  if directory != @root {
+    (last Volume.walk_lane returned some((reached, _)) and reached == directory)
+      and Volume.walk_lane never returned none
+      and Volume.unlock.calls.size < Volume.walk_lane.calls.size
+  }
+}
+
+spec fn holds_ways_to(source: Id, target: Id) -> Bool {
+  (last Volume.hold_ways returned some((from, to, _)) and from == source and to == target)
+    and Volume.hold_ways never returned none
+    and Volume.release_ways.calls.size < Volume.hold_ways.calls.size
 }

@@ -38,6 +38,18 @@ fn Session.move_quickly(
   at_target: Wanted,
   take successor: Successor = Successor {},
 ) -> Bool {
+  claim before move_within(source, _, wanted, _) {
+    wanted == at_target and holds_ways_to(source.directory, source.directory)
+  }
+
+  claim before move_source_first(source, target, wanted, _) {
+    wanted == at_target and holds_ways_to(source.directory, target.directory)
+  }
+
+  claim before move_target_first(source, target, wanted, _) {
+    wanted == at_target and holds_ways_to(source.directory, target.directory)
+  }
+
   (from_parent, old_name) = paths.split_last(from) else return false
   (to_parent, new_name) = paths.split_last(to) else return false
   is_source_first = paths.precedes(from_parent, to_parent)
@@ -73,6 +85,8 @@ fn move_within(
   at_target: Wanted,
   edit successor: Successor,
 ) -> MoveAttempt {
+  claim before Volume.try_move_within(_, _, _, wanted, _) { wanted == at_target }
+
   stripe = source.directory.stripe
   match Volume.try_move_within(stripe, source, new_name, at_target, successor.entry) {
     :moved(replaced) => settle(replaced, edit successor)
@@ -87,6 +101,16 @@ fn move_source_first(
   at_target: Wanted,
   edit successor: Successor,
 ) -> MoveAttempt {
+  // Either the file gets the new name and loses the old one, or neither name changes.
+  claim if succeeds and result is :moved(_) {
+    source.was_left_with(old successor.entry)
+      and any Spot.try_lock(spot) returned some((_, file)) {
+        spot == source and file is not none and target.was_set(at_target, file)
+      }
+  }
+
+  claim if succeeds and result is not :moved(_) { has_changed_no_name() }
+
   (held, moved) = source.try_lock() else return :source_busy
   if moved?.kind != :file { return :refused }
   replaced = target.try_set(at_target, moved) else return :target_busy
@@ -101,6 +125,16 @@ fn move_target_first(
   at_target: Wanted,
   edit successor: Successor,
 ) -> MoveAttempt {
+  claim if succeeds and result is :moved(_) {
+    source.was_set(:file, old successor.entry)
+      and (any Volume.try_set returned some(file) { target.was_left_with(file.entry) })
+      and any Spot.try_lock(spot) returned some((_, found)) {
+        spot == target and at_target.allows(found)
+      }
+  }
+
+  claim if succeeds and result is not :moved(_) { has_changed_no_name() }
+
   (held, replaced) = target.try_lock() else return :target_busy
   if not at_target.is_met_by(replaced?.kind) { return :refused }
   moved = source.try_set(:file, successor.entry) else return :source_busy
@@ -126,6 +160,8 @@ fn Spot.try_set(self, wanted: Wanted, entry: Entry?) -> Found? {
 
 // When the result is dropped, the name is changed and the directory is unlocked.
 fn Spot.owe_change(self, take held: Held, entry: Entry?) -> Owed {
+  claim result.half == :set_and_unlock(@directory, @name, entry)
+
   held.cancel_cleanup()
   Owed { half: :set_and_unlock(@directory, @name, entry) }
 }
