@@ -18,6 +18,7 @@ part volume/renames
 part volume/quick_moves
 part volume/proved
 part proofs/names
+part proofs/blocks
 
 import tasks
 import ./free_space { FreeSpace, Run }

@@ -218,19 +218,39 @@ internal fn Stripe.finish_append(
   take frozen: List<Extent>,
   take tail: Tail?,
 ) -> Freed? uses tasks {
+  claim @has_only_freed(old self, result)
+
   lender = if tail is some(last) and last.is_lent { last.blocks.group } else { none }
   @inode(file).tail.add(head)
   if take tail is some(new_tail) {
+    if not is_made_of(@inode(file).loose, frozen, new_tail) {
+      panic("an append's extents aren't the blocks that it took")
+    }
+
     var full = replace(edit @inode(file).tail, new_tail)
     @pass_over_spares(edit full)
     edit inode = @inode(file)
-    if full.capacity > 0 { inode.frozen.push(full.freeze()) }
+    if full.blocks.run.count > 0 { inode.frozen.push(full.freeze()) }
     inode.frozen.append(frozen)
     inode.loose.clear()
   }
 
+  prove @has_only_freed(old self, none)
   @unlock(stripe, file, :exclusive)
   @take_passed_over(Id.of_group(file.volume, try lender))
+}
+
+fn is_made_of(loose: [Blocks], frozen: [Extent], tail: Tail) -> Bool {
+  claim if result {
+    every block: Block {
+      loose.count(blocks => blocks.has(block))
+        == frozen.count(extent => extent.blocks.has(block)) + Int(tail.blocks.has(block))
+    }
+  }
+
+  loose.size == frozen.size + 1
+    and loose.last() == tail.blocks
+    and every at in 0..frozen.size { loose[at] == frozen[at].blocks }
 }
 
 internal fn Stripe.file_size(self, _stripe: Int, file: Id) -> Size { @inode(file).tail.end() }

@@ -178,9 +178,20 @@ internal fn Stripe.try_open(edit self, _stripe: Int, file: Id) -> Bool {
 // Gives up a reference, and returns none. But while the caller has the last one and the file has
 // blocks, this returns some of those instead, and has to be called again.
 internal fn Stripe.release(edit self, stripe: Int, file: Id, reference: Reference) -> Freed? {
+  claim @has_only_freed(old self, result)
+
+  // Once the last reference is gone, all that's left in the slot is spare blocks that are on loan.
+  claim if result is none and @inode_in(file.slot) is some(inode) and inode.references == 0 {
+    inode.frozen.is_empty()
+      and inode.loose.is_empty()
+      and inode.tail.used == 0
+      and (inode.tail.is_lent or inode.tail.blocks.run.count == 0)
+  }
+
   if @inode(file).references == 1 {
     @node(file).generation = file.generation + 1  // Nobody can open it from here on.
     @inode(file).loosen_last_extents()
+    prove @has_only_freed(old self, none)
     if @pop_loose(stripe, file) is some(freed) { return freed }
     @vacate(file)
   }
@@ -192,7 +203,12 @@ internal fn Stripe.release(edit self, stripe: Int, file: Id, reference: Referenc
 
 // A tail that's on loan is left alone, since its blocks will become spare ones.
 fn Inode.loosen_last_extents(edit self) {
-  if @tail.capacity > 0 and not @tail.is_lent { @loose.push(replace(edit @tail, Tail {}).blocks) }
+  claim every block: Block { @owners(block) == (old self).owners(block) }
+  claim if @loose.is_empty() { @frozen.is_empty() }
+
+  if @tail.blocks.run.count > 0 and not @tail.is_lent {
+    @loose.push(replace(edit @tail, Tail {}).blocks)
+  }
 
   while @loose.size < extents_per_visit and @frozen.pop() is some(extent) {
     @loose.push(extent.blocks)
@@ -201,6 +217,11 @@ fn Inode.loosen_last_extents(edit self) {
 
 // Makes a slot ready for the next file. A little of the last one's memory may be kept for that.
 fn Stripe.vacate(edit self, file: Id) {
+  proved require @inode_in(file.slot) is some(inode)
+    and inode.frozen.is_empty()
+    and inode.loose.is_empty()
+  claim @has_only_freed(old self, none)
+
   is_worth_keeping = @vacant_slots.size < max_warm_slots
   edit node = @node(file)
   if not node.lock.is_idle() { panic("a file was freed while it was locked") }

@@ -140,6 +140,7 @@ fn Session.wait_for_device(self) {
 }
 
 fn Stripe.group(self, id: Id) -> edit Group {
+  if id.stripe != @number { panic("a group was looked for in another's stripe") }
   :group(group) = edit @node(id).contents else panic("the node isn't a group")
   group
 }
@@ -160,21 +161,44 @@ internal fn Stripe.try_lock_with_room(edit self, stripe: Int, group: Id, blocks:
 
 // Takes the blocks for one extent, which may be fewer than `most`.
 internal fn Stripe.take_blocks(edit self, _stripe: Int, group: Id, most: Size) -> Blocks {
+  claim 1 <= result.run.count <= most
+  claim every block: Block {
+    @owners(block) + Int(result.has(block)) == (old self).owners(block)
+  }
+
   run = @group(group).space.take_run(min(most, @device.blocks_per_extent()))
   Blocks { group: group.group_number(), run }
 }
 
 internal fn Stripe.give_back(edit self, _stripe: Int, freed: Freed) {
+  claim every block: Block {
+    @owners(block) == (old self).owners(block) + freed.count_of(block)
+  }
+
   edit space = @group(freed.group).space
-  for run in freed.runs { space.give_back(run) }
+  spec before = space
+  for done, run in freed.runs {
+    invariant every block: Block {
+      Int(space.is_free(block.number))
+        == Int(before.is_free(block.number)) + count_in(freed.runs[..done], block)
+    }
+
+    space.give_back(run)
+  }
 }
 
 internal fn Stripe.add_loose(edit self, _stripe: Int, file: Id, blocks: Blocks) {
+  claim every block: Block {
+    @owners(block) == (old self).owners(block) + Int(blocks.has(block))
+  }
+
   @inode(file).loose.push(blocks)
 }
 
 // Takes out the file's last few loose runs that are in one group.
 internal fn Stripe.pop_loose(edit self, _stripe: Int, file: Id) -> Freed? {
+  claim @has_only_freed(old self, result)
+
   edit loose = @inode(file).loose
   group = (try loose.last()).group
   var runs = List<Run>()

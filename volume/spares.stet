@@ -49,6 +49,13 @@ fn Tail.used_blocks(self, block_size: Size) -> Size { @used.ceil_div(block_size)
 
 // Cuts the tail down to the blocks that it has written in, and returns the rest.
 fn Tail.trim(edit self, block_size: Size) -> Run? {
+  claim @blocks.group == old @blocks.group and not @is_lent
+  claim @used == old @used and if block_size > 0 { @blocks.run.count == @used.ceil_div(block_size) }
+  claim every number: Int {
+    Int(@blocks.run.has(number)) + Int(result is some(spare) and spare.has(number))
+      == Int((old @blocks.run).has(number))
+  }
+
   used = @used_blocks(block_size)
   spare = Run { start: @blocks.run.start + used, count: @blocks.run.count - used }
   @is_lent = false
@@ -62,6 +69,12 @@ fn Tail.trim(edit self, block_size: Size) -> Run? {
 
 // Leaves a tail's spare blocks with the stripe, until their group wants them.
 fn Stripe.pass_over_spares(edit self, edit tail: Tail) {
+  claim identical(self, Stripe { ..old self, passed_over: @passed_over })
+  claim every block: Block {
+    @owners(block) + Int(tail.blocks.has(block))
+      == (old self).owners(block) + Int((old tail).blocks.has(block))
+  }
+
   if tail.trim(@device.block_size) is some(spare) {
     @passed_over.get_or_insert(tail.blocks.group, []).push(spare)
   }
@@ -69,6 +82,9 @@ fn Stripe.pass_over_spares(edit self, edit tail: Tail) {
 
 // Returns some of the spare blocks that a slot or its stripe has from a group.
 internal fn Stripe.take_spares(edit self, _stripe: Int, slot: Size, group: Id) -> Freed? {
+  claim @has_only_freed(old self, result)
+  claim if result is none { @has_no_spares(slot, group.group_number()) }
+
   edit tail = @nodes[slot].inode().tail
   if tail.blocks.group == group.group_number() and tail.trim(@device.block_size) is some(spare) {
     return Freed { group, runs: [spare] }
@@ -78,6 +94,8 @@ internal fn Stripe.take_spares(edit self, _stripe: Int, slot: Size, group: Id) -
 }
 
 fn Stripe.take_passed_over(edit self, group: Id) -> Freed? {
+  claim @has_only_freed(old self, result)
+
   edit runs = try @passed_over.get(group.group_number())
   if runs.is_empty() { return none }
   Freed { group, runs: runs.split_off(max(runs.size - extents_per_visit, 0)) }
@@ -92,6 +110,8 @@ internal fn Stripe.lend(
   needed: Size,
   spares: Size,
 ) -> Size {
+  claim @has_borrower(id.slot, Borrower { stripe: file.stripe, slot: file.slot })
+
   edit group = @group(id)
   group.borrowers.add(Borrower { stripe: file.stripe, slot: file.slot })
   lent = min(spares, (group.space.free_blocks - needed) / lending_divisor)
@@ -105,5 +125,10 @@ internal fn Stripe.last_borrower(self, _stripe: Int, group: Id) -> Borrower? {
 }
 
 internal fn Stripe.drop_borrower(edit self, _stripe: Int, group: Id, borrower: Borrower) {
+  claim every other: Borrower {
+    other == borrower
+      or @has_borrower(group.slot, other) == (old self).has_borrower(group.slot, other)
+  }
+
   @group(group).borrowers.swap_remove(borrower)
 }

@@ -65,6 +65,17 @@ pub port type Stripe {
   ] { @has_same_names(old self) }
   // No other step changes what a lane knows.
   claim every pub method except [add_node, add_route, forget_route] { @has_same_routes(old self) }
+  // No other step gains or loses a block.
+  claim every pub method except [
+    add_node,
+    take_blocks,
+    give_back,
+    add_loose,
+    pop_loose,
+    finish_append,
+    take_spares,
+    release,
+  ] { @has_only_freed(old self, none) }
 
 fn Stripe.check_volume(self, id: Id) {
   if id.volume != @volume { panic("a session or a file was used with another volume") }
@@ -80,6 +91,10 @@ fn Stripe.id_of(self, slot: Size) -> Id {
 }
 
 internal fn Stripe.add_node(edit self, _stripe: Int, take contents: Contents) -> Id {
+  claim if contents is :directory(_) {
+    @has_only_freed(old self, none) and @has_same_routes(old self)
+  }
+
   claim if contents is not :directory(_)
       or (contents is :directory(entries) and entries.is_empty()) {
     @has_same_names(old self)
