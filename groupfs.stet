@@ -19,6 +19,7 @@ part volume/quick_moves
 part volume/proved
 part proofs/names
 part proofs/blocks
+part proofs/bytes
 
 import tasks
 import ./free_space { FreeSpace, Run }

@@ -62,3 +62,5 @@ spec fn Stripe.has_borrower(self, slot: Int, borrower: Borrower) -> Bool {
     and node.contents is :group(group)
     and group.borrowers.has(borrower)
 }
+
+spec fn is_given_back(freed: Freed) -> Bool { Volume.give_back(freed.group.stripe, freed) called }

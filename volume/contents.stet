@@ -40,6 +40,7 @@ type Tail {
   blocks: Blocks = no_blocks,
   is_lent: Bool = false,
 }
+  claim @used <= @memory.size
 
 // Where a file ends, how many more bytes its last used block has room for, and its tail's blocks.
 data Ending { size: Size, room: Size, blocks: Blocks }
@@ -78,6 +79,19 @@ fn Session.append_slowly(edit self, file: File, bytes: [u8]) -> Size {
 }
 
 fn Session.append_under_lock(edit self, file: File, bytes: [u8]) -> Size {
+  // A lender's lock is held until the loan is in the tail, where the group can find it.
+  claim before Volume.finish_append {
+    after Volume.lend returned _ { Volume.unlock never called }
+  }
+
+  claim before Volume.finish_append(_, _, _, _, tail) {
+    if tail is some(last) { last.is_lent == (Volume.lend called) }
+  }
+
+  claim if succeeds {
+    after Volume.finish_append returned some(freed) { is_given_back(freed) }
+  }
+
   id = file.id
   (held, ending) = @lock_file(file)
   unwritten = LooseBlocks { file: id }
@@ -89,7 +103,11 @@ fn Session.append_under_lock(edit self, file: File, bytes: [u8]) -> Size {
   }
 
   var frozen = List<Extent>(), tail: Tail? = none, done = head.size
-  for blocks in taken {
+  for number, blocks in taken {
+    invariant done == min(bytes.size, head.size + block_count(taken[..number]) * @device.block_size)
+    invariant head + new_bytes(frozen, tail) == bytes[..done]
+    invariant tail is not none or frozen.is_empty()
+
     if tail.take() is some(full) { frozen.push(full.freeze()) }
     capacity = blocks.run.count * @device.block_size
     piece = bytes[done..].first_items(capacity)
@@ -133,6 +151,8 @@ pub fn Session.read(self, file: File, at: Size = 0, most: Size = Size.largest())
 pub fn File.size(self) -> Size uses Volume { Volume.file_size(@id.stripe, @id) }
 
 fn Tail.new(offset: Size, blocks: Blocks, capacity: Size, first_bytes: [u8]) -> Tail {
+  claim result.bytes() == first_bytes
+
   var tail = Tail { offset, blocks, capacity }
 
   // Most files stay small, so the first extent only gets memory as it needs it.
@@ -145,6 +165,8 @@ fn Tail.end(self) -> Size { @offset + @used }
 
 // Adds bytes that fit in the tail's blocks.
 inline fn Tail.add(edit self, bytes: [u8]) {
+  claim @bytes() == (old self).bytes() + bytes
+
   end = @used + bytes.size
   if end <= @memory.size { @memory[@used..end].copy_from(bytes) } else { @grow_with(bytes) }
   @used = end
@@ -171,6 +193,8 @@ fn Tail.grow_with(edit self, bytes: [u8]) {
 fn Tail.room(self, block_size: Size) -> Size { @used_blocks(block_size) * block_size - @used }
 
 fn Tail.freeze(take self) -> Extent {
+  claim result.bytes[..] == @bytes() and result.blocks == @blocks
+
   @memory.truncate(@used)
   Extent { offset: @offset, blocks: @blocks, bytes: Frozen.of(take @memory) }
 }
@@ -184,6 +208,9 @@ internal fn Stripe.try_append(
   group: Size,
   bytes: [u8],
 ) -> AppendAttempt {
+  claim @has_only_appended(old self, file, if result is :appended(_) { bytes } else { [] })
+  claim (result is :busy) == not (old self).is_open(file, :exclusive)
+
   edit node = @node(file)
   if not node.lock.is_idle() { return :busy }
   edit tail = node.inode().tail
@@ -212,13 +239,14 @@ internal fn Stripe.ending(self, _stripe: Int, file: Id) -> Ending {
 // blocks that this returns. Left here, they would break up the group's long runs.
 internal fn Stripe.finish_append(
   edit self,
-  stripe: Int,
+  _stripe: Int,
   file: Id,
   head: [u8],
   take frozen: List<Extent>,
   take tail: Tail?,
 ) -> Freed? uses tasks {
   claim @has_only_freed(old self, result)
+  claim @has_only_appended(old self, file, head + new_bytes(frozen, tail))
 
   lender = if tail is some(last) and last.is_lent { last.blocks.group } else { none }
   @inode(file).tail.add(head)
@@ -236,7 +264,7 @@ internal fn Stripe.finish_append(
   }
 
   prove @has_only_freed(old self, none)
-  @unlock(stripe, file, :exclusive)
+  @node(file).unlock(:exclusive)
   @take_passed_over(Id.of_group(file.volume, try lender))
 }
 

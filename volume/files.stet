@@ -145,6 +145,12 @@ fn open_held_entry(entry: Entry, path: Str) -> File {
 // A cleanup that's interrupted runs again. That's safe here, since the reference is only given up
 // by the last step.
 fn release(file: Id, reference: Reference) {
+  claim if succeeds {
+    Volume.give_back.calls.size == Volume.release.calls.size - 1
+      and (last Volume.release returned none)
+      and after Volume.release returned some(freed) { is_given_back(freed) }
+  }
+
   while Volume.release(file.stripe, file, reference) is some(freed) { finish(:give_back(freed)) }
 }
 
@@ -179,6 +185,10 @@ internal fn Stripe.try_open(edit self, _stripe: Int, file: Id) -> Bool {
 // blocks, this returns some of those instead, and has to be called again.
 internal fn Stripe.release(edit self, stripe: Int, file: Id, reference: Reference) -> Freed? {
   claim @has_only_freed(old self, result)
+  claim every slot: Size {
+    @bytes_in(slot) == (old self).bytes_in(slot)
+      or (slot == file.slot and (old self).inode_in(slot)?.references == 1)
+  }
 
   // Once the last reference is gone, all that's left in the slot is spare blocks that are on loan.
   claim if result is none and @inode_in(file.slot) is some(inode) and inode.references == 0 {
@@ -226,8 +236,8 @@ fn Stripe.vacate(edit self, file: Id) {
   edit node = @node(file)
   if not node.lock.is_idle() { panic("a file was freed while it was locked") }
   edit inode = node.inode()
-  if not is_worth_keeping or inode.tail.memory.size > small_file { inode.tail.memory = [] }
   inode.tail.used = 0
+  if not is_worth_keeping or inode.tail.memory.size > small_file { inode.tail.memory = [] }
   inode.tail.offset = 0
   inode.frozen = []
   inode.loose = []

@@ -43,6 +43,18 @@ fn Session.allocate(
   blocks: Size,
   edit taken: List<Blocks>,
 ) -> Held? {
+  claim before Session.lock_group(_, next) { holds_only_groups_below(next) }
+
+  claim if succeeds { block_count(taken) >= block_count(old taken) + blocks }
+  claim @device == old @device
+
+  // A file only gets spare blocks once its group has it as a borrower.
+  claim before Held.move_blocks_to(from, to, _, _, spares) {
+    to == file and (spares == 0 or Volume.lend(_, from.id, file) returned spares)
+  }
+
+  claim if succeeds { (result is not none) == (Volume.lend called) }
+
   held = @lock_group_with_room(blocks) else {
     @allocate_across_groups(file, blocks, edit taken)
     return none
@@ -62,6 +74,22 @@ fn Session.allocate(
 // Tries the session's own group, and then the others in turn. The session stays with the one that
 // it gets, so threads that have met in a group don't meet again at their next appends.
 fn Session.lock_group_with_room(edit self, blocks: Size) -> Held? {
+  claim before Session.lock_group { holds_only_groups_below(0) }
+  claim if succeeds and result is none { holds_only_groups_below(0) }
+
+  // It only waits once it has tried every group, and found one busy.
+  claim before Volume.try_lock_with_room(stripe, _, _) {
+    stripe
+      == first_group_stripe
+        + (old @group + Volume.try_lock_with_room.calls.size) % old @device.groups
+  }
+
+  claim before Session.lock_group {
+    Volume.try_lock_with_room.calls.size == old @device.groups
+      and Volume.try_lock_with_room returned :busy
+      and Volume.try_lock_with_room never returned :locked
+  }
+
   var first_busy: Size? = none
   for step in 0..@device.groups {
     group = (@group + step) % @device.groups
@@ -94,8 +122,24 @@ fn Session.allocate_across_groups(self, file: Id, blocks: Size, edit taken: List
     every Session.lock_group(_, earlier) returned _ { earlier < next }
   }
 
+  claim if succeeds { block_count(taken) >= block_count(old taken) + blocks }
+
+  // It's only refused by a count that's made under its locks, and it only leaves a group out of
+  // that if it had already found enough.
+  claim if fails :no_space {
+    any count_free_blocks(groups) returned free {
+      free.sum() < blocks
+        and (groups.size == @device.groups
+          or Held.make_room.calls.sum(call => call.result else 0) >= blocks)
+    }
+  }
+
   var groups = List<Held>(), found = 0
   for group in 0..@device.groups {
+    invariant groups.size == group
+    invariant found == Held.make_room.calls.sum(call => call.result else 0)
+    invariant every Session.lock_group(_, earlier) returned _ { earlier < group }
+
     held = @lock_group(group)
     found += held.make_room(blocks - found)
     groups.push(held)
@@ -104,11 +148,14 @@ fn Session.allocate_across_groups(self, file: Id, blocks: Size, edit taken: List
 
   // While this waited for a later group, blocks may have been taken there and freed in an earlier
   // one. Now that none can be taken, they're counted again.
-  free = groups.map(held => Volume.free_blocks(held.id.stripe, held.id))
+  free = count_free_blocks(groups)
   if free.sum() < blocks { fail Problem.no_space }
 
   var missing = blocks
   for group, held in groups {
+    invariant missing == max(blocks - free[..group].sum(), 0)
+    invariant block_count(taken) + missing >= block_count(old taken) + blocks
+
     count = min(missing, free[group])
     held.move_blocks_to(file, count, edit taken)
     missing -= count
@@ -117,10 +164,28 @@ fn Session.allocate_across_groups(self, file: Id, blocks: Size, edit taken: List
   @wait_for_device()
 }
 
+fn count_free_blocks(groups: [Held]) -> List<Size> {
+  claim result.size == groups.size
+
+  groups.map(held => Volume.free_blocks(held.id.stripe, held.id))
+}
+
 // The last run may have up to `spares` more blocks.
 fn Held.move_blocks_to(self, file: Id, count: Size, edit taken: List<Blocks>, spares: Size = 0) {
+  // Each run that's taken from the group goes to the file, once.
+  claim if succeeds {
+    Volume.add_loose.calls.size == Volume.take_blocks.calls.size
+      and after Volume.take_blocks returned blocks {
+        Volume.add_loose(file.stripe, file, blocks) called
+      }
+  }
+
+  claim block_count(taken) >= block_count(old taken) + count
+
   var left: Int = count
   while left > 0 {
+    invariant block_count(taken) + left == block_count(old taken) + count
+
     blocks = Volume.take_blocks(@id.stripe, @id, left + spares)
     finish(:add_loose(file, blocks))
     taken.push(blocks)
@@ -131,6 +196,12 @@ fn Held.move_blocks_to(self, file: Id, count: Size, edit taken: List<Blocks>, sp
 // Giving blocks back needs no group's lock, so a close never waits: a holder only relies on there
 // being at least as many blocks as it counted.
 fn give_back_loose(file: Id) {
+  claim if succeeds {
+    Volume.give_back.calls.size == Volume.pop_loose.calls.size - 1
+      and (last Volume.pop_loose returned none)
+      and after Volume.pop_loose returned some(freed) { is_given_back(freed) }
+  }
+
   while Volume.pop_loose(file.stripe, file) is some(freed) { finish(:give_back(freed)) }
 }
 

@@ -133,6 +133,22 @@ internal fn append_to(edit session: Session, file: File, bytes: [u8]) {
     Volume,
   ]
 
+  // An append that succeeds adds all of its bytes to its file in one step. One that fails adds
+  // none.
+  claim succeeds == has_appended()
+  claim before Volume.try_append(_, id, _, added) {
+    not has_appended() and id == file.id and added == bytes
+  }
+
+  claim before Volume.finish_append(_, id, head, frozen, tail) {
+    not has_appended() and id == file.id and head + new_bytes(frozen, tail) == bytes
+  }
+
+  // Blocks only leave a stripe in the functions whose claims say where they go.
+  claim never uses Volume.take_blocks except [Held.move_blocks_to]
+  claim never uses Volume.take_spares except [Held.make_room]
+  claim never uses Volume.pop_loose except [give_back_loose]
+
   session.append(file, bytes)
 }
 

@@ -30,6 +30,20 @@ fn Device.spares_to_ask(self, last: Blocks, group: Size, needed: Size) -> Size? 
 // Returns how many blocks the group has to give, after it has taken back its spare ones if that
 // was fewer than `blocks`.
 fn Held.make_room(self, blocks: Size) -> Size {
+  // It only comes up short when no borrower is left, and one is only dropped when it has no spares.
+  claim if result < blocks { last Volume.last_borrower(@id.stripe, @id) returned none }
+  claim before Volume.drop_borrower(_, _, borrower) {
+    last Volume.take_spares(borrower.stripe, borrower.slot, @id) returned none
+  }
+
+  claim if succeeds {
+    after Volume.take_spares returned some(freed) { is_given_back(freed) }
+  }
+
+  claim if succeeds {
+    Volume.give_back.calls.size == Volume.take_spares.calls.size - Volume.drop_borrower.calls.size
+  }
+
   free = Volume.free_blocks(@id.stripe, @id)
   if free >= blocks { return free }
 
@@ -49,8 +63,11 @@ fn Tail.used_blocks(self, block_size: Size) -> Size { @used.ceil_div(block_size)
 
 // Cuts the tail down to the blocks that it has written in, and returns the rest.
 fn Tail.trim(edit self, block_size: Size) -> Run? {
+  proved require block_size > 0
+
+  claim @bytes() == (old self).bytes()
   claim @blocks.group == old @blocks.group and not @is_lent
-  claim @used == old @used and if block_size > 0 { @blocks.run.count == @used.ceil_div(block_size) }
+  claim @used == old @used and @blocks.run.count == @used.ceil_div(block_size)
   claim every number: Int {
     Int(@blocks.run.has(number)) + Int(result is some(spare) and spare.has(number))
       == Int((old @blocks.run).has(number))
@@ -70,6 +87,7 @@ fn Tail.trim(edit self, block_size: Size) -> Run? {
 // Leaves a tail's spare blocks with the stripe, until their group wants them.
 fn Stripe.pass_over_spares(edit self, edit tail: Tail) {
   claim identical(self, Stripe { ..old self, passed_over: @passed_over })
+  claim tail.bytes() == (old tail).bytes() and (tail.blocks.run.count > 0 or tail.used == 0)
   claim every block: Block {
     @owners(block) + Int(tail.blocks.has(block))
       == (old self).owners(block) + Int((old tail).blocks.has(block))

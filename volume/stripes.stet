@@ -76,6 +76,10 @@ pub port type Stripe {
     take_spares,
     release,
   ] { @has_only_freed(old self, none) }
+  // No other step changes a file's bytes.
+  claim every pub method except [add_node, try_append, finish_append, release] {
+    every slot: Size { @bytes_in(slot) == (old self).bytes_in(slot) }
+  }
 
 fn Stripe.check_volume(self, id: Id) {
   if id.volume != @volume { panic("a session or a file was used with another volume") }
@@ -92,7 +96,9 @@ fn Stripe.id_of(self, slot: Size) -> Id {
 
 internal fn Stripe.add_node(edit self, _stripe: Int, take contents: Contents) -> Id {
   claim if contents is :directory(_) {
-    @has_only_freed(old self, none) and @has_same_routes(old self)
+    @has_only_freed(old self, none)
+      and @has_same_routes(old self)
+      and every slot: Size { @bytes_in(slot) == (old self).bytes_in(slot) }
   }
 
   claim if contents is not :directory(_)

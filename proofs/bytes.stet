@@ -1,0 +1,31 @@
+// The terms for claims about what's in a file.
+
+part of groupfs
+
+spec fn Tail.bytes(self) -> [u8] { @memory[..@used] }
+
+spec fn frozen_bytes(extents: [Extent]) -> [u8] { extents.flat_map(extent => extent.bytes[..]) }
+
+// What `finish_append` is given to add after the file's last block.
+spec fn new_bytes(frozen: [Extent], tail: Tail?) -> [u8] {
+  if tail is some(last) { frozen_bytes(frozen) + last.bytes() } else { [] }
+}
+
+// The contents of the file that's in a slot. Other kinds of node have none.
+spec fn Stripe.bytes_in(self, slot: Int) -> [u8] {
+  if @inode_in(slot) is some(inode) { frozen_bytes(inode.frozen) + inode.tail.bytes() } else { [] }
+}
+
+// Whether one file has grown by some bytes, and all the others are as they were.
+spec fn Stripe.has_only_appended(self, was: Stripe, file: Id, added: [u8]) -> Bool {
+  every slot: Size {
+    @bytes_in(slot)
+      == if slot == file.slot { was.bytes_in(slot) + added } else { was.bytes_in(slot) }
+  }
+}
+
+spec fn block_count(runs: [Blocks]) -> Int { runs.sum(blocks => blocks.run.count) }
+
+spec fn has_appended() -> Bool {
+  Volume.try_append returned :appended(_) or Volume.finish_append returned _
+}
