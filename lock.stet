@@ -96,6 +96,11 @@ fn Lock.grant(edit self, mode: Mode) {
   }
 }
 
+// Whether nobody is waiting at the front of the line for a lock that it could have.
+internal spec fn Lock.is_settled(self) -> Bool {
+  @line.is_empty() or not @could_grant(@line[0].mode)
+}
+
 spec fn Lock.could_grant(self, mode: Mode) -> Bool {
   match mode {
     :shared => not @has_writer

@@ -7,11 +7,6 @@ spec fn Stripe.entry_of(self, slot: Int, name: Str) -> Entry? {
   if (try @nodes.get(slot)).contents is :directory(entries) { entries.value_of(name) } else { none }
 }
 
-// Whether a node's lock could be taken without a wait.
-spec fn Stripe.is_open(self, id: Id, mode: Mode) -> Bool {
-  @nodes.get(id.slot) is some(node) and node.lock.is_open_to(mode)
-}
-
 spec fn Stripe.has_same_names(self, was: Stripe) -> Bool {
   every slot: Size {
     every name: Text { @entry_of(slot, name) == was.entry_of(slot, name) }

@@ -190,7 +190,7 @@ internal fn Stripe.try_visit(
 ) -> Found? {
   claim (result is not none) == (old self).is_open(directory, mode)
   claim if result is some(found) {
-    not @is_open(directory, :exclusive)
+    @is_held(directory, mode)
       and (name is none
         or (name is some(given) and found.entry == @entry_of(directory.slot, given)))
   }

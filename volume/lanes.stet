@@ -118,6 +118,10 @@ fn Node.share(self) -> edit Share {
 
 // Returns the directory that a path leads to, and the share of its parent, which is left locked.
 internal fn Stripe.walk_lane(edit self, stripe: Int, root: Id, path: Str) -> (Id, Id)? {
+  claim if result is some((_, share)) {
+    (old self).is_open(share, :shared) and @is_held(share, :shared)
+  }
+
   (directory, last) = try @follow(root, path)
   share = @id_of(try last)
   if @try_lock(stripe, share, :shared) { (directory, share) } else { none }

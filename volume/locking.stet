@@ -145,6 +145,9 @@ internal fn Stripe.is_open_to(self, _stripe: Int, id: Id, mode: Mode) -> Bool {
 }
 
 internal fn Stripe.try_lock(edit self, _stripe: Int, id: Id, mode: Mode) -> Bool {
+  claim result == (old self).is_open(id, mode)
+  claim if result { @is_held(id, mode) }
+
   @node(id).lock.try_acquire(mode)
 }
 
@@ -174,6 +177,8 @@ internal fn Stripe.is_waiting(self, _stripe: Int, id: Id, ticket: Ticket) -> Boo
 }
 
 fn Node.wake_admitted(edit self) {
+  claim @lock.is_settled()
+
   while @lock.admit_next() is some(ticket) {
     if not ticket.keeps_lock { @lock.release(ticket.mode) }
     ticket.key.wake_all()

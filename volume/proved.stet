@@ -325,3 +325,17 @@ spec fn holds_ways_to(source: Id, target: Id) -> Bool {
     and Volume.hold_ways never returned none
     and Volume.release_ways.calls.size < Volume.hold_ways.calls.size
 }
+
+// Whether a node's lock could be taken without a wait.
+spec fn Stripe.is_open(self, id: Id, mode: Mode) -> Bool {
+  @nodes.get(id.slot) is some(node) and node.lock.is_open_to(mode)
+}
+
+// Whether a node's lock keeps out all that a holder in `mode` has to keep out.
+spec fn Stripe.is_held(self, id: Id, mode: Mode) -> Bool {
+  not @is_open(id, :exclusive) and (mode is :shared or not @is_open(id, :shared))
+}
+
+spec fn Stripe.has_settled_locks(self) -> Bool {
+  every node in @nodes { node.lock.is_settled() }
+}

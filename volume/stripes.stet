@@ -80,6 +80,10 @@ pub port type Stripe {
   claim every pub method except [add_node, try_append, finish_append, release] {
     every slot: Size { @bytes_in(slot) == (old self).bytes_in(slot) }
   }
+  // No step leaves a thread in line for a lock that it could have.
+  claim every pub method {
+    if (old self).has_settled_locks() { @has_settled_locks() }
+  }
 
 fn Stripe.check_volume(self, id: Id) {
   if id.volume != @volume { panic("a session or a file was used with another volume") }
