@@ -94,7 +94,7 @@ pub fn usage() -> Usage uses Volume {
 }
 
 // Returns where threads have waited for locks since the last call, and starts counting again. A
-// wait is counted once it ends, even if that's by a cancel.
+// wait is counted once it ends, even if that's by a cancel or because its thread is stopped.
 pub fn take_wait_report() -> Report uses Volume {
   // Every group's stripe is asked, and the report counts each wait that they had, once.
   claim any Volume.device_shape returned device { Volume.take_waits.calls.size == device.groups }

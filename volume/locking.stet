@@ -21,6 +21,10 @@ data Ticket { key: tasks.Notify, mode: Mode, keeps_lock: Bool }
 // A place in a lock's line, which is given up if the value is dropped.
 unique type InLine { id: Id, ticket: Ticket } cleanup withdraw(id, ticket)
 
+// A wait that's recorded when this is dropped, which happens even if the thread is stopped.
+unique type Waiting { stripe: Size, thread: Text, place: Place, start: MonotonicTime }
+  cleanup record_wait(stripe, thread, place, start)
+
 fn unlock(id: Id, mode: Mode) { Volume.unlock(id.stripe, id, mode) }
 
 fn withdraw(id: Id, ticket: Ticket) { Volume.withdraw(id.stripe, id, ticket) }
@@ -77,7 +81,8 @@ fn Session.lock_share(self, id: Id, names: [Str]) -> Held {
 }
 
 fn Session.wait_for_lock(self, id: Id, mode: Mode, place: Place) -> Held {
-  claim @has_recorded_one_wait(place)
+  claim if succeeds { @has_recorded_one_wait(place) }
+  claim if fails { @has_recorded_one_wait(place) }
   claim if succeeds {
     result.id == id and result.mode == mode and Volume.unlock never called
   }
@@ -86,13 +91,12 @@ fn Session.wait_for_lock(self, id: Id, mode: Mode, place: Place) -> Held {
     Volume.try_lock(id.stripe, id, mode) returned true or wait_in_line(id, mode, true) returned true
   }
 
-  start = Clock.monotonic()
+  _waiting = @start_wait(place)
   var held = retry_briefly(() => {
     if Volume.try_lock(id.stripe, id, mode) { Held { id, mode } } else { none }
   })
 
   if held is none and wait_in_line(id, mode, keeps_lock: true) { held = Held { id, mode } }
-  @record_wait(place, start)
   held else fail Problem.canceled
 }
 
@@ -100,19 +104,23 @@ fn Session.wait_for_lock(self, id: Id, mode: Mode, place: Place) -> Held {
 // busy until that wakes, so everyone else joins the line too, and the line never empties. The
 // caller holds no lock, and tries again afterward. It does no harm if the node is gone.
 fn Session.wait_until_free(self, id: Id, mode: Mode, place: Place) {
-  claim @has_recorded_one_wait(place)
+  claim if succeeds { @has_recorded_one_wait(place) }
+  claim if fails { @has_recorded_one_wait(place) }
   claim before Volume.join_line(_, _, ticket) { not ticket.keeps_lock }
 
-  start = Clock.monotonic()
+  _waiting = @start_wait(place)
   is_free = retry_briefly(() => if Volume.is_open_to(id.stripe, id, mode) { true } else { none })
     else wait_in_line(id, mode, keeps_lock: false)
-  @record_wait(place, start)
   if not is_free { fail Problem.canceled }
 }
 
 // The record goes in the thread's own group, since the lock's stripe is already in demand.
-fn Session.record_wait(self, place: Place, start: MonotonicTime) {
-  Volume.record_wait(@group_id(@group).stripe, @name, place, Clock.monotonic() - start)
+fn Session.start_wait(self, place: Place) -> Waiting {
+  Waiting { stripe: @group_id(@group).stripe, thread: @name, place, start: Clock.monotonic() }
+}
+
+fn record_wait(stripe: Size, thread: Str, place: Place, start: MonotonicTime) {
+  Volume.record_wait(stripe, thread, place, Clock.monotonic() - start)
 }
 
 // Most locks are held for far less time than it takes to wake a thread. So a thread first tries

@@ -59,6 +59,23 @@ test "a thread that panics lets go of its locks and its files" {
   expect usage().files == 0
 }
 
+test "the report shows the wait of a thread that was stopped in the middle of it" {
+  sim.set_max_delay(0ms)
+  sim.allow_panics(1)
+  session = build(["/a/", "/a/f"])
+  _busy = session.walk(["a"], 1, :exclusive)
+  path = each("/a/f", "/a/f/")  // The slash makes it take the ordinary way.
+  tasks.isolated(() => {
+    _ = tasks.all(
+      () => session.remove(path),
+      () => if tasks.sleep(1s) is :woke { panic("a bug in another of the caller's tasks") },
+    )
+  }) catch tasks.StopReport(_) {}
+
+  expect take_wait_report().rows
+    == [Waits { thread: "session 0", place: :directory("/a"), count: 1, total: 1s, longest: 1s }]
+}
+
 test "each kind of place has a name in the report" {
   places: List<Place> = [:directory("/live"), :file("/live/fx"), :group(3)]
   expect places.map(place => "{place}") == ["directory /live", "file /live/fx", "group 3"]
