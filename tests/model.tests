@@ -204,6 +204,20 @@ test "one thread's steps agree with the model" (steps: List<Step>) {
   }
 }
 
+// Each session has its own lane, so one that kept a name which another has moved would show here.
+test "sessions that take turns agree with the model, and see the same tree" (steps: List<Step>) {
+  with groupfs.Volume = groupfs.format(device) {
+    var sessions = List.filled_by(3, _ => Session.new()), model = Model {}
+    for turn, step in first_steps + steps {
+      known = model.items.keys()
+      expect run(edit sessions[turn % 3], step) == model.run(step)
+      for at in known.filter_map(names => Names.of(names)) {
+        for edit session in sessions { expect run(edit session, :list(at)) == model.run(:list(at)) }
+      }
+    }
+  }
+}
+
 test "every rename among short paths agrees with the model" {
   var all: List<Names> = [[]]
   for index in 0..7 {

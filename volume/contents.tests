@@ -78,6 +78,25 @@ test "an append that fits in the last block still waits for one that holds the f
   expect session.append(file, "c") == 1 and session.text_of("/fx") == "ac"
 }
 
+test "an append that has waited for its file lands once, at the end" {
+  var session = Session.new()
+  file = session.create("/fx")
+  session.append(file, "a")
+  var appending = some(session.lock_file(file))
+  (_, offset) = tasks.all(
+    () => {
+      _ = tasks.sleep(1s)
+      appending = none
+    },
+    () => {
+      var other = Session.new()
+      other.append(file, "b")
+    },
+  )
+
+  expect offset == 1 and session.text_of("/fx") == "ab"
+}
+
 test "threads that append to one file never mix their records, and readers see whole ones" {
   var first = Session.new()
   file = first.create("/fx")

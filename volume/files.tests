@@ -51,6 +51,15 @@ test "so do many files that one session opens, to hand out to threads" {
   expect Set.of(files.map(file => file.id.stripe)).size == 20
 }
 
+test "files that have to share a stripe keep their own bytes" {
+  with Volume = format(Device { ..tiny, blocks_per_group: 100 }) {
+    var session = Session.new()
+    files = List.filled_by(file_stripes + 10, n => session.create("/{n}"))
+    for n, file in files { session.append(file, "{n}") }
+    for n, file in files { expect session.read(file).utf8_lossy() == "{n}" }
+  }
+}
+
 test "of the threads that create one name, exactly one succeeds" {
   outcomes = simulate(only: [], () => cores.map([0, 1, 2, 3], thread => {
     var session = Session.new()
@@ -62,6 +71,28 @@ test "of the threads that create one name, exactly one succeeds" {
   expect outcomes.count(outcome => outcome is none) == 1
   expect outcomes.count(outcome => outcome == :exists) == 3
   expect usage().files + usage().directories == 2
+}
+
+type Creator = create | make_directory | rotate | rename
+
+test "exactly one wins a name, whichever call each makes, in the quick way or the ordinary way" {
+  first = build(["/a/", "/a/0", "/m/", "/z/", "/z/1"])
+  for _ in 0..lanes { _ = Session.new().tree() }
+  calls = [each(Creator.all), each(Creator.all)]
+  targets = ["/m/fx", each("/m/fx", "/m/fx/")]  // The slash makes a call take the ordinary way.
+  outcomes = simulate(only: [], () => cores.map([0, 1], thread => {
+    var session = Session.new()
+    (source, target) = (["/a/0", "/z/1"][thread], targets[thread])
+    problem_of(() => match calls[thread] {
+      :create => session.create(target).close()
+      :make_directory => session.make_directory(target)
+      :rotate => session.rotate(source, target).close()
+      :rename => session.rename(source, target, :refuse)
+    })
+  }))
+
+  expect outcomes == [none, :exists] or outcomes == [:exists, none]
+  expect first.names_in("/m") == ["fx"] and is_everything_reachable()
 }
 
 test "threads that open or create one name all get the same file" {

@@ -102,3 +102,27 @@ test "an append isn't refused when blocks are freed behind it and taken ahead of
 
   expect first.text_of("/fx") == "y".repeat(20) and usage().free_blocks == [0, 0, 0]
 }
+
+test "an append that is stopped after it has taken its blocks adds nothing, and gives them back" {
+  sim.allow_panics(1)
+  with Volume = format(Device { ..tiny, latency: 1s }) {
+    var session = Session.new()
+    file = session.create("/fx")
+    session.append(file, "a")
+    (bytes, stop_at) = (each("one group", "more than a group holds"), each(500ms, 1500ms))
+    tasks.isolated(() => {
+      _ = tasks.all(
+        () => {
+          var other = Session.new()
+          other.append(file, bytes)
+        },
+        () => {
+          _ = tasks.sleep(stop_at)
+          if usage().free_blocks.sum() < 11 { panic("a bug in another of the caller's tasks") }
+        },
+      )
+    }) catch tasks.StopReport(_) {}
+
+    expect usage().free_blocks == [3, 4, 4] and session.append(file, "b") == 1
+  }
+}

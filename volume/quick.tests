@@ -46,6 +46,33 @@ test "a quick call that waits holds nothing, and isn't handed the lock" {
   expect session.names_in("/b") == ["f"]
 }
 
+test "a call that has been overtaken eight times keeps its place, and each wait is reported" {
+  sim.set_max_delay(0ms)
+  first = build(["/a/", "/a/f"])
+  (call, names) = each(("remove", ""), ("create", "f g"), ("rename", "g"), ("rotate", "f g"))
+  var late = Session.new()
+  _ = late.list("/a")
+  _ = tasks.all(
+    () => {
+      _ = tasks.sleep(500ms)
+      match call {
+        "remove" => late.remove("/a/f")
+        "create" => late.create("/a/g").close()
+        "rename" => late.rename("/a/f", "/a/g")
+        else => late.rotate("/a/f", "/a/g").close()
+      }
+    },
+    () => for _ in 0..20 {
+      _busy = first.walk(["a"], 1, :exclusive)
+      _ = tasks.sleep(1s)
+    },
+  )
+
+  waits = take_wait_report().rows.filter(row => row.thread == late.name)
+  expect waits.map(row => (row.count, row.total)) == [(9, 8500ms)]
+  expect first.names_in("/a").join(" ") == names and is_everything_reachable()
+}
+
 test "a bad path is refused even if the lane knows most of it" {
   var session = build(["/a/", "/a/f"])
   path = each("a/f", "/a/.", "/a/..", "/a/../f", "/./a/f", "")
