@@ -17,6 +17,7 @@ part volume/contents
 part volume/renames
 part volume/quick_moves
 part volume/proved
+part proofs/locks
 part proofs/names
 part proofs/blocks
 part proofs/bytes
