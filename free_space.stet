@@ -34,12 +34,12 @@ internal fn FreeSpace.take_run(edit self, most: Size) -> Run {
   limit = min(start + most, @words.size * 64)
   var end = start
   while end < limit {
+    // The blocks from `start` to `end` have been taken, and no others.
     invariant start <= end <= limit and has_more_set(old @words, @words, start, end)
 
     edit word = @words[end / 64]
     count = min(ones_from(word, end % 64), limit - end)
     if count == 0 { break }
-    proof clearing_bits(word, bits(end % 64, count))
     word &= ~bits(end % 64, count)
     end += count
   }
@@ -90,7 +90,6 @@ internal fn FreeSpace.give_back(edit self, run: Run) {
     freed = bits(at % 64, count)
     edit word = @words[at / 64]
     if (word & freed) != 0 { panic("a block was freed twice") }
-    proof joining_bits(word, freed)
     word |= freed
     at += count
   }

@@ -76,11 +76,6 @@ internal fn NameMap.set(edit self, name: Str, value: Value?) {
 internal fn NameMap.is_empty(self) -> Bool {
   claim result == every name: Text { @value_of(name) is none }
 
-  prove every name, _ in @rest { @value_of(name) is not none }
-  prove every slot in @slots {
-    if slot is some(filled) { @value_of(filled.text) is not none }
-  }
-
   @rest.is_empty() and @slots.all(slot => slot is none)
 }
 
@@ -95,7 +90,6 @@ internal fn Slot.name(self) -> Text {
   var bytes = [u8(0); 32]
   for i, word in @packed { bytes.store_le64(8 * i, word) }
   prove every i in 0..32 { bytes[i] == byte_at(@packed, i) }
-  proof unfold spells(@packed, @text)
   bytes[..bytes[max_short_name]].utf8() else panic("a name was packed wrongly")
 }
 
@@ -213,7 +207,6 @@ fn NameMap.place(edit self, slot: Slot<Value>) -> Bool {
   if @slots.is_empty() { return false }
   start = home(slot.packed, @slots.size)
   for step in 0..window {
-    invariant identical(self, old self)
     invariant every passed in 0..@slots.size {
       if wrapped(passed - start, @slots.size) < step { @slots[passed] is not none }
     }
@@ -240,7 +233,6 @@ fn NameMap.vacate(edit self, at: Size) {
 
   size = @slots.size
   var gap = at, distance = 1
-  proof emptying_forgets_one(@slots, at)
   @slots[gap] = none
   while distance < window and @slots[wrap(gap + distance, size)] is some(later) {
     invariant @slots.size == size

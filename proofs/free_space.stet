@@ -36,17 +36,3 @@ proof fn counts_differ_by_run(more: [u64], fewer: [u64], start: Int, end: Int) {
     count_below(more, limit) == count_below(fewer, limit) + min(end, limit) - min(start, limit)
   }
 }
-
-proof fn clearing_bits(word: u64, mask: u64) {
-  claim every k in 0..64 {
-    has_bit(word & ~mask, k) == (has_bit(word, k) and not has_bit(mask, k))
-  }
-}
-
-proof fn joining_bits(a: u64, b: u64) {
-  require a & b == 0
-
-  claim every k in 0..64 {
-    Int(has_bit(a | b, k)) == Int(has_bit(a, k)) + Int(has_bit(b, k))
-  }
-}

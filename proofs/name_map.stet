@@ -126,17 +126,6 @@ spec fn NameMap.has_same_names(self, other: NameMap<Value>) -> Bool {
   every name: Text { identical(@value_of(name), other.value_of(name)) }
 }
 
-proof fn emptying_forgets_one<Value: Plain>(slots: [Slot<Value>?], at: Int) {
-  require 0 <= at < slots.size, has_no_name_twice(slots)
-
-  claim every name: Text {
-    identical(
-      value_in(slots.with_item_at(at, none), name),
-      if is_at(slots, at, name) { none } else { value_in(slots, name) },
-    )
-  }
-}
-
 proof fn swapping_keeps_names<Value: Plain>(slots: [Slot<Value>?], i: Int, j: Int) {
   require 0 <= i < slots.size, 0 <= j < slots.size, has_no_name_twice(slots)
 
