@@ -10,8 +10,8 @@
 - **Does every walk have to pass the directories' own locks?** It's taken that handing on a lane's
   own lock on each directory is what the spec asks too. The first walk, and each call that makes,
   moves or removes a directory, uses the directories' own.
-- **How quiet is the quiet feed?** TICKET.md doesn't say. bench/desk.stet gives it one record in 50,
-  unless it's told otherwise.
+- **How quiet is the quiet feed?** The ticket for tuning didn't say. bench/desk.stet gives it one
+  record in 50, unless it's told otherwise.
 
 ## Rules that must always hold
 1. Threads never deadlock, because all of them take locks in one order.
@@ -36,6 +36,8 @@
   takes blocks. Changing a directory and freeing blocks take no device time.
 - A cancel only ends a wait for a lock. A call that has its locks finishes, and skips what's left
   of the device's latency.
+- If a panic or a limit stops a thread, a move or a rotation is made whole or not at all, and a wait
+  that the thread was in still counts in the report.
 - A call that finds a lock busy may be overtaken up to eight times before it keeps its place in
   line. Each of those waits counts in the report. Waiting for a latch doesn't.
 - The report has a row for each thread's name and place, and grows until it's taken.

@@ -118,33 +118,76 @@ directory always passes the root's latch, so those calls don't get faster with m
 
 ## What's proved
 
-- Each call that takes a path in the ordinary way locks directories in the order of their paths.
-  That order has no circles. No call that takes a path locks a file or a group.
-- A call in the quick way never waits to be handed a lock.
-- An append locks no directory, and locks its one file before any group. When it gathers blocks from
-  several groups, it locks them in rising order.
-- In the ordinary way, a rename or a rotation only moves something if neither of its paths is inside
-  the other.
-- `create` only adds a file after it has found the name free, either under an exclusive lock, or in
-  the same step while nobody has the lock.
-- A lock's record never shows a writer together with another holder, and waiters are let in from the
-  front of its line.
+A call is made of *steps*, each of which runs under one latch. Some claims say what a step does to
+any state, and the others say which steps a call takes, whatever other threads do between them. The
+claims on whole calls are in volume/proved.stet, and the terms that claims use are in proofs/.
 
-Each of those is about one call. They take it that a walk finds the directory that a path names, and
-that a directory finds the names that it holds, which are only tested. That they add up, across
-threads, to no deadlocks, no loops or detached subtrees, and one winner for each name is also only
-tested. order.stet and volume/renames.stet say why.
+**Locks**
+- In the ordinary way, a call locks directories in the order of their paths, which has no circles.
+  Each is the root, or the one that its parent had under the path's next name, and the parent is
+  still held. No call that takes a path locks a file or a group.
+- A call in the quick way has let go of every share and directory when it waits or ends, and never
+  asks to be handed a lock. A call that makes lanes forget a name holds no share while it waits.
+- An append locks no directory, and locks its one file before any group. When it waits for a group,
+  it holds only lower ones. When it looks for one with room, it tries them all before it waits.
+- A lock's record never shows a writer together with another holder. Waiters are let in from the
+  front of its line, and no step leaves one at the front that could have the lock.
+
+**Moves**
+- In the ordinary way, a rename or a rotation only moves something if neither of its paths is inside
+  the other. It holds every directory from the fork down to both ends until both names have changed.
+- Before a directory is moved, replaced or removed, each lane that its entry lists is made to forget
+  it, under that lane's share. A lane is listed before it learns a name, and until it forgets it. A
+  directory is only replaced or removed after it was found empty under its own lock.
+- The quick way never gives a name to a directory, or takes one from it. It keeps the shares that
+  it took on the way until it's done.
+
+**Names**
+- A directory's table finds exactly what was last set under each name, and knows when it's empty.
+  Each step changes only the names that it's given, in a directory or in a lane.
+- `create`, `open_or_create` and `make_directory` only add the name that they found free, either
+  under an exclusive lock that they still hold, or in the same step while nobody has the lock.
+  `create` and `make_directory` succeed if they find it free, and fail with `exists` if they find it
+  in use. `open_or_create` never fails with `exists`, and `rotate` only moves a file to a name that
+  it found free.
+- If any number of quick creates take their steps one after another, on a free name in a directory
+  that nobody has locked, the first wins and no other does.
+
+**Bytes and blocks**
+- An append that succeeds adds all of its bytes to the end of its file, in one step, and one that
+  fails adds none. No other step changes a file's bytes, until its last reference is given up.
+- A group's record starts with every block free, gives out only free ones, and counts them exactly.
+- No step loses a block or gives one a second owner, whether it's free, in a file or spare. A thread
+  that takes blocks out in one step hands them to the file or to their group before it returns.
+- A file whose last reference is gone keeps only blocks that are on loan, with nothing written in
+  them. A locked group is only found short once it has taken back every listed borrower's spare
+  blocks.
+
+**The report**
+- Appends and calls on paths have just two ways to wait for a lock, and each records its wait once,
+  under the thread's name, even if it's canceled. No step loses a record, and the report counts
+  each one once.
 
 ## What's only tested
 
-- Those three rules, in simulations that try many orders of threads, with and without cancels, and
-  on real threads in test/stress.stet. That script also stops threads in the middle of calls.
-- Every call's answers, each session's group and each group's free blocks, against plain models.
-- That the quick way moves only files and holds nothing while it waits, the order that it gives two
-  paths, and that a lane forgets a directory before it's moved or removed.
-- That spare blocks are all taken back before an append is refused.
-- That appends to separate files overlap, that records are never mixed, the steering between
-  groups, and the report.
+- That those claims add up, across threads, to no deadlocks, no loops or detached subtrees, one
+  winner for each name, and no lost space. Simulations try many orders of threads, with and without
+  cancels, and test/stress.stet uses real threads. order.stet and volume/renames.stet say why.
+- What's left when a panic or a limit stops a thread in the middle of a call.
+- That the steps which lock a quick move's shares, or let go of a lock, change the right locks, and
+  that a thread which is let in wakes up.
+- How a path is split into names, that the quick way follows a lane to the directory that its path
+  names, the names that it moves or removes there, and the order that it gives two paths.
+- That a file's references are counted rightly, and that `no_space` means the whole device is short.
+- Reading, listing, an append's offset, `usage`, and the other refusals, against plain models.
+- That appends to separate files overlap, and which group a session is steered to.
+- That a call which keeps being overtaken gets its turn, and the report's places and times.
 
-At run time, a panic stops a block from being freed twice, and a session or a file from being used
-with another volume.
+## What's checked at run time
+
+A panic stops each of these, and the claims above are about the steps that get past it:
+
+- A block is freed twice, or an append's extents aren't the blocks that it took.
+- The ordinary way adds a name that has changed since it looked.
+- A slot is given to two nodes, or a directory is discarded with names in it.
+- A session or a file is used with another volume.

@@ -1,4 +1,4 @@
-// A trading desk's day, which is the load in TICKET.md.
+// A trading desk's day, which is the load that the package was tuned for.
 //
 //     desk THREADS [RECORDS [QUIET]]
 //

@@ -174,6 +174,9 @@ fn Session.lock_end(self, fork: Id, names: [Str], fork_depth: Size, may_replace:
   }
 
   claim if succeeds { result.has_been_drained_if_empty(names) }
+
+  // It keeps each directory on the way.
+  claim before Session.lock_directory(_, _, _, _, depth) { locks_held() == depth - 1 - fork_depth }
   claim if succeeds { locks_held() == names.size - 1 - fork_depth }
 
   var parent = fork, entry = Volume.look_up(fork.stripe, fork, names[fork_depth])
