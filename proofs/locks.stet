@@ -47,12 +47,20 @@ spec fn is_unlocked(id: Id, mode: Mode) -> Bool { Volume.unlock(id.stripe, id, m
 
 // Whether there has been just one record of a wait, under this thread's name, in a group's stripe.
 spec fn Session.has_recorded_one_wait(self, place: Place) -> Bool {
-  Volume.record_wait.calls.size == 1
-    and every Volume.record_wait(stripe, thread, at, _) returned _ {
+  Volume.open_wait.calls.size == 1
+    and Volume.record_wait.calls.size == 1
+    and after Volume.open_wait(stripe, thread, at) returned number {
       first_group_stripe <= stripe < first_group_stripe + @device.groups
         and thread == @name
         and at == place
+        and Volume.record_wait(stripe, number, _) called
     }
+}
+
+spec fn Stripe.has_same_open_waits(self, was: Stripe, but: Int) -> Bool {
+  every number: Size {
+    number == but or @open_waits.get(number) == was.open_waits.get(number)
+  }
 }
 
 // Whether a directory was locked as the one at some depth of a path, and had `entry` under the next

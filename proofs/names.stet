@@ -7,6 +7,8 @@ spec fn Stripe.entry_of(self, slot: Int, name: Str) -> Entry? {
   if (try @nodes.get(slot)).contents is :directory(entries) { entries.value_of(name) } else { none }
 }
 
+spec fn Stripe.noted_name(self, slot: Int) -> Str { @noted_names.get(slot) else "" }
+
 spec fn Stripe.has_same_names(self, was: Stripe) -> Bool {
   every slot: Size {
     every name: Text { @entry_of(slot, name) == was.entry_of(slot, name) }
@@ -127,7 +129,11 @@ spec fn Spot.was_set(self, wanted: Wanted, entry: Entry?) -> Bool {
 }
 
 spec fn Spot.was_left_with(self, entry: Entry?) -> Bool {
-  Volume.set_and_unlock(@directory.stripe, @directory, @name, entry) called
+  Volume.note_name.calls.size == 1
+    and Volume.note_name(@directory.stripe, @directory, @name) called
+    and after Volume.note_name returned _ {
+      Volume.set_and_unlock(@directory.stripe, @directory, entry) called
+    }
 }
 
 spec fn has_changed_no_name() -> Bool {

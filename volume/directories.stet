@@ -11,6 +11,9 @@ const names_per_page = 256
 // What a name in a directory stands for, and which lanes know that.
 data Entry { kind: Kind, id: Id, lanes: LaneSet = 0 }
 
+// A name that's to be put in a directory, and the node that it takes the place of.
+data Link { directory: Id, name: Text, entry: Entry, replaced: Id? = none }
+
 // A directory that's locked, and what the next name of the path stands for in it.
 type Visit { held: Held, entry: Entry? }
 
@@ -22,10 +25,8 @@ data Page { slots: List<Slot<Entry>>, others: List<Listed>, is_last: Bool }
 
 // Makes an empty directory. Of several threads that make the same one, exactly one succeeds.
 pub fn Session.make_directory(edit self, path: Str) fails Problem uses Volume, tasks, Clock {
-  claim before finish(half) {
-    if half is :link(link) {
-      link.replaced is none and is_kept_free(path, link.directory, link.name)
-    }
+  claim before Volume.link(_, link) {
+    link.replaced is none and is_kept_free(path, link.directory, link.name)
   }
 
   claim if succeeds { Volume.link called }
@@ -41,7 +42,9 @@ pub fn Session.make_directory(edit self, path: Str) fails Problem uses Volume, t
   @nodes_made += 1
   stripe = first_directory_stripe + @nodes_made % directory_stripes
   entry = Entry { kind: :directory, id: Volume.add_node(stripe, :directory(NameMap.new())) }
-  finish(:link(Link { directory: parent.held.id, name, entry }))
+  unnamed = Owed { half: :discard_directory(entry.id) }
+  Volume.link(parent.held.id.stripe, Link { directory: parent.held.id, name, entry })
+  unnamed.cancel_cleanup()
 }
 
 // Returns what a directory held at one instant, sorted by name.
@@ -85,7 +88,7 @@ pub fn Session.remove(self, path: Str) fails Problem uses Volume, tasks, Clock {
     fail :not_empty
   }
 
-  Volume.unlink(directory.stripe, directory, name, none)
+  Volume.unlink(directory.stripe, directory, name)
   _unlinked = Unlinked.of(child)
   _ = take parent  // Freeing a large file takes a while, and doesn't need the directory.
 }
@@ -236,11 +239,10 @@ internal fn Stripe.link(edit self, _stripe: Int, link: Link) {
   entries.set(link.name, link.entry)
 }
 
-// Takes a name from what it stands for. A rotation gives it to `left_behind` in the same step.
-internal fn Stripe.unlink(edit self, _stripe: Int, directory: Id, name: Str, left_behind: Entry?) {
-  claim @has_only_set(old self, directory, name, left_behind)
+internal fn Stripe.unlink(edit self, _stripe: Int, directory: Id, name: Str) {
+  claim @has_only_set(old self, directory, name, none)
 
   edit entries = @entries(directory)
   if entries.get(name) is none { panic("a missing name was unlinked") }
-  entries.set(name, left_behind)
+  entries.set(name, none)
 }

@@ -3,21 +3,20 @@
 // The locks keep other threads from seeing such a change half made. But a thread can be stopped
 // between the halves, by a limit on its CPU time or memory. So the second half is always run as a
 // cleanup, which happens even then, and before the thread's locks are released.
+//
+// A cleanup's fields are copied, under those same limits, and a name may be too long for that. So a
+// move *notes* a name in its locked directory before the first half, and the second half finds it
+// there.
 
 part of groupfs
 
 // Each of these is one call of the volume, so it either has run or hasn't.
 type SecondHalf =
-  | link(Link)
-  | set_and_unlock(Id, Text, Entry?)
+  | set_noted(Id, Entry?)
+  | set_and_unlock(Id, Entry?)
   | discard_directory(Id)
   | add_loose(Id, Blocks)
   | give_back(Freed)
-  | teach(Route, Id)
-  | unmark(Route)
-
-// A name that's to be put in a directory, and the node that it takes the place of.
-data Link { directory: Id, name: Text, entry: Entry, replaced: Id? = none }
 
 // Build this as the very next thing after the first half. A thread isn't stopped in between.
 unique type Owed { half: SecondHalf } cleanup run_half(half)
@@ -29,20 +28,35 @@ fn finish(take half: SecondHalf) {
 }
 
 fn run_half(half: SecondHalf) {
-  claim before Volume.add_route(stripe, route, child) {
-    half == :teach(route, child) and stripe == first_lane_stripe + route.lane
+  claim before Volume.set_noted(stripe, id, entry) {
+    half == :set_noted(id, entry) and stripe == id.stripe
   }
 
-  claim before Volume.mark_route(_, route, _) { half == :unmark(route) }
-  claim before Volume.link(stripe, link) { half == :link(link) and stripe == link.directory.stripe }
-
   match half {
-    :link(link) => Volume.link(link.directory.stripe, link)
-    :set_and_unlock(id, name, entry) => Volume.set_and_unlock(id.stripe, id, name, entry)
+    :set_noted(id, entry) => Volume.set_noted(id.stripe, id, entry)
+    :set_and_unlock(id, entry) => Volume.set_and_unlock(id.stripe, id, entry)
     :discard_directory(id) => Volume.discard_node(id.stripe, id)
     :add_loose(file, blocks) => Volume.add_loose(file.stripe, file, blocks)
     :give_back(freed) => Volume.give_back(freed.group.stripe, freed)
-    :teach(route, child) => Volume.add_route(first_lane_stripe + route.lane, route, child)
-    :unmark(route) => Volume.mark_route(route.parent.stripe, route, false)
   }
+}
+
+// The caller holds the directory exclusively, so the note stays until it has been used.
+internal fn Stripe.note_name(edit self, _stripe: Int, directory: Id, name: Str) {
+  claim @noted_name(directory.slot) == name
+  claim every slot: Size {
+    slot == directory.slot or @noted_name(slot) == (old self).noted_name(slot)
+  }
+
+  @noted_names.grow_to(directory.slot + 1, "")
+  @noted_names[directory.slot] = name
+}
+
+// Makes a directory's noted name stand for `entry`, or removes it.
+internal fn Stripe.set_noted(edit self, _stripe: Int, directory: Id, entry: Entry?) {
+  claim @has_only_set(old self, directory, @noted_name(directory.slot), entry)
+
+  name = @noted_names[directory.slot]
+  if @entries(directory).get(name) is none { panic("a missing name was moved") }
+  @entries(directory).set(name, entry)
 }

@@ -6,7 +6,8 @@
 // until it has been into the directory that it wants. So walks in different lanes never meet.
 //
 // A directory's entry says which lanes know it. Before that name is removed or moved, it's recalled
-// from each of them, under the exclusive lock of the parent's share.
+// from each of them, under the exclusive lock of the parent's share. A thread that's stopped may
+// leave a lane listed which doesn't know the name, so every walk teaches it again.
 //
 // A thread that holds a share never waits for anything. So shares come last in the order of locks.
 // If a name isn't in the lane, the walk starts again from the root with the directories' own locks,
@@ -23,7 +24,7 @@ type Share { subdirectories: NameMap<Id> = NameMap.new(), above: Size? = none }
 type Reached { directory: Id, parent_share: Held? }
 
 // One name of a directory, in one lane.
-data Route { lane: Size, parent: Id, name: Text }
+data Route { lane: Size, parent: Id, name: Str }
 
 // Returns none if the lane doesn't know the way, or a name on it is being recalled.
 fn Session.reach(self, directory: Str) -> Reached? {
@@ -37,23 +38,21 @@ fn Session.reach(self, directory: Str) -> Reached? {
 fn Session.pass_into(self, parent: Id, name: Str, found: Entry?) -> Id {
   // A lane only learns what the directory has under a name, and only once that entry names the
   // lane.
-  claim before finish(half) {
-    half is :teach(route, child)
+  claim before Volume.add_route(stripe, route, child) {
+    stripe == first_lane_stripe + @lane
       and route.lane == @lane
       and route.parent == parent
       and route.name == name
       and is_directory(found, child)
-      and Volume.mark_route(parent.stripe, route, true) returned _
+      and (has_lane(found?.lanes else 0, @lane)
+        or Volume.mark_route(parent.stripe, route, true) returned _)
   }
 
   entry = found else fail Problem.not_found
   if entry.kind is :file { fail Problem.not_a_directory }
-  if not entry.is_known_in(@lane) {
-    route = Route { lane: @lane, parent, name }
-    Volume.mark_route(parent.stripe, route, true)
-    finish(:teach(route, entry.id))
-  }
-
+  route = Route { lane: @lane, parent, name }
+  if not entry.is_known_in(@lane) { Volume.mark_route(parent.stripe, route, true) }
+  Volume.add_route(first_lane_stripe + @lane, route, entry.id)
   entry.id
 }
 
@@ -89,9 +88,8 @@ fn Session.recall_from(self, lane: Size, parent: Id, names: [Str]) {
   }
 
   // The directory's entry names the lane until then.
-  claim before finish(half) {
+  claim before Volume.mark_route(_, route, _) {
     Volume.forget_route returned _
-      and half is :unmark(route)
       and route.lane == lane
       and route.parent == parent
       and route.name == names.last()
@@ -102,7 +100,7 @@ fn Session.recall_from(self, lane: Size, parent: Id, names: [Str]) {
   share = Volume.share_of(first_lane_stripe + lane, parent)
   _held = @lock_share(share, names[..last])
   Volume.forget_route(share.stripe, share, route.name)
-  finish(:unmark(route))
+  Volume.mark_route(parent.stripe, route, false)
 }
 
 fn Entry.is_known_in(self, lane: Size) -> Bool { (@lanes >> lane) & 1 == 1 }

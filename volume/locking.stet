@@ -21,9 +21,10 @@ data Ticket { key: tasks.Notify, mode: Mode, keeps_lock: Bool }
 // A place in a lock's line, which is given up if the value is dropped.
 unique type InLine { id: Id, ticket: Ticket } cleanup withdraw(id, ticket)
 
-// A wait that's recorded when this is dropped, which happens even if the thread is stopped.
-unique type Waiting { stripe: Size, thread: Text, place: Place, start: MonotonicTime }
-  cleanup record_wait(stripe, thread, place, start)
+// A wait that's recorded when this is dropped, which happens even if the thread is stopped. Its
+// place is kept in the stripe, for the reason in halves.stet.
+unique type Waiting { stripe: Size, number: Size, start: MonotonicTime }
+  cleanup record_wait(stripe, number, start)
 
 fn unlock(id: Id, mode: Mode) { Volume.unlock(id.stripe, id, mode) }
 
@@ -116,11 +117,12 @@ fn Session.wait_until_free(self, id: Id, mode: Mode, place: Place) {
 
 // The record goes in the thread's own group, since the lock's stripe is already in demand.
 fn Session.start_wait(self, place: Place) -> Waiting {
-  Waiting { stripe: @group_id(@group).stripe, thread: @name, place, start: Clock.monotonic() }
+  (stripe, start) = (@group_id(@group).stripe, Clock.monotonic())
+  Waiting { stripe, number: Volume.open_wait(stripe, @name, place), start }
 }
 
-fn record_wait(stripe: Size, thread: Str, place: Place, start: MonotonicTime) {
-  Volume.record_wait(stripe, thread, place, Clock.monotonic() - start)
+fn record_wait(stripe: Size, number: Size, start: MonotonicTime) {
+  Volume.record_wait(stripe, number, Clock.monotonic() - start)
 }
 
 // Most locks are held for far less time than it takes to wake a thread. So a thread first tries
@@ -193,11 +195,24 @@ fn Node.wake_admitted(edit self) {
   }
 }
 
-internal fn Stripe.record_wait(edit self, _stripe: Int, thread: Str, place: Place, time: Duration) {
+// Returns the number by which the wait is to be recorded.
+internal fn Stripe.open_wait(edit self, _stripe: Int, thread: Str, place: Place) -> Size {
+  claim @open_waits.get(result) is some(key) and key.0 == thread and key.1 == place
+  claim @has_same_open_waits(old self, but: result)
+
+  @waits_opened += 1
+  @open_waits[@waits_opened] = (thread, place)
+  @waits_opened
+}
+
+internal fn Stripe.record_wait(edit self, _stripe: Int, number: Size, time: Duration) {
   claim every key: report.RowKey {
-    @waits.count(key) == (old @waits).count(key) + Int(key.0 == thread and key.1 == place)
+    @waits.count(key) == (old @waits).count(key) + Int((old @open_waits).get(number) == key)
   }
 
+  claim @has_same_open_waits(old self, but: number)
+
+  (thread, place) = @open_waits.swap_remove(number) else panic("a wait was recorded twice")
   @waits.add_wait(thread, place, time)
 }
 

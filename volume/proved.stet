@@ -18,11 +18,13 @@ internal fn call_on_paths(
   claim Volume.try_lock_with_room never called
 
   // A directory only loses its name once every lane has forgotten it.
-  claim before Volume.unlink(stripe, directory, name, _) {
-    stripe == directory.stripe and (call is not :remove or may_remove(directory, name))
+  claim before Volume.unlink(stripe, directory, name) {
+    stripe == directory.stripe and may_remove(directory, name)
   }
 
-  claim never uses Volume.unlink except [Session.remove, Move.commit]
+  claim never uses Volume.note_name except [Move.commit, Spot.try_lock]
+  claim never uses Volume.set_noted except [run_half]
+  claim never uses finish except [Move.commit, release]
 
   claim before Move.commit(move, moved, old_name, new_name, _) {
     move.may_commit(moved, old_name, new_name)
@@ -36,15 +38,8 @@ internal fn call_on_paths(
   // Nothing else changes what a lane knows.
   claim never uses Volume.forget_route except [Session.recall_from]
   claim never uses Session.pass_into except [Session.walk, Session.lock_end]
-  claim never uses Volume.add_route except [run_half]
-  claim never uses Volume.mark_route except [Session.pass_into, run_half]
-  claim never uses finish except [
-    Session.pass_into,
-    Session.recall_from,
-    Session.make_directory,
-    Move.commit,
-    release,
-  ]
+  claim never uses Volume.add_route except [Session.pass_into]
+  claim never uses Volume.mark_route except [Session.pass_into, Session.recall_from]
 
   // Shares are only taken by the quick way and by a recall, whose own claims say that they hold
   // none when they wait or end.
@@ -109,7 +104,8 @@ internal fn call_quickly(
   }
 
   claim never uses Volume.unlink
-  claim never uses Volume.link except [run_half]
+  claim never uses Volume.link
+  claim never uses Volume.set_noted except [run_half]
   claim never uses finish except [release]
 
   match call {

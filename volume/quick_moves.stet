@@ -149,9 +149,12 @@ fn settle(replaced: Entry?, edit successor: Successor) -> MoveAttempt {
   :moved(replaced.map(Unlinked.of))
 }
 
+// Locks the directory if it's free, and notes the name there for `owe_change`.
 fn Spot.try_lock(self) -> (Held, Entry?)? {
   found = try Volume.try_visit(@directory.stripe, @directory, :exclusive, @name)
-  (Held { id: @directory, mode: :exclusive }, found.entry)
+  held = Held { id: @directory, mode: :exclusive }
+  Volume.note_name(@directory.stripe, @directory, @name)
+  (held, found.entry)
 }
 
 fn Spot.try_set(self, wanted: Wanted, entry: Entry?) -> Found? {
@@ -160,16 +163,17 @@ fn Spot.try_set(self, wanted: Wanted, entry: Entry?) -> Found? {
 
 // When the result is dropped, the name is changed and the directory is unlocked.
 fn Spot.owe_change(self, take held: Held, entry: Entry?) -> Owed {
-  claim result.half == :set_and_unlock(@directory, @name, entry)
+  claim result.half == :set_and_unlock(@directory, entry)
 
   held.cancel_cleanup()
-  Owed { half: :set_and_unlock(@directory, @name, entry) }
+  Owed { half: :set_and_unlock(@directory, entry) }
 }
 
-internal fn Stripe.set_and_unlock(edit self, _stripe: Int, directory: Id, name: Str, entry: Entry?)
+internal fn Stripe.set_and_unlock(edit self, _stripe: Int, directory: Id, entry: Entry?)
     uses tasks {
-  claim @has_only_set(old self, directory, name, entry)
+  claim @has_only_set(old self, directory, @noted_name(directory.slot), entry)
 
+  name = @noted_names[directory.slot]
   @entries(directory).set(name, entry)
   @node(directory).unlock(:exclusive)
 }

@@ -211,7 +211,13 @@ fn Move.commit(
   take successor: Successor = Successor {},
 ) -> Unlinked? {
   // What loses its old name gets the new one, nothing else changes, and no lock is let go.
-  claim Volume.unlink(@source.parent.stripe, @source.parent, old_name, successor.entry) called
+  claim Volume.note_name(@source.parent.stripe, @source.parent, old_name) called
+  claim if succeeds {
+    after Volume.note_name returned _ {
+      Volume.set_noted(@source.parent.stripe, @source.parent, successor.entry) called
+    }
+  }
+
   claim any Volume.link(stripe, link) returned _ {
     stripe == @target.parent.stripe
       and link.directory == @target.parent
@@ -221,14 +227,18 @@ fn Move.commit(
   }
 
   claim if succeeds {
-    Volume.unlink.calls.size == 1 and Volume.link.calls.size == 1 and Volume.unlock never called
+    Volume.note_name.calls.size == 1
+      and Volume.set_noted.calls.size == 1
+      and Volume.link.calls.size == 1
+      and Volume.unlock never called
   }
 
   entry = Entry { ..moved, lanes: 0 }
   link = Link { directory: @target.parent, name: new_name, entry, replaced: @target.entry?.id }
-  Volume.unlink(@source.parent.stripe, @source.parent, old_name, successor.entry)
+  Volume.note_name(@source.parent.stripe, @source.parent, old_name)
+  Volume.link(@target.parent.stripe, link)
   keep_name(edit successor.unlinked)
   replaced = @target.entry.map(Unlinked.of)
-  finish(:link(link))
+  finish(:set_noted(@source.parent, successor.entry))
   replaced
 }

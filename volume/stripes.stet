@@ -43,9 +43,12 @@ pub port type Stripe {
   nodes: List<Node> = [],
   vacant_slots: List<Size> = [],
   share_slots: List<Size?> = [],
+  noted_names: List<Text> = [],
   passed_over: Map<Size, List<Run>> = Map(),
   sessions_started: Size = 0,
   open_handles: Size = 0,
+  waits_opened: Size = 0,
+  open_waits: Map<Size, report.RowKey> = Map(),
   waits: Tally = Tally.new(),
 
   // This keeps neighboring latches on different cache lines, which is up to eight times as fast.
@@ -53,16 +56,19 @@ pub port type Stripe {
 }
   // No other step loses the record of a wait.
   claim every pub method except [record_wait, take_waits] { identical(@waits, old @waits) }
+  claim every pub method except [open_wait, record_wait] { identical(@open_waits, old @open_waits) }
   // No other step changes what a name stands for.
   claim every pub method except [
     add_node,
     link,
     unlink,
     try_set,
+    set_noted,
     set_and_unlock,
     try_move_within,
     mark_route,
   ] { @has_same_names(old self) }
+  claim every pub method except [note_name] { identical(@noted_names, old @noted_names) }
   // No other step changes what a lane knows.
   claim every pub method except [add_node, add_route, forget_route] { @has_same_routes(old self) }
   // No other step gains or loses a block.
