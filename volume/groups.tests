@@ -126,3 +126,38 @@ test "an append that is stopped after it has taken its blocks adds nothing, and 
     expect usage().free_blocks == [3, 4, 4] and session.append(file, "b") == 1
   }
 }
+
+test "appends that are larger than a group run side by side" {
+  sim.set_max_delay(0ms)
+  with Volume = format(Device { ..tiny, groups: 8, latency: 1s }) {
+    start = Clock.monotonic()
+    cores.each(4, thread => {
+      var session = Session.new()
+      session.append(session.create("/{thread}"), "more than a group holds")
+    })
+
+    expect Clock.monotonic() - start == 2s and take_wait_report().rows == []
+  }
+}
+
+test "a thread whose group filled up as it waited doesn't then wait for a full one" {
+  var first = Session.new(), taken = List<Blocks>()
+  filler = first.create("/filler")
+  full = first.lock_group(0)
+  full.move_blocks_to(filler.id, 4, edit taken)
+  var busy = [1, 2].map(group => first.lock_group(group))
+  _ = tasks.all(
+    () => {
+      _ = tasks.sleep(1s)
+      var more = List<Blocks>()
+      busy[0].move_blocks_to(filler.id, 4, edit more)
+      busy.clear()
+    },
+    () => {
+      var second = Session.new()
+      tasks.limit_waits(10s, () => second.append(second.create("/fx"), "abcd"))
+    },
+  )
+
+  expect first.text_of("/fx") == "abcd"
+}
