@@ -161,3 +161,41 @@ test "a thread whose group filled up as it waited doesn't then wait for a full o
 
   expect first.text_of("/fx") == "abcd"
 }
+
+type UsedBlocks = Int where 0 <= it <= 4
+data GroupState { used: UsedBlocks, is_busy: Bool }
+type GroupStates = List<GroupState> where 1 <= it.size <= 6
+
+// A busy group that has room for the whole append is filled and let go after a second. The others
+// stay busy.
+test "an append gets through whenever the idle groups have room for it" (groups: GroupStates) {
+  with Volume = format(Device { ..tiny, groups: groups.size, latency: each(0s, 1ms) }) {
+    var first = Session.new(), filling = List<Held>(), stuck = List<Held>(), taken = List<Blocks>()
+    filler = first.create("/filler")
+    blocks = each(1, 3, 5, 9)
+    for number, group in groups {
+      held = first.lock_group(number)
+      held.move_blocks_to(filler.id, group.used, edit taken)
+      if not group.is_busy { continue }
+      if 4 - group.used >= blocks { filling.push(held) } else { stuck.push(held) }
+    }
+
+    (_, problem) = tasks.all(
+      () => {
+        _ = tasks.sleep(1s)
+        for at, free in count_free_blocks(filling) {
+          filling[at].move_blocks_to(filler.id, free, edit taken)
+        }
+
+        filling.clear()
+      },
+      () => problem_of(() => tasks.limit_waits(10s, () => {
+        var session = Session.new()
+        _ = session.append(session.create("/fx"), "abcd".repeat(blocks))
+      })),
+    )
+
+    idle_room = groups.sum(group => if group.is_busy { 0 } else { 4 - group.used })
+    expect (problem is none) == (idle_room >= blocks)
+  }
+}
