@@ -30,7 +30,8 @@
 - A rename replaces a file with a file, or an empty directory with a directory. A rotation never
   replaces anything. If both of a move's paths are wrong, the source's problem is reported.
 - Files only grow. An append fails with `no_space` only if the whole device lacks the blocks.
-- An append that no one group has room for holds several groups, so others may wait behind it.
+- An append may take its blocks from several groups, which it holds together. If the idle ones are
+  short, it waits for each group in turn, and other appends may then wait behind it.
 - Sessions start in the groups in turn, and stay in the last one that they were steered to.
 - The device's latency is paid once for each read and each append, and once more when an append
   takes blocks. Changing a directory and freeing blocks take no device time.

@@ -80,7 +80,8 @@ microseconds for a directory may show too:
   ordinary way.
 - **An append** takes no directory's lock, and is one step if its file's lock is free and it needs
   no blocks. Otherwise it locks its file and tries its session's group, and moves on to another if
-  that's busy or too full. Only if no one group has room does it lock several, in rising order.
+  that's busy or too full. If no one group has room, or the one that it waited for has filled up, it
+  gathers blocks from the idle groups. If those are short too, it waits for each in rising order.
 - **A group** on a device with no latency lends a growing file up to 32 KiB ahead. Those blocks
   count as free until they're written, and the group takes them back if it runs short.
 

@@ -63,4 +63,18 @@ spec fn Stripe.has_borrower(self, slot: Int, borrower: Borrower) -> Bool {
     and group.borrowers.has(borrower)
 }
 
+spec fn has_found_room_for(blocks: Int) -> Bool {
+  Held.make_room.calls.sum(call => call.result else 0) >= blocks
+}
+
+// Whether these are the groups that a search for this many blocks ended with.
+spec fn were_locked_for(groups: [Held], blocks: Int) -> Bool {
+  (any Session.lock_idle_groups(_, asked) returned some(idle) {
+    asked == blocks and identical(idle[..], groups)
+  })
+    or any Session.lock_groups_in_order(_, asked) returned ordered {
+      asked == blocks and identical(ordered[..], groups)
+    }
+}
+
 spec fn is_given_back(freed: Freed) -> Bool { Volume.give_back(freed.group.stripe, freed) called }

@@ -34,10 +34,20 @@ spec fn holds_no_recalled_share() -> Bool {
   after Session.lock_share(_, share, _) returned _ { is_unlocked(share, :exclusive) }
 }
 
-spec fn holds_only_groups_below(next: Int) -> Bool {
-  (after Volume.try_lock_with_room(_, id, _) returned :locked | :locked_but_short {
+spec fn holds_no_tried_group() -> Bool {
+  after Volume.try_lock_with_room(_, id, _) returned :locked | :locked_but_short {
     is_unlocked(id, :exclusive)
-  })
+  }
+}
+
+spec fn holds_no_tried_group_but(groups: [Held]) -> Bool {
+  after Volume.try_lock_with_room(_, id, _) returned :locked | :locked_but_short {
+    is_unlocked(id, :exclusive) or any held in groups { held.id == id and held.mode is :exclusive }
+  }
+}
+
+spec fn holds_only_groups_below(next: Int) -> Bool {
+  holds_no_tried_group()
     and (after Session.lock_group(_, group) returned held {
       group < next or is_unlocked(held.id, :exclusive)
     })
