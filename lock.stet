@@ -43,6 +43,8 @@ internal fn Lock.try_acquire(edit self, mode: Mode) -> Bool {
 
 // Asks for the lock. After this, `release` or `withdraw`, call `admit_next` until it returns none.
 internal fn Lock.join_line(edit self, ticket: Ticket, mode: Mode) {
+  claim @line == old @line + [Waiter { ticket, mode }]
+
   @line.push(Waiter { ticket, mode })
 }
 

@@ -224,6 +224,9 @@ internal fn Stripe.try_append(
 }
 
 internal fn Stripe.try_lock_file(edit self, stripe: Int, file: Id) -> Ending? {
+  claim (result is not none) == (old self).is_open(file, :exclusive)
+  claim if result is not none { @is_held(file, :exclusive) }
+
   if @try_lock(stripe, file, :exclusive) { @ending(stripe, file) } else { none }
 }
 

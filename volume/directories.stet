@@ -78,6 +78,11 @@ fn Page.listing(take self) -> List<Listed> {
 
 // Removes a file or an empty directory. A file that's open stays usable until it's closed.
 pub fn Session.remove(self, path: Str) fails Problem uses Volume, tasks, Clock {
+  // The parent is still held when the name goes, so nothing has been put in an emptied directory.
+  claim before Volume.unlink {
+    after Session.walk_to_parent returned _ { locks_held() == 0 }
+  }
+
   if @remove_quickly(path) { return }
   names = parse(path)
   name = names.last() else fail :is_root

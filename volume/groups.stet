@@ -258,6 +258,12 @@ internal fn Stripe.free_blocks(self, _stripe: Int, group: Id) -> Size {
 }
 
 internal fn Stripe.try_lock_with_room(edit self, stripe: Int, group: Id, blocks: Size) -> Attempt {
+  claim if result is :locked | :locked_but_short {
+    (old self).is_open(group, :exclusive) and @is_held(group, :exclusive)
+  }
+
+  claim if result is :busy { not @is_open(group, :exclusive) }
+
   is_short = @free_blocks(stripe, group) < blocks
   if is_short and (@group(group).borrowers.is_empty() or blocks > @device.blocks_per_group) {
     return :too_full

@@ -55,6 +55,15 @@ fn Session.lock_directory(self, id: Id, mode: Mode, names: [Str], depth: Size) -
 
 // Locks a file, and returns where it ends.
 fn Session.lock_file(self, file: File) -> (Held, Ending) {
+  claim if succeeds {
+    result.0.id == file.id and result.0.mode is :exclusive and Volume.unlock never called
+  }
+
+  claim if succeeds {
+    Volume.try_lock_file(file.id.stripe, file.id) returned some(_)
+      or Session.wait_for_lock(_, file.id, :exclusive) returned _
+  }
+
   id = file.id
   if Volume.try_lock_file(id.stripe, id) is some(ending) {
     return (Held { id, mode: :exclusive }, ending)
@@ -65,6 +74,17 @@ fn Session.lock_file(self, file: File) -> (Held, Ending) {
 }
 
 fn Session.lock_group(self, group: Size) -> Held {
+  claim if succeeds {
+    result.id.stripe == first_group_stripe + group
+      and result.mode is :exclusive
+      and Volume.unlock never called
+  }
+
+  claim if succeeds {
+    Volume.try_lock(result.id.stripe, result.id, :exclusive) returned true
+      or Session.wait_for_lock(_, result.id, :exclusive) returned _
+  }
+
   id = @group_id(group)
   if Volume.try_lock(id.stripe, id, :exclusive) { return Held { id, mode: :exclusive } }
   @wait_for_lock(id, :exclusive, :group(group))
@@ -142,6 +162,10 @@ fn retry_briefly<T>(attempt: fn() -> T?) -> T? {
 
 // Returns false if the task is canceled first.
 fn wait_in_line(id: Id, mode: Mode, keeps_lock: Bool) -> Bool {
+  // A thread that says it was let in has seen that it's out of the line, and didn't withdraw.
+  claim if result { Volume.is_waiting(id.stripe, id) returned false }
+  claim if succeeds { result == (Volume.withdraw never called) }
+
   ticket = Ticket { key: tasks.Notify.new(), mode, keeps_lock }
   Volume.join_line(id.stripe, id, ticket)
   in_line = InLine { id, ticket }
@@ -218,6 +242,7 @@ internal fn Stripe.record_wait(edit self, _stripe: Int, number: Size, time: Dura
 
 internal fn Stripe.take_waits(edit self, _stripe: Int) -> Tally {
   claim identical(result, old @waits)
+  claim every key: report.RowKey { @waits.count(key) == 0 }
 
   replace(edit @waits, Tally.new())
 }

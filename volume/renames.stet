@@ -20,6 +20,15 @@ type End { parent: Id, entry: Entry?, is_empty_directory: Bool, visits: List<Vis
 // an empty directory.
 pub fn Session.rename(self, from: Str, to: Str, existing: Existing = :replace) fails Problem
     uses Volume, tasks, Clock {
+  // It only replaces something if it may, and then only one of the same kind.
+  claim before Session.move_quickly(_, _, _, wanted, _) {
+    existing is :replace or wanted is :nothing
+  }
+
+  claim before Move.commit(move, moved, _, _, _) {
+    if move.target.entry is some(replaced) { existing is :replace and replaced.kind == moved.kind }
+  }
+
   at_target: Wanted = if existing is :replace { :file_or_nothing } else { :nothing }
   if @move_quickly(from, to, at_target) { return }
   source = parse(from)
