@@ -10,6 +10,15 @@
 - **Does every walk have to pass the directories' own locks?** It's taken that handing on a lane's
   own lock on each directory is what the spec asks too. The first walk, and each call that makes,
   moves or removes a directory, uses the directories' own.
+- **May appends to separate files share a latch?** There are 128 for files. Files that are created
+  while the others are open get different ones, as far as those go. But of those that a session
+  creates and closes, every eighth shares one. Four threads that then opened such files appended
+  four times as slowly, and the report said "No thread waited", since it leaves out latches. A latch
+  for each file would need a fixed limit on files, and timing latches would slow every append.
+- **May an append that can't find idle room hold up others?** It holds each group while it waits for
+  the next, which is how `no_space` is exact. The alternative is to refuse some appends that fit.
+- **Should a session used with the wrong volume end the whole program?** It does, even inside
+  `tasks.isolated`, since the check is made under a latch. Checking first would cost each call.
 - **How quiet is the quiet feed?** The ticket for tuning didn't say. bench/desk.stet gives it one
   record in 50, unless it's told otherwise.
 
@@ -28,7 +37,9 @@
 - An open file follows its contents through a rename or a rotation. One that's removed or replaced
   stays usable, and keeps its blocks, until its last handle is closed.
 - A rename replaces a file with a file, or an empty directory with a directory. A rotation never
-  replaces anything. If both of a move's paths are wrong, the source's problem is reported.
+  replaces anything.
+- If a move has several problems, a bad path or the root is reported first, then the way to its
+  source, then the way to its target, and then the two names themselves.
 - Files only grow. An append fails with `no_space` only if the whole device lacks the blocks.
 - An append may take its blocks from several groups, which it holds together. If the idle ones are
   short, it waits for each group in turn, and other appends may then wait behind it.

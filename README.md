@@ -86,7 +86,8 @@ microseconds for a directory may show too:
   count as free until they're written, and the group takes them back if it runs short.
 
 Below those locks, each step holds a short latch of the runtime's. Time spent on latches isn't in
-the report, so with no latency, threads that only meet for single steps may show no waits.
+the report, so with no latency, threads that only meet for single steps may show no waits. Separate
+files can share a latch too, so have each thread create the files that it appends to.
 
 ## Speed
 
@@ -131,15 +132,19 @@ claims on whole calls are in volume/proved.stet, and the terms that claims use a
   asks to be handed a lock. A call that makes lanes forget a name holds no share while it waits.
 - An append locks no directory, and locks its one file before any group. When it waits for a group,
   it holds only lower ones. When it looks for one with room, it tries them all before it waits.
-- A lock's record never shows a writer together with another holder. Waiters are let in from the
-  front of its line, and no step leaves one at the front that could have the lock.
+- A call only goes on as the holder of a file or a group if it took that one's lock exclusively, or
+  saw its wait for it end.
+- A lock's record never shows a writer together with another holder. Waiters join the back of its
+  line and are let in from the front, and no step leaves one there that could have the lock.
 
 **Moves**
 - In the ordinary way, a rename or a rotation only moves something if neither of its paths is inside
   the other. It holds every directory from the fork down to both ends until both names have changed.
 - Before a directory is moved, replaced or removed, each lane that its entry lists is made to forget
   it, under that lane's share. A lane is listed before it learns a name, and until it forgets it. A
-  directory is only replaced or removed after it was found empty under its own lock.
+  directory is only replaced or removed after it was found empty under its own lock, and while its
+  parent is still held.
+- A rename only replaces something of the same kind, and nothing if it's told to refuse.
 - The quick way never gives a name to a directory, or takes one from it. It keeps the shares that
   it took on the way until it's done.
 
@@ -174,14 +179,15 @@ claims on whole calls are in volume/proved.stet, and the terms that claims use a
 - That those claims add up, across threads, to no deadlocks, no loops or detached subtrees, one
   winner for each name, and no lost space. Simulations try many orders of threads, with and without
   cancels, and test/stress.stet uses real threads. order.stet and volume/renames.stet say why.
-- What's left when a panic or a limit stops a thread in the middle of a call.
-- That the steps which lock a quick move's shares, or let go of a lock, change the right locks, and
-  that a thread which is let in wakes up.
+- What's left when a panic, or a limit on time or memory, stops a thread in the middle of a call.
+- That the steps which lock a quick move's shares, let go of a lock or leave its line change the
+  right locks, and that a thread which is let in wakes up.
 - How a path is split into names, that the quick way follows a lane to the directory that its path
   names, the names that it moves or removes there, and the order that it gives two paths.
 - That a file's references are counted rightly, and that `no_space` means the whole device is short.
 - Reading, listing, an append's offset, `usage`, and the other refusals, against plain models.
-- That appends to separate files overlap, and which group a session is steered to.
+- That appends to separate files overlap, that one gets through if the idle groups have room for it,
+  and which group a session is steered to.
 - That a call which keeps being overtaken gets its turn, and the report's places and times.
 
 ## What's checked at run time
@@ -191,4 +197,5 @@ A panic stops each of these, and the claims above are about the steps that get p
 - A block is freed twice, or an append's extents aren't the blocks that it took.
 - The ordinary way adds a name that has changed since it looked.
 - A slot is given to two nodes, or a directory is discarded with names in it.
-- A session or a file is used with another volume.
+- A wait is recorded twice, or two waits get one number.
+- A session or a file is used with another volume. That can end the whole program.
