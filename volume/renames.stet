@@ -235,12 +235,8 @@ fn Move.commit(
       and link.replaced == @target.entry?.id
   }
 
-  claim if succeeds {
-    Volume.note_name.calls.size == 1
-      and Volume.set_noted.calls.size == 1
-      and Volume.link.calls.size == 1
-      and Volume.unlock never called
-  }
+  claim Volume.link.calls.size == 1 and Volume.unlock never called
+  claim if succeeds { Volume.note_name.calls.size == 1 and Volume.set_noted.calls.size == 1 }
 
   entry = Entry { ..moved, lanes: 0 }
   link = Link { directory: @target.parent, name: new_name, entry, replaced: @target.entry?.id }
