@@ -236,7 +236,9 @@ fn Move.commit(
   }
 
   claim Volume.link.calls.size == 1 and Volume.unlock never called
-  claim if succeeds { Volume.note_name.calls.size == 1 and Volume.set_noted.calls.size == 1 }
+  claim if succeeds {
+    Volume.note_name.calls.size == 1 and Volume.set_noted.calls.size == 1
+  }
 
   entry = Entry { ..moved, lanes: 0 }
   link = Link { directory: @target.parent, name: new_name, entry, replaced: @target.entry?.id }
