@@ -14,6 +14,7 @@ part volume/files
 part volume/groups
 part volume/spares
 part volume/contents
+part volume/seats
 part volume/renames
 part volume/quick_moves
 part volume/proved
@@ -78,6 +79,10 @@ pub fn format(device: Device = Device {}) -> List<Stripe> uses tasks {
   volume = tasks.Notify.new()
   var stripes = List.filled_by(device.stripe_count(), number => Stripe { volume, number, device })
   _ = stripes[root_stripe].add_node(root_stripe, :directory(NameMap.new()))
+  for stripe in first_file_stripe..first_group_stripe {
+    _ = stripes[stripe].add_node(stripe, :file(Inode {}))
+  }
+
   for stripe in first_group_stripe..stripes.size {
     _ = stripes[stripe].add_node(stripe, :group(Box.of(Group.new(device))))
   }
@@ -129,7 +134,9 @@ pub unique type Session {
   lane: Size,
   pub readonly group: Size,
   nodes_made: Size,
-  stripes_in_use: u8 = 0,
+  appends: Size = 0,
+  next_move: Size = 0,
+  last_found: List<List<u8?>> = [],
 }
   // A recall visits its lane, and the report visits its group.
   claim @lane < lanes, @group < @device.groups

@@ -183,6 +183,41 @@ fn stop_at_any_point(device: Device, thread_count: Size) {
   check(usage.free_blocks.sum() == device.groups * device.blocks_per_group, "no block was lost")
 }
 
+// Threads keep reopening files that share a latch, so those keep moving to others and back. A limit
+// on CPU time stops them at any point of that.
+fn reopen_neighbors(device: Device) {
+  var first = Session.new()
+  for n in 0..24 { first.create("/{n}").close() }
+  cores.each(
+    threads,
+    thread => for round in 0..40 {
+      tasks.isolated(limits: tasks.Limits { cpu: :total(5ms) }, () => {
+        var session = Session.new(), rng = random.new(u64(round * threads + thread))
+        for _ in 0..2000 {
+          numbers = [8 * rng.below(3), 8 * rng.below(3)]
+          files = numbers.map(n => session.open("/{n}"))
+          for at, file in files {
+            record = List.filled(1 + rng.below(20), u8(numbers[at]))
+            offset = session.append(file, record)
+            check(session.read(file, offset, record.size) == record, "a record reads back")
+          }
+        }
+      }) catch tasks.StopReport(report) {
+        check(report.reason is :cpu, "it was the limit that stopped the thread")
+      }
+    },
+  )
+
+  for n in 0..24 {
+    check(first.read(first.open("/{n}")).all(byte => byte == n), "a file has only its own records")
+    first.remove("/{n}")
+  }
+
+  usage = groupfs.usage()
+  check(usage.files == 0, "every file was closed")
+  check(usage.free_blocks.sum() == device.groups * device.blocks_per_group, "no block was lost")
+}
+
 // A rotation is one step, so wherever its thread is stopped, the old name is never missing.
 fn stop_while_rotating(path: Str) {
   var outside = Session.new()
@@ -235,6 +270,11 @@ fn main() {
   // Several threads are mostly stopped as they wait, and a single one in the middle of its changes.
   for count in [threads, 1] {
     with groupfs.Volume = groupfs.format(small_blocks) { stop_at_any_point(small_blocks, count) }
+  }
+
+  for block_size in [64, 4096] {
+    device = Device { blocks_per_group: (1 << 20) / block_size, block_size }
+    with groupfs.Volume = groupfs.format(device) { reopen_neighbors(device) }
   }
 
   // A path that ends in a slash always takes the ordinary way.

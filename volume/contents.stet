@@ -1,7 +1,7 @@
 // Appending to files, and reading them.
 //
 // The device only has memory behind the blocks that are in use, and that memory is kept with the
-// file that has them. So an append that needs no blocks is one visit, to its file's stripe.
+// file that has them. So an append that needs no blocks is one visit, to its file's seat.
 //
 // A file only grows, so only its last extent ever changes. The others are frozen, and a reader
 // copies them with no lock and no latch.
@@ -49,29 +49,38 @@ data Ending { size: Size, room: Size, blocks: Blocks }
 // than one visit handles, that's fewer than the `count` bytes that the read will return.
 data Reading { count: Size, frozen: List<Extent> = [], rest: List<u8> = [] }
 
-type AppendAttempt = appended(Size) | needs_blocks | busy
+type AppendAttempt = appended(Size) | needs_blocks | needs_seat | busy
 
 // Adds bytes to the end of a file, and returns the offset of the first. They all appear at once,
 // and a call that fails adds none.
-pub fn Session.append(edit self, file: File, bytes: [u8]) -> ignorable Size fails Problem
+pub inline fn Session.append(edit self, file: File, bytes: [u8]) -> ignorable Size fails Problem
     uses Volume, tasks, Clock {
   require file.id.volume == @root.volume
 
-  if @device.latency == 0s
-      and Volume.try_append(file.id.stripe, file.id, @group, bytes) is :appended(offset) {
-    return offset
-  }
-
+  @appends += 1
+  if @device.latency == 0s and @try_append(file, bytes) is :appended(offset) { return offset }
   @append_slowly(file, bytes)
 }
 
+inline fn Session.try_append(self, file: File, bytes: [u8]) -> AppendAttempt {
+  Volume.try_append(@likely_stripe(file.id), file.id, @group, bytes, @may_move())
+}
+
 fn Session.append_slowly(edit self, file: File, bytes: [u8]) -> Size {
-  if @device.latency > 0s { return @append_under_lock(file, bytes) }
+  if @device.latency > 0s {
+    @find_seat(file.id)
+    return @append_under_lock(file, bytes)
+  }
+
   for _ in 0..quick_tries {
-    match Volume.try_append(file.id.stripe, file.id, @group, bytes) {
+    match @try_append(file, bytes) {
       :appended(offset) => return offset
       :needs_blocks => break
-      :busy => @wait_until_free(file.id, :exclusive, :file(file.path))
+      :needs_seat => @find_seat(file.id)
+      :busy => {
+        contents = file.id.contents_in(@likely_stripe(file.id))
+        @wait_until_free(contents, :exclusive, :file(file.path))
+      }
     }
   }
 
@@ -92,8 +101,8 @@ fn Session.append_under_lock(edit self, file: File, bytes: [u8]) -> Size {
     after Volume.finish_append returned some(freed) { is_given_back(freed) }
   }
 
-  id = file.id
   (held, ending) = @lock_file(file)
+  id = held.id
   unwritten = LooseBlocks { file: id }
   head = bytes.first_items(ending.room)
   var taken = List<Blocks>(), lender: Held? = none
@@ -130,7 +139,7 @@ pub fn Session.read(self, file: File, at: Size = 0, most: Size = Size.largest())
     uses Volume, tasks {
   require file.id.volume == @root.volume
 
-  var reading = Volume.start_read(file.id.stripe, file.id, at, most)
+  var reading = @start_read(file, at, most)
   @wait_for_device()
   if reading.frozen.is_empty() { return reading.rest }
 
@@ -144,11 +153,19 @@ pub fn Session.read(self, file: File, at: Size = 0, most: Size = Size.largest())
 
     bytes.extend(reading.rest)
     if bytes.size == count { return bytes }
-    reading = Volume.start_read(file.id.stripe, file.id, at + bytes.size, count - bytes.size)
+    reading = @start_read(file, at + bytes.size, count - bytes.size)
   }
 }
 
-pub fn File.size(self) -> Size uses Volume { Volume.file_size(@id.stripe, @id) }
+fn Session.start_read(self, file: File, at: Size, most: Size) -> Reading {
+  visit_contents(file.id, @likely_stripe(file.id), stripe => {
+    Volume.start_read(stripe, file.id, at, most)
+  })
+}
+
+pub fn File.size(self) -> Size uses Volume {
+  visit_contents(@id, @id.stripe, stripe => Volume.file_size(stripe, @id))
+}
 
 fn Tail.new(offset: Size, blocks: Blocks, capacity: Size, first_bytes: [u8]) -> Tail {
   claim result.bytes() == first_bytes
@@ -207,11 +224,28 @@ internal fn Stripe.try_append(
   file: Id,
   group: Size,
   bytes: [u8],
+  wants_seat: Bool,
 ) -> AppendAttempt {
-  claim @has_only_appended(old self, file, if result is :appended(_) { bytes } else { [] })
-  claim (result is :busy) == not (old self).is_open(file, :exclusive)
+  spec found = (old self).contents_of(file)
 
-  edit node = @node(file)
+  claim @has_only_appended(
+    old self,
+    found else file,
+    if result is :appended(_) { bytes } else { [] },
+  )
+  claim if result is not :needs_seat {
+    found is some(id) and (result is :busy) == not (old self).is_open(id, :exclusive)
+  }
+
+  // It only goes on where the file's contents are, and in the file's own seat if it's asked to.
+  claim (result is :needs_seat) == (found is none or (wants_seat and not @is_seated(file)))
+
+  @check_volume(file)
+  if not @is_seated(file) and (not @has_contents(file) or (not @sit(file) and wants_seat)) {
+    return :needs_seat
+  }
+
+  edit node = @nodes[if file.stripe == @number { file.slot } else { guest_slot }]
   if not node.lock.is_idle() { return :busy }
   edit tail = node.inode().tail
   is_own_group = tail.blocks.group == group
@@ -223,11 +257,18 @@ internal fn Stripe.try_append(
   :appended(offset)
 }
 
-internal fn Stripe.try_lock_file(edit self, stripe: Int, file: Id) -> Ending? {
-  claim (result is not none) == (old self).is_open(file, :exclusive)
-  claim if result is not none { @is_held(file, :exclusive) }
+// Returns the file's contents, which it locks if it also says where they end, and otherwise pins.
+internal fn Stripe.try_lock_file(edit self, stripe: Int, file: Id) -> (Id, Ending?)? {
+  claim if result is some((id, ending)) {
+    (old self).contents_of(file) == id
+      and (ending is not none) == (old self).is_open(id, :exclusive)
+      and (ending is none or @is_held(id, :exclusive))
+  }
 
-  if @try_lock(stripe, file, :exclusive) { @ending(stripe, file) } else { none }
+  contents = try @contents_of(file)
+  if @try_lock(stripe, contents, :exclusive) { return (contents, some(@ending(stripe, contents))) }
+  @inode(contents).pins += 1
+  (contents, none)
 }
 
 internal fn Stripe.ending(self, _stripe: Int, file: Id) -> Ending {
@@ -284,10 +325,12 @@ fn is_made_of(loose: [Blocks], frozen: [Extent], tail: Tail) -> Bool {
     and every at in 0..frozen.size { loose[at] == frozen[at].blocks }
 }
 
-internal fn Stripe.file_size(self, _stripe: Int, file: Id) -> Size { @inode(file).tail.end() }
+internal fn Stripe.file_size(self, _stripe: Int, file: Id) -> Size? {
+  @inode(try @contents_of(file)).tail.end()
+}
 
-internal fn Stripe.start_read(self, _stripe: Int, file: Id, at: Size, most: Size) -> Reading {
-  Inode { frozen, tail, .. } = @inode(file)
+internal fn Stripe.start_read(self, _stripe: Int, file: Id, at: Size, most: Size) -> Reading? {
+  Inode { frozen, tail, .. } = @inode(try @contents_of(file))
   var reading = Reading { count: (tail.end() - at).clamp(0, most) }
   if reading.count == 0 { return reading }
   end = at + reading.count

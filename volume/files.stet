@@ -3,9 +3,6 @@
 
 part of groupfs
 
-// A session forgets which of its stripes had open files after it has passed this many.
-const stripe_memory = 256
-
 // How many other lanes' stripes a new file tries, if all of its own lane's have open files.
 const stripe_tries = 4
 
@@ -15,12 +12,15 @@ const small_file = 4096
 
 // `references` counts the file's name, if it still has one, and its open handles. Its bytes are in
 // `frozen` and then `tail`. `loose` has the blocks that are on their way in or out. An inode
-// with no references stays in its slot, for the next file.
+// with no references stays in its slot, for the next file. `away` and `pins` are for seats.stet.
 type Inode {
   tail: Tail = Tail {},
   frozen: List<Extent> = [],
   loose: List<Blocks> = [],
-  references: Size,
+  references: Size = 0,
+  handles: Size = 0,
+  away: Size? = none,
+  pins: Size = 0,
 }
 
 // An open file, which is closed when it's dropped. It follows the file through renames, and several
@@ -31,6 +31,10 @@ pub unique type File { id: Id, pub readonly path: Text } cleanup release(id, :ha
 unique type Unnamed { id: Id } cleanup release(id, :name)
 
 type Reference = name | handle
+
+// A reference is given up, or else the caller first has to give back some of the file's blocks, or
+// fetch its contents from a stripe.
+type Release = done | give_back(Freed) | fetch_from(Size)
 
 // Creates an empty file and opens it, or fails if the name is in use. Of several threads that
 // create the same name, exactly one succeeds.
@@ -107,16 +111,13 @@ fn Session.new_file(edit self, take path: Text) -> (File, Unnamed) {
 
 fn File.entry(self) -> Entry { Entry { kind: :file, id: @id } }
 
-// Each append takes the latch of its file's stripe, so open files are kept apart where possible.
+// A new file goes where no other is open if possible, so that it won't have to move for a seat.
 fn Session.add_file(edit self) -> Id {
   for _ in 0..file_stripes_per_lane {
     @nodes_made += 1
-    if @nodes_made % stripe_memory == 0 { @stripes_in_use = 0 }
     turn = @nodes_made % file_stripes_per_lane
-    if (@stripes_in_use >> turn) & 1 == 1 { continue }
     stripe = first_file_stripe + @lane * file_stripes_per_lane + turn
     if Volume.add_file_unless_in_use(stripe) is some(id) { return id }
-    @stripes_in_use |= u8(1) << turn
   }
 
   for _ in 1..stripe_tries {
@@ -146,12 +147,18 @@ fn open_held_entry(entry: Entry, path: Str) -> File {
 // by the last step.
 fn release(file: Id, reference: Reference) {
   claim if succeeds {
-    Volume.give_back.calls.size == Volume.release.calls.size - 1
-      and (last Volume.release returned none)
-      and after Volume.release returned some(freed) { is_given_back(freed) }
+    Volume.give_back.calls.size + move_contents.calls.size == Volume.release.calls.size - 1
+      and (last Volume.release returned :done)
+      and after Volume.release returned :give_back(freed) { is_given_back(freed) }
   }
 
-  while Volume.release(file.stripe, file, reference) is some(freed) { finish(:give_back(freed)) }
+  loop {
+    match Volume.release(file.stripe, file, reference) {
+      :done => return
+      :give_back(freed) => finish(:give_back(freed))
+      :fetch_from(stripe) => _ = move_contents(file, stripe, file.stripe)
+    }
+  }
 }
 
 fn Node.inode(self) -> edit Inode {
@@ -162,52 +169,68 @@ fn Node.inode(self) -> edit Inode {
 fn Stripe.inode(self, file: Id) -> edit Inode { @node(file).inode() }
 
 internal fn Stripe.add_file_unless_in_use(edit self, stripe: Int) -> Id? {
-  if @open_handles > 0 { none } else { @add_file(stripe) }
+  if @open_handles > 0 or @seated is not none { none } else { @add_file(stripe) }
 }
 
 // The new file counts one name and one handle.
 internal fn Stripe.add_file(edit self, stripe: Int) -> Id {
   @open_handles += 1
-  slot = @vacant_slots.pop() else return @add_node(stripe, :file(Inode { references: 2 }))
-  @nodes[slot].inode().references = 2
-  @id_of(slot)
+  id = if @vacant_slots.pop() is some(slot) {
+    @id_of(slot)
+  } else {
+    @add_node(stripe, :file(Inode {}))
+  }
+
+  edit inode = @inode(id)
+  inode.references = 2
+  inode.handles = 1
+  id
 }
 
 internal fn Stripe.try_open(edit self, _stripe: Int, file: Id) -> Bool {
   edit node = @node(file)
   if node.generation != file.generation { return false }
   node.inode().references += 1
+  node.inode().handles += 1
   @open_handles += 1
   true
 }
 
-// Gives up a reference, and returns none. But while the caller has the last one and the file has
-// blocks, this returns some of those instead, and has to be called again.
-internal fn Stripe.release(edit self, stripe: Int, file: Id, reference: Reference) -> Freed? {
-  claim @has_only_freed(old self, result)
+// Gives up a reference, or says what has to be done before it's called again.
+internal fn Stripe.release(edit self, stripe: Int, file: Id, reference: Reference) -> Release {
+  claim @has_only_freed(old self, if result is :give_back(freed) { freed } else { none })
   claim every slot: Size {
     @bytes_in(slot) == (old self).bytes_in(slot)
       or (slot == file.slot and (old self).inode_in(slot)?.references == 1)
   }
 
   // Once the last reference is gone, all that's left in the slot is spare blocks that are on loan.
-  claim if result is none and @inode_in(file.slot) is some(inode) and inode.references == 0 {
+  claim if result is :done and @inode_in(file.slot) is some(inode) and inode.references == 0 {
     inode.frozen.is_empty()
       and inode.loose.is_empty()
       and inode.tail.used == 0
       and (inode.tail.is_lent or inode.tail.blocks.run.count == 0)
   }
 
+  if reference is :handle and @inode(file).handles == 1 {
+    if @inode(file).away is some(away) { return :fetch_from(away) }
+    @stand(file)
+  }
+
   if @inode(file).references == 1 {
     @node(file).generation = file.generation + 1  // Nobody can open it from here on.
     @inode(file).loosen_last_extents()
-    if @pop_loose(stripe, file) is some(freed) { return freed }
+    if @pop_loose(stripe, file) is some(freed) { return :give_back(freed) }
     @vacate(file)
   }
 
   @inode(file).references -= 1
-  if reference is :handle { @open_handles -= 1 }
-  none
+  if reference is :handle {
+    @inode(file).handles -= 1
+    @open_handles -= 1
+  }
+
+  :done
 }
 
 // A tail that's on loan is left alone, since its blocks will become spare ones.

@@ -53,22 +53,23 @@ fn Session.lock_directory(self, id: Id, mode: Mode, names: [Str], depth: Size) -
   Visit { held, entry: Volume.look_up(id.stripe, id, next) }
 }
 
-// Locks a file, and returns where it ends.
+// Locks a file's contents, and returns where they end.
 fn Session.lock_file(self, file: File) -> (Held, Ending) {
+  claim if succeeds { result.0.mode is :exclusive and Volume.unlock never called }
   claim if succeeds {
-    result.0.id == file.id and result.0.mode is :exclusive and Volume.unlock never called
+    any Volume.try_lock_file(_, asked) returned some((id, ending)) {
+      asked == file.id
+        and id == result.0.id
+        and (ending is not none or Session.wait_for_lock(_, id, :exclusive) returned _)
+    }
   }
 
-  claim if succeeds {
-    Volume.try_lock_file(file.id.stripe, file.id) returned some(_)
-      or Session.wait_for_lock(_, file.id, :exclusive) returned _
-  }
+  (id, found) = visit_contents(file.id, @likely_stripe(file.id), stripe => {
+    Volume.try_lock_file(stripe, file.id)
+  })
 
-  id = file.id
-  if Volume.try_lock_file(id.stripe, id) is some(ending) {
-    return (Held { id, mode: :exclusive }, ending)
-  }
-
+  if found is some(ending) { return (Held { id, mode: :exclusive }, ending) }
+  _pinned = Pinned { id }
   held = @wait_for_lock(id, :exclusive, :file(file.path))
   (held, Volume.ending(id.stripe, id))
 }

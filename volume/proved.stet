@@ -146,7 +146,11 @@ internal fn append_to(edit session: Session, file: File, bytes: [u8]) {
   }
 
   claim before Volume.finish_append(_, id, head, frozen, tail) {
-    not has_appended() and id == file.id and head + new_bytes(frozen, tail) == bytes
+    not has_appended()
+      and head + new_bytes(frozen, tail) == bytes
+      and any Volume.try_lock_file(_, asked) returned some((contents, _)) {
+        asked == file.id and contents == id
+      }
   }
 
   // Blocks only leave a stripe in the functions whose claims say where they go.

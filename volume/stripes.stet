@@ -17,7 +17,7 @@ const first_lane_stripe = first_directory_stripe + directory_stripes
 const lanes = 16
 type LaneSet = u16
 
-// Each lane has stripes of its own for the files that it makes, and a bit for each in a u8.
+// Each lane has stripes of its own for the files that it makes.
 const first_file_stripe = first_lane_stripe + lanes
 const file_stripes_per_lane = 8
 const file_stripes = lanes * file_stripes_per_lane
@@ -47,6 +47,7 @@ pub port type Stripe {
   passed_over: Map<Size, List<Run>> = Map(),
   sessions_started: Size = 0,
   open_handles: Size = 0,
+  seated: Size? = none,
   waits_opened: Size = 0,
   open_waits: Map<Size, report.RowKey> = Map(),
   waits: Tally = Tally.new(),
@@ -81,9 +82,11 @@ pub port type Stripe {
     finish_append,
     take_spares,
     release,
+    send_off,
+    take_in,
   ] { @has_only_freed(old self, none) }
   // No other step changes a file's bytes.
-  claim every pub method except [add_node, try_append, finish_append, release] {
+  claim every pub method except [add_node, try_append, finish_append, release, send_off, take_in] {
     every slot: Size { @bytes_in(slot) == (old self).bytes_in(slot) }
   }
   // No step leaves a thread in line for a lock that it could have.
