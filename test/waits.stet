@@ -1,7 +1,8 @@
-// Times real threads, to see that separate files don't slow each other down.
+// Times real threads, to see that separate files don't slow each other down, and that the report
+// says where threads did.
 
 import cores
-import groupfs { Device, File, Session }
+import groupfs { Device, File, Report, Session }
 
 const device = Device { groups: 16, blocks_per_group: 8192 }
 const threads = 4
@@ -88,7 +89,72 @@ fn check_full_speed(files: Str, run: fn() -> Duration fails groupfs.Problem) {
   check(false, "the load on {files} runs at full speed")
 }
 
+fn create_and_remove(edit session: Session, path: Str, times: Size) {
+  for _ in 0..times {
+    session.create(path).close()
+    session.remove(path)
+  }
+}
+
+// Returns how long some threads took on a new volume, and its report.
+fn time_creates(is_crowded: Bool) -> (Duration, Report) {
+  with groupfs.Volume = groupfs.format(device) {
+    var setup = Session.new()
+    for path in ["/live", "/0", "/1", "/2", "/3"] { setup.make_directory(path) }
+    time = time_threads(thread => {
+      var session = Session.new("t{thread}")
+      directory = if is_crowded { "live" } else { "{thread}" }
+      create_and_remove(edit session, "/{directory}/t{thread}", 1_000_000)
+    })
+
+    report = groupfs.take_wait_report()
+    check("{groupfs.take_wait_report()}" == "No thread waited.", "a report starts again")
+    (time, report)
+  }
+}
+
+fn check_crowded_directory() {
+  for _ in 0..tries {
+    (apart, _) = time_creates(is_crowded: false)
+    (time, report) = time_creates(is_crowded: true)
+    Log.line("in /live: {time.ms()} ms, and {apart.ms()} ms apart")
+    check(report.rows.all(row => row.total <= time), "no row is longer than the run")
+    first = report.rows.first_items(threads).filter(row => row.place == :directory("/live"))
+    is_everyone = first.map(row => copy row.thread).sorted() == ["t0", "t1", "t2", "t3"]
+    if is_everyone and first.sum(row => row.total.micros()) >= (time - apart).micros() { return }
+  }
+
+  check(false, "the report's first rows have the time that each thread lost at /live")
+}
+
+locked port Done = Flag { raise, is_raised }
+
+type Flag { value: Bool = false }
+
+fn Flag.raise(edit self) { @value = true }
+
+fn Flag.is_raised(self) -> Bool { @value }
+
+// The other threads only keep the cores busy.
+fn check_lone_thread() {
+  with groupfs.Volume = groupfs.format(device), Done = Flag {} {
+    cores.each(2 * threads, thread => {
+      while thread > 0 and not Done.is_raised() {}
+      if thread > 0 { return }
+      var session = Session.new()
+      session.make_directory("/live")
+      create_and_remove(edit session, "/live/t0", 1_000_000)
+      load(edit session, session.create("/0"))
+      Done.raise()
+    })
+
+    check("{groupfs.take_wait_report()}" == "No thread waited.", "a lone thread has no row")
+  }
+}
+
 fn main() {
+  check_lone_thread()
+  check_crowded_directory()
   for (count, step) in [(64, 8), (1000, 128), (1000, 256)] {
     check_full_speed("every {step}th of {count} closed files", () => {
       with groupfs.Volume = groupfs.format(device) { load_on_closed_files(count, step) }
