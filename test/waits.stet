@@ -2,7 +2,7 @@
 // says where threads did.
 
 import cores
-import groupfs { Device, File, Report, Session }
+import groupfs { Device, File, Place, Report, Session }
 
 const device = Device { groups: 16, blocks_per_group: 8192 }
 const threads = 4
@@ -127,6 +127,157 @@ fn check_crowded_directory() {
   check(false, "the report's first rows have the time that each thread lost at /live")
 }
 
+// Each kind of call that threads can crowd at, and how often each of them makes it.
+table Crowd        | calls: Size {
+  creates_in_root  | 200_000
+  opens            | 500_000
+  reopens          | 500_000
+  listings         | 300_000
+  renames          | 200_000
+  moves_out        | 200_000
+  moves_in         | 200_000
+  new_directories  | 100_000
+  one_lane         | 200_000
+  appends          | 2_000_000
+  appends_seatless | 2_000_000
+  reads            | 2_000_000
+  allocations      | 20_000
+}
+
+// Where the report has to say that a thread in the crowd lost its time.
+fn Crowd.places(self, thread: Int) -> List<Place> {
+  match self {
+    :creates_in_root | :new_directories | :one_lane => [:directory("/")]
+    :opens | :listings | :renames | :moves_out | :moves_in => [:directory("/live")]
+    :reopens => [:directory("/live"), :file("/live/all")]
+    :appends | :reads => [:file("/live/all")]
+    :appends_seatless => [:file("/spare/{8 * thread}")]
+    :allocations => [:group(0)]
+  }
+}
+
+fn Crowd.work(self, edit session: Session, thread: Int) {
+  (live, own) = ("/live/t{thread}", "/z{thread}/f")
+  match self {
+    :creates_in_root => create_and_remove(edit session, "/t{thread}", @calls)
+    :opens => for _ in 0..@calls { session.open(live).close() }
+    :reopens => for _ in 0..@calls { session.open("/live/all").close() }
+    :listings => for _ in 0..@calls { _ = session.list("/live") }
+    :renames => move_and_return(session, live, "{live}.1", @calls)
+    :moves_out => move_and_return(session, live, own, @calls)
+    :moves_in => move_and_return(session, live, "/a{thread}/f", @calls)
+    :new_directories => for _ in 0..@calls {
+      session.make_directory(own)
+      session.remove(own)
+    }
+    :one_lane => create_and_remove(edit session, own, @calls)
+    :appends | :appends_seatless => {
+      file = session.open(if self is :appends { "/live/all" } else { "/spare/{8 * thread}" })
+      for _ in 0..@calls { session.append(file, "12345678") }
+    }
+    :reads => {
+      file = session.open("/live/all")
+      for _ in 0..@calls { _ = session.read(file) }
+    }
+    :allocations => {
+      record = List.filled(10_000, u8(7))
+      for _ in 0..@calls / 10 {
+        file = session.create(own)
+        for _ in 0..100 { session.append(file, record) }
+        session.remove(own)
+      }
+    }
+  }
+}
+
+fn move_and_return(session: Session, from: Str, to: Str, times: Size) {
+  for _ in 0..times {
+    session.rename(from, to)
+    session.rename(to, from)
+  }
+}
+
+// Makes the tree that the crowds work in, and returns the files that have to stay open.
+fn Crowd.set_up(self) -> List<File> {
+  var setup = Session.new()
+  for path in ["/live", "/spare"] { setup.make_directory(path) }
+  for n in 0..32 { setup.create("/spare/{n}").close() }
+  setup.append(setup.create("/live/all"), "head")
+  for thread in 0..threads {
+    for path in ["/a{thread}", "/z{thread}"] { setup.make_directory(path) }
+    setup.create("/live/t{thread}").close()
+  }
+
+  List.filled_by(if self is :appends_seatless { 1000 } else { 0 }, n => {
+    var session = Session.new()
+    file = session.create("/spare/open{n}")
+    session.append(file, "head")
+    file
+  })
+}
+
+// Returns how long each thread took. Apart, each has a volume to itself.
+fn Crowd.run(self, is_apart: Bool) -> (List<Duration>, Report) {
+  shape = Device { ..device, groups: if self is :allocations { 1 } else { device.groups } }
+  with groupfs.Volume = groupfs.format(shape), Times = Stopwatch {} {
+    _open = @set_up()
+    for _ in 0..16 { _ = Session.new() }
+    cores.each(threads, thread => {
+      if is_apart {
+        // allow(per-core-state): these threads aren't meant to share anything.
+        with groupfs.Volume = groupfs.format(shape) {
+          _own = @set_up()
+          Times.add(thread, @time(thread))
+        }
+      } else {
+        Times.add(thread, @time(thread))
+      }
+    })
+
+    (Times.all(), groupfs.take_wait_report())
+  }
+}
+
+fn Crowd.time(self, thread: Int) -> Duration {
+  var session = Session.new("t{thread}")
+
+  // Sessions are dealt into groups as they are into lanes, and there are 16 of each.
+  while self is :one_lane and session.group != 0 { session = Session.new("t{thread}") }
+  start = Clock.monotonic()
+  @work(edit session, thread)
+  Clock.monotonic() - start
+}
+
+locked port Times = Stopwatch { add, all }
+
+type Stopwatch { times: List<Duration> = List.filled(threads, 0s) }
+
+fn Stopwatch.add(edit self, thread: Int, time: Duration) { @times[thread] = time }
+
+fn Stopwatch.all(self) -> List<Duration> { @times }
+
+// The report has to give each thread between a quarter of the time that it lost, and twice that.
+fn Crowd.check_report(self) {
+  for _ in 0..tries {
+    (apart, _) = @run(is_apart: true)
+    (times, report) = @run(is_apart: false)
+    var is_told = true, line = "{self}:"
+    for thread, time in times {
+      rows = report.rows.filter(row => row.thread == "t{thread}")
+      check(rows.all(row => row.total <= time), "no row is longer than its thread's run")
+      at_places = rows.filter(row => @places(thread).has(row.place))
+      (told, lost) = (at_places.sum(row => row.total.ms()), (time - apart[thread]).ms())
+      line.add(" {told} of {lost} ms")
+      if not (lost <= 4 * told and told <= 2 * lost) { is_told = false }
+    }
+
+    Console.print(line)
+    if is_told { return }
+  }
+
+  check(false, "the report has about the time that each thread lost to {self}")
+}
+
 locked port Done = Flag { raise, is_raised }
 
 type Flag { value: Bool = false }
@@ -153,6 +304,7 @@ fn check_lone_thread() {
 }
 
 fn main() {
+  for crowd in Crowd.all { crowd.check_report() }
   check_lone_thread()
   check_crowded_directory()
   for (count, step) in [(64, 8), (1000, 128), (1000, 256)] {
