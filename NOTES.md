@@ -41,6 +41,7 @@ None.
 - If a panic or a limit stops a thread, a move or a rotation is made whole or not at all, and a wait
   that the thread was in still counts in the report.
 - A call that finds a lock busy may be overtaken up to eight times before it keeps its place in
-  line. Each of those waits counts in the report. Waiting for a latch doesn't.
-- The report has a row for each thread's name and place, and grows until it's taken.
+  line. Each of those waits counts in the report.
+- The report has a row for each thread's name and place, and another if there's an estimate. It
+  grows until it's taken.
 - The benchmark's quiet feed gets one record in 50.

@@ -88,8 +88,35 @@ microseconds for a directory may show too:
 - **A group** on a device with no latency lends a growing file up to 32 KiB ahead. Those blocks
   count as free until they're written, and the group takes them back if it runs short.
 
-Below those locks, each step holds a short latch of the runtime's. Time spent on latches isn't in
-the report, so with no latency, threads that only meet for single steps may show no waits.
+Below those locks, each step holds a short latch of the runtime's.
+
+## Reading the report
+
+Waits for locks are counted and timed, once each. Waits for latches are mostly too short for that,
+so they're sampled. They get rows of their own, which have `is_estimate` set and print like this:
+
+    thread  waited for       times        total       longest
+    t0      directory /live  1846+  about 2.04s  about 0.08ms
+    t0      directory /live      2      0.011ms       0.008ms
+
+An estimate's total stands for all of the thread's meetings there, and is never longer than the time
+in which they were seen. The other two figures are of the waits that were caught. A thread only gets
+such a row if it was seen at a latch together with another, so a slow or a lone thread has none.
+
+- **How close it is.** In test/waits.stet, crowds that change something are given from a half to all
+  of the time that they lost. Crowds that only read lose little, and may be given a fifth of that,
+  or three times as much. A thread that loses its core in a crowd is charged for that time too.
+- **How many meetings can go unseen.** Steps are timed for 128 µs in every 7.8 ms, and a meeting is
+  caught if it lasts past a tick of 16 µs. That's one catch for each millisecond lost, or one in
+  10,000 meetings of 100 ns. So 50,000 of those go unseen less than once in a hundred times, if
+  they're spread out. A crowd that's over within 7.8 ms can go unseen however thick it is, which is
+  up to about 100,000 meetings. A session may also make 256 appends before it notices a window.
+- **What isn't timed.** `close` and `size` have no session to charge, so an open is counted twice to
+  stand for its close, and `size` only shows in the rows of those that it holds up. The steps that
+  make or free a file, or that follow the taking of a lock, aren't timed either.
+- **Neighbors.** Separate directories can share a latch, and so can a file that's being appended to
+  and one that's being opened or read. Each thread's row then has the place that it asked for.
+  Sessions in one lane meet at `directory /`.
 
 ## Speed
 

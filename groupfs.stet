@@ -6,6 +6,7 @@ pub module
 
 part volume/stripes
 part volume/locking
+part volume/meetings
 part volume/halves
 part volume/directories
 part volume/lanes
@@ -99,7 +100,7 @@ pub fn usage() -> Usage uses Volume {
   total
 }
 
-// Returns where threads have waited for locks since the last call, and starts counting again. A
+// Returns where threads have waited since the last call, and starts counting again. A
 // wait is counted once it ends, even if that's by a cancel or because its thread is stopped.
 pub fn take_wait_report() -> Report uses Volume {
   // Every group's stripe is asked, and the report counts each wait that they had, once.
@@ -129,6 +130,7 @@ pub fn take_wait_report() -> Report uses Volume {
 // One thread's way into the volume. `group` is where it will look for blocks first.
 pub unique type Session {
   pub readonly name: Text,
+  number: Size,
   device: Device,
   root: Id,
   lane: Size,
@@ -136,6 +138,7 @@ pub unique type Session {
   nodes_made: Size,
   appends: Size = 0,
   next_move: Size = 0,
+  looks: Looks = Looks {},
   last_found: List<List<u8?>> = [],
 }
   // A recall visits its lane, and the report visits its group.

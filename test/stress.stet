@@ -187,14 +187,14 @@ fn stop_at_any_point(device: Device, thread_count: Size) {
 // on CPU time stops them at any point of that.
 fn reopen_neighbors(device: Device) {
   var first = Session.new()
-  for n in 0..24 { first.create("/{n}").close() }
+  for n in 0..48 { first.create("/{n}").close() }
   cores.each(
     threads,
     thread => for round in 0..40 {
       tasks.isolated(limits: tasks.Limits { cpu: :total(5ms) }, () => {
         var session = Session.new(), rng = random.new(u64(round * threads + thread))
         for _ in 0..2000 {
-          numbers = [8 * rng.below(3), 8 * rng.below(3)]
+          numbers = [16 * rng.below(3), 16 * rng.below(3)]
           files = numbers.map(n => session.open("/{n}"))
           for at, file in files {
             record = List.filled(1 + rng.below(20), u8(numbers[at]))
@@ -208,7 +208,7 @@ fn reopen_neighbors(device: Device) {
     },
   )
 
-  for n in 0..24 {
+  for n in 0..48 {
     check(first.read(first.open("/{n}")).all(byte => byte == n), "a file has only its own records")
     first.remove("/{n}")
   }

@@ -3,6 +3,7 @@
 
 import cores
 import groupfs { Device, File, Place, Report, Session }
+import io
 
 const device = Device { groups: 16, blocks_per_group: 8192 }
 const threads = 4
@@ -40,10 +41,13 @@ fn load_on_new_files() -> Duration {
 
 // Runs the load on every `step`th of some open files.
 fn load_on(files: [File], step: Size) -> Duration {
-  time_threads(thread => {
+  time = time_threads(thread => {
     var session = Session.new("t{thread}")
     load(edit session, files[thread * step])
   })
+
+  check(groupfs.take_wait_report().rows == [], "appends to separate files never met")
+  time
 }
 
 fn load_on_closed_files(count: Size, step: Size) -> Duration {
@@ -128,20 +132,22 @@ fn check_crowded_directory() {
 }
 
 // Each kind of call that threads can crowd at, and how often each of them makes it.
-table Crowd        | calls: Size {
-  creates_in_root  | 200_000
-  opens            | 500_000
-  reopens          | 500_000
-  listings         | 300_000
-  renames          | 200_000
-  moves_out        | 200_000
-  moves_in         | 200_000
-  new_directories  | 100_000
-  one_lane         | 200_000
-  appends          | 2_000_000
-  appends_seatless | 2_000_000
-  reads            | 2_000_000
-  allocations      | 20_000
+table Crowd         | calls: Size {
+  creates_in_root   | 200_000
+  opens             | 500_000
+  reopens           | 500_000
+  listings          | 300_000
+  renames           | 200_000
+  moves_out         | 200_000
+  moves_in          | 200_000
+  new_directories   | 100_000
+  one_lane          | 200_000
+  appends           | 2_000_000
+  appends_seatless  | 2_000_000
+  reads             | 2_000_000
+  allocations       | 20_000
+  small_allocations | 20_000
+  small_files       | 200_000
 }
 
 // Where the report has to say that a thread in the crowd lost its time.
@@ -151,8 +157,8 @@ fn Crowd.places(self, thread: Int) -> List<Place> {
     :opens | :listings | :renames | :moves_out | :moves_in => [:directory("/live")]
     :reopens => [:directory("/live"), :file("/live/all")]
     :appends | :reads => [:file("/live/all")]
-    :appends_seatless => [:file("/spare/{8 * thread}")]
-    :allocations => [:group(0)]
+    :appends_seatless => [:file("/spare/{16 * thread}")]
+    :allocations | :small_allocations | :small_files => [:group(0)]
   }
 }
 
@@ -172,15 +178,20 @@ fn Crowd.work(self, edit session: Session, thread: Int) {
     }
     :one_lane => create_and_remove(edit session, own, @calls)
     :appends | :appends_seatless => {
-      file = session.open(if self is :appends { "/live/all" } else { "/spare/{8 * thread}" })
+      file = session.open(if self is :appends { "/live/all" } else { "/spare/{16 * thread}" })
       for _ in 0..@calls { session.append(file, "12345678") }
     }
     :reads => {
       file = session.open("/live/all")
       for _ in 0..@calls { _ = session.read(file) }
     }
-    :allocations => {
-      record = List.filled(10_000, u8(7))
+    :small_files => for _ in 0..@calls {
+      file = session.create(own)
+      session.append(file, [u8(7); 9000])
+      session.remove(own)
+    }
+    :allocations | :small_allocations => {
+      record = List.filled(if self is :allocations { 10_000 } else { 4096 }, u8(7))
       for _ in 0..@calls / 10 {
         file = session.create(own)
         for _ in 0..100 { session.append(file, record) }
@@ -201,7 +212,7 @@ fn move_and_return(session: Session, from: Str, to: Str, times: Size) {
 fn Crowd.set_up(self) -> List<File> {
   var setup = Session.new()
   for path in ["/live", "/spare"] { setup.make_directory(path) }
-  for n in 0..32 { setup.create("/spare/{n}").close() }
+  for n in 0..64 { setup.create("/spare/{n}").close() }
   setup.append(setup.create("/live/all"), "head")
   for thread in 0..threads {
     for path in ["/a{thread}", "/z{thread}"] { setup.make_directory(path) }
@@ -218,7 +229,15 @@ fn Crowd.set_up(self) -> List<File> {
 
 // Returns how long each thread took. Apart, each has a volume to itself.
 fn Crowd.run(self, is_apart: Bool) -> (List<Duration>, Report) {
-  shape = Device { ..device, groups: if self is :allocations { 1 } else { device.groups } }
+  shape = Device {
+    ..device,
+    groups: if self is :allocations | :small_allocations | :small_files {
+      1
+    } else {
+      device.groups
+    },
+  }
+
   with groupfs.Volume = groupfs.format(shape), Times = Stopwatch {} {
     _open = @set_up()
     for _ in 0..16 { _ = Session.new() }
@@ -257,6 +276,7 @@ fn Stopwatch.add(edit self, thread: Int, time: Duration) { @times[thread] = time
 fn Stopwatch.all(self) -> List<Duration> { @times }
 
 // The report has to give each thread between a quarter of the time that it lost, and twice that.
+// Threads that only read lose less than two runs differ by, so they just have to have a row.
 fn Crowd.check_report(self) {
   for _ in 0..tries {
     (apart, _) = @run(is_apart: true)
@@ -268,7 +288,8 @@ fn Crowd.check_report(self) {
       at_places = rows.filter(row => @places(thread).has(row.place))
       (told, lost) = (at_places.sum(row => row.total.ms()), (time - apart[thread]).ms())
       line.add(" {told} of {lost} ms")
-      if not (lost <= 4 * told and told <= 2 * lost) { is_told = false }
+      is_near = self is :opens | :listings | :reads or (lost <= 4 * told and told <= 2 * lost)
+      if at_places.is_empty() or not is_near { is_told = false }
     }
 
     Console.print(line)
@@ -304,6 +325,13 @@ fn check_lone_thread() {
 }
 
 fn main() {
+  if cores.count() < threads {
+    return io.save(
+      "{Env.get("SKIP_FILE") else "tmp/skipped"}",
+      "it takes four cores to time four threads",
+    )
+  }
+
   for crowd in Crowd.all { crowd.check_report() }
   check_lone_thread()
   check_crowded_directory()

@@ -58,12 +58,13 @@ pub inline fn Session.append(edit self, file: File, bytes: [u8]) -> ignorable Si
   require file.id.volume == @root.volume
 
   @appends += 1
-  if @device.latency == 0s and @try_append(file, bytes) is :appended(offset) { return offset }
-  @append_slowly(file, bytes)
-}
+  if @appends < @looks.next
+      and Volume.try_append(@likely_stripe(file.id), file.id, @group, bytes, @may_move())
+        is :appended(offset) {
+    return offset
+  }
 
-inline fn Session.try_append(self, file: File, bytes: [u8]) -> AppendAttempt {
-  Volume.try_append(@likely_stripe(file.id), file.id, @group, bytes, @may_move())
+  @append_slowly(file, bytes)
 }
 
 fn Session.append_slowly(edit self, file: File, bytes: [u8]) -> Size {
@@ -73,14 +74,15 @@ fn Session.append_slowly(edit self, file: File, bytes: [u8]) -> Size {
   }
 
   for _ in 0..quick_tries {
-    match @try_append(file, bytes) {
+    stripe = @likely_stripe(file.id)
+    var timer = @start_append_timer(stripe)
+    attempt = Volume.try_append(stripe, file.id, @group, bytes, @may_move())
+    @sign_in(timer, _ => :file(file.path))
+    match attempt {
       :appended(offset) => return offset
       :needs_blocks => break
       :needs_seat => @find_seat(file.id)
-      :busy => {
-        contents = file.id.contents_in(@likely_stripe(file.id))
-        @wait_until_free(contents, :exclusive, :file(file.path))
-      }
+      :busy => @wait_until_free(file.id.contents_in(stripe), :exclusive, :file(file.path))
     }
   }
 
@@ -136,7 +138,7 @@ fn Session.append_under_lock(edit self, file: File, bytes: [u8]) -> Size {
 // Returns up to `most` of a file's bytes, from offset `at` on. There are fewer if the file ends
 // first.
 pub fn Session.read(self, file: File, at: Size = 0, most: Size = Size.largest()) -> List<u8>
-    uses Volume, tasks {
+    uses Volume, tasks, Clock {
   require file.id.volume == @root.volume
 
   var reading = @start_read(file, at, most)
@@ -158,13 +160,28 @@ pub fn Session.read(self, file: File, at: Size = 0, most: Size = Size.largest())
 }
 
 fn Session.start_read(self, file: File, at: Size, most: Size) -> Reading {
-  visit_contents(file.id, @likely_stripe(file.id), stripe => {
+  var timer = Timer.start()
+  reading = visit_contents(file.id, @likely_stripe(file.id), stripe => {
+    timer.enter(stripe)
     Volume.start_read(stripe, file.id, at, most)
   })
+
+  timer.leave_with_copy(reading.rest.size + 64 * reading.frozen.size)
+  @sign_in(timer, _ => :file(file.path))
+  reading
 }
 
-pub fn File.size(self) -> Size uses Volume {
-  visit_contents(@id, @id.stripe, stripe => Volume.file_size(stripe, @id))
+// There's no session to charge, but it signs in for the sake of the threads that it holds up.
+pub fn File.size(self) -> Size uses Volume, Clock {
+  var timer = Timer.start()
+  size = visit_contents(@id, @id.stripe, stripe => {
+    timer.enter(stripe)
+    Volume.file_size(stripe, @id)
+  })
+
+  timer.leave()
+  for span in timer.spans { _ = Volume.sign_in(span.stripe, span, none) }
+  size
 }
 
 fn Tail.new(offset: Size, blocks: Blocks, capacity: Size, first_bytes: [u8]) -> Tail {

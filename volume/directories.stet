@@ -152,8 +152,11 @@ fn Session.walk(self, names: [Str], depth: Size, mode: Mode) -> Visit {
     }
 
     child = @pass_into(visit.held.id, names[above], visit.entry)
-    visit =
-      @lock_directory(child, if above + 1 == depth { mode } else { :shared }, names, above + 1)
+    next = @lock_directory(child, if above + 1 == depth { mode } else { :shared }, names, above + 1)
+    var timer = Timer.start()
+    timer.enter(visit.held.id.stripe)
+    visit = next
+    @sign_in(timer, _ => :directory(paths.text(names[..above])))
   }
 
   visit

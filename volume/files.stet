@@ -116,7 +116,7 @@ fn Session.add_file(edit self) -> Id {
   for _ in 0..file_stripes_per_lane {
     @nodes_made += 1
     turn = @nodes_made % file_stripes_per_lane
-    stripe = first_file_stripe + @lane * file_stripes_per_lane + turn
+    stripe = first_file_stripe + (@lane * file_stripes_per_lane + turn) % file_stripes
     if Volume.add_file_unless_in_use(stripe) is some(id) { return id }
   }
 

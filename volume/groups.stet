@@ -55,7 +55,10 @@ fn Session.allocate(
 
   claim if succeeds { (result is not none) == (Volume.lend called) }
 
-  held = @lock_group_with_room(blocks) else {
+  var timer = Timer.start()
+  found = @lock_group_with_room(blocks, edit timer)
+  @sign_in(timer, stripe => :group(stripe - first_group_stripe))
+  held = take found else {
     @allocate_across_groups(file, blocks, edit taken)
     return none
   }
@@ -73,7 +76,7 @@ fn Session.allocate(
 
 // Tries the session's own group, and then the others in turn. The session stays with the one that
 // it gets, so threads that have met in a group don't meet again at their next appends.
-fn Session.lock_group_with_room(edit self, blocks: Size) -> Held? {
+fn Session.lock_group_with_room(edit self, blocks: Size, edit timer: Timer) -> Held? {
   claim before Session.lock_group { holds_only_groups_below(0) }
   claim if succeeds and result is none { holds_only_groups_below(0) }
 
@@ -94,7 +97,10 @@ fn Session.lock_group_with_room(edit self, blocks: Size) -> Held? {
   for step in 0..@device.groups {
     group = (@group + step) % @device.groups
     id = @group_id(group)
-    match Volume.try_lock_with_room(id.stripe, id, blocks) {
+    timer.enter(id.stripe)
+    attempt = Volume.try_lock_with_room(id.stripe, id, blocks)
+    timer.leave()
+    match attempt {
       :locked => {
         @group = group
         return Held { id, mode: :exclusive }

@@ -26,6 +26,8 @@ type Reached { directory: Id, parent_share: Held? }
 // One name of a directory, in one lane.
 data Route { lane: Size, parent: Id, name: Str }
 
+fn Session.lane_stripe(self) -> Size { first_lane_stripe + @lane }
+
 // Returns none if the lane doesn't know the way, or a name on it is being recalled.
 fn Session.reach(self, directory: Str) -> Reached? {
   if directory.is_empty() { return Reached { directory: @root, parent_share: none } }

@@ -45,8 +45,12 @@ fn Session.lock_directory(self, id: Id, mode: Mode, names: [Str], depth: Size) -
   claim if succeeds { Volume.unlock never called }
 
   next = names.get(depth)
+  var timer = Timer.start()
+  timer.enter(id.stripe, weight: if mode is :exclusive { 2 } else { 1 })
   if Volume.try_visit(id.stripe, id, mode, next) is some(Found { entry }) {
-    return Visit { held: Held { id, mode }, entry }
+    visit = Visit { held: Held { id, mode }, entry }
+    @sign_in(timer, _ => :directory(paths.text(names[..depth])))
+    return visit
   }
 
   held = @wait_for_lock(id, mode, :directory(paths.text(names[..depth])))

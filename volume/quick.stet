@@ -21,21 +21,31 @@ table Wanted.is_met_by(self, found: Kind?) -> Bool {
 
 // Runs `visit` on a directory while nothing can move it. That returns none if the directory's lock
 // isn't open to `mode`.
-fn Session.visit_quickly<T>(self, path: Str, mode: Mode, visit: fn(Id) -> T?) -> T? {
+fn Session.visit_quickly<T>(
+  self,
+  path: Str,
+  mode: Mode,
+  edit timer: Timer,
+  visit: fn(Id) -> T?,
+) -> T? {
   for _ in 0..quick_tries {
+    timer.enter(@lane_stripe())
     reached = try @reach(path)
     directory = reached.directory
-    if visit(directory) is some(result) { return result }
+    timer.enter(directory.stripe)
+    result = visit(directory)
+    timer.enter(@lane_stripe())
     _ = take reached
-    @wait_for_directory(directory, mode, path)
+    timer.leave()
+    if result is not none { return result }
+    @wait_until_free(directory, mode, known_directory(path))
   }
 
   none
 }
 
-// The path is one that the lane knows, so it has no bad names.
-fn Session.wait_for_directory(self, directory: Id, mode: Mode, path: Str) {
-  @wait_until_free(directory, mode, :directory(paths.text(parse("{path}/"))))
+fn known_directory(path: Str) -> Place {
+  :directory(paths.text(paths.parse("{path}/") else panic("a lane knew a bad path")))
 }
 
 fn Session.create_quickly(edit self, path: Str) -> File? fails Problem {
@@ -61,13 +71,14 @@ fn Session.create_quickly(edit self, path: Str) -> File? fails Problem {
 
   (parent, name) = try paths.split_last(path)
   (file, unnamed) = @new_file(path)
-  var unlinked = some(unnamed)
-  earlier = try @visit_quickly(parent, :exclusive, directory => {
+  var unlinked = some(unnamed), timer = Timer.start()
+  earlier = try @visit_quickly(parent, :exclusive, edit timer, directory => {
     found = try Volume.try_set(directory.stripe, directory, name, :nothing, file.entry())
     if found.entry is none { keep_name(edit unlinked) }
     found
   })
 
+  @sign_in(timer, _ => known_directory(parent))
   if earlier.entry is not none { fail :exists }
   file
 }
@@ -79,31 +90,48 @@ fn keep_name(edit unlinked: Unnamed?) {
 
 fn Session.open_quickly(self, path: Str) -> File? fails Problem {
   (parent, name) = try paths.split_last(path)
-  found = try @visit_quickly(parent, :shared, directory => {
+  var timer = Timer.start()
+  found = try @visit_quickly(parent, :shared, edit timer, directory => {
     Volume.try_look_up(directory.stripe, directory, name)
   })
 
-  open_entry(found.entry else fail :not_found, path)
+  entry = found.entry else {
+    @sign_in(timer, _ => known_directory(parent))
+    fail :not_found
+  }
+
+  timer.enter(entry.id.stripe, weight: 2)
+  file = open_entry(entry, path)
+  @sign_in(timer, stripe => {
+    if stripe == entry.id.stripe { :file(path) } else { known_directory(parent) }
+  })
+
+  file
 }
 
 // Returns whether it removed a file.
 fn Session.remove_quickly(self, path: Str) -> Bool {
   (parent, name) = paths.split_last(path) else return false
-  removed = @visit_quickly(parent, :exclusive, directory => {
+  var timer = Timer.start()
+  removed = @visit_quickly(parent, :exclusive, edit timer, directory => {
     found = try Volume.try_set(directory.stripe, directory, name, :file, none)
     is_file = found.entry?.kind == :file
     some(if is_file { found.entry.map(entry => Unnamed { id: entry.id }) } else { none })
   })
 
+  @sign_in(timer, _ => known_directory(parent))
   removed is some(some(_))
 }
 
 fn Session.list_quickly(self, path: Str) -> List<Listed>? {
   if not path.starts_with("/") { return none }
-  page = try @visit_quickly(if path == "/" { "" } else { path }, :shared, directory => {
+  var timer = Timer.start()
+  page = try @visit_quickly(if path == "/" { "" } else { path }, :shared, edit timer, directory => {
     Volume.try_list(directory.stripe, directory)
   })
 
+  timer.leave_with_copy(64 * (page.slots.size + page.others.size))
+  @sign_in(timer, _ => known_directory(path))
   if page.is_last { page.listing() } else { none }
 }
 

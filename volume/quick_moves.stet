@@ -38,15 +38,15 @@ fn Session.move_quickly(
   at_target: Wanted,
   take successor: Successor = Successor {},
 ) -> Bool {
-  claim before move_within(source, _, wanted, _) {
+  claim before move_within(source, _, wanted, _, _) {
     wanted == at_target and holds_ways_to(source.directory, source.directory)
   }
 
-  claim before move_source_first(source, target, wanted, _) {
+  claim before move_source_first(source, target, wanted, _, _) {
     wanted == at_target and holds_ways_to(source.directory, target.directory)
   }
 
-  claim before move_target_first(source, target, wanted, _) {
+  claim before move_target_first(source, target, wanted, _, _) {
     wanted == at_target and holds_ways_to(source.directory, target.directory)
   }
 
@@ -54,25 +54,32 @@ fn Session.move_quickly(
   (to_parent, new_name) = paths.split_last(to) else return false
   is_source_first = paths.precedes(from_parent, to_parent)
   for _ in 0..quick_tries {
+    var timer = Timer.start()
+    timer.enter(@lane_stripe())
     (source_id, target_id, ways) =
       Volume.hold_ways(first_lane_stripe + @lane, @root, from_parent, to_parent) else return false
     held_ways = HeldWays { ways }
     source = Spot { directory: source_id, name: old_name }
     target = Spot { directory: target_id, name: new_name }
     attempt = if source_id == target_id {
-      move_within(source, new_name, at_target, edit successor)
+      move_within(source, new_name, at_target, edit successor, edit timer)
     } else if is_source_first {
-      move_source_first(source, target, at_target, edit successor)
+      move_source_first(source, target, at_target, edit successor, edit timer)
     } else {
-      move_target_first(source, target, at_target, edit successor)
+      move_target_first(source, target, at_target, edit successor, edit timer)
     }
 
+    timer.enter(@lane_stripe())
     _ = take held_ways  // This comes before a wait, and before a replaced file is freed.
+    @sign_in(timer, stripe => {
+      known_directory(if stripe == source_id.stripe { from_parent } else { to_parent })
+    })
+
     match attempt {
       :moved(_) => return true
       :refused => return false
-      :source_busy => @wait_for_directory(source_id, :exclusive, from_parent)
-      :target_busy => @wait_for_directory(target_id, :exclusive, to_parent)
+      :source_busy => @wait_until_free(source_id, :exclusive, known_directory(from_parent))
+      :target_busy => @wait_until_free(target_id, :exclusive, known_directory(to_parent))
     }
   }
 
@@ -84,10 +91,12 @@ fn move_within(
   new_name: Str,
   at_target: Wanted,
   edit successor: Successor,
+  edit timer: Timer,
 ) -> MoveAttempt {
   claim before Volume.try_move_within(_, _, _, wanted, _) { wanted == at_target }
 
   stripe = source.directory.stripe
+  timer.enter(stripe)
   match Volume.try_move_within(stripe, source, new_name, at_target, successor.entry) {
     :moved(replaced) => settle(replaced, edit successor)
     :refused => :refused
@@ -100,6 +109,7 @@ fn move_source_first(
   target: Spot,
   at_target: Wanted,
   edit successor: Successor,
+  edit timer: Timer,
 ) -> MoveAttempt {
   // Either the file gets the new name and loses the old one, or neither name changes.
   claim if succeeds and result is :moved(_) {
@@ -111,12 +121,16 @@ fn move_source_first(
 
   claim if succeeds and result is not :moved(_) { has_changed_no_name() }
 
+  timer.enter(source.directory.stripe)
   (held, moved) = source.try_lock() else return :source_busy
   if moved?.kind != :file { return :refused }
+  timer.enter(target.directory.stripe)
   replaced = target.try_set(at_target, moved) else return :target_busy
   if not at_target.is_met_by(replaced.entry?.kind) { return :refused }
   _second_half = source.owe_change(held, successor.entry)
-  settle(replaced.entry, edit successor)
+  attempt = settle(replaced.entry, edit successor)
+  timer.enter(source.directory.stripe)
+  attempt
 }
 
 fn move_target_first(
@@ -124,6 +138,7 @@ fn move_target_first(
   target: Spot,
   at_target: Wanted,
   edit successor: Successor,
+  edit timer: Timer,
 ) -> MoveAttempt {
   claim if succeeds and result is :moved(_) {
     source.was_set(:file, old successor.entry)
@@ -135,12 +150,16 @@ fn move_target_first(
 
   claim if succeeds and result is not :moved(_) { has_changed_no_name() }
 
+  timer.enter(target.directory.stripe)
   (held, replaced) = target.try_lock() else return :target_busy
   if not at_target.is_met_by(replaced?.kind) { return :refused }
+  timer.enter(source.directory.stripe)
   moved = source.try_set(:file, successor.entry) else return :source_busy
   if moved.entry?.kind != :file { return :refused }
   _second_half = target.owe_change(held, moved.entry)
-  settle(replaced, edit successor)
+  attempt = settle(replaced, edit successor)
+  timer.enter(target.directory.stripe)
+  attempt
 }
 
 // Accounts for the name that a move has given, and the one that it has taken away.

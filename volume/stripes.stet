@@ -17,10 +17,11 @@ const first_lane_stripe = first_directory_stripe + directory_stripes
 const lanes = 16
 type LaneSet = u16
 
-// Each lane has stripes of its own for the files that it makes.
+// Each lane makes its files in a run of these stripes, which it shares with one other lane. With
+// half as many in a run, a reader of rotated files would more often hold up an append.
 const first_file_stripe = first_lane_stripe + lanes
-const file_stripes_per_lane = 8
-const file_stripes = lanes * file_stripes_per_lane
+const file_stripes_per_lane = 16
+const file_stripes = 128
 
 // Each group is the only node in its stripe.
 const first_group_stripe = first_file_stripe + file_stripes
@@ -51,12 +52,15 @@ pub port type Stripe {
   waits_opened: Size = 0,
   open_waits: Map<Size, report.RowKey> = Map(),
   waits: Tally = Tally.new(),
+  visitors: Visitors = Visitors {},
 
   // This keeps neighboring latches on different cache lines, which is up to eight times as fast.
   _padding: [u8; 128] = [0; 128],
 }
   // No other step loses the record of a wait.
-  claim every pub method except [record_wait, take_waits] { identical(@waits, old @waits) }
+  claim every pub method except [record_wait, add_sample, take_waits] {
+    identical(@waits, old @waits)
+  }
   claim every pub method except [open_wait, record_wait] { identical(@open_waits, old @open_waits) }
   // No other step changes what a name stands for.
   claim every pub method except [
@@ -147,6 +151,7 @@ internal fn Stripe.start_session(edit self, _stripe: Int) -> Session {
   // Sessions start in different groups, and at different points of the round of stripes.
   Session {
     name: "session {number}",
+    number,
     device: @device,
     root: Id { volume: @volume, stripe: root_stripe, slot: 0 },
     lane: number % lanes,
