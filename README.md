@@ -116,7 +116,8 @@ such a row if it was seen at a latch together with another, so a slow or a lone 
   make or free a file, or that follow the taking of a lock, aren't timed either.
 - **Neighbors.** Separate directories can share a latch, and so can a file that's being appended to
   and one that's being opened or read. Each thread's row then has the place that it asked for.
-  Sessions in one lane meet at `directory /`.
+  Sessions in one lane meet at `directory /`. The runtime has 256 latches, so on a device with more
+  than 48 groups, the later ones share theirs with other things, and those meetings aren't seen.
 
 ## Speed
 
@@ -190,7 +191,9 @@ claims on whole calls are in volume/proved.stet, and the terms that claims use a
 
 **Bytes and blocks**
 - An append that succeeds adds all of its bytes to the end of its file, in one step, and one that
-  fails adds none. No other step changes a file's bytes, until its last reference is given up.
+  fails adds none. No other step changes a file's bytes, until its last reference is given up, but
+  for a move to another seat. That takes all of its bytes and blocks, while its lock is free, and
+  puts the same ones down.
 - A group's record starts with every block free, gives out only free ones, and counts them exactly.
 - No step loses a block or gives one a second owner, whether it's free, in a file or spare. A thread
   that takes blocks out in one step hands them to the file or to their group before it returns.
@@ -198,10 +201,17 @@ claims on whole calls are in volume/proved.stet, and the terms that claims use a
   them. A locked group is only found short once it has taken back every listed borrower's spare
   blocks.
 
+**Seats**
+- A one-step append only goes ahead in its file's own seat, unless its session is pausing between
+  moves. A file is only moved to a seat that was found free, and only loses one by its own move or
+  its last close.
+
 **The report**
 - Appends and calls on paths have just two ways to wait for a lock, and each records its wait once,
   under the thread's name, even if it's canceled. No step loses a record, and the report counts
-  each one once.
+  each one once. Estimates never change those counts.
+- A timed step is only taken for a meeting if a tick after its start was already signed in for at
+  that stripe. Only a meeting starts an estimate's row.
 
 ## What's only tested
 
@@ -217,7 +227,10 @@ claims on whole calls are in volume/proved.stet, and the terms that claims use a
 - Reading, listing, an append's offset, `usage`, and the other refusals, against plain models.
 - That appends to separate files overlap, that one gets through if the idle groups have room for it,
   and which group a session is steered to.
+- That each of up to 64 open files finds a seat, and that a file is found again after it has moved.
 - That a call which keeps being overtaken gets its turn, and the report's places and times.
+- Which steps are timed, how close the estimates are, and that a lone thread has no row.
+  test/waits.stet times real threads for those, and for appends at full speed.
 
 ## What's checked at run time
 
@@ -225,6 +238,7 @@ A panic stops each of these, and the claims above are about the steps that get p
 
 - A block is freed twice, or an append's extents aren't the blocks that it took.
 - The ordinary way adds a name that has changed since it looked.
+- A file's contents are moved onto another's.
 - A slot is given to two nodes, or a directory is discarded with names in it.
 - A wait is recorded twice, or two waits get one number.
 - A session or a file is used with another volume. That can end the whole program.

@@ -67,11 +67,17 @@ internal fn Tally.add_all(edit self, other: Tally) {
 internal fn Tally.add_sample(edit self, thread: Str, place: Place, sample: Sample) {
   claim identical(@rows, old @rows)
 
+  // A meeting always gets a row, under the thread's name, and nothing else starts one.
+  claim every key: RowKey {
+    @estimates.has(key)
+      == ((old @estimates).has(key) or (sample.is_meeting and key.0 == thread and key.1 == place))
+  }
+
   Sample { start, wait, weight, is_meeting } = sample
-  key: RowKey = (thread, place)
-  if not is_meeting and not @estimates.has(key) { return }
+  row: RowKey = (thread, place)
+  if not is_meeting and not @estimates.has(row) { return }
   estimate = Estimate { count: 1, total: wait * weight, longest: wait, start, end: start + wait }
-  add_estimate(edit @estimates, key, estimate)
+  add_estimate(edit @estimates, row, estimate)
 }
 
 fn add_estimate(edit estimates: Map<RowKey, Estimate>, take key: RowKey, more: Estimate) {

@@ -37,6 +37,10 @@ spec fn Inode.owners(self, block: Block) -> Int {
     + @loose.count(blocks => blocks.has(block))
 }
 
+spec fn Luggage.owners(self, block: Block) -> Int {
+  @frozen.count(extent => extent.blocks.has(block)) + Int(@tail.blocks.has(block))
+}
+
 // Whether the stripe has the blocks that it had, apart from those in `freed`.
 spec fn Stripe.has_only_freed(self, was: Stripe, freed: Freed?) -> Bool {
   every block: Block {

@@ -29,3 +29,10 @@ spec fn block_count(runs: [Blocks]) -> Int { runs.sum(blocks => blocks.run.count
 spec fn has_appended() -> Bool {
   Volume.try_append returned :appended(_) or Volume.finish_append returned _
 }
+
+// Stands for the slot that a file's contents have, if they're in this stripe.
+spec fn Stripe.slot_for(self, file: Id) -> Id {
+  if file.stripe == @number { file } else { Id { ..file, slot: guest_slot } }
+}
+
+spec fn Luggage.bytes(self) -> [u8] { frozen_bytes(@frozen) + @tail.bytes() }

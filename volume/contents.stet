@@ -57,6 +57,7 @@ pub inline fn Session.append(edit self, file: File, bytes: [u8]) -> ignorable Si
     uses Volume, tasks, Clock {
   require file.id.volume == @root.volume
 
+  // With latency, a session never sets its next look, so it always goes the slow way.
   @appends += 1
   if @appends < @looks.next
       and Volume.try_append(@likely_stripe(file.id), file.id, @group, bytes, @may_move())
@@ -243,19 +244,16 @@ internal fn Stripe.try_append(
   bytes: [u8],
   wants_seat: Bool,
 ) -> AppendAttempt {
-  spec found = (old self).contents_of(file)
+  spec contents = (old self).slot_for(file)
 
-  claim @has_only_appended(
-    old self,
-    found else file,
-    if result is :appended(_) { bytes } else { [] },
-  )
+  claim @has_only_appended(old self, contents, if result is :appended(_) { bytes } else { [] })
   claim if result is not :needs_seat {
-    found is some(id) and (result is :busy) == not (old self).is_open(id, :exclusive)
+    (result is :busy) == not (old self).is_open(contents, :exclusive)
   }
 
   // It only goes on where the file's contents are, and in the file's own seat if it's asked to.
-  claim (result is :needs_seat) == (found is none or (wants_seat and not @is_seated(file)))
+  claim (result is :needs_seat)
+    == (not (old self).has_contents(file) or (wants_seat and not @is_seated(file)))
 
   @check_volume(file)
   if not @is_seated(file) and (not @has_contents(file) or (not @sit(file) and wants_seat)) {

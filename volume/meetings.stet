@@ -119,6 +119,16 @@ fn Span.sample(self, lost_ticks: Int, is_meeting: Bool) -> report.Sample {
 
 // Returns what the span lost to other threads, if anything.
 internal fn Stripe.sign_in(edit self, _stripe: Int, span: Span, session: Size?) -> report.Sample? {
+  // It's a meeting just if an earlier sign-in was for a tick after this span began, unless both
+  // were copying. The charge is never for longer than the span.
+  claim @visitors.last == max(old @visitors.last, span.end)
+  claim (result?.is_meeting == true)
+    == (span.start
+      < if span.is_copying { old @visitors.last_not_copying } else { old @visitors.last })
+  claim if result is some(sample) and 0 <= span.start < span.end < 1 << 50 {
+    0 < sample.wait.micros() <= (span.end - span.start) * tick_micros
+  }
+
   seen = @visitors
   others = if span.is_copying { seen.last_not_copying } else { seen.last }
   stranger = if session == seen.session { seen.last_of_another } else { seen.last }

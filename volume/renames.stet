@@ -29,6 +29,11 @@ pub fn Session.rename(self, from: Str, to: Str, existing: Existing = :replace) f
     if move.target.entry is some(replaced) { existing is :replace and replaced.kind == moved.kind }
   }
 
+  // It still has all of its locks when it commits.
+  claim before Move.commit {
+    after Session.lock_move returned _ { locks_held() == 0 }
+  }
+
   at_target: Wanted = if existing is :replace { :file_or_nothing } else { :nothing }
   if @move_quickly(from, to, at_target) { return }
   source = parse(from)

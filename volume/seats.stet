@@ -27,7 +27,7 @@ unique type Pinned { id: Id } cleanup unpin(id)
 fn unpin(contents: Id) { Volume.unpin(contents.stripe, contents) }
 
 // Where the session last found a file's contents. It never hears of a close, so this is a guess,
-// and a stripe says if it's wrong. It's kept by home and slot, as a Map would slow appends by 3%.
+// and a stripe says if it's wrong. It's kept by home and slot, since a Map would slow each append.
 inline fn Session.likely_stripe(self, file: Id) -> Size {
   slots = @last_found.get(file.stripe) else return file.stripe
   if slots.get(file.slot) is some(some(stripe)) { stripe } else { file.stripe }
@@ -59,6 +59,17 @@ fn Session.move_to_free_seat(edit self, file: Id) -> Size? {
 
 // Moves a file's contents away or home, in one step. Returns false if another thread is in the way.
 fn move_contents(file: Id, from: Size, to: Size) -> Bool {
+  // What leaves one stripe goes into the other, once, and only after that was found to have room.
+  claim Volume.send_off.calls.size <= 1 and Volume.take_in.calls.size <= 1
+  claim after Volume.send_off returned some(_) { Volume.take_in called }
+  claim before Volume.take_in(stripe, id, luggage) {
+    Volume.can_take_in(stripe, file) returned true
+      and id == file
+      and any Volume.send_off(_, sent, sent_to) returned some(packed) {
+        sent == file and sent_to == stripe and identical(packed, luggage)
+      }
+  }
+
   atomic Volume[from, to] {
     if not Volume.can_take_in(to, file) { return false }
     Volume.take_in(to, file, Volume.send_off(from, file, to) else return false)
@@ -117,11 +128,35 @@ internal fn Stripe.take_seat(edit self, _stripe: Int, file: Id) -> Size? {
 }
 
 internal fn Stripe.can_take_in(self, _stripe: Int, file: Id) -> Bool {
+  claim if file.stripe != @number { result == (@seated is none) }
+
   if file.stripe == @number { @inode(file).handles == 1 } else { @seated is none }
 }
 
 // Spare blocks stay behind, where their group will look for them.
 internal fn Stripe.send_off(edit self, _stripe: Int, file: Id, to: Size) -> Luggage? {
+  spec from = (old self).slot_for(file)
+
+  // The file's bytes and blocks all leave with it, or none do, and nobody has its lock.
+  claim if result is some(luggage) {
+    (old self).has_contents(file)
+      and (old self).is_open(from, :exclusive)
+      and luggage.bytes() == (old self).bytes_in(from.slot)
+      and every slot: Size {
+        @bytes_in(slot) == if slot == from.slot { [] } else { (old self).bytes_in(slot) }
+      }
+  } else {
+    identical(self, old self)
+  }
+
+  claim if result is some(luggage) {
+    every block: Block {
+      @owners(block) + luggage.owners(block) == (old self).owners(block)
+    }
+  }
+
+  claim @seated == old @seated or ((old self).is_seated(file) and @seated is none)
+
   contents = try @contents_of(file)
   if not @node(contents).lock.is_idle() or @inode(contents).pins > 0 { return none }
   @stand(file)
@@ -132,6 +167,16 @@ internal fn Stripe.send_off(edit self, _stripe: Int, file: Id, to: Size) -> Lugg
 }
 
 internal fn Stripe.take_in(edit self, _stripe: Int, file: Id, take luggage: Luggage) {
+  spec to = (old self).slot_for(file)
+
+  claim (old self).bytes_in(to.slot) == []
+    and @has_only_appended(old self, to, (old luggage).bytes())
+  claim every block: Block {
+    @owners(block) == (old self).owners(block) + (old luggage).owners(block)
+  }
+
+  claim if file.stripe == @number { @seated == old @seated } else { @is_seated(file) }
+
   if file.stripe == @number { @inode(file).away = none } else { @seated = file.file_number() }
   edit inode = @inode(file.contents_in(@number))
   if not inode.frozen.is_empty() or inode.tail.used > 0 or inode.tail.blocks.run.count > 0 {

@@ -93,6 +93,10 @@ pub port type Stripe {
   claim every pub method except [add_node, try_append, finish_append, release, send_off, take_in] {
     every slot: Size { @bytes_in(slot) == (old self).bytes_in(slot) }
   }
+  // No other step takes a seat from the file that has it.
+  claim every pub method except [release, send_off, take_in] {
+    old @seated is none or @seated == old @seated
+  }
   // No step leaves a thread in line for a lock that it could have.
   claim every pub method {
     if (old self).has_settled_locks() { @has_settled_locks() }
