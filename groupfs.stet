@@ -127,7 +127,8 @@ pub fn take_wait_report() -> Report uses Volume {
   all.report()
 }
 
-// One thread's way into the volume. `group` is where it will look for blocks first.
+// One thread's way into the volume. `group` is where it will look for blocks first. `calls` counts
+// its appends, creates, rotations and allocations.
 pub unique type Session {
   pub readonly name: Text,
   number: Size,
@@ -136,7 +137,7 @@ pub unique type Session {
   lane: Size,
   pub readonly group: Size,
   nodes_made: Size,
-  appends: Size = 0,
+  calls: Size = 0,
   next_move: Size = 0,
   looks: Looks = Looks {},
   last_found: List<List<u8?>> = [],

@@ -57,9 +57,9 @@ pub inline fn Session.append(edit self, file: File, bytes: [u8]) -> ignorable Si
     uses Volume, tasks, Clock {
   require file.id.volume == @root.volume
 
-  // With latency, a session never sets its next look, so it always goes the slow way.
-  @appends += 1
-  if @appends < @looks.next
+  @calls += 1
+  if @device.latency == 0s
+      and @calls < @looks.next
       and Volume.try_append(@likely_stripe(file.id), file.id, @group, bytes, @may_move())
         is :appended(offset) {
     return offset

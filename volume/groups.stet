@@ -55,7 +55,7 @@ fn Session.allocate(
 
   claim if succeeds { (result is not none) == (Volume.lend called) }
 
-  var timer = Timer.start()
+  var timer = @start_timer()
   found = @lock_group_with_room(blocks, edit timer)
   @sign_in(timer, stripe => :group(stripe - first_group_stripe))
   held = take found else {

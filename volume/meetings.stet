@@ -23,7 +23,7 @@ const windows_per_round = 61
 // A step is close behind another that signed in fewer than this many ticks before it.
 const close_behind = 2
 
-// The most appends that a session makes between two looks at the clock.
+// The most calls that a session makes between two looks at the clock.
 const max_stride = 256
 
 // A step that only reads, and copies more than this, spends most of its time on the copy.
@@ -33,7 +33,7 @@ const short_copy = 512
 type Timer { is_on: Bool, current: Span? = none, spans: List<Span> = [] }
 
 // An append is too quick to look at the clock for a window, so a session only does that about once
-// in a tick. `next` is the number of the append that will, and `tick` is what the last one saw.
+// in a tick. `next` is the number of the call that will, and `tick` is what the last one saw.
 type Looks { next: Size = 0, stride: Size = 1, tick: Int = 0 }
 
 // Some steps at one stripe, with the last ticks before they began and ended. If they were copying,
@@ -59,8 +59,14 @@ fn is_in_window(tick: Int) -> Bool { ticks_into_round(tick) < window_ticks }
 
 inline fn Timer.start() -> Timer { Timer { is_on: is_in_window(tick_now()) } }
 
-// Returns a timer that has entered `stripe`, and sets when the session's appends will look next.
-fn Session.start_append_timer(edit self, stripe: Size) -> Timer {
+// The same, for a call that can keep count, and so seldom has to look at the clock.
+inline fn Session.start_timer(edit self) -> Timer {
+  @calls += 1
+  Timer { is_on: @calls >= @looks.next and @look() }
+}
+
+// Returns whether a window is open, and sets when the session will look next.
+fn Session.look(edit self) -> Bool {
   tick = tick_now()
   stride = if tick == @looks.tick {
     min(@looks.stride * 2, max_stride)
@@ -68,9 +74,14 @@ fn Session.start_append_timer(edit self, stripe: Size) -> Timer {
     @looks.stride.ceil_div(2)
   }
 
-  is_on = is_in_window(tick)
-  @looks = Looks { next: @appends + if is_on { 0 } else { stride }, stride, tick }
-  Timer { is_on, current: if is_on { Span { stripe, start: tick, end: tick } } else { none } }
+  @looks = Looks { next: if is_in_window(tick) { 0 } else { @calls + stride }, stride, tick }
+  is_in_window(tick)
+}
+
+// Starts the timer of an append's step, and enters its stripe with no second look.
+fn Session.start_append_timer(edit self, stripe: Size) -> Timer {
+  if @calls < @looks.next or not @look() { return Timer { is_on: false } }
+  Timer { is_on: true, current: Span { stripe, start: @looks.tick, end: @looks.tick } }
 }
 
 // Says that the next steps are at a stripe. Neither this nor `leave` visits the volume, so they may

@@ -161,6 +161,6 @@ test "appends look at the clock about once in a tick, and find the window as it 
       for _ in 0..per_tick { session.append(file, "x") }
     }
 
-    expect session.looks.next <= session.appends
+    expect session.looks.next <= session.calls
   }
 }

@@ -71,7 +71,7 @@ fn Session.create_quickly(edit self, path: Str) -> File? fails Problem {
 
   (parent, name) = try paths.split_last(path)
   (file, unnamed) = @new_file(path)
-  var unlinked = some(unnamed), timer = Timer.start()
+  var unlinked = some(unnamed), timer = @start_timer()
   earlier = try @visit_quickly(parent, :exclusive, edit timer, directory => {
     found = try Volume.try_set(directory.stripe, directory, name, :nothing, file.entry())
     if found.entry is none { keep_name(edit unlinked) }

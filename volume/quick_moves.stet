@@ -27,7 +27,8 @@ fn release_ways(ways: Ways) { Volume.release_ways(ways.lane_stripe, ways) }
 fn Session.rotate_quickly(edit self, path: Str, to: Str) -> File? {
   (file, unnamed) = @new_file(path)
   successor = Successor { entry: file.entry(), unlinked: unnamed }
-  if @move_quickly(path, to, :nothing, successor) { file } else { none }
+  may_be_timed = @start_timer().is_on
+  if @move_quickly(path, to, :nothing, successor, may_be_timed) { file } else { none }
 }
 
 // Returns whether it moved a file. `at_target` is what the new name has to stand for.
@@ -37,6 +38,7 @@ fn Session.move_quickly(
   to: Str,
   at_target: Wanted,
   take successor: Successor = Successor {},
+  may_be_timed: Bool = true,
 ) -> Bool {
   claim before move_within(source, _, wanted, _, _) {
     wanted == at_target and holds_ways_to(source.directory, source.directory)
@@ -54,7 +56,7 @@ fn Session.move_quickly(
   (to_parent, new_name) = paths.split_last(to) else return false
   is_source_first = paths.precedes(from_parent, to_parent)
   for _ in 0..quick_tries {
-    var timer = Timer.start()
+    var timer = if may_be_timed { Timer.start() } else { Timer { is_on: false } }
     timer.enter(@lane_stripe())
     (source_id, target_id, ways) =
       Volume.hold_ways(first_lane_stripe + @lane, @root, from_parent, to_parent) else return false

@@ -12,11 +12,11 @@ part of groupfs
 // Each file stripe keeps this slot for the contents of a file that's away from home.
 const guest_slot = 0
 
-// A move costs about as much as this many appends, so a session makes that many before its next.
-const appends_between_moves = 8
+// A move costs about as much as this many appends, so a session waits that long before its next.
+const calls_between_moves = 8
 
-// If it has found every seat taken, it makes this many.
-const appends_between_searches = 4096
+// If it has found every seat taken, it waits for this many calls.
+const calls_between_searches = 4096
 
 // A file's bytes and blocks, on their way to another stripe.
 type Luggage { frozen: List<Extent>, tail: Tail }
@@ -33,7 +33,7 @@ inline fn Session.likely_stripe(self, file: Id) -> Size {
   if slots.get(file.slot) is some(some(stripe)) { stripe } else { file.stripe }
 }
 
-fn Session.may_move(self) -> Bool { @appends >= @next_move }
+fn Session.may_move(self) -> Bool { @calls >= @next_move }
 
 // Finds a file's contents, and gets them a seat if it can.
 fn Session.find_seat(edit self, file: Id) {
@@ -49,11 +49,11 @@ fn Session.move_to_free_seat(edit self, file: Id) -> Size? {
   for _ in 0..file_stripes {
     stripe = @next_file_stripe()
     if stripe == file.stripe or not Volume.can_take_in(stripe, file) { continue }
-    @next_move = @appends + appends_between_moves
+    @next_move = @calls + calls_between_moves
     return if move_contents(file, file.stripe, stripe) { stripe } else { none }
   }
 
-  @next_move = @appends + appends_between_searches
+  @next_move = @calls + calls_between_searches
   none
 }
 

@@ -101,7 +101,7 @@ test "files share a latch while every seat is taken, and part again once some ar
   expect file.stripe() == first_file_stripe
 
   others.clear()
-  for _ in 0..appends_between_searches { session.append(file, "") }
+  for _ in 0..calls_between_searches { session.append(file, "") }
   expect file.stripe() != first_file_stripe and file.size() == 1
 }
 
