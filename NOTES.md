@@ -31,7 +31,7 @@ None.
 - An append may take its blocks from several groups, which it holds together. If the idle ones are
   short, it waits for each group in turn and may hold up others, so that `no_space` stays exact.
 - If another open file has the seat at a file's own latch, an append moves the file to a free one,
-  provided that it isn't locked. A session moves at most one file in 8 appends, and after finding
+  provided that it isn't locked. A session moves at most one file in 8 calls, and after finding
   no seat free it looks again in 4,096. Until then the two files share the latch.
 - Sessions start in the groups in turn, and stay in the last one that they were steered to.
 - The device's latency is paid once for each read and each append, and once more when an append

@@ -103,14 +103,14 @@ An estimate's total stands for all of the thread's meetings there, and is never 
 in which they were seen. The other two figures are of the waits that were caught. A thread only gets
 such a row if it was seen at a latch together with another, so a slow or a lone thread has none.
 
-- **How close it is.** In test/waits.stet, crowds that change something are given from a half to all
-  of the time that they lost. Crowds that only read lose little, and may be given a fifth of that,
+- **How close it is.** In test/waits.stet, crowds that change something are given from two fifths to
+  all of the time that they lost. Crowds that only read lose little, and may be given a tenth of it,
   or three times as much. A thread that loses its core in a crowd is charged for that time too.
 - **How many meetings can go unseen.** Steps are timed for 128 µs in every 7.8 ms, and a meeting is
   caught if it lasts past a tick of 16 µs. That's one catch for each millisecond lost, or one in
   10,000 meetings of 100 ns. So 50,000 of those go unseen less than once in a hundred times, if
   they're spread out. A crowd that's over within 7.8 ms can go unseen however thick it is, which is
-  up to about 100,000 meetings. A session may also make 256 appends before it notices a window.
+  up to about 100,000 meetings. A session may also miss a window by up to 256 calls.
 - **What isn't timed.** `close` and `size` have no session to charge, so an open is counted twice to
   stand for its close, and `size` only shows in the rows of those that it holds up. The steps that
   make or free a file, or that follow the taking of a lock, aren't timed either.
@@ -122,29 +122,31 @@ such a row if it was seen at a latch together with another, so a slow or a lone 
 ## Speed
 
 bench/desk.stet runs a trading desk's day: 64 million records, with rotations, markers and a reader,
-on 16 groups of 32 MiB. On four cores, with the figures from before it was tuned in brackets:
+on 16 groups of 32 MiB. On four cores, with the figures from before seats and estimates in brackets:
 
-| Capture threads | 1 record in 50 is quiet | 1 in 4 is quiet | Peak memory, at 1 in 50 |
-|-:|-:|-:|-:|
-| 1 | 4.5 s (33) | 8.8 s (46) | 27 MiB (36) |
-| 4 | 1.4 s (3.9) | 2.5 s (9.6) | 84 MiB (136) |
-| 16 | 1.1 s (14) | 2.3 s (80) | 329 MiB (543) |
+| Capture threads | The day | Peak memory |
+|-:|-:|-:|
+| 1 | 3.85 s (3.58) | under 33 MB (the same) |
+| 4 | 1.26 s (1.33) | 86 MB (88) |
+| 16 | 1.39 s (1.54) | 338 MB (342) |
 
 Most of the time goes to each append's one latch, and to cache lines that the reader has had. So one
 thread's time varies by a third, with which cores it and the reader get. Most of the memory is the
 files' own bytes, since the device only has memory behind the blocks that are in use.
 
-From bench/main.stet, with no latency, in millions of calls a second:
+From bench/main.stet, with no latency, in millions of calls a second. These vary by a third between
+runs, and the brackets are as above:
 
 | Load | 1 thread | 4 threads |
 |-|-:|-:|
-| Append 64 bytes, a file each | 100 | 145 |
-| Append 4 KiB, a file each | 4 | 7.8 |
-| Append 64 bytes, one file | 80 | 15 |
-| Create or remove, a directory each | 10 | 24 |
-| Create or remove, one directory | 10 | 3.5 |
-| Rotate or remove, directories each | 6.5 | 16 |
+| Append 64 bytes, a file each | 68 (88) | 89 (101) |
+| Append 4 KiB, a file each | 3.9 (4.0) | 6.5 (6.6) |
+| Append 64 bytes, one file | 63 (75) | 9.1 (9.5) |
+| Create or remove, a directory each | 7.2 (6.5) | 11.6 (13.3) |
+| Create or remove, one directory | 7.5 (6.6) | 3.0 (3.2) |
+| Rotate or remove, directories each | 3.9 (5.7) | 7.6 (8.7) |
 
+For the estimates' sake, a call that can't change its session reads the clock, which takes 30 ns.
 A program with a single thread pays almost nothing for latches. Making, moving or removing a
 directory always passes the root's latch, so those calls don't get faster with more threads.
 
