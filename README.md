@@ -204,9 +204,8 @@ claims on whole calls are in volume/proved.stet, and the terms that claims use a
   blocks.
 
 **Seats**
-- A one-step append only goes ahead in its file's own seat, unless its session is pausing between
-  moves. A file is only moved to a seat that was found free, and only loses one by its own move or
-  its last close.
+- A one-step append only goes ahead in its file's own seat, unless its session waives that. A file
+  is only moved to a seat that was found free, and only loses one by its own move or last close.
 
 **The report**
 - Appends and calls on paths have just two ways to wait for a lock, and each records its wait once,
@@ -229,7 +228,8 @@ claims on whole calls are in volume/proved.stet, and the terms that claims use a
 - Reading, listing, an append's offset, `usage`, and the other refusals, against plain models.
 - That appends to separate files overlap, that one gets through if the idle groups have room for it,
   and which group a session is steered to.
-- That each of up to 64 open files finds a seat, and that a file is found again after it has moved.
+- That each of up to 64 open files finds a seat, that a session only waives one while it pauses
+  between moves, and that a file is found again after it has moved.
 - That a call which keeps being overtaken gets its turn, and the report's places and times.
 - Which steps are timed, how close the estimates are, and that a lone thread has no row.
   test/waits.stet times real threads for those, and for appends at full speed.

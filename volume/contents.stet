@@ -274,6 +274,7 @@ internal fn Stripe.try_append(
 
 // Returns the file's contents, which it locks if it also says where they end, and otherwise pins.
 internal fn Stripe.try_lock_file(edit self, stripe: Int, file: Id) -> (Id, Ending?)? {
+  claim (result is not none) == (old self).has_contents(file)
   claim if result is some((id, ending)) {
     (old self).contents_of(file) == id
       and (ending is not none) == (old self).is_open(id, :exclusive)
