@@ -103,9 +103,10 @@ An estimate's total stands for all of the thread's meetings there, and is never 
 in which they were seen. The other two figures are of the waits that were caught. A thread only gets
 such a row if it was seen at a latch together with another, so a slow or a lone thread has none.
 
-- **How close it is.** In test/waits.stet, crowds that change something are given from two fifths to
-  all of the time that they lost. Crowds that only read lose little, and may be given a tenth of it,
-  or three times as much. A thread that loses its core in a crowd is charged for that time too.
+- **How close it is.** In test/waits.stet, crowds that change something get from two fifths to all
+  of the time that they lost. Crowds that only read lose little, and may get a tenth of it, or three
+  times as much. A thread that loses its core in a crowd is charged for that time too. So while
+  other programs have the cores, a crowd of under a second may get a tenth of its time, or twice it.
 - **How many meetings can go unseen.** Steps are timed for 128 µs in every 7.8 ms, and a meeting is
   caught if it lasts past a tick of 16 µs. That's one catch for each millisecond lost, or one in
   10,000 meetings of 100 ns. So 50,000 of those go unseen less than once in a hundred times, if

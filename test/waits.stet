@@ -332,7 +332,6 @@ fn main() {
     )
   }
 
-  for crowd in Crowd.all { crowd.check_report() }
   check_lone_thread()
   check_crowded_directory()
   for (count, step) in [(64, 8), (1000, 128), (1000, 256)] {
@@ -350,4 +349,7 @@ fn main() {
       with groupfs.Volume = groupfs.format(device) { load_among_open_files(32, keeps_all) }
     })
   }
+
+  // These need the cores to themselves, so they come when the other script has had time to end.
+  for crowd in Crowd.all { crowd.check_report() }
 }
