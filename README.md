@@ -82,9 +82,9 @@ microseconds for a directory may show too:
   no blocks. Otherwise it locks its file and tries its session's group, and moves on to another if
   that's busy or too full. If no one group has room, or the one that it waited for has filled up, it
   gathers blocks from the idle groups. If those are short too, it waits for each in rising order.
-- **A seat** gives an open file a latch that no other file is appended to under. There are 128, and a
+- **A seat** gives an open file a latch that no other file is appended to under. There are 128. A
   file takes one when it's appended to and keeps it until it's closed, whoever made it. If more than
-  128 open files have been appended to, the rest share latches with those.
+  128 open files have been appended to, the rest share latches, and the report shows who met there.
 - **A group** on a device with no latency lends a growing file up to 32 KiB ahead. Those blocks
   count as free until they're written, and the group takes them back if it runs short.
 
