@@ -31,7 +31,13 @@ fn between(text: Str, start: Str, end: Str) -> Str? {
 fn add_package(program: Path, instructions: Str) {
   check(instructions.contains("`stet add DIR desk/groupfs`"), "README.md says how to add it")
   check(instructions.contains("`{grants}`"), "README.md gives the two grants")
-  _ = run("stet add {exec.any_argument(io.real_path("."))} desk/groupfs", program)
+  advice = run("stet add {exec.any_argument(io.real_path("."))} desk/groupfs", program)
+  Console.print(advice)
+
+  // A build only needs grants for the calls that it makes, but this advice covers all of them.
+  asked = advice.split('`').filter(quoted => quoted.starts_with("may "))
+  check(asked == ["may use Clock, tasks"], "it asks for tasks and the clock, and for nothing else")
+  check(not advice.lower_ascii().contains("trust"), "it doesn't ask to be trusted")
 
   // The package's entry is the last thing in the file.
   io.append_lines("{program}/package.stet", "  {grants}\n")
@@ -61,7 +67,13 @@ fn is_report(lines: [Str]) -> Bool {
       and lines[1..].all(row => row.starts_with("capture ")))
 }
 
+fn check_cases(program: Path) {
+  cases = io.read_text("test/new_program/cases.stet")
+  Console.print(build_and_run(program, cases.replace("import groupfs", "import desk/groupfs")))
+}
+
 fn main() {
+  _turn = io.lock("test/")  // The scripts take turns, since some of them time every core.
   readme = io.read_text("README.md")
   instructions = between(readme, "## Using it\n", "\n## ") else panic("README.md lost a section")
   io.with_temp_folder(folder => {
@@ -69,5 +81,6 @@ fn main() {
     program: Path = "{folder}/desk"
     add_package(program, instructions)
     check_example(program, instructions)
+    check_cases(program)
   })
 }

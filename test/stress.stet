@@ -2,6 +2,7 @@
 
 import cores
 import groupfs { Device, Session }
+import io
 import random
 import tasks
 
@@ -259,6 +260,7 @@ fn fill_the_device(device: Device) {
 }
 
 fn main() {
+  _turn = io.lock("test/")  // The scripts take turns, since some of them time every core.
   with groupfs.Volume = groupfs.format() { shuffle_directories() }
   with groupfs.Volume = groupfs.format() { race_to_create() }
   with groupfs.Volume = groupfs.format(Device { groups: 3 }) { capture_and_rotate() }

@@ -332,6 +332,7 @@ fn main() {
     )
   }
 
+  _turn = io.lock("test/")  // The scripts take turns, since some of them time every core.
   check_lone_thread()
   check_crowded_directory()
   for (count, step) in [(64, 8), (1000, 128), (1000, 256)] {
@@ -350,6 +351,5 @@ fn main() {
     })
   }
 
-  // These need the cores to themselves, so they come when the other script has had time to end.
   for crowd in Crowd.all { crowd.check_report() }
 }
