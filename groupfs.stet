@@ -16,6 +16,7 @@ part volume/groups
 part volume/spares
 part volume/contents
 part volume/seats
+part volume/trips
 part volume/renames
 part volume/quick_moves
 part volume/proved

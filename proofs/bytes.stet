@@ -36,3 +36,23 @@ spec fn Stripe.slot_for(self, file: Id) -> Id {
 }
 
 spec fn Luggage.bytes(self) -> [u8] { frozen_bytes(@frozen) + @tail.bytes() }
+
+// The luggage that has come to this stripe for a file, and isn't unpacked yet.
+spec fn Stripe.luggage_for(self, file: Id) -> Frozen<Luggage>? {
+  booking = try @bookings.get(@slot_for(file).slot)
+  if booking.trip.file == file { booking.luggage } else { none }
+}
+
+// Whether one slot has this booking, and all the others have what they had.
+spec fn Stripe.has_only_booked(self, was: Stripe, slot: Size, booking: Booking?) -> Bool {
+  identical(@bookings.get(slot), booking) and every other: Size {
+    other == slot or identical(@bookings.get(other), was.bookings.get(other))
+  }
+}
+
+// Whether one file has this parcel, and all the others have what they had.
+spec fn Stripe.has_only_kept(self, was: Stripe, file: Id, parcel: Parcel?) -> Bool {
+  identical(@parcels.get(file.file_number()), parcel) and every other: Size {
+    other == file.file_number() or identical(@parcels.get(other), was.parcels.get(other))
+  }
+}

@@ -3,7 +3,7 @@
 // A file stays in its *home* stripe for life, and any number of files may have the same one. But a
 // stripe has one *seat*, which a file takes when it's appended to, and keeps until it's closed.
 // If another file has that, the file's contents go *away* to a stripe whose seat is free, and come
-// home with its last close. So they never move again under a thread that has found them away.
+// home with its last close. trips.stet has how they move.
 //
 // Only open files have seats, and there are twice as many as the 64 that are promised.
 
@@ -17,9 +17,6 @@ const calls_between_moves = 8
 
 // If it has found every seat taken, it waits for this many calls.
 const calls_between_searches = 4096
-
-// A file's bytes and blocks, on their way to another stripe.
-type Luggage { frozen: List<Extent>, tail: Tail }
 
 // Keeps a file's contents where they are, while this thread waits for their lock.
 unique type Pinned { id: Id } cleanup unpin(id)
@@ -57,32 +54,20 @@ fn Session.move_to_free_seat(edit self, file: Id) -> Size? {
   none
 }
 
-// Moves a file's contents away or home, in one step. Returns false if another thread is in the way.
-fn move_contents(file: Id, from: Size, to: Size) -> Bool {
-  // What leaves one stripe goes into the other, once, and only after that was found to have room.
-  claim Volume.send_off.calls.size <= 1 and Volume.take_in.calls.size <= 1
-  claim after Volume.send_off returned some(_) { Volume.take_in called }
-  claim before Volume.take_in(stripe, id, luggage) {
-    Volume.can_take_in(stripe, file) returned true
-      and id == file
-      and any Volume.send_off(_, sent, sent_to) returned some(packed) {
-        sent == file and sent_to == stripe and identical(packed, luggage)
-      }
-  }
-
-  atomic Volume[from, to] {
-    if not Volume.can_take_in(to, file) { return false }
-    Volume.take_in(to, file, Volume.send_off(from, file, to) else return false)
-    true
-  }
-}
-
 // Runs `visit` on the stripe that has a file's contents. That returns none in any other.
 fn visit_contents<T>(file: Id, likely: Size, visit: fn(Size) -> T?) -> T {
   var stripe = likely
   loop {
     if visit(stripe) is some(result) { return result }
-    stripe = Volume.stripe_of_contents(file.stripe, file)
+    listed = Volume.stripe_of_contents(file.stripe, file)
+
+    // If they aren't where their home says, they're on the way there or back.
+    if listed == stripe {
+      deliver(file, file.stripe, listed)
+      deliver(file, listed, file.stripe)
+    }
+
+    stripe = listed
   }
 }
 
@@ -108,9 +93,11 @@ fn Stripe.contents_of(self, file: Id) -> Id? {
   if @has_contents(file) { file.contents_in(@number) } else { none }
 }
 
+fn Stripe.has_free_seat(self) -> Bool { @seated is none and not @bookings.has(guest_slot) }
+
 // The file's contents are here. Returns whether it has the seat.
 fn Stripe.sit(edit self, file: Id) -> Bool {
-  if @seated is none { @seated = file.file_number() }
+  if @has_free_seat() { @seated = file.file_number() }
   @is_seated(file)
 }
 
@@ -125,67 +112,6 @@ internal fn Stripe.stripe_of_contents(self, _stripe: Int, file: Id) -> Size {
 // Returns the stripe where a file has its seat, which is this one if that was free.
 internal fn Stripe.take_seat(edit self, _stripe: Int, file: Id) -> Size? {
   @inode(file).away else if @sit(file) { @number } else { none }
-}
-
-internal fn Stripe.can_take_in(self, _stripe: Int, file: Id) -> Bool {
-  claim if file.stripe != @number { result == (@seated is none) }
-
-  if file.stripe == @number { @inode(file).handles == 1 } else { @seated is none }
-}
-
-// Spare blocks stay behind, where their group will look for them.
-internal fn Stripe.send_off(edit self, _stripe: Int, file: Id, to: Size) -> Luggage? {
-  spec from = (old self).slot_for(file)
-
-  // The file's bytes and blocks all leave with it, or none do, and nobody has its lock.
-  claim if result is some(luggage) {
-    (old self).has_contents(file)
-      and (old self).is_open(from, :exclusive)
-      and luggage.bytes() == (old self).bytes_in(from.slot)
-      and every slot: Size {
-        @bytes_in(slot) == if slot == from.slot { [] } else { (old self).bytes_in(slot) }
-      }
-  } else {
-    identical(self, old self)
-  }
-
-  claim if result is some(luggage) {
-    every block: Block {
-      @owners(block) + luggage.owners(block) == (old self).owners(block)
-    }
-  }
-
-  claim @seated == old @seated or ((old self).is_seated(file) and @seated is none)
-
-  contents = try @contents_of(file)
-  if not @node(contents).lock.is_idle() or @inode(contents).pins > 0 { return none }
-  @stand(file)
-  if contents == file { @inode(file).away = to }
-  var tail = replace(edit @inode(contents).tail, Tail {})
-  @pass_over_spares(edit tail)
-  Luggage { frozen: replace(edit @inode(contents).frozen, []), tail }
-}
-
-internal fn Stripe.take_in(edit self, _stripe: Int, file: Id, take luggage: Luggage) {
-  spec to = (old self).slot_for(file)
-
-  claim (old self).bytes_in(to.slot) == []
-    and @has_only_appended(old self, to, (old luggage).bytes())
-  claim every block: Block {
-    @owners(block) == (old self).owners(block) + (old luggage).owners(block)
-  }
-
-  claim if file.stripe == @number { @seated == old @seated } else { @is_seated(file) }
-
-  if file.stripe == @number { @inode(file).away = none } else { @seated = file.file_number() }
-  edit inode = @inode(file.contents_in(@number))
-  if not inode.frozen.is_empty() or inode.tail.used > 0 or inode.tail.blocks.run.count > 0 {
-    panic("a file's contents were moved onto another's")
-  }
-
-  Luggage { frozen, tail } = take luggage
-  inode.frozen = frozen
-  inode.tail = tail
 }
 
 internal fn Stripe.unpin(edit self, _stripe: Int, contents: Id) { @inode(contents).pins -= 1 }

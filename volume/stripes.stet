@@ -49,6 +49,9 @@ pub port type Stripe {
   sessions_started: Size = 0,
   open_handles: Size = 0,
   seated: Size? = none,
+  trips_booked: Size = 0,
+  bookings: Map<Size, Booking> = Map(),
+  parcels: Map<Size, Parcel> = Map(),
   waits_opened: Size = 0,
   open_waits: Map<Size, report.RowKey> = Map(),
   waits: Tally = Tally.new(),
@@ -57,6 +60,8 @@ pub port type Stripe {
   // This keeps neighboring latches on different cache lines, which is up to eight times as fast.
   _padding: [u8; 128] = [0; 128],
 }
+  // A seat is never both taken and booked.
+  claim @seated is none or not @bookings.has(guest_slot)
   // No other step loses the record of a wait.
   claim every pub method except [record_wait, add_sample, take_waits] {
     identical(@waits, old @waits)
@@ -87,16 +92,22 @@ pub port type Stripe {
     take_spares,
     release,
     send_off,
-    take_in,
+    unpack,
   ] { @has_only_freed(old self, none) }
   // No other step changes a file's bytes.
-  claim every pub method except [add_node, try_append, finish_append, release, send_off, take_in] {
+  claim every pub method except [add_node, try_append, finish_append, release, send_off, unpack] {
     every slot: Size { @bytes_in(slot) == (old self).bytes_in(slot) }
   }
   // No other step takes a seat from the file that has it.
-  claim every pub method except [release, send_off, take_in] {
+  claim every pub method except [release, send_off] {
     old @seated is none or @seated == old @seated
   }
+  // No other step touches a file's contents on their way, or lets a trip's number come again.
+  claim every pub method except [send_off, forget_parcel] { identical(@parcels, old @parcels) }
+  claim every pub method except [book, take_in, unpack, cancel_booking] {
+    identical(@bookings, old @bookings)
+  }
+  claim every pub method except [book] { @trips_booked == old @trips_booked }
   // No step leaves a thread in line for a lock that it could have.
   claim every pub method {
     if (old self).has_settled_locks() { @has_settled_locks() }

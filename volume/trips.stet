@@ -1,0 +1,260 @@
+// Moving a file's contents from one stripe to another.
+//
+// A package can't hold two latches at once, so a *trip* takes several steps. Its thread books a
+// slot at the far end, and then sends the contents off as a *parcel*. That stays in the old stripe
+// until the new one has it, so a thread that's stopped never takes it along.
+//
+// Any thread that misses the contents delivers the parcel itself, so nobody waits for a trip. Each
+// step of a delivery may be repeated or come late, since no trip is ever booked again.
+
+part of groupfs
+
+// `number` tells it from every other trip to the same stripe.
+data Trip { file: Id, from: Size, to: Size, number: Size }
+
+// A trip that's seen through or called off when this is dropped, even if its thread is stopped.
+unique type UnderWay { trip: Trip } cleanup end_trip(trip)
+
+// A file's bytes and blocks.
+type Luggage { frozen: List<Extent>, tail: Tail }
+
+// The luggage is shared, so that a large file is as quick to move as a small one.
+data Parcel { trip: Trip, luggage: Frozen<Luggage> }
+
+// Keeps a slot for a trip, and has its luggage once that has come.
+data Booking { trip: Trip, luggage: Frozen<Luggage>? = none }
+
+// Moves a file's contents away or home. Returns false if another thread is in the way. The caller
+// has a handle on the file.
+fn move_contents(file: Id, from: Size, to: Size) -> Bool {
+  // The contents only leave for a slot that's booked, and are then handed over and unpacked there.
+  claim Volume.send_off.calls.size <= 1
+  claim before Volume.send_off(stripe, trip) {
+    stripe == from and Volume.book(to, file, from) returned some(trip)
+  }
+
+  claim after Volume.send_off returned some(sent) {
+    Volume.unpack(to, file) called and any hand_over(parcel) returned _ { identical(parcel, sent) }
+  }
+
+  claim if succeeds and result {
+    after hand_over returned _ { Volume.unpack(to, file) called }
+  }
+
+  claim after Volume.book returned some(trip) {
+    Volume.send_off returned some(_) or end_trip(trip) called
+  }
+
+  trip = Volume.book(to, file, from) else return false
+  under_way = UnderWay { trip }
+  hand_over(Volume.send_off(from, trip) else return false)
+  Volume.unpack(to, file)
+  under_way.cancel_cleanup()
+  true
+}
+
+fn end_trip(trip: Trip) {
+  // A booking is only given up once any parcel for it has been delivered.
+  claim before Volume.cancel_booking { deliver(trip.file, trip.from, trip.to) returned _ }
+  claim if succeeds { Volume.cancel_booking(trip.to, trip) called }
+
+  deliver(trip.file, trip.from, trip.to)
+  Volume.cancel_booking(trip.to, trip)
+}
+
+// Finishes any trip that a file's contents have begun between two stripes.
+fn deliver(file: Id, from: Size, to: Size) {
+  claim if succeeds {
+    Volume.parcel_of(from, file) called and Volume.unpack(to, file) called
+  }
+
+  claim after Volume.parcel_of returned some(found) {
+    any hand_over(parcel) returned _ { identical(parcel, found) }
+  }
+
+  claim before hand_over(parcel) {
+    Volume.unpack never called
+      and any Volume.parcel_of returned some(found) { identical(parcel, found) }
+  }
+
+  if Volume.parcel_of(from, file) is some(parcel) { hand_over(parcel) }
+  Volume.unpack(to, file)
+}
+
+// Afterward the far end has the only reference to the luggage, and so can unpack it with no copy.
+fn hand_over(take parcel: Parcel) {
+  // A stripe only forgets a parcel once the far end has been given it.
+  claim before Volume.take_in(stripe, given) {
+    stripe == given.trip.to and identical(given, old parcel)
+  }
+
+  claim before Volume.forget_parcel(stripe, trip) {
+    Volume.take_in returned _ and trip == (old parcel).trip and stripe == trip.from
+  }
+
+  claim if succeeds { Volume.forget_parcel called }
+
+  Volume.take_in(parcel.trip.to, parcel)
+  Volume.forget_parcel(parcel.trip.from, parcel.trip)
+}
+
+internal fn Stripe.can_take_in(self, _stripe: Int, file: Id) -> Bool {
+  claim if file.stripe != @number {
+    result == (@seated is none and not @bookings.has(guest_slot))
+  }
+
+  if file.contents_in(@number).slot == guest_slot { return @has_free_seat() }
+  @inode(file).handles == 1 and not @bookings.has(file.slot)
+}
+
+internal fn Stripe.book(edit self, stripe: Int, file: Id, from: Size) -> Trip? {
+  spec slot = (old self).slot_for(file).slot
+
+  // Each trip has a new number, and a slot that no other has.
+  claim (result is not none) == (old self).can_take_in(stripe, file)
+  claim if result is some(trip) {
+    trip == Trip { file, from, to: @number, number: @trips_booked }
+      and @trips_booked > old @trips_booked
+      and not (old @bookings).has(slot)
+      and @has_only_booked(old self, slot, Booking { trip })
+  } else {
+    identical(self, old self)
+  }
+
+  if not @can_take_in(stripe, file) { return none }
+  @trips_booked += 1
+  trip = Trip { file, from, to: @number, number: @trips_booked }
+  @bookings[file.contents_in(@number).slot] = Booking { trip }
+  trip
+}
+
+// Spare blocks stay behind, where their group will look for them.
+internal fn Stripe.send_off(edit self, _stripe: Int, trip: Trip) -> Parcel? {
+  spec from = (old self).slot_for(trip.file)
+
+  // The file's bytes and blocks all leave with it, or none do, and nobody has its lock.
+  claim if result is some(Parcel { luggage, .. }) {
+    (old self).has_contents(trip.file)
+      and (old self).is_open(from, :exclusive)
+      and luggage.bytes() == (old self).bytes_in(from.slot)
+      and every slot: Size {
+        @bytes_in(slot) == if slot == from.slot { [] } else { (old self).bytes_in(slot) }
+      }
+  } else {
+    identical(self, old self)
+  }
+
+  claim if result is some(Parcel { luggage, .. }) {
+    every block: Block {
+      @owners(block) + luggage.owners(block) == (old self).owners(block)
+    }
+  }
+
+  claim @seated == old @seated or ((old self).is_seated(trip.file) and @seated is none)
+
+  // The stripe keeps the parcel, and it doesn't take another's place.
+  claim if result is some(parcel) {
+    parcel.trip == trip
+      and not (old @parcels).has(trip.file.file_number())
+      and @has_only_kept(old self, trip.file, parcel)
+  }
+
+  file = trip.file
+  contents = try @contents_of(file)
+  if not @node(contents).lock.is_idle() or @inode(contents).pins > 0 { return none }
+  if @parcels.has(file.file_number()) { return none }
+  @stand(file)
+  if contents == file { @inode(file).away = trip.to }
+  var tail = replace(edit @inode(contents).tail, Tail {})
+  @pass_over_spares(edit tail)
+  luggage = Luggage { frozen: replace(edit @inode(contents).frozen, []), tail }
+  parcel = Parcel { trip, luggage: Frozen.of(luggage) }
+  @parcels[file.file_number()] = parcel
+  parcel
+}
+
+internal fn Stripe.parcel_of(self, _stripe: Int, file: Id) -> Parcel? {
+  claim identical(result, @parcels.get(file.file_number()))
+
+  @parcels.get(file.file_number())
+}
+
+internal fn Stripe.take_in(edit self, _stripe: Int, parcel: Parcel) {
+  spec slot = (old self).slot_for(parcel.trip.file).slot
+
+  // A parcel is taken just if its own trip is still booked.
+  claim if (old @bookings).get(slot)?.trip == parcel.trip {
+    @has_only_booked(old self, slot, Booking { trip: parcel.trip, luggage: parcel.luggage })
+  } else {
+    identical(@bookings, old @bookings)
+  }
+
+  edit booking = @bookings.get(parcel.trip.file.contents_in(@number).slot) else return
+  if booking.trip == parcel.trip { booking.luggage = parcel.luggage }
+}
+
+internal fn Stripe.forget_parcel(edit self, _stripe: Int, trip: Trip) {
+  claim if (old @parcels).get(trip.file.file_number())?.trip == trip {
+    @has_only_kept(old self, trip.file, none)
+  } else {
+    identical(@parcels, old @parcels)
+  }
+
+  number = trip.file.file_number()
+  if @parcels.get(number)?.trip == trip { _ = @parcels.swap_remove(number) }
+}
+
+// Puts a file's luggage in its slot, if that has come.
+internal fn Stripe.unpack(edit self, _stripe: Int, file: Id) {
+  spec to = (old self).slot_for(file)
+  spec arrived = (old self).luggage_for(file)
+
+  // That ends the booking, so it can't happen twice.
+  claim if arrived is some(luggage) {
+    (old self).bytes_in(to.slot) == []
+      and @has_only_appended(old self, to, luggage.bytes())
+      and @has_only_booked(old self, to.slot, none)
+      and @has_contents(file)
+  } else {
+    identical(self, old self)
+  }
+
+  claim if arrived is some(luggage) {
+    every block: Block {
+      @owners(block) == (old self).owners(block) + luggage.owners(block)
+    }
+  }
+
+  claim if file.stripe == @number { @seated == old @seated }
+
+  contents = file.contents_in(@number)
+  edit booking = @bookings.get(contents.slot) else return
+  if booking.trip.file != file { return }
+  luggage = booking.luggage.take() else return
+  _ = @bookings.swap_remove(contents.slot)
+  if contents == file { @inode(file).away = none } else { @seated = file.file_number() }
+  edit inode = @inode(contents)
+  if not inode.frozen.is_empty() or inode.tail.used > 0 or inode.tail.blocks.run.count > 0 {
+    panic("a file's contents were moved onto another's")
+  }
+
+  Luggage { frozen, tail } = luggage.into_owned()
+  inode.frozen = frozen
+  inode.tail = tail
+}
+
+internal fn Stripe.cancel_booking(edit self, _stripe: Int, trip: Trip) {
+  spec booked = (old self).slot_for(trip.file).slot
+
+  // No luggage goes with it, and no other trip loses its slot.
+  claim if identical((old @bookings).get(booked), Booking { trip }) {
+    @has_only_booked(old self, booked, none)
+  } else {
+    identical(@bookings, old @bookings)
+  }
+
+  slot = trip.file.contents_in(@number).slot
+  if @bookings.get(slot) is some(booking) and booking.trip == trip and booking.luggage is none {
+    _ = @bookings.swap_remove(slot)
+  }
+}

@@ -1,0 +1,147 @@
+import cores
+import sim
+
+const spacious = Device { groups: 2, blocks_per_group: 400, block_size: 4 }
+const far_stripe = first_file_stripe + 40
+
+with Volume = format(spacious)
+
+// The last step that a thread has taken of a trip.
+type Progress = booked | sent_off | taken_in | forgotten | unpacked
+
+// Takes the first steps of `move_contents`, as a thread that then stalls or is stopped would.
+fn Trip.go_until(self, last: Progress) {
+  if last is :booked { return }
+  parcel = Volume.send_off(@from, self) else panic("the file was in use")
+  if last is :sent_off { return }
+  Volume.take_in(@to, parcel)
+  if last is :taken_in { return }
+  Volume.forget_parcel(@from, self)
+  if last is :unpacked { Volume.unpack(@to, @file) }
+}
+
+// Books a trip to the far stripe, or takes the file there and books its way home.
+fn File.book_trip(self, is_homeward: Bool) -> Trip {
+  if is_homeward { expect move_contents(@id, @id.stripe, far_stripe) }
+  (from, to) = if is_homeward { (far_stripe, Int(@id.stripe)) } else { (@id.stripe, far_stripe) }
+  Volume.book(to, @id, from) else panic("there was no room")
+}
+
+fn file_with(text: Str) -> File {
+  var session = Session.new()
+  file = session.create("/fx")
+  session.append(file, text)
+  file
+}
+
+// Closes and removes the file, which has to leave no block, seat or parcel behind.
+fn expect_only(take file: File, text: Str) {
+  id = file.id
+  file.close()
+  expect Session.new().text_of("/fx") == text
+  Session.new().remove("/fx")
+  expect usage() == Usage { directories: 1, files: 0, free_blocks: [400, 400] }
+  for stripe in first_file_stripe..first_group_stripe {
+    expect Volume.parcel_of(stripe, id) is none
+    expect Volume.can_take_in(stripe, Id { ..id, stripe: root_stripe })
+  }
+}
+
+test "wherever a trip stalls, other threads use the file without waiting for it" {
+  file = file_with("a few blocks")
+  trip = file.book_trip(is_homeward: each(false, true))
+  trip.go_until(each(Progress.all))
+
+  var other = Session.new()
+  opened = other.open("/fx")
+  match each(0..3) {
+    0 => expect opened.size() == 12
+    1 => expect other.read(opened) == "a few blocks".bytes
+    else => {}
+  }
+
+  expect other.append(opened, ", and more") == 12
+  opened.close()
+  expect take_wait_report().rows == []
+
+  end_trip(trip)
+  expect_only(file, "a few blocks, and more")
+}
+
+test "wherever a trip's thread is stopped, the file keeps its bytes and no seat is lost" {
+  sim.allow_panics(1)
+  file = file_with("a few blocks")
+  (trip, last) = (file.book_trip(is_homeward: each(false, true)), each(Progress.all))
+  expect tasks.isolated(() => {
+    _under_way = UnderWay { trip }
+    trip.go_until(last)
+    panic("the thread was stopped")
+  }) fails tasks.StopReport { reason: :panic, .. }
+
+  expect Volume.file_size(if last is :booked { trip.from } else { trip.to }, file.id) == 12
+  if each(false, true) { end_trip(trip) }  // A cleanup that's interrupted runs again.
+  expect_only(file, "a few blocks")
+}
+
+test "a delivery that comes late changes nothing, even if the file is on the same way again" {
+  file = file_with("old")
+  first = file.book_trip(is_homeward: false)
+  late = Volume.send_off(first.from, first) else panic("the file was in use")
+  end_trip(first)
+  var session = Session.new()
+  session.append(file, " and new")
+  expect move_contents(file.id, first.to, first.from)
+
+  second = file.book_trip(is_homeward: false)
+  second.go_until(each(Progress.all))
+  hand_over(late)
+  Volume.cancel_booking(first.to, first)
+  Volume.unpack(first.to, file.id)
+  end_trip(second)
+  expect_only(file, "old and new")
+}
+
+test "a seat that's booked goes to no other file" {
+  file = file_with("a few blocks")
+  var session = Session.new()
+  other = session.create("/other")
+  trip = Volume.book(other.id.stripe, file.id, file.id.stripe) else panic("there was no room")
+  trip.go_until(each(Progress.all))
+  session.append(other, "its own")
+  expect Volume.stripe_of_contents(other.id.stripe, other.id) != trip.to
+  expect session.read(other) == "its own".bytes
+
+  end_trip(trip)
+  other.close()
+  session.remove("/other")
+  expect_only(file, "a few blocks")
+}
+
+test "a file that's opened during its last close keeps every record, whichever way it goes" {
+  closing = file_with("first")
+  expect move_contents(closing.id, closing.id.stripe, far_stripe)
+  id = closing.id
+  closing.cancel_cleanup()
+  simulate(only: [], () => cores.each(3, thread => {
+    if thread == 0 { return release(id, :handle) }
+    var session = Session.new()
+    file = session.open("/fx")
+    expect file.size() >= 5
+    at = session.append(file, "again")
+    expect session.read(file, 0, at + 5) == ("first" + "again".repeat(at / 5)).bytes
+  }))
+
+  expect_only(Session.new().open("/fx"), "firstagainagain")
+}
+
+test "a trip needs no memory for a file's bytes or extents, so a small limit doesn't stop it" {
+  with Volume = format(Device { groups: 1, blocks_per_group: 300, block_size: 1 << 16 }) {
+    file = file_with("x".repeat(300 << 16))
+    expect tasks.isolated(tasks.Limits { memory: 5000 }, () => {
+      move_contents(file.id, file.id.stripe, far_stripe)
+        and move_contents(file.id, far_stripe, file.id.stripe)
+    })
+
+    expect file.size() == 300 << 16
+  }
+}
