@@ -68,7 +68,7 @@ fn is_report(lines: [Str]) -> Bool {
 }
 
 fn check_cases(program: Path) {
-  cases = io.read_text("test/new_program/cases.stet")
+  cases = io.read_text("importer/main.stet")
   Console.print(build_and_run(program, cases.replace("import groupfs", "import desk/groupfs")))
 }
 

@@ -1,4 +1,4 @@
-// The loads that new_program.stet runs from outside the project, with the package's name changed.
+// Loads that test/new_program.stet runs from outside the project, with the import changed.
 
 import cores
 import groupfs { Device, File, Session }
