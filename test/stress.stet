@@ -219,6 +219,25 @@ fn reopen_neighbors(device: Device) {
   check(usage.free_blocks.sum() == device.groups * device.blocks_per_group, "no block was lost")
 }
 
+// A thread is stopped by a small limit on memory, while its file is away from a seat that's taken.
+fn stop_while_away(device: Device) {
+  var outside = Session.new()
+  for n in 0..17 { outside.create("/{n}").close() }
+  home = outside.open("/0")
+  outside.append(home, "home")
+  outside.append(outside.open("/16"), [u8(1); 3000])
+  tasks.isolated(tasks.Limits { memory: 3000 }, () => {
+    var session = Session.new()
+    file = session.open("/16")
+    loop { session.append(file, [u8(1); 100]) }
+  }) catch tasks.StopReport(_) {}
+
+  home.close()
+  for n in 0..17 { outside.remove("/{n}") }
+  free = groupfs.usage().free_blocks.sum()
+  check(free == device.groups * device.blocks_per_group, "a stopped thread closed its file")
+}
+
 // A rotation is one step, so wherever its thread is stopped, the old name is never missing.
 fn stop_while_rotating(path: Str) {
   var outside = Session.new()
@@ -278,6 +297,8 @@ fn main() {
     device = Device { blocks_per_group: (1 << 20) / block_size, block_size }
     with groupfs.Volume = groupfs.format(device) { reopen_neighbors(device) }
   }
+
+  with groupfs.Volume = groupfs.format() { stop_while_away(Device {}) }
 
   // A path that ends in a slash always takes the ordinary way.
   for path in ["/log", "/log/"] {
