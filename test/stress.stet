@@ -1,7 +1,7 @@
 // Runs the package on real threads, and at sizes that the simulated tests don't reach.
 
 import cores
-import groupfs { Device, Session }
+import groupfs { Device, File, Session }
 import io
 import random
 import tasks
@@ -219,23 +219,55 @@ fn reopen_neighbors(device: Device) {
   check(usage.free_blocks.sum() == device.groups * device.blocks_per_group, "no block was lost")
 }
 
-// A thread is stopped by a small limit on memory, while its file is away from a seat that's taken.
-fn stop_while_away(device: Device) {
-  var outside = Session.new()
-  for n in 0..17 { outside.create("/{n}").close() }
-  home = outside.open("/0")
-  outside.append(home, "home")
-  outside.append(outside.open("/16"), [u8(1); 3000])
-  tasks.isolated(tasks.Limits { memory: 3000 }, () => {
-    var session = Session.new()
-    file = session.open("/16")
-    loop { session.append(file, [u8(1); 100]) }
-  }) catch tasks.StopReport(_) {}
+// What a thread does to a file that has to leave its home, before it runs out of memory.
+type Errand = append | reopen | read | remove | replace | rotate | append_to_borrowed
 
-  home.close()
-  for n in 0..17 { outside.remove("/{n}") }
-  free = groupfs.usage().free_blocks.sum()
-  check(free == device.groups * device.blocks_per_group, "a stopped thread closed its file")
+fn Errand.run(self, borrowed: File) {
+  var session = Session.new()
+  file = session.open("/16")
+  session.append(if self is :append_to_borrowed { borrowed } else { file }, [u8(1); 100])
+  match self {
+    :append | :append_to_borrowed => for _ in 0..100 { session.append(file, [u8(1); 100]) }
+    :reopen => {
+      file.close()
+      session.append(session.open("/16"), [u8(1); 100])
+    }
+    :read => _ = session.read(file)
+    :remove => session.remove("/16")
+    :replace => session.rename("/1", "/16")
+    :rotate => session.append(session.rotate("/16", "/old"), [u8(1); 100])
+  }
+
+  check(List.filled(1 << 20, session.group).has(session.group), "the limit comes first")
+}
+
+// Under the smallest limits, each of a stopped thread's cleanups is stopped after every step too.
+fn stop_by_memory(errand: Errand, memory: Size) {
+  var outside = Session.new()
+  for n in 0..33 { outside.create("/{n}").close() }
+  (home, borrowed) = (outside.open("/0"), outside.open("/32"))
+  outside.append(home, "home")
+  outside.append(outside.open("/16"), [u8(1); 9000])
+  tasks.isolated(
+    tasks.Limits { memory },
+    () => errand.run(borrowed),
+  ) catch tasks.StopReport(report) {
+    check(report.reason is :memory, "it was the limit that stopped the thread")
+  }
+
+  what = "after {errand} under a limit of {memory} bytes"
+  for file in take [home, borrowed] { file.close() }
+  var most = 0
+  for listed in outside.list("/") {
+    bytes = outside.read(outside.open("/{listed.name}"))
+    check(listed.name == "0" or bytes.size % 100 == 0, "records are whole {what}")
+    most = max(most, bytes.count(byte => byte == 1))
+    outside.remove("/{listed.name}")
+  }
+
+  check(most >= 9000 or errand is :remove | :replace, "the file has its bytes {what}")
+  check(groupfs.usage().files == 0, "every file is closed {what}")
+  check(groupfs.usage().free_blocks == [16, 16], "every block is free {what}")
 }
 
 // A rotation is one step, so wherever its thread is stopped, the old name is never missing.
@@ -298,7 +330,13 @@ fn main() {
     with groupfs.Volume = groupfs.format(device) { reopen_neighbors(device) }
   }
 
-  with groupfs.Volume = groupfs.format() { stop_while_away(Device {}) }
+  for errand in Errand.all {
+    for memory in 20..12_000 by 20 {
+      with groupfs.Volume = groupfs.format(Device { groups: 2, blocks_per_group: 16 }) {
+        stop_by_memory(errand, memory)
+      }
+    }
+  }
 
   // A path that ends in a slash always takes the ordinary way.
   for path in ["/log", "/log/"] {
