@@ -56,3 +56,22 @@ spec fn Stripe.has_only_kept(self, was: Stripe, file: Id, parcel: Parcel?) -> Bo
     other == file.file_number() or identical(@parcels.get(other), was.parcels.get(other))
   }
 }
+
+// Whether a trip has got a new number, and a slot here that no other had.
+spec fn Stripe.has_newly_booked(self, was: Stripe, trip: Trip) -> Bool {
+  slot = was.slot_for(trip.file).slot
+  trip.to == @number
+    and trip.number == @trips_booked > was.trips_booked
+    and not was.bookings.has(slot)
+    and @has_only_booked(was, slot, Booking { trip })
+}
+
+spec fn was_found(parcel: Parcel) -> Bool {
+  any Volume.parcel_of returned some(found) { identical(found, parcel) }
+}
+
+spec fn was_taken_in(parcel: Parcel) -> Bool {
+  any Volume.take_in(stripe, given) returned _ {
+    stripe == parcel.trip.to and identical(given, parcel)
+  }
+}

@@ -33,8 +33,8 @@ unique type Unnamed { id: Id } cleanup release(id, :name)
 type Reference = name | handle
 
 // A reference is given up, or else the caller first has to give back some of the file's blocks, or
-// fetch its contents from a stripe.
-type Release = done | give_back(Freed) | fetch_from(Size)
+// fetch its contents by a trip that's now booked.
+type Release = done | give_back(Freed) | fetch(Trip)
 
 // Creates an empty file and opens it, or fails if the name is in use. Of several threads that
 // create the same name, exactly one succeeds.
@@ -147,16 +147,18 @@ fn open_held_entry(entry: Entry, path: Str) -> File {
 // by the last step.
 fn release(file: Id, reference: Reference) {
   claim if succeeds {
-    Volume.give_back.calls.size + move_contents.calls.size == Volume.release.calls.size - 1
+    Volume.give_back.calls.size + travel.calls.size == Volume.release.calls.size - 1
       and (last Volume.release returned :done)
       and after Volume.release returned :give_back(freed) { is_given_back(freed) }
   }
+
+  claim before travel(trip) { last Volume.release returned :fetch(trip) }
 
   loop {
     match Volume.release(file.stripe, file, reference) {
       :done => return
       :give_back(freed) => finish(:give_back(freed))
-      :fetch_from(stripe) => _ = move_contents(file, stripe, file.stripe)
+      :fetch(trip) => _ = travel(trip)
     }
   }
 }
@@ -210,6 +212,12 @@ internal fn Stripe.release(edit self, stripe: Int, file: Id, reference: Referenc
       and (old self).is_seated(file)
       and (old self).inode_in(file.slot)?.handles == 1)
 
+  claim if result is :fetch(trip) {
+    trip.file == file and @has_newly_booked(old self, trip)
+  } else {
+    identical(@bookings, old @bookings) and @trips_booked == old @trips_booked
+  }
+
   // Once the last reference is gone, all that's left in the slot is spare blocks that are on loan.
   claim if result is :done and @inode_in(file.slot) is some(inode) and inode.references == 0 {
     inode.frozen.is_empty()
@@ -219,7 +227,10 @@ internal fn Stripe.release(edit self, stripe: Int, file: Id, reference: Referenc
   }
 
   if reference is :handle and @inode(file).handles == 1 {
-    if @inode(file).away is some(away) { return :fetch_from(away) }
+    if @inode(file).away is some(away) {
+      return :fetch(@book(stripe, file, away) else panic("a file was fetched twice at once"))
+    }
+
     @stand(file)
   }
 

@@ -157,11 +157,11 @@ internal fn append_to(edit session: Session, file: File, bytes: [u8]) {
   claim never uses Volume.take_blocks except [Held.move_blocks_to]
   claim never uses Volume.take_spares except [Held.make_room]
   claim never uses Volume.pop_loose except [give_back_loose]
-  claim never uses Volume.send_off except [move_contents]
-  claim never uses Volume.take_in except [hand_over]
-  claim never uses Volume.forget_parcel except [hand_over]
-  claim never uses Volume.cancel_booking except [end_trip]
-  claim never uses hand_over except [move_contents, deliver]
+  claim never uses Volume.send_off except [travel]
+  claim never uses travel except [move_contents]
+  claim never uses Volume.take_in except [travel, deliver]
+  claim never uses Volume.forget_parcel except [travel, deliver]
+  claim never uses Volume.cancel_booking except [travel]
 
   session.append(file, bytes)
 }

@@ -104,10 +104,10 @@ pub port type Stripe {
   }
   // No other step touches a file's contents on their way, or lets a trip's number come again.
   claim every pub method except [send_off, forget_parcel] { identical(@parcels, old @parcels) }
-  claim every pub method except [book, take_in, unpack, cancel_booking] {
+  claim every pub method except [book, release, take_in, unpack, cancel_booking] {
     identical(@bookings, old @bookings)
   }
-  claim every pub method except [book] { @trips_booked == old @trips_booked }
+  claim every pub method except [book, release] { @trips_booked == old @trips_booked }
   // No step leaves a thread in line for a lock that it could have.
   claim every pub method {
     if (old self).has_settled_locks() { @has_settled_locks() }

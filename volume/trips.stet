@@ -6,14 +6,20 @@
 //
 // Any thread that misses the contents delivers the parcel itself, so nobody waits for a trip. Each
 // step of a delivery may be repeated or come late, since no trip is ever booked again.
+//
+// Under a small limit on memory, a stopped thread's cleanup is stopped again after its first step
+// that changes the volume. So a trip's thread owes each step as a cleanup of its own.
 
 part of groupfs
 
 // `number` tells it from every other trip to the same stripe.
 data Trip { file: Id, from: Size, to: Size, number: Size }
 
-// A trip that's seen through or called off when this is dropped, even if its thread is stopped.
-unique type UnderWay { trip: Trip } cleanup end_trip(trip)
+// What follows a booking, in order. If the contents aren't sent off, only the last does anything.
+type Step = send_off | take_in | forget_parcel | unpack | cancel_booking
+
+// A step that's taken when this is dropped, even if its thread is stopped.
+unique type OwedStep { trip: Trip, step: Step } cleanup take_step(trip, step)
 
 // A file's bytes and blocks.
 type Luggage { frozen: List<Extent>, tail: Tail }
@@ -24,78 +30,96 @@ data Parcel { trip: Trip, luggage: Frozen<Luggage> }
 // Keeps a slot for a trip, and has its luggage once that has come.
 data Booking { trip: Trip, luggage: Frozen<Luggage>? = none }
 
-// Moves a file's contents away or home. Returns false if another thread is in the way. The caller
-// has a handle on the file.
+// Returns false if another thread is in the way. The caller has a handle on the file.
 fn move_contents(file: Id, from: Size, to: Size) -> Bool {
-  // The contents only leave for a slot that's booked, and are then handed over and unpacked there.
-  claim Volume.send_off.calls.size <= 1
-  claim before Volume.send_off(stripe, trip) {
-    stripe == from and Volume.book(to, file, from) returned some(trip)
+  // The contents only leave for a slot that's booked.
+  claim travel.calls.size <= 1
+  claim before travel(trip) { Volume.book(to, file, from) returned some(trip) }
+  claim after Volume.book returned some(trip) { travel(trip) called }
+
+  travel(Volume.book(to, file, from) else return false)
+}
+
+// Makes a trip, or calls it off and returns false. Call this as the very next thing after booking.
+fn travel(trip: Trip) -> Bool {
+  // What leaves one stripe is taken in at the other before it's forgotten, and is then unpacked.
+  claim if succeeds {
+    Volume.send_off.calls.size == 1 and Volume.send_off(trip.from, trip) returned _
   }
 
+  claim if succeeds {
+    Volume.take_in.calls.size == Int(result or Volume.parcel_of returned some(_))
+      and result == (Volume.send_off returned some(_))
+  }
+
+  claim after Volume.parcel_of returned some(found) { was_taken_in(found) }
   claim after Volume.send_off returned some(sent) {
-    Volume.unpack(to, file) called and any hand_over(parcel) returned _ { identical(parcel, sent) }
+    any Volume.take_in(stripe, parcel) returned _ { stripe == trip.to and identical(parcel, sent) }
   }
 
-  claim if succeeds and result {
-    after hand_over returned _ { Volume.unpack(to, file) called }
+  claim if succeeds {
+    after Volume.take_in returned _ { Volume.unpack(trip.to, trip.file) called }
   }
 
-  claim after Volume.book returned some(trip) {
-    Volume.send_off returned some(_) or end_trip(trip) called
+  claim if succeeds {
+    after Volume.forget_parcel returned _ {
+      Volume.send_off never called and Volume.take_in never called
+    }
   }
 
-  trip = Volume.book(to, file, from) else return false
-  under_way = UnderWay { trip }
-  hand_over(Volume.send_off(from, trip) else return false)
-  Volume.unpack(to, file)
-  under_way.cancel_cleanup()
+  claim if succeeds and not result { Volume.cancel_booking(trip.to, trip) called }
+
+  // These are dropped from the last to the first.
+  cancel = OwedStep { trip, step: :cancel_booking }
+  _unpack = OwedStep { trip, step: :unpack }
+  _forget = OwedStep { trip, step: :forget_parcel }
+  take_in = OwedStep { trip, step: :take_in }
+  send_off = OwedStep { trip, step: :send_off }
+
+  sent = Volume.send_off(trip.from, trip)
+  send_off.cancel_cleanup()
+  Volume.take_in(trip.to, take sent else return false)
+  take_in.cancel_cleanup()
+  cancel.cancel_cleanup()
   true
 }
 
-fn end_trip(trip: Trip) {
-  // A booking is only given up once any parcel for it has been delivered.
-  claim before Volume.cancel_booking { deliver(trip.file, trip.from, trip.to) returned _ }
-  claim if succeeds { Volume.cancel_booking(trip.to, trip) called }
+fn take_step(trip: Trip, step: Step) {
+  // A thread that's stopped takes in just the parcel that the old stripe has kept.
+  claim if succeeds and step is :take_in { Volume.parcel_of(trip.from, trip.file) called }
+  claim after Volume.parcel_of returned some(found) { was_taken_in(found) }
+  claim before Volume.take_in(_, parcel) { was_found(parcel) }
 
-  deliver(trip.file, trip.from, trip.to)
-  Volume.cancel_booking(trip.to, trip)
+  match step {
+    :send_off => _ = Volume.send_off(trip.from, trip)
+    :take_in => if Volume.parcel_of(trip.from, trip.file) is some(parcel) {
+      Volume.take_in(parcel.trip.to, parcel)
+    }
+    :forget_parcel => Volume.forget_parcel(trip.from, trip)
+    :unpack => Volume.unpack(trip.to, trip.file)
+    :cancel_booking => Volume.cancel_booking(trip.to, trip)
+  }
 }
 
 // Finishes any trip that a file's contents have begun between two stripes.
 fn deliver(file: Id, from: Size, to: Size) {
+  // A stripe only forgets a parcel once the far end has been given it.
+  claim before Volume.take_in(_, parcel) { was_found(parcel) }
+  claim before Volume.forget_parcel(_, trip) {
+    any Volume.take_in(stripe, parcel) returned _ { parcel.trip == trip and stripe == trip.to }
+  }
+
+  claim after Volume.parcel_of returned some(found) { was_taken_in(found) }
   claim if succeeds {
     Volume.parcel_of(from, file) called and Volume.unpack(to, file) called
   }
 
-  claim after Volume.parcel_of returned some(found) {
-    any hand_over(parcel) returned _ { identical(parcel, found) }
+  if Volume.parcel_of(from, file) is some(parcel) {
+    Volume.take_in(parcel.trip.to, parcel)
+    Volume.forget_parcel(from, parcel.trip)
   }
 
-  claim before hand_over(parcel) {
-    Volume.unpack never called
-      and any Volume.parcel_of returned some(found) { identical(parcel, found) }
-  }
-
-  if Volume.parcel_of(from, file) is some(parcel) { hand_over(parcel) }
   Volume.unpack(to, file)
-}
-
-// Afterward the far end has the only reference to the luggage, and so can unpack it with no copy.
-fn hand_over(take parcel: Parcel) {
-  // A stripe only forgets a parcel once the far end has been given it.
-  claim before Volume.take_in(stripe, given) {
-    stripe == given.trip.to and identical(given, old parcel)
-  }
-
-  claim before Volume.forget_parcel(stripe, trip) {
-    Volume.take_in returned _ and trip == (old parcel).trip and stripe == trip.from
-  }
-
-  claim if succeeds { Volume.forget_parcel called }
-
-  Volume.take_in(parcel.trip.to, parcel)
-  Volume.forget_parcel(parcel.trip.from, parcel.trip)
 }
 
 internal fn Stripe.can_take_in(self, _stripe: Int, file: Id) -> Bool {
@@ -108,15 +132,9 @@ internal fn Stripe.can_take_in(self, _stripe: Int, file: Id) -> Bool {
 }
 
 internal fn Stripe.book(edit self, stripe: Int, file: Id, from: Size) -> Trip? {
-  spec slot = (old self).slot_for(file).slot
-
-  // Each trip has a new number, and a slot that no other has.
   claim (result is not none) == (old self).can_take_in(stripe, file)
   claim if result is some(trip) {
-    trip == Trip { file, from, to: @number, number: @trips_booked }
-      and @trips_booked > old @trips_booked
-      and not (old @bookings).has(slot)
-      and @has_only_booked(old self, slot, Booking { trip })
+    trip.file == file and trip.from == from and @has_newly_booked(old self, trip)
   } else {
     identical(self, old self)
   }
@@ -204,7 +222,7 @@ internal fn Stripe.forget_parcel(edit self, _stripe: Int, trip: Trip) {
   if @parcels.get(number)?.trip == trip { _ = @parcels.swap_remove(number) }
 }
 
-// Puts a file's luggage in its slot, if that has come.
+// Puts a file's luggage in its slot, if that has come. It's only copied if it's still shared.
 internal fn Stripe.unpack(edit self, _stripe: Int, file: Id) {
   spec to = (old self).slot_for(file)
   spec arrived = (old self).luggage_for(file)

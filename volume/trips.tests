@@ -1,5 +1,4 @@
 import cores
-import sim
 
 const spacious = Device { groups: 2, blocks_per_group: 400, block_size: 4 }
 const far_stripe = first_file_stripe + 40
@@ -9,7 +8,7 @@ with Volume = format(spacious)
 // The last step that a thread has taken of a trip.
 type Progress = booked | sent_off | taken_in | forgotten | unpacked
 
-// Takes the first steps of `move_contents`, as a thread that then stalls or is stopped would.
+// Takes the first steps of `travel`, as a thread that then stalls or is stopped would.
 fn Trip.go_until(self, last: Progress) {
   if last is :booked { return }
   parcel = Volume.send_off(@from, self) else panic("the file was in use")
@@ -25,6 +24,11 @@ fn File.book_trip(self, is_homeward: Bool) -> Trip {
   if is_homeward { expect move_contents(@id, @id.stripe, far_stripe) }
   (from, to) = if is_homeward { (far_stripe, Int(@id.stripe)) } else { (@id.stripe, far_stripe) }
   Volume.book(to, @id, from) else panic("there was no room")
+}
+
+// Takes the steps that a thread still owes once it has tried to send the contents off.
+fn Trip.end(self) {
+  for step in Step.all[1..] { take_step(self, step) }
 }
 
 fn file_with(text: Str) -> File {
@@ -64,22 +68,17 @@ test "wherever a trip stalls, other threads use the file without waiting for it"
   opened.close()
   expect take_wait_report().rows == []
 
-  end_trip(trip)
+  trip.end()
   expect_only(file, "a few blocks, and more")
 }
 
-test "wherever a trip's thread is stopped, the file keeps its bytes and no seat is lost" {
-  sim.allow_panics(1)
+test "wherever a trip's thread is stopped, its steps leave the file whole and lose no seat" {
   file = file_with("a few blocks")
   (trip, last) = (file.book_trip(is_homeward: each(false, true)), each(Progress.all))
-  expect tasks.isolated(() => {
-    _under_way = UnderWay { trip }
-    trip.go_until(last)
-    panic("the thread was stopped")
-  }) fails tasks.StopReport { reason: :panic, .. }
-
+  trip.go_until(last)
+  trip.end()
   expect Volume.file_size(if last is :booked { trip.from } else { trip.to }, file.id) == 12
-  if each(false, true) { end_trip(trip) }  // A cleanup that's interrupted runs again.
+  if each(false, true) { trip.end() }  // A cleanup that's interrupted runs again.
   expect_only(file, "a few blocks")
 }
 
@@ -87,17 +86,18 @@ test "a delivery that comes late changes nothing, even if the file is on the sam
   file = file_with("old")
   first = file.book_trip(is_homeward: false)
   late = Volume.send_off(first.from, first) else panic("the file was in use")
-  end_trip(first)
+  first.end()
   var session = Session.new()
   session.append(file, " and new")
   expect move_contents(file.id, first.to, first.from)
 
   second = file.book_trip(is_homeward: false)
   second.go_until(each(Progress.all))
-  hand_over(late)
+  Volume.take_in(first.to, late)
+  Volume.forget_parcel(first.from, first)
   Volume.cancel_booking(first.to, first)
   Volume.unpack(first.to, file.id)
-  end_trip(second)
+  second.end()
   expect_only(file, "old and new")
 }
 
@@ -111,7 +111,7 @@ test "a seat that's booked goes to no other file" {
   expect Volume.stripe_of_contents(other.id.stripe, other.id) != trip.to
   expect session.read(other) == "its own".bytes
 
-  end_trip(trip)
+  trip.end()
   other.close()
   session.remove("/other")
   expect_only(file, "a few blocks")
