@@ -13,6 +13,10 @@ None.
 6. No space is lost: a file's blocks are free again once it's removed and closed.
 7. Each time that a thread has to wait for a lock, the report counts it, once.
 8. When threads lose time to each other, the report says where. A thread that met nobody has no row.
+9. A program that follows README.md can use the package, granting only tasks and the clock, and
+   without trusting it. So the package can't use `atomic`, or anything else that needs trust.
+10. Wherever a thread is stopped, no file loses a byte, no space is lost, and the other threads
+    go on.
 
 ## Other rules that a user would notice
 - Nothing has to survive a restart.
@@ -33,6 +37,7 @@ None.
 - If another open file has the seat at a file's own latch, an append moves the file to a free one,
   provided that it isn't locked. A session moves at most one file in 8 calls, and after finding
   no seat free it looks again in 4,096. Until then the two files share the latch.
+- A file that's opened during its last close may still lose its seat. Its next append finds another.
 - Sessions start in the groups in turn, and stay in the last one that they were steered to.
 - The device's latency is paid once for each read and each append, and once more when an append
   takes blocks. Changing a directory and freeing blocks take no device time.

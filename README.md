@@ -8,7 +8,8 @@ is in memory, and nothing survives a restart.
 ## Using it
 
 Add it with `stet add DIR desk/groupfs`, and put `may use tasks, Clock` under its entry in
-package.stet. Provide a volume around your threads, and give each thread a session:
+package.stet. It needs nothing else, and doesn't have to be trusted. Provide a volume around your
+threads, and give each thread a session:
 
 ```stet
 import cores
@@ -85,6 +86,8 @@ microseconds for a directory may show too:
 - **A seat** gives an open file a latch that no other file is appended to under. There are 128. A
   file takes one when it's appended to and keeps it until it's closed, whoever made it. If more than
   128 open files have been appended to, the rest share latches, and the report shows who met there.
+- **A trip** takes a file's contents to a free seat, and home at its last close. It takes several
+  steps and no lock. A thread that needs the contents meanwhile finishes the trip itself.
 - **A group** on a device with no latency lends a growing file up to 32 KiB ahead. Those blocks
   count as free until they're written, and the group takes them back if it runs short.
 
@@ -123,20 +126,22 @@ such a row if it was seen at a latch together with another, so a slow or a lone 
 ## Speed
 
 bench/desk.stet runs a trading desk's day: 64 million records, with rotations, markers and a reader,
-on 16 groups of 32 MiB. On four cores, with the figures from before seats and estimates in brackets:
+on 16 groups of 32 MiB. On four cores, with the figures from when a trip was one step in brackets:
 
 | Capture threads | The day | Peak memory |
 |-:|-:|-:|
-| 1 | 3.85 s (3.58) | under 33 MB (the same) |
-| 4 | 1.26 s (1.33) | 86 MB (88) |
-| 16 | 1.39 s (1.54) | 338 MB (342) |
+| 1 | 4.09 s (3.80) | under 33 MB (the same) |
+| 4 | 1.54 s (1.52) | 85 MB (85) |
+| 16 | 1.45 s (1.40) | 338 MB (338) |
+
+Those differences are within the noise: `stet profile` can't tell the two apart in 18 to 52 runs.
 
 Most of the time goes to each append's one latch, and to cache lines that the reader has had. So one
 thread's time varies by a third, with which cores it and the reader get. Most of the memory is the
 files' own bytes, since the device only has memory behind the blocks that are in use.
 
 From bench/main.stet, with no latency, in millions of calls a second. These vary by a third between
-runs, and the brackets are as above:
+runs, and the brackets are from before seats and estimates:
 
 | Load | 1 thread | 4 threads |
 |-|-:|-:|
@@ -149,7 +154,9 @@ runs, and the brackets are as above:
 
 For the estimates' sake, a call that can't change its session reads the clock, which takes 30 ns.
 A program with a single thread pays almost nothing for latches. Making, moving or removing a
-directory always passes the root's latch, so those calls don't get faster with more threads.
+directory always passes the root's latch, so those calls don't get faster with more threads. A file
+that needs another seat each time it's opened takes about 1.8 µs to open, append to and close (1.2
+when a trip was one step), however large it is.
 
 ## What's proved
 
@@ -195,18 +202,22 @@ claims on whole calls are in volume/proved.stet, and the terms that claims use a
 **Bytes and blocks**
 - An append that succeeds adds all of its bytes to the end of its file, in one step, and one that
   fails adds none. No other step changes a file's bytes, until its last reference is given up, but
-  for a move to another seat. That takes all of its bytes and blocks, while its lock is free, and
-  puts the same ones down.
+  for the two ends of a trip, below.
 - A group's record starts with every block free, gives out only free ones, and counts them exactly.
 - No step loses a block or gives one a second owner, whether it's free, in a file or spare. A thread
-  that takes blocks out in one step hands them to the file or to their group before it returns.
+  that takes blocks out in one step hands them to the file or to their group before it returns, or
+  to the far end of their trip.
 - A file whose last reference is gone keeps only blocks that are on loan, with nothing written in
   them. A locked group is only found short once it has taken back every listed borrower's spare
   blocks.
 
 **Seats**
 - A one-step append only goes ahead in its file's own seat, unless its session waives that. A file
-  is only moved to a seat that was found free, and only loses one by its own move or last close.
+  only goes to a seat that was booked while it was free. A booked seat is never taken, and a file
+  only loses one by its own trip or last close.
+- A trip takes all of a file's bytes and blocks, while its lock is free. The old stripe keeps them
+  until the far end has been offered them, and that takes them just if it has that trip booked.
+  Unpacking puts the same ones down and ends the booking, and no trip is booked twice.
 
 **The report**
 - Appends and calls on paths have just two ways to wait for a lock, and each records its wait once,
@@ -231,6 +242,9 @@ claims on whole calls are in volume/proved.stet, and the terms that claims use a
   and which group a session is steered to.
 - That each of up to 64 open files finds a seat, that a session only waives one while it pauses
   between moves, and that a file is found again after it has moved.
+- That a trip's steps add up to one whole move, and that others go on wherever its thread stalls.
+- That a program outside the project can add the package with just its two grants and no trust, and
+  that the example above runs as shown. test/new_program.stet does that, and runs importer/ there.
 - That a call which keeps being overtaken gets its turn, and the report's places and times.
 - Which steps are timed, how close the estimates are, and that a lone thread has no row.
   test/waits.stet times real threads for those, and for appends at full speed.
@@ -241,7 +255,7 @@ A panic stops each of these, and the claims above are about the steps that get p
 
 - A block is freed twice, or an append's extents aren't the blocks that it took.
 - The ordinary way adds a name that has changed since it looked.
-- A file's contents are moved onto another's.
+- A file's contents are moved onto another's, or two closes fetch them at once.
 - A slot is given to two nodes, or a directory is discarded with names in it.
 - A wait is recorded twice, or two waits get one number.
 - A session or a file is used with another volume. That can end the whole program.
