@@ -8,7 +8,8 @@ None.
 2. Renames never make a directory loop or cut off a subtree, however many run at once.
 3. When several threads exclusively create the same name, exactly one succeeds.
 4. With up to 64 files open, appends to separate files don't wait for each other, while each thread
-   has a group with room. It doesn't matter who made the files, or what was open before.
+   has a group with room. It doesn't matter who made the files, or what was open before. A feed
+   counts as one open file.
 5. An append lands whole and once, or not at all, and never changes another file's bytes.
 6. No space is lost: a file's blocks are free again once it's removed and closed.
 7. Each time that a thread has to wait for a lock, the report counts it, once.
@@ -17,6 +18,10 @@ None.
    without trusting it. So the package can't use `atomic`, or anything else that needs trust.
 10. Wherever a thread is stopped, no file loses a byte, no space is lost, and the other threads
     go on.
+11. Each record that a feed accepts lands whole and once, at the number and offset returned.
+12. A file that a feed archives is sealed before anyone can find it there. It stays sealed, and its
+    bytes never change.
+13. A call on a feed that fails rotates nothing, seals nothing and uses no number.
 
 ## Other rules that a user would notice
 - Nothing has to survive a restart.
@@ -49,4 +54,14 @@ None.
   line. Each of those waits counts in the report.
 - The report has a row for each thread's name and place, and another if there's an estimate. It
   grows until it's taken.
+- A feed's limit of 0 is the caller's bug, and panics.
+- Any name in the archive counts toward a feed's first number, even a directory's. After
+  999,999,999,999 the numbers go on with 13 digits, which a later feed doesn't count.
+- A feed's archive may be its live file's own directory.
+- Opening a feed waits for an ordinary append that already has the file's lock.
+- If a feed's rotation has several problems, the ways to its two paths are reported first, as for a
+  move, then `not_found` for the live name, then `exists`, and then `no_space`.
+- A rotating append takes its record's blocks before the files move. If a path changes or a cancel
+  comes just then, it fails and gives them back, and another append may have found them in use.
+- Renaming a live file onto its own name does nothing and succeeds, as for any file.
 - The benchmark's quiet feed gets one record in 50.
