@@ -40,3 +40,47 @@ fn Session.tree(self, directory: Str = "/") -> List<Text> {
 fn is_everything_reachable() -> Bool {
   Session.new().tree().size + 1 == usage().directories + usage().files
 }
+
+shared port Fuse = Countdown { burn }
+
+type Countdown { steps_left: Int }
+
+fn Countdown.burn(edit self) -> Bool {
+  @steps_left -= 1
+  @steps_left == -1
+}
+
+// Passes each step on to the volume, but stops the thread once, in place of the step at which the
+// fuse runs out. That's where a limit would stop it, so its own cleanups have to do the rest.
+type Stopper {}
+
+fn counted<T>(step: fn() -> T) -> T {
+  if Fuse.burn() { panic("the test stopped this thread") }
+  step()
+}
+
+Stopper is Volume {
+  forward add_file, add_file_unless_in_use, add_loose, add_node, add_route, add_sample, add_usage
+  forward can_take_in, device_shape, discard_node, drop_borrower, ending, file_size, finish_append
+  forward forget_route, free_blocks, give_back, hold_ways, is_empty, is_open_to, is_waiting
+  forward join_line, last_borrower, lend, link, list_page, look_up, mark_route, note_name
+  forward open_wait, parcel_of, pop_loose, record_wait, release_ways, set_and_unlock, set_noted
+  forward share_of, sign_in, start_read, start_session, stripe_of_contents, take_blocks, take_seat
+  forward take_spares, take_waits, try_append, try_list, try_lock, try_lock_file
+  forward try_lock_with_room, try_look_up, try_move_within, try_open, try_set, try_visit, unlink
+  forward unlock, unpin, walk_lane, withdraw
+
+  fn book(self, at: Int, file: Id, from: Size) -> Trip? {
+    counted(() => Volume.book(at, file, from))
+  }
+
+  fn send_off(self, at: Int, trip: Trip) -> Parcel? { counted(() => Volume.send_off(at, trip)) }
+  fn take_in(self, at: Int, parcel: Parcel) { counted(() => Volume.take_in(at, parcel)) }
+  fn forget_parcel(self, at: Int, trip: Trip) { counted(() => Volume.forget_parcel(at, trip)) }
+  fn unpack(self, at: Int, file: Id) { counted(() => Volume.unpack(at, file)) }
+  fn cancel_booking(self, at: Int, trip: Trip) { counted(() => Volume.cancel_booking(at, trip)) }
+
+  fn release(self, at: Int, file: Id, reference: Reference) -> Release {
+    counted(() => Volume.release(at, file, reference))
+  }
+}

@@ -1,4 +1,5 @@
 import cores
+import sim
 
 const spacious = Device { groups: 2, blocks_per_group: 400, block_size: 4 }
 const far_stripe = first_file_stripe + 40
@@ -80,6 +81,41 @@ test "wherever a trip's thread is stopped, its steps leave the file whole and lo
   expect Volume.file_size(if last is :booked { trip.from } else { trip.to }, file.id) == 12
   if each(false, true) { trip.end() }  // A cleanup that's interrupted runs again.
   expect_only(file, "a few blocks")
+}
+
+// A trip has five steps, even if it's called off. The close fetches a file that's away by a second
+// trip, and then takes one more.
+test "a thread that's stopped after any step has the contents that it sent taken in" {
+  sim.allow_panics(20)
+  is_called_off = each(false, true)
+  all_steps = if is_called_off { 6 } else { 11 }
+  for steps in 0..=all_steps {
+    with Volume = format(spacious) {
+      file_with("a few blocks").close()
+      var is_stopped = false
+      with Fuse = Countdown { steps_left: steps }, Volume = Stopper {} {
+        tasks.isolated(() => {
+          session = Session.new()
+          file = session.open("/fx")
+          _locked = if is_called_off { some(session.lock_file(file)) } else { none }
+          _ = move_contents(file.id, file.id.stripe, far_stripe)
+        }) catch tasks.StopReport(_) {
+          is_stopped = true
+        }
+      }
+
+      // No other thread has come along to finish the trip.
+      expect is_stopped == (steps < all_steps)
+      expect after Volume.send_off returned some(sent) {
+        Volume.unpack(sent.trip.to, sent.trip.file) called
+          and any Volume.take_in(stripe, parcel) returned _ {
+            stripe == sent.trip.to and parcel.trip == sent.trip
+          }
+      }
+
+      expect_only(Session.new().open("/fx"), "a few blocks")
+    }
+  }
 }
 
 test "a delivery that comes late changes nothing, even if the file is on the same way again" {
