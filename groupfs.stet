@@ -19,6 +19,8 @@ part volume/seats
 part volume/trips
 part volume/renames
 part volume/quick_moves
+part volume/roles
+part volume/feeds
 part volume/proved
 part proofs/locks
 part proofs/names
@@ -46,6 +48,7 @@ pub table Problem | message: Str {
   is_root         | "the root can't be moved, replaced or removed"
   no_space        | "the device doesn't have enough free blocks"
   canceled        | "the task was canceled, or ran out of time, while it waited for a lock"
+  in_use          | "the file is the live file of an open feed"
 }
 
 Problem is Shown {

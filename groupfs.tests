@@ -28,6 +28,8 @@ fn build(tree: [Str]) -> Session {
   session
 }
 
+fn desk() -> Session { build(["/live/", "/archive/"]) }
+
 // Returns every path that can be reached below a directory, written as for `build`.
 fn Session.tree(self, directory: Str = "/") -> List<Text> {
   @list(directory).flat_map(listed => match listed.kind {
@@ -68,7 +70,7 @@ Stopper is Volume {
   forward share_of, sign_in, start_read, start_session, stripe_of_contents, take_blocks, take_seat
   forward take_spares, take_waits, try_append, try_list, try_lock, try_lock_file
   forward try_lock_with_room, try_look_up, try_move_within, try_open, try_set, try_visit, unlink
-  forward unlock, unpin, walk_lane, withdraw
+  forward unlock, unpin, walk_lane, withdraw, change_role, live_file, role_of
 
   fn book(self, at: Int, file: Id, from: Size) -> Trip? {
     counted(() => Volume.book(at, file, from))

@@ -37,7 +37,7 @@ spec fn Stripe.has_same_directories(self, was: Stripe) -> Bool {
 
 spec fn Wanted.allows(self, found: Entry?) -> Bool {
   if found is some(entry) {
-    entry.kind is :file and self is not :nothing
+    entry.kind is :file and not entry.may_be_live and self is not :nothing
   } else {
     self is not :file
   }

@@ -42,14 +42,15 @@ type Tail {
 }
   claim @used <= @memory.size
 
-// Where a file ends, how many more bytes its last used block has room for, and its tail's blocks.
-data Ending { size: Size, room: Size, blocks: Blocks }
+// Where a file ends, how many more bytes its last used block has room for, its tail's blocks and
+// its role.
+data Ending { size: Size, room: Size, blocks: Blocks, role: Role }
 
 // What a read has to copy: `frozen` from offset `at` on, and then `rest`. If there are more extents
 // than one visit handles, that's fewer than the `count` bytes that the read will return.
 data Reading { count: Size, frozen: List<Extent> = [], rest: List<u8> = [] }
 
-type AppendAttempt = appended(Size) | needs_blocks | needs_seat | busy
+type AppendAttempt = appended(Size) | needs_blocks | needs_seat | busy | refused
 
 // Adds bytes to the end of a file, and returns the offset of the first. They all appear at once,
 // and a call that fails adds none.
@@ -70,6 +71,7 @@ pub inline fn Session.append(edit self, file: File, bytes: [u8]) -> ignorable Si
 
 fn Session.append_slowly(edit self, file: File, bytes: [u8]) -> Size {
   if @device.latency > 0s {
+    if role_of(file.id) is not :ordinary { fail Problem.in_use }
     @find_seat(file.id)
     return @append_under_lock(file, bytes)
   }
@@ -81,6 +83,7 @@ fn Session.append_slowly(edit self, file: File, bytes: [u8]) -> Size {
     @sign_in(timer, _ => :file(file.path))
     match attempt {
       :appended(offset) => return offset
+      :refused => fail Problem.in_use
       :needs_blocks => break
       :needs_seat => @find_seat(file.id)
       :busy => @wait_until_free(file.id.contents_in(stripe), :exclusive, :file(file.path))
@@ -105,6 +108,7 @@ fn Session.append_under_lock(edit self, file: File, bytes: [u8]) -> Size {
   }
 
   (held, ending) = @lock_file(file)
+  if ending.role is not :ordinary { fail Problem.in_use }
   id = held.id
   unwritten = LooseBlocks { file: id }
   head = bytes.first_items(ending.room)
@@ -247,7 +251,7 @@ internal fn Stripe.try_append(
   spec contents = (old self).slot_for(file)
 
   claim @has_only_appended(old self, contents, if result is :appended(_) { bytes } else { [] })
-  claim if result is not :needs_seat {
+  claim if result is not :needs_seat | :refused {
     (result is :busy) == not (old self).is_open(contents, :exclusive)
   }
 
@@ -261,6 +265,7 @@ internal fn Stripe.try_append(
   }
 
   edit node = @nodes[if file.stripe == @number { file.slot } else { guest_slot }]
+  if node.inode().role is not :ordinary { return :refused }
   if not node.lock.is_idle() { return :busy }
   edit tail = node.inode().tail
   is_own_group = tail.blocks.group == group
@@ -288,8 +293,8 @@ internal fn Stripe.try_lock_file(edit self, stripe: Int, file: Id) -> (Id, Endin
 }
 
 internal fn Stripe.ending(self, _stripe: Int, file: Id) -> Ending {
-  tail = @inode(file).tail
-  Ending { size: tail.end(), room: tail.room(@device.block_size), blocks: tail.blocks }
+  Inode { tail, role, .. } = @inode(file)
+  Ending { size: tail.end(), room: tail.room(@device.block_size), blocks: tail.blocks, role }
 }
 
 // Adds `head` to the file's last block, and then the new extents, which have all of its loose

@@ -8,8 +8,9 @@ part of groupfs
 // A listing lets go of the latch after this many names, as other directories share it.
 const names_per_page = 256
 
-// What a name in a directory stands for, and which lanes know that.
-data Entry { kind: Kind, id: Id, lanes: LaneSet = 0 }
+// What a name in a directory stands for, and which lanes know that. `may_be_live` is for
+// roles.stet.
+data Entry { kind: Kind, id: Id, lanes: LaneSet = 0, may_be_live: Bool = false }
 
 // A name that's to be put in a directory, and the node that it takes the place of.
 data Link { directory: Id, name: Text, entry: Entry, replaced: Id? = none }
@@ -93,6 +94,7 @@ pub fn Session.remove(self, path: Str) fails Problem uses Volume, tasks, Clock {
     fail :not_empty
   }
 
+  child.refuse_if_live()
   Volume.unlink(directory.stripe, directory, name)
   _unlinked = Unlinked.of(child)
   _ = take parent  // Freeing a large file takes a while, and doesn't need the directory.

@@ -15,6 +15,7 @@ const small_file = 4096
 // with no references stays in its slot, for the next file. `away` and `pins` are for seats.stet.
 type Inode {
   tail: Tail = Tail {},
+  role: Role = :ordinary,
   frozen: List<Extent> = [],
   loose: List<Blocks> = [],
   references: Size = 0,

@@ -13,10 +13,10 @@ const quick_tries = 8
 // What a name has to stand for, if a change to it is to go ahead.
 type Wanted = nothing | file | file_or_nothing
 
-table Wanted.is_met_by(self, found: Kind?) -> Bool {
-  :nothing or :file_or_nothing | none  => true
-  :file or :file_or_nothing    | :file => true
-  _                            | _     => false
+// A file that may be live is left to the ordinary way.
+fn Wanted.is_met_by(self, found: Entry?) -> Bool {
+  entry = found else return self is :nothing | :file_or_nothing
+  self is :file | :file_or_nothing and entry.kind is :file and not entry.may_be_live
 }
 
 // Runs `visit` on a directory while nothing can move it. That returns none if the directory's lock
@@ -115,7 +115,7 @@ fn Session.remove_quickly(self, path: Str) -> Bool {
   var timer = Timer.start()
   removed = @visit_quickly(parent, :exclusive, edit timer, directory => {
     found = try Volume.try_set(directory.stripe, directory, name, :file, none)
-    is_file = found.entry?.kind == :file
+    is_file = Wanted.file.is_met_by(found.entry)
     some(if is_file { found.entry.map(entry => Unnamed { id: entry.id }) } else { none })
   })
 
@@ -180,7 +180,7 @@ internal fn Stripe.try_set(
   if not @node(directory).lock.is_idle() { return none }
   edit entries = @entries(directory)
   found = entries.get(name)
-  if wanted.is_met_by(found?.kind) { entries.set(name, entry) }
+  if wanted.is_met_by(found) { entries.set(name, entry) }
   Found { entry: found }
 }
 

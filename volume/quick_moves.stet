@@ -125,10 +125,10 @@ fn move_source_first(
 
   timer.enter(source.directory.stripe)
   (held, moved) = source.try_lock() else return :source_busy
-  if moved?.kind != :file { return :refused }
+  if not Wanted.file.is_met_by(moved) { return :refused }
   timer.enter(target.directory.stripe)
   replaced = target.try_set(at_target, moved) else return :target_busy
-  if not at_target.is_met_by(replaced.entry?.kind) { return :refused }
+  if not at_target.is_met_by(replaced.entry) { return :refused }
   _second_half = source.owe_change(held, successor.entry)
   attempt = settle(replaced.entry, edit successor)
   timer.enter(source.directory.stripe)
@@ -154,10 +154,10 @@ fn move_target_first(
 
   timer.enter(target.directory.stripe)
   (held, replaced) = target.try_lock() else return :target_busy
-  if not at_target.is_met_by(replaced?.kind) { return :refused }
+  if not at_target.is_met_by(replaced) { return :refused }
   timer.enter(source.directory.stripe)
   moved = source.try_set(:file, successor.entry) else return :source_busy
-  if moved.entry?.kind != :file { return :refused }
+  if not Wanted.file.is_met_by(moved.entry) { return :refused }
   _second_half = target.owe_change(held, moved.entry)
   attempt = settle(replaced, edit successor)
   timer.enter(target.directory.stripe)
@@ -237,7 +237,7 @@ internal fn Stripe.try_move_within(
   edit entries = @entries(source.directory)
   moved = entries.get(source.name)
   replaced = entries.get(new_name)
-  if moved?.kind != :file or not at_target.is_met_by(replaced?.kind) { return :refused }
+  if not Wanted.file.is_met_by(moved) or not at_target.is_met_by(replaced) { return :refused }
   entries.set(source.name, left_behind)
   entries.set(new_name, moved)
   :moved(replaced)

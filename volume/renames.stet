@@ -45,8 +45,11 @@ pub fn Session.rename(self, from: Str, to: Str, existing: Existing = :replace) f
         is some(problem) {
       fail problem
     }
+
+    replaced.refuse_if_live()
   }
 
+  entry.refuse_if_live()
   @recall(move.source.parent, source, entry)
   _replaced = move.commit(entry, source[source.size - 1], target[target.size - 1])
   _ = take move  // Freeing a large file takes a while, and doesn't need the directories.
@@ -75,6 +78,7 @@ pub fn Session.rotate(edit self, path: Str, to: Str) -> File fails Problem
   entry = move.source.entry else fail :not_found
   if move.target.entry is not none { fail :exists }
   if entry.kind is :directory { fail :is_a_directory }
+  entry.refuse_if_live()
 
   (file, unnamed) = @new_file(path)
   successor = Successor { entry: file.entry(), unlinked: unnamed }
@@ -245,7 +249,7 @@ fn Move.commit(
     Volume.note_name.calls.size == 1 and Volume.set_noted.calls.size == 1
   }
 
-  entry = Entry { ..moved, lanes: 0 }
+  entry = Entry { kind: moved.kind, id: moved.id }
   link = Link { directory: @target.parent, name: new_name, entry, replaced: @target.entry?.id }
   Volume.note_name(@source.parent.stripe, @source.parent, old_name)
   Volume.link(@target.parent.stripe, link)

@@ -1,9 +1,9 @@
 // Where the volume's state lives.
 //
-// Every directory, file, allocation group and share is a *node*, with a lock of its own. The nodes
-// are spread over *stripes*. The runtime guards each stripe with a *latch* for the length of one of
-// its methods, so those are all short, and never wait. Each takes the number of its stripe first,
-// which is how a call finds it.
+// Every directory, file, allocation group, share and feed is a *node*, with a lock of its own. The
+// nodes are spread over *stripes*. The runtime guards each stripe with a *latch* for the length of
+// one of its methods, so those are all short, and never wait. Each takes the number of its stripe
+// first, which is how a call finds it.
 
 part of groupfs
 
@@ -34,7 +34,13 @@ data Id { volume: tasks.Notify, stripe: u32, slot: u32, generation: Size = 0 }
 
 type Node { lock: Lock<Ticket> = Lock.new(), generation: Size = 0, contents: Contents }
 
-type Contents = vacant | directory(NameMap<Entry>) | file(Inode) | group(Box<Group>) | share(Share)
+type Contents =
+  | vacant
+  | directory(NameMap<Entry>)
+  | file(Inode)
+  | group(Box<Group>)
+  | share(Share)
+  | feed(LiveFile)
 
 // One part of a volume's state, from `format`.
 pub port type Stripe {
@@ -127,7 +133,7 @@ fn Stripe.id_of(self, slot: Size) -> Id {
 }
 
 internal fn Stripe.add_node(edit self, _stripe: Int, take contents: Contents) -> Id {
-  claim if contents is :directory(_) {
+  claim if contents is :directory(_) | :feed(_) {
     @has_only_freed(old self, none)
       and @has_same_routes(old self)
       and every slot: Size { @bytes_in(slot) == (old self).bytes_in(slot) }
@@ -150,7 +156,10 @@ internal fn Stripe.add_node(edit self, _stripe: Int, take contents: Contents) ->
 }
 
 internal fn Stripe.discard_node(edit self, _stripe: Int, id: Id) {
-  if not @entries(id).is_empty() { panic("a directory was discarded with names in it") }
+  if @node(id).contents is not :feed(_) and not @entries(id).is_empty() {
+    panic("a directory was discarded with names in it")
+  }
+
   edit node = @node(id)
   if not node.lock.is_idle() { panic("a node was discarded while it was locked") }
   node.contents = :vacant
@@ -178,7 +187,7 @@ internal fn Stripe.start_session(edit self, _stripe: Int) -> Session {
 internal fn Stripe.add_usage(self, _stripe: Int, edit total: Usage) {
   for node in @nodes {
     match node.contents {
-      :vacant | :share(_) => {}
+      :vacant | :share(_) | :feed(_) => {}
       :directory(_) => total.directories += 1
       :file(Inode { tail, references, .. }) => {
         total.files += Int(references > 0)

@@ -21,8 +21,8 @@ type Step = send_off | take_in | forget_parcel | unpack | cancel_booking
 // A step that's taken when this is dropped, even if its thread is stopped.
 unique type OwedStep { trip: Trip, step: Step } cleanup take_step(trip, step)
 
-// A file's bytes and blocks.
-type Luggage { frozen: List<Extent>, tail: Tail }
+// A file's bytes, blocks and role.
+type Luggage { frozen: List<Extent>, tail: Tail, role: Role }
 
 // The luggage is shared, so that a large file is as quick to move as a small one.
 data Parcel { trip: Trip, luggage: Frozen<Luggage> }
@@ -185,7 +185,8 @@ internal fn Stripe.send_off(edit self, _stripe: Int, trip: Trip) -> Parcel? {
   if contents == file { @inode(file).away = trip.to }
   var tail = replace(edit @inode(contents).tail, Tail {})
   @pass_over_spares(edit tail)
-  luggage = Luggage { frozen: replace(edit @inode(contents).frozen, []), tail }
+  role = replace(edit @inode(contents).role, :ordinary)
+  luggage = Luggage { frozen: replace(edit @inode(contents).frozen, []), tail, role }
   parcel = Parcel { trip, luggage: Frozen.of(luggage) }
   @parcels[file.file_number()] = parcel
   parcel
@@ -256,9 +257,10 @@ internal fn Stripe.unpack(edit self, _stripe: Int, file: Id) {
     panic("a file's contents were moved onto another's")
   }
 
-  Luggage { frozen, tail } = luggage.into_owned()
+  Luggage { frozen, tail, role } = luggage.into_owned()
   inode.frozen = frozen
   inode.tail = tail
+  inode.role = role
 }
 
 internal fn Stripe.cancel_booking(edit self, _stripe: Int, trip: Trip) {

@@ -181,3 +181,23 @@ test "a trip needs no memory for a file's bytes or extents, so a small limit doe
     expect file.size() == 300 << 16
   }
 }
+
+test "a file's role goes with it on a trip, wherever that stalls" {
+  with Volume = format(spacious) {
+    file = file_with("old")
+    var session = Session.new()
+    feed = session.open_feed("/fx", "/", 10)
+    trip = file.book_trip(is_homeward: false)
+    trip.go_until(each(Progress.all))
+    match each(0..3) {
+      0 => expect session.append(file, "x") fails :in_use
+      1 => expect session.remove("/fx") fails :in_use
+      else => {}
+    }
+
+    feed.close()
+    expect session.append(file, "er") == 3
+    trip.end()
+    expect_only(file, "older")
+  }
+}

@@ -1,0 +1,73 @@
+import cores
+import sim
+
+with Volume = format()
+
+test "a feed keeps the file that's there or creates one, and leaves an ordinary file" {
+  var session = build(["/live/", "/archive/", "/live/old"])
+  (path, text) = each(("/live/old", "/live/old"), ("/live/new", ""), ("//top/", ""))
+  feed = session.open_feed(path, each("/archive", "/live/", "/"), 10)
+  expect session.text_of(path) == text
+  feed.close()
+  expect session.append(session.open(path), "x") == text.size
+  session.open_feed(path, "/archive", 10).close()
+  session.remove(path)
+  expect is_everything_reachable()
+}
+
+test "opening a feed has the usual problems, the archive's first, and then creates nothing" {
+  var session = build(["/archive/", "/archive/in/", "/file", "/live/"])
+  tree = session.tree()
+  (path, archive, problem) = each(
+    ("/live/new", "/none", Problem.not_found),
+    ("/live/new", "/file", Problem.not_a_directory),
+    ("/live/new", "archive", Problem.bad_path),
+    ("live", "/none", Problem.not_found),
+    ("/none/new", "/file", Problem.not_a_directory),
+    ("live", "/archive", Problem.bad_path),
+    ("/none/new", "/archive", Problem.not_found),
+    ("/file/new", "/archive", Problem.not_a_directory),
+    ("/", "/archive", Problem.is_a_directory),
+    ("/live", "/archive", Problem.is_a_directory),
+    ("/archive", "/archive", Problem.is_a_directory),
+    ("/archive", "/archive/in", Problem.is_a_directory),
+  )
+
+  expect problem_of(() => session.open_feed(path, archive, 1).close()) == problem
+  expect session.tree() == tree and is_everything_reachable()
+}
+
+test "of several threads that open a feed on one path, exactly one gets it" {
+  _ = desk()
+  problems = simulate(only: [], () => cores.map([0, 1, 2], _ => problem_of(() => {
+    var session = Session.new()
+    _feed = session.open_feed("/live/fx", "/archive", 10)
+    _ = tasks.sleep(1h)
+  })))
+
+  expect problems.count(problem => problem == :in_use) == 2 and problems.has(none)
+}
+
+test "opening a feed waits for the append that has the file, and refuses those in line for it" {
+  sim.set_max_delay(0ms)
+  with Volume = format(Device { latency: 1s }) {
+    var first = desk()
+    file = first.create("/live/fx")
+    cores.each(3, thread => {
+      var session = Session.new()
+      _ = tasks.sleep(100ms * thread)
+      match thread {
+        0 => expect session.append(file, "early") == 0
+        1 => expect session.append(file, "late") fails :in_use
+        else => {
+          expect tasks.limit_waits(100ms, () => {
+            session.open_feed("/live/fx", "/archive", 10).close()
+          }) fails :canceled
+
+          _feed = session.open_feed("/live/fx", "/archive", 10)
+          expect file.size() == 5
+        }
+      }
+    })
+  }
+}

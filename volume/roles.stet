@@ -1,0 +1,49 @@
+// Which files belong to a feed.
+//
+// A file's *role* is kept with its contents, so an append sees it in the step that adds its bytes.
+// A directory's entry only says that its file may be live, and a call that would move or remove it
+// then asks. So closing a feed needs no directory.
+
+part of groupfs
+
+type Role = ordinary | live(Term)
+
+// Says which feed a live file is in, and how many files that feed has archived before it.
+data Term { feed: Size, rotations: Size = 0 }
+
+type RoleChange = go_live(Term) | leave_feed(Term)
+
+// The caller holds the entry's directory exclusively, so the file can't go live afterward.
+fn Entry.refuse_if_live(self) {
+  if @may_be_live and role_of(@id) is :live(_) { fail Problem.in_use }
+}
+
+fn role_of(file: Id) -> Role {
+  visit_contents(file, file.stripe, stripe => Volume.role_of(stripe, file))
+}
+
+// It first asks where the contents are, so that as a cleanup it needs only one changing step.
+fn change_role(file: Id, change: RoleChange) {
+  _ = visit_contents(file, Volume.stripe_of_contents(file.stripe, file), stripe => {
+    Volume.change_role(stripe, file, change)
+  })
+}
+
+fn Role.after(self, change: RoleChange) -> Role {
+  match (self, change) {
+    (:ordinary, :go_live(term)) => :live(term)
+    (:live(term), :leave_feed(ended)) if term == ended => :ordinary
+    else => self
+  }
+}
+
+internal fn Stripe.role_of(self, _stripe: Int, file: Id) -> Role? {
+  @inode(try @contents_of(file)).role
+}
+
+// Returns the new role, or none if the file's contents aren't here.
+internal fn Stripe.change_role(edit self, _stripe: Int, file: Id, change: RoleChange) -> Role? {
+  edit inode = @inode(try @contents_of(file))
+  inode.role = inode.role.after(change)
+  inode.role
+}
