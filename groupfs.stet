@@ -21,6 +21,7 @@ part volume/renames
 part volume/quick_moves
 part volume/roles
 part volume/feeds
+part volume/feed_rotations
 part volume/proved
 part proofs/locks
 part proofs/names
@@ -49,6 +50,7 @@ pub table Problem | message: Str {
   no_space        | "the device doesn't have enough free blocks"
   canceled        | "the task was canceled, or ran out of time, while it waited for a lock"
   in_use          | "the file is the live file of an open feed"
+  sealed          | "the file was archived by a feed, and can't be appended to"
 }
 
 Problem is Shown {

@@ -70,7 +70,7 @@ Stopper is Volume {
   forward share_of, sign_in, start_read, start_session, stripe_of_contents, take_blocks, take_seat
   forward take_spares, take_waits, try_append, try_list, try_lock, try_lock_file
   forward try_lock_with_room, try_look_up, try_move_within, try_open, try_set, try_visit, unlink
-  forward unlock, unpin, walk_lane, withdraw, change_role, live_file, role_of
+  forward unlock, unpin, walk_lane, withdraw, change_role, live_file, role_of, set_live_file
 
   fn book(self, at: Int, file: Id, from: Size) -> Trip? {
     counted(() => Volume.book(at, file, from))

@@ -50,7 +50,7 @@ data Ending { size: Size, room: Size, blocks: Blocks, role: Role }
 // than one visit handles, that's fewer than the `count` bytes that the read will return.
 data Reading { count: Size, frozen: List<Extent> = [], rest: List<u8> = [] }
 
-type AppendAttempt = appended(Size) | needs_blocks | needs_seat | busy | refused
+type AppendAttempt = appended(Size) | needs_blocks | needs_seat | busy | refused(Problem)
 
 // Adds bytes to the end of a file, and returns the offset of the first. They all appear at once,
 // and a call that fails adds none.
@@ -71,7 +71,7 @@ pub inline fn Session.append(edit self, file: File, bytes: [u8]) -> ignorable Si
 
 fn Session.append_slowly(edit self, file: File, bytes: [u8]) -> Size {
   if @device.latency > 0s {
-    if role_of(file.id) is not :ordinary { fail Problem.in_use }
+    if role_of(file.id).refusal() is some(problem) { fail problem }
     @find_seat(file.id)
     return @append_under_lock(file, bytes)
   }
@@ -83,7 +83,7 @@ fn Session.append_slowly(edit self, file: File, bytes: [u8]) -> Size {
     @sign_in(timer, _ => :file(file.path))
     match attempt {
       :appended(offset) => return offset
-      :refused => fail Problem.in_use
+      :refused(problem) => fail problem
       :needs_blocks => break
       :needs_seat => @find_seat(file.id)
       :busy => @wait_until_free(file.id.contents_in(stripe), :exclusive, :file(file.path))
@@ -108,7 +108,7 @@ fn Session.append_under_lock(edit self, file: File, bytes: [u8]) -> Size {
   }
 
   (held, ending) = @lock_file(file)
-  if ending.role is not :ordinary { fail Problem.in_use }
+  if ending.role.refusal() is some(problem) { fail problem }
   id = held.id
   unwritten = LooseBlocks { file: id }
   head = bytes.first_items(ending.room)
@@ -251,7 +251,7 @@ internal fn Stripe.try_append(
   spec contents = (old self).slot_for(file)
 
   claim @has_only_appended(old self, contents, if result is :appended(_) { bytes } else { [] })
-  claim if result is not :needs_seat | :refused {
+  claim if result is not :needs_seat | :refused(_) {
     (result is :busy) == not (old self).is_open(contents, :exclusive)
   }
 
@@ -265,7 +265,7 @@ internal fn Stripe.try_append(
   }
 
   edit node = @nodes[if file.stripe == @number { file.slot } else { guest_slot }]
-  if node.inode().role is not :ordinary { return :refused }
+  if node.inode().role.refusal() is some(problem) { return :refused(problem) }
   if not node.lock.is_idle() { return :busy }
   edit tail = node.inode().tail
   is_own_group = tail.blocks.group == group

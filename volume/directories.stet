@@ -57,10 +57,13 @@ pub fn Session.list(self, path: Str) -> List<Listed> fails Problem uses Volume, 
 
 fn Session.list_under_lock(self, names: [Str]) -> List<Listed> {
   directory = @walk(names, names.size, :shared)
-  id = directory.held.id
+  directory.held.listing()
+}
+
+fn Held.listing(self) -> List<Listed> {
   var listing = List<Listed>(), number = 0
   loop {
-    page = Volume.list_page(id.stripe, id, number)
+    page = Volume.list_page(@id.stripe, @id, number)
     is_last = page.is_last
     listing.append(page.listing())
     if is_last { return listing }

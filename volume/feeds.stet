@@ -11,6 +11,8 @@ pub unique type Feed {
   pub readonly path: Text,
   pub readonly archive: Text,
   pub readonly limit: Size,
+  name: Text,
+  first_number: Size,
 
   // Each step of closing is a cleanup of its own, for the reason in trips.stet. They run in this
   // order, and are built in the opposite one, since after a stop the newest runs first.
@@ -42,16 +44,19 @@ pub fn Session.open_feed(edit self, path: Str, archive: Str, limit: Size) -> Fee
   }
 
   move = take locked else panic("a move onto itself wasn't refused")
-  file = @open_for_feed(move.source, names[names.size - 1], path)
+  name = names[names.size - 1]
+  file = @open_for_feed(move.source, name, path)
 
   live = LiveFile { id: file.id }
   node = FeedNode { id: Volume.add_node(move.source.parent.stripe, :feed(live)) }
   file.cancel_cleanup()
   handle = FeedHandle { feed: node.id }
   role = FeedRole { feed: node.id }
-  feed = Feed { path, archive, limit, _role: role, _handle: handle, node }
-  change_role(live.id, :go_live(live.term_in(feed.node.id)))
-  _ = take move
+  change_role(live.id, :go_live(live.term_in(node.id)))
+
+  // The archive is only read now, since an earlier feed on the file could still have added to it.
+  first_number = highest_number(move.into_target(), name) + 1
+  feed = Feed { path, archive, limit, name, first_number, _role: role, _handle: handle, node }
 
   // An ordinary append that already has the file's lock has to end before the feed counts as open.
   opened = feed.open_held(live)
@@ -69,16 +74,25 @@ fn Session.open_for_feed(edit self, end: End, name: Str, path: Str) -> File {
     none => @create_in(end.parent, name, path)
   }
 
-  if role_of(file.id) is not :ordinary { fail Problem.in_use }
+  if role_of(file.id).refusal() is some(problem) { fail problem }
   entry = Entry { ..file.entry(), may_be_live: true }
   Volume.link(end.parent.stripe, Link { directory: end.parent, name, entry, replaced: file.id })
   file
 }
 
-// The caller keeps the feed from rotating, so the file can't go away first.
-fn Feed.open_held(self, live: LiveFile) -> File {
-  open_held_entry(Entry { kind: :file, id: live.id }, @path)
+// Lets go of every directory but the one that the move is into.
+fn Move.into_target(take self) -> Visit { @target.visits.pop() else take @fork }
+
+fn highest_number(take archive: Visit, name: Str) -> Size {
+  listing = archive.held.listing()
+  _ = take archive
+  listing.filter_map(listed => archived_number(name, listed.name)).max() else 0
 }
+
+// The caller keeps the feed from rotating, so the file can't go away first.
+fn Feed.open_held(self, live: LiveFile) -> File { open_held_entry(live.entry(), @path) }
+
+fn LiveFile.entry(self) -> Entry { Entry { kind: :file, id: @id } }
 
 fn LiveFile.term_in(self, feed: Id) -> Term {
   Term { feed: feed.file_number(), rotations: @rotations }

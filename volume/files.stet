@@ -279,6 +279,7 @@ fn Stripe.vacate(edit self, file: Id) {
   inode.tail.used = 0
   if not is_worth_keeping or inode.tail.memory.size > small_file { inode.tail.memory = [] }
   inode.tail.offset = 0
+  inode.role = :ordinary
   inode.frozen = []
   inode.loose = []
   @vacant_slots.push(file.slot)

@@ -17,6 +17,7 @@ type SecondHalf =
   | discard_directory(Id)
   | add_loose(Id, Blocks)
   | give_back(Freed)
+  | set_live_file(Id, LiveFile)
 
 // Build this as the very next thing after the first half. A thread isn't stopped in between.
 unique type Owed { half: SecondHalf } cleanup run_half(half)
@@ -38,6 +39,7 @@ fn run_half(half: SecondHalf) {
     :discard_directory(id) => Volume.discard_node(id.stripe, id)
     :add_loose(file, blocks) => Volume.add_loose(file.stripe, file, blocks)
     :give_back(freed) => Volume.give_back(freed.group.stripe, freed)
+    :set_live_file(feed, live) => Volume.set_live_file(feed.stripe, feed, live)
   }
 }
 

@@ -1,8 +1,9 @@
 // Taking a node's lock, and waiting for it if need be.
 //
-// A call takes either directories' locks, in the order of order.stet, or one file's lock and then
-// groups' locks in rising order. No call takes both kinds, and none is held between calls. The lock
-// of a lane's share may be taken at any point, since its holders never wait.
+// A call takes a feed's lock first, then one file's, and then either groups' locks in rising order
+// or directories' in the order of order.stet. It may leave out any of those. It never holds a group
+// together with a directory, and no lock is held between calls. The lock of a lane's share may be
+// taken at any point, since its holders never wait.
 //
 // Most of a call's time goes to latches. So if a lock is free, it's taken in the same visit to its
 // stripe that reads what the caller needs next.

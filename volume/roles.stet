@@ -1,4 +1,4 @@
-// Which files belong to a feed.
+// Which files belong to a feed, and which are sealed.
 //
 // A file's *role* is kept with its contents, so an append sees it in the step that adds its bytes.
 // A directory's entry only says that its file may be live, and a call that would move or remove it
@@ -6,12 +6,25 @@
 
 part of groupfs
 
-type Role = ordinary | live(Term)
+type Role = ordinary | live(Term) | sealed
 
 // Says which feed a live file is in, and how many files that feed has archived before it.
 data Term { feed: Size, rotations: Size = 0 }
 
-type RoleChange = go_live(Term) | leave_feed(Term)
+type RoleChange = go_live(Term) | leave_feed(Term) | seal
+
+// A change that's made when this is dropped, even if its thread is stopped.
+unique type OwedChange { file: Id, change: RoleChange } cleanup change_role(file, change)
+
+// Whether a feed has archived the file. If so, its bytes will never change.
+pub fn File.is_sealed(self) -> Bool uses Volume { role_of(@id) is :sealed }
+
+// Why an ordinary append or a new feed can't have a file, if it can't.
+table Role.refusal(self) -> Problem? {
+  :ordinary => none
+  :live(_)  => :in_use
+  :sealed   => :sealed
+}
 
 // The caller holds the entry's directory exclusively, so the file can't go live afterward.
 fn Entry.refuse_if_live(self) {
@@ -33,6 +46,7 @@ fn Role.after(self, change: RoleChange) -> Role {
   match (self, change) {
     (:ordinary, :go_live(term)) => :live(term)
     (:live(term), :leave_feed(ended)) if term == ended => :ordinary
+    (:live(_), :seal) => :sealed
     else => self
   }
 }

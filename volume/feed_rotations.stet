@@ -1,0 +1,93 @@
+// Rotating a feed.
+//
+// A rotation holds the feed's lock and then its live file's. It gets the next file ready while that
+// has no name, and only then locks the two directories. So all that can fail comes before the first
+// change, and no directory is held for the device's latency.
+//
+// Both directories are held until the last change, so nobody finds the archived file unsealed.
+
+part of groupfs
+
+const least_digits = 6
+const most_digits = 12
+
+// Archives a feed's live file and returns its number, or none if it's empty.
+pub fn Session.rotate_feed(edit self, feed: Feed) -> ignorable Size? fails Problem
+    uses Volume, tasks, Clock {
+  require feed.node.id.volume == @root.volume
+
+  _turn = @lock_feed(feed)
+  live = live_file(feed.node.id)
+  if @rotate_live(feed, live) { feed.number_of(live) } else { none }
+}
+
+// Keeps other threads from rotating a feed.
+fn Session.lock_feed(self, feed: Feed) -> Held {
+  id = feed.node.id
+  if Volume.try_lock(id.stripe, id, :exclusive) { return Held { id, mode: :exclusive } }
+  @wait_for_lock(id, :exclusive, :file(feed.path))
+}
+
+// The caller holds the feed's lock. Returns false if the file is empty.
+fn Session.rotate_live(edit self, feed: Feed, live: LiveFile) -> Bool {
+  file = feed.open_held(live)
+  (_held, ending) = @lock_file(file)
+  if ending.size == 0 { return false }
+
+  new_name = archived_name(feed.name, feed.number_of(live))
+  (next, unnamed) = @new_file(feed.path)
+  move = @lock_rotation(feed, live, new_name)
+  feed.commit(move, live, new_name, next, unnamed)
+  true
+}
+
+// Locks a feed's two directories, or fails if its live file can't be moved to `new_name`.
+fn Session.lock_rotation(self, feed: Feed, live: LiveFile, new_name: Str) -> Move {
+  move = @lock_move(parse(feed.path), parse(feed.archive) + [new_name], :refuse)
+    else panic("a move onto itself wasn't refused")
+  if move.source.entry?.id != live.id { fail Problem.not_found }
+  if move.target.entry is not none { fail Problem.exists }
+  move
+}
+
+// Moves and seals the live file, and puts `next` in its place. The first change is the link, and
+// each of the others is owed from then on, as in halves.stet.
+fn Feed.commit(
+  self,
+  move: Move,
+  live: LiveFile,
+  new_name: Str,
+  take next: File,
+  take unnamed: Unnamed,
+) {
+  (feed, directory) = (@node.id, move.source.parent)
+  successor = LiveFile { id: next.id, rotations: live.rotations + 1 }
+  entry = Entry { ..next.entry(), may_be_live: true }
+  link = Link { directory: move.target.parent, name: new_name, entry: live.entry() }
+  Volume.note_name(directory.stripe, directory, @name)
+  Volume.link(link.directory.stripe, link)
+  unnamed.cancel_cleanup()
+  next.cancel_cleanup()  // Its handle is now the feed's, in place of the old file's.
+
+  // These are dropped from the last to the first.
+  _old_handle = File { id: live.id, path: "" }
+  _name = Owed { half: :set_noted(directory, entry) }
+  _switch = Owed { half: :set_live_file(feed, successor) }
+  _go_live = OwedChange { file: successor.id, change: :go_live(successor.term_in(feed)) }
+  _seal = OwedChange { file: live.id, change: :seal }
+}
+
+fn Feed.number_of(self, live: LiveFile) -> Size { @first_number + live.rotations }
+
+fn archived_name(name: Str, number: Size) -> Text { "{name}.{number.zero_pad(least_digits)}" }
+
+// Returns the number in a name from the archive, if that belongs to the feed called `name`.
+fn archived_number(name: Str, archived: Str) -> Size? {
+  digits = try (try archived.strip_prefix(name)).strip_prefix(".")
+  if not (least_digits <= digits.size <= most_digits) { return none }
+  Size.of(try digits.parse_digits(10))
+}
+
+internal fn Stripe.set_live_file(edit self, _stripe: Int, feed: Id, live: LiveFile) {
+  @node(feed).live_file() = live
+}

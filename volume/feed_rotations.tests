@@ -1,0 +1,86 @@
+import sim
+
+with Volume = format()
+
+test "a rotation archives and seals the live file, unless that's empty" {
+  var session = build(["/live/", "/live/in/", "/archive/", "/z/", "/live/fx"])
+  archive = each("/archive", "/z", "/live", "/live/in", "/")
+  early = session.open("/live/fx")
+  feed = session.open_feed("/live/fx", archive, 10)
+  expect not early.is_sealed()
+  expect session.rotate_feed(feed) == 1
+  expect session.rotate_feed(feed) is none
+  expect early.is_sealed() and session.text_of("{archive}/fx.000001") == "/live/fx"
+  expect session.text_of("/live/fx") == "" and not session.open("/live/fx").is_sealed()
+  expect session.remove("/live/fx") fails :in_use
+  expect usage().files == 2 and is_everything_reachable()
+}
+
+test "a sealed file can be read, moved and removed, but stays sealed and takes no more" {
+  with Volume = format(Device { ..tiny, latency: each(0s, 1ms) }) {
+    var session = build(["/fx"])
+    session.rotate_feed(session.open_feed("/fx", "/", 10))
+    session.rename("/fx.000001", "/x")
+    expect not session.rotate("/x", "/y").is_sealed()
+    expect session.open_feed("/y", "/", 10) fails :sealed
+    file = session.open("/y")
+    for path in ["/fx", "/x", "/y"] { session.remove(path) }
+    expect session.append(file, each("", "z")) fails :sealed
+    expect file.is_sealed() and session.read(file) == "/fx".bytes
+    file.close()
+    expect usage() == Usage { directories: 1, files: 0, free_blocks: [4, 4, 4] }
+
+    // One of these gets the sealed file's slot.
+    for n in 0..file_stripes { expect not session.create("/{n}").is_sealed() }
+  }
+}
+
+test "an ordinary rotation seals nothing" {
+  var session = build(["/fx"])
+  session.open_feed("/fx", "/", 10).close()
+  session.rotate("/fx", "/fx.000001").close()
+  expect session.append(session.open("/fx.000001"), "x") == 3
+}
+
+test "a feed starts just above the highest number that has its name, a dot and 6 to 12 digits" {
+  (other, first) = each(
+    ("fx.000000", 4),
+    ("fx.000041", 42),
+    ("fx.000041/", 42),
+    ("fx.999999", 1_000_000),
+    ("fx.000000000041", 42),
+    ("fx.999999999999", 1_000_000_000_000),
+    ("fx.0000000000041", 4),
+    ("fx.00041", 4),
+    ("fx.+00041", 4),
+    ("fx.00004a", 4),
+    ("fx.000041.gz", 4),
+    ("fx-000041", 4),
+    ("fxx.000041", 4),
+    ("f.000041", 4),
+  )
+
+  var session = build(["/archive/", "/archive/fx.000003", "/archive/{other}", "/fx"])
+  expect session.rotate_feed(session.open_feed("/fx/", "/archive", 10)) == first
+  expect session.text_of("/archive/fx.{first.zero_pad(6)}") == "/fx"
+}
+
+test "a cancel ends a rotation's wait for any of its locks, and it uses no number" {
+  sim.set_max_delay(0ms)
+  var session = build(["/live/", "/archive/", "/live/fx"])
+  feed = session.open_feed("/live/fx", "/archive", 10)
+  file = session.open("/live/fx")
+  (busy, place) = match each(0..4) {
+    0 => (session.lock_feed(feed), Place.file("/live/fx"))
+    1 => (session.lock_file(file).0, Place.file("/live/fx"))
+    2 => (session.walk(["live"], 1, :shared).held, Place.directory("/live"))
+    else => (session.walk(["archive"], 1, :shared).held, Place.directory("/archive"))
+  }
+
+  expect tasks.limit_waits(1s, () => session.rotate_feed(feed)) fails :canceled
+  expect take_wait_report().rows
+    == [Waits { thread: "session 0", place, count: 1, total: 1s, longest: 1s }]
+  expect not file.is_sealed() and usage().files == 1
+  _ = take busy
+  expect session.rotate_feed(feed) == 1
+}
