@@ -22,6 +22,7 @@ part volume/quick_moves
 part volume/roles
 part volume/feeds
 part volume/feed_rotations
+part volume/feed_appends
 part volume/proved
 part proofs/locks
 part proofs/names
@@ -147,6 +148,7 @@ pub unique type Session {
   next_move: Size = 0,
   looks: Looks = Looks {},
   last_found: List<List<u8?>> = [],
+  live_files: Map<Size, LiveFile> = Map(),
 }
   // A recall visits its lane, and the report visits its group.
   claim @lane < lanes, @group < @device.groups

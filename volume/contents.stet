@@ -61,25 +61,29 @@ pub inline fn Session.append(edit self, file: File, bytes: [u8]) -> ignorable Si
   @calls += 1
   if @device.latency == 0s
       and @calls < @looks.next
-      and Volume.try_append(@likely_stripe(file.id), file.id, @group, bytes, @may_move())
+      and Volume.try_append(@likely_stripe(file.id), file.id, @group, bytes, @may_move(), :handle)
         is :appended(offset) {
     return offset
   }
 
-  @append_slowly(file, bytes)
+  @append_slowly(file, bytes, :handle)
 }
 
-fn Session.append_slowly(edit self, file: File, bytes: [u8]) -> Size {
+fn Session.append_slowly(edit self, file: File, bytes: [u8], writer: Writer) -> Size {
   if @device.latency > 0s {
-    if role_of(file.id).refusal() is some(problem) { fail problem }
+    // A refusal for the file's role needs no wait. Its size is only looked at under the lock.
+    if writer.refusal(role_of(file.id), size: 0, record: bytes.size) is some(problem) {
+      fail problem
+    }
+
     @find_seat(file.id)
-    return @append_under_lock(file, bytes)
+    return @append_under_lock(file, bytes, writer)
   }
 
   for _ in 0..quick_tries {
     stripe = @likely_stripe(file.id)
     var timer = @start_append_timer(stripe)
-    attempt = Volume.try_append(stripe, file.id, @group, bytes, @may_move())
+    attempt = Volume.try_append(stripe, file.id, @group, bytes, @may_move(), writer)
     @sign_in(timer, _ => :file(file.path))
     match attempt {
       :appended(offset) => return offset
@@ -90,10 +94,10 @@ fn Session.append_slowly(edit self, file: File, bytes: [u8]) -> Size {
     }
   }
 
-  @append_under_lock(file, bytes)
+  @append_under_lock(file, bytes, writer)
 }
 
-fn Session.append_under_lock(edit self, file: File, bytes: [u8]) -> Size {
+fn Session.append_under_lock(edit self, file: File, bytes: [u8], writer: Writer) -> Size {
   // A lender's lock is held until the loan is in the tail, where the group can find it.
   claim before Volume.finish_append {
     after Volume.lend returned _ { Volume.unlock never called }
@@ -108,7 +112,7 @@ fn Session.append_under_lock(edit self, file: File, bytes: [u8]) -> Size {
   }
 
   (held, ending) = @lock_file(file)
-  if ending.role.refusal() is some(problem) { fail problem }
+  if writer.refusal(ending.role, ending.size, bytes.size) is some(problem) { fail problem }
   id = held.id
   unwritten = LooseBlocks { file: id }
   head = bytes.first_items(ending.room)
@@ -247,6 +251,7 @@ internal fn Stripe.try_append(
   group: Size,
   bytes: [u8],
   wants_seat: Bool,
+  writer: Writer,
 ) -> AppendAttempt {
   spec contents = (old self).slot_for(file)
 
@@ -256,16 +261,23 @@ internal fn Stripe.try_append(
   }
 
   // It only goes on where the file's contents are, and in the file's own seat if it's asked to.
-  claim (result is :needs_seat)
-    == (not (old self).has_contents(file) or (wants_seat and not @is_seated(file)))
-
-  @check_volume(file)
-  if not @is_seated(file) and (not @has_contents(file) or (not @sit(file) and wants_seat)) {
-    return :needs_seat
+  claim if result is not :refused(_) {
+    (result is :needs_seat)
+      == (not (old self).has_contents(file) or (wants_seat and not @is_seated(file)))
   }
 
-  edit node = @nodes[if file.stripe == @number { file.slot } else { guest_slot }]
-  if node.inode().role.refusal() is some(problem) { return :refused(problem) }
+  @check_volume(file)
+  if not @has_contents(file) { return :needs_seat }
+  slot = if file.stripe == @number { file.slot } else { guest_slot }
+
+  // This comes before the seat, since a feed may ask for a file that has been closed.
+  found = @nodes[slot].inode()
+  if writer.refusal(found.role, found.tail.end(), bytes.size) is some(problem) {
+    return :refused(problem)
+  }
+
+  if not @is_seated(file) and not @sit(file) and wants_seat { return :needs_seat }
+  edit node = @nodes[slot]
   if not node.lock.is_idle() { return :busy }
   edit tail = node.inode().tail
   is_own_group = tail.blocks.group == group

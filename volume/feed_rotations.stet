@@ -18,7 +18,8 @@ pub fn Session.rotate_feed(edit self, feed: Feed) -> ignorable Size? fails Probl
 
   _turn = @lock_feed(feed)
   live = live_file(feed.node.id)
-  if @rotate_live(feed, live) { feed.number_of(live) } else { none }
+  _ = try @rotate_live(feed, live, [])
+  feed.number_of(live)
 }
 
 // Keeps other threads from rotating a feed.
@@ -28,17 +29,23 @@ fn Session.lock_feed(self, feed: Feed) -> Held {
   @wait_for_lock(id, :exclusive, :file(feed.path))
 }
 
-// The caller holds the feed's lock. Returns false if the file is empty.
-fn Session.rotate_live(edit self, feed: Feed, live: LiveFile) -> Bool {
+// The caller holds the feed's lock. Returns the new live file, which starts with `record`, or none
+// if the old one is empty.
+fn Session.rotate_live(edit self, feed: Feed, live: LiveFile, record: [u8]) -> LiveFile? {
   file = feed.open_held(live)
   (_held, ending) = @lock_file(file)
-  if ending.size == 0 { return false }
+  if ending.size == 0 { return none }
 
   new_name = archived_name(feed.name, feed.number_of(live))
   (next, unnamed) = @new_file(feed.path)
+  if not record.is_empty() {
+    // A feed that can't rotate mustn't take blocks, or it could leave other appends short.
+    _ = @lock_rotation(feed, live, new_name)
+    @append(next, record)
+  }
+
   move = @lock_rotation(feed, live, new_name)
   feed.commit(move, live, new_name, next, unnamed)
-  true
 }
 
 // Locks a feed's two directories, or fails if its live file can't be moved to `new_name`.
@@ -59,7 +66,7 @@ fn Feed.commit(
   new_name: Str,
   take next: File,
   take unnamed: Unnamed,
-) {
+) -> LiveFile {
   (feed, directory) = (@node.id, move.source.parent)
   successor = LiveFile { id: next.id, rotations: live.rotations + 1 }
   entry = Entry { ..next.entry(), may_be_live: true }
@@ -75,6 +82,7 @@ fn Feed.commit(
   _switch = Owed { half: :set_live_file(feed, successor) }
   _go_live = OwedChange { file: successor.id, change: :go_live(successor.term_in(feed)) }
   _seal = OwedChange { file: live.id, change: :seal }
+  successor
 }
 
 fn Feed.number_of(self, live: LiveFile) -> Size { @first_number + live.rotations }

@@ -3,7 +3,8 @@
 // A call takes a feed's lock first, then one file's, and then either groups' locks in rising order
 // or directories' in the order of order.stet. It may leave out any of those. It never holds a group
 // together with a directory, and no lock is held between calls. The lock of a lane's share may be
-// taken at any point, since its holders never wait.
+// taken at any point, since its holders never wait. A rotation also locks its feed's next file,
+// which no other thread can reach yet.
 //
 // Most of a call's time goes to latches. So if a lock is free, it's taken in the same visit to its
 // stripe that reads what the caller needs next.

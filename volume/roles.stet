@@ -13,6 +13,9 @@ data Term { feed: Size, rotations: Size = 0 }
 
 type RoleChange = go_live(Term) | leave_feed(Term) | seal
 
+// Who an append is for. A feed's is meant for one of its files, and has its limit.
+type Writer = handle | feed(Term, Size)
+
 // A change that's made when this is dropped, even if its thread is stopped.
 unique type OwedChange { file: Id, change: RoleChange } cleanup change_role(file, change)
 
@@ -24,6 +27,14 @@ table Role.refusal(self) -> Problem? {
   :ordinary => none
   :live(_)  => :in_use
   :sealed   => :sealed
+}
+
+// Why a record can't be added to a file of `size` bytes, if it can't. To a feed, one that's full or
+// isn't its own is as good as sealed.
+inline fn Writer.refusal(self, role: Role, size: Size, record: Size) -> Problem? {
+  :feed(term, limit) = self else return role.refusal()
+  has_room = size == 0 or record == 0 or size + record <= limit
+  if has_room and role == :live(term) { none } else { :sealed }
 }
 
 // The caller holds the entry's directory exclusively, so the file can't go live afterward.

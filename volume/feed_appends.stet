@@ -1,0 +1,55 @@
+// Appending to a feed.
+//
+// A session remembers each feed's live file, and appends there as it would through a handle. The
+// file's role says whether it's still the right one. So the feed's own lock is only taken to rotate
+// it, or to catch up with a rotation.
+
+part of groupfs
+
+// Where a record is. `number` is the one that its file has, or will have, in the archive.
+pub data Position { number: Size, offset: Size }
+
+// Adds a record to a feed. If that would take a live file that isn't empty past the limit, the feed
+// rotates first. A call that fails adds nothing and rotates nothing.
+pub fn Session.append_to_feed(edit self, feed: Feed, record: [u8]) -> ignorable Position
+    fails Problem uses Volume, tasks, Clock {
+  require feed.node.id.volume == @root.volume
+
+  key = feed.node.id.file_number()
+  if @live_files.get(key) is some(known) {
+    live = copy known
+    if (@feed_quickly(feed, live, record) else @feed_slowly(feed, live, record)) is some(offset) {
+      return Position { number: feed.number_of(live), offset }
+    }
+  }
+
+  _turn = @lock_feed(feed)
+  live = live_file(feed.node.id)
+  @live_files[key] = live
+  if @feed_slowly(feed, live, record) is some(offset) {
+    return Position { number: feed.number_of(live), offset }
+  }
+
+  next = @rotate_live(feed, live, record) else panic("an empty file refused a record")
+  @live_files[key] = next
+  Position { number: feed.number_of(next), offset: 0 }
+}
+
+// Tries to append in one step, which needs no handle, since it does nothing to any other file.
+inline fn Session.feed_quickly(edit self, feed: Feed, live: LiveFile, record: [u8]) -> Size? {
+  @calls += 1
+  if @device.latency > 0s { return none }
+  stripe = @likely_stripe(live.id)
+  var timer = @start_append_timer(stripe)
+  attempt = Volume.try_append(stripe, live.id, @group, record, @may_move(), feed.writer(live))
+  @sign_in(timer, _ => :file(feed.path))
+  if attempt is :appended(offset) { offset } else { none }
+}
+
+// Returns none if the file is no longer live, or has to be rotated first.
+fn Session.feed_slowly(edit self, feed: Feed, live: LiveFile, record: [u8]) -> Size? {
+  file = try open_entry(live.entry(), feed.path)
+  @append_slowly(file, record, feed.writer(live)) catch :sealed { return none }
+}
+
+fn Feed.writer(self, live: LiveFile) -> Writer { :feed(live.term_in(@node.id), @limit) }
