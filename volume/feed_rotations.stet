@@ -11,6 +11,15 @@ part of groupfs
 const least_digits = 6
 const most_digits = 12
 
+// A feed's live name and its next name in the archive, which stay as they were found until this is
+// dropped.
+type Rotation { source: Side, target: Side, _locks: RotationLocks }
+
+data Side { directory: Id, entry: Entry? }
+
+type RotationLocks = ordinary(Move) | quick(Held, Held?, HeldWays)
+type RotationAttempt = locked(Rotation) | source_busy | target_busy
+
 // Archives a feed's live file and returns its number, or none if it's empty.
 pub fn Session.rotate_feed(edit self, feed: Feed) -> ignorable Size? fails Problem
     uses Volume, tasks, Clock {
@@ -44,33 +53,94 @@ fn Session.rotate_live(edit self, feed: Feed, live: LiveFile, record: [u8]) -> L
     @append(next, record)
   }
 
-  move = @lock_rotation(feed, live, new_name)
-  feed.commit(move, live, new_name, next, unnamed)
+  rotation = @lock_rotation(feed, live, new_name)
+  feed.commit(rotation, live, new_name, next, unnamed)
 }
 
 // Locks a feed's two directories, or fails if its live file can't be moved to `new_name`.
-fn Session.lock_rotation(self, feed: Feed, live: LiveFile, new_name: Str) -> Move {
+fn Session.lock_rotation(self, feed: Feed, live: LiveFile, new_name: Str) -> Rotation {
+  rotation = @lock_rotation_quickly(feed, new_name) else @lock_rotation_as_move(feed, new_name)
+  if rotation.source.entry?.id != live.id { fail Problem.not_found }
+  if rotation.target.entry is not none { fail Problem.exists }
+  rotation
+}
+
+fn Session.lock_rotation_as_move(self, feed: Feed, new_name: Str) -> Rotation {
   move = @lock_move(parse(feed.path), parse(feed.archive) + [new_name], :refuse)
     else panic("a move onto itself wasn't refused")
-  if move.source.entry?.id != live.id { fail Problem.not_found }
-  if move.target.entry is not none { fail Problem.exists }
-  move
+  source = Side { directory: move.source.parent, entry: move.source.entry }
+  target = Side { directory: move.target.parent, entry: move.target.entry }
+  Rotation { source, target, _locks: :ordinary(move) }
+}
+
+// This is the quick way of quick_moves.stet, but that lets others see one half of a move's changes
+// before it makes the other. So here both directories are locked.
+fn Session.lock_rotation_quickly(self, feed: Feed, new_name: Str) -> Rotation? {
+  (from, to) = (feed.directory[..], feed.archive[..])
+  is_source_first = paths.precedes(from, to)
+  for _ in 0..quick_tries {
+    var timer = Timer.start()
+    timer.enter(@lane_stripe(), weight: 2)
+    (source_id, target_id, ways) = try Volume.hold_ways(@lane_stripe(), @root, from, to)
+    held_ways = HeldWays { ways }
+    source = Spot { directory: source_id, name: feed.name }
+    target = Spot { directory: target_id, name: new_name }
+    attempt = try_lock_rotation(source, target, is_source_first, held_ways, edit timer)
+    @sign_in(timer, stripe => known_directory(if stripe == source_id.stripe { from } else { to }))
+    match take attempt {
+      :locked(rotation) => return rotation
+      :source_busy => @wait_until_free(source_id, :exclusive, known_directory(from))
+      :target_busy => @wait_until_free(target_id, :exclusive, known_directory(to))
+    }
+  }
+
+  none
+}
+
+// If either directory is busy, this lets go of the other, and of the ways.
+fn try_lock_rotation(
+  from: Spot,
+  to: Spot,
+  is_source_first: Bool,
+  take ways: HeldWays,
+  edit timer: Timer,
+) -> RotationAttempt {
+  if is_source_first {
+    (first, source) = from.try_lock_side(edit timer) else return :source_busy
+    (second, target) = to.try_lock_side(edit timer) else return :target_busy
+    return :locked(Rotation { source, target, _locks: :quick(first, second, ways) })
+  }
+
+  (first, target) = to.try_lock_side(edit timer) else return :target_busy
+  if from.directory == to.directory {
+    source = Side { ..target, entry: Volume.look_up(to.directory.stripe, to.directory, from.name) }
+    return :locked(Rotation { source, target, _locks: :quick(first, none, ways) })
+  }
+
+  (second, source) = from.try_lock_side(edit timer) else return :source_busy
+  :locked(Rotation { source, target, _locks: :quick(first, second, ways) })
+}
+
+fn Spot.try_lock_side(self, edit timer: Timer) -> (Held, Side)? {
+  timer.enter(@directory.stripe, weight: 2)
+  Found { entry } = try Volume.try_visit(@directory.stripe, @directory, :exclusive, @name)
+  (Held { id: @directory, mode: :exclusive }, Side { directory: @directory, entry })
 }
 
 // Moves and seals the live file, and puts `next` in its place. The first change is the link, and
 // each of the others is owed from then on, as in halves.stet.
 fn Feed.commit(
   self,
-  move: Move,
+  rotation: Rotation,
   live: LiveFile,
   new_name: Str,
   take next: File,
   take unnamed: Unnamed,
 ) -> LiveFile {
-  (feed, directory) = (@node.id, move.source.parent)
+  (feed, directory) = (@node.id, rotation.source.directory)
   successor = LiveFile { id: next.id, rotations: live.rotations + 1 }
   entry = Entry { ..next.entry(), may_be_live: true }
-  link = Link { directory: move.target.parent, name: new_name, entry: live.entry() }
+  link = Link { directory: rotation.target.directory, name: new_name, entry: live.entry() }
   Volume.note_name(directory.stripe, directory, @name)
   Volume.link(link.directory.stripe, link)
   unnamed.cancel_cleanup()

@@ -8,7 +8,12 @@ test "a rotation archives and seals the live file, unless that's empty" {
   early = session.open("/live/fx")
   feed = session.open_feed("/live/fx", archive, 10)
   expect not early.is_sealed()
+
+  // A new session's lane doesn't know the way, so it takes the ordinary one.
+  is_quick = each(true, false)
+  if not is_quick { session = Session.new() }
   expect session.rotate_feed(feed) == 1
+  expect (Volume.hold_ways returned some(_)) == is_quick
   expect session.rotate_feed(feed) is none
   expect early.is_sealed() and session.text_of("{archive}/fx.000001") == "/live/fx"
   expect session.text_of("/live/fx") == "" and not session.open("/live/fx").is_sealed()
@@ -77,10 +82,18 @@ test "a cancel ends a rotation's wait for any of its locks, and it uses no numbe
     else => (session.walk(["archive"], 1, :shared).held, Place.directory("/archive"))
   }
 
+  if each(true, false) { session = Session.new("session 0") }
   expect tasks.limit_waits(1s, () => session.rotate_feed(feed)) fails :canceled
   expect take_wait_report().rows
     == [Waits { thread: "session 0", place, count: 1, total: 1s, longest: 1s }]
   expect not file.is_sealed() and usage().files == 1
   _ = take busy
   expect session.rotate_feed(feed) == 1
+}
+
+test "a rotation whose lane knows the way doesn't wait for the directories above" {
+  var session = desk()
+  feed = session.open_feed("/live/fx", "/archive", 1)
+  _root = session.walk([], 0, :exclusive)
+  for number in 1..=3 { expect session.append_to_feed(feed, "x").number == number }
 }

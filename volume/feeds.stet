@@ -11,6 +11,7 @@ pub unique type Feed {
   pub readonly path: Text,
   pub readonly archive: Text,
   pub readonly limit: Size,
+  directory: Text,
   name: Text,
   first_number: Size,
 
@@ -56,7 +57,18 @@ pub fn Session.open_feed(edit self, path: Str, archive: Str, limit: Size) -> Fee
 
   // The archive is only read now, since an earlier feed on the file could still have added to it.
   first_number = highest_number(move.into_target(), name) + 1
-  feed = Feed { path, archive, limit, name, first_number, _role: role, _handle: handle, node }
+  directory = paths.text(names[..names.size - 1])
+  feed = Feed {
+    path,
+    archive,
+    limit,
+    directory,
+    name,
+    first_number,
+    _role: role,
+    _handle: handle,
+    node,
+  }
 
   // An ordinary append that already has the file's lock has to end before the feed counts as open.
   opened = feed.open_held(live)
