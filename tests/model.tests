@@ -35,9 +35,11 @@ pub const first_steps: List<Step> = [
   :append([:a, :b], 6),
 ]
 
-fn path(names: [Name]) -> Text { "/" + names.map(name => name.name).join("/") }
+pub fn key(names: [Name]) -> List<Text> { names.map(name => "{name}") }
 
-fn record(seed: u8) -> Text { "{seed}abcdefghijklmnopqrstuvwxyz".first_bytes(seed % 27) }
+pub fn path(names: [Name]) -> Text { "/" + key(names).join("/") }
+
+pub fn record(seed: u8) -> Text { "{seed}abcdefghijklmnopqrstuvwxyz".first_bytes(seed % 27) }
 
 pub fn run(edit session: Session, step: Step) -> Outcome {
   var answer = ""
@@ -58,94 +60,118 @@ pub fn run(edit session: Session, step: Step) -> Outcome {
   :ok(answer)
 }
 
-pub type Item = directory | file(Text)
-pub data Model { items: Map<List<Name>, Item> = Map.of_pairs([([], :directory)]) }
+// A live file has the number of its feed, in feeds.tests.
+pub type State = plain | live(Int) | sealed
+
+pub type Item = directory | file(Text, State)
+pub data Model { items: Map<List<Text>, Item> = Map.of_pairs([([], :directory)]) }
 
 pub fn Model.run(edit self, step: Step) -> Outcome {
   :ok(@answer(step) catch problem { return :failed(problem) })
 }
 
 pub fn Model.free_blocks(self) -> Int {
-  15 - @items.values().sum(item => if item is :file(text) { text.size.ceil_div(4) } else { 0 })
+  15 - @items.values().sum(item => if item is :file(text, _) { text.size.ceil_div(4) } else { 0 })
 }
 
 fn Model.answer(edit self, step: Step) -> Text fails Problem {
   match step {
-    :make_directory(at) => @add(at, :directory)
-    :create(at) => @add(at, :file(""))
-    :open_or_create(at) => if @items.has(at) { _ = @text(at) } else { @add(at, :file("")) }
-    :remove(at) => {
-      if at.is_empty() { fail :is_root }
-      _ = @item(at)
-      if @has_children(at) { fail :not_empty }
-      _ = @items.swap_remove(at)
-    }
-    :rename(from, to, existing) => {
-      @check_move(from, to, existing)
-      @move(from, to)
-    }
+    :make_directory(at) => @add(key(at), :directory)
+    :create(at) => @add(key(at), :file("", :plain))
+    :open_or_create(at) => @open_or_create(key(at))
+    :remove(at) => @remove(key(at))
+    :rename(from, to, existing) => @rename(key(from), key(to), existing)
     :rotate(from, to) => {
-      @check_move(from, to, :refuse)
-      _ = @text(from)
-      @move(from, to)
-      @add(from, :file(""))
+      @check_move(key(from), key(to), :refuse)
+      _ = @text(key(from))
+      @rename(key(from), key(to), :refuse)
+      @add(key(from), :file("", :plain))
     }
-    :list(at) => return @listing(at)
+    :list(at) => return @listing(key(at))
     :append(at, seed) => {
-      before = @text(at)
-      after = before + record(seed)
-      if after.size.ceil_div(4) - before.size.ceil_div(4) > @free_blocks() { fail :no_space }
-      @items[at] = :file(after)
-      return "{before.size}"
+      @check_plain(key(at))
+      return "{@append(key(at), record(seed))}"
     }
-    :read(at) => return @text(at)
+    :read(at) => return @text(key(at))
   }
 
   ""
 }
 
-fn Model.check_parents(self, at: [Name]) fails Problem {
+pub fn Model.open_or_create(edit self, at: List<Text>) fails Problem {
+  if @items.has(at) { _ = @text(at) } else { @add(at, :file("", :plain)) }
+}
+
+pub fn Model.remove(edit self, at: List<Text>) fails Problem {
+  if at.is_empty() { fail :is_root }
+  if @item(at) is :file(_, :live(_)) { fail :in_use }
+  if @has_children(at) { fail :not_empty }
+  _ = @items.swap_remove(at)
+}
+
+pub fn Model.rename(edit self, from: List<Text>, to: List<Text>, existing: Existing) fails Problem {
+  @check_move(from, to, existing)
+  if from == to { return }
+  if [from, to].any(end => @items.get(end) is some(:file(_, :live(_)))) { fail :in_use }
+  @move(from, to)
+}
+
+pub fn Model.check_plain(self, at: List<Text>) fails Problem {
+  if @item(at) is :file(_, :live(_)) { fail :in_use }
+  if @item(at) is :file(_, :sealed) { fail :sealed }
+}
+
+pub fn Model.append(edit self, at: List<Text>, added: Str) -> Size fails Problem {
+  :file(before, state) = @item(at) else fail :is_a_directory
+  after = before + added
+  if after.size.ceil_div(4) - before.size.ceil_div(4) > @free_blocks() { fail :no_space }
+  @items[at] = :file(after, state)
+  before.size
+}
+
+pub fn Model.check_parents(self, at: [Text]) fails Problem {
   for depth in 0..at.size {
     parent = @items.get(at[..depth]) else fail :not_found
-    if parent is :file(_) { fail :not_a_directory }
+    if parent is :file(_, _) { fail :not_a_directory }
   }
 }
 
-fn Model.item(self, at: [Name]) -> Item fails Problem {
+fn Model.item(self, at: [Text]) -> Item fails Problem {
   @check_parents(at)
   @items.get(at) else fail :not_found
 }
 
-fn Model.text(self, at: [Name]) -> Text fails Problem {
-  :file(text) = @item(at) else fail :is_a_directory
+pub fn Model.text(self, at: [Text]) -> Text fails Problem {
+  :file(text, _) = @item(at) else fail :is_a_directory
   text
 }
 
-fn Model.listing(self, at: List<Name>) -> Text fails Problem {
-  if @item(at) is :file(_) { fail :not_a_directory }
+pub fn Model.listing(self, at: List<Text>) -> Text fails Problem {
+  if @item(at) is :file(_, _) { fail :not_a_directory }
   var lines = ""
-  for name in Name.all {
-    item = @items.get(at + [name]) else continue
-    lines.add("{name} {if item is :directory { "directory" } else { "file" }}, ")
+  for child in @items.keys()
+      .filter(other => other.size == at.size + 1 and is_below(other, at))
+      .sorted() {
+    lines.add("{child[at.size]} {if @item(child) is :directory { "directory" } else { "file" }}, ")
   }
 
   lines
 }
 
-fn Model.add(edit self, at: List<Name>, item: Item) fails Problem {
+fn Model.add(edit self, at: List<Text>, item: Item) fails Problem {
   @check_parents(at)
   if @items.has(at) { fail :exists }
   @items[at] = item
 }
 
-fn is_below(inner: [Name], outer: [Name]) -> Bool {
+fn is_below(inner: [Text], outer: [Text]) -> Bool {
   inner.size > outer.size and inner[..outer.size] == outer
 }
 
-fn Model.has_children(self, at: [Name]) -> Bool { @items.any((other, _) => is_below(other, at)) }
+fn Model.has_children(self, at: [Text]) -> Bool { @items.any((other, _) => is_below(other, at)) }
 
 // These are Linux's rules, in its order.
-fn Model.check_move(self, from: [Name], to: [Name], existing: Existing) fails Problem {
+fn Model.check_move(self, from: [Text], to: [Text], existing: Existing) fails Problem {
   if from.is_empty() or to.is_empty() { fail :is_root }
   @check_parents(from)
   @check_parents(to)
@@ -160,8 +186,7 @@ fn Model.check_move(self, from: [Name], to: [Name], existing: Existing) fails Pr
   if @has_children(to) { fail :not_empty }
 }
 
-fn Model.move(edit self, from: List<Name>, to: List<Name>) {
-  if from == to { return }
+pub fn Model.move(edit self, from: List<Text>, to: List<Text>) {
   _ = @items.swap_remove(to)
   @items = Map.of(@items.entry_list(), entry => {
     is_moved = entry.key == from or is_below(entry.key, from)
@@ -172,15 +197,17 @@ fn Model.move(edit self, from: List<Name>, to: List<Name>) {
 // Reads the whole volume back through its root.
 pub fn snapshot() -> Model {
   session = Session.new()
-  var found = Model {}, to_visit: List<List<Name>> = [[]]
+  var found = Model {}, to_visit: List<List<Text>> = [[]]
   while to_visit.pop() is some(directory) {
-    for listed in session.list(path(directory)) {
-      at = directory + [Name.from_name(listed.name) else panic("no step uses that name")]
+    for listed in session.list("/" + directory.join("/")) {
+      at = directory + [copy listed.name]
       if listed.kind is :directory {
         found.items[at] = :directory
         to_visit.push(at)
       } else {
-        found.items[at] = :file(session.read(session.open(path(at))).utf8_lossy())
+        file = session.open("/" + at.join("/"))
+        state: State = if file.is_sealed() { :sealed } else { :plain }
+        found.items[at] = :file(session.read(file).utf8_lossy(), state)
       }
     }
   }
@@ -209,7 +236,7 @@ test "sessions that take turns agree with the model, and see the same tree" (ste
   with groupfs.Volume = groupfs.format(device) {
     var sessions = List.filled_by(3, _ => Session.new()), model = Model {}
     for turn, step in first_steps + steps {
-      known = model.items.keys()
+      known = model.items.keys().map(at => at.filter_map(name => Name.from_name(name)))
       expect run(edit sessions[turn % 3], step) == model.run(step)
       for at in known.filter_map(names => Names.of(names)) {
         for edit session in sessions { expect run(edit session, :list(at)) == model.run(:list(at)) }

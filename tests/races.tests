@@ -13,19 +13,19 @@ with groupfs.Volume = groupfs.format(Device { ..device, latency: 1ms })
 
 // Builds the starting tree, and returns its model. If `is_known`, so many sessions have walked the
 // tree that later ones take the quick way.
-fn set_up(is_known: Bool) -> Model {
+pub fn set_up(is_known: Bool) -> Model {
   var session = Session.new(), plain = Model {}
   for step in first_steps { expect run(edit session, step) == plain.run(step) }
   for _ in 0..16 * Int(is_known) { expect model.snapshot() == plain }
   plain
 }
 
-fn random_path(edit rng: random.Rng, max_depth: Int) -> Names {
+pub fn random_path(edit rng: random.Rng, max_depth: Int) -> Names {
   List.filled_by(1 + rng.below(max_depth), _ => Name.all[rng.below(2)])
 }
 
 // Returns a step that works on names alone. Half of them are renames.
-fn random_step(edit rng: random.Rng, max_depth: Int) -> Step {
+pub fn random_step(edit rng: random.Rng, max_depth: Int) -> Step {
   at = random_path(edit rng, max_depth)
   match rng.below(12) {
     0 => :make_directory(at)
