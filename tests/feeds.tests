@@ -1,7 +1,10 @@
 // Feeds against the plain model, and among other threads.
 
+import cores
 import groupfs { Device, Feed, Position, Problem, Session }
 import random
+import sim
+import tasks
 import ./model { Model, Names, Outcome, Step, device, is_all_accounted_for, key, path, record }
 import ./races { random_path, random_step, set_up }
 
@@ -139,5 +142,93 @@ test "sessions that take turns with two feeds agree with the model" (seed: u64) 
     }
 
     expect model.snapshot() == plain.tree and is_all_accounted_for()
+  }
+}
+
+// Appends a few records, and returns those that were accepted. Thread 0 also rotates on demand, and
+// thread 1 is canceled as it waits.
+fn write(feed: Feed, thread: Int) -> List<(Position, Text)> {
+  var session = Session.new(), accepted = List<(Position, Text)>()
+  for count in 0..3 {
+    text = "{thread}{count}"
+    tasks.limit_waits(if thread == 1 { 1ms * Sim.below(4) } else { forever }, () => {
+      accepted.push((session.append_to_feed(feed, text), text))
+      if thread == 0 and count == 1 { session.rotate_feed(feed) }
+    }) catch :canceled | :not_found {}
+  }
+
+  accepted
+}
+
+// Looks at the archive and the live file, as the writers go on.
+fn watch() {
+  var session = Session.new()
+  for _ in 0..3 {
+    for listed in session.list("/archive") catch :not_found { continue } {
+      file = session.open("/archive/{listed.name}") catch :not_found { continue }
+      expect file.is_sealed()
+    }
+
+    expect session.append(session.open("/live/fx"), "!") fails :in_use | :sealed
+    expect session.remove("/live/fx") fails :in_use
+    _ = tasks.sleep(1ms * Sim.below(3))
+  }
+}
+
+test "threads that share a feed each find their records where it said, and no others" {
+  with groupfs.Volume = groupfs.format(Device { ..device, latency: each(0s, 1ms) }) {
+    var session = Session.new()
+    for directory in ["/live", "/archive"] { session.make_directory(directory) }
+    feed = session.open_feed("/live/fx", "/archive", 4)
+    accepted = simulate(only: [], () => cores.map([0, 1, 2, 3, 4], thread => {
+      if thread < 3 { return write(feed, thread) }
+      if thread == 3 { watch() } else { move_and_back("/archive", "/live/archive") }
+      []
+    })).flatten()
+
+    session.rotate_feed(feed)
+    names = List.filled_by(session.list("/archive").size, n => "/archive/fx.{(n + 1).zero_pad(6)}")
+    files = names.map(name => session.read(session.open(name)))
+    expect files.all(bytes => 0 < bytes.size <= 4)
+    expect files.sum(bytes => bytes.size) == 2 * accepted.size
+    for (at, text) in accepted { expect files[at.number - 1][at.offset..].starts_with(text) }
+
+    feed.close()
+    expect is_all_accounted_for()
+  }
+}
+
+fn move_and_back(from: Str, to: Str) {
+  session = Session.new()
+  session.rename(from, to)
+  session.rename(to, from)
+}
+
+test "feeds that archive into each other's directories finish, while those are moved" {
+  with groupfs.Volume = groupfs.format(Device { ..device, latency: each(0s, 1ms) }) {
+    var session = Session.new()
+    for directory in ["/a", "/b"] { session.make_directory(directory) }
+    for _ in 0..each(0, 16) { _ = model.snapshot() }
+    feeds = [session.open_feed("/a/x", "/b", 2), session.open_feed("/b/y", "/a", 2)]
+    accepted = simulate(only: [], () => cores.map([0, 1, 2, 3, 4], thread => {
+      if thread < 4 { return write(feeds[thread % 2], thread).size }
+      move_and_back("/a", "/b/a")
+      0
+    }))
+
+    expect groupfs.usage().free_blocks.sum() == 15 - accepted.sum() and is_all_accounted_for()
+  }
+}
+
+test "threads that take turns to open a feed never use a number twice" {
+  with groupfs.Volume = groupfs.format(device) {
+    numbers = simulate(only: [], () => cores.map([0, 1, 2], _ => {
+      var session = Session.new()
+      feed = session.open_feed("/fx", "/", 1) catch :in_use { return none }
+      session.append_to_feed(feed, "x")
+      session.rotate_feed(feed)
+    })).filter_map(number => number)
+
+    expect numbers.sorted() == List.filled_by(max(numbers.size, 1), n => n + 1)
   }
 }
