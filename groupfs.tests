@@ -62,15 +62,14 @@ fn counted<T>(step: fn() -> T) -> T {
 }
 
 Stopper is Volume {
-  forward add_file, add_file_unless_in_use, add_loose, add_node, add_route, add_sample, add_usage
-  forward can_take_in, device_shape, discard_node, drop_borrower, ending, file_size, finish_append
-  forward forget_route, free_blocks, give_back, hold_ways, is_empty, is_open_to, is_waiting
-  forward join_line, last_borrower, lend, link, list_page, look_up, mark_route, note_name
-  forward open_wait, parcel_of, pop_loose, record_wait, release_ways, set_and_unlock, set_noted
-  forward share_of, sign_in, start_read, start_session, stripe_of_contents, take_blocks, take_seat
-  forward take_spares, take_waits, try_append, try_list, try_lock, try_lock_file
-  forward try_lock_with_room, try_look_up, try_move_within, try_open, try_set, try_visit, unlink
-  forward unlock, unpin, walk_lane, withdraw, change_role, live_file, role_of, set_live_file
+  forward add_file, add_file_unless_in_use, add_loose, add_route, add_sample, add_usage
+  forward can_take_in, device_shape, drop_borrower, ending, file_size, forget_route, free_blocks
+  forward give_back, hold_ways, is_empty, is_open_to, is_waiting, join_line, last_borrower, lend
+  forward list_page, live_file, look_up, mark_route, open_wait, parcel_of, pop_loose, record_wait
+  forward release_ways, role_of, set_and_unlock, share_of, sign_in, start_read, start_session
+  forward stripe_of_contents, take_blocks, take_seat, take_spares, take_waits, try_append, try_list
+  forward try_lock, try_lock_with_room, try_look_up, try_move_within, try_set, unlink, unpin
+  forward walk_lane, withdraw
 
   fn book(self, at: Int, file: Id, from: Size) -> Trip? {
     counted(() => Volume.book(at, file, from))
@@ -85,4 +84,55 @@ Stopper is Volume {
   fn release(self, at: Int, file: Id, reference: Reference) -> Release {
     counted(() => Volume.release(at, file, reference))
   }
+
+  fn try_open(self, at: Int, file: Id) -> Bool { counted(() => Volume.try_open(at, file)) }
+
+  fn add_node(self, at: Int, take contents: Contents) -> Id {
+    counted(() => Volume.add_node(at, contents))
+  }
+
+  fn discard_node(self, at: Int, id: Id) { counted(() => Volume.discard_node(at, id)) }
+
+  fn try_visit(self, at: Int, id: Id, mode: Mode, name: Str?) -> Found? {
+    counted(() => Volume.try_visit(at, id, mode, name))
+  }
+
+  fn try_lock_file(self, at: Int, file: Id) -> (Id, Ending?)? {
+    counted(() => Volume.try_lock_file(at, file))
+  }
+
+  fn unlock(self, at: Int, id: Id, mode: Mode) { counted(() => Volume.unlock(at, id, mode)) }
+
+  fn finish_append(
+    self,
+    at: Int,
+    file: Id,
+    head: [u8],
+    take frozen: List<Extent>,
+    take tail: Tail?,
+  ) -> Freed? {
+    counted(() => Volume.finish_append(at, file, head, frozen, tail))
+  }
+
+  fn note_name(self, at: Int, id: Id, name: Str) { counted(() => Volume.note_name(at, id, name)) }
+
+  fn link(self, at: Int, link: Link) { counted(() => Volume.link(at, link)) }
+
+  fn set_noted(self, at: Int, id: Id, entry: Entry?) {
+    counted(() => Volume.set_noted(at, id, entry))
+  }
+
+  fn change_role(self, at: Int, file: Id, change: RoleChange) -> Role? {
+    counted(() => Volume.change_role(at, file, change))
+  }
+
+  fn set_live_file(self, at: Int, feed: Id, live: LiveFile) {
+    counted(() => Volume.set_live_file(at, feed, live))
+  }
+}
+
+// Runs `work` until it ends or is stopped, and returns whether it was stopped.
+fn is_stopped_in(work: concurrent fn() fails Problem) -> Bool {
+  tasks.isolated(work) catch tasks.StopReport(_) { return true }
+  false
 }

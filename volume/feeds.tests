@@ -71,3 +71,30 @@ test "opening a feed waits for the append that has the file, and refuses those i
     })
   }
 }
+
+test "wherever a thread is stopped as it opens, rotates or closes a feed, the feed is closed" {
+  sim.allow_panics(100)
+  path = each("/live/old", "/live/new")
+  for steps in 0..100 {
+    with Volume = format(tiny) {
+      var session = build(["/live/", "/archive/", "/live/old"])
+      is_stopped = with Fuse = Countdown { steps_left: steps }, Volume = Stopper {} {
+        is_stopped_in(() => {
+          var stopped = Session.new()
+          feed = stopped.open_feed(path, "/archive", 1)
+          stopped.append_to_feed(feed, "x")
+        })
+      }
+
+      // Each earlier round has also discarded its two directories.
+      expect Volume.add_node.calls.count(call => call.args.contents is :feed(_))
+        == Volume.discard_node.calls.size - 2 * steps
+      session.append(session.open_or_create(path), "y")
+      for left in reverse session.tree() { session.remove(left) }
+      expect usage() == Usage { directories: 1, files: 0, free_blocks: [4, 4, 4] }
+      if not is_stopped { return }
+    }
+  }
+
+  panic("it never got to its end")
+}

@@ -84,24 +84,21 @@ test "wherever a trip's thread is stopped, its steps leave the file whole and lo
 }
 
 // A trip has five steps, even if it's called off. The close fetches a file that's away by a second
-// trip, and then takes one more.
+// trip. Opening, locking, unlocking and closing are a step each.
 test "a thread that's stopped after any step has the contents that it sent taken in" {
   sim.allow_panics(20)
   is_called_off = each(false, true)
-  all_steps = if is_called_off { 6 } else { 11 }
+  all_steps = if is_called_off { 9 } else { 12 }
   for steps in 0..=all_steps {
     with Volume = format(spacious) {
       file_with("a few blocks").close()
-      var is_stopped = false
-      with Fuse = Countdown { steps_left: steps }, Volume = Stopper {} {
-        tasks.isolated(() => {
+      is_stopped = with Fuse = Countdown { steps_left: steps }, Volume = Stopper {} {
+        is_stopped_in(() => {
           session = Session.new()
           file = session.open("/fx")
           _locked = if is_called_off { some(session.lock_file(file)) } else { none }
           _ = move_contents(file.id, file.id.stripe, far_stripe)
-        }) catch tasks.StopReport(_) {
-          is_stopped = true
-        }
+        })
       }
 
       // No other thread has come along to finish the trip.
