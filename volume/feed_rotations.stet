@@ -49,7 +49,8 @@ fn Session.rotate_live(edit self, feed: Feed, live: LiveFile, record: [u8]) -> L
   (next, unnamed) = @new_file(feed.path)
   if not record.is_empty() {
     // A feed that can't rotate mustn't take blocks, or it could leave other appends short.
-    _ = @lock_rotation(feed, live, new_name)
+    trial = @lock_rotation(feed, live, new_name)
+    _ = take trial
     @append(next, record)
   }
 

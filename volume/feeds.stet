@@ -36,7 +36,8 @@ pub fn Session.open_feed(edit self, path: Str, archive: Str, limit: Size) -> Fee
   require limit > 0
 
   archive_names = parse(archive)
-  _ = @walk(archive_names, archive_names.size, :shared)
+  visit = @walk(archive_names, archive_names.size, :shared)
+  _ = take visit  // That was only so that the archive's problems come first.
   names = parse(path)
 
   // It takes the locks of a move into the archive, to a name that nothing can have.
@@ -72,7 +73,7 @@ pub fn Session.open_feed(edit self, path: Str, archive: Str, limit: Size) -> Fee
 
   // An ordinary append that already has the file's lock has to end before the feed counts as open.
   opened = feed.open_held(live)
-  _ = @lock_file(opened)
+  _drained = @lock_file(opened)
   feed
 }
 

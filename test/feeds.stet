@@ -1,0 +1,293 @@
+// Runs feeds on real threads, at full size and under real limits.
+
+import cores
+import groupfs { Device, Feed, Position, Session }
+import io
+import tasks
+
+const device = Device { groups: 16, blocks_per_group: 8192 }
+const threads = 4
+const records = 1_000_000
+const megabyte = 1 << 20
+
+// Other programs can slow any one run, so a comparison of times may be made this often.
+const tries = 10
+
+locked port Writers = Progress { finish, are_busy, positions_of }
+
+type Progress { finished: Map<Int, List<Position>> = Map() }
+
+fn Progress.finish(edit self, thread: Int, take positions: List<Position>) {
+  @finished[thread] = positions
+}
+
+fn Progress.positions_of(self, thread: Int) -> List<Position> {
+  @finished.get(thread) else panic("the thread didn't finish")
+}
+
+fn Progress.are_busy(self) -> Bool { @finished.size < threads }
+
+fn check(holds: Bool, what: Str) {
+  if holds { return }
+  Log.line("expected that {what}")
+  panic("a check failed")
+}
+
+fn set_up(directories: [Str]) -> Session {
+  var session = Session.new()
+  for path in directories { session.make_directory(path) }
+  session
+}
+
+// A record that has its thread and count over and over.
+fn stamped(thread: Int, count: Int, size: Size) -> List<u8> {
+  var record = List<u8>()
+  for _ in 0..size / 8 { record.put_le64(u64(count * threads + thread)) }
+  record
+}
+
+// Reads and removes each file that it finds in the archive, until the writers are done.
+fn collect_archive() -> List<List<u8>> {
+  session = Session.new()
+  var files = List<List<u8>>()
+  loop {
+    is_last_pass = not Writers.are_busy()
+    for listed in session.list("/archive") {
+      check(listed.name == "fx.{(files.size + 1).zero_pad(6)}", "the numbers have no gap")
+      file = session.open("/archive/{listed.name}")
+      check(file.is_sealed(), "an archived file is sealed when it's first opened")
+      files.push(session.read(file))
+      session.remove(file.path)
+    }
+
+    if is_last_pass { return files }
+  }
+}
+
+fn check_records(take files: List<List<u8>>) {
+  check(files.size == 244 and files.all(file => file.size == megabyte), "244 files are full")
+  session = Session.new()
+  files.push(session.read(session.open("/live/fx")))
+  check(files[244].size == 147_456, "the live file has the rest")
+  for thread in 0..threads {
+    positions = Writers.positions_of(thread)
+    check(positions.map(at => (at.number, at.offset)).is_sorted(), "its records are in order")
+    for n, at in positions {
+      check(files[at.number - 1][at.offset..].starts_with(stamped(thread, n, 64)), "it's in place")
+    }
+  }
+}
+
+fn share_a_feed_with_an_archiver() {
+  var first = set_up(["/live", "/archive"])
+  feed = first.open_feed("/live/fx", "/archive", megabyte)
+  cores.each(threads + 2, thread => {
+    var session = Session.new()
+    if thread < threads {
+      positions = List.filled_by(records, n => session.append_to_feed(feed, stamped(thread, n, 64)))
+      Writers.finish(thread, positions)
+    } else if thread == threads {
+      check_records(collect_archive())
+    } else {
+      while Writers.are_busy() { session.open("/live/fx").close() }
+    }
+  })
+
+  rows = groupfs.take_wait_report().rows
+  check(rows.any(row => row.place == :file("/live/fx")), "the report has waits for the feed")
+}
+
+fn write_to_own_feed(thread: Int, limit: Size, count: Size) {
+  var session = Session.new()
+  feed = session.open_feed("/live/{thread}", "/archive", limit)
+  for _ in 0..count { session.append_to_feed(feed, [u8(7); 64]) }
+}
+
+fn rotate_by_hand(thread: Int) {
+  var session = Session.new(), file = session.create("/live/{thread}")
+  for n in 0..records {
+    if n > 0 and n % (megabyte / 64) == 0 {
+      file = session.rotate("/live/{thread}", "/archive/{thread}.{n}")
+    }
+
+    session.append(file, [u8(7); 64])
+  }
+}
+
+// Returns how long some threads take on a new volume, where they have to archive so many files.
+fn time_threads(
+  count: Size,
+  archived: Size,
+  work: concurrent fn(Int) fails groupfs.Problem,
+) -> Duration {
+  first = set_up(["/live", "/archive"])
+  start = Clock.monotonic()
+  cores.each(count, work)
+  time = Clock.monotonic() - start
+  check(first.list("/archive").size == archived, "the archive has {archived} files")
+  time
+}
+
+fn keeps_up_with_ordinary_files() -> Bool {
+  by_hand = with groupfs.Volume = groupfs.format(device) {
+    time_threads(threads, 244, thread => rotate_by_hand(thread))
+  }
+
+  time = with groupfs.Volume = groupfs.format(device) {
+    time_threads(threads, 244, thread => write_to_own_feed(thread, megabyte, records))
+  }
+
+  Log.line("feeds: {time.ms()} ms, and {by_hand.ms()} ms by hand")
+  time <= by_hand * 2
+}
+
+fn time_with_latency(count: Size) -> Duration {
+  with groupfs.Volume = groupfs.format(Device { ..device, latency: 1ms }) {
+    time_threads(count, 9 * count, thread => write_to_own_feed(thread, 640, 100))
+  }
+}
+
+fn overlaps_with_latency() -> Bool {
+  (alone, time) = (time_with_latency(1), time_with_latency(threads))
+  Log.line("with latency: {time.ms()} ms, and {alone.ms()} ms alone")
+  time * 2 <= alone * 3
+}
+
+fn check_in_some_try(what: Str, holds: fn() -> Bool fails groupfs.Problem) {
+  for _ in 0..tries {
+    if holds() { return }
+  }
+
+  check(false, what)
+}
+
+fn has_whole_records(bytes: [u8]) -> Bool {
+  bytes.size % 24 == 0 and bytes.chunks(24).all(record => record[..16] == record[8..])
+}
+
+// Checks the files of a closed feed with ten records to a file, and removes them.
+fn check_and_clear(session: Session, what: Str) {
+  for n in 1..=session.list("/archive").size {
+    file = session.open("/archive/fx.{n.zero_pad(6)}")
+    check(file.is_sealed(), "an archived file is sealed {what}")
+    check(file.size() == 240 and has_whole_records(session.read(file)), "it has ten records {what}")
+    session.remove(file.path)
+  }
+
+  for listed in session.list("/live") {
+    path = "/live/{listed.name}"
+    check(has_whole_records(session.read(session.open(path))), "live records are whole {what}")
+    session.remove(path)
+  }
+
+  usage = groupfs.usage()
+  check(usage.files == 0 and usage.free_blocks.sum() == 131_072, "every block is free {what}")
+}
+
+fn stop_writers(limits_of: concurrent fn(Int) -> tasks.Limits) {
+  var first = set_up(["/live", "/archive"])
+  feed = first.open_feed("/live/fx", "/archive", 240)
+  stops = cores.map([0, 1, 2, 3], thread => {
+    var stopped = 0
+    for run in 0..100 {
+      tasks.isolated(limits_of(run * threads + thread), () => {
+        var session = Session.new()
+        for n in 0..2000 {
+          session.append_to_feed(feed, stamped(thread, run * 2000 + n, 24))
+        }
+      }) catch tasks.StopReport(report) {
+        check(report.reason is :cpu | :memory, "it was the limit that stopped the thread")
+        stopped += 1
+      }
+    }
+
+    stopped
+  })
+
+  Log.line("{stops.sum()} of 400 runs were stopped, with {first.list("/archive").size} rotations")
+  check(not first.open("/live/fx").is_sealed(), "there's still a live file")
+  feed.close()
+  check_and_clear(first, "after the stops")
+}
+
+// Here the thread that's stopped has the feed to itself, so its cleanups have to close it. Every
+// sixteenth file has the same seat, so the live file has to leave home if the first has taken that.
+fn stop_owner(memory: Size, is_seat_taken: Bool) {
+  var outside = set_up(["/live", "/archive"])
+  for n in 0..16 { outside.create("/live/{n}").close() }
+  outside.append(outside.create("/live/fx"), stamped(0, 0, 9 * 24))
+  neighbor = outside.open("/live/0")
+  if is_seat_taken { outside.append(neighbor, stamped(0, 0, 24)) }
+  start = Clock.monotonic()
+  tasks.isolated(tasks.Limits { memory }, () => {
+    var session = Session.new()
+    feed = session.open_feed("/live/fx", "/archive", 240)
+    for n in 0..25 { session.append_to_feed(feed, stamped(0, n, 24)) }
+  }) catch tasks.StopReport(report) {
+    check(report.reason is :memory, "it was the limit that stopped the thread")
+  }
+
+  what = "under a limit of {memory} bytes"
+  check(Clock.monotonic() - start < 4s, "no cleanup hangs {what}")
+  neighbor.close()
+  check_and_clear(outside, what)
+}
+
+fn insist(edit session: Session, feed: Feed, record: [u8]) -> Position {
+  loop {
+    return session.append_to_feed(feed, record) catch :not_found { continue }
+  }
+}
+
+fn cross_two_feeds() {
+  var first = set_up(["/a", "/b"])
+  feeds = [first.open_feed("/a/x", "/b", 8), first.open_feed("/b/y", "/a", 8)]
+  cores.each(threads + 1, thread => {
+    var session = Session.new()
+    if thread < threads {
+      feed = feeds[thread % 2]
+      positions = List.filled_by(10_000, n => insist(edit session, feed, stamped(thread, n, 8)))
+      return Writers.finish(thread, positions)
+    }
+
+    while Writers.are_busy() {
+      session.rename("/a", "/b/a")
+      session.rename("/b/a", "/a")
+    }
+  })
+
+  check(first.list("/a").size == 20_000 and first.list("/b").size == 20_000, "no file is extra")
+  for thread in 0..threads {
+    (live, archived) = [("/a/x", "/b/x"), ("/b/y", "/a/y")][thread % 2]
+    for n, at in Writers.positions_of(thread) {
+      path = if at.number == 20_000 { "{live}" } else { "{archived}.{at.number.zero_pad(6)}" }
+      check(first.read(first.open(path)) == stamped(thread, n, 8), "each record has its own file")
+    }
+  }
+}
+
+fn main() {
+  _turn = io.lock("test/")  // The scripts take turns, since some of them time every core.
+  with groupfs.Volume = groupfs.format(device), Writers = Progress {} {
+    share_a_feed_with_an_archiver()
+  }
+
+  with groupfs.Volume = groupfs.format(device), Writers = Progress {} { cross_two_feeds() }
+  with groupfs.Volume = groupfs.format(device) {
+    stop_writers(_ => tasks.Limits { cpu: :total(1ms) })
+  }
+
+  with groupfs.Volume = groupfs.format(device) {
+    stop_writers(run => tasks.Limits { memory: 20 + 30 * run })
+  }
+
+  for memory in 20..16_000 by 20 {
+    for is_seat_taken in [false, true] {
+      with groupfs.Volume = groupfs.format(device) { stop_owner(memory, is_seat_taken) }
+    }
+  }
+
+  if cores.count() < threads { return Log.line("It takes four cores to time four threads.") }
+  check_in_some_try("feeds take at most twice as long as files", keeps_up_with_ordinary_files)
+  check_in_some_try("separate feeds overlap", overlaps_with_latency)
+}
