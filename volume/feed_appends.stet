@@ -2,7 +2,7 @@
 //
 // A session remembers each feed's live file, and appends there as it would through a handle. The
 // file's role says whether it's still the right one. So the feed's own lock is only taken to rotate
-// it, or to catch up with a rotation.
+// it.
 
 part of groupfs
 
@@ -15,24 +15,34 @@ pub fn Session.append_to_feed(edit self, feed: Feed, record: [u8]) -> ignorable 
     fails Problem uses Volume, tasks, Clock {
   require feed.node.id.volume == @root.volume
 
-  key = feed.node.id.file_number()
-  if @live_files.get(key) is some(known) {
+  if @live_files.get(feed.node.id.file_number()) is some(known) {
     live = copy known
     if (@feed_quickly(feed, live, record) else @feed_slowly(feed, live, record)) is some(offset) {
       return Position { number: feed.number_of(live), offset }
     }
   }
 
-  _turn = @lock_feed(feed)
-  live = live_file(feed.node.id)
-  @live_files[key] = live
-  if @feed_slowly(feed, live, record) is some(offset) {
-    return Position { number: feed.number_of(live), offset }
-  }
+  (live, offset) = @catch_up_or_rotate(feed, record)
+  @live_files[feed.node.id.file_number()] = live
+  Position { number: feed.number_of(live), offset }
+}
 
-  next = @rotate_live(feed, live, record) else panic("an empty file refused a record")
-  @live_files[key] = next
-  Position { number: feed.number_of(next), offset: 0 }
+// Returns the file that got the record, and its offset. A thread that finds another rotating only
+// waits for that to end, as in quick.stet, since its record will usually fit in the new file.
+fn Session.catch_up_or_rotate(edit self, feed: Feed, record: [u8]) -> (LiveFile, Size) {
+  var turn: Held? = none, tries = 0
+  loop {
+    live = live_file(feed.node.id)
+    if @feed_slowly(feed, live, record) is some(offset) { return (live, offset) }
+    if turn is not none {
+      return (@rotate_live(feed, live, record) else panic("an empty file refused a record"), 0)
+    }
+
+    // Each try can be overtaken twice: at the file, and at the feed.
+    turn = if 2 * tries < quick_tries { feed.try_lock() } else { @lock_feed(feed) }
+    if turn is none { @wait_until_free(feed.node.id, :exclusive, :file(feed.path)) }
+    tries += 1
+  }
 }
 
 // Tries to append in one step, which needs no handle, since it does nothing to any other file.

@@ -176,8 +176,12 @@ test "threads get their turns at a feed, even if every append rotates it" {
     feed = first.open_feed("/live/fx", "/archive", 1)
     cores.each(3, _ => {
       var session = Session.new()
-      numbers = List.filled_by(20, _ => session.append_to_feed(feed, "x").number)
-      expect every n in 1..20 { numbers[n] - numbers[n - 1] <= 5 }
+      var last = 0
+      for _ in 0..60 {
+        number = session.append_to_feed(feed, "x").number
+        expect number - last <= 5 + quick_tries
+        last = number
+      }
     })
   }
 }

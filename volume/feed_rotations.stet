@@ -33,9 +33,12 @@ pub fn Session.rotate_feed(edit self, feed: Feed) -> ignorable Size? fails Probl
 
 // Keeps other threads from rotating a feed.
 fn Session.lock_feed(self, feed: Feed) -> Held {
-  id = feed.node.id
-  if Volume.try_lock(id.stripe, id, :exclusive) { return Held { id, mode: :exclusive } }
-  @wait_for_lock(id, :exclusive, :file(feed.path))
+  feed.try_lock() else @wait_for_lock(feed.node.id, :exclusive, :file(feed.path))
+}
+
+fn Feed.try_lock(self) -> Held? {
+  id = @node.id
+  if Volume.try_lock(id.stripe, id, :exclusive) { Held { id, mode: :exclusive } } else { none }
 }
 
 // The caller holds the feed's lock. Returns the new live file, which starts with `record`, or none
