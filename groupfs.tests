@@ -67,9 +67,9 @@ Stopper is Volume {
   forward give_back, hold_ways, is_empty, is_open_to, is_waiting, join_line, last_borrower, lend
   forward list_page, live_file, look_up, mark_route, open_wait, parcel_of, pop_loose, record_wait
   forward release_ways, role_of, set_and_unlock, share_of, sign_in, start_read, start_session
-  forward stripe_of_contents, take_blocks, take_seat, take_spares, take_waits, try_append, try_list
-  forward try_lock, try_lock_with_room, try_look_up, try_move_within, try_set, unlink, unpin
-  forward walk_lane, withdraw
+  forward stripe_of_contents, take_blocks, take_seat, take_spares, take_waits, try_append, try_feed
+  forward try_list, try_lock, try_lock_with_room, try_look_up, try_move_within, try_set, unlink
+  forward unpin, walk_lane, withdraw
 
   fn book(self, at: Int, file: Id, from: Size) -> Trip? {
     counted(() => Volume.book(at, file, from))

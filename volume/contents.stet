@@ -61,7 +61,7 @@ pub inline fn Session.append(edit self, file: File, bytes: [u8]) -> ignorable Si
   @calls += 1
   if @device.latency == 0s
       and @calls < @looks.next
-      and Volume.try_append(@likely_stripe(file.id), file.id, @group, bytes, @may_move(), :handle)
+      and Volume.try_append(@likely_stripe(file.id), file.id, @group, bytes, @may_move())
         is :appended(offset) {
     return offset
   }
@@ -83,7 +83,11 @@ fn Session.append_slowly(edit self, file: File, bytes: [u8], writer: Writer) -> 
   for _ in 0..quick_tries {
     stripe = @likely_stripe(file.id)
     var timer = @start_append_timer(stripe)
-    attempt = Volume.try_append(stripe, file.id, @group, bytes, @may_move(), writer)
+    attempt = match writer {
+      :handle => Volume.try_append(stripe, file.id, @group, bytes, @may_move())
+      :feed(quota) => Volume.try_feed(stripe, file.id, @group, bytes, @may_move(), quota)
+    }
+
     @sign_in(timer, _ => :file(file.path))
     match attempt {
       :appended(offset) => return offset
@@ -251,7 +255,6 @@ internal fn Stripe.try_append(
   group: Size,
   bytes: [u8],
   wants_seat: Bool,
-  writer: Writer,
 ) -> AppendAttempt {
   spec contents = (old self).slot_for(file)
 
@@ -261,27 +264,24 @@ internal fn Stripe.try_append(
   }
 
   // It only goes on where the file's contents are, and in the file's own seat if it's asked to.
-  claim if result is not :refused(_) {
-    (result is :needs_seat)
-      == (not (old self).has_contents(file) or (wants_seat and not @is_seated(file)))
-  }
+  claim (result is :needs_seat)
+    == (not (old self).has_contents(file) or (wants_seat and not @is_seated(file)))
 
   @check_volume(file)
-  if not @has_contents(file) { return :needs_seat }
-  slot = if file.stripe == @number { file.slot } else { guest_slot }
-
-  // This comes before the seat, since a feed may ask for a file that has been closed.
-  found = @nodes[slot].inode()
-  if writer.refusal(found.role, found.tail.end(), bytes.size) is some(problem) {
-    return :refused(problem)
+  if not @is_seated(file) and (not @has_contents(file) or (not @sit(file) and wants_seat)) {
+    return :needs_seat
   }
 
-  if not @is_seated(file) and not @sit(file) and wants_seat { return :needs_seat }
-  edit node = @nodes[slot]
-  if not node.lock.is_idle() { return :busy }
-  edit tail = node.inode().tail
+  edit node = @nodes[if file.stripe == @number { file.slot } else { guest_slot }]
+  if node.inode().role.refusal() is some(problem) { return :refused(problem) }
+  node.try_add(group, @device.block_size, bytes)
+}
+
+inline fn Node.try_add(edit self, group: Size, block_size: Size, bytes: [u8]) -> AppendAttempt {
+  if not @lock.is_idle() { return :busy }
+  edit tail = @inode().tail
   is_own_group = tail.blocks.group == group
-  room = if is_own_group { tail.capacity - tail.used } else { tail.room(@device.block_size) }
+  room = if is_own_group { tail.capacity - tail.used } else { tail.room(block_size) }
   if bytes.size > room { return :needs_blocks }
   offset = tail.end()
   tail.add(bytes)

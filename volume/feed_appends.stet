@@ -51,7 +51,7 @@ inline fn Session.feed_quickly(edit self, feed: Feed, live: LiveFile, record: [u
   if @device.latency > 0s { return none }
   stripe = @likely_stripe(live.id)
   var timer = @start_append_timer(stripe)
-  attempt = Volume.try_append(stripe, live.id, @group, record, @may_move(), feed.writer(live))
+  attempt = Volume.try_feed(stripe, live.id, @group, record, @may_move(), feed.quota(live))
   @sign_in(timer, _ => :file(feed.path))
   if attempt is :appended(offset) { offset } else { none }
 }
@@ -59,7 +59,28 @@ inline fn Session.feed_quickly(edit self, feed: Feed, live: LiveFile, record: [u
 // Returns none if the file is no longer live, or has to be rotated first.
 fn Session.feed_slowly(edit self, feed: Feed, live: LiveFile, record: [u8]) -> Size? {
   file = try open_entry(live.entry(), feed.path)
-  @append_slowly(file, record, feed.writer(live)) catch :sealed { return none }
+  @append_slowly(file, record, :feed(feed.quota(live))) catch :sealed { return none }
 }
 
-fn Feed.writer(self, live: LiveFile) -> Writer { :feed(live.term_in(@node.id), @limit) }
+fn Feed.quota(self, live: LiveFile) -> Quota {
+  Quota { term: live.term_in(@node.id), limit: @limit }
+}
+
+// This is `try_append` for a feed. One step for both made the desk's day 4% slower.
+internal fn Stripe.try_feed(
+  edit self,
+  _stripe: Int,
+  file: Id,
+  group: Size,
+  record: [u8],
+  wants_seat: Bool,
+  quota: Quota,
+) -> AppendAttempt {
+  contents = @contents_of(file) else return :needs_seat
+
+  // This comes before the seat, since the file may have been closed.
+  Inode { role, tail, .. } = @inode(contents)
+  if not quota.admits(role, tail.end(), record.size) { return :refused(:sealed) }
+  if not @sit(file) and wants_seat { return :needs_seat }
+  @node(contents).try_add(group, @device.block_size, record)
+}

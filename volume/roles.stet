@@ -13,8 +13,11 @@ data Term { feed: Size, rotations: Size = 0 }
 
 type RoleChange = go_live(Term) | leave_feed(Term) | seal
 
-// Who an append is for. A feed's is meant for one of its files, and has its limit.
-type Writer = handle | feed(Term, Size)
+// Who an append is for.
+type Writer = handle | feed(Quota)
+
+// Which of a feed's files a record is meant for, and the feed's limit.
+data Quota { term: Term, limit: Size }
 
 // A change that's made when this is dropped, even if its thread is stopped.
 unique type OwedChange { file: Id, change: RoleChange } cleanup change_role(file, change)
@@ -31,10 +34,13 @@ table Role.refusal(self) -> Problem? {
 
 // Why a record can't be added to a file of `size` bytes, if it can't. To a feed, one that's full or
 // isn't its own is as good as sealed.
-inline fn Writer.refusal(self, role: Role, size: Size, record: Size) -> Problem? {
-  :feed(term, limit) = self else return role.refusal()
-  has_room = size == 0 or record == 0 or size + record <= limit
-  if has_room and role == :live(term) { none } else { :sealed }
+fn Writer.refusal(self, role: Role, size: Size, record: Size) -> Problem? {
+  :feed(quota) = self else return role.refusal()
+  if quota.admits(role, size, record) { none } else { :sealed }
+}
+
+fn Quota.admits(self, role: Role, size: Size, record: Size) -> Bool {
+  role == :live(@term) and (size == 0 or record == 0 or size + record <= @limit)
 }
 
 // The caller holds the entry's directory exclusively, so the file can't go live afterward.
