@@ -28,6 +28,7 @@ part proofs/locks
 part proofs/names
 part proofs/blocks
 part proofs/bytes
+part proofs/feeds
 
 import tasks
 import ./free_space { FreeSpace, Run }

@@ -27,7 +27,9 @@ spec fn Stripe.has_only_appended(self, was: Stripe, file: Id, added: [u8]) -> Bo
 spec fn block_count(runs: [Blocks]) -> Int { runs.sum(blocks => blocks.run.count) }
 
 spec fn has_appended() -> Bool {
-  Volume.try_append returned :appended(_) or Volume.finish_append returned _
+  Volume.try_append returned :appended(_)
+    or Volume.try_feed returned :appended(_)
+    or Volume.finish_append returned _
 }
 
 // Stands for the slot that a file's contents have, if they're in this stripe.

@@ -102,6 +102,18 @@ fn Session.append_slowly(edit self, file: File, bytes: [u8], writer: Writer) -> 
 }
 
 fn Session.append_under_lock(edit self, file: File, bytes: [u8], writer: Writer) -> Size {
+  // Under the lock, an append through a handle found an ordinary file. A feed's found its own, and
+  // doesn't take one that has bytes past the limit.
+  claim before Volume.finish_append {
+    any Session.lock_file returned (_, found) {
+      match writer {
+        :handle => found.role is :ordinary
+        :feed(quota) =>
+          found.role == :live(quota.term) and is_within(quota.limit, found.size, bytes)
+      }
+    }
+  }
+
   // A lender's lock is held until the loan is in the tail, where the group can find it.
   claim before Volume.finish_append {
     after Volume.lend returned _ { Volume.unlock never called }
@@ -261,6 +273,10 @@ internal fn Stripe.try_append(
   claim @has_only_appended(old self, contents, if result is :appended(_) { bytes } else { [] })
   claim if result is not :needs_seat | :refused(_) {
     (result is :busy) == not (old self).is_open(contents, :exclusive)
+  }
+
+  claim if result is not :needs_seat {
+    (result is :refused(_)) == ((old self).role_in(contents.slot) is not :ordinary)
   }
 
   // It only goes on where the file's contents are, and in the file's own seat if it's asked to.

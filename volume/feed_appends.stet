@@ -15,6 +15,22 @@ pub fn Session.append_to_feed(edit self, feed: Feed, record: [u8]) -> ignorable 
     fails Problem uses Volume, tasks, Clock {
   require feed.node.id.volume == @root.volume
 
+  // The record goes in once if the call succeeds, at the position returned, and otherwise not at
+  // all.
+  claim if succeeds { has_fed_at(result.number - feed.first_number, result.offset) }
+  claim if fails { not has_fed() }
+  claim before Session.feed_quickly(_, _, _, added) { not has_fed() and added == record }
+  claim before Session.feed_slowly(_, _, _, added) { not has_fed() and added == record }
+  claim before Session.rotate_live(_, _, _, added) { not has_fed() and added == record }
+
+  // Only a rotation locks a directory, or changes a name, a role or the feed's number.
+  claim never uses Session.lock_directory except [Session.lock_rotation]
+  claim never uses Volume.try_visit except [Session.lock_rotation]
+  claim never uses Session.lock_rotation except [Session.rotate_live]
+  claim never uses Feed.commit except [Session.rotate_live]
+  claim never uses Volume.link except [Feed.commit]
+  claim never uses Volume.change_role except [Feed.commit]
+
   if @live_files.get(feed.node.id.file_number()) is some(known) {
     live = copy known
     if (@feed_quickly(feed, live, record) else @feed_slowly(feed, live, record)) is some(offset) {
@@ -47,6 +63,11 @@ fn Session.catch_up_or_rotate(edit self, feed: Feed, record: [u8]) -> (LiveFile,
 
 // Tries to append in one step, which needs no handle, since it does nothing to any other file.
 inline fn Session.feed_quickly(edit self, feed: Feed, live: LiveFile, record: [u8]) -> Size? {
+  claim (result is not none) == has_appended()
+  claim if result is some(offset) {
+    Volume.try_feed(_, live.id, _, record) returned :appended(offset)
+  }
+
   @calls += 1
   if @device.latency > 0s { return none }
   stripe = @likely_stripe(live.id)
@@ -58,6 +79,8 @@ inline fn Session.feed_quickly(edit self, feed: Feed, live: LiveFile, record: [u
 
 // Returns none if the file is no longer live, or has to be rotated first.
 fn Session.feed_slowly(edit self, feed: Feed, live: LiveFile, record: [u8]) -> Size? {
+  claim (succeeds and result is not none) == has_appended()
+
   file = try open_entry(live.entry(), feed.path)
   @append_slowly(file, record, :feed(feed.quota(live))) catch :sealed { return none }
 }
@@ -76,6 +99,19 @@ internal fn Stripe.try_feed(
   wants_seat: Bool,
   quota: Quota,
 ) -> AppendAttempt {
+  spec slot = (old self).slot_for(file)
+
+  claim @has_only_appended(old self, slot, if result is :appended(_) { record } else { [] })
+  claim if result is :appended(offset) {
+    (old self).has_contents(file)
+      and (old self).is_open(slot, :exclusive)
+      and (old self).role_in(slot.slot) == :live(quota.term)
+      and is_within(quota.limit, offset, record)
+      and (@is_seated(file) or not wants_seat)
+  }
+
+  claim if result is :refused(_) { identical(self, old self) }
+
   contents = @contents_of(file) else return :needs_seat
 
   // This comes before the seat, since the file may have been closed.

@@ -44,6 +44,14 @@ fn Feed.try_lock(self) -> Held? {
 // The caller holds the feed's lock. Returns the new live file, which starts with `record`, or none
 // if the old one is empty.
 fn Session.rotate_live(edit self, feed: Feed, live: LiveFile, record: [u8]) -> LiveFile? {
+  // It commits just if it succeeds, and only once the next file has the record.
+  claim (succeeds and result is not none) == (Feed.commit called)
+  claim before Feed.commit(_, _, archived, _, next, _) {
+    archived == live
+      and (record.is_empty()
+        or any Session.append(_, file, added) returned _ { file.id == next.id and added == record })
+  }
+
   file = feed.open_held(live)
   (_held, ending) = @lock_file(file)
   if ending.size == 0 { return none }
@@ -63,6 +71,10 @@ fn Session.rotate_live(edit self, feed: Feed, live: LiveFile, record: [u8]) -> L
 
 // Locks a feed's two directories, or fails if its live file can't be moved to `new_name`.
 fn Session.lock_rotation(self, feed: Feed, live: LiveFile, new_name: Str) -> Rotation {
+  claim if succeeds {
+    result.source.entry?.id == live.id and result.target.entry is none
+  }
+
   rotation = @lock_rotation_quickly(feed, new_name) else @lock_rotation_as_move(feed, new_name)
   if rotation.source.entry?.id != live.id { fail Problem.not_found }
   if rotation.target.entry is not none { fail Problem.exists }
@@ -70,6 +82,8 @@ fn Session.lock_rotation(self, feed: Feed, live: LiveFile, new_name: Str) -> Rot
 }
 
 fn Session.lock_rotation_as_move(self, feed: Feed, new_name: Str) -> Rotation {
+  claim before Session.lock_directory(_, _, _, names, depth) { is_next_in_order(names, depth) }
+
   move = @lock_move(parse(feed.path), parse(feed.archive) + [new_name], :refuse)
     else panic("a move onto itself wasn't refused")
   source = Side { directory: move.source.parent, entry: move.source.entry }
@@ -80,6 +94,10 @@ fn Session.lock_rotation_as_move(self, feed: Feed, new_name: Str) -> Rotation {
 // This is the quick way of quick_moves.stet, but that lets others see one half of a move's changes
 // before it makes the other. So here both directories are locked.
 fn Session.lock_rotation_quickly(self, feed: Feed, new_name: Str) -> Rotation? {
+  claim before Session.wait_until_free { holds_no_way_or_side() }
+  claim if succeeds and result is none { holds_no_way_or_side() }
+  claim Session.wait_for_lock never called
+
   (from, to) = (feed.directory[..], feed.archive[..])
   is_source_first = paths.precedes(from, to)
   for _ in 0..quick_tries {
@@ -141,6 +159,17 @@ fn Feed.commit(
   take next: File,
   take unnamed: Unnamed,
 ) -> LiveFile {
+  // The file that it archives is sealed, and the next one is live, before any lock is let go.
+  claim Volume.unlock never called
+  claim before Volume.link(_, link) { link.entry.id == live.id and link.replaced is none }
+  claim result == LiveFile { id: next.id, rotations: live.rotations + 1 }
+  claim if succeeds {
+    change_role.calls.size == 2
+      and change_role(live.id, :seal) returned _
+      and change_role(result.id, :go_live(result.term_in(@node.id))) returned _
+      and Volume.set_live_file(@node.id.stripe, @node.id, result) called
+  }
+
   (feed, directory) = (@node.id, rotation.source.directory)
   successor = LiveFile { id: next.id, rotations: live.rotations + 1 }
   entry = Entry { ..next.entry(), may_be_live: true }

@@ -207,6 +207,11 @@ internal fn Stripe.release(edit self, stripe: Int, file: Id, reference: Referenc
       or (slot == file.slot and (old self).inode_in(slot)?.references == 1)
   }
 
+  claim every slot: Size {
+    @role_in(slot) == (old self).role_in(slot)
+      or (slot == file.slot and (old self).inode_in(slot)?.references == 1)
+  }
+
   // A file only loses its seat with its own last handle.
   claim @seated == old @seated
     or (reference is :handle

@@ -45,6 +45,8 @@ fn Quota.admits(self, role: Role, size: Size, record: Size) -> Bool {
 
 // The caller holds the entry's directory exclusively, so the file can't go live afterward.
 fn Entry.refuse_if_live(self) {
+  claim if succeeds and @may_be_live { role_of(@id) returned :ordinary | :sealed }
+
   if @may_be_live and role_of(@id) is :live(_) { fail Problem.in_use }
 }
 
@@ -54,12 +56,17 @@ fn role_of(file: Id) -> Role {
 
 // It first asks where the contents are, so that as a cleanup it needs only one changing step.
 fn change_role(file: Id, change: RoleChange) {
+  claim if succeeds { Volume.change_role(_, file, change) returned some(_) }
+
   _ = visit_contents(file, Volume.stripe_of_contents(file.stripe, file), stripe => {
     Volume.change_role(stripe, file, change)
   })
 }
 
 fn Role.after(self, change: RoleChange) -> Role {
+  // A sealed file stays so, and only a live one is ever sealed.
+  claim (result is :sealed) == (self is :sealed or (self is :live(_) and change is :seal))
+
   match (self, change) {
     (:ordinary, :go_live(term)) => :live(term)
     (:live(term), :leave_feed(ended)) if term == ended => :ordinary
@@ -74,6 +81,12 @@ internal fn Stripe.role_of(self, _stripe: Int, file: Id) -> Role? {
 
 // Returns the new role, or none if the file's contents aren't here.
 internal fn Stripe.change_role(edit self, _stripe: Int, file: Id, change: RoleChange) -> Role? {
+  spec slot = (old self).slot_for(file).slot
+  spec was = (old self).role_in(slot)
+
+  claim result == if (old self).has_contents(file) { some(was.after(change)) } else { none }
+  claim @has_only_set_role(old self, slot, result else was)
+
   edit inode = @inode(try @contents_of(file))
   inode.role = inode.role.after(change)
   inode.role

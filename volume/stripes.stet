@@ -101,8 +101,20 @@ pub port type Stripe {
     unpack,
   ] { @has_only_freed(old self, none) }
   // No other step changes a file's bytes.
-  claim every pub method except [add_node, try_append, finish_append, release, send_off, unpack] {
+  claim every pub method except [
+    add_node,
+    try_append,
+    try_feed,
+    finish_append,
+    release,
+    send_off,
+    unpack,
+  ] {
     every slot: Size { @bytes_in(slot) == (old self).bytes_in(slot) }
+  }
+  // No other step changes a file's role.
+  claim every pub method except [add_node, change_role, release, send_off, unpack] {
+    every slot: Size { @role_in(slot) == (old self).role_in(slot) }
   }
   // No other step takes a seat from the file that has it.
   claim every pub method except [release, send_off] {
@@ -137,6 +149,7 @@ internal fn Stripe.add_node(edit self, _stripe: Int, take contents: Contents) ->
     @has_only_freed(old self, none)
       and @has_same_routes(old self)
       and every slot: Size { @bytes_in(slot) == (old self).bytes_in(slot) }
+      and every slot: Size { @role_in(slot) == (old self).role_in(slot) }
   }
 
   claim if contents is not :directory(_)

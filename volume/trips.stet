@@ -168,6 +168,11 @@ internal fn Stripe.send_off(edit self, _stripe: Int, trip: Trip) -> Parcel? {
     }
   }
 
+  claim if result is some(Parcel { luggage, .. }) {
+    luggage.role == (old self).role_in(from.slot)
+      and @has_only_set_role(old self, from.slot, :ordinary)
+  }
+
   claim @seated == old @seated or ((old self).is_seated(trip.file) and @seated is none)
 
   // The stripe keeps the parcel, and it doesn't take another's place.
@@ -244,6 +249,7 @@ internal fn Stripe.unpack(edit self, _stripe: Int, file: Id) {
     }
   }
 
+  claim if arrived is some(luggage) { @has_only_set_role(old self, to.slot, luggage.role) }
   claim if file.stripe == @number { @seated == old @seated }
 
   contents = file.contents_in(@number)
