@@ -137,3 +137,30 @@ test "wherever a thread is stopped, its rotation and its record are whole or abs
   while stop_rotation(steps, is_quick, is_away) { steps += 1 }
   expect steps > 20
 }
+
+test "under any limit on memory, a feed rotates whole or not at all, however long its name is" {
+  sim.allow_panics(1000)
+  name = "n".repeat(each(20_000, 70_000))
+  path = "/live/{name}"
+  for memory in 1..40 * name.size by name.size / 2 {
+    with Volume = format(tiny) {
+      var session = desk(), is_stopped = false
+      session.append(session.create(path), "old")
+      tasks.isolated(tasks.Limits { memory }, () => {
+        var limited = Session.new()
+        _ = limited.append_to_feed(limited.open_feed(path, "/archive", 3), "new")
+      }) catch tasks.StopReport(_) {
+        is_stopped = true
+      }
+
+      files = session.tree().filter(left => not left.ends_with("/"))
+      found = files.map(left => "{session.text_of(left)} {session.open(left).is_sealed()}")
+      expect found == ["old true", "new false"] or (is_stopped and found == ["old false"])
+      for left in files { session.remove(left) }
+      expect usage() == Usage { directories: 3, files: 0, free_blocks: [4, 4, 4] }
+      if not is_stopped { return }
+    }
+  }
+
+  panic("no limit was high enough")
+}
