@@ -132,15 +132,32 @@ test "a file that a session remembers may be closed, freed or in another feed, a
   expect Volume.can_take_in(remembered.stripe, Id { ..remembered, stripe: root_stripe })
 }
 
-test "64 feeds each have a seat, however often they rotate" {
+test "64 feeds each have a seat, whoever made their files and however often they rotate" {
   var session = desk()
+  for n in 0..64 { session.create("/live/{n}").close() }
   feeds = List.filled_by(64, n => session.open_feed("/live/{n}", "/archive", 20))
-  for _ in 0..70 {
-    for feed in feeds { session.append_to_feed(feed, "x") }
-  }
+  for _ in 0..4 {
+    for feed in feeds {
+      for _ in 0..20 { session.append_to_feed(feed, "x") }
+    }
 
-  files = feeds.map(feed => live_file(feed.node.id).id)
-  expect Set.of(files.map(file => Volume.stripe_of_contents(file.stripe, file))).size == 64
+    files = feeds.map(feed => live_file(feed.node.id).id)
+    expect Set.of(files.map(file => Volume.stripe_of_contents(file.stripe, file))).size == 64
+  }
+}
+
+test "a record that comes during a rotation goes in the new file, even if the old one has room" {
+  sim.set_max_delay(0ms)
+  with Volume = format(Device { ..large, latency: 1s }) {
+    var first = desk()
+    feed = first.open_feed("/live/fx", "/archive", 10)
+    first.append_to_feed(feed, "aaaaaa")
+    cores.each(2, thread => {
+      var session = Session.new()
+      _ = tasks.sleep(1500ms * thread)
+      expect session.feed(feed, ["bbbbbb", "c"][thread]) == (2, 6 * thread)
+    })
+  }
 }
 
 // Returns how long some threads take over 100 records each, on a device with latency.
