@@ -70,6 +70,16 @@ pub inline fn Session.append(edit self, file: File, bytes: [u8]) -> ignorable Si
 }
 
 fn Session.append_slowly(edit self, file: File, bytes: [u8], writer: Writer) -> Size {
+  // Whichever way it goes, it's for the same bytes and the same writer, and it adds them once.
+  claim before Volume.try_append { writer is :handle }
+  claim before Volume.try_feed(_, id, _, added, _, quota) {
+    not has_appended() and id == file.id and added == bytes and writer == :feed(quota)
+  }
+
+  claim before Session.append_under_lock(_, target, added, same) {
+    not has_appended() and target.id == file.id and added == bytes and same == writer
+  }
+
   if @device.latency > 0s {
     // A refusal for the file's role needs no wait. Its size is only looked at under the lock.
     if writer.refusal(role_of(file.id), size: 0, record: bytes.size) is some(problem) {

@@ -65,7 +65,7 @@ fn Session.catch_up_or_rotate(edit self, feed: Feed, record: [u8]) -> (LiveFile,
 inline fn Session.feed_quickly(edit self, feed: Feed, live: LiveFile, record: [u8]) -> Size? {
   claim (result is not none) == has_appended()
   claim if result is some(offset) {
-    Volume.try_feed(_, live.id, _, record) returned :appended(offset)
+    Volume.try_feed(_, live.id, _, record, _, feed.quota(live)) returned :appended(offset)
   }
 
   @calls += 1
@@ -80,12 +80,17 @@ inline fn Session.feed_quickly(edit self, feed: Feed, live: LiveFile, record: [u
 // Returns none if the file is no longer live, or has to be rotated first.
 fn Session.feed_slowly(edit self, feed: Feed, live: LiveFile, record: [u8]) -> Size? {
   claim (succeeds and result is not none) == has_appended()
+  claim before Session.append_slowly(_, target, added, writer) {
+    target.id == live.id and added == record and writer == :feed(feed.quota(live))
+  }
 
   file = try open_entry(live.entry(), feed.path)
   @append_slowly(file, record, :feed(feed.quota(live))) catch :sealed { return none }
 }
 
 fn Feed.quota(self, live: LiveFile) -> Quota {
+  claim result.term.rotations == live.rotations and result.limit == @limit
+
   Quota { term: live.term_in(@node.id), limit: @limit }
 }
 

@@ -46,8 +46,14 @@ fn Feed.try_lock(self) -> Held? {
 fn Session.rotate_live(edit self, feed: Feed, live: LiveFile, record: [u8]) -> LiveFile? {
   // It commits just if it succeeds, and only once the next file has the record.
   claim (succeeds and result is not none) == (Feed.commit called)
-  claim before Feed.commit(_, _, archived, _, next, _) {
+  claim before Feed.commit(_, locked, archived, name, next, _) {
     archived == live
+      and (any Session.lock_rotation(_, _, asked, free) returned found {
+        asked == live
+          and free == name
+          and found.source == locked.source
+          and found.target == locked.target
+      })
       and (record.is_empty()
         or any Session.append(_, file, added) returned _ { file.id == next.id and added == record })
   }

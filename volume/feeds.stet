@@ -29,8 +29,8 @@ unique type FeedNode { id: Id } cleanup Volume.discard_node(id.stripe, id)
 // `rotations` is how many files the feed has archived before this one.
 data LiveFile { id: Id, rotations: Size = 0 }
 
-// Opens a feed on the file at `path`, which is created if there's none. Its files are rotated into
-// the directory `archive`, so that none of several records is longer than `limit` bytes.
+// Opens a feed on the file at `path`, which is created if there's none. The file is rotated into
+// the directory `archive` whenever a record would take it past `limit` bytes.
 pub fn Session.open_feed(edit self, path: Str, archive: Str, limit: Size) -> Feed fails Problem
     uses Volume, tasks, Clock {
   require limit > 0
