@@ -27,7 +27,7 @@ None.
 - Nothing has to survive a restart.
 - A call that has passed a directory goes on inside it, even if that directory is then moved.
 - Handing on a lane's own locks counts as handing locks from parent to child.
-- Using a session or a file with another volume is the caller's bug, and may end the program.
+- Using a session, a file or a feed with another volume is the caller's bug, and may end the program.
 - Names are compared byte by byte, and have no limit on their length. Extra slashes in a path are
   ignored, even after a file's name.
 - An open file follows its contents through a rename or a rotation. One that's removed or replaced
@@ -58,7 +58,10 @@ None.
 - Any name in the archive counts toward a feed's first number, even a directory's. After
   999,999,999,999 the numbers go on with 13 digits, which a later feed doesn't count.
 - A feed's archive may be its live file's own directory.
-- Opening a feed waits for an ordinary append that already has the file's lock.
+- Opening a feed waits for an ordinary append that already has the file's lock. It has the archive
+  to itself while it reads the names there.
+- A call on a feed has the last live file that it knew of open for a moment. If that one has just
+  been removed, its blocks are free once the call returns.
 - If a feed's rotation has several problems, the ways to its two paths are reported first, as for a
   move, then `not_found` for the live name, then `exists`, and then `no_space`.
 - A rotating append takes its record's blocks before the files move. If a path changes or a cancel

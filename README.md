@@ -45,6 +45,10 @@ fn main() {
 | `session.remove(path)` | Removes a file or an empty directory. |
 | `session.rename(from, to)` | Moves a file or a directory, and replaces `to` unless you pass `:refuse`. |
 | `session.rotate(path, to)` | Moves a file aside and returns a new one at `path`, in one step. |
+| `session.open_feed(path, archive, limit)` | Opens a feed, as below. Dropping it closes it, and threads may share it. |
+| `session.append_to_feed(feed, record)` | Rotates if need be, adds the record, and returns its file's `number` and its `offset`. |
+| `session.rotate_feed(feed)` | Rotates now, and returns the archived number, or none if the live file is empty. |
+| `file.is_sealed()` | Says whether a feed has archived the file. |
 | `usage()` | Counts directories, files and each group's free blocks. |
 | `take_wait_report()` | Returns the waits since the last report, as rows that print as a table. |
 
@@ -64,6 +68,57 @@ microseconds for a directory may show too:
 
     With 4 groups: 12 files in 325 ms
     No thread waited.
+
+## Feeds
+
+A feed is a live file that rotates itself into an archive, and seals what it puts there. So an
+archiver can copy out and remove any file that it finds, and miss no record:
+
+```stet
+import cores
+import desk/groupfs { Session }
+
+fn main() {
+  with groupfs.Volume = groupfs.format() {
+    var archiver = Session.new("archiver")
+    archiver.make_directory("/live")
+    archiver.make_directory("/archive")
+    feed = archiver.open_feed("/live/fx", "/archive", limit: 1400)
+
+    cores.each(4, thread => {
+      var session = Session.new("capture {thread}")
+      for _ in 0..60 { session.append_to_feed(feed, "EURUSD 1.0842\n") }
+    })
+
+    archiver.rotate_feed(feed)
+    for listed in archiver.list("/archive") {
+      file = archiver.open("/archive/{listed.name}")
+      Console.print("{listed.name}: {archiver.read(file).size} bytes, sealed: {file.is_sealed()}")
+      archiver.remove(file.path)
+    }
+  }
+}
+```
+
+```text
+fx.000001: 1400 bytes, sealed: true
+fx.000002: 1400 bytes, sealed: true
+fx.000003: 560 bytes, sealed: true
+```
+
+- **Opening** keeps the file that's there, or creates one. The archive has to exist, and the limit
+  has to be at least 1. Numbers start just above the highest that the archive has for the name.
+- **An append** rotates first if the live file isn't empty and the record would take it past the
+  limit. So an oversized record gets a file to itself, and an empty one never rotates.
+- **A rotation** looks up both paths afresh. It fails with `not_found` if the live path no longer
+  names the feed's file, and with `exists` if the new name is taken. A call that fails rotates
+  nothing and uses no number, and the feed works again once the cause is gone.
+- **A sealed file** can be read, moved and removed. Appending to it, or opening a feed on it, fails
+  with `sealed`.
+- **The live file** can be opened and read by anyone. Other calls that would append to, move,
+  replace or remove it, or open a feed on it, fail with `in_use` until the feed is closed.
+
+Waits for a feed show in the report as waits for the file at its live path.
 
 ## How it locks
 
@@ -90,6 +145,9 @@ microseconds for a directory may show too:
   steps and no lock. A thread that needs the contents meanwhile finishes the trip itself.
 - **A group** on a device with no latency lends a growing file up to 32 KiB ahead. Those blocks
   count as free until they're written, and the group takes them back if it runs short.
+- **A feed's append** is an append to its live file. To rotate, it locks the feed and then that file,
+  and writes the record in a new file that has no name yet. Only then does it lock both directories,
+  to move one file, seal it and name the other. So no directory is held for the device's latency.
 
 Below those locks, each step holds a short latch of the runtime's.
 
@@ -126,22 +184,23 @@ such a row if it was seen at a latch together with another, so a slow or a lone 
 ## Speed
 
 bench/desk.stet runs a trading desk's day: 64 million records, with rotations, markers and a reader,
-on 16 groups of 32 MiB. On four cores, with the figures from when a trip was one step in brackets:
+on 16 groups of 32 MiB. These are medians on four cores, with those from before feeds in brackets:
 
 | Capture threads | The day | Peak memory |
 |-:|-:|-:|
-| 1 | 4.09 s (3.80) | under 33 MB (the same) |
-| 4 | 1.54 s (1.52) | 85 MB (85) |
-| 16 | 1.45 s (1.40) | 338 MB (338) |
+| 1 | 9.40 s (9.46) | 22 MiB (22) |
+| 4 | 2.86 s (2.83) | 85 MiB (81) |
+| 16 | 2.60 s (2.60) | 323 MiB (321) |
 
-Those differences are within the noise: `stet profile` can't tell the two apart in 18 to 52 runs.
+Those differences are within the noise of 8 to 24 runs each. Four threads with a feed each append a
+million records of 64 bytes apiece in about 125 ms, and take 145 ms if they rotate files by hand.
 
 Most of the time goes to each append's one latch, and to cache lines that the reader has had. So one
 thread's time varies by a third, with which cores it and the reader get. Most of the memory is the
 files' own bytes, since the device only has memory behind the blocks that are in use.
 
 From bench/main.stet, with no latency, in millions of calls a second. These vary by a third between
-runs, and the brackets are from before seats and estimates:
+runs, and were taken on a faster machine. The brackets are from before seats and estimates:
 
 | Load | 1 thread | 4 threads |
 |-|-:|-:|
@@ -163,11 +222,12 @@ when a trip was one step), however large it is.
 A call is made of *steps*, each of which runs under one latch. Some claims say what a step does to
 any state, and the others say which steps a call takes, whatever other threads do between them. The
 claims on whole calls are in volume/proved.stet, and the terms that claims use are in proofs/.
+Of the three calls on feeds, only what's under **Feeds** is proved, along with what each step does.
 
 **Locks**
 - In the ordinary way, a call locks directories in the order of their paths, which has no circles.
   Each is the root, or the one that its parent had under the path's next name, and the parent is
-  still held. No call that takes a path locks a file or a group.
+  still held. No call that takes a path, but for `open_feed`, locks a file or a group.
 - A call in the quick way has let go of every share and directory when it waits or ends, and never
   asks to be handed a lock. A call that makes lanes forget a name holds no share while it waits.
 - An append locks no directory, and locks its one file before any group. When it waits for a group,
@@ -219,6 +279,23 @@ claims on whole calls are in volume/proved.stet, and the terms that claims use a
   until the far end has been offered them, and that takes them just if it has that trip booked.
   Unpacking puts the same ones down and ends the booking, and no trip is booked twice.
 
+**Feeds**
+- An append to a feed that succeeds has added its record once, and one that fails has added nothing
+  to the live file. It returns the number of the file that took the record. It only locks a
+  directory in order to rotate.
+- Unless it rotates, a feed only adds a record to a file that it found live under that number, and
+  never takes one that has bytes past the limit. An ordinary append only adds to a file that it
+  found neither live nor sealed. Each looks in the same step, or after it has taken the file's lock.
+- A rotation only goes ahead once the next file has the record, and never fails after that. It has
+  found the feed's file at the live name, and nothing at the new one. If it returns, it has sealed
+  the old file and raised the number by one, before it let go of any lock.
+- A sealed file stays sealed until its last reference is given up, and each end of a trip hands that
+  on. Only a live file is ever sealed.
+- A file whose entry says that it may be live is only moved, replaced or removed by a call on paths
+  once it has been found not to be.
+- In the ordinary way, a rotation locks its directories in order. In the quick way, it holds no
+  directory or share when it waits.
+
 **The report**
 - Appends and calls on paths have just two ways to wait for a lock, and each records its wait once,
   under the thread's name, even if it's canceled. No step loses a record, and the report counts
@@ -243,8 +320,15 @@ claims on whole calls are in volume/proved.stet, and the terms that claims use a
 - That each of up to 64 open files finds a seat, that a session only waives one while it pauses
   between moves, and that a file is found again after it has moved.
 - That a trip's steps add up to one whole move, and that others go on wherever its thread stalls.
+  That contents which were sent off are taken in is proved for calls that return, and
+  volume/trips.tests stops a thread after each step.
+- That a feed's claims add up, across threads, to no deadlocks, each record at its offset, and
+  archived files that are sealed when they're found and never change. Also that a live file's entry
+  is marked, the first number, and that a feed doesn't rotate early. tests/feeds.tests has a model
+  and races, other tests stop a thread between the steps of a feed's calls, and test/feeds.stet uses
+  real threads and limits.
 - That a program outside the project can add the package with just its two grants and no trust, and
-  that the example above runs as shown. test/new_program.stet does that, and runs importer/ there.
+  that the examples above run as shown. test/new_program.stet does that, and runs importer/ there.
 - That a call which keeps being overtaken gets its turn, and the report's places and times.
 - Which steps are timed, how close the estimates are, and that a lone thread has no row.
   test/waits.stet times real threads for those, and for appends at full speed.
@@ -258,4 +342,5 @@ A panic stops each of these, and the claims above are about the steps that get p
 - A file's contents are moved onto another's, or two closes fetch them at once.
 - A slot is given to two nodes, or a directory is discarded with names in it.
 - A wait is recorded twice, or two waits get one number.
-- A session or a file is used with another volume. That can end the whole program.
+- A feed is opened with a limit of 0.
+- A session, a file or a feed is used with another volume. That can end the whole program.

@@ -1,4 +1,4 @@
-// Follows "Using it" in README.md, from a new program outside the project.
+// Follows "Using it" and "Feeds" in README.md, from a new program outside the project.
 //
 // The project's own programs have all of their rights, so only this shows what an importer gets.
 
@@ -60,6 +60,13 @@ fn check_example(program: Path, instructions: Str) {
   check(report is some(text) and is_report(text.lines()), "the example ends with a report")
 }
 
+fn check_feed_example(program: Path, readme: Str) {
+  section = between(readme, "## Feeds\n", "\n## ") else panic("README.md lost a section")
+  example = between(section, "```stet\n", "```") else panic("README.md has no example of a feed")
+  shown = between(section, "```text\n", "```") else panic("README.md doesn't show its output")
+  check(build_and_run(program, example) == shown, "the example of a feed prints what's shown")
+}
+
 fn is_report(lines: [Str]) -> Bool {
   lines == ["No thread waited."]
     or (lines.size > 1
@@ -81,6 +88,7 @@ fn main() {
     program: Path = "{folder}/desk"
     add_package(program, instructions)
     check_example(program, instructions)
+    check_feed_example(program, readme)
     check_cases(program)
   })
 }
