@@ -1,11 +1,13 @@
 # Notes
 
 ## Open questions about the spec
-None.
+- Should a directory be swappable with something inside it? The ticket allows two names "anywhere
+  on the volume", but that swap would make a loop and cut it off, against rule 2. So it fails with
+  `into_itself`, in either order. The ticket's own problems come first, including `in_use`.
 
 ## Rules that must always hold
 1. Threads never deadlock, because all of them take locks in one order.
-2. Renames never make a directory loop or cut off a subtree, however many run at once.
+2. Renames and swaps never make a directory loop or cut off a subtree, however many run at once.
 3. When several threads exclusively create the same name, exactly one succeeds.
 4. With up to 64 files open, appends to separate files don't wait for each other, while each thread
    has a group with room. It doesn't matter who made the files, or what was open before. A feed
@@ -22,6 +24,9 @@ None.
 12. A file that a feed archives is sealed before anyone can find it there. It stays sealed, and its
     bytes never change.
 13. A call on a feed that fails rotates nothing, seals nothing and uses no number.
+14. A swap is one step: no other thread finds either name missing because of it, or finds only one
+    half of it done.
+15. A swap that fails changes nothing. If its thread is stopped, it's whole or absent.
 
 ## Other rules that a user would notice
 - Nothing has to survive a restart.
@@ -30,12 +35,13 @@ None.
 - Using a session, a file or a feed with another volume is the caller's bug, and may end the program.
 - Names are compared byte by byte, and have no limit on their length. Extra slashes in a path are
   ignored, even after a file's name.
-- An open file follows its contents through a rename or a rotation. One that's removed or replaced
-  stays usable, and keeps its blocks, until its last handle is closed.
+- An open file follows its contents through a rename, a swap or a rotation. One that's removed or
+  replaced stays usable, and keeps its blocks, until its last handle is closed.
 - A rename replaces a file with a file, or an empty directory with a directory. A rotation never
   replaces anything.
 - If a move has several problems, a bad path or the root is reported first, then the way to its
-  source, then the way to its target, and then the two names themselves.
+  source, then the way to its target, and then the two names themselves. A swap's source is its
+  first path.
 - Files only grow. An append fails with `no_space` only if the whole device lacks the blocks.
 - An append may take its blocks from several groups, which it holds together. If the idle ones are
   short, it waits for each group in turn and may hold up others, so that `no_space` stays exact.
