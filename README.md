@@ -44,6 +44,7 @@ fn main() {
 | `session.make_directory(path)`, `list(path)` | Makes or lists a directory. |
 | `session.remove(path)` | Removes a file or an empty directory. |
 | `session.rename(from, to)` | Moves a file or a directory, and replaces `to` unless you pass `:refuse`. |
+| `session.swap(path, other)` | Makes each of two paths name what the other did, in one step. |
 | `session.rotate(path, to)` | Moves a file aside and returns a new one at `path`, in one step. |
 | `session.open_feed(path, archive, limit)` | Opens a feed, as below. Dropping it closes it, and threads may share it. |
 | `session.append_to_feed(feed, record)` | Rotates if need be, adds the record, and returns its file's `number` and its `offset`. |

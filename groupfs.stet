@@ -19,6 +19,7 @@ part volume/seats
 part volume/trips
 part volume/renames
 part volume/quick_moves
+part volume/swaps
 part volume/roles
 part volume/feeds
 part volume/feed_rotations

@@ -43,7 +43,7 @@ fn Quota.admits(self, role: Role, size: Size, record: Size) -> Bool {
   role == :live(@term) and (size == 0 or record == 0 or size + record <= @limit)
 }
 
-// The caller holds the entry's directory exclusively, so the file can't go live afterward.
+// The caller holds the entry's directory, so the file can't go live afterward.
 fn Entry.refuse_if_live(self) {
   claim if succeeds and @may_be_live { role_of(@id) returned :ordinary | :sealed }
 
