@@ -204,6 +204,37 @@ fn move_and_back(from: Str, to: Str) {
   session.rename(to, from)
 }
 
+test "a feed refuses no record and skips no number while its archive is swapped" {
+  with groupfs.Volume = groupfs.format(Device { ..device, latency: each(0s, 1ms) }) {
+    var session = Session.new()
+    for directory in ["/live", "/archive", "/next"] { session.make_directory(directory) }
+    feed = session.open_feed("/live/fx", "/archive", 2)
+    numbers = simulate(only: [], () => cores.map([0, 1, 2], thread => {
+      var own = Session.new()
+      if thread < 2 {
+        return List.filled_by(3, n => own.append_to_feed(feed, "{thread}{n}").number)
+      }
+
+      for _ in 0..3 {
+        own.swap("/archive", "/next")
+        _ = tasks.sleep(1ms * Sim.below(4))
+      }
+
+      []
+    }))
+
+    expect session.rotate_feed(feed) == 6
+    expect session.list("/archive").size + session.list("/next").size == 6
+    for thread, own in numbers {
+      for n, number in own {
+        name = "fx.{number.zero_pad(6)}"
+        file = session.open("/archive/{name}") catch :not_found { session.open("/next/{name}") }
+        expect file.is_sealed() and session.read(file) == "{thread}{n}".bytes
+      }
+    }
+  }
+}
+
 test "feeds that archive into each other's directories finish, while those are moved" {
   with groupfs.Volume = groupfs.format(Device { ..device, latency: each(0s, 1ms) }) {
     var session = Session.new()

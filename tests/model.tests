@@ -14,6 +14,7 @@ pub type Step =
   | remove(Names)
   | rename(Names, Names, Existing)
   | rotate(Names, Names)
+  | swap(Names, Names)
   | list(Names)
   | append(Names, u8)
   | read(Names)
@@ -50,6 +51,7 @@ pub fn run(edit session: Session, step: Step) -> Outcome {
     :remove(at) => session.remove(path(at))
     :rename(from, to, existing) => session.rename(path(from), path(to), existing)
     :rotate(from, to) => session.rotate(path(from), path(to)).close()
+    :swap(one, other) => session.swap(path(one), path(other))
     :list(at) => for item in session.list(path(at)) { answer.add("{item.name} {item.kind}, ") }
     :append(at, seed) => answer = "{session.append(session.open(path(at)), record(seed))}"
     :read(at) => answer = session.read(session.open(path(at))).utf8_lossy()
@@ -87,6 +89,7 @@ fn Model.answer(edit self, step: Step) -> Text fails Problem {
       @rename(key(from), key(to), :refuse)
       @add(key(from), :file("", :plain))
     }
+    :swap(one, other) => @swap(key(one), key(other))
     :list(at) => return @listing(key(at))
     :append(at, seed) => {
       @check_plain(key(at))
@@ -114,6 +117,19 @@ pub fn Model.rename(edit self, from: List<Text>, to: List<Text>, existing: Exist
   if from == to { return }
   if [from, to].any(end => @items.get(end) is some(:file(_, :live(_)))) { fail :in_use }
   @move(from, to)
+}
+
+fn Model.swap(edit self, one: List<Text>, other: List<Text>) fails Problem {
+  if one.is_empty() or other.is_empty() { fail :is_root }
+  @check_parents(one)
+  @check_parents(other)
+  swapped = [@item(one), @item(other)]
+  if one == other { return }
+  if swapped.any(item => item is :file(_, :live(_))) { fail :in_use }
+  if is_below(one, other) or is_below(other, one) { fail :into_itself }
+  @move(one, ["aside"])
+  @move(other, one)
+  @move(["aside"], other)
 }
 
 pub fn Model.check_plain(self, at: List<Text>) fails Problem {
@@ -245,13 +261,19 @@ test "sessions that take turns agree with the model, and see the same tree" (ste
   }
 }
 
-test "every rename among short paths agrees with the model" {
+test "every rename and swap among short paths agrees with the model" {
   var all: List<Names> = [[]]
   for index in 0..7 {
     for name in Name.all { all.push(all[index] + [name]) }
   }
 
-  step = Step.rename(each(all), each(all), each(Existing.all))
+  (from, to) = (each(all), each(all))
+  step: Step = if each(true, false) {
+    :rename(from, to, each(Existing.all))
+  } else {
+    :swap(from, to)
+  }
+
   with groupfs.Volume = groupfs.format(device) {
     var session = Session.new(), model = Model {}
     for next in first_steps + [step] { expect run(edit session, next) == model.run(next) }

@@ -24,10 +24,10 @@ pub fn random_path(edit rng: random.Rng, max_depth: Int) -> Names {
   List.filled_by(1 + rng.below(max_depth), _ => Name.all[rng.below(2)])
 }
 
-// Returns a step that works on names alone. Half of them are renames.
+// Returns a step that works on names alone. Most of them are renames or swaps.
 pub fn random_step(edit rng: random.Rng, max_depth: Int) -> Step {
   at = random_path(edit rng, max_depth)
-  match rng.below(12) {
+  match rng.below(15) {
     0 => :make_directory(at)
     1 => :create(at)
     2 => :open_or_create(at)
@@ -35,6 +35,7 @@ pub fn random_step(edit rng: random.Rng, max_depth: Int) -> Step {
     4 => :list(at[..at.size - 1])
     5 => :rotate(at, random_path(edit rng, max_depth))
     6 => :rename(at, random_path(edit rng, max_depth), :refuse)
+    7..=9 => :swap(at, random_path(edit rng, max_depth))
     else => :rename(at, random_path(edit rng, max_depth), :replace)
   }
 }

@@ -1,3 +1,4 @@
+import cores
 import sim
 
 with Volume = format(Device { blocks_per_group: 8192 })
@@ -141,4 +142,28 @@ test "a swap's wait for a directory or a lane is reported, and a cancel ends it 
   session.swap(path, other)
   expect session.names_in("/a/x") == ["g"] and session.names_in("/b/y") == ["f"]
   expect take_wait_report().rows == []
+}
+
+test "a thread that finds one name swapped finds the other swapped too, and neither missing" {
+  _ = build(["/a/", "/a/d/", "/a/d/f", "/a/f", "/z/", "/z/d/", "/z/d/f", "/z/f"])
+  (path, other, below) = each(("/a/f", "/z/f", ""), ("/a/d", "/z/d", "/f"), ("/a", "/z", "/f"))
+  (first, second) = each((path + below, other + below), (other + below, path + below))
+  watcher = Session.new()
+  _ = watcher.tree()
+  simulate(only: [], () => cores.each(2, thread => {
+    if thread == 0 { return Session.new().swap(path, other) }
+    seen = (watcher.text_of(first), watcher.text_of(second))
+    expect seen != (second, second)
+  }))
+}
+
+test "two swaps can't put directories inside each other" {
+  _ = build(["/p/", "/p/a/", "/p/a/x/", "/p/a/x/f", "/q/", "/q/b/", "/q/b/y/", "/q/b/y/g"])
+  swaps = [("/p/a", "/q/b/y/g"), ("/q/b", "/p/a/x/f")]
+  outcomes = simulate(only: [], () => cores.map(swaps, ((path, other)) => {
+    problem_of(() => Session.new().swap(path, other))
+  }))
+
+  expect outcomes == [none, :not_a_directory] or outcomes == [:not_a_directory, none]
+  expect is_everything_reachable()
 }
