@@ -63,9 +63,9 @@ fn counted<T>(step: fn() -> T) -> T {
 
 Stopper is Volume {
   forward add_file, add_file_unless_in_use, add_loose, add_route, add_sample, add_usage
-  forward can_take_in, device_shape, drop_borrower, ending, file_size, forget_route, free_blocks
+  forward can_take_in, device_shape, drop_borrower, ending, file_size, free_blocks
   forward give_back, hold_ways, is_empty, is_open_to, is_waiting, join_line, last_borrower, lend
-  forward list_page, live_file, look_up, mark_route, open_wait, parcel_of, pop_loose, record_wait
+  forward list_page, live_file, look_up, open_wait, parcel_of, pop_loose, record_wait
   forward release_ways, role_of, set_and_unlock, share_of, sign_in, start_read, start_session
   forward stripe_of_contents, take_blocks, take_seat, take_spares, take_waits, try_append, try_feed
   forward try_list, try_lock, try_lock_with_room, try_look_up, try_move_within, try_set, unlink
@@ -112,6 +112,14 @@ Stopper is Volume {
     take tail: Tail?,
   ) -> Freed? {
     counted(() => Volume.finish_append(at, file, head, frozen, tail))
+  }
+
+  fn forget_route(self, at: Int, share: Id, name: Str) {
+    counted(() => Volume.forget_route(at, share, name))
+  }
+
+  fn mark_route(self, at: Int, route: Route, is_known: Bool) {
+    counted(() => Volume.mark_route(at, route, is_known))
   }
 
   fn note_name(self, at: Int, id: Id, name: Str) { counted(() => Volume.note_name(at, id, name)) }

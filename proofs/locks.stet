@@ -154,6 +154,31 @@ spec fn Move.may_commit(self, moved: Entry, old_name: Str, new_name: Str) -> Boo
   }
 }
 
+// Whether this is the swap that was locked for two paths, each name gets what the other had, and
+// every lane has forgotten both.
+spec fn Move.may_swap(
+  self,
+  path: Str,
+  other: Str,
+  moved: Entry,
+  old_name: Str,
+  new_name: Str,
+  successor: Entry?,
+) -> Bool {
+  any Session.lock_swap(_, from, to) returned some(locked) {
+    identical(locked, self)
+      and paths.parse(path) == from
+      and paths.parse(other) == to
+      and old_name == from.last()
+      and new_name == to.last()
+      and @source.entry == moved
+      and @target.entry is some(target)
+      and successor == Entry { kind: target.kind, id: target.id }
+      and Session.recall(_, @source.parent, from, moved) returned _
+      and Session.recall(_, @target.parent, to, target) returned _
+  }
+}
+
 // Whether each end was found by its own path, in a directory that's locked exclusively.
 spec fn Move.is_locked_for(self, from: [Str], to: [Str]) -> Bool {
   @source.is_locked_for(from)

@@ -28,6 +28,9 @@ fn changes(name: Str) -> List<(PathCall, Text, Text)> {
     (:rename, "/z", directory),
     (:rotate, file, "/a/n{name}"),
     (:rotate, file, "/z/n{name}"),
+    (:swap, file, directory),
+    (:swap, directory, "/z/f{name}"),
+    (:swap, "/z", directory),
   ]
 }
 

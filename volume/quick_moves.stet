@@ -15,7 +15,7 @@ unique type HeldWays { ways: Ways } cleanup release_ways(ways)
 // One end of a quick move.
 type Spot { directory: Id, name: Str }
 
-// A file that takes the name which another is moved away from.
+// What takes the name that something is moved away from. Only in a swap can it be a directory.
 type Successor { entry: Entry? = none, unlinked: Unnamed? = none }
 
 // How a try at a quick move ended. `moved` has the file that it replaced.

@@ -220,7 +220,7 @@ fn Session.lock_end(self, fork: Id, names: [Str], fork_depth: Size, may_replace:
 }
 
 // No lane may know either name, and a directory that this replaces has to be drained. Returns what
-// it replaced.
+// it replaced, unless that's the successor, which still has a name.
 fn Move.commit(
   self,
   moved: Entry,
@@ -254,7 +254,8 @@ fn Move.commit(
   Volume.note_name(@source.parent.stripe, @source.parent, old_name)
   Volume.link(@target.parent.stripe, link)
   keep_name(edit successor.unlinked)
-  replaced = @target.entry.map(Unlinked.of)
+  is_swap = successor.entry is some(next) and next.id == link.replaced
+  replaced = if is_swap { none } else { @target.entry.map(Unlinked.of) }
   finish(:set_noted(@source.parent, successor.entry))
   replaced
 }

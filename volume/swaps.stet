@@ -1,7 +1,7 @@
 // Swapping two names.
 //
-// A swap takes the locks of a move that replaces nothing, so renames.stet's argument covers it too.
-// It has no quick way.
+// A swap is a move, as in renames.stet, in which what was at the target takes the source's name. It
+// has no quick way.
 
 part of groupfs
 
@@ -15,9 +15,11 @@ pub fn Session.swap(self, path: Str, other: Str) fails Problem uses Volume, task
   target = move.target.entry else fail :not_found
   source.refuse_if_live()
   target.refuse_if_live()
+
   @recall(move.source.parent, from, source)
   @recall(move.target.parent, to, target)
-  move.exchange(source, target, from[from.size - 1], to[to.size - 1])
+  successor = Successor { entry: Entry { kind: target.kind, id: target.id } }
+  _nothing_replaced = move.commit(source, from[from.size - 1], to[to.size - 1], successor)
 }
 
 // Locks both ends of a swap. Returns none if it's of a name with itself, which does nothing.
@@ -32,14 +34,4 @@ fn Session.lock_swap(self, from: [Str], to: [Str]) -> Move? {
   if relation is :same { return none }
   inner.refuse_if_live()
   fail Problem.into_itself
-}
-
-// Gives what's at each end the other's name, in the two halves of halves.stet. No lane may know
-// either name.
-fn Move.exchange(self, source: Entry, target: Entry, source_name: Str, target_name: Str) {
-  entry = Entry { kind: source.kind, id: source.id }
-  link = Link { directory: @target.parent, name: target_name, entry, replaced: target.id }
-  Volume.note_name(@source.parent.stripe, @source.parent, source_name)
-  Volume.link(@target.parent.stripe, link)
-  finish(:set_noted(@source.parent, Entry { kind: target.kind, id: target.id }))
 }
