@@ -140,6 +140,7 @@ table Crowd         | calls: Size {
   renames           | 200_000
   moves_out         | 200_000
   moves_in          | 200_000
+  swaps             | 100_000
   new_directories   | 100_000
   one_lane          | 200_000
   appends           | 2_000_000
@@ -154,7 +155,7 @@ table Crowd         | calls: Size {
 fn Crowd.places(self, thread: Int) -> List<Place> {
   match self {
     :creates_in_root | :new_directories | :one_lane => [:directory("/")]
-    :opens | :listings | :renames | :moves_out | :moves_in => [:directory("/live")]
+    :opens | :listings | :renames | :moves_out | :moves_in | :swaps => [:directory("/live")]
     :reopens => [:directory("/live"), :file("/live/all")]
     :appends | :reads => [:file("/live/all")]
     :appends_seatless => [:file("/spare/{16 * thread}")]
@@ -172,6 +173,7 @@ fn Crowd.work(self, edit session: Session, thread: Int) {
     :renames => move_and_return(session, live, "{live}.1", @calls)
     :moves_out => move_and_return(session, live, own, @calls)
     :moves_in => move_and_return(session, live, "/a{thread}/f", @calls)
+    :swaps => for _ in 0..@calls { session.swap(live, "/live/all") }
     :new_directories => for _ in 0..@calls {
       session.make_directory(own)
       session.remove(own)
