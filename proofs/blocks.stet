@@ -82,3 +82,7 @@ spec fn were_locked_for(groups: [Held], blocks: Int) -> Bool {
 }
 
 spec fn is_given_back(freed: Freed) -> Bool { Volume.give_back(freed.group.stripe, freed) called }
+
+spec fn has_given_up_nothing() -> Bool {
+  Volume.release never called and Volume.discard_node never called and Volume.give_back never called
+}

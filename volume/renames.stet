@@ -71,6 +71,16 @@ pub fn Session.rotate(edit self, path: Str, to: Str) -> File fails Problem
     }
   }
 
+  // proved.stet says these of every move, and is quicker to prove with them here.
+  claim before Move.commit(_, moved, _, _, _) { is_not_live(moved) }
+  claim before Move.commit(move, moved, old_name, new_name, _) {
+    move.may_commit(moved, old_name, new_name)
+  }
+
+  claim before Move.commit {
+    after Session.lock_move returned _ { locks_held() == 0 }
+  }
+
   if @rotate_quickly(path, to) is some(file) { return file }
   source = parse(path)
   target = parse(to)
@@ -248,6 +258,10 @@ fn Move.commit(
   claim if succeeds {
     Volume.note_name.calls.size == 1 and Volume.set_noted.calls.size == 1
   }
+
+  // What was at the target is given up just if it's left with no name.
+  claim (result is none) == (@target.entry is none or successor.entry?.id == @target.entry?.id)
+  claim if succeeds and successor.unlinked is none { has_given_up_nothing() }
 
   entry = Entry { kind: moved.kind, id: moved.id }
   link = Link { directory: @target.parent, name: new_name, entry, replaced: @target.entry?.id }

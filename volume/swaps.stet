@@ -8,6 +8,27 @@ part of groupfs
 // Makes each of two paths name what the other did, in one step. Both have to exist, and either may
 // be a file or a directory. A directory can't be swapped with something inside it.
 pub fn Session.swap(self, path: Str, other: Str) fails Problem uses Volume, tasks, Clock {
+  // A swap of two different names commits once if it succeeds, and nothing else changes a name.
+  claim if fails { Move.commit never called }
+  claim if succeeds {
+    Move.commit.calls.size == Int(paths.parse(path) != paths.parse(other))
+  }
+
+  claim never uses Volume.link except [Move.commit]
+  claim never uses finish except [Move.commit, release]
+  claim Volume.unlink never called and Spot.owe_change never called
+  claim Volume.try_set never called and Volume.try_move_within never called
+
+  // It still has all of its locks when it commits.
+  claim before Move.commit {
+    after Session.lock_swap returned _ { locks_held() == 0 }
+  }
+
+  // No file or directory is given up, and the device isn't used.
+  claim if succeeds { has_given_up_nothing() }
+  claim if fails { has_given_up_nothing() }
+  claim Volume.take_blocks never called and Session.wait_for_device never called
+
   from = parse(path)
   to = parse(other)
   move = @lock_swap(from, to) else return
@@ -17,6 +38,7 @@ pub fn Session.swap(self, path: Str, other: Str) fails Problem uses Volume, task
   target.refuse_if_live()
 
   @recall(move.source.parent, from, source)
+  prove after Session.lock_swap returned _ { locks_held() == 0 }
   @recall(move.target.parent, to, target)
   successor = Successor { entry: Entry { kind: target.kind, id: target.id } }
   _nothing_replaced = move.commit(source, from[from.size - 1], to[to.size - 1], successor)
@@ -24,6 +46,17 @@ pub fn Session.swap(self, path: Str, other: Str) fails Problem uses Volume, task
 
 // Locks both ends of a swap. Returns none if it's of a name with itself, which does nothing.
 fn Session.lock_swap(self, from: [Str], to: [Str]) -> Move? {
+  // Neither end is ever inside the other, which would make a loop and cut it off.
+  claim if succeeds and result is not none {
+    not order.is_within(to, from) and not order.is_within(from, to)
+  }
+
+  claim if succeeds { (result is none) == (from == to) }
+  claim if succeeds and result is some(move) { move.is_locked_for(from, to) }
+  claim if succeeds and result is not none {
+    order.relate(from, to) is :forks(depth) and holds_both_ways(from, to, depth)
+  }
+
   if from.is_empty() or to.is_empty() { fail Problem.is_root }
   relation = order.relate(from, to)
   if relation is :forks(depth) { return @lock_both_ends(from, to, depth, :refuse) }
