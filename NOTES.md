@@ -63,6 +63,8 @@
 - A feed's limit of 0 is the caller's bug, and panics.
 - Any name in the archive counts toward a feed's first number, even a directory's. After
   999,999,999,999 the numbers go on with 13 digits, which a later feed doesn't count.
+- A feed only counts the archive that it's opened on. So one that's opened after its archive was
+  swapped for an empty directory starts again at 1.
 - A feed's archive may be its live file's own directory.
 - Opening a feed waits for an ordinary append that already has the file's lock. It has the archive
   to itself while it reads the names there.

@@ -116,10 +116,23 @@ fx.000003: 560 bytes, sealed: true
   nothing and uses no number, and the feed works again once the cause is gone.
 - **A sealed file** can be read, moved and removed. Appending to it, or opening a feed on it, fails
   with `sealed`.
-- **The live file** can be opened and read by anyone. Other calls that would append to, move,
+- **The live file** can be opened and read by anyone. Other calls that would append to, move, swap,
   replace or remove it, or open a feed on it, fail with `in_use` until the feed is closed.
 
 Waits for a feed show in the report as waits for the file at its live path.
+
+## Swapping two names
+
+`session.swap("/archive", "/next")` sets an archive aside while its feeds keep running, since no
+thread finds either name missing. Their numbers go on from where they were.
+
+- **Both names have to exist,** and each may be a file or a directory with anything in it. Handles
+  and seals follow their files. A swap takes no blocks or device time, and frees nothing.
+- **Its problems** come in a rename's order, with the first path as the source. After those of the
+  paths come `not_found` for a missing name, and then `in_use` for a feed's live file.
+- **A directory can't be swapped with something inside it,** which would make a loop. That fails
+  with `into_itself`, in either order, if there's no other problem.
+- **Swapping a name with itself** does nothing and succeeds, even for a live file.
 
 ## How it locks
 
@@ -130,11 +143,11 @@ Waits for a feed show in the report as waits for the file at its live path.
   lane's. Moving or removing a directory first takes each share that leads to it.
 - **A rename** walks to where its two paths fork, and then locks the way down to both ends, smaller
   name first. So directories are always locked in the order of their paths, and there's no lock for
-  renames as a whole. order.stet has the argument.
+  renames as a whole. order.stet has the argument. A swap locks in the same way.
 - **The quick way** is taken by a listing or a call on a file, if its lane knows the path. It
   changes a directory in one step if the lock is free, and a move takes its two in the same order.
   If a lock is busy, it lets go of everything, waits and tries again, and in the end takes the
-  ordinary way.
+  ordinary way. A swap always takes the ordinary way.
 - **An append** takes no directory's lock, and is one step if its file's lock is free and it needs
   no blocks. Otherwise it locks its file and tries its session's group, and moves on to another if
   that's busy or too full. If no one group has room, or the one that it waited for has filled up, it
@@ -214,9 +227,9 @@ runs, and were taken on a faster machine. The brackets are from before seats and
 
 For the estimates' sake, a call that can't change its session reads the clock, which takes 30 ns.
 A program with a single thread pays almost nothing for latches. Making, moving or removing a
-directory always passes the root's latch, so those calls don't get faster with more threads. A file
-that needs another seat each time it's opened takes about 1.8 µs to open, append to and close (1.2
-when a trip was one step), however large it is.
+directory always passes the root's latch, as does any swap, so those calls don't get faster with
+more threads. A file that needs another seat each time it's opened takes about 1.8 µs to open,
+append to and close (1.2 when a trip was one step), however large it is.
 
 ## What's proved
 
@@ -239,12 +252,16 @@ Of the three calls on feeds, only what's under **Feeds** is proved, along with w
   line and are let in from the front, and no step leaves one there that could have the lock.
 
 **Moves**
-- In the ordinary way, a rename or a rotation only moves something if neither of its paths is inside
-  the other. It holds every directory from the fork down to both ends until both names have changed.
-- Before a directory is moved, replaced or removed, each lane that its entry lists is made to forget
-  it, under that lane's share. A lane is listed before it learns a name, and until it forgets it. A
-  directory is only replaced or removed after it was found empty under its own lock, and while its
-  parent is still held.
+- In the ordinary way, a rename, a swap or a rotation only moves something if neither of its paths
+  is inside the other. It holds every directory from the fork down to both ends until both names
+  have changed.
+- Before a directory is moved, swapped, replaced or removed, each lane that its entry lists is made
+  to forget it, under that lane's share. A lane is listed before it learns a name, and until it
+  forgets it. A directory is only replaced or removed after it was found empty under its own lock,
+  and while its parent is still held.
+- A swap of two different names that succeeds has given each what it found under the other. One that
+  fails, or is of a name with itself, changes no name. None of those frees a file or a directory,
+  takes or frees a block, or waits for the device.
 - A rename only replaces something of the same kind, and nothing if it's told to refuse.
 - The quick way never gives a name to a directory, or takes one from it. It keeps the shares that
   it took on the way until it's done.
@@ -292,8 +309,8 @@ Of the three calls on feeds, only what's under **Feeds** is proved, along with w
   the old file and raised the number by one, before it let go of any lock.
 - A sealed file stays sealed until its last reference is given up, and each end of a trip hands that
   on. Only a live file is ever sealed.
-- A file whose entry says that it may be live is only moved, replaced or removed by a call on paths
-  once it has been found not to be.
+- A file whose entry says that it may be live is only moved, swapped, replaced or removed by a call
+  on paths once it has been found not to be.
 - In the ordinary way, a rotation locks its directories in order. In the quick way, it holds no
   directory or share when it waits.
 
@@ -328,6 +345,8 @@ Of the three calls on feeds, only what's under **Feeds** is proved, along with w
   is marked, the first number, and that a feed doesn't rotate early. tests/feeds.tests has a model
   and races, other tests stop a thread between the steps of a feed's calls, and test/feeds.stet uses
   real threads and limits.
+- That no other thread finds a swap half done, that a stopped one is whole or absent, and which
+  swaps are refused. See volume/swaps.tests, the model and races in tests/, and test/swaps.stet.
 - That a program outside the project can add the package with just its two grants and no trust, and
   that the examples above run as shown. test/new_program.stet does that, and runs importer/ there.
 - That a call which keeps being overtaken gets its turn, and the report's places and times.
