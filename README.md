@@ -233,10 +233,13 @@ append to and close (1.2 when a trip was one step), however large it is.
 
 ## What's proved
 
-A call is made of *steps*, each of which runs under one latch. Some claims say what a step does to
-any state, and the others say which steps a call takes, whatever other threads do between them. The
-claims on whole calls are in volume/proved.stet, and the terms that claims use are in proofs/.
-Of the three calls on feeds, only what's under **Feeds** is proved, along with what each step does.
+A call is made of *steps*, each of which runs under one latch. The proofs cover one step or one call
+at a time: what a step does, and which steps a call takes, whatever other threads do between them.
+That this adds up to no deadlocks, no loops and one winner for each name is only tested. The
+*ordinary way*, the *quick way*, lanes, shares, seats and trips are explained under "How it locks".
+
+The claims on whole calls are in volume/proved.stet, and their terms are in proofs/. For
+`open_feed`, `append_to_feed` and `rotate_feed`, only the steps and the rules under **Feeds** apply.
 
 **Locks**
 - In the ordinary way, a call locks directories in the order of their paths, which has no circles.
@@ -246,15 +249,16 @@ Of the three calls on feeds, only what's under **Feeds** is proved, along with w
   asks to be handed a lock. A call that makes lanes forget a name holds no share while it waits.
 - An append locks no directory, and locks its one file before any group. When it waits for a group,
   it holds only lower ones. When it looks for one with room, it tries them all before it waits.
-- A call only goes on as the holder of a file or a group if it took that one's lock exclusively, or
-  saw its wait for it end.
+- A call that asks for a file's lock, or waits its turn at a group, only goes on once it has that
+  lock to itself. That it also has the lock of a group that it picks without waiting, and keeps its
+  file locked until it's done, is only tested.
 - A lock's record never shows a writer together with another holder. Waiters join the back of its
   line and are let in from the front, and no step leaves one there that could have the lock.
 
 **Moves**
-- In the ordinary way, a rename, a swap or a rotation only moves something if neither of its paths
-  is inside the other. It holds every directory from the fork down to both ends until both names
-  have changed.
+- In the ordinary way, `rename`, `swap` and `rotate` only move something if neither of the two paths
+  is inside the other. They hold every directory from where the paths fork down to both ends, until
+  both names have changed.
 - Before a directory is moved, swapped, replaced or removed, each lane that its entry lists is made
   to forget it, under that lane's share. A lane is listed before it learns a name, and until it
   forgets it. A directory is only replaced or removed after it was found empty under its own lock,
@@ -286,8 +290,8 @@ Of the three calls on feeds, only what's under **Feeds** is proved, along with w
   that takes blocks out in one step hands them to the file or to their group before it returns, or
   to the far end of their trip.
 - A file whose last reference is gone keeps only blocks that are on loan, with nothing written in
-  them. A locked group is only found short once it has taken back every listed borrower's spare
-  blocks.
+  them. A locked group is only found short once it has taken back the spare blocks of each borrower
+  that it found. That it finds them all is only tested.
 
 **Seats**
 - A one-step append only goes ahead in its file's own seat, unless its session waives that. A file
@@ -298,19 +302,27 @@ Of the three calls on feeds, only what's under **Feeds** is proved, along with w
   Unpacking puts the same ones down and ends the booking, and no trip is booked twice.
 
 **Feeds**
-- An append to a feed that succeeds has added its record once, and one that fails has added nothing
-  to the live file. It returns the number of the file that took the record. It only locks a
-  directory in order to rotate.
-- Unless it rotates, a feed only adds a record to a file that it found live under that number, and
-  never takes one that has bytes past the limit. An ordinary append only adds to a file that it
-  found neither live nor sealed. Each looks in the same step, or after it has taken the file's lock.
-- A rotation only goes ahead once the next file has the record, and never fails after that. It has
-  found the feed's file at the live name, and nothing at the new one. If it returns, it has sealed
-  the old file and raised the number by one, before it let go of any lock.
-- A sealed file stays sealed until its last reference is given up, and each end of a trip hands that
+
+A file's *role* is ordinary, live or sealed. These rules say what a call does with the role, the
+size and the feed's number that it's told. That it's told the true ones is only proved for an append
+that takes a single step.
+
+- An append to a feed that succeeds has added its record, and returns the number of the file that
+  took it. One that fails has added nothing to the live file. That a record goes in just once, even
+  when it starts a new file, is only tested.
+- Unless it rotates, an append to a feed locks no directory, and only adds to a file that it found
+  live under that number. It never takes a file past the limit, unless the file was empty.
+- An ordinary append only adds to a file that it found neither live nor sealed. Both kinds of append
+  check in the step that adds the bytes, or after they've taken the file's lock.
+- A rotation only moves the live file once the next file has the record, and never fails after that.
+  If it returns, it has sealed the old file, and made the next one live under the next number. The
+  names that it checks and gives the two files, and that the old one stays locked until it's sealed,
+  are only tested.
+- A sealed file stays sealed until it's removed and closed, and each end of a trip hands the seal
   on. Only a live file is ever sealed.
-- A file whose entry says that it may be live is only moved, swapped, replaced or removed by a call
-  on paths once it has been found not to be.
+- A file that's marked in its directory as possibly live is only swapped, replaced or removed once
+  its role was checked, and found not to be live. The same goes for moving it in the ordinary way.
+  That the quick way doesn't move it, and that every live file has the mark, is only tested.
 - In the ordinary way, a rotation locks its directories in order. In the quick way, it holds no
   directory or share when it waits.
 
@@ -322,6 +334,8 @@ Of the three calls on feeds, only what's under **Feeds** is proved, along with w
   that stripe. Only a meeting starts an estimate's row.
 
 ## What's only tested
+
+Besides the gaps that are named above:
 
 - That those claims add up, across threads, to no deadlocks, no loops or detached subtrees, one
   winner for each name, and no lost space. Simulations try many orders of threads, with and without
@@ -341,10 +355,9 @@ Of the three calls on feeds, only what's under **Feeds** is proved, along with w
   That contents which were sent off are taken in is proved for calls that return, and
   volume/trips.tests stops a thread after each step.
 - That a feed's claims add up, across threads, to no deadlocks, each record at its offset, and
-  archived files that are sealed when they're found and never change. Also that a live file's entry
-  is marked, the first number, and that a feed doesn't rotate early. tests/feeds.tests has a model
-  and races, other tests stop a thread between the steps of a feed's calls, and test/feeds.stet uses
-  real threads and limits.
+  archived files that are sealed when they're found and never change. Also a feed's first number,
+  and that it doesn't rotate early. tests/feeds.tests has a model and races, other tests stop a
+  thread between the steps of a feed's calls, and test/feeds.stet uses real threads and limits.
 - That no other thread finds a swap half done, that a stopped one is whole or absent, and which
   swaps are refused. See volume/swaps.tests, the model and races in tests/, and test/swaps.stet.
 - That a program outside the project can add the package with just its two grants and no trust, and
