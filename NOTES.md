@@ -1,9 +1,7 @@
 # Notes
 
 ## Open questions about the spec
-- Should a directory be swappable with something inside it? The ticket allows two names "anywhere
-  on the volume", but that swap would make a loop and cut it off, against rule 2. So it fails with
-  `into_itself`, in either order. The ticket's own problems come first, including `in_use`.
+None.
 
 ## Rules that must always hold
 1. Threads never deadlock, because all of them take locks in one order.
@@ -42,6 +40,8 @@
 - If a move has several problems, a bad path or the root is reported first, then the way to its
   source, then the way to its target, and then the two names themselves. A swap's source is its
   first path.
+- Swapping a directory with something inside it fails with `into_itself`, in either order, if
+  there's no other problem.
 - Files only grow. An append fails with `no_space` only if the whole device lacks the blocks.
 - An append may take its blocks from several groups, which it holds together. If the idle ones are
   short, it waits for each group in turn and may hold up others, so that `no_space` stays exact.
