@@ -30,6 +30,11 @@ fn build(tree: [Str]) -> Session {
 
 fn desk() -> Session { build(["/live/", "/archive/"]) }
 
+fn Session.feed(edit self, feed: Feed, record: Str) -> (Size, Size) {
+  Position { number, offset } = @append_to_feed(feed, record)
+  (number, offset)
+}
+
 // Returns every path that can be reached below a directory, written as for `build`.
 fn Session.tree(self, directory: Str = "/") -> List<Text> {
   @list(directory).flat_map(listed => match listed.kind {

@@ -5,11 +5,6 @@ const large = Device { groups: 16, blocks_per_group: 8192 }
 
 with Volume = format(large)
 
-fn Session.feed(edit self, feed: Feed, record: Str) -> (Size, Size) {
-  Position { number, offset } = @append_to_feed(feed, record)
-  (number, offset)
-}
-
 // Returns a file's text, and whether it's sealed.
 fn Session.state_of(self, path: Str) -> (Text, Bool) { (@text_of(path), @open(path).is_sealed()) }
 

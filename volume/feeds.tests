@@ -98,3 +98,44 @@ test "wherever a thread is stopped as it opens, rotates or closes a feed, the fe
 
   panic("it never got to its end")
 }
+
+fn Session.usual_feed(edit self) -> Feed { @open_feed("/live/fx", "/archive", 4) }
+
+test "a reopened feed goes on from its number, whatever has left the archive" {
+  var session = build(["/live/", "/archive/", "/next/"]), feed = session.usual_feed()
+  expect session.feed(feed, "aaaa") == (1, 0)
+  expect session.feed(feed, "bbbb") == (2, 0)
+  session.remove("/archive/fx.000001")
+  feed.close()
+  feed = session.usual_feed()
+  expect session.feed(feed, "cccc") == (3, 0)
+  expect session.names_in("/archive") == ["fx.000002"]
+  expect session.text_of("/archive/fx.000002") == "bbbb"
+
+  expect session.rotate_feed(feed) == 3
+  session.swap("/archive", "/next")
+  feed.close()
+  feed = session.usual_feed()
+  expect session.feed(feed, "d") == (4, 0)
+  expect session.names_in("/archive") == []
+  expect session.names_in("/next") == ["fx.000002", "fx.000003"]
+}
+
+test "a number goes with its file, and only an empty file gives way to the archive's" {
+  var session = build(["/live/", "/other/", "/archive/", "/next/"])
+  feed = session.usual_feed()
+  expect session.feed(feed, "aaaa") == (1, 0)
+  expect session.feed(feed, "bb") == (2, 0)
+  feed.close()
+  session.create("/archive/fx.000005").close()
+  expect session.usual_feed() fails :exists
+  expect session.append(session.open("/live/fx"), "x") == 2
+
+  session.rename("/live/fx", "/other/eq")
+  expect session.feed(session.open_feed("/other/eq", "/archive", 4), "y") == (2, 3)
+  session.usual_feed().close()
+  session.create("/archive/fx.000009").close()
+  expect session.feed(session.usual_feed(), "z") == (10, 0)
+  session.remove("/live/fx")
+  expect session.feed(session.open_feed("/live/fx", "/next", 4), "w") == (1, 0)
+}
