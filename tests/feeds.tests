@@ -74,9 +74,9 @@ fn Plain.answer(edit self, step: FeedStep) -> Text fails Problem {
     :open(n, live, archive, limit) => if not @feeds.has(n) {
       @open(n, key(live), key(archive), limit)
     }
-    :close(n) => if @feeds.swap_remove(n) is not none {
+    :close(n) => if @feeds.swap_remove(n) is some(closed) {
       at = @live_file(n)
-      @tree.items[at] = :file(@tree.text(at), :plain)
+      @tree.items[at] = :file(@tree.text(at), :was_live(closed.number))
     }
     :append(n, seed) => if @feeds.get(n)?.limit is some(limit) {
       (size, added) = (@tree.text(@live_file(n)).size, record(seed))
@@ -101,9 +101,14 @@ fn Plain.open(edit self, n: Int, live: List<Text>, archive: List<Text>, limit: S
   archived = @archived(archive)
   @tree.open_or_create(live)
   @tree.check_plain(live)
-  @tree.items[live] = :file(@tree.text(live), :live(n))
   numbers = archived.filter_map(name => name.strip_prefix("{live[live.size - 1]}.")?.to_int())
-  @feeds[n] = PlainFeed { live, archive, limit, number: (numbers.max() else 0) + 1 }
+  var number = (numbers.max() else 0) + 1
+  if @tree.items[live] is :file(text, :was_live(kept)) {
+    if numbers.all(other => other < kept) { number = kept } else if text != "" { fail :exists }
+  }
+
+  @tree.items[live] = :file(@tree.text(live), :live(n))
+  @feeds[n] = PlainFeed { live, archive, limit, number }
 }
 
 fn Plain.rotate(edit self, n: Int) -> Int fails Problem {
@@ -141,7 +146,79 @@ test "sessions that take turns with two feeds agree with the model" (seed: u64) 
       expect run(edit sessions[rng.below(3)], edit feeds, step) == plain.run(step)
     }
 
-    expect model.snapshot() == plain.tree and is_all_accounted_for()
+    expect model.snapshot() == plain.tree.without_numbers() and is_all_accounted_for()
+  }
+}
+
+// What can happen to a feed. Those from `reopen` on close it first, and open it again afterward.
+type Event =
+  | append(u8)
+  | rotate
+  | collect
+  | swap_archive
+  | reopen
+  | rename_file
+  | swap_file
+  | rotate_file
+  | add_by_hand(u8)
+
+// Empties an archive, and keeps a copy of each sealed file under its number.
+fn collect(session: Session, archive: Str, edit copies: Map<Int, List<u8>>) {
+  for listed in session.list(archive) {
+    file = session.open("{archive}/{listed.name}")
+    number = listed.name.cut('.').1?.to_int() else panic("an archived file has no number")
+    if file.is_sealed() { expect copies.put(number, session.read(file)) is none }
+    session.remove(file.path)
+  }
+}
+
+test "a record is archived under its number, whatever happens between its feed's openings" (
+  events: List<Event>,
+) {
+  with groupfs.Volume = groupfs.format() {
+    var session = Session.new(), live = "/fx", other = "/eq"
+    for directory in ["/archive", "/next"] { session.make_directory(directory) }
+    var feed = session.open_feed(live, "/archive", 6)
+    var accepted = List<(Position, Text)>(), copies = Map<Int, List<u8>>()
+    for turn, event in events {
+      match event {
+        :append(padding) => {
+          text = "{turn}".pad_end(padding % 8)
+          at = session.append_to_feed(feed, text) catch :exists { continue }
+          accepted.push((at, text))
+        }
+        :rotate => _ = session.rotate_feed(feed) catch :exists { continue }
+        :collect => collect(session, "/archive", edit copies)
+        :swap_archive => session.swap("/archive", "/next")
+        else => {
+          feed.close()
+          session.open_or_create(other).close()
+          match event {
+            :rename_file => session.rename(live, other)
+            :swap_file => session.swap(live, other)
+            :rotate_file => {
+              session.remove(other)
+              session.rotate(live, other).close()
+            }
+            :add_by_hand(n) => session.open_or_create("/archive{live}.00000{n % 10}").close()
+            else => {}
+          }
+
+          if event is :rename_file | :swap_file | :rotate_file { swap(edit live, edit other) }
+          feed = session.open_feed(live, "/archive", 6) catch :exists {
+            collect(session, "/archive", edit copies)
+            session.open_feed(live, "/archive", 6)
+          }
+        }
+      }
+    }
+
+    for archive in ["/archive", "/next"] { collect(session, archive, edit copies) }
+    session.rotate_feed(feed)
+    collect(session, "/archive", edit copies)
+    for (at, text) in accepted {
+      expect copies.get(at.number)?.slice(at.offset, at.offset + text.size) == text.bytes
+    }
   }
 }
 
@@ -261,5 +338,34 @@ test "threads that take turns to open a feed never use a number twice" {
     })).filter_map(number => number)
 
     expect numbers.sorted() == List.filled_by(max(numbers.size, 1), n => n + 1)
+  }
+}
+
+test "an opening that fails refuses no append, and one that succeeds has seen them all" {
+  with groupfs.Volume = groupfs.format(Device { ..device, latency: each(0s, 1ms) }) {
+    var session = Session.new()
+    session.open_feed("/fx", "/", 8).close()
+    session.create("/fx.000005").close()
+    file = session.open("/fx")
+    simulate(only: [], () => cores.each(3, thread => {
+      var own = Session.new()
+      _ = tasks.sleep(1ms * Sim.below(3))
+      if thread < 2 {
+        _ = own.append(file, "x") catch :in_use { return }
+        return
+      }
+
+      feed = tasks.limit_waits(1ms * Sim.below(6), () => own.open_feed("/fx", "/", 8)) catch :exists
+          | :canceled {
+        _ = tasks.sleep(1h)
+        expect file.size() == 2
+        expect own.open_feed("/fx", "/", 8) fails :exists
+        return
+      }
+
+      // Only an empty file may leave its number, so both appends come too late.
+      _ = tasks.sleep(1h)
+      expect own.append_to_feed(feed, "y") == Position { number: 6, offset: 0 }
+    }))
   }
 }

@@ -62,8 +62,9 @@ pub fn run(edit session: Session, step: Step) -> Outcome {
   :ok(answer)
 }
 
-// A live file has the number of its feed, in feeds.tests.
-pub type State = plain | live(Int) | sealed
+// These are for feeds.tests. A live file says which feed has it, and one that was live keeps the
+// number that it would have been archived under.
+pub type State = plain | live(Int) | was_live(Int) | sealed
 
 pub type Item = directory | file(Text, State)
 pub data Model { items: Map<List<Text>, Item> = Map.of_pairs([([], :directory)]) }
@@ -208,6 +209,15 @@ pub fn Model.move(edit self, from: List<Text>, to: List<Text>) {
     is_moved = entry.key == from or is_below(entry.key, from)
     (if is_moved { to + entry.key[from.size..] } else { copy entry.key }, copy entry.value)
   })
+}
+
+// What a snapshot can see of the model.
+pub fn Model.without_numbers(take self) -> Model {
+  for at in @items.keys() {
+    if @items[at] is :file(text, :was_live(_)) { @items[at] = :file(text, :plain) }
+  }
+
+  self
 }
 
 // Reads the whole volume back through its root.
