@@ -18,10 +18,12 @@ None.
    without trusting it. So the package can't use `atomic`, or anything else that needs trust.
 10. Wherever a thread is stopped, no file loses a byte, no space is lost, and the other threads
     go on.
-11. Each record that a feed accepts lands whole and once, at the number and offset returned.
+11. Each record that a feed accepts lands whole and once, at the number and offset returned,
+    however often the feed is closed and reopened.
 12. A file that a feed archives is sealed before anyone can find it there. It stays sealed, and its
     bytes never change.
-13. A call on a feed that fails rotates nothing, seals nothing and uses no number.
+13. A call on a feed that fails rotates nothing, seals nothing and uses no number. An opening that
+    fails changes nothing.
 14. A swap is one step: no other thread finds either name missing because of it, or finds only one
     half of it done.
 15. A swap that fails changes nothing. If its thread is stopped, it's whole or absent.
@@ -63,11 +65,9 @@ None.
 - A feed's limit of 0 is the caller's bug, and panics.
 - Any name in the archive counts toward a feed's first number, even a directory's. After
   999,999,999,999 the numbers go on with 13 digits, which a later feed doesn't count.
-- A feed only counts the archive that it's opened on. So one that's opened after its archive was
-  swapped for an empty directory starts again at 1.
 - A feed's archive may be its live file's own directory.
-- Opening a feed waits for an ordinary append that already has the file's lock. It has the archive
-  to itself while it reads the names there.
+- Opening a feed waits its turn among the ordinary appends to its file. Those ahead of it land, and
+  count toward whether the file is empty. It has the archive to itself while it reads the names.
 - A call on a feed has the last live file that it knew of open for a moment. If that one has just
   been removed, its blocks are free once the call returns.
 - If a feed's rotation has several problems, the ways to its two paths are reported first, as for a

@@ -108,7 +108,14 @@ fx.000003: 560 bytes, sealed: true
 ```
 
 - **Opening** keeps the file that's there, or creates one. The archive has to exist, and the limit
-  has to be at least 1. Numbers start just above the highest that the archive has for the name.
+  has to be at least 1. A file that was never live starts just above the highest number that the
+  archive has for the name.
+- **A live file keeps its number** when its feed closes, even if it's empty, and through renames,
+  swaps and ordinary rotations. A feed that's opened on it goes on from there. If the archive has
+  that number or a higher one for the name, opening fails with `exists`, after any other problem,
+  but an empty file starts just above the highest.
+- **The number goes with the file,** so a new live file knows only what the archive has. If you
+  remove or move the live file after the archive was emptied or swapped, numbers are used again.
 - **An append** rotates first if the live file isn't empty and the record would take it past the
   limit. So an oversized record gets a file to itself, and an empty one never rotates.
 - **A rotation** looks up both paths afresh. It fails with `not_found` if the live path no longer
@@ -159,6 +166,8 @@ thread finds either name missing. Their numbers go on from where they were.
   steps and no lock. A thread that needs the contents meanwhile finishes the trip itself.
 - **A group** on a device with no latency lends a growing file up to 32 KiB ahead. Those blocks
   count as free until they're written, and the group takes them back if it runs short.
+- **Opening a feed** holds both directories and the file, and makes every check before it changes
+  anything. If the file is busy, it lets go of the directories while it waits.
 - **A feed's append** is an append to its live file. To rotate, it locks the feed and then that file,
   and writes the record in a new file that has no name yet. Only then does it lock both directories,
   to move one file, seal it and name the other. So no directory is held for the device's latency.

@@ -2,7 +2,7 @@
 
 part of groupfs
 
-spec fn Stripe.role_in(self, slot: Int) -> Role { @inode_in(slot)?.role else :ordinary }
+spec fn Stripe.role_in(self, slot: Int) -> Role { @inode_in(slot)?.role else :ordinary(none) }
 
 // Whether one slot has this role, and all the others have what they had.
 spec fn Stripe.has_only_set_role(self, was: Stripe, changed: Int, role: Role) -> Bool {
@@ -19,14 +19,14 @@ spec fn has_fed() -> Bool {
 }
 
 // The same, for one file and offset.
-spec fn has_fed_at(rotations: Int, offset: Int) -> Bool {
+spec fn has_fed_at(number: Int, offset: Int) -> Bool {
   (any Session.feed_quickly(_, _, live, _) returned some(at) {
-    live.rotations == rotations and at == offset
+    live.number == number and at == offset
   })
     or (any Session.feed_slowly(_, _, live, _) returned some(at) {
-      live.rotations == rotations and at == offset
+      live.number == number and at == offset
     })
-    or any Session.rotate_live returned some(next) { next.rotations == rotations and offset == 0 }
+    or any Session.rotate_live returned some(next) { next.number == number and offset == 0 }
 }
 
 spec fn is_within(limit: Int, offset: Int, record: [u8]) -> Bool {

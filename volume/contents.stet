@@ -117,7 +117,7 @@ fn Session.append_under_lock(edit self, file: File, bytes: [u8], writer: Writer)
   claim before Volume.finish_append {
     any Session.lock_file returned (_, found) {
       match writer {
-        :handle => found.role is :ordinary
+        :handle => found.role is :ordinary(_)
         :feed(quota) =>
           found.role == :live(quota.term) and is_within(quota.limit, found.size, bytes)
       }
@@ -286,7 +286,7 @@ internal fn Stripe.try_append(
   }
 
   claim if result is not :needs_seat {
-    (result is :refused(_)) == ((old self).role_in(contents.slot) is not :ordinary)
+    (result is :refused(_)) == ((old self).role_in(contents.slot) is not :ordinary(_))
   }
 
   // It only goes on where the file's contents are, and in the file's own seat if it's asked to.

@@ -57,13 +57,14 @@ pub fn Session.list(self, path: Str) -> List<Listed> fails Problem uses Volume, 
 
 fn Session.list_under_lock(self, names: [Str]) -> List<Listed> {
   directory = @walk(names, names.size, :shared)
-  directory.held.listing()
+  listing_of(directory.held.id)
 }
 
-fn Held.listing(self) -> List<Listed> {
+// The caller holds the directory.
+fn listing_of(directory: Id) -> List<Listed> {
   var listing = List<Listed>(), number = 0
   loop {
-    page = Volume.list_page(@id.stripe, @id, number)
+    page = Volume.list_page(directory.stripe, directory, number)
     is_last = page.is_last
     listing.append(page.listing())
     if is_last { return listing }

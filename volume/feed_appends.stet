@@ -17,7 +17,7 @@ pub fn Session.append_to_feed(edit self, feed: Feed, record: [u8]) -> ignorable 
 
   // The record goes in once if the call succeeds, at the position returned, and otherwise not at
   // all.
-  claim if succeeds { has_fed_at(result.number - feed.first_number, result.offset) }
+  claim if succeeds { has_fed_at(result.number, result.offset) }
   claim if fails { not has_fed() }
   claim before Session.feed_quickly(_, _, _, added) { not has_fed() and added == record }
   claim before Session.feed_slowly(_, _, _, added) { not has_fed() and added == record }
@@ -34,13 +34,13 @@ pub fn Session.append_to_feed(edit self, feed: Feed, record: [u8]) -> ignorable 
   if @live_files.get(feed.node.id.file_number()) is some(known) {
     live = copy known
     if (@feed_quickly(feed, live, record) else @feed_slowly(feed, live, record)) is some(offset) {
-      return Position { number: feed.number_of(live), offset }
+      return Position { number: live.number, offset }
     }
   }
 
   (live, offset) = @catch_up_or_rotate(feed, record)
   @live_files[feed.node.id.file_number()] = live
-  Position { number: feed.number_of(live), offset }
+  Position { number: live.number, offset }
 }
 
 // Returns the file that got the record, and its offset. A thread that finds another rotating only
@@ -89,7 +89,7 @@ fn Session.feed_slowly(edit self, feed: Feed, live: LiveFile, record: [u8]) -> S
 }
 
 fn Feed.quota(self, live: LiveFile) -> Quota {
-  claim result.term.rotations == live.rotations and result.limit == @limit
+  claim result.term.number == live.number and result.limit == @limit
 
   Quota { term: live.term_in(@node.id), limit: @limit }
 }

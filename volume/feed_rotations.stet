@@ -28,7 +28,7 @@ pub fn Session.rotate_feed(edit self, feed: Feed) -> ignorable Size? fails Probl
   _turn = @lock_feed(feed)
   live = live_file(feed.node.id)
   _ = try @rotate_live(feed, live, [])
-  feed.number_of(live)
+  live.number
 }
 
 // Keeps other threads from rotating a feed.
@@ -62,7 +62,7 @@ fn Session.rotate_live(edit self, feed: Feed, live: LiveFile, record: [u8]) -> L
   (_held, ending) = @lock_file(file)
   if ending.size == 0 { return none }
 
-  new_name = archived_name(feed.name, feed.number_of(live))
+  new_name = archived_name(feed.name, live.number)
   (next, unnamed) = @new_file(feed.path)
   if not record.is_empty() {
     // A feed that can't rotate mustn't take blocks, or it could leave other appends short.
@@ -168,7 +168,7 @@ fn Feed.commit(
   // The file that it archives is sealed, and the next one is live, before any lock is let go.
   claim Volume.unlock never called
   claim before Volume.link(_, link) { link.entry.id == live.id and link.replaced is none }
-  claim result == LiveFile { id: next.id, rotations: live.rotations + 1 }
+  claim result == LiveFile { id: next.id, number: live.number + 1 }
   claim if succeeds {
     change_role.calls.size == 2
       and change_role(live.id, :seal) returned _
@@ -177,7 +177,7 @@ fn Feed.commit(
   }
 
   (feed, directory) = (@node.id, rotation.source.directory)
-  successor = LiveFile { id: next.id, rotations: live.rotations + 1 }
+  successor = LiveFile { id: next.id, number: live.number + 1 }
   entry = Entry { ..next.entry(), may_be_live: true }
   link = Link { directory: rotation.target.directory, name: new_name, entry: live.entry() }
   Volume.note_name(directory.stripe, directory, @name)
@@ -193,8 +193,6 @@ fn Feed.commit(
   _seal = OwedChange { file: live.id, change: :seal }
   successor
 }
-
-fn Feed.number_of(self, live: LiveFile) -> Size { @first_number + live.rotations }
 
 fn archived_name(name: Str, number: Size) -> Text { "{name}.{number.zero_pad(least_digits)}" }
 

@@ -13,7 +13,6 @@ pub unique type Feed {
   pub readonly limit: Size,
   directory: Text,
   name: Text,
-  first_number: Size,
 
   // Each step of closing is a cleanup of its own, for the reason in trips.stet. They run in this
   // order, and are built in the opposite one, since after a stop the newest runs first.
@@ -26,11 +25,15 @@ unique type FeedRole { feed: Id } cleanup leave_feed(feed)
 unique type FeedHandle { feed: Id } cleanup release(live_file(feed).id, :handle)
 unique type FeedNode { id: Id } cleanup Volume.discard_node(id.stripe, id)
 
-// `rotations` is how many files the feed has archived before this one.
-data LiveFile { id: Id, rotations: Size = 0 }
+// `number` is the one that the file will have in the archive.
+data LiveFile { id: Id, number: Size }
+
+// A file that nobody can append to until this is dropped. The lock is let go before the handle.
+type LockedFile { _held: Held, ending: Ending, file: File }
 
 // Opens a feed on the file at `path`, which is created if there's none. The file is rotated into
-// the directory `archive` whenever a record would take it past `limit` bytes.
+// the directory `archive` whenever a record would take it past `limit` bytes. A file that has been
+// live before goes on from its number.
 pub fn Session.open_feed(edit self, path: Str, archive: Str, limit: Size) -> Feed fails Problem
     uses Volume, tasks, Clock {
   require limit > 0
@@ -39,67 +42,72 @@ pub fn Session.open_feed(edit self, path: Str, archive: Str, limit: Size) -> Fee
   visit = @walk(archive_names, archive_names.size, :shared)
   _ = take visit  // That was only so that the archive's problems come first.
   names = parse(path)
+  (move, found) = @lock_opening(names, archive_names, path)
+  (parent, name) = (move.source.parent, names[names.size - 1])
+  highest = highest_number(move.target.parent, name)
+  number =
+    first_number(found?.ending.role.number(), found?.ending.size else 0, highest) else fail :exists
 
-  // It takes the locks of a move into the archive, to a name that nothing can have.
-  locked = @lock_move(names, archive_names + [""], :refuse) catch :is_root | :into_itself {
-    fail :is_a_directory
+  // Nothing fails from here on.
+  file = match move.source.entry {
+    some(entry) => open_held_entry(entry, path)
+    none => @create_in(parent, name, path)
   }
 
-  move = take locked else panic("a move onto itself wasn't refused")
-  name = names[names.size - 1]
-  file = @open_for_feed(move.source, name, path)
-
-  live = LiveFile { id: file.id }
-  node = FeedNode { id: Volume.add_node(move.source.parent.stripe, :feed(live)) }
+  entry = Entry { ..file.entry(), may_be_live: true }
+  Volume.link(parent.stripe, Link { directory: parent, name, entry, replaced: file.id })
+  live = LiveFile { id: file.id, number }
+  node = FeedNode { id: Volume.add_node(parent.stripe, :feed(live)) }
   file.cancel_cleanup()
   handle = FeedHandle { feed: node.id }
   role = FeedRole { feed: node.id }
   change_role(live.id, :go_live(live.term_in(node.id)))
-
-  // The archive is only read now, since an earlier feed on the file could still have added to it.
-  first_number = highest_number(move.into_target(), name) + 1
   directory = paths.text(names[..names.size - 1])
-  feed = Feed {
-    path,
-    archive,
-    limit,
-    directory,
-    name,
-    first_number,
-    _role: role,
-    _handle: handle,
-    node,
-  }
-
-  // An ordinary append that already has the file's lock has to end before the feed counts as open.
-  opened = feed.open_held(live)
-  _drained = @lock_file(opened)
-  feed
+  Feed { path, archive, limit, directory, name, _role: role, _handle: handle, node }
 }
 
-// Closes the feed now, as dropping it would. Its live file stays, as an ordinary one.
+// Closes the feed now, as dropping it would. Its live file stays, as an ordinary one that keeps its
+// number.
 pub fn Feed.close(take self) uses Volume {}
 
-// Opens or creates the file at one end of a move, and marks its entry.
-fn Session.open_for_feed(edit self, end: End, name: Str, path: Str) -> File {
-  file = match end.entry {
-    some(found) => open_held_entry(found, path)
-    none => @create_in(end.parent, name, path)
-  }
+// Locks a feed's two directories, and the file at its live path if there is one.
+//
+// A file's lock comes before a directory's. So if it's busy, this lets go of the directories, waits
+// for it, and then looks whether the path still names that file.
+fn Session.lock_opening(self, names: [Str], archive: [Str], path: Str) -> (Move, LockedFile?) {
+  var locked: LockedFile? = none
+  loop {
+    // These are the locks of a move into the archive, to a name that nothing can have.
+    found = @lock_move(names, archive + [""], :refuse) catch :is_root | :into_itself {
+      fail Problem.is_a_directory
+    }
 
-  if role_of(file.id).refusal() is some(problem) { fail problem }
-  entry = Entry { ..file.entry(), may_be_live: true }
-  Volume.link(end.parent.stripe, Link { directory: end.parent, name, entry, replaced: file.id })
-  file
+    move = take found else panic("a move onto itself wasn't refused")
+    entry = move.source.entry else return (move, none)
+    file = open_held_entry(entry, path)
+    if role_of(file.id).refusal() is some(problem) { fail problem }
+    if locked?.file.id == file.id { return (move, locked) }
+    locked = none
+    if take file.try_lock() is some((held, ending)) {
+      return (move, LockedFile { _held: held, ending, file })
+    }
+
+    _ = take move
+    (held, ending) = @lock_file(file)
+    locked = LockedFile { _held: held, ending, file }
+  }
 }
 
-// Lets go of every directory but the one that the move is into.
-fn Move.into_target(take self) -> Visit { @target.visits.pop() else take @fork }
+// The number that a feed starts with, on a file of `size` bytes that has `kept` one from an earlier
+// feed. Returns none if the archive has caught up with that, and the file has bytes to lose.
+fn first_number(kept: Size?, size: Size, highest: Size) -> Size? {
+  number = kept else return highest + 1
+  if number > highest { number } else if size == 0 { highest + 1 } else { none }
+}
 
-fn highest_number(take archive: Visit, name: Str) -> Size {
-  listing = archive.held.listing()
-  _ = take archive
-  listing.filter_map(listed => archived_number(name, listed.name)).max() else 0
+// The caller holds the archive.
+fn highest_number(archive: Id, name: Str) -> Size {
+  listing_of(archive).filter_map(listed => archived_number(name, listed.name)).max() else 0
 }
 
 // The caller keeps the feed from rotating, so the file can't go away first.
@@ -107,9 +115,7 @@ fn Feed.open_held(self, live: LiveFile) -> File { open_held_entry(live.entry(), 
 
 fn LiveFile.entry(self) -> Entry { Entry { kind: :file, id: @id } }
 
-fn LiveFile.term_in(self, feed: Id) -> Term {
-  Term { feed: feed.file_number(), rotations: @rotations }
-}
+fn LiveFile.term_in(self, feed: Id) -> Term { Term { feed: feed.file_number(), number: @number } }
 
 fn live_file(feed: Id) -> LiveFile { Volume.live_file(feed.stripe, feed) }
 

@@ -48,24 +48,26 @@ test "of several threads that open a feed on one path, exactly one gets it" {
   expect problems.count(problem => problem == :in_use) == 2 and problems.has(none)
 }
 
-test "opening a feed waits for the append that has the file, and refuses those in line for it" {
+test "opening a feed waits its turn among the appends to its file, and refuses those behind it" {
   sim.set_max_delay(0ms)
   with Volume = format(Device { latency: 1s }) {
     var first = desk()
     file = first.create("/live/fx")
-    cores.each(3, thread => {
+    cores.each(4, thread => {
       var session = Session.new()
-      _ = tasks.sleep(100ms * thread)
+      _ = tasks.sleep(200ms * thread)
       match thread {
         0 => expect session.append(file, "early") == 0
-        1 => expect session.append(file, "late") fails :in_use
+        1 => expect session.append(file, "next") == 5
+        3 => expect session.append(file, "late") fails :in_use
         else => {
           expect tasks.limit_waits(100ms, () => {
             session.open_feed("/live/fx", "/archive", 10).close()
           }) fails :canceled
 
           _feed = session.open_feed("/live/fx", "/archive", 10)
-          expect file.size() == 5
+          expect file.size() == 9
+          _ = tasks.sleep(1s)  // The feed is still open when the last append gets its turn.
         }
       }
     })

@@ -15,7 +15,7 @@ const small_file = 4096
 // with no references stays in its slot, for the next file. `away` and `pins` are for seats.stet.
 type Inode {
   tail: Tail = Tail {},
-  role: Role = :ordinary,
+  role: Role = :ordinary(none),
   frozen: List<Extent> = [],
   loose: List<Blocks> = [],
   references: Size = 0,
@@ -284,7 +284,7 @@ fn Stripe.vacate(edit self, file: Id) {
   inode.tail.used = 0
   if not is_worth_keeping or inode.tail.memory.size > small_file { inode.tail.memory = [] }
   inode.tail.offset = 0
-  inode.role = :ordinary
+  inode.role = :ordinary(none)
   inode.frozen = []
   inode.loose = []
   @vacant_slots.push(file.slot)

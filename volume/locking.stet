@@ -4,7 +4,8 @@
 // or directories' in the order of order.stet. It may leave out any of those. It never holds a group
 // together with a directory, and no lock is held between calls. The lock of a lane's share may be
 // taken at any point, since its holders never wait. A rotation also locks its feed's next file,
-// which no other thread can reach yet.
+// which no other thread can reach yet, and an opening of a feed tries its file's lock out of turn,
+// without waiting.
 //
 // Most of a call's time goes to latches. So if a lock is free, it's taken in the same visit to its
 // stripe that reads what the caller needs next.
@@ -78,6 +79,14 @@ fn Session.lock_file(self, file: File) -> (Held, Ending) {
   _pinned = Pinned { id }
   held = @wait_for_lock(id, :exclusive, :file(file.path))
   (held, Volume.ending(id.stripe, id))
+}
+
+// The same, if that needs no wait.
+fn File.try_lock(self) -> (Held, Ending)? {
+  (id, found) = visit_contents(@id, @id.stripe, stripe => Volume.try_lock_file(stripe, @id))
+  if found is some(ending) { return (Held { id, mode: :exclusive }, ending) }
+  _pinned = Pinned { id }
+  none
 }
 
 fn Session.lock_group(self, group: Size) -> Held {

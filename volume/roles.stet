@@ -6,10 +6,11 @@
 
 part of groupfs
 
-type Role = ordinary | live(Term) | sealed
+// An ordinary file has the number that it had when it was last live, if it ever was.
+type Role = ordinary(Size?) | live(Term) | sealed
 
-// Says which feed a live file is in, and how many files that feed has archived before it.
-data Term { feed: Size, rotations: Size = 0 }
+// Says which feed a live file is in, and the number that it will be archived under.
+data Term { feed: Size, number: Size }
 
 type RoleChange = go_live(Term) | leave_feed(Term) | seal
 
@@ -27,9 +28,15 @@ pub fn File.is_sealed(self) -> Bool uses Volume { role_of(@id) is :sealed }
 
 // Why an ordinary append or a new feed can't have a file, if it can't.
 table Role.refusal(self) -> Problem? {
-  :ordinary => none
-  :live(_)  => :in_use
-  :sealed   => :sealed
+  :ordinary(_) => none
+  :live(_)     => :in_use
+  :sealed      => :sealed
+}
+
+table Role.number(self) -> Size? {
+  :ordinary(kept) => kept
+  :live(term)     => term.number
+  :sealed         => none
 }
 
 // Why a record can't be added to a file of `size` bytes, if it can't. To a feed, one that's full or
@@ -45,7 +52,7 @@ fn Quota.admits(self, role: Role, size: Size, record: Size) -> Bool {
 
 // The caller holds the entry's directory, so the file can't go live afterward.
 fn Entry.refuse_if_live(self) {
-  claim if succeeds and @may_be_live { role_of(@id) returned :ordinary | :sealed }
+  claim if succeeds and @may_be_live { role_of(@id) returned :ordinary(_) | :sealed }
 
   if @may_be_live and role_of(@id) is :live(_) { fail Problem.in_use }
 }
@@ -68,8 +75,8 @@ fn Role.after(self, change: RoleChange) -> Role {
   claim (result is :sealed) == (self is :sealed or (self is :live(_) and change is :seal))
 
   match (self, change) {
-    (:ordinary, :go_live(term)) => :live(term)
-    (:live(term), :leave_feed(ended)) if term == ended => :ordinary
+    (:ordinary(_), :go_live(term)) => :live(term)
+    (:live(term), :leave_feed(ended)) if term == ended => :ordinary(term.number)
     (:live(_), :seal) => :sealed
     else => self
   }

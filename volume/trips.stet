@@ -170,7 +170,7 @@ internal fn Stripe.send_off(edit self, _stripe: Int, trip: Trip) -> Parcel? {
 
   claim if result is some(Parcel { luggage, .. }) {
     luggage.role == (old self).role_in(from.slot)
-      and @has_only_set_role(old self, from.slot, :ordinary)
+      and @has_only_set_role(old self, from.slot, :ordinary(none))
   }
 
   claim @seated == old @seated or ((old self).is_seated(trip.file) and @seated is none)
@@ -190,7 +190,7 @@ internal fn Stripe.send_off(edit self, _stripe: Int, trip: Trip) -> Parcel? {
   if contents == file { @inode(file).away = trip.to }
   var tail = replace(edit @inode(contents).tail, Tail {})
   @pass_over_spares(edit tail)
-  role = replace(edit @inode(contents).role, :ordinary)
+  role = replace(edit @inode(contents).role, :ordinary(none))
   luggage = Luggage { frozen: replace(edit @inode(contents).frozen, []), tail, role }
   parcel = Parcel { trip, luggage: Frozen.of(luggage) }
   @parcels[file.file_number()] = parcel
