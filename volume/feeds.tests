@@ -141,3 +141,17 @@ test "a number goes with its file, and only an empty file gives way to the archi
   session.remove("/live/fx")
   expect session.feed(session.open_feed("/live/fx", "/next", 4), "w") == (1, 0)
 }
+
+test "a second feed with an open one's name and archive is refused, and creates nothing" {
+  var session = build(["/live/", "/other/", "/archive/", "/next/"])
+  feed = session.usual_feed()
+  expect session.open_feed("/other/fx", "//archive/", 4) fails :in_use
+  expect session.names_in("/other") == []
+  session.swap("/archive", "/next")
+  expect session.open_feed("/other/fx", "//archive/", 4) fails :in_use
+
+  same_name = session.open_feed("/other/fx", "/next", 4)
+  same_archive = session.open_feed("/other/eq", "/archive", 4)
+  for open in take [feed, same_name, same_archive] { open.close() }
+  session.open_feed("/other/fx", "/archive", 4).close()
+}
