@@ -5,7 +5,9 @@ import groupfs { Device, Feed, Position, Problem, Session }
 import random
 import sim
 import tasks
-import ./model { Model, Names, Outcome, Step, device, is_all_accounted_for, key, path, record }
+import ./model {
+  Model, Name, Names, Outcome, Step, device, is_all_accounted_for, key, path, record,
+}
 import ./races { random_path, random_step, set_up }
 
 // There are two feeds, and a step on one that isn't open does nothing. `collect` takes the first
@@ -101,6 +103,10 @@ fn Plain.open(edit self, n: Int, live: List<Text>, archive: List<Text>, limit: S
   archived = @archived(archive)
   @tree.open_or_create(live)
   @tree.check_plain(live)
+  if @feeds.any((_, open) => open.live.last() == live.last() and open.archive == archive) {
+    fail :in_use
+  }
+
   numbers = archived.filter_map(name => name.strip_prefix("{live[live.size - 1]}.")?.to_int())
   var number = (numbers.max() else 0) + 1
   if @tree.items[live] is :file(text, :was_live(kept)) {
@@ -338,6 +344,45 @@ test "threads that take turns to open a feed never use a number twice" {
     })).filter_map(number => number)
 
     expect numbers.sorted() == List.filled_by(max(numbers.size, 1), n => n + 1)
+  }
+}
+
+// Each is a live file's directory and name, an archive, and some extra slashes.
+test "whichever feeds are opened together, each one that opens can go on rotating" (
+  drawn: List<(Name, Name, Name, u8)>,
+) {
+  with groupfs.Volume = groupfs.format() {
+    var session = Session.new()
+    for directory in ["/a", "/b"] { session.make_directory(directory) }
+    feeds = drawn.filter_map(((directory, name, archive, extra)) => {
+      slashes = "/".repeat(extra % 3)
+      some(
+        session.open_feed("/{directory}/{name}{slashes}", "{slashes}/{archive}{slashes}", 1)
+      ) catch :in_use {
+        none
+      }
+    })
+
+    expect feeds.is_empty() == drawn.is_empty()
+    for number in 1..=3 {
+      for feed in feeds { expect session.append_to_feed(feed, "x").number == number }
+    }
+  }
+}
+
+test "of eight threads that open feeds with one name and archive, exactly one gets it" {
+  with groupfs.Volume = groupfs.format() {
+    var session = Session.new()
+    session.make_directory("/archive")
+    for thread in 0..8 { session.make_directory("/{thread}") }
+    have_opened = simulate(only: [], () => cores.map(List.filled_by(8, n => n), thread => {
+      var own = Session.new()
+      _feed = own.open_feed("/{thread}/fx", "/archive", 4) catch :in_use { return false }
+      _ = tasks.sleep(1h)
+      true
+    }))
+
+    expect have_opened.count(has_opened => has_opened) == 1 and groupfs.usage().files == 1
   }
 }
 

@@ -156,6 +156,7 @@ test "under any limit on memory, a feed rotates whole or not at all, however lon
       files = session.tree().filter(left => not left.ends_with("/"))
       found = files.map(left => "{session.text_of(left)} {session.open(left).is_sealed()}")
       expect found == ["old true", "new false"] or (is_stopped and found == ["old false"])
+      session.open_feed(path, "/archive", 3).close()
       for left in files { session.remove(left) }
       expect usage() == Usage { directories: 3, files: 0, free_blocks: [4, 4, 4] }
       if not is_stopped { return }

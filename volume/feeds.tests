@@ -92,6 +92,7 @@ test "wherever a thread is stopped as it opens, rotates or closes a feed, the fe
       expect Volume.add_node.calls.count(call => call.args.contents is :feed(_))
         == Volume.discard_node.calls.size - 2 * steps
       session.append(session.open_or_create(path), "y")
+      session.open_feed(path, "/archive", 1).close()
       for left in reverse session.tree() { session.remove(left) }
       expect usage() == Usage { directories: 1, files: 0, free_blocks: [4, 4, 4] }
       if not is_stopped { return }
@@ -154,4 +155,20 @@ test "a second feed with an open one's name and archive is refused, and creates 
   same_archive = session.open_feed("/other/eq", "/archive", 4)
   for open in take [feed, same_name, same_archive] { open.close() }
   session.open_feed("/other/fx", "/archive", 4).close()
+}
+
+test "a name that's in use comes after the file's own problems, and before its number's" {
+  var session = build(["/archive/", "/live/", "/old/", "/old/fx", "/sealed/", "/tree/", "/tree/fx/"])
+  session.rotate_feed(session.open_feed("/old/fx", "/archive", 4))
+  session.rename("/archive/fx.000001", "/sealed/fx")
+  session.append(session.open("/old/fx"), "x")
+  session.create("/archive/fx.000002").close()
+  feed = session.usual_feed()
+  expect session.open_feed("/none/fx", "/archive", 4) fails :not_found
+  expect session.open_feed("/tree/fx", "/archive", 4) fails :is_a_directory
+  expect session.open_feed("/sealed/fx", "/archive", 4) fails :sealed
+  expect session.open_feed("/old/fx", "/archive", 4) fails :in_use
+  feed.close()
+  expect session.open_feed("/old/fx", "/archive", 4) fails :exists
+  session.usual_feed().close()
 }
