@@ -27,6 +27,8 @@ None.
 14. A swap is one step: no other thread finds either name missing because of it, or finds only one
     half of it done.
 15. A swap that fails changes nothing. If its thread is stopped, it's whole or absent.
+16. No two open feeds have the same last name and archive path. When several threads compete to
+    open them, exactly one succeeds.
 
 ## Other rules that a user would notice
 - Nothing has to survive a restart.

@@ -110,6 +110,9 @@ fx.000003: 560 bytes, sealed: true
 - **Opening** keeps the file that's there, or creates one. The archive has to exist, and the limit
   has to be at least 1. A file that was never live starts just above the highest number that the
   archive has for the name.
+- **A name and an archive** belong to one open feed. Opening another with the same last name and
+  the same archive path, ignoring extra slashes, fails with `in_use` and creates nothing. The
+  problems of its paths and its file come first. Closing the feed frees the name, as does a stop.
 - **A live file keeps its number** when its feed closes, even if it's empty, and through renames,
   swaps and ordinary rotations. A feed that's opened on it goes on from there. If the archive has
   that number or a higher one for the name, opening fails with `exists`, after any other problem,

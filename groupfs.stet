@@ -52,7 +52,7 @@ pub table Problem | message: Str {
   is_root         | "the root can't be moved, replaced or removed"
   no_space        | "the device doesn't have enough free blocks"
   canceled        | "the task was canceled, or ran out of time, while it waited for a lock"
-  in_use          | "the file is the live file of an open feed"
+  in_use          | "an open feed has the file, or the same name and archive"
   sealed          | "the file was archived by a feed, and can't be appended to"
 }
 

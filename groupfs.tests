@@ -74,7 +74,7 @@ Stopper is Volume {
   forward release_ways, role_of, set_and_unlock, share_of, sign_in, start_read, start_session
   forward stripe_of_contents, take_blocks, take_seat, take_spares, take_waits, try_append, try_feed
   forward try_list, try_lock, try_lock_with_room, try_look_up, try_move_within, try_set, unlink
-  forward unpin, walk_lane, withdraw
+  forward is_stem_taken, unpin, walk_lane, withdraw
 
   fn book(self, at: Int, file: Id, from: Size) -> Trip? {
     counted(() => Volume.book(at, file, from))
@@ -138,6 +138,12 @@ Stopper is Volume {
   fn change_role(self, at: Int, file: Id, change: RoleChange) -> Role? {
     counted(() => Volume.change_role(at, file, change))
   }
+
+  fn try_take_stem(self, at: Int, stem: Str) -> Bool {
+    counted(() => Volume.try_take_stem(at, stem))
+  }
+
+  fn free_stem(self, at: Int, stem: Str) { counted(() => Volume.free_stem(at, stem)) }
 
   fn set_live_file(self, at: Int, feed: Id, live: LiveFile) {
     counted(() => Volume.set_live_file(at, feed, live))

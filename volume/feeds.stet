@@ -2,6 +2,10 @@
 //
 // A feed has a node, which says which file is live, and it keeps a handle on that file. The node is
 // in the stripe of the file's directory, which a rotation has to visit anyway.
+//
+// A feed also has a *stem* to itself, which is the path of its archived files without their
+// numbers. That belongs to no directory, since the archive may be swapped, so the root's stripe has
+// those that are taken.
 
 part of groupfs
 
@@ -14,12 +18,18 @@ pub unique type Feed {
   directory: Text,
   name: Text,
 
+  // This is given up first, so that whoever finds the file ordinary again can open a feed on it.
+  _stem: FeedStem,
+
   // Each step of closing is a cleanup of its own, for the reason in trips.stet. They run in this
   // order, and are built in the opposite one, since after a stop the newest runs first.
   _role: FeedRole,
   _handle: FeedHandle,
   node: FeedNode,
 }
+
+// The text is shared, since a cleanup's fields are copied and it may be long.
+unique type FeedStem { stem: Frozen<Text> } cleanup Volume.free_stem(root_stripe, stem)
 
 unique type FeedRole { feed: Id } cleanup leave_feed(feed)
 unique type FeedHandle { feed: Id } cleanup release(live_file(feed).id, :handle)
@@ -33,7 +43,7 @@ type LockedFile { _held: Held, ending: Ending, file: File }
 
 // Opens a feed on the file at `path`, which is created if there's none. The file is rotated into
 // the directory `archive` whenever a record would take it past `limit` bytes. A file that has been
-// live before goes on from its number.
+// live before goes on from its number. No two open feeds have the same last name and archive.
 pub fn Session.open_feed(edit self, path: Str, archive: Str, limit: Size) -> Feed fails Problem
     uses Volume, tasks, Clock {
   require limit > 0
@@ -45,8 +55,13 @@ pub fn Session.open_feed(edit self, path: Str, archive: Str, limit: Size) -> Fee
   (move, found) = @lock_opening(names, archive_names, path)
   (parent, name) = (move.source.parent, names[names.size - 1])
   highest = highest_number(move.target.parent, name)
-  number =
-    first_number(found?.ending.role.number(), found?.ending.size else 0, highest) else fail :exists
+  stem = Frozen.of(paths.text(archive_names + [name]))
+  number = first_number(found?.ending.role.number(), found?.ending.size else 0, highest) else {
+    fail if Volume.is_stem_taken(root_stripe, stem) { Problem.in_use } else { Problem.exists }
+  }
+
+  if not Volume.try_take_stem(root_stripe, stem) { fail :in_use }
+  taken = FeedStem { stem }
 
   // Nothing fails from here on.
   file = match move.source.entry {
@@ -63,7 +78,7 @@ pub fn Session.open_feed(edit self, path: Str, archive: Str, limit: Size) -> Fee
   role = FeedRole { feed: node.id }
   change_role(live.id, :go_live(live.term_in(node.id)))
   directory = paths.text(names[..names.size - 1])
-  Feed { path, archive, limit, directory, name, _role: role, _handle: handle, node }
+  Feed { path, archive, limit, directory, name, _stem: taken, _role: role, _handle: handle, node }
 }
 
 // Closes the feed now, as dropping it would. Its live file stays, as an ordinary one that keeps its
@@ -130,3 +145,22 @@ fn Node.live_file(self) -> edit LiveFile {
 }
 
 internal fn Stripe.live_file(self, _stripe: Int, feed: Id) -> LiveFile { @node(feed).live_file() }
+
+internal fn Stripe.is_stem_taken(self, _stripe: Int, stem: Str) -> Bool { @stems.has(stem) }
+
+internal fn Stripe.try_take_stem(edit self, _stripe: Int, stem: Str) -> Bool {
+  claim result == not (old @stems).has(stem)
+  claim every other: Text {
+    @stems.has(other) == ((old @stems).has(other) or other == stem)
+  }
+
+  @stems.add(stem)
+}
+
+internal fn Stripe.free_stem(edit self, _stripe: Int, stem: Str) {
+  claim every other: Text {
+    @stems.has(other) == ((old @stems).has(other) and other != stem)
+  }
+
+  @stems.swap_remove(stem)
+}

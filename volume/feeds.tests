@@ -158,7 +158,8 @@ test "a second feed with an open one's name and archive is refused, and creates 
 }
 
 test "a name that's in use comes after the file's own problems, and before its number's" {
-  var session = build(["/archive/", "/live/", "/old/", "/old/fx", "/sealed/", "/tree/", "/tree/fx/"])
+  var session =
+    build(["/archive/", "/live/", "/old/", "/old/fx", "/sealed/", "/tree/", "/tree/fx/"])
   session.rotate_feed(session.open_feed("/old/fx", "/archive", 4))
   session.rename("/archive/fx.000001", "/sealed/fx")
   session.append(session.open("/old/fx"), "x")

@@ -62,6 +62,7 @@ pub port type Stripe {
   open_waits: Map<Size, report.RowKey> = Map(),
   waits: Tally = Tally.new(),
   visitors: Visitors = Visitors {},
+  stems: Set<Text> = Set(),
 
   // This keeps neighboring latches on different cache lines, which is up to eight times as fast.
   _padding: [u8; 128] = [0; 128],
@@ -85,6 +86,8 @@ pub port type Stripe {
     mark_route,
   ] { @has_same_names(old self) }
   claim every pub method except [note_name] { identical(@noted_names, old @noted_names) }
+  // No other step takes or frees a feed's stem.
+  claim every pub method except [try_take_stem, free_stem] { identical(@stems, old @stems) }
   // No other step changes what a lane knows.
   claim every pub method except [add_node, add_route, forget_route] { @has_same_routes(old self) }
   // No other step gains or loses a block.
