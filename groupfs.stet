@@ -38,6 +38,7 @@ import ./name_map { NameMap, Slot }
 import ./order
 import ./paths
 import ./report { Tally }
+import ./stems { Stems }
 
 pub locked port Volume = Stripe
 

@@ -139,11 +139,11 @@ Stopper is Volume {
     counted(() => Volume.change_role(at, file, change))
   }
 
-  fn try_take_stem(self, at: Int, stem: Str) -> Bool {
+  fn try_take_stem(self, at: Int, stem: Str) -> Size? {
     counted(() => Volume.try_take_stem(at, stem))
   }
 
-  fn free_stem(self, at: Int, stem: Str) { counted(() => Volume.free_stem(at, stem)) }
+  fn free_stem(self, at: Int, ticket: Size) { counted(() => Volume.free_stem(at, ticket)) }
 
   fn set_live_file(self, at: Int, feed: Id, live: LiveFile) {
     counted(() => Volume.set_live_file(at, feed, live))

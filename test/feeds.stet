@@ -13,7 +13,7 @@ const megabyte = 1 << 20
 // Other programs can slow any one run, so a comparison of times may be made this often.
 const tries = 10
 
-locked port Writers = Progress { finish, are_busy, positions_of }
+locked port Writers = Progress { finish, finished_count, are_busy, positions_of }
 
 type Progress { finished: Map<Int, List<Position>> = Map() }
 
@@ -24,6 +24,8 @@ fn Progress.finish(edit self, thread: Int, take positions: List<Position>) {
 fn Progress.positions_of(self, thread: Int) -> List<Position> {
   @finished.get(thread) else panic("the thread didn't finish")
 }
+
+fn Progress.finished_count(self) -> Size { @finished.size }
 
 fn Progress.are_busy(self) -> Bool { @finished.size < threads }
 
@@ -229,8 +231,66 @@ fn stop_owner(memory: Size, is_seat_taken: Bool) {
 
   what = "under a limit of {memory} bytes"
   check(Clock.monotonic() - start < 4s, "no cleanup hangs {what}")
+  outside.open_feed("/live/fx", "/archive", 240).close()
   neighbor.close()
   check_and_clear(outside, what)
+}
+
+fn reopen_until_stopped(thread: Int) {
+  for _ in 0..100 {
+    tasks.isolated(tasks.Limits { cpu: :total(1ms) }, () => {
+      var session = Session.new()
+      for _ in 0..1000 {
+        feed = session.open_feed("/live/{thread}", "/archive", 4)
+        for _ in 0..3 { session.append_to_feed(feed, "abcd") }
+      }
+    }) catch tasks.StopReport(report) {
+      check(report.reason is :cpu, "it was the limit that stopped the thread")
+    }
+  }
+
+  Writers.finish(thread, [])
+}
+
+// Removes each file that it finds in the archive until the writers are done, and then the live
+// ones.
+fn check_numbers_of_reopened_feeds() {
+  var session = Session.new(), found = [0; threads], is_last_pass = false
+  while not is_last_pass {
+    is_last_pass = not Writers.are_busy()
+    for listed in session.list("/archive") {
+      thread = listed.name[..1].to_int() else panic("a feed is named for its thread")
+      found[thread] += 1
+      check(listed.name == "{thread}.{found[thread].zero_pad(6)}", "each number comes once")
+      session.remove("/archive/{listed.name}")
+    }
+  }
+
+  for thread, last in found {
+    feed = session.open_feed("/live/{thread}", "/archive", 4)
+    check(session.append_to_feed(feed, "").number == last + 1, "the live file has the next number")
+  }
+
+  Log.line("reopened feeds archived {found.sum()} files")
+  for thread in 0..threads { session.remove("/live/{thread}") }
+  check(groupfs.usage().free_blocks.sum() == 131_072, "every block is free after the reopenings")
+}
+
+fn compete_for_a_name() {
+  _ = set_up(["/archive", "/0", "/1", "/2", "/3", "/4", "/5", "/6", "/7"])
+  cores.each(8, thread => {
+    var session = Session.new()
+    feed = some(session.open_feed("/{thread}/fx", "/archive", 4)) catch :in_use { none }
+    Writers.finish(
+      thread,
+      if feed is some(open) { [session.append_to_feed(open, "x")] } else { [] },
+    )
+    while Writers.finished_count() < 8 and tasks.sleep(1ms) is :woke {}
+  })
+
+  records_of = List.filled_by(8, thread => Writers.positions_of(thread))
+  check(records_of.flatten().size == 1, "one thread gets the name")
+  check(groupfs.usage().files == 1, "the others create nothing")
 }
 
 fn insist(edit session: Session, feed: Feed, record: [u8]) -> Position {
@@ -279,6 +339,21 @@ fn main() {
 
   with groupfs.Volume = groupfs.format(device) {
     stop_writers(run => tasks.Limits { memory: 20 + 30 * run })
+  }
+
+  with groupfs.Volume = groupfs.format(device), Writers = Progress {} {
+    _ = set_up(["/live", "/archive"])
+    cores.each(threads + 1, thread => {
+      if thread < threads {
+        reopen_until_stopped(thread)
+      } else {
+        check_numbers_of_reopened_feeds()
+      }
+    })
+  }
+
+  for _ in 0..200 {
+    with groupfs.Volume = groupfs.format(device), Writers = Progress {} { compete_for_a_name() }
   }
 
   for memory in 20..16_000 by 20 {

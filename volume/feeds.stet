@@ -28,8 +28,8 @@ pub unique type Feed {
   node: FeedNode,
 }
 
-// The text is shared, since a cleanup's fields are copied and it may be long.
-unique type FeedStem { stem: Frozen<Text> } cleanup Volume.free_stem(root_stripe, stem)
+// The stem's text is kept in the stripe, for the reason in halves.stet.
+unique type FeedStem { ticket: Size } cleanup Volume.free_stem(root_stripe, ticket)
 
 unique type FeedRole { feed: Id } cleanup leave_feed(feed)
 unique type FeedHandle { feed: Id } cleanup release(live_file(feed).id, :handle)
@@ -55,13 +55,12 @@ pub fn Session.open_feed(edit self, path: Str, archive: Str, limit: Size) -> Fee
   (move, found) = @lock_opening(names, archive_names, path)
   (parent, name) = (move.source.parent, names[names.size - 1])
   highest = highest_number(move.target.parent, name)
-  stem = Frozen.of(paths.text(archive_names + [name]))
+  stem = paths.text(archive_names + [name])
   number = first_number(found?.ending.role.number(), found?.ending.size else 0, highest) else {
     fail if Volume.is_stem_taken(root_stripe, stem) { Problem.in_use } else { Problem.exists }
   }
 
-  if not Volume.try_take_stem(root_stripe, stem) { fail :in_use }
-  taken = FeedStem { stem }
+  taken = FeedStem { ticket: Volume.try_take_stem(root_stripe, stem) else fail :in_use }
 
   // Nothing fails from here on.
   file = match move.source.entry {
@@ -148,19 +147,8 @@ internal fn Stripe.live_file(self, _stripe: Int, feed: Id) -> LiveFile { @node(f
 
 internal fn Stripe.is_stem_taken(self, _stripe: Int, stem: Str) -> Bool { @stems.has(stem) }
 
-internal fn Stripe.try_take_stem(edit self, _stripe: Int, stem: Str) -> Bool {
-  claim result == not (old @stems).has(stem)
-  claim every other: Text {
-    @stems.has(other) == ((old @stems).has(other) or other == stem)
-  }
-
-  @stems.add(stem)
+internal fn Stripe.try_take_stem(edit self, _stripe: Int, stem: Str) -> Size? {
+  @stems.try_take(stem)
 }
 
-internal fn Stripe.free_stem(edit self, _stripe: Int, stem: Str) {
-  claim every other: Text {
-    @stems.has(other) == ((old @stems).has(other) and other != stem)
-  }
-
-  @stems.swap_remove(stem)
-}
+internal fn Stripe.free_stem(edit self, _stripe: Int, ticket: Size) { @stems.free(ticket) }

@@ -62,7 +62,7 @@ pub port type Stripe {
   open_waits: Map<Size, report.RowKey> = Map(),
   waits: Tally = Tally.new(),
   visitors: Visitors = Visitors {},
-  stems: Set<Text> = Set(),
+  stems: Stems = Stems.new(),
 
   // This keeps neighboring latches on different cache lines, which is up to eight times as fast.
   _padding: [u8; 128] = [0; 128],
