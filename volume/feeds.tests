@@ -1,4 +1,5 @@
 import cores
+import random
 import sim
 
 with Volume = format()
@@ -172,4 +173,41 @@ test "a name that's in use comes after the file's own problems, and before its n
   feed.close()
   expect session.open_feed("/old/fx", "/archive", 4) fails :exists
   session.usual_feed().close()
+}
+
+// Tries any one call that gives, moves or takes a name in /a or /z, in the quick or the ordinary
+// way.
+fn Session.change_some_name(edit self, edit rng: random.Rng) {
+  [path, to] = List.filled_by(2, _ => {
+    (directory, name) = (["a", "z"][rng.below(2)], ["fx", "fx.000001"][rng.below(2)])
+    "/{directory}/{name}.{rng.below(4).zero_pad([5, 6, 12][rng.below(3)])}{"/".repeat(rng.below(2))}"
+  }) else panic("there are two")
+
+  calls = PathCall.all.list() + [PathCall.remove, PathCall.remove]
+  call_on_paths(edit self, calls[rng.below(calls.size)], path, to, :replace) catch _ {}
+}
+
+test "an opening knows the highest number however the archive has changed, and reads it only once" (
+  seed: u64,
+) {
+  var session = build(["/a/", "/z/"]), rng = random.new(seed), pages_read = 0
+  for _ in 0..60 {
+    for _ in 0..rng.below(8) { session.change_some_name(edit rng) }
+    if rng.below(8) == 0 { session.swap("/a", "/z") }
+    (archive, name) = (["/a", "/z"][rng.below(2)], ["fx", "fx.000001"][rng.below(2)])
+    numbers = session.names_in(archive).filter_map(listed => {
+      digits = try listed.strip_prefix("{name}.")
+      if digits.size is 6 | 12 { digits.to_int() } else { none }
+    })
+
+    pages_before = Volume.list_page.calls.size
+    feed = session.open_feed("/{name}", archive, 1)
+    pages_read += Volume.list_page.calls.size - pages_before
+    expect session.feed(feed, "x") == ((numbers.max() else 0) + 1, 0)
+    if rng.below(8) == 0 { session.rotate_feed(feed) }
+    feed.close()
+    session.remove("/{name}")
+  }
+
+  expect pages_read <= 2
 }
