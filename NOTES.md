@@ -69,7 +69,9 @@ None.
   999,999,999,999 the numbers go on with 13 digits, which a later feed doesn't count.
 - A feed's archive may be its live file's own directory.
 - Opening a feed waits its turn among the ordinary appends to its file. Those ahead of it land, and
-  count toward whether the file is empty. It has the archive to itself while it reads the names.
+  count toward whether the file is empty.
+- The first opening on an archive has it to itself while it reads the names there. From then on, that
+  directory keeps the number of each archived name in memory.
 - A call on a feed has the last live file that it knew of open for a moment. If that one has just
   been removed, its blocks are free once the call returns.
 - If a feed's rotation has several problems, the ways to its two paths are reported first, as for a

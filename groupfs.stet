@@ -32,6 +32,7 @@ part proofs/bytes
 part proofs/feeds
 
 import tasks
+import ./directory { Directory, Numbers, archived_name }
 import ./free_space { FreeSpace, Run }
 import ./lock { Lock, Mode }
 import ./name_map { NameMap, Slot }
@@ -89,7 +90,7 @@ pub data Usage { directories: Size = 0, files: Size = 0, free_blocks: List<Size>
 pub fn format(device: Device = Device {}) -> List<Stripe> uses tasks {
   volume = tasks.Notify.new()
   var stripes = List.filled_by(device.stripe_count(), number => Stripe { volume, number, device })
-  _ = stripes[root_stripe].add_node(root_stripe, :directory(NameMap.new()))
+  _ = stripes[root_stripe].add_node(root_stripe, :directory(Directory.new()))
   for stripe in first_file_stripe..first_group_stripe {
     _ = stripes[stripe].add_node(stripe, :file(Inode {}))
   }

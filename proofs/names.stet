@@ -4,7 +4,11 @@ part of groupfs
 
 // What a name stands for in the directory that's in a slot. Other kinds of node have no names.
 spec fn Stripe.entry_of(self, slot: Int, name: Str) -> Entry? {
-  if (try @nodes.get(slot)).contents is :directory(entries) { entries.value_of(name) } else { none }
+  if (try @nodes.get(slot)).contents is :directory(entries) {
+    entries.names.value_of(name)
+  } else {
+    none
+  }
 }
 
 spec fn Stripe.noted_name(self, slot: Int) -> Str { @noted_names.get(slot) else "" }

@@ -42,7 +42,7 @@ pub fn Session.make_directory(edit self, path: Str) fails Problem uses Volume, t
 
   @nodes_made += 1
   stripe = first_directory_stripe + @nodes_made % directory_stripes
-  entry = Entry { kind: :directory, id: Volume.add_node(stripe, :directory(NameMap.new())) }
+  entry = Entry { kind: :directory, id: Volume.add_node(stripe, :directory(Directory.new())) }
   unnamed = Owed { half: :discard_directory(entry.id) }
   Volume.link(parent.held.id.stripe, Link { directory: parent.held.id, name, entry })
   unnamed.cancel_cleanup()
@@ -193,7 +193,7 @@ fn Session.is_empty_once_drained(self, parent: Id, entry: Entry, names: [Str]) -
   Volume.is_empty(entry.id.stripe, entry.id)
 }
 
-fn Stripe.entries(self, directory: Id) -> edit NameMap<Entry> {
+fn Stripe.entries(self, directory: Id) -> edit Directory<Entry> {
   :directory(entries) = edit @node(directory).contents else panic("the node isn't a directory")
   entries
 }
@@ -213,27 +213,27 @@ internal fn Stripe.try_visit(
   }
 
   if not @node(directory).lock.try_acquire(mode) { return none }
-  Found { entry: if name is some(given) { @entries(directory).get(given) } else { none } }
+  Found { entry: if name is some(given) { @entries(directory).names.get(given) } else { none } }
 }
 
 internal fn Stripe.look_up(self, _stripe: Int, directory: Id, name: Str?) -> Entry? {
   claim if name is some(given) { result == @entry_of(directory.slot, given) }
 
-  @entries(directory).get(try name)
+  @entries(directory).names.get(try name)
 }
 
 internal fn Stripe.is_empty(self, _stripe: Int, directory: Id) -> Bool {
   claim result == every name: Text { @entry_of(directory.slot, name) is none }
 
-  @entries(directory).is_empty()
+  @entries(directory).names.is_empty()
 }
 
 internal fn Stripe.list_page(self, _stripe: Int, directory: Id, number: Size) -> Page {
   entries = @entries(directory)
-  others = entries.other_names()
+  others = entries.names.other_names()
   first = number * names_per_page
   Page {
-    slots: if number == 0 { entries.filled_slots() } else { [] },
+    slots: if number == 0 { entries.names.filled_slots() } else { [] },
     others: List.filled_by(min(names_per_page, others.size - first), i => {
       Listed { name: others.key_at(first + i), kind: others.value_at(first + i).kind }
     }),
@@ -246,7 +246,7 @@ internal fn Stripe.link(edit self, _stripe: Int, link: Link) {
   claim @has_only_set(old self, link.directory, link.name, link.entry)
 
   edit entries = @entries(link.directory)
-  if entries.get(link.name)?.id != link.replaced {
+  if entries.names.get(link.name)?.id != link.replaced {
     panic("a directory changed while it was locked")
   }
 
@@ -257,6 +257,6 @@ internal fn Stripe.unlink(edit self, _stripe: Int, directory: Id, name: Str) {
   claim @has_only_set(old self, directory, name, none)
 
   edit entries = @entries(directory)
-  if entries.get(name) is none { panic("a missing name was unlinked") }
+  if entries.names.get(name) is none { panic("a missing name was unlinked") }
   entries.set(name, none)
 }

@@ -8,9 +8,6 @@
 
 part of groupfs
 
-const least_digits = 6
-const most_digits = 12
-
 // A feed's live name and its next name in the archive, which stay as they were found until this is
 // dropped.
 type Rotation { source: Side, target: Side, _locks: RotationLocks }
@@ -192,15 +189,6 @@ fn Feed.commit(
   _go_live = OwedChange { file: successor.id, change: :go_live(successor.term_in(feed)) }
   _seal = OwedChange { file: live.id, change: :seal }
   successor
-}
-
-fn archived_name(name: Str, number: Size) -> Text { "{name}.{number.zero_pad(least_digits)}" }
-
-// Returns the number in a name from the archive, if that belongs to the feed called `name`.
-fn archived_number(name: Str, archived: Str) -> Size? {
-  digits = try (try archived.strip_prefix(name)).strip_prefix(".")
-  if not (least_digits <= digits.size <= most_digits) { return none }
-  Size.of(try digits.parse_digits(10))
 }
 
 internal fn Stripe.set_live_file(edit self, _stripe: Int, feed: Id, live: LiveFile) {

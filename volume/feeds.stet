@@ -119,9 +119,14 @@ fn first_number(kept: Size?, size: Size, highest: Size) -> Size? {
   if number > highest { number } else if size == 0 { highest + 1 } else { none }
 }
 
-// The caller holds the archive.
+// The caller holds the archive exclusively, so no name changes while it's counted.
 fn highest_number(archive: Id, name: Str) -> Size {
-  listing_of(archive).filter_map(listed => archived_number(name, listed.name)).max() else 0
+  if Volume.highest_number(archive.stripe, archive, name) is some(highest) { return highest }
+  var numbers = Numbers.new()
+  for listed in listing_of(archive) { numbers.add(listed.name) }
+  highest = numbers.highest(name)
+  Volume.keep_count(archive.stripe, archive, numbers)
+  highest
 }
 
 // The caller keeps the feed from rotating, so the file can't go away first.
@@ -144,6 +149,14 @@ fn Node.live_file(self) -> edit LiveFile {
 }
 
 internal fn Stripe.live_file(self, _stripe: Int, feed: Id) -> LiveFile { @node(feed).live_file() }
+
+internal fn Stripe.highest_number(self, _stripe: Int, archive: Id, name: Str) -> Size? {
+  @entries(archive).highest_number(name)
+}
+
+internal fn Stripe.keep_count(edit self, _stripe: Int, archive: Id, take numbers: Numbers) {
+  @entries(archive).keep_count(numbers)
+}
 
 internal fn Stripe.is_stem_taken(self, _stripe: Int, stem: Str) -> Bool { @stems.has(stem) }
 

@@ -59,6 +59,6 @@ internal fn Stripe.set_noted(edit self, _stripe: Int, directory: Id, entry: Entr
   claim @has_only_set(old self, directory, @noted_name(directory.slot), entry)
 
   name = @noted_names[directory.slot]
-  if @entries(directory).get(name) is none { panic("a missing name was moved") }
+  if @entries(directory).names.get(name) is none { panic("a missing name was moved") }
   @entries(directory).set(name, entry)
 }

@@ -187,7 +187,7 @@ internal fn Stripe.mark_route(edit self, _stripe: Int, route: Route, is_known: B
     }
 
   edit entries = @entries(route.parent)
-  entry = entries.get(route.name) else panic("a directory changed while it was locked")
+  entry = entries.names.get(route.name) else panic("a directory changed while it was locked")
   bit = LaneSet(1) << route.lane
   lanes_now = if is_known { entry.lanes | bit } else { entry.lanes & ~bit }
   entries.set(route.name, Entry { ..entry, lanes: lanes_now })

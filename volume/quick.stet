@@ -144,7 +144,7 @@ internal fn Stripe.try_look_up(self, stripe: Int, directory: Id, name: Str) -> F
     }
 
   if not @is_open_to(stripe, directory, :shared) { return none }
-  Found { entry: @entries(directory).get(name) }
+  Found { entry: @entries(directory).names.get(name) }
 }
 
 // Makes a name stand for `entry`, or removes it, but only if it stands for what's wanted.
@@ -179,7 +179,7 @@ internal fn Stripe.try_set(
 
   if not @node(directory).lock.is_idle() { return none }
   edit entries = @entries(directory)
-  found = entries.get(name)
+  found = entries.names.get(name)
   if wanted.is_met_by(found) { entries.set(name, entry) }
   Found { entry: found }
 }

@@ -235,8 +235,8 @@ internal fn Stripe.try_move_within(
   if source.name == new_name { return :refused }
   if not @node(source.directory).lock.is_idle() { return :busy }
   edit entries = @entries(source.directory)
-  moved = entries.get(source.name)
-  replaced = entries.get(new_name)
+  moved = entries.names.get(source.name)
+  replaced = entries.names.get(new_name)
   if not Wanted.file.is_met_by(moved) or not at_target.is_met_by(replaced) { return :refused }
   entries.set(source.name, left_behind)
   entries.set(new_name, moved)

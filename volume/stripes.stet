@@ -36,7 +36,7 @@ type Node { lock: Lock<Ticket> = Lock.new(), generation: Size = 0, contents: Con
 
 type Contents =
   | vacant
-  | directory(NameMap<Entry>)
+  | directory(Directory<Entry>)
   | file(Inode)
   | group(Box<Group>)
   | share(Share)
@@ -156,7 +156,7 @@ internal fn Stripe.add_node(edit self, _stripe: Int, take contents: Contents) ->
   }
 
   claim if contents is not :directory(_)
-      or (contents is :directory(entries) and entries.is_empty()) {
+      or (contents is :directory(entries) and entries.names.is_empty()) {
     @has_same_names(old self)
   }
 
@@ -172,7 +172,7 @@ internal fn Stripe.add_node(edit self, _stripe: Int, take contents: Contents) ->
 }
 
 internal fn Stripe.discard_node(edit self, _stripe: Int, id: Id) {
-  if @node(id).contents is not :feed(_) and not @entries(id).is_empty() {
+  if @node(id).contents is not :feed(_) and not @entries(id).names.is_empty() {
     panic("a directory was discarded with names in it")
   }
 
