@@ -150,3 +150,46 @@ test "a file stays where it is from when a thread finds it locked until that thr
 
   expect move_contents(file.id, first_file_stripe, first_file_stripe + 1)
 }
+
+// How many steps at a stripe have looked at a file, a seat or a feed.
+fn steps_at(stripe: Size) -> Size {
+  Volume.try_open(stripe).calls.size
+    + Volume.release(stripe).calls.size
+    + Volume.role_of(stripe).calls.size
+    + Volume.file_size(stripe).calls.size
+    + Volume.stripe_of_contents(stripe).calls.size
+    + Volume.take_seat(stripe).calls.size
+    + Volume.can_take_in(stripe).calls.size
+    + Volume.try_append(stripe).calls.size
+    + Volume.try_feed(stripe).calls.size
+    + Volume.try_lock_file(stripe).calls.size
+    + Volume.try_lock(stripe).calls.size
+    + Volume.live_file(stripe).calls.size
+}
+
+fn steps_away_from(seat: Size) -> Size {
+  List.filled_by(first_group_stripe, stripe => steps_at(stripe)).sum() - steps_at(seat)
+}
+
+test "once a file has its seat, an append only goes there and to a group, whatever its size" (
+  sizes: List<u8>,
+) {
+  with Volume = format(Device { block_size: 16, latency: each(0s, 1ms) }) {
+    paths = neighbors(2)
+    _home = seated(paths[0], "home")
+    var session = Session.new()
+    file = session.open(paths[1])
+    feed = if each(true, false) { some(session.open_feed(paths[1], "/", 1 << 40)) } else { none }
+    session.add_to(file, feed, 1)
+    seat = file.stripe()
+    steps_before = steps_away_from(seat)
+    for size in sizes { session.add_to(file, feed, size) }
+    expect steps_away_from(seat) == steps_before
+    expect seat != file.id.stripe and file.size() == 1 + sizes.sum(size => Int(size))
+  }
+}
+
+fn Session.add_to(edit self, file: File, feed: Feed?, size: Size) {
+  record = List.filled(size, u8(7))
+  if feed is some(open) { @append_to_feed(open, record) } else { @append(file, record) }
+}
