@@ -172,7 +172,7 @@ thread finds either name missing. Their numbers go on from where they were.
 - **Opening a feed** holds both directories and the file, and makes every check before it changes
   anything. If the file is busy, it lets go of the directories while it waits. Only the first
   opening on an archive reads its names, since the directory then keeps their numbers in order.
-- **A feed's append** is an append to its live file. To rotate, it locks the feed and then that file,
+- **A feed's append** is an append to its live file, under the feed's own handle. To rotate, it locks the feed and then that file,
   and writes the record in a new file that has no name yet. Only then does it lock both directories,
   to move one file, seal it and name the other. So no directory is held for the device's latency.
 

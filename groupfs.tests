@@ -106,6 +106,17 @@ Stopper is Volume {
     counted(() => Volume.try_lock_file(at, file))
   }
 
+  fn try_lock_live(
+    self,
+    at: Int,
+    file: Id,
+    record: [u8],
+    wants_seat: Bool,
+    quota: Quota,
+  ) -> LockAttempt {
+    counted(() => Volume.try_lock_live(at, file, record, wants_seat, quota))
+  }
+
   fn unlock(self, at: Int, id: Id, mode: Mode) { counted(() => Volume.unlock(at, id, mode)) }
 
   fn finish_append(

@@ -66,38 +66,28 @@ pub inline fn Session.append(edit self, file: File, bytes: [u8]) -> ignorable Si
     return offset
   }
 
-  @append_slowly(file, bytes, :handle)
+  @append_slowly(file, bytes)
 }
 
-fn Session.append_slowly(edit self, file: File, bytes: [u8], writer: Writer) -> Size {
-  // Whichever way it goes, it's for the same bytes and the same writer, and it adds them once.
-  claim before Volume.try_append { writer is :handle }
-  claim before Volume.try_feed(_, id, _, added, _, quota) {
-    not has_appended() and id == file.id and added == bytes and writer == :feed(quota)
-  }
-
-  claim before Session.append_under_lock(_, target, added, same) {
-    not has_appended() and target.id == file.id and added == bytes and same == writer
+fn Session.append_slowly(edit self, file: File, bytes: [u8]) -> Size {
+  // Whichever way it goes, it's for the same bytes, and it adds them once.
+  claim before Session.append_under_lock(_, target, added, writer) {
+    not has_appended() and target.id == file.id and added == bytes and writer is :handle
   }
 
   if @device.latency > 0s {
-    // A refusal for the file's role needs no wait. Its size is only looked at under the lock.
-    if writer.refusal(role_of(file.id), size: 0, record: bytes.size) is some(problem) {
-      fail problem
-    }
-
-    @find_seat(file.id)
-    return @append_under_lock(file, bytes, writer)
+    // A refusal for the file's role needs no wait. A file that's found away from home has its seat.
+    stripe = @likely_stripe(file.id)
+    role = Volume.role_of(stripe, file.id)
+    if (role else role_of(file.id)).refusal() is some(problem) { fail problem }
+    if role is none or stripe == file.id.stripe { @find_seat(file.id) }
+    return @append_under_lock(file, bytes, :handle)
   }
 
   for _ in 0..quick_tries {
     stripe = @likely_stripe(file.id)
     var timer = @start_append_timer(stripe)
-    attempt = match writer {
-      :handle => Volume.try_append(stripe, file.id, @group, bytes, @may_move())
-      :feed(quota) => Volume.try_feed(stripe, file.id, @group, bytes, @may_move(), quota)
-    }
-
+    attempt = Volume.try_append(stripe, file.id, @group, bytes, @may_move())
     @sign_in(timer, _ => :file(file.path))
     match attempt {
       :appended(offset) => return offset
@@ -108,7 +98,7 @@ fn Session.append_slowly(edit self, file: File, bytes: [u8], writer: Writer) -> 
     }
   }
 
-  @append_under_lock(file, bytes, writer)
+  @append_under_lock(file, bytes, :handle)
 }
 
 fn Session.append_under_lock(edit self, file: File, bytes: [u8], writer: Writer) -> Size {
@@ -124,6 +114,12 @@ fn Session.append_under_lock(edit self, file: File, bytes: [u8], writer: Writer)
     }
   }
 
+  (held, ending) = @lock_file(file)
+  if writer.refusal(ending.role, ending.size, bytes.size) is some(problem) { fail problem }
+  @append_and_unlock(held, ending, bytes)
+}
+
+fn Session.append_and_unlock(edit self, take held: Held, ending: Ending, bytes: [u8]) -> Size {
   // A lender's lock is held until the loan is in the tail, where the group can find it.
   claim before Volume.finish_append {
     after Volume.lend returned _ { Volume.unlock never called }
@@ -137,8 +133,6 @@ fn Session.append_under_lock(edit self, file: File, bytes: [u8], writer: Writer)
     after Volume.finish_append returned some(freed) { is_given_back(freed) }
   }
 
-  (held, ending) = @lock_file(file)
-  if writer.refusal(ending.role, ending.size, bytes.size) is some(problem) { fail problem }
   id = held.id
   unwritten = LooseBlocks { file: id }
   head = bytes.first_items(ending.room)

@@ -9,6 +9,8 @@ part of groupfs
 // Where a record is. `number` is the one that its file has, or will have, in the archive.
 pub data Position { number: Size, offset: Size }
 
+type LockAttempt = locked(Id, Ending) | needs_seat | busy | refused
+
 // Adds a record to a feed. If that would take a live file that isn't empty past the limit, the feed
 // rotates first. A call that fails adds nothing and rotates nothing.
 pub fn Session.append_to_feed(edit self, feed: Feed, record: [u8]) -> ignorable Position
@@ -31,6 +33,7 @@ pub fn Session.append_to_feed(edit self, feed: Feed, record: [u8]) -> ignorable 
   claim never uses Volume.link except [Feed.commit]
   claim never uses Volume.change_role except [Feed.commit]
 
+  @calls += 1
   if @live_files.get(feed.node.id.file_number()) is some(known) {
     live = copy known
     if (@feed_quickly(feed, live, record) else @feed_slowly(feed, live, record)) is some(offset) {
@@ -68,7 +71,6 @@ inline fn Session.feed_quickly(edit self, feed: Feed, live: LiveFile, record: [u
     Volume.try_feed(_, live.id, _, record, _, feed.quota(live)) returned :appended(offset)
   }
 
-  @calls += 1
   if @device.latency > 0s { return none }
   stripe = @likely_stripe(live.id)
   var timer = @start_append_timer(stripe)
@@ -78,14 +80,49 @@ inline fn Session.feed_quickly(edit self, feed: Feed, live: LiveFile, record: [u
 }
 
 // Returns none if the file is no longer live, or has to be rotated first.
+//
+// Opening a file visits its home, where another file may have the seat. So this only does that to
+// find a seat or to keep a place in line. A live file that's locked can't be rotated, and so the
+// feed's own handle keeps it open.
 fn Session.feed_slowly(edit self, feed: Feed, live: LiveFile, record: [u8]) -> Size? {
   claim (succeeds and result is not none) == has_appended()
-  claim before Session.append_slowly(_, target, added, writer) {
+  claim before Session.feed_quickly(_, _, target, added) {
+    not has_appended() and target == live and added == record
+  }
+
+  claim before Volume.try_lock_live(_, id, added, _, quota) {
+    id == live.id and added == record and quota == feed.quota(live)
+  }
+
+  claim before Session.append_under_lock(_, target, added, writer) {
     target.id == live.id and added == record and writer == :feed(feed.quota(live))
   }
 
+  claim before Session.append_and_unlock(_, held, _, added) {
+    not has_appended()
+      and added == record
+      and (Session.append_under_lock called
+        or any Volume.try_lock_live returned :locked(id, _) { id == held.id })
+  }
+
+  for _ in 0..quick_tries {
+    if @feed_quickly(feed, live, record) is some(offset) { return offset }
+    stripe = @likely_stripe(live.id)
+    match Volume.try_lock_live(stripe, live.id, record, @may_move(), feed.quota(live)) {
+      :locked(id, ending) =>
+        return @append_and_unlock(Held { id, mode: :exclusive }, ending, record)
+      :refused => return none
+      :needs_seat => {
+        file = try open_entry(live.entry(), feed.path)
+        @find_seat(file.id)
+      }
+      :busy if @device.latency > 0s => break
+      :busy => @wait_until_free(live.id.contents_in(stripe), :exclusive, :file(feed.path))
+    }
+  }
+
   file = try open_entry(live.entry(), feed.path)
-  @append_slowly(file, record, :feed(feed.quota(live))) catch :sealed { return none }
+  @append_under_lock(file, record, :feed(feed.quota(live))) catch :sealed { return none }
 }
 
 fn Feed.quota(self, live: LiveFile) -> Quota {
@@ -124,4 +161,29 @@ internal fn Stripe.try_feed(
   if not quota.admits(role, tail.end(), record.size) { return :refused(:sealed) }
   if not @sit(file) and wants_seat { return :needs_seat }
   @node(contents).try_add(group, @device.block_size, record)
+}
+
+// Locks a feed's live file, if that needs no wait and the record may go there.
+internal fn Stripe.try_lock_live(
+  edit self,
+  stripe: Int,
+  file: Id,
+  record: [u8],
+  wants_seat: Bool,
+  quota: Quota,
+) -> LockAttempt {
+  claim if result is :locked(id, ending) {
+    (old self).contents_of(file) == id
+      and (old self).is_open(id, :exclusive)
+      and @is_held(id, :exclusive)
+      and (old self).role_in(id.slot) == :live(quota.term)
+      and is_within(quota.limit, ending.size, record)
+      and (@is_seated(file) or not wants_seat)
+  }
+
+  contents = @contents_of(file) else return :needs_seat
+  ending = @ending(stripe, contents)
+  if not quota.admits(ending.role, ending.size, record.size) { return :refused }
+  if not @sit(file) and wants_seat { return :needs_seat }
+  if @try_lock(stripe, contents, :exclusive) { :locked(contents, ending) } else { :busy }
 }

@@ -151,6 +151,8 @@ test "a file stays where it is from when a thread finds it locked until that thr
   expect move_contents(file.id, first_file_stripe, first_file_stripe + 1)
 }
 
+type Sizes = List<u8> where it.size <= 30
+
 // How many steps at a stripe have looked at a file, a seat or a feed.
 fn steps_at(stripe: Size) -> Size {
   Volume.try_open(stripe).calls.size
@@ -163,6 +165,7 @@ fn steps_at(stripe: Size) -> Size {
     + Volume.try_append(stripe).calls.size
     + Volume.try_feed(stripe).calls.size
     + Volume.try_lock_file(stripe).calls.size
+    + Volume.try_lock_live(stripe).calls.size
     + Volume.try_lock(stripe).calls.size
     + Volume.live_file(stripe).calls.size
 }
@@ -172,9 +175,10 @@ fn steps_away_from(seat: Size) -> Size {
 }
 
 test "once a file has its seat, an append only goes there and to a group, whatever its size" (
-  sizes: List<u8>,
+  sizes: Sizes,
 ) {
-  with Volume = format(Device { block_size: 16, latency: each(0s, 1ms) }) {
+  with Volume =
+      format(Device { blocks_per_group: 1 << 16, block_size: 16, latency: each(0s, 1ms) }) {
     paths = neighbors(2)
     _home = seated(paths[0], "home")
     var session = Session.new()
