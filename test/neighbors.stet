@@ -1,10 +1,11 @@
-// Times one thread's appends, while others work on files that have the same home.
+// Times one thread's appends, while others work on files with the same home, or watch its file.
 
 import cores
-import groupfs { Device, Session }
+import groupfs { Device, Report, Session }
 import io
 
 const threads = 4
+const appends = 10_000_000
 
 // Other programs can slow any one run, so a comparison of times may be made this often.
 const tries = 5
@@ -50,14 +51,14 @@ fn time_beside_feeds(step: Size) -> Int {
         return Others.finish()
       }
 
-      var appends = 0
+      var count = 0
       start = Clock.monotonic()
-      while appends == 0 or Others.are_busy() {
+      while count == 0 or Others.are_busy() {
         for _ in 0..1000 { session.append_to_feed(feed, "12345678") }
-        appends += 1000
+        count += 1000
       }
 
-      Result.set((Clock.monotonic() - start).micros() * 1000 / appends)
+      Result.set((Clock.monotonic() - start).micros() * 1000 / count)
     })
 
     Result.nanoseconds()
@@ -77,6 +78,55 @@ fn check_separate_feeds() {
   check(false, "feeds whose files have one home don't hold each other up")
 }
 
+// Returns how long ten million appends take while some readers keep asking whether the file is
+// sealed, and the report.
+fn time_among_readers(readers: Size, is_feed: Bool) -> (Duration, Report) {
+  with groupfs.Volume = groupfs.format(Device { blocks_per_group: 8192 }),
+      Others = Progress { busy: 1 },
+      Result = Stopwatch {} {
+    var first = Session.new()
+    for path in ["/live", "/archive"] { first.make_directory(path) }
+    first.create("/live/fx").close()
+    feed = if is_feed { some(first.open_feed("/live/fx", "/archive", 1 << 30)) } else { none }
+    cores.each(1 + readers, thread => {
+      var session = Session.new("t{thread}")
+      file = session.open("/live/fx")
+      while thread > 0 and Others.are_busy() {
+        for _ in 0..1000 { check(not file.is_sealed(), "the file isn't sealed") }
+      }
+
+      if thread > 0 { return }
+      start = Clock.monotonic()
+      for _ in 0..appends {
+        if feed is some(open) {
+          session.append_to_feed(open, "12345678")
+        } else {
+          session.append(file, "12345678")
+        }
+      }
+
+      Result.set((Clock.monotonic() - start).micros() * 1000 / appends)
+      Others.finish()
+    })
+
+    (1us * (Result.nanoseconds() * appends / 1000), groupfs.take_wait_report())
+  }
+}
+
+fn check_watched_writer(is_feed: Bool) {
+  for _ in 0..tries {
+    (alone, lone_report) = time_among_readers(0, is_feed)
+    check(lone_report.rows == [], "a writer that's alone has no row")
+    (time, report) = time_among_readers(threads - 1, is_feed)
+    rows = report.rows.filter(row => row.thread == "t0" and row.place == :file("/live/fx"))
+    (told, lost) = (rows.sum(row => row.total.ms()), (time - alone).ms())
+    Log.line("a watched writer: {told} of {lost} ms, and {alone.ms()} ms alone")
+    if time <= alone * 2 or 3 * told >= lost { return }
+  }
+
+  check(false, "the report has a third of the time that a writer lost to readers")
+}
+
 fn main() {
   if cores.count() < threads {
     return io.save(
@@ -87,4 +137,5 @@ fn main() {
 
   _turn = io.lock("test/")  // The scripts take turns, since some of them time every core.
   check_separate_feeds()
+  for is_feed in [true, false] { check_watched_writer(is_feed) }
 }
