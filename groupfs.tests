@@ -48,6 +48,23 @@ fn is_everything_reachable() -> Bool {
   Session.new().tree().size + 1 == usage().directories + usage().files
 }
 
+// How many steps at a stripe have looked at a file, a seat or a feed.
+fn steps_at(stripe: Size) -> Size {
+  Volume.try_open(stripe).calls.size
+    + Volume.release(stripe).calls.size
+    + Volume.role_of(stripe).calls.size
+    + Volume.file_size(stripe).calls.size
+    + Volume.stripe_of_contents(stripe).calls.size
+    + Volume.take_seat(stripe).calls.size
+    + Volume.can_take_in(stripe).calls.size
+    + Volume.try_append(stripe).calls.size
+    + Volume.try_feed(stripe).calls.size
+    + Volume.try_lock_file(stripe).calls.size
+    + Volume.try_lock_live(stripe).calls.size
+    + Volume.try_lock(stripe).calls.size
+    + Volume.live_file(stripe).calls.size
+}
+
 shared port Fuse = Countdown { burn }
 
 type Countdown { steps_left: Int }

@@ -149,6 +149,59 @@ test "each call is charged at the places that it goes to"
   expect places_charged(() => _ = session.read(file)) == ["file /a/f"]
 }
 
+// The calls that a thread could keep making about a live file, without changing it.
+type Poll =
+  | size
+  | is_sealed
+  | read
+  | open
+  | open_or_create
+  | append
+  | remove
+  | rename
+  | replace
+  | rotate
+  | swap
+  | open_feed
+  | append_to_feed
+  | rotate_feed
+
+fn Session.poll(edit self, poll: Poll, path: Str, file: File, feed: Feed) {
+  match poll {
+    :size => _ = file.size()
+    :is_sealed => _ = file.is_sealed()
+    :read => _ = @read(file)
+    :open => @open(path).close()
+    :open_or_create => @open_or_create(path).close()
+    :append => @append(file, "")
+    :remove => @remove(path)
+    :rename => @rename(path, "/new")
+    :replace => @rename("/other", path)
+    :rotate => @rotate(path, "/new").close()
+    :swap => @swap(path, "/other")
+    :open_feed => @open_feed(path, "/", 1).close()
+    :append_to_feed => @append_to_feed(feed, "")
+    :rotate_feed => @rotate_feed(feed)
+  }
+}
+
+// A thread that's held up at a stripe only gets a row if the one in its way signs in there.
+test "a call that can be repeated signs in wherever it looks at a file or a feed"
+    with Clock = TickClock { is_racing: true } {
+  var session = build(["/live/", "/archive/", "/other"])
+  feed = session.open_feed("/live/fx", "/archive", 10)
+  file = session.open("/live/fx")
+  session.append_to_feed(feed, "")
+  stripes: List<Size> = [file.id.stripe, feed.node.id.stripe]
+  count = stripes.map(stripe => (steps_at(stripe), Volume.sign_in(stripe).calls.size))
+  path = each("/live/fx", "/live/fx/")  // The slash makes it take the ordinary way.
+  _ = session.poll(each(Poll.all), path, file, feed) catch :in_use {}
+  for at, stripe in stripes {
+    (steps, sign_ins) = count[at]
+    expect steps_at(stripe) == steps or Volume.sign_in(stripe).calls.size > sign_ins
+  }
+}
+
 test "appends look at the clock about once in a tick, and find the window as it opens"
     with Clock = TickClock {} {
   with Volume = format() {

@@ -153,23 +153,6 @@ test "a file stays where it is from when a thread finds it locked until that thr
 
 type Sizes = List<u8> where it.size <= 30
 
-// How many steps at a stripe have looked at a file, a seat or a feed.
-fn steps_at(stripe: Size) -> Size {
-  Volume.try_open(stripe).calls.size
-    + Volume.release(stripe).calls.size
-    + Volume.role_of(stripe).calls.size
-    + Volume.file_size(stripe).calls.size
-    + Volume.stripe_of_contents(stripe).calls.size
-    + Volume.take_seat(stripe).calls.size
-    + Volume.can_take_in(stripe).calls.size
-    + Volume.try_append(stripe).calls.size
-    + Volume.try_feed(stripe).calls.size
-    + Volume.try_lock_file(stripe).calls.size
-    + Volume.try_lock_live(stripe).calls.size
-    + Volume.try_lock(stripe).calls.size
-    + Volume.live_file(stripe).calls.size
-}
-
 fn steps_away_from(seat: Size) -> Size {
   List.filled_by(first_group_stripe, stripe => steps_at(stripe)).sum() - steps_at(seat)
 }
