@@ -149,6 +149,7 @@ table Crowd         | calls: Size {
   allocations       | 20_000
   small_allocations | 20_000
   small_files       | 200_000
+  empty_rotations   | 500_000
 }
 
 // Where the report has to say that a thread in the crowd lost its time.
@@ -158,6 +159,7 @@ fn Crowd.places(self, thread: Int) -> List<Place> {
     :opens | :listings | :renames | :moves_out | :moves_in | :swaps => [:directory("/live")]
     :reopens => [:directory("/live"), :file("/live/all")]
     :appends | :reads => [:file("/live/all")]
+    :empty_rotations => [:file("/live/t{thread}")]
     :appends_seatless => [:file("/spare/{16 * thread}")]
     :allocations | :small_allocations | :small_files => [:group(0)]
   }
@@ -186,6 +188,10 @@ fn Crowd.work(self, edit session: Session, thread: Int) {
     :reads => {
       file = session.open("/live/all")
       for _ in 0..@calls { _ = session.read(file) }
+    }
+    :empty_rotations => {
+      feed = session.open_feed(live, "/z{thread}", 1)
+      for _ in 0..@calls { session.rotate_feed(feed) }
     }
     :small_files => for _ in 0..@calls {
       file = session.create(own)

@@ -200,17 +200,22 @@ fn Session.start_read(self, file: File, at: Size, most: Size) -> Reading {
   reading
 }
 
-// There's no session to charge, but it signs in for the sake of the threads that it holds up.
 pub fn File.size(self) -> Size uses Volume, Clock {
+  ask_contents(@id, stripe => Volume.file_size(stripe, @id))
+}
+
+// Asks the stripe that has a file's contents. There's no session to charge, but it signs in for the
+// sake of the threads that it holds up.
+fn ask_contents<T>(file: Id, ask: fn(Size) -> T?) -> T {
   var timer = Timer.start()
-  size = visit_contents(@id, @id.stripe, stripe => {
+  answer = visit_contents(file, file.stripe, stripe => {
     timer.enter(stripe)
-    Volume.file_size(stripe, @id)
+    ask(stripe)
   })
 
   timer.leave()
   for span in timer.spans { _ = Volume.sign_in(span.stripe, span, none) }
-  size
+  answer
 }
 
 fn Tail.new(offset: Size, blocks: Blocks, capacity: Size, first_bytes: [u8]) -> Tail {

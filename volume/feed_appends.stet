@@ -113,7 +113,7 @@ fn Session.feed_slowly(edit self, feed: Feed, live: LiveFile, record: [u8]) -> S
         return @append_and_unlock(Held { id, mode: :exclusive }, ending, record)
       :refused => return none
       :needs_seat => {
-        file = try open_entry(live.entry(), feed.path)
+        file = try @open_timed(live.entry(), feed.path)
         @find_seat(file.id)
       }
       :busy if @device.latency > 0s => break
@@ -121,7 +121,7 @@ fn Session.feed_slowly(edit self, feed: Feed, live: LiveFile, record: [u8]) -> S
     }
   }
 
-  file = try open_entry(live.entry(), feed.path)
+  file = try @open_timed(live.entry(), feed.path)
   @append_under_lock(file, record, :feed(feed.quota(live))) catch :sealed { return none }
 }
 

@@ -30,7 +30,11 @@ pub fn Session.rotate_feed(edit self, feed: Feed) -> ignorable Size? fails Probl
 
 // Keeps other threads from rotating a feed.
 fn Session.lock_feed(self, feed: Feed) -> Held {
-  feed.try_lock() else @wait_for_lock(feed.node.id, :exclusive, :file(feed.path))
+  var timer = Timer.start()
+  timer.enter(feed.node.id.stripe, weight: 2)
+  held = feed.try_lock()
+  @sign_in(timer, _ => :file(feed.path))
+  take held else @wait_for_lock(feed.node.id, :exclusive, :file(feed.path))
 }
 
 fn Feed.try_lock(self) -> Held? {
@@ -55,7 +59,7 @@ fn Session.rotate_live(edit self, feed: Feed, live: LiveFile, record: [u8]) -> L
         or any Session.append(_, file, added) returned _ { file.id == next.id and added == record })
   }
 
-  file = feed.open_held(live)
+  file = @open_held_entry(live.entry(), feed.path)
   (_held, ending) = @lock_file(file)
   if ending.size == 0 { return none }
 

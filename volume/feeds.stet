@@ -64,7 +64,7 @@ pub fn Session.open_feed(edit self, path: Str, archive: Str, limit: Size) -> Fee
 
   // Nothing fails from here on.
   file = match move.source.entry {
-    some(entry) => open_held_entry(entry, path)
+    some(entry) => @open_held_entry(entry, path)
     none => @create_in(parent, name, path)
   }
 
@@ -98,7 +98,7 @@ fn Session.lock_opening(self, names: [Str], archive: [Str], path: Str) -> (Move,
 
     move = take found else panic("a move onto itself wasn't refused")
     entry = move.source.entry else return (move, none)
-    file = open_held_entry(entry, path)
+    file = @open_held_entry(entry, path)
     if role_of(file.id).refusal() is some(problem) { fail problem }
     if locked?.file.id == file.id { return (move, locked) }
     locked = none
@@ -128,9 +128,6 @@ fn highest_number(archive: Id, name: Str) -> Size {
   Volume.keep_count(archive.stripe, archive, numbers)
   highest
 }
-
-// The caller keeps the feed from rotating, so the file can't go away first.
-fn Feed.open_held(self, live: LiveFile) -> File { open_held_entry(live.entry(), @path) }
 
 fn LiveFile.entry(self) -> Entry { Entry { kind: :file, id: @id } }
 

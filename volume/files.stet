@@ -67,7 +67,7 @@ pub fn Session.open(self, path: Str) -> File fails Problem uses Volume, tasks, C
   names = parse(path)
   if names.is_empty() { fail :is_a_directory }
   parent = @walk_to_parent(names, :shared)
-  open_held_entry(parent.entry else fail :not_found, path)
+  @open_held_entry(parent.entry else fail :not_found, path)
 }
 
 // Opens a file, and creates it first if there's none. Threads that do this at once get the same
@@ -86,7 +86,7 @@ pub fn Session.open_or_create(edit self, path: Str) -> File fails Problem
   name = names.last() else fail :is_a_directory
   parent = @walk_to_parent(names, :exclusive)
   match parent.entry {
-    some(entry) => open_held_entry(entry, path)
+    some(entry) => @open_held_entry(entry, path)
     none => @create_in(parent.held.id, name, path)
   }
 }
@@ -139,9 +139,18 @@ fn open_entry(entry: Entry, take path: Text) -> File? {
   if Volume.try_open(entry.id.stripe, entry.id) { File { id: entry.id, path } } else { none }
 }
 
-// The caller holds the lock of the entry's directory, so the file can't go away first.
-fn open_held_entry(entry: Entry, path: Str) -> File {
-  open_entry(entry, path) else panic("a file was freed while it had a name")
+// The same, for a call that has no timer of its own.
+fn Session.open_timed(self, entry: Entry, path: Str) -> File? {
+  var timer = Timer.start()
+  timer.enter(entry.id.stripe, weight: 2)
+  file = open_entry(entry, path)
+  @sign_in(timer, _ => :file(path))
+  file
+}
+
+// The caller holds the lock of the entry's directory or its feed, so the file can't go away first.
+fn Session.open_held_entry(self, entry: Entry, path: Str) -> File {
+  @open_timed(entry, path) else panic("a file was freed while it had a name")
 }
 
 // A cleanup that's interrupted runs again. That's safe here, since the reference is only given up

@@ -24,7 +24,7 @@ data Quota { term: Term, limit: Size }
 unique type OwedChange { file: Id, change: RoleChange } cleanup change_role(file, change)
 
 // Whether a feed has archived the file. If so, its bytes will never change.
-pub fn File.is_sealed(self) -> Bool uses Volume { role_of(@id) is :sealed }
+pub fn File.is_sealed(self) -> Bool uses Volume, Clock { role_of(@id) is :sealed }
 
 // Why an ordinary append or a new feed can't have a file, if it can't.
 table Role.refusal(self) -> Problem? {
@@ -57,9 +57,7 @@ fn Entry.refuse_if_live(self) {
   if @may_be_live and role_of(@id) is :live(_) { fail Problem.in_use }
 }
 
-fn role_of(file: Id) -> Role {
-  visit_contents(file, file.stripe, stripe => Volume.role_of(stripe, file))
-}
+fn role_of(file: Id) -> Role { ask_contents(file, stripe => Volume.role_of(stripe, file)) }
 
 // It first asks where the contents are, so that as a cleanup it needs only one changing step.
 fn change_role(file: Id, change: RoleChange) {
