@@ -200,10 +200,11 @@ such a row if it was seen at a latch together with another, so a slow or a lone 
   10,000 meetings of 100 ns. So 50,000 of those go unseen less than once in a hundred times, if
   they're spread out. A crowd that's over within 7.8 ms can go unseen however thick it is, which is
   up to about 100,000 meetings. A session may also miss a window by up to 256 calls.
-- **What isn't timed.** `close`, `size` and `is_sealed` have no session to charge. So an open is
-  counted twice to stand for its close, and the other two only show in the rows of those that they
-  hold up, as does a check of whether a file is live. The steps that make or free a file, or that
-  follow the taking of a lock, aren't timed either.
+- **What isn't timed.** `close`, `size`, `is_sealed` and `usage` have no session to charge. So an
+  open is counted twice to stand for its close, and the others only show in the rows of those that
+  they hold up, as does a check of whether a file is live. A writer gets most of the time that it
+  loses to `is_sealed`, and a tenth or less of what it loses to `usage`. The steps that make or free
+  a file, or that follow the taking of a lock, aren't timed either.
 - **Neighbors.** Separate directories can share a latch, and so can a file that's being appended to
   and one that's being opened or read. Each thread's row then has the place that it asked for.
   Sessions in one lane meet at `directory /`. The runtime has 256 latches, so on a device with more

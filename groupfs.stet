@@ -103,10 +103,14 @@ pub fn format(device: Device = Device {}) -> List<Stripe> uses tasks {
 }
 
 // Counts what the volume holds, including the root. It's exact if no other call is in progress.
-pub fn usage() -> Usage uses Volume {
+pub fn usage() -> Usage uses Volume, Clock {
   device = Volume.device_shape(root_stripe)
-  var total = Usage { free_blocks: List.filled(device.groups, 0) }
-  for stripe in 0..device.stripe_count() { Volume.add_usage(stripe, edit total) }
+  var total = Usage { free_blocks: List.filled(device.groups, 0) }, timer = Timer.start()
+  for stripe in 0..device.stripe_count() {
+    timer.enter(stripe)
+    Volume.add_usage(stripe, edit total)
+    timer.sign_in_unnamed()
+  }
 
   total
 }

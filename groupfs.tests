@@ -63,6 +63,7 @@ fn steps_at(stripe: Size) -> Size {
     + Volume.try_lock_live(stripe).calls.size
     + Volume.try_lock(stripe).calls.size
     + Volume.live_file(stripe).calls.size
+    + Volume.add_usage(stripe).calls.size
 }
 
 shared port Fuse = Countdown { burn }

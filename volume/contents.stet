@@ -204,8 +204,7 @@ pub fn File.size(self) -> Size uses Volume, Clock {
   ask_contents(@id, stripe => Volume.file_size(stripe, @id))
 }
 
-// Asks the stripe that has a file's contents. There's no session to charge, but it signs in for the
-// sake of the threads that it holds up.
+// Asks the stripe that has a file's contents, in steps that are timed.
 fn ask_contents<T>(file: Id, ask: fn(Size) -> T?) -> T {
   var timer = Timer.start()
   answer = visit_contents(file, file.stripe, stripe => {
@@ -213,8 +212,7 @@ fn ask_contents<T>(file: Id, ask: fn(Size) -> T?) -> T {
     ask(stripe)
   })
 
-  timer.leave()
-  for span in timer.spans { _ = Volume.sign_in(span.stripe, span, none) }
+  timer.sign_in_unnamed()
   answer
 }
 

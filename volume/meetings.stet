@@ -122,6 +122,13 @@ inline fn Session.sign_in(self, take timer: Timer, place_of: fn(Size) -> Place) 
   }
 }
 
+// The same, where there's no session to charge. It's for the sake of the threads that were held up.
+inline fn Timer.sign_in_unnamed(edit self) {
+  @leave()
+  for span in @spans { _ = Volume.sign_in(span.stripe, span, none) }
+  @spans.clear()
+}
+
 fn Span.sample(self, lost_ticks: Int, is_meeting: Bool) -> report.Sample {
   tick = tick_micros * 1us
   weight = @weight * windows_per_round

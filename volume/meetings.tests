@@ -165,6 +165,7 @@ type Poll =
   | open_feed
   | append_to_feed
   | rotate_feed
+  | usage
 
 fn Session.poll(edit self, poll: Poll, path: Str, file: File, feed: Feed) {
   match poll {
@@ -182,6 +183,7 @@ fn Session.poll(edit self, poll: Poll, path: Str, file: File, feed: Feed) {
     :open_feed => @open_feed(path, "/", 1).close()
     :append_to_feed => @append_to_feed(feed, "")
     :rotate_feed => @rotate_feed(feed)
+    :usage => _ = usage()
   }
 }
 
