@@ -1,4 +1,5 @@
 import cores
+import random
 
 const roomy = Device { groups: 2, blocks_per_group: 400, block_size: 4 }
 
@@ -151,15 +152,13 @@ test "a file stays where it is from when a thread finds it locked until that thr
   expect move_contents(file.id, first_file_stripe, first_file_stripe + 1)
 }
 
-type Sizes = List<u8> where it.size <= 30
-
 fn steps_away_from(seat: Size) -> Size {
   List.filled_by(first_group_stripe, stripe => steps_at(stripe)).sum() - steps_at(seat)
 }
 
-test "once a file has its seat, an append only goes there and to a group, whatever its size" (
-  sizes: Sizes,
-) {
+test "once a file has its seat, an append only goes there and to a group, whatever its size" {
+  var rng = random.new(each(1, 2, 3))
+  sizes = List.filled_by(200, _ => rng.below(1 << rng.below(12)))
   with Volume =
       format(Device { blocks_per_group: 1 << 16, block_size: 16, latency: each(0s, 1ms) }) {
     paths = neighbors(2)
@@ -172,7 +171,7 @@ test "once a file has its seat, an append only goes there and to a group, whatev
     steps_before = steps_away_from(seat)
     for size in sizes { session.add_to(file, feed, size) }
     expect steps_away_from(seat) == steps_before
-    expect seat != file.id.stripe and file.size() == 1 + sizes.sum(size => Int(size))
+    expect seat != file.id.stripe and file.size() == 1 + sizes.sum()
   }
 }
 
