@@ -98,11 +98,15 @@ fn Session.feed_slowly(edit self, feed: Feed, live: LiveFile, record: [u8]) -> S
     target.id == live.id and added == record and writer == :feed(feed.quota(live))
   }
 
-  claim before Session.append_and_unlock(_, held, _, added) {
+  claim before Session.append_and_unlock(_, held, ending, added) {
     not has_appended()
       and added == record
-      and (Session.append_under_lock called
-        or any Volume.try_lock_live returned :locked(id, _) { id == held.id })
+      and ((any Volume.try_lock_live returned :locked(id, found) {
+        id == held.id and found == ending
+      })
+        or any Session.lock_file(_, file) returned (locked, found) {
+          file.id == live.id and locked.id == held.id and found == ending
+        })
   }
 
   for _ in 0..quick_tries {

@@ -48,6 +48,29 @@ pub fn Session.open_feed(edit self, path: Str, archive: Str, limit: Size) -> Fee
     uses Volume, tasks, Clock {
   require limit > 0
 
+  // An opening that fails has created nothing, changed no role, and taken no stem.
+  claim if fails {
+    Session.new_file never called
+      and Volume.link never called
+      and Volume.change_role never called
+      and Volume.try_take_stem never returned some(_)
+  }
+
+  // One that succeeds has taken its stem. Its file is live under the number that was worked out
+  // from the archive's highest, and from what the file's lock showed.
+  claim if succeeds { Volume.try_take_stem returned some(_) }
+  claim if succeeds {
+    change_role.calls.size == 1 and any change_role(_, change) returned _ {
+      change is :go_live(term) and any first_number(kept, size, highest) returned some(number) {
+        number == term.number
+          and (highest_number returned highest)
+          and any Session.lock_opening returned (_, found) {
+            kept == found?.ending.role.number() and size == (found?.ending.size else 0)
+          }
+      }
+    }
+  }
+
   archive_names = parse(archive)
   visit = @walk(archive_names, archive_names.size, :shared)
   _ = take visit  // That was only so that the archive's problems come first.
@@ -63,8 +86,8 @@ pub fn Session.open_feed(edit self, path: Str, archive: Str, limit: Size) -> Fee
   taken = FeedStem { ticket: Volume.try_take_stem(root_stripe, stem) else fail :in_use }
 
   // Nothing fails from here on.
-  file = match move.source.entry {
-    some(entry) => @open_held_entry(entry, path)
+  file = match found {
+    some(locked) => @open_held_entry(locked.file.entry(), path)
     none => @create_in(parent, name, path)
   }
 
@@ -115,6 +138,14 @@ fn Session.lock_opening(self, names: [Str], archive: [Str], path: Str) -> (Move,
 // The number that a feed starts with, on a file of `size` bytes that has `kept` one from an earlier
 // feed. Returns none if the archive has caught up with that, and the file has bytes to lose.
 fn first_number(kept: Size?, size: Size, highest: Size) -> Size? {
+  // No number comes again, and bytes that were given one never end up under another.
+  claim if result is some(number) { number > highest and number >= (kept else 0) }
+  claim if result is some(number) and kept is some(given) and size > 0 { number == given }
+
+  // It's only refused for the sake of such bytes, and skips no more numbers than it has to.
+  claim (result is none) == (size > 0 and kept is some(given) and given <= highest)
+  claim if result is some(number) { number == kept or number == highest + 1 }
+
   number = kept else return highest + 1
   if number > highest { number } else if size == 0 { highest + 1 } else { none }
 }
@@ -158,6 +189,9 @@ internal fn Stripe.keep_count(edit self, _stripe: Int, archive: Id, take numbers
 internal fn Stripe.is_stem_taken(self, _stripe: Int, stem: Str) -> Bool { @stems.has(stem) }
 
 internal fn Stripe.try_take_stem(edit self, _stripe: Int, stem: Str) -> Size? {
+  claim (result is none) == (old @stems).has(stem)
+  claim @stems.has(stem)
+
   @stems.try_take(stem)
 }
 

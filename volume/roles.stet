@@ -72,6 +72,10 @@ fn Role.after(self, change: RoleChange) -> Role {
   // A sealed file stays so, and only a live one is ever sealed.
   claim (result is :sealed) == (self is :sealed or (self is :live(_) and change is :seal))
 
+  // Only a new feed or a seal changes a file's number.
+  claim if change is :leave_feed(_) { result.number() == @number() }
+  claim if self is :ordinary(_) and change is :go_live(term) { result == :live(term) }
+
   match (self, change) {
     (:ordinary(_), :go_live(term)) => :live(term)
     (:live(term), :leave_feed(ended)) if term == ended => :ordinary(term.number)
