@@ -86,6 +86,7 @@ inline fn Session.feed_quickly(edit self, feed: Feed, live: LiveFile, record: [u
 // feed's own handle keeps it open.
 fn Session.feed_slowly(edit self, feed: Feed, live: LiveFile, record: [u8]) -> Size? {
   claim (succeeds and result is not none) == has_appended()
+  claim Volume.try_append never called
   claim before Session.feed_quickly(_, _, target, added) {
     not has_appended() and target == live and added == record
   }

@@ -75,6 +75,26 @@ test "opening a feed waits its turn among the appends to its file, and refuses t
   }
 }
 
+test "an opening holds no directory while it waits for its file, and then looks at the path again" {
+  sim.set_max_delay(0ms)
+  with Volume = format(Device { latency: 1s }) {
+    var first = desk()
+    file = first.create("/live/fx")
+    cores.each(3, thread => {
+      var session = Session.new()
+      _ = tasks.sleep(100ms * thread)
+      match thread {
+        0 => session.append(file, "ab")
+        1 => expect session.feed(session.usual_feed(), "c") == (8, 0)
+        else =>
+          tasks.limit_waits(1ms, () => session.rotate("/live/fx", "/archive/fx.000007").close())
+      }
+    })
+
+    expect first.append(file, "d") == 2 and first.text_of("/live/fx") == "c"
+  }
+}
+
 test "wherever a thread is stopped as it opens, rotates or closes a feed, the feed is closed" {
   sim.allow_panics(100)
   path = each("/live/old", "/live/new")

@@ -26,6 +26,7 @@ internal fn call_on_paths(
   claim before Session.lock_directory(_, _, _, names, depth) { is_next_in_order(names, depth) }
   claim Session.lock_file never called and Session.lock_group never called
   claim Volume.try_lock_with_room never called
+  claim Volume.try_lock_file never called and Volume.try_lock_live never called
 
   // A directory only loses its name once every lane has forgotten it.
   claim before Volume.unlink(stripe, directory, name) {
@@ -155,6 +156,8 @@ internal fn append_to(edit session: Session, file: File, bytes: [u8]) {
 
   // There's no other way to take a lock, or to wait for anything but the device.
   claim never uses Volume.try_lock except [Session.lock_file, Session.lock_group]
+  claim never uses Volume.try_lock_file except [Session.lock_file]
+  claim Volume.try_lock_live never called
   claim never uses tasks except [
     Session.wait_for_lock,
     Session.wait_until_free,
@@ -166,6 +169,7 @@ internal fn append_to(edit session: Session, file: File, bytes: [u8]) {
   // none.
   claim succeeds == has_appended()
   claim Volume.try_feed never called
+  claim never uses Session.append_and_unlock except [Session.append_under_lock]
   claim before Volume.try_append(_, id, _, added) {
     not has_appended() and id == file.id and added == bytes
   }
