@@ -60,12 +60,17 @@ pub fn Session.open_feed(edit self, path: Str, archive: Str, limit: Size) -> Fee
   // from the archive's highest, and from what the file's lock showed.
   claim if succeeds { Volume.try_take_stem returned some(_) }
   claim if succeeds {
-    change_role.calls.size == 1 and any change_role(_, change) returned _ {
+    change_role.calls.size == 1 and any change_role(id, change) returned _ {
       change is :go_live(term) and any first_number(kept, size, highest) returned some(number) {
         number == term.number
           and (highest_number returned highest)
           and any Session.lock_opening returned (_, found) {
-            kept == found?.ending.role.number() and size == (found?.ending.size else 0)
+            match found {
+              some(locked) => id == locked.file.id
+                and size == locked.ending.size
+                and if locked.ending.role is :ordinary(given) { kept == given }
+              none => kept is none
+            }
           }
       }
     }
@@ -79,7 +84,7 @@ pub fn Session.open_feed(edit self, path: Str, archive: Str, limit: Size) -> Fee
   (parent, name) = (move.source.parent, names[names.size - 1])
   highest = highest_number(move.target.parent, name)
   stem = paths.text(archive_names + [name])
-  number = first_number(found?.ending.role.number(), found?.ending.size else 0, highest) else {
+  number = first_number(found?.ending.role.kept_number(), found?.ending.size else 0, highest) else {
     fail if Volume.is_stem_taken(root_stripe, stem) { Problem.in_use } else { Problem.exists }
   }
 

@@ -151,6 +151,7 @@ fn Session.open_timed(self, entry: Entry, path: Str) -> File? {
 // The caller holds the lock of the entry's directory or its feed, so the file can't go away first.
 fn Session.open_held_entry(self, entry: Entry, path: Str) -> File {
   claim fails == (entry.kind is :directory)
+  claim if succeeds { result.id == entry.id }
 
   @open_timed(entry, path) else panic("a file was freed while it had a name")
 }

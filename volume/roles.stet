@@ -33,10 +33,8 @@ table Role.refusal(self) -> Problem? {
   :sealed      => :sealed
 }
 
-table Role.number(self) -> Size? {
-  :ordinary(kept) => kept
-  :live(term)     => term.number
-  :sealed         => none
+fn Role.kept_number(self) -> Size? {
+  if self is :ordinary(kept) { kept } else { none }
 }
 
 // Why a record can't be added to a file of `size` bytes, if it can't. To a feed, one that's full or
@@ -72,8 +70,11 @@ fn Role.after(self, change: RoleChange) -> Role {
   // A sealed file stays so, and only a live one is ever sealed.
   claim (result is :sealed) == (self is :sealed or (self is :live(_) and change is :seal))
 
-  // Only a new feed or a seal changes a file's number.
-  claim if change is :leave_feed(_) { result.number() == @number() }
+  // A file keeps its number when its own feed closes, and no other's close changes it.
+  claim if change is :leave_feed(ended) {
+    result == if self == :live(ended) { :ordinary(ended.number) } else { self }
+  }
+
   claim if self is :ordinary(_) and change is :go_live(term) { result == :live(term) }
 
   match (self, change) {
