@@ -67,13 +67,15 @@ None.
 - A feed's limit of 0 is the caller's bug, and panics.
 - Any name in the archive counts toward a feed's first number, even a directory's. After
   999,999,999,999 the numbers go on with 13 digits, which a later feed doesn't count.
+- An empty record's position has its live file's number. If that file is still empty when a feed is
+  next opened on it, it may move on to a higher one.
 - A feed's archive may be its live file's own directory.
 - Opening a feed waits its turn among the ordinary appends to its file. Those ahead of it land, and
   count toward whether the file is empty.
-- The first opening on an archive has it to itself while it reads the names there. From then on, that
-  directory keeps the number of each archived name in memory.
-- A call on a feed has the last live file that it knew of open for a moment. If that one has just
-  been removed, its blocks are free once the call returns.
+- The first opening on an archive has it to itself while it reads the names there. From then on,
+  that directory keeps the number of each archived name in memory.
+- A call on a feed may have the last live file that it knew of open for a moment. If that one has
+  just been removed, its blocks are free once the call returns.
 - If a feed's rotation has several problems, the ways to its two paths are reported first, as for a
   move, then `not_found` for the live name, then `exists`, and then `no_space`.
 - A rotating append takes its record's blocks before the files move. If a path changes or a cancel

@@ -172,9 +172,10 @@ thread finds either name missing. Their numbers go on from where they were.
 - **Opening a feed** holds both directories and the file, and makes every check before it changes
   anything. If the file is busy, it lets go of the directories while it waits. Only the first
   opening on an archive reads its names, since the directory then keeps their numbers in order.
-- **A feed's append** is an append to its live file, under the feed's own handle. To rotate, it locks the feed and then that file,
-  and writes the record in a new file that has no name yet. Only then does it lock both directories,
-  to move one file, seal it and name the other. So no directory is held for the device's latency.
+- **A feed's append** is an append to its live file, under the feed's own handle. To rotate, it
+  locks the feed and then that file, and writes the record in a new file that has no name yet. Only
+  then does it lock both directories, to move one file, seal it and name the other. So no directory
+  is held for the device's latency.
 
 Below those locks, each step holds a short latch of the runtime's.
 
@@ -203,7 +204,7 @@ such a row if it was seen at a latch together with another, so a slow or a lone 
 - **What isn't timed.** `close`, `size`, `is_sealed` and `usage` have no session to charge. So an
   open is counted twice to stand for its close, and the others only show in the rows of those that
   they hold up, as does a check of whether a file is live. A writer gets most of the time that it
-  loses to `is_sealed`, and a tenth or less of what it loses to `usage`. The steps that make or free
+  loses to `is_sealed`, and about a tenth of what it loses to `usage`. The steps that make or free
   a file, or that follow the taking of a lock, aren't timed either.
 - **Neighbors.** Separate directories can share a latch, and so can a file that's being appended to
   and one that's being opened or read. Each thread's row then has the place that it asked for.
@@ -223,6 +224,7 @@ on 16 groups of 32 MiB. These are medians on four cores, with those from before 
 
 Those differences are within the noise of 8 to 24 runs each. Four threads with a feed each append a
 million records of 64 bytes apiece in about 125 ms, and take 145 ms if they rotate files by hand.
+Reopening 8,000 feeds on one archive takes 20 ms, where archiving its 800,000 files takes 2.7 s.
 
 Most of the time goes to each append's one latch, and to cache lines that the reader has had. So one
 thread's time varies by a third, with which cores it and the reader get. Most of the memory is the
@@ -328,7 +330,13 @@ that takes a single step.
 - Unless it rotates, an append to a feed locks no directory, and only adds to a file that it found
   live under that number. It never takes a file past the limit, unless the file was empty.
 - An ordinary append only adds to a file that it found neither live nor sealed. Both kinds of append
-  check in the step that adds the bytes, or after they've taken the file's lock.
+  check in the step that adds the bytes, or once they have the file's lock.
+- The step that takes a file out of its feed leaves it its number. An opening that succeeds gives
+  its file a number above the archive's highest, and never below the file's own. If the file has
+  bytes and a number, it's that number. Finding the archive's highest is only tested.
+- An opening that fails has created no file, changed no role and taken no feed's name. One that
+  succeeds has taken a name that was free. That this is the feed's own name and archive path, and
+  that it stays taken just until the feed closes, is only tested.
 - A rotation only moves the live file once the next file has the record, and never fails after that.
   If it returns, it has sealed the old file, and made the next one live under the next number. The
   names that it checks and gives the two files, and that the old one stays locked until it's sealed,
@@ -365,21 +373,26 @@ Besides the gaps that are named above:
 - That appends to separate files overlap, that one gets through if the idle groups have room for it,
   and which group a session is steered to.
 - That each of up to 64 open files finds a seat, that a session only waives one while it pauses
-  between moves, and that a file is found again after it has moved.
+  between moves, that a file is found again after it has moved, and that appends to it then stay
+  away from its home.
 - That a trip's steps add up to one whole move, and that others go on wherever its thread stalls.
   That contents which were sent off are taken in is proved for calls that return, and
   volume/trips.tests stops a thread after each step.
 - That a feed's claims add up, across threads, to no deadlocks, each record at its offset, and
-  archived files that are sealed when they're found and never change. Also a feed's first number,
-  and that it doesn't rotate early. tests/feeds.tests has a model and races, other tests stop a
-  thread between the steps of a feed's calls, and test/feeds.stet uses real threads and limits.
+  archived files that are sealed when they're found and never change. Also that a record keeps its
+  number through any reopenings, that one of several threads gets a feed's name, and that a feed
+  doesn't rotate early. tests/feeds.tests has a model and races, other tests stop a thread between
+  the steps of a feed's calls, and test/feeds.stet uses real threads and limits.
+- That an archive's numbers stay right as its names change, and that it's only read once.
+  test/restarts.stet reopens 8,000 feeds on one.
 - That no other thread finds a swap half done, that a stopped one is whole or absent, and which
   swaps are refused. See volume/swaps.tests, the model and races in tests/, and test/swaps.stet.
 - That a program outside the project can add the package with just its two grants and no trust, and
   that the examples above run as shown. test/new_program.stet does that, and runs importer/ there.
 - That a call which keeps being overtaken gets its turn, and the report's places and times.
 - Which steps are timed, how close the estimates are, and that a lone thread has no row.
-  test/waits.stet times real threads for those, and for appends at full speed.
+  test/waits.stet and test/neighbors.stet time real threads for those, and for appends at full
+  speed.
 
 ## What's checked at run time
 
