@@ -10,75 +10,67 @@ None.
 4. With up to 64 files open, appends to separate files don't wait for each other, while each thread
    has a group with room. It doesn't matter who made the files, or what was open before. A feed
    counts as one open file.
-5. An append lands whole and once, or not at all, and never changes another file's bytes.
+5. An append lands whole and once, or not at all, and never changes another file's bytes. A record
+   that a feed accepts lands at the number and offset returned, however often the feed is closed and
+   reopened.
 6. No space is lost: a file's blocks are free again once it's removed and closed.
-7. Each time that a thread has to wait for a lock, the report counts it, once.
-8. When threads lose time to each other, the report says where. A thread that met nobody has no row.
-9. A program that follows README.md can use the package, granting only tasks and the clock, and
-   without trusting it. So the package can't use `atomic`, or anything else that needs trust.
-10. Wherever a thread is stopped, no file loses a byte, no space is lost, and the other threads
-    go on.
-11. Each record that a feed accepts lands whole and once, at the number and offset returned,
-    however often the feed is closed and reopened.
-12. A file that a feed archives is sealed before anyone can find it there. It stays sealed, and its
+7. When threads lose time to each other, the report says where. It counts each wait for a lock once,
+   even if the thread is stopped during it. A thread that met nobody has no row.
+8. Wherever a panic or a limit stops a thread, no file loses a byte, no space is lost, and the other
+   threads go on. A move, a swap or a rotation that it was making is whole or absent.
+9. A swap is one step. No other thread finds either name missing because of it, or finds only one
+   half of it done, and one that fails changes nothing.
+10. A file that a feed archives is sealed before anyone can find it there. It stays sealed, and its
     bytes never change.
-13. A call on a feed that fails rotates nothing, seals nothing and uses no number. An opening that
+11. A call on a feed that fails rotates nothing, seals nothing and uses no number. An opening that
     fails changes nothing.
-14. A swap is one step: no other thread finds either name missing because of it, or finds only one
-    half of it done.
-15. A swap that fails changes nothing. If its thread is stopped, it's whole or absent.
-16. No two open feeds have the same last name and archive path. When several threads compete to
+12. No two open feeds have the same last name and archive path. When several threads compete to
     open them, exactly one succeeds.
+13. A program that follows README.md can use the package, granting only tasks and the clock, and
+    without trusting it. So the package can't use `atomic`, or anything else that needs trust.
 
 ## Other rules that a user would notice
-- Nothing has to survive a restart.
-- A call that has passed a directory goes on inside it, even if that directory is then moved.
-- Handing on a lane's own locks counts as handing locks from parent to child.
-- Using a session, a file or a feed with another volume is the caller's bug, and may end the program.
+
+Names and moves:
 - Names are compared byte by byte, and have no limit on their length. Extra slashes in a path are
   ignored, even after a file's name.
+- A call that has passed a directory goes on inside it, even if that directory is then moved.
 - An open file follows its contents through a rename, a swap or a rotation. One that's removed or
   replaced stays usable, and keeps its blocks, until its last handle is closed.
 - A rename replaces a file with a file, or an empty directory with a directory. A rotation never
   replaces anything.
 - If a move has several problems, a bad path or the root is reported first, then the way to its
-  source, then the way to its target, and then the two names themselves. A swap's source is its
-  first path.
-- Swapping a directory with something inside it fails with `into_itself`, in either order, if
-  there's no other problem.
-- Files only grow. An append fails with `no_space` only if the whole device lacks the blocks.
-- An append may take its blocks from several groups, which it holds together. If the idle ones are
-  short, it waits for each group in turn and may hold up others, so that `no_space` stays exact.
+  source, then the way to its target, and then the two names themselves. For a feed's rotation,
+  those are `not_found` for the live name, then `exists`, and then `no_space`.
+
+Appends and the device:
+- Files only grow. An append fails with `no_space` only if the whole device lacks the blocks. To be
+  sure of that, it may hold several groups at once, and hold up others.
+- Sessions start in the groups in turn, and stay in the last one that they were steered to.
+- The device's latency is paid once for each read and each append, and once more when an append
+  takes blocks. Changing a directory and freeing blocks take no device time.
 - If another open file has the seat at a file's own latch, an append moves the file to a free one,
   provided that it isn't locked. A session moves at most one file in 8 calls, and after finding
   no seat free it looks again in 4,096. Until then the two files share the latch.
 - A file that's opened during its last close may still lose its seat. Its next append finds another.
-- Sessions start in the groups in turn, and stay in the last one that they were steered to.
-- The device's latency is paid once for each read and each append, and once more when an append
-  takes blocks. Changing a directory and freeing blocks take no device time.
+
+Waits:
 - A cancel only ends a wait for a lock. A call that has its locks finishes, and skips what's left
   of the device's latency.
-- If a panic or a limit stops a thread, a move or a rotation is made whole or not at all, and a wait
-  that the thread was in still counts in the report.
 - A call that finds a lock busy may be overtaken up to eight times before it keeps its place in
   line. Each of those waits counts in the report.
 - The report has a row for each thread's name and place, and another if there's an estimate. It
   grows until it's taken.
-- A feed's limit of 0 is the caller's bug, and panics.
+
+Feeds:
+- A feed's archive may be its live file's own directory.
 - Any name in the archive counts toward a feed's first number, even a directory's. After
   999,999,999,999 the numbers go on with 13 digits, which a later feed doesn't count.
 - An empty record's position has its live file's number. If that file is still empty when a feed is
   next opened on it, it may move on to a higher one.
-- A feed's archive may be its live file's own directory.
 - Opening a feed waits its turn among the ordinary appends to its file. Those ahead of it land, and
   count toward whether the file is empty.
-- The first opening on an archive has it to itself while it reads the names there. From then on,
-  that directory keeps the number of each archived name in memory.
 - A call on a feed may have the last live file that it knew of open for a moment. If that one has
   just been removed, its blocks are free once the call returns.
-- If a feed's rotation has several problems, the ways to its two paths are reported first, as for a
-  move, then `not_found` for the live name, then `exists`, and then `no_space`.
 - A rotating append takes its record's blocks before the files move. If a path changes or a cancel
   comes just then, it fails and gives them back, and another append may have found them in use.
-- Renaming a live file onto its own name does nothing and succeeds, as for any file.
-- The benchmark's quiet feed gets one record in 50.

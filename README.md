@@ -127,7 +127,8 @@ fx.000003: 560 bytes, sealed: true
 - **A sealed file** can be read, moved and removed. Appending to it, or opening a feed on it, fails
   with `sealed`.
 - **The live file** can be opened and read by anyone. Other calls that would append to, move, swap,
-  replace or remove it, or open a feed on it, fail with `in_use` until the feed is closed.
+  replace or remove it, or open a feed on it, fail with `in_use` until the feed is closed. Renaming
+  it onto its own name does nothing and succeeds.
 
 Waits for a feed show in the report as waits for the file at its live path.
 
