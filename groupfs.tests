@@ -30,6 +30,8 @@ fn build(tree: [Str]) -> Session {
 
 fn desk() -> Session { build(["/live/", "/archive/"]) }
 
+fn Session.usual_feed(edit self) -> Feed { @open_feed("/live/fx", "/archive", 4) }
+
 fn Session.feed(edit self, feed: Feed, record: Str) -> (Size, Size) {
   Position { number, offset } = @append_to_feed(feed, record)
   (number, offset)

@@ -1,3 +1,4 @@
+import cores
 import sim
 
 with Volume = format()
@@ -164,4 +165,44 @@ test "under any limit on memory, a feed rotates whole or not at all, however lon
   }
 
   panic("no limit was high enough")
+}
+
+test "an append that races with its file's archiving is either read whole or refused" {
+  with Volume = format(Device { block_size: 4 }) {
+    var first = desk()
+    file = first.create("/live/fx")
+    first.append(file, "old")
+    record = "x".repeat(9000)
+    outcomes = simulate(only: [], () => cores.map([0, 1], thread => {
+      var session = Session.new()
+      if thread == 0 {
+        return "{session.append(file, record)}" catch problem { problem.name }
+      }
+
+      session.rotate_feed(session.usual_feed())
+      session.text_of("/archive/fx.000001")
+    }))
+
+    (answer, read) = (outcomes[0], outcomes[1])
+    expect if answer == "3" { read == "old" + record } else { read == "old" }
+    expect answer is "3" | "in_use" | "sealed"
+    expect first.text_of("/archive/fx.000001") == read
+  }
+}
+
+// The order that matters most above, which doesn't depend on a simulation's search.
+test "an append that finds its file sealed once it has the lock adds nothing" {
+  with Volume = format(Device { block_size: 4 }) {
+    var first = desk()
+    file = first.create("/live/fx")
+    first.append(file, "old")
+
+    // The append's first step finds an ordinary file, and then the feed overtakes it.
+    var late = Session.new()
+    Volume.try_append.answer_next(:needs_blocks)
+    first.rotate_feed(first.usual_feed())
+    expect late.append(file, "x".repeat(9000)) fails :sealed
+    expect Volume.try_append never returned :refused(_)
+    expect first.text_of("/archive/fx.000001") == "old"
+  }
 }

@@ -95,6 +95,33 @@ test "an opening holds no directory while it waits for its file, and then looks 
   }
 }
 
+test "an opening that has waited for a file that's away from home still lets it come back" {
+  sim.set_max_delay(0ms)
+  with Volume = format(Device { latency: 100ms }) {
+    var first = desk()
+    for n in 0..=16 { first.create("/live/{n}").close() }
+    seated = first.open("/live/0")
+    expect first.open("/live/16").id.stripe == seated.id.stripe
+    first.append(seated, "a")
+    cores.each(2, thread => {
+      var session = Session.new(["second", "third"][thread])
+      if thread == 0 {
+        session.append(session.open("/live/16"), "bb")
+      } else {
+        _ = tasks.sleep(50ms)
+        expect session.feed(session.open_feed("/live/16", "/archive", 4), "c") == (1, 2)
+      }
+    })
+
+    expect first.text_of("/live/16") == "bbc"
+    expect take_wait_report().rows.map(row => (copy row.thread, copy row.place, row.count))
+      == [("third", :file("/live/16"), 1)]
+    seated.close()
+    for n in 0..=16 { first.remove("/live/{n}") }
+    expect usage().free_blocks.sum() == 16_384
+  }
+}
+
 test "wherever a thread is stopped as it opens, rotates or closes a feed, the feed is closed" {
   sim.allow_panics(100)
   path = each("/live/old", "/live/new")
@@ -122,8 +149,6 @@ test "wherever a thread is stopped as it opens, rotates or closes a feed, the fe
 
   panic("it never got to its end")
 }
-
-fn Session.usual_feed(edit self) -> Feed { @open_feed("/live/fx", "/archive", 4) }
 
 test "a reopened feed goes on from its number, whatever has left the archive" {
   var session = build(["/live/", "/archive/", "/next/"]), feed = session.usual_feed()
@@ -193,6 +218,61 @@ test "a name that's in use comes after the file's own problems, and before its n
   feed.close()
   expect session.open_feed("/old/fx", "/archive", 4) fails :exists
   session.usual_feed().close()
+}
+
+test "two feeds with one name meet each other's files if their archives are swapped" {
+  var session = build(["/live/", "/other/", "/archive/", "/next/"])
+  (first, second) = (session.usual_feed(), session.open_feed("/other/fx", "/next", 4))
+  expect session.feed(first, "aaaa") == (1, 0)
+  expect session.feed(first, "bbbb") == (2, 0)
+  expect session.feed(second, "xxxx") == (1, 0)
+  session.swap("/archive", "/next")
+  expect session.feed(second, "y") fails :exists
+  expect session.text_of("/other/fx") == "xxxx"
+  session.remove("/next/fx.000001")
+  expect session.feed(second, "y") == (2, 0)
+  expect session.text_of("/next/fx.000001") == "xxxx"
+}
+
+test "numbers go on with 13 digits, which a new live file doesn't count or replace" {
+  var session = desk()
+  session.create("/archive/fx.999999999999").close()
+  var feed = session.usual_feed()
+  expect session.feed(feed, "aaaa") == (1_000_000_000_000, 0)
+  expect session.feed(feed, "bb") == (1_000_000_000_001, 0)
+  feed.close()
+  feed = session.usual_feed()
+  expect session.feed(feed, "c") == (1_000_000_000_001, 2)
+  feed.close()
+
+  session.remove("/live/fx")
+  feed = session.usual_feed()
+  expect session.feed(feed, "dddd") == (1_000_000_000_000, 0)
+  expect session.feed(feed, "e") fails :exists
+  expect session.text_of("/archive/fx.1000000000000") == "aaaa"
+}
+
+test "a feed shows its arguments as they were given, and its problems print as sentences" {
+  var session = build(["/live/", "/other/", "/archive/"])
+  feed = session.open_feed("//live/fx/", "/archive//", 4)
+  expect feed.path == "//live/fx/" and feed.archive == "/archive//" and feed.limit == 4
+  problem = problem_of(() => session.open_feed("/other/fx", "/archive", 4).close())
+  expect problem.map(found => "{found}")
+    == "an open feed has the file, or the same name and archive"
+  expect "{Problem.sealed}" == "the file was archived by a feed, and can't be appended to"
+}
+
+test "a limit of 0 panics, and leaves nothing behind" {
+  sim.allow_panics(1)
+  var session = desk()
+  limit = session.list("/live").size  // The compiler would refuse a plain 0.
+  expect tasks.isolated(() => {
+    var mistaken = Session.new()
+    mistaken.open_feed("/live/fx", "/archive", limit).close()
+  }) fails tasks.StopReport { reason: :panic, .. }
+
+  expect session.names_in("/live") == []
+  expect session.feed(session.usual_feed(), "a") == (1, 0)
 }
 
 // Tries any one call that gives, moves or takes a name in /a or /z, in the quick or the ordinary
