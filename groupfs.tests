@@ -133,7 +133,7 @@ Stopper is Volume {
     record: [u8],
     wants_seat: Bool,
     quota: Quota,
-  ) -> LockAttempt {
+  ) -> FeedAttempt {
     counted(() => Volume.try_lock_live(at, file, record, wants_seat, quota))
   }
 

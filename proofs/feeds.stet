@@ -13,20 +13,14 @@ spec fn Stripe.has_only_set_role(self, was: Stripe, changed: Int, role: Role) ->
 
 // Whether a record has gone into a feed's live file, or into the next one.
 spec fn has_fed() -> Bool {
-  Session.feed_quickly returned some(_)
-    or Session.feed_slowly returned some(_)
-    or Session.rotate_live returned some(_)
+  Session.feed_file returned :appended(_) or Session.rotate_live returned some(_)
 }
 
 // The same, for one file and offset.
 spec fn has_fed_at(number: Int, offset: Int) -> Bool {
-  (any Session.feed_quickly(_, _, live, _) returned some(at) {
+  (any Session.feed_file(_, _, live, _) returned :appended(at) {
     live.number == number and at == offset
-  })
-    or (any Session.feed_slowly(_, _, live, _) returned some(at) {
-      live.number == number and at == offset
-    })
-    or any Session.rotate_live returned some(next) { next.number == number and offset == 0 }
+  }) or any Session.rotate_live returned some(next) { next.number == number and offset == 0 }
 }
 
 spec fn is_within(limit: Int, offset: Int, record: [u8]) -> Bool {

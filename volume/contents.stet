@@ -71,8 +71,8 @@ pub inline fn Session.append(edit self, file: File, bytes: [u8]) -> ignorable Si
 
 fn Session.append_slowly(edit self, file: File, bytes: [u8]) -> Size {
   // Whichever way it goes, it's for the same bytes, and it adds them once.
-  claim before Session.append_under_lock(_, target, added, writer) {
-    not has_appended() and target.id == file.id and added == bytes and writer is :handle
+  claim before Session.append_under_lock(_, target, added) {
+    not has_appended() and target.id == file.id and added == bytes
   }
 
   if @device.latency > 0s {
@@ -81,7 +81,7 @@ fn Session.append_slowly(edit self, file: File, bytes: [u8]) -> Size {
     role = Volume.role_of(stripe, file.id)
     if (role else role_of(file.id)).refusal() is some(problem) { fail problem }
     if role is none or stripe == file.id.stripe { @find_seat(file.id) }
-    return @append_under_lock(file, bytes, :handle)
+    return @append_under_lock(file, bytes)
   }
 
   for _ in 0..quick_tries {
@@ -98,24 +98,17 @@ fn Session.append_slowly(edit self, file: File, bytes: [u8]) -> Size {
     }
   }
 
-  @append_under_lock(file, bytes, :handle)
+  @append_under_lock(file, bytes)
 }
 
-fn Session.append_under_lock(edit self, file: File, bytes: [u8], writer: Writer) -> Size {
-  // Under the lock, an append through a handle found an ordinary file. A feed's found its own, and
-  // doesn't take one that has bytes past the limit.
+fn Session.append_under_lock(edit self, file: File, bytes: [u8]) -> Size {
+  // Under the lock, it found an ordinary file.
   claim before Volume.finish_append {
-    any Session.lock_file returned (_, found) {
-      match writer {
-        :handle => found.role is :ordinary(_)
-        :feed(quota) =>
-          found.role == :live(quota.term) and is_within(quota.limit, found.size, bytes)
-      }
-    }
+    any Session.lock_file returned (_, found) { found.role is :ordinary(_) }
   }
 
   (held, ending) = @lock_file(file)
-  if writer.refusal(ending.role, ending.size, bytes.size) is some(problem) { fail problem }
+  if ending.role.refusal() is some(problem) { fail problem }
   @append_and_unlock(held, ending, bytes)
 }
 
@@ -297,19 +290,19 @@ internal fn Stripe.try_append(
 
   edit node = @nodes[if file.stripe == @number { file.slot } else { guest_slot }]
   if node.inode().role.refusal() is some(problem) { return :refused(problem) }
-  node.try_add(group, @device.block_size, bytes)
+  if not node.lock.is_idle() { return :busy }
+  :appended(node.inode().tail.try_add(group, @device.block_size, bytes) else return :needs_blocks)
 }
 
-inline fn Node.try_add(edit self, group: Size, block_size: Size, bytes: [u8]) -> AppendAttempt {
-  if not @lock.is_idle() { return :busy }
-  edit tail = @inode().tail
-  is_own_group = tail.blocks.group == group
-  room = if is_own_group { tail.capacity - tail.used } else { tail.room(block_size) }
-  if bytes.size > room { return :needs_blocks }
-  offset = tail.end()
-  tail.add(bytes)
-  for line in 0..4 { tail.memory.prefetch(tail.used + write_ahead + 64 * line) }
-  :appended(offset)
+// Adds bytes if they fit in the last used block, or in spare ones from `group`. Returns their
+// offset.
+inline fn Tail.try_add(edit self, group: Size, block_size: Size, bytes: [u8]) -> Size? {
+  room = if @blocks.group == group { @capacity - @used } else { @room(block_size) }
+  if bytes.size > room { return none }
+  offset = @end()
+  @add(bytes)
+  for line in 0..4 { @memory.prefetch(@used + write_ahead + 64 * line) }
+  offset
 }
 
 // Returns the file's contents, which it locks if it also says where they end, and otherwise pins.

@@ -9,7 +9,12 @@ part of groupfs
 // Where a record is. `number` is the one that its file has, or will have, in the archive.
 pub data Position { number: Size, offset: Size }
 
-type LockAttempt = locked(Id, Ending) | needs_seat | busy | refused
+// Which of a feed's files a record is meant for, and the feed's limit.
+data Quota { term: Term, limit: Size }
+
+// How a try at one of a feed's files ended. With `wrong_file`, that file is full or is no longer
+// the live one, so the record belongs in a later file. That's not a problem for the feed's caller.
+type FeedAttempt = appended(Size) | locked(Id, Ending) | needs_seat | busy | wrong_file
 
 // Adds a record to a feed. If that would take a live file that isn't empty past the limit, the feed
 // rotates first. A call that fails adds nothing and rotates nothing.
@@ -21,8 +26,7 @@ pub fn Session.append_to_feed(edit self, feed: Feed, record: [u8]) -> ignorable 
   // all.
   claim if succeeds { has_fed_at(result.number, result.offset) }
   claim if fails { not has_fed() }
-  claim before Session.feed_quickly(_, _, _, added) { not has_fed() and added == record }
-  claim before Session.feed_slowly(_, _, _, added) { not has_fed() and added == record }
+  claim before Session.feed_file(_, _, _, added) { not has_fed() and added == record }
   claim before Session.rotate_live(_, _, _, added) { not has_fed() and added == record }
 
   // Only a rotation locks a directory, or changes a name, a role or the feed's number.
@@ -36,7 +40,7 @@ pub fn Session.append_to_feed(edit self, feed: Feed, record: [u8]) -> ignorable 
   @calls += 1
   if @live_files.get(feed.node.id.file_number()) is some(known) {
     live = copy known
-    if (@feed_quickly(feed, live, record) else @feed_slowly(feed, live, record)) is some(offset) {
+    if @feed_file(feed, live, record) is :appended(offset) {
       return Position { number: live.number, offset }
     }
   }
@@ -52,7 +56,7 @@ fn Session.catch_up_or_rotate(edit self, feed: Feed, record: [u8]) -> (LiveFile,
   var turn: Held? = none, tries = 0
   loop {
     live = live_file(feed.node.id)
-    if @feed_slowly(feed, live, record) is some(offset) { return (live, offset) }
+    if @feed_file(feed, live, record) is :appended(offset) { return (live, offset) }
     if turn is not none {
       return (@rotate_live(feed, live, record) else panic("an empty file refused a record"), 0)
     }
@@ -64,11 +68,35 @@ fn Session.catch_up_or_rotate(edit self, feed: Feed, record: [u8]) -> (LiveFile,
   }
 }
 
+// Adds a record to a file that was live when the session last looked, unless it's the wrong one.
+inline fn Session.feed_file(edit self, feed: Feed, live: LiveFile, record: [u8]) -> FeedAttempt {
+  claim if succeeds { result is :appended(_) | :wrong_file }
+  claim (succeeds and result is :appended(_)) == has_appended()
+  claim before Session.feed_quickly(_, _, target, added) {
+    not has_appended() and target == live and added == record
+  }
+
+  claim before Session.feed_slowly(_, _, target, added, _) {
+    not has_appended() and target == live and added == record
+  }
+
+  quick = @feed_quickly(feed, live, record)
+  if quick is some(:appended(offset)) { return :appended(offset) }
+  @feed_slowly(feed, live, record, quick)
+}
+
 // Tries to append in one step, which needs no handle, since it does nothing to any other file.
-inline fn Session.feed_quickly(edit self, feed: Feed, live: LiveFile, record: [u8]) -> Size? {
-  claim (result is not none) == has_appended()
-  claim if result is some(offset) {
-    Volume.try_feed(_, live.id, _, record, _, feed.quota(live)) returned :appended(offset)
+// Returns none if the append needs blocks or the device's time, and so has to lock the file.
+inline fn Session.feed_quickly(
+  edit self,
+  feed: Feed,
+  live: LiveFile,
+  record: [u8],
+) -> FeedAttempt? {
+  claim (result is some(:appended(_))) == has_appended()
+  claim if result is some(attempt) {
+    attempt is not :locked(_, _)
+      and Volume.try_feed(_, live.id, _, record, _, feed.quota(live)) returned some(attempt)
   }
 
   if @device.latency > 0s { return none }
@@ -76,17 +104,26 @@ inline fn Session.feed_quickly(edit self, feed: Feed, live: LiveFile, record: [u
   var timer = @start_append_timer(stripe)
   attempt = Volume.try_feed(stripe, live.id, @group, record, @may_move(), feed.quota(live))
   @sign_in(timer, _ => :file(feed.path))
-  if attempt is :appended(offset) { offset } else { none }
+  attempt
 }
 
-// Returns none if the file is no longer live, or has to be rotated first.
+// Goes on from how the `first` quick try ended.
 //
 // Opening a file visits its home, where another file may have the seat. So this only does that to
 // find a seat or to keep a place in line. A live file that's locked can't be rotated, and so the
 // feed's own handle keeps it open.
-fn Session.feed_slowly(edit self, feed: Feed, live: LiveFile, record: [u8]) -> Size? {
-  claim (succeeds and result is not none) == has_appended()
-  claim Volume.try_append never called
+fn Session.feed_slowly(
+  edit self,
+  feed: Feed,
+  live: LiveFile,
+  record: [u8],
+  first: FeedAttempt?,
+) -> FeedAttempt {
+  proved require first is not some(:appended(_) | :locked(_, _))
+
+  claim if succeeds { result is :appended(_) | :wrong_file }
+  claim (succeeds and result is :appended(_)) == has_appended()
+  claim Volume.try_append never called and Session.append_under_lock never called
   claim before Session.feed_quickly(_, _, target, added) {
     not has_appended() and target == live and added == record
   }
@@ -95,10 +132,7 @@ fn Session.feed_slowly(edit self, feed: Feed, live: LiveFile, record: [u8]) -> S
     id == live.id and added == record and quota == feed.quota(live)
   }
 
-  claim before Session.append_under_lock(_, target, added, writer) {
-    target.id == live.id and added == record and writer == :feed(feed.quota(live))
-  }
-
+  // Under the lock it found its own file, and doesn't take one that has bytes past the limit.
   claim before Session.append_and_unlock(_, held, ending, added) {
     not has_appended()
       and added == record
@@ -106,19 +140,24 @@ fn Session.feed_slowly(edit self, feed: Feed, live: LiveFile, record: [u8]) -> S
         id == held.id and found == ending
       })
         or any Session.lock_file(_, file) returned (locked, found) {
-          file.id == live.id and locked.id == held.id and found == ending
+          file.id == live.id
+            and locked.id == held.id
+            and found == ending
+            and found.role == :live(feed.quota(live).term)
+            and is_within(feed.limit, found.size, record)
         })
   }
 
-  for _ in 0..quick_tries {
-    if @feed_quickly(feed, live, record) is some(offset) { return offset }
+  for tries in 0..quick_tries {
+    quick = if tries == 0 { first } else { @feed_quickly(feed, live, record) }
     stripe = @likely_stripe(live.id)
-    match Volume.try_lock_live(stripe, live.id, record, @may_move(), feed.quota(live)) {
+    match quick else Volume.try_lock_live(stripe, live.id, record, @may_move(), feed.quota(live)) {
+      :appended(offset) => return :appended(offset)
       :locked(id, ending) =>
-        return @append_and_unlock(Held { id, mode: :exclusive }, ending, record)
-      :refused => return none
+        return :appended(@append_and_unlock(Held { id, mode: :exclusive }, ending, record))
+      :wrong_file => return :wrong_file
       :needs_seat => {
-        file = try @open_timed(live.entry(), feed.path)
+        file = @open_timed(live.entry(), feed.path) else return :wrong_file
         @find_seat(file.id)
       }
       :busy if @device.latency > 0s => break
@@ -126,8 +165,10 @@ fn Session.feed_slowly(edit self, feed: Feed, live: LiveFile, record: [u8]) -> S
     }
   }
 
-  file = try @open_timed(live.entry(), feed.path)
-  @append_under_lock(file, record, :feed(feed.quota(live))) catch :sealed { return none }
+  file = @open_timed(live.entry(), feed.path) else return :wrong_file
+  (held, ending) = @lock_file(file)
+  if not feed.quota(live).admits(ending.role, ending.size, record.size) { return :wrong_file }
+  :appended(@append_and_unlock(held, ending, record))
 }
 
 fn Feed.quota(self, live: LiveFile) -> Quota {
@@ -136,7 +177,12 @@ fn Feed.quota(self, live: LiveFile) -> Quota {
   Quota { term: live.term_in(@node.id), limit: @limit }
 }
 
-// This is `try_append` for a feed. One step for both made the desk's day 4% slower.
+fn Quota.admits(self, role: Role, size: Size, record: Size) -> Bool {
+  role == :live(@term) and (size == 0 or record == 0 or size + record <= @limit)
+}
+
+// This is `try_append` for a feed, and returns none if the record needs blocks. It's a copy for the
+// sake of speed, since one step for both made the desk's day 4% slower.
 internal fn Stripe.try_feed(
   edit self,
   _stripe: Int,
@@ -145,11 +191,11 @@ internal fn Stripe.try_feed(
   record: [u8],
   wants_seat: Bool,
   quota: Quota,
-) -> AppendAttempt {
+) -> FeedAttempt? {
   spec slot = (old self).slot_for(file)
 
-  claim @has_only_appended(old self, slot, if result is :appended(_) { record } else { [] })
-  claim if result is :appended(offset) {
+  claim @has_only_appended(old self, slot, if result is some(:appended(_)) { record } else { [] })
+  claim if result is some(:appended(offset)) {
     (old self).has_contents(file)
       and (old self).is_open(slot, :exclusive)
       and (old self).role_in(slot.slot) == :live(quota.term)
@@ -157,15 +203,18 @@ internal fn Stripe.try_feed(
       and (@is_seated(file) or not wants_seat)
   }
 
-  claim if result is :refused(_) { identical(self, old self) }
+  claim result is not some(:locked(_, _))
+  claim if result is some(:wrong_file) { identical(self, old self) }
 
   contents = @contents_of(file) else return :needs_seat
 
   // This comes before the seat, since the file may have been closed.
   Inode { role, tail, .. } = @inode(contents)
-  if not quota.admits(role, tail.end(), record.size) { return :refused(:sealed) }
+  if not quota.admits(role, tail.end(), record.size) { return :wrong_file }
   if not @sit(file) and wants_seat { return :needs_seat }
-  @node(contents).try_add(group, @device.block_size, record)
+  edit node = @node(contents)
+  if not node.lock.is_idle() { return :busy }
+  :appended(try node.inode().tail.try_add(group, @device.block_size, record))
 }
 
 // Locks a feed's live file, if that needs no wait and the record may go there.
@@ -176,7 +225,8 @@ internal fn Stripe.try_lock_live(
   record: [u8],
   wants_seat: Bool,
   quota: Quota,
-) -> LockAttempt {
+) -> FeedAttempt {
+  claim result is not :appended(_)
   claim if result is :locked(id, ending) {
     (old self).contents_of(file) == id
       and (old self).is_open(id, :exclusive)
@@ -188,7 +238,7 @@ internal fn Stripe.try_lock_live(
 
   contents = @contents_of(file) else return :needs_seat
   ending = @ending(stripe, contents)
-  if not quota.admits(ending.role, ending.size, record.size) { return :refused }
+  if not quota.admits(ending.role, ending.size, record.size) { return :wrong_file }
   if not @sit(file) and wants_seat { return :needs_seat }
   if @try_lock(stripe, contents, :exclusive) { :locked(contents, ending) } else { :busy }
 }

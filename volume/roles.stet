@@ -14,12 +14,6 @@ data Term { feed: Size, number: Size }
 
 type RoleChange = go_live(Term) | leave_feed(Term) | seal
 
-// Who an append is for.
-type Writer = handle | feed(Quota)
-
-// Which of a feed's files a record is meant for, and the feed's limit.
-data Quota { term: Term, limit: Size }
-
 // A change that's made when this is dropped, even if its thread is stopped.
 unique type OwedChange { file: Id, change: RoleChange } cleanup change_role(file, change)
 
@@ -35,17 +29,6 @@ table Role.refusal(self) -> Problem? {
 
 fn Role.kept_number(self) -> Size? {
   if self is :ordinary(kept) { kept } else { none }
-}
-
-// Why a record can't be added to a file of `size` bytes, if it can't. To a feed, one that's full or
-// isn't its own is as good as sealed.
-fn Writer.refusal(self, role: Role, size: Size, record: Size) -> Problem? {
-  :feed(quota) = self else return role.refusal()
-  if quota.admits(role, size, record) { none } else { :sealed }
-}
-
-fn Quota.admits(self, role: Role, size: Size, record: Size) -> Bool {
-  role == :live(@term) and (size == 0 or record == 0 or size + record <= @limit)
 }
 
 // The caller holds the entry's directory, so the file can't go live afterward.
