@@ -130,13 +130,14 @@ fn Session.lock_opening(self, names: [Str], archive: [Str], path: Str) -> (Move,
     if role_of(file.id).refusal() is some(problem) { fail problem }
     if locked?.file.id == file.id { return (move, locked) }
     locked = none
-    if take file.try_lock() is some((held, ending)) {
-      return (move, LockedFile { _held: held, ending, file })
+    match take @try_lock_file(file) {
+      :locked(held, ending) => return (move, LockedFile { _held: held, ending, file })
+      :busy(pinned) => {
+        _ = take move
+        (held, ending) = @wait_for_file(file, pinned)
+        locked = LockedFile { _held: held, ending, file }
+      }
     }
-
-    _ = take move
-    (held, ending) = @lock_file(file)
-    locked = LockedFile { _held: held, ending, file }
   }
 }
 

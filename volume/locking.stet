@@ -29,6 +29,10 @@ unique type InLine { id: Id, ticket: Ticket } cleanup withdraw(id, ticket)
 unique type Waiting { stripe: Size, number: Size, start: MonotonicTime }
   cleanup record_wait(stripe, number, start)
 
+// How a try at a file's lock ended. Contents that are busy are pinned in the same step, so that no
+// trip takes them away before the thread has joined their line.
+type FileAttempt = locked(Held, Ending) | busy(Pinned)
+
 fn unlock(id: Id, mode: Mode) { Volume.unlock(id.stripe, id, mode) }
 
 fn withdraw(id: Id, ticket: Ticket) { Volume.withdraw(id.stripe, id, ticket) }
@@ -71,22 +75,25 @@ fn Session.lock_file(self, file: File) -> (Held, Ending) {
     }
   }
 
+  match take @try_lock_file(file) {
+    :locked(held, ending) => (held, ending)
+    :busy(pinned) => @wait_for_file(file, pinned)
+  }
+}
+
+fn Session.try_lock_file(self, file: File) -> FileAttempt {
   (id, found) = visit_contents(file.id, @likely_stripe(file.id), stripe => {
     Volume.try_lock_file(stripe, file.id)
   })
 
-  if found is some(ending) { return (Held { id, mode: :exclusive }, ending) }
-  _pinned = Pinned { id }
-  held = @wait_for_lock(id, :exclusive, :file(file.path))
-  (held, Volume.ending(id.stripe, id))
+  ending = found else return :busy(Pinned { id })
+  :locked(Held { id, mode: :exclusive }, ending)
 }
 
-// The same, if that needs no wait.
-fn File.try_lock(self) -> (Held, Ending)? {
-  (id, found) = visit_contents(@id, @id.stripe, stripe => Volume.try_lock_file(stripe, @id))
-  if found is some(ending) { return (Held { id, mode: :exclusive }, ending) }
-  _pinned = Pinned { id }
-  none
+// Locks the contents that a try has found busy.
+fn Session.wait_for_file(self, file: File, take pinned: Pinned) -> (Held, Ending) {
+  held = @wait_for_lock(pinned.id, :exclusive, :file(file.path))
+  (held, Volume.ending(pinned.id.stripe, pinned.id))
 }
 
 fn Session.lock_group(self, group: Size) -> Held {
