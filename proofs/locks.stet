@@ -144,7 +144,7 @@ spec fn may_remove(directory: Id, name: Str) -> Bool {
 // Whether this is the move that was locked, every lane has forgotten a directory that it moves, and
 // one that it replaces is empty.
 spec fn Move.may_commit(self, moved: Entry, old_name: Str, new_name: Str) -> Bool {
-  any Session.lock_move(_, from, to, _) returned some(locked) {
+  any Session.lock_move(_, from, to, _) returned locked {
     identical(locked, self)
       and old_name == from.last()
       and new_name == to.last()

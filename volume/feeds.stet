@@ -120,11 +120,10 @@ fn Session.lock_opening(self, names: [Str], archive: [Str], path: Str) -> (Move,
   var locked: LockedFile? = none
   loop {
     // These are the locks of a move into the archive, to a name that nothing can have.
-    found = @lock_move(names, archive + [""], :refuse) catch :is_root | :into_itself {
+    move = @lock_move(names, archive + [""], :refuse) catch :is_root | :into_itself {
       fail Problem.is_a_directory
     }
 
-    move = take found else panic("a move onto itself wasn't refused")
     entry = move.source.entry else return (move, none)
     file = @open_held_entry(entry, path)
     if role_of(file.id).refusal() is some(problem) { fail problem }

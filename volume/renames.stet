@@ -38,7 +38,8 @@ pub fn Session.rename(self, from: Str, to: Str, existing: Existing = :replace) f
   if @move_quickly(from, to, at_target) { return }
   source = parse(from)
   target = parse(to)
-  move = @lock_move(source, target, existing) else return
+  if existing is :replace and source == target { return @check_movable(source) }
+  move = @lock_move(source, target, existing)
   entry = move.source.entry else fail :not_found
   if move.target.entry is some(replaced) {
     if refusal_to_replace(entry.kind, replaced.kind, move.target.is_empty_directory, existing)
@@ -65,10 +66,8 @@ pub fn Session.rotate(edit self, path: Str, to: Str) -> File fails Problem
     move.target.entry is none and successor.entry is not none
   }
 
-  claim every Session.lock_move returned locked {
-    if locked is some(move) and move.source.entry is not none and move.target.entry is not none {
-      fails :exists
-    }
+  claim every Session.lock_move returned move {
+    if move.source.entry is not none and move.target.entry is not none { fails :exists }
   }
 
   // proved.stet says these of every move, and is quicker to prove with them here.
@@ -84,7 +83,7 @@ pub fn Session.rotate(edit self, path: Str, to: Str) -> File fails Problem
   if @rotate_quickly(path, to) is some(file) { return file }
   source = parse(path)
   target = parse(to)
-  move = @lock_move(source, target, :refuse) else panic("a move onto itself wasn't refused")
+  move = @lock_move(source, target, :refuse)
   entry = move.source.entry else fail :not_found
   if move.target.entry is not none { fail :exists }
   if entry.kind is :directory { fail :is_a_directory }
@@ -107,15 +106,17 @@ fn refusal_to_replace(moved: Kind, replaced: Kind, is_empty: Bool, existing: Exi
   }
 }
 
-// Locks both ends of a move. Returns none if it's a move of a name onto itself, which does nothing.
-fn Session.lock_move(self, from: [Str], to: [Str], existing: Existing) -> Move? {
+// Locks both ends of a move. A name that replaces itself doesn't move, and is left to the caller.
+fn Session.lock_move(self, from: [Str], to: [Str], existing: Existing) -> Move {
+  proved require existing is :refuse or from != to
+
   // Neither end of a move is ever inside the other.
-  claim if succeeds and result is not none {
+  claim if succeeds {
     not order.is_within(to, from) and not order.is_within(from, to)
   }
 
-  claim if succeeds and result is some(move) { move.is_locked_for(from, to) }
-  claim if succeeds and result is not none {
+  claim if succeeds { result.is_locked_for(from, to) }
+  claim if succeeds {
     order.relate(from, to) is :forks(depth) and holds_both_ways(from, to, depth)
   }
 
@@ -127,13 +128,17 @@ fn Session.lock_move(self, from: [Str], to: [Str], existing: Existing) -> Move? 
       fail Problem.into_itself
     }
     :same | :onto_ancestor => {
-      parent = @walk_to_parent(from, :shared)
-      if parent.entry is none { fail Problem.not_found }
-      if existing is :refuse { fail Problem.exists }
-      if to.size < from.size { fail Problem.not_empty }
-      none
+      @check_movable(from)
+      fail if existing is :refuse { Problem.exists } else { Problem.not_empty }
     }
   }
+}
+
+// Fails unless a path names something other than the root.
+fn Session.check_movable(self, names: [Str]) {
+  if names.is_empty() { fail Problem.is_root }
+  parent = @walk_to_parent(names, :shared)
+  if parent.entry is none { fail Problem.not_found }
 }
 
 fn Session.lock_both_ends(self, from: [Str], to: [Str], depth: Size, existing: Existing) -> Move {
