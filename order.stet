@@ -24,17 +24,28 @@ internal fn relate(from: [Str], to: [Str]) -> Relation {
   // make a loop, and never replaces one of its own ancestors, which would cut it off.
   claim (result is :forks(_)) == (not is_within(to, from) and not is_within(from, to))
 
-  for depth in 0..min(from.size, to.size) {
-    if from[depth] != to[depth] { return :forks(depth) }
-  }
-
-  if from.size < to.size {
+  depth = shared_depth(from, to)
+  if depth < min(from.size, to.size) {
+    :forks(depth)
+  } else if from.size < to.size {
     :into_itself
   } else if to.size < from.size {
     :onto_ancestor
   } else {
     :same
   }
+}
+
+// How many names two paths have in common, from the root on.
+internal fn shared_depth(a: [Str], b: [Str]) -> Size {
+  claim result <= min(a.size, b.size) and every i in 0..result { a[i] == b[i] }
+  claim result == min(a.size, b.size) or a[result] != b[result]
+
+  for depth in 0..min(a.size, b.size) {
+    if a[depth] != b[depth] { return depth }
+  }
+
+  min(a.size, b.size)
 }
 
 // Whether `path` is `ancestor`, or is somewhere below it.
@@ -62,11 +73,11 @@ internal proof fn ancestors_come_first(path: [Str]) {
 
 // The way to a fork comes before b's branch, and so does all of a's branch if its name is smaller.
 internal proof fn smaller_branch_comes_first(a: [Str], b: [Str], fork: Int) {
-  require forks_at(a, b, fork)
-
-  claim every j in fork + 1..=b.size {
-    every i in 0..=a.size {
-      if i <= fork or a[fork] < b[fork] { precedes(a[..i], b[..j]) }
+  claim if forks_at(a, b, fork) {
+    every j in fork + 1..=b.size {
+      every i in 0..=a.size {
+        if i <= fork or a[fork] < b[fork] { precedes(a[..i], b[..j]) }
+      }
     }
   }
 }

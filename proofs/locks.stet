@@ -89,6 +89,7 @@ spec fn has_visited(directory: Id, mode: Mode, names: [Str], depth: Int, entry: 
 spec fn has_reached(
   fork: Id,
   fork_depth: Int,
+  end_depth: Int,
   names: [Str],
   depth: Int,
   directory: Id,
@@ -102,7 +103,7 @@ spec fn has_reached(
   } else {
     has_visited(
       directory,
-      if depth + 1 == names.size { :exclusive } else { :shared },
+      if depth == end_depth { :exclusive } else { :shared },
       names,
       depth,
       entry,
@@ -149,7 +150,7 @@ spec fn Move.may_commit(self, moved: Entry, old_name: Str, new_name: Str) -> Boo
       and old_name == from.last()
       and new_name == to.last()
       and @source.entry == moved
-      and (moved.kind is :file or Session.recall(_, @source.parent, from, moved) returned _)
+      and (moved.kind is :file or Session.recall(_, @source.directory, from, moved) returned _)
       and (@target.entry?.kind != :directory or @target.is_empty_directory)
   }
 }
@@ -174,29 +175,29 @@ spec fn Move.may_swap(
       and @source.entry == moved
       and @target.entry is some(target)
       and successor == Entry { kind: target.kind, id: target.id }
-      and Session.recall(_, @source.parent, from, moved) returned _
-      and Session.recall(_, @target.parent, to, target) returned _
+      and Session.recall(_, @source.directory, from, moved) returned _
+      and Session.recall(_, @target.directory, to, target) returned _
   }
 }
 
 // Whether each end was found by its own path, in a directory that's locked exclusively.
 spec fn Move.is_locked_for(self, from: [Str], to: [Str]) -> Bool {
-  @source.is_locked_for(from)
-    and @target.is_locked_for(to)
+  @source.is_locked_for(from, from.size - 1)
+    and @target.is_locked_for(to, to.size - 1)
     and @target.has_been_drained_if_empty(to)
 }
 
-spec fn End.is_locked_for(self, names: [Str]) -> Bool {
-  Session.lock_directory(_, @parent, :exclusive) returned _
-    and any Session.lock_end(_, _, path, _, _) returned end {
-      identical(path, names) and identical(end, self)
+spec fn End.is_locked_for(self, names: [Str], depth: Int) -> Bool {
+  Session.lock_directory(_, @directory, :exclusive) returned _
+    and any Session.lock_end(_, _, path, _, end_depth, _) returned (end, _) {
+      identical(path, names) and end_depth == depth and end == self
     }
 }
 
 spec fn End.has_been_drained_if_empty(self, names: [Str]) -> Bool {
   not @is_empty_directory
     or (@entry is some(entry)
-      and Session.is_empty_once_drained(_, @parent, entry, names) returned true)
+      and Session.is_empty_once_drained(_, @directory, entry, names) returned true)
 }
 
 // Whether a lock is held for the fork, and for each directory from there down to both ends.

@@ -92,8 +92,8 @@ fn Session.lock_rotation_as_move(self, feed: Feed, new_name: Str) -> Rotation {
   claim before Session.lock_directory(_, _, _, names, depth) { is_next_in_order(names, depth) }
 
   move = @lock_move(parse(feed.path), parse(feed.archive) + [new_name], :refuse)
-  source = Side { directory: move.source.parent, entry: move.source.entry }
-  target = Side { directory: move.target.parent, entry: move.target.entry }
+  source = Side { directory: move.source.directory, entry: move.source.entry }
+  target = Side { directory: move.target.directory, entry: move.target.entry }
   Rotation { source, target, _locks: :ordinary(move) }
 }
 

@@ -41,6 +41,9 @@ data LiveFile { id: Id, number: Size }
 // A file that nobody can append to until this is dropped. The lock is let go before the handle.
 type LockedFile { _held: Held, ending: Ending, file: File }
 
+// What an opening has locked: the archive, the live path's directory, and any file that's there.
+type Opening { archive: Id, directory: Id, found: LockedFile? = none, _locks: Branches }
+
 // Opens a feed on the file at `path`, which is created if there's none. The file is rotated into
 // the directory `archive` whenever a record would take it past `limit` bytes. A file that has been
 // live before goes on from its number. No two open feeds have the same last name and archive.
@@ -64,8 +67,8 @@ pub fn Session.open_feed(edit self, path: Str, archive: Str, limit: Size) -> Fee
       change is :go_live(term) and any first_number(kept, size, highest) returned some(number) {
         number == term.number
           and (highest_number returned highest)
-          and any Session.lock_opening returned (_, found) {
-            match found {
+          and any Session.lock_opening returned opening {
+            match opening.found {
               some(locked) => id == locked.file.id
                 and size == locked.ending.size
                 and if locked.ending.role is :ordinary(given) { kept == given }
@@ -77,12 +80,11 @@ pub fn Session.open_feed(edit self, path: Str, archive: Str, limit: Size) -> Fee
   }
 
   archive_names = parse(archive)
-  visit = @walk(archive_names, archive_names.size, :shared)
-  _ = take visit  // That was only so that the archive's problems come first.
-  names = parse(path)
-  (move, found) = @lock_opening(names, archive_names, path)
-  (parent, name) = (move.source.parent, names[names.size - 1])
-  highest = highest_number(move.target.parent, name)
+  names = @parse_live_path(path, archive_names)
+  opening = @lock_opening(names, archive_names, path)
+  (parent, name) = (opening.directory, names[names.size - 1])
+  found = opening.found
+  highest = highest_number(opening.archive, name)
   stem = paths.text(archive_names + [name])
   number = first_number(found?.ending.role.kept_number(), found?.ending.size else 0, highest) else {
     fail if Volume.is_stem_taken(root_stripe, stem) { Problem.in_use } else { Problem.exists }
@@ -112,29 +114,54 @@ pub fn Session.open_feed(edit self, path: Str, archive: Str, limit: Size) -> Fee
 // number.
 pub fn Feed.close(take self) uses Volume {}
 
+// Splits a live path into its names. If it can't be a file's, the archive's problems still come
+// first.
+fn Session.parse_live_path(self, path: Str, archive: [Str]) -> List<Str> {
+  from path
+  claim if succeeds { result.size > 0 }
+
+  parsed = paths.parse(path)
+  if parsed is some(names) and not names.is_empty() { return names }
+  _archive = @walk(archive, archive.size, :shared)
+  fail if parsed is none { Problem.bad_path } else { Problem.is_a_directory }
+}
+
 // Locks a feed's two directories, and the file at its live path if there is one.
 //
 // A file's lock comes before a directory's. So if it's busy, this lets go of the directories, waits
 // for it, and then looks whether the path still names that file.
-fn Session.lock_opening(self, names: [Str], archive: [Str], path: Str) -> (Move, LockedFile?) {
-  var locked: LockedFile? = none
+fn Session.lock_opening(self, names: [Str], archive: [Str], path: Str) -> Opening {
+  proved require names.size > 0
+
+  fork_depth = order.shared_depth(archive, names[..names.size - 1])
+  var waited_for: LockedFile? = none
   loop {
-    // These are the locks of a move into the archive, to a name that nothing can have.
-    move = @lock_move(names, archive + [""], :refuse) catch :is_root | :into_itself {
-      fail Problem.is_a_directory
+    (archived, live, branches) =
+      @lock_branches(archive, archive.size, names, fork_depth, may_replace: false)
+    var opening = Opening {
+      archive: archived.directory,
+      directory: live.directory,
+      _locks: branches,
     }
 
-    entry = move.source.entry else return (move, none)
+    entry = live.entry else return opening
     file = @open_held_entry(entry, path)
     if role_of(file.id).refusal() is some(problem) { fail problem }
-    if locked?.file.id == file.id { return (move, locked) }
-    locked = none
+    if waited_for?.file.id == file.id {
+      opening.found = waited_for
+      return opening
+    }
+
+    waited_for = none
     match take @try_lock_file(file) {
-      :locked(held, ending) => return (move, LockedFile { _held: held, ending, file })
+      :locked(held, ending) => {
+        opening.found = LockedFile { _held: held, ending, file }
+        return opening
+      }
       :busy(pinned) => {
-        _ = take move
+        _ = take opening
         (held, ending) = @wait_for_file(file, pinned)
-        locked = LockedFile { _held: held, ending, file }
+        waited_for = LockedFile { _held: held, ending, file }
       }
     }
   }

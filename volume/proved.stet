@@ -14,7 +14,7 @@ type PathCall =
   | swap
 
 // Makes any one of the calls that take a path. Add a case here for each new one. `open_feed` isn't
-// among them, since it walks twice and then locks a file.
+// among them, since it also locks a file.
 internal fn call_on_paths(
   edit session: Session,
   call: PathCall,

@@ -11,10 +11,13 @@ part of groupfs
 pub type Existing = replace | refuse
 
 // Both ends of a move, which stay as they were found until this is dropped.
-type Move { source: End, target: End, fork: Visit }
+type Move { source: End, target: End, _locks: Branches }
 
-// One end of a move. `entry` is what the last name of its path stands for in `parent`.
-type End { parent: Id, entry: Entry?, is_empty_directory: Bool, visits: List<Visit> }
+// A directory that's locked exclusively, and what the path's next name stands for in it.
+data End { directory: Id, entry: Entry?, is_empty_directory: Bool = false }
+
+// The locks from where two paths fork, down to an end on each.
+type Branches { _first: List<Visit>, _second: List<Visit>, _fork: Visit }
 
 // Moves a file or a directory in one step. A file can replace a file, and a directory can replace
 // an empty directory.
@@ -51,7 +54,7 @@ pub fn Session.rename(self, from: Str, to: Str, existing: Existing = :replace) f
   }
 
   entry.refuse_if_live()
-  @recall(move.source.parent, source, entry)
+  @recall(move.source.directory, source, entry)
   _replaced = move.commit(entry, source[source.size - 1], target[target.size - 1])
   _ = take move  // Freeing a large file takes a while, and doesn't need the directories.
 }
@@ -144,44 +147,80 @@ fn Session.check_movable(self, names: [Str]) {
 fn Session.lock_both_ends(self, from: [Str], to: [Str], depth: Size, existing: Existing) -> Move {
   proved require order.forks_at(from, to, depth)
 
-  // Both ends go on from the directory where the paths fork.
-  claim before Session.lock_end(_, fork, _, fork_depth, _) {
-    fork_depth == depth
-      and any Session.walk(_, names, at, _) returned visit {
-        identical(names, from) and at == depth and visit.held.id == fork
-      }
-  }
-
   claim if succeeds { result.is_locked_for(from, to) }
   claim if succeeds { holds_both_ways(from, to, depth) }
 
-  proof order.ancestors_come_first(from)
-  proof order.ancestors_come_first(to)
-  proof order.smaller_branch_comes_first(from, to, depth)
-  proof order.smaller_branch_comes_first(to, from, depth)
+  (source, target, branches) =
+    @lock_branches(from, from.size - 1, to, depth, may_replace: existing is :replace)
+  Move { source, target, _locks: branches }
+}
 
-  does_fork_change = min(from.size, to.size) == depth + 1
-  fork = @walk(from, depth, if does_fork_change { :exclusive } else { :shared })
-  may_replace = existing is :replace
-  if from[depth] < to[depth] {
-    source = @lock_end(fork.held.id, from, depth, may_replace: false)
-    target = @lock_end(fork.held.id, to, depth, may_replace)
-    return Move { source, target, fork }
+// Locks the directory that's `first_depth` names down one path, the parent of another, and the ways
+// to both from their fork. If both paths are wrong, it's the first that's reported.
+fn Session.lock_branches(
+  self,
+  first: [Str],
+  first_depth: Size,
+  second: [Str],
+  fork_depth: Size,
+  may_replace: Bool,
+) -> (End, End, Branches) {
+  proved require fork_depth <= first_depth <= first.size
+  proved require fork_depth < second.size
+
+  // Both ends go on from the directory where the paths fork.
+  claim before Session.lock_end(_, fork, _, from_depth, _, _) {
+    from_depth == fork_depth
+      and any Session.walk(_, names, at, _) returned visit {
+        identical(names, first) and at == fork_depth and visit.held.id == fork
+      }
   }
 
-  target = @lock_end(fork.held.id, to, depth, may_replace) catch problem {
-    // If both paths are wrong, it's the source that is reported, however the two are spelled.
-    _source = @lock_end(fork.held.id, from, depth, may_replace: false)
+  claim if succeeds {
+    result.0.is_locked_for(first, first_depth)
+      and result.1.is_locked_for(second, second.size - 1)
+      and result.1.has_been_drained_if_empty(second)
+  }
+
+  claim if succeeds {
+    locks_held() == 1 + (first_depth - fork_depth) + (second.size - 1 - fork_depth)
+  }
+
+  proof order.ancestors_come_first(first)
+  proof order.ancestors_come_first(second)
+  proof order.smaller_branch_comes_first(first, second, fork_depth)
+  proof order.smaller_branch_comes_first(second, first, fork_depth)
+
+  second_depth = second.size - 1
+  is_fork_an_end = min(first_depth, second_depth) == fork_depth
+  fork = @walk(first, fork_depth, if is_fork_an_end { :exclusive } else { :shared })
+  id = fork.held.id
+  if fork_depth == first.size or first[fork_depth] < second[fork_depth] {
+    (one, to_one) = @lock_end(id, first, fork_depth, first_depth, may_replace: false)
+    (other, to_other) = @lock_end(id, second, fork_depth, second_depth, may_replace)
+    return (one, other, Branches { _first: to_one, _second: to_other, _fork: fork })
+  }
+
+  (other, to_other) = @lock_end(id, second, fork_depth, second_depth, may_replace) catch problem {
+    _first = @lock_end(id, first, fork_depth, first_depth, may_replace: false)
     fail problem
   }
 
-  source = @lock_end(fork.held.id, from, depth, may_replace: false)
-  Move { source, target, fork }
+  (one, to_one) = @lock_end(id, first, fork_depth, first_depth, may_replace: false)
+  (one, other, Branches { _first: to_one, _second: to_other, _fork: fork })
 }
 
-// Locks each directory from below the fork down to the parent of the last name.
-fn Session.lock_end(self, fork: Id, names: [Str], fork_depth: Size, may_replace: Bool) -> End {
-  proved require fork_depth < names.size
+// Locks each directory from below the fork down to the one at `end_depth`.
+fn Session.lock_end(
+  self,
+  fork: Id,
+  names: [Str],
+  fork_depth: Size,
+  end_depth: Size,
+  may_replace: Bool,
+) -> (End, List<Visit>) {
+  proved require fork_depth <= end_depth <= names.size
+  proved require not may_replace or end_depth == names.size - 1
 
   claim has_only_locked(names, fork_depth + 1, names.size)
 
@@ -198,31 +237,32 @@ fn Session.lock_end(self, fork: Id, names: [Str], fork_depth: Size, may_replace:
   }
 
   claim if succeeds {
-    has_reached(fork, fork_depth, names, names.size - 1, result.parent, result.entry)
+    has_reached(fork, fork_depth, end_depth, names, end_depth, result.0.directory, result.0.entry)
   }
 
   claim before Session.pass_into(_, parent, name, found) {
     above = fork_depth + Session.lock_directory.calls.size
-    name == names.get(above) and has_reached(fork, fork_depth, names, above, parent, found)
+    name == names.get(above)
+      and has_reached(fork, fork_depth, end_depth, names, above, parent, found)
   }
 
-  claim if succeeds { result.has_been_drained_if_empty(names) }
+  claim if succeeds { result.0.has_been_drained_if_empty(names) }
 
   // It keeps each directory on the way.
   claim before Session.lock_directory(_, _, _, _, depth) { locks_held() == depth - 1 - fork_depth }
-  claim if succeeds { locks_held() == names.size - 1 - fork_depth }
+  claim if succeeds { locks_held() == end_depth - fork_depth }
 
-  var parent = fork, entry = Volume.look_up(fork.stripe, fork, names[fork_depth])
+  var directory = fork, entry = Volume.look_up(fork.stripe, fork, names.get(fork_depth))
   var visits = List<Visit>()
-  for depth in fork_depth + 1..names.size {
+  for depth in fork_depth + 1..end_depth + 1 {
     invariant has_only_locked(names, fork_depth + 1, depth - 1)
     invariant Session.lock_directory.calls.size == depth - fork_depth - 1
     invariant locks_held() == depth - fork_depth - 1
-    invariant has_reached(fork, fork_depth, names, depth - 1, parent, entry)
+    invariant has_reached(fork, fork_depth, end_depth, names, depth - 1, directory, entry)
 
-    parent = @pass_into(parent, names[depth - 1], entry)
-    mode: Mode = if depth + 1 == names.size { :exclusive } else { :shared }
-    visit = @lock_directory(parent, mode, names, depth)
+    directory = @pass_into(directory, names[depth - 1], entry)
+    mode: Mode = if depth == end_depth { :exclusive } else { :shared }
+    visit = @lock_directory(directory, mode, names, depth)
     entry = visit.entry
     visits.push(visit)
   }
@@ -230,8 +270,8 @@ fn Session.lock_end(self, fork: Id, names: [Str], fork_depth: Size, may_replace:
   is_empty_directory = may_replace
     and entry is some(last)
     and last.kind is :directory
-    and @is_empty_once_drained(parent, last, names)
-  End { parent, entry, is_empty_directory, visits }
+    and @is_empty_once_drained(directory, last, names)
+  (End { directory, entry, is_empty_directory }, visits)
 }
 
 // No lane may know either name, and a directory that this replaces has to be drained. Returns what
@@ -244,16 +284,16 @@ fn Move.commit(
   take successor: Successor = Successor {},
 ) -> Unlinked? {
   // What loses its old name gets the new one, nothing else changes, and no lock is let go.
-  claim Volume.note_name(@source.parent.stripe, @source.parent, old_name) called
+  claim Volume.note_name(@source.directory.stripe, @source.directory, old_name) called
   claim if succeeds {
     after Volume.note_name returned _ {
-      Volume.set_noted(@source.parent.stripe, @source.parent, successor.entry) called
+      Volume.set_noted(@source.directory.stripe, @source.directory, successor.entry) called
     }
   }
 
   claim any Volume.link(stripe, link) returned _ {
-    stripe == @target.parent.stripe
-      and link.directory == @target.parent
+    stripe == @target.directory.stripe
+      and link.directory == @target.directory
       and link.name == new_name
       and link.entry == Entry { kind: moved.kind, id: moved.id, lanes: 0 }
       and link.replaced == @target.entry?.id
@@ -269,12 +309,12 @@ fn Move.commit(
   claim if succeeds and successor.unlinked is none { has_given_up_nothing() }
 
   entry = Entry { kind: moved.kind, id: moved.id }
-  link = Link { directory: @target.parent, name: new_name, entry, replaced: @target.entry?.id }
-  Volume.note_name(@source.parent.stripe, @source.parent, old_name)
-  Volume.link(@target.parent.stripe, link)
+  link = Link { directory: @target.directory, name: new_name, entry, replaced: @target.entry?.id }
+  Volume.note_name(@source.directory.stripe, @source.directory, old_name)
+  Volume.link(@target.directory.stripe, link)
   keep_name(edit successor.unlinked)
   is_swap = successor.entry is some(next) and next.id == link.replaced
   replaced = if is_swap { none } else { @target.entry.map(Unlinked.of) }
-  finish(:set_noted(@source.parent, successor.entry))
+  finish(:set_noted(@source.directory, successor.entry))
   replaced
 }

@@ -37,9 +37,9 @@ pub fn Session.swap(self, path: Str, other: Str) fails Problem uses Volume, task
   source.refuse_if_live()
   target.refuse_if_live()
 
-  @recall(move.source.parent, from, source)
+  @recall(move.source.directory, from, source)
   prove after Session.lock_swap returned _ { locks_held() == 0 }
-  @recall(move.target.parent, to, target)
+  @recall(move.target.directory, to, target)
   successor = Successor { entry: Entry { kind: target.kind, id: target.id } }
   _nothing_replaced = move.commit(source, from[from.size - 1], to[to.size - 1], successor)
 }
