@@ -13,13 +13,13 @@ internal fn Stems.new() -> Stems { Stems {} }
 
 internal fn Stems.has(self, stem: Str) -> Bool { @tickets.has(stem) }
 
-// Returns none if the stem is taken.
-internal fn Stems.try_take(edit self, stem: Str) -> Size? {
-  claim (result is none) == (old self).has(stem)
-  claim if result is some(ticket) { @tickets.get(stem) == ticket and ticket > old @last_ticket }
+// Takes a stem that's free, and returns its ticket.
+internal fn Stems.add(edit self, stem: Str) -> Size {
+  proved require not @has(stem)
+
+  claim @tickets.get(stem) == result and result > old @last_ticket
   claim every other, ticket in old @tickets { @tickets.get(other) == ticket }
 
-  if @has(stem) { return none }
   @last_ticket += 1
   @tickets[stem] = @last_ticket
   @stems[@last_ticket] = stem

@@ -178,7 +178,7 @@ fn Feed.commit(
 
   (feed, directory) = (@node.id, rotation.source.directory)
   successor = LiveFile { id: next.id, number: live.number + 1 }
-  entry = Entry { ..next.entry(), may_be_live: true }
+  entry = next.marked_entry()
   link = Link { directory: rotation.target.directory, name: new_name, entry: live.entry() }
   Volume.note_name(directory.stripe, directory, @name)
   Volume.link(link.directory.stripe, link)

@@ -20,20 +20,19 @@ pub unique type Feed {
 
   // This is given up first, so that whoever finds the file ordinary again can open a feed on it.
   _stem: FeedStem,
-
-  // Each step of closing is a cleanup of its own, for the reason in trips.stet. They run in this
-  // order, and are built in the opposite one, since after a stop the newest runs first.
-  _role: FeedRole,
-  _handle: FeedHandle,
   node: FeedNode,
 }
 
 // The stem's text is kept in the stripe, for the reason in halves.stet.
 unique type FeedStem { ticket: Size } cleanup Volume.free_stem(root_stripe, ticket)
 
+// A feed's node, and its hold on the live file. Each step of closing is a cleanup of its own, for
+// the reason in trips.stet, and they run in this order.
+type FeedNode { id: Id, _role: FeedRole, _handle: FeedHandle, _slot: FeedSlot }
+
 unique type FeedRole { feed: Id } cleanup leave_feed(feed)
 unique type FeedHandle { feed: Id } cleanup release(live_file(feed).id, :handle)
-unique type FeedNode { id: Id } cleanup Volume.discard_node(id.stripe, id)
+unique type FeedSlot { feed: Id } cleanup Volume.discard_node(feed.stripe, feed)
 
 // `number` is the one that the file will have in the archive.
 data LiveFile { id: Id, number: Size }
@@ -43,6 +42,10 @@ type LockedFile { _held: Held, ending: Ending, file: File }
 
 // What an opening has locked: the archive, the live path's directory, and any file that's there.
 type Opening { archive: Id, directory: Id, found: LockedFile? = none, _locks: Branches }
+
+// How an opening's last checks ended. With `admitted`, it has its stem's ticket and its first
+// number.
+type Admission = admitted(Size, Size) | refused(Problem)
 
 // Opens a feed on the file at `path`, which is created if there's none. The file is rotated into
 // the directory `archive` whenever a record would take it past `limit` bytes. A file that has been
@@ -56,12 +59,12 @@ pub fn Session.open_feed(edit self, path: Str, archive: Str, limit: Size) -> Fee
     Session.new_file never called
       and Volume.link never called
       and Volume.change_role never called
-      and Volume.try_take_stem never returned some(_)
+      and Volume.admit_feed never returned :admitted(_, _)
   }
 
   // One that succeeds has taken its stem. Its file is live under the number that was worked out
   // from the archive's highest, and from what the file's lock showed.
-  claim if succeeds { Volume.try_take_stem returned some(_) }
+  claim if succeeds { Volume.admit_feed returned :admitted(_, _) }
   claim if succeeds {
     change_role.calls.size == 1 and any change_role(id, change) returned _ {
       change is :go_live(term) and any first_number(kept, size, highest) returned some(number) {
@@ -81,33 +84,14 @@ pub fn Session.open_feed(edit self, path: Str, archive: Str, limit: Size) -> Fee
 
   archive_names = parse(archive)
   names = @parse_live_path(path, archive_names)
+  (directory, name) = (paths.text(names[..names.size - 1]), names[names.size - 1])
   opening = @lock_opening(names, archive_names, path)
-  (parent, name) = (opening.directory, names[names.size - 1])
-  found = opening.found
-  highest = highest_number(opening.archive, name)
-  stem = paths.text(archive_names + [name])
-  number = first_number(found?.ending.role.kept_number(), found?.ending.size else 0, highest) else {
-    fail if Volume.is_stem_taken(root_stripe, stem) { Problem.in_use } else { Problem.exists }
-  }
-
-  taken = FeedStem { ticket: Volume.try_take_stem(root_stripe, stem) else fail :in_use }
+  (stem, number) = admit_feed(paths.text(archive_names + [name]), opening.number_for(name))
 
   // Nothing fails from here on.
-  file = match found {
-    some(locked) => @open_held_entry(locked.file.entry(), path)
-    none => @create_in(parent, name, path)
-  }
-
-  entry = Entry { ..file.entry(), may_be_live: true }
-  Volume.link(parent.stripe, Link { directory: parent, name, entry, replaced: file.id })
-  live = LiveFile { id: file.id, number }
-  node = FeedNode { id: Volume.add_node(parent.stripe, :feed(live)) }
-  file.cancel_cleanup()
-  handle = FeedHandle { feed: node.id }
-  role = FeedRole { feed: node.id }
-  change_role(live.id, :go_live(live.term_in(node.id)))
-  directory = paths.text(names[..names.size - 1])
-  Feed { path, archive, limit, directory, name, _stem: taken, _role: role, _handle: handle, node }
+  file = @open_marked(opening, name, path)
+  node = FeedNode.new(opening.directory, file, number)
+  Feed { path, archive, limit, directory, name, _stem: stem, node }
 }
 
 // Closes the feed now, as dropping it would. Its live file stays, as an ordinary one that keeps its
@@ -167,6 +151,11 @@ fn Session.lock_opening(self, names: [Str], archive: [Str], path: Str) -> Openin
   }
 }
 
+fn Opening.number_for(self, name: Str) -> Size? {
+  highest = highest_number(@archive, name)
+  first_number(@found?.ending.role.kept_number(), @found?.ending.size else 0, highest)
+}
+
 // The number that a feed starts with, on a file of `size` bytes that has `kept` one from an earlier
 // feed. Returns none if the archive has caught up with that, and the file has bytes to lose.
 fn first_number(kept: Size?, size: Size, highest: Size) -> Size? {
@@ -190,6 +179,45 @@ fn highest_number(archive: Id, name: Str) -> Size {
   highest = numbers.highest(name)
   Volume.keep_count(archive.stripe, archive, numbers)
   highest
+}
+
+// Takes a stem for a feed that has a number to start with, or fails and takes nothing.
+fn admit_feed(stem: Str, number: Size?) -> (FeedStem, Size) {
+  match Volume.admit_feed(root_stripe, stem, number) {
+    :admitted(ticket, first) => (FeedStem { ticket }, first)
+    :refused(problem) => fail problem
+  }
+}
+
+// Opens or creates the file at the live path, and has its entry say that it may be live.
+fn Session.open_marked(edit self, opening: Opening, name: Str, path: Str) -> File {
+  directory = opening.directory
+  file = match opening.found {
+    some(locked) => @open_held_entry(locked.file.entry(), path)
+    none => @create_in(directory, name, path)
+  }
+
+  Volume.link(directory.stripe, Link {
+    directory,
+    name,
+    entry: file.marked_entry(),
+    replaced: file.id,
+  })
+
+  file
+}
+
+// Makes a file live in a new feed, which takes over its handle. The cleanups are built from the
+// last to run to the first, since after a stop the newest runs first.
+fn FeedNode.new(directory: Id, take file: File, number: Size) -> FeedNode {
+  live = LiveFile { id: file.id, number }
+  id = Volume.add_node(directory.stripe, :feed(live))
+  slot = FeedSlot { feed: id }
+  file.cancel_cleanup()
+  handle = FeedHandle { feed: id }
+  role = FeedRole { feed: id }
+  change_role(live.id, :go_live(live.term_in(id)))
+  FeedNode { id, _role: role, _handle: handle, _slot: slot }
 }
 
 fn LiveFile.entry(self) -> Entry { Entry { kind: :file, id: @id } }
@@ -218,13 +246,20 @@ internal fn Stripe.keep_count(edit self, _stripe: Int, archive: Id, take numbers
   @entries(archive).keep_count(numbers)
 }
 
-internal fn Stripe.is_stem_taken(self, _stripe: Int, stem: Str) -> Bool { @stems.has(stem) }
+// Both checks are in one step, since `in_use` comes before `exists`, and an opening that fails
+// mustn't hold the stem even for a moment.
+internal fn Stripe.admit_feed(edit self, _stripe: Int, stem: Str, number: Size?) -> Admission {
+  claim (result == :refused(:in_use)) == (old @stems).has(stem)
+  claim (result is :admitted(_, _)) == (not (old @stems).has(stem) and number is not none)
+  claim if result is :admitted(_, first) {
+    @stems.has(stem) and first == number
+  } else {
+    identical(@stems, old @stems)
+  }
 
-internal fn Stripe.try_take_stem(edit self, _stripe: Int, stem: Str) -> Size? {
-  claim (result is none) == (old @stems).has(stem)
-  claim @stems.has(stem)
-
-  @stems.try_take(stem)
+  if @stems.has(stem) { return :refused(:in_use) }
+  first = number else return :refused(:exists)
+  :admitted(@stems.add(stem), first)
 }
 
 internal fn Stripe.free_stem(edit self, _stripe: Int, ticket: Size) { @stems.free(ticket) }

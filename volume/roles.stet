@@ -31,6 +31,9 @@ fn Role.kept_number(self) -> Size? {
   if self is :ordinary(kept) { kept } else { none }
 }
 
+// The entry of a file that's about to be live.
+fn File.marked_entry(self) -> Entry { Entry { ..@entry(), may_be_live: true } }
+
 // The caller holds the entry's directory, so the file can't go live afterward.
 fn Entry.refuse_if_live(self) {
   claim if succeeds and @may_be_live { role_of(@id) returned :ordinary(_) | :sealed }

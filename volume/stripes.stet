@@ -87,7 +87,7 @@ pub port type Stripe {
   ] { @has_same_names(old self) }
   claim every pub method except [note_name] { identical(@noted_names, old @noted_names) }
   // No other step takes or frees a feed's stem.
-  claim every pub method except [try_take_stem, free_stem] { identical(@stems, old @stems) }
+  claim every pub method except [admit_feed, free_stem] { identical(@stems, old @stems) }
   // No other step changes what a lane knows.
   claim every pub method except [add_node, add_route, forget_route] { @has_same_routes(old self) }
   // No other step gains or loses a block.
