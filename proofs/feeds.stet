@@ -32,7 +32,7 @@ spec fn is_not_live(found: Entry?) -> Bool {
 }
 
 // Whether each share and directory that a quick rotation has locked has been let go since.
-spec fn holds_no_way_or_side() -> Bool {
+spec fn holds_no_way_or_end() -> Bool {
   (after Volume.hold_ways returned some((_, _, ways)) {
     Volume.release_ways(ways.lane_stripe, ways) called
   }) and after Volume.try_visit(_, id, mode, _) returned some(_) { is_unlocked(id, mode) }

@@ -121,22 +121,25 @@ internal fn race_to_create(edit stripe: Stripe, directory: Id, name: Str, files:
   winners
 }
 
-// Whether this is the last spot that was locked, and its name didn't stand for a directory.
-spec fn Spot.is_held_without_directory(self) -> Bool {
-  last Volume.try_visit(_, @directory, Mode.exclusive, some(@name)) returned some(found)
+// Whether this is the last directory that was locked, and the name that was then looked up and
+// noted didn't stand for a directory.
+spec fn Held.has_noted_no_directory(self) -> Bool {
+  last Volume.try_visit(_, @id, Mode.exclusive, name) returned some(found)
     and found.entry?.kind != :directory
+    and last Volume.note_name(_, @id, noted) returned _
+    and name == noted
 }
 
-spec fn Spot.was_set(self, wanted: Wanted, entry: Entry?) -> Bool {
-  last Volume.try_set(_, @directory, @name, wanted, entry) returned some(found)
+spec fn was_set(directory: Id, name: Str, wanted: Wanted, entry: Entry?) -> Bool {
+  last Volume.try_set(_, directory, name, wanted, entry) returned some(found)
     and wanted.allows(found.entry)
 }
 
-spec fn Spot.was_left_with(self, entry: Entry?) -> Bool {
+spec fn was_left_with(directory: Id, name: Str, entry: Entry?) -> Bool {
   Volume.note_name.calls.size == 1
-    and Volume.note_name(@directory.stripe, @directory, @name) called
+    and Volume.note_name(directory.stripe, directory, name) called
     and after Volume.note_name returned _ {
-      Volume.set_and_unlock(@directory.stripe, @directory, entry) called
+      Volume.set_and_unlock(directory.stripe, directory, entry) called
     }
 }
 

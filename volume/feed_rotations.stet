@@ -8,14 +8,7 @@
 
 part of groupfs
 
-// A feed's live name and its next name in the archive, which stay as they were found until this is
-// dropped.
-type Rotation { source: Side, target: Side, _locks: RotationLocks }
-
-data Side { directory: Id, entry: Entry? }
-
-type RotationLocks = ordinary(Move) | quick(Held, Held?, HeldWays)
-type RotationAttempt = locked(Rotation) | source_busy | target_busy
+type RotationAttempt = locked(Move) | source_busy | target_busy
 
 // Archives a feed's live file and returns its number, or none if it's empty.
 pub fn Session.rotate_feed(edit self, feed: Feed) -> ignorable Size? fails Problem
@@ -77,7 +70,7 @@ fn Session.rotate_live(edit self, feed: Feed, live: LiveFile, record: [u8]) -> L
 }
 
 // Locks a feed's two directories, or fails if its live file can't be moved to `new_name`.
-fn Session.lock_rotation(self, feed: Feed, live: LiveFile, new_name: Str) -> Rotation {
+fn Session.lock_rotation(self, feed: Feed, live: LiveFile, new_name: Str) -> Move {
   claim if succeeds {
     result.source.entry?.id == live.id and result.target.entry is none
   }
@@ -88,20 +81,17 @@ fn Session.lock_rotation(self, feed: Feed, live: LiveFile, new_name: Str) -> Rot
   rotation
 }
 
-fn Session.lock_rotation_as_move(self, feed: Feed, new_name: Str) -> Rotation {
+fn Session.lock_rotation_as_move(self, feed: Feed, new_name: Str) -> Move {
   claim before Session.lock_directory(_, _, _, names, depth) { is_next_in_order(names, depth) }
 
-  move = @lock_move(parse(feed.path), parse(feed.archive) + [new_name], :refuse)
-  source = Side { directory: move.source.directory, entry: move.source.entry }
-  target = Side { directory: move.target.directory, entry: move.target.entry }
-  Rotation { source, target, _locks: :ordinary(move) }
+  @lock_move(parse(feed.path), parse(feed.archive) + [new_name], :refuse)
 }
 
 // This is the quick way of quick_moves.stet, but that lets others see one half of a move's changes
 // before it makes the other. So here both directories are locked.
-fn Session.lock_rotation_quickly(self, feed: Feed, new_name: Str) -> Rotation? {
-  claim before Session.wait_until_free { holds_no_way_or_side() }
-  claim if succeeds and result is none { holds_no_way_or_side() }
+fn Session.lock_rotation_quickly(self, feed: Feed, new_name: Str) -> Move? {
+  claim before Session.wait_until_free { holds_no_way_or_end() }
+  claim if succeeds and result is none { holds_no_way_or_end() }
   claim Session.wait_for_lock never called
 
   (from, to) = (feed.directory[..], feed.archive[..])
@@ -111,9 +101,8 @@ fn Session.lock_rotation_quickly(self, feed: Feed, new_name: Str) -> Rotation? {
     timer.enter(@lane_stripe(), weight: 2)
     (source_id, target_id, ways) = try Volume.hold_ways(@lane_stripe(), @root, from, to)
     held_ways = HeldWays { ways }
-    source = Spot { directory: source_id, name: feed.name }
-    target = Spot { directory: target_id, name: new_name }
-    attempt = try_lock_rotation(source, target, is_source_first, held_ways, edit timer)
+    move = QuickMove { source: source_id, old_name: feed.name, target: target_id, new_name }
+    attempt = move.try_lock_both(is_source_first, held_ways, edit timer)
     @sign_in(timer, stripe => known_directory(if stripe == source_id.stripe { from } else { to }))
     match take attempt {
       :locked(rotation) => return rotation
@@ -126,40 +115,37 @@ fn Session.lock_rotation_quickly(self, feed: Feed, new_name: Str) -> Rotation? {
 }
 
 // If either directory is busy, this lets go of the other, and of the ways.
-fn try_lock_rotation(
-  from: Spot,
-  to: Spot,
+fn QuickMove.try_lock_both(
+  self,
   is_source_first: Bool,
   take ways: HeldWays,
   edit timer: Timer,
 ) -> RotationAttempt {
   if is_source_first {
-    (first, source) = from.try_lock_side(edit timer) else return :source_busy
-    (second, target) = to.try_lock_side(edit timer) else return :target_busy
-    return :locked(Rotation { source, target, _locks: :quick(first, second, ways) })
+    timer.enter(@source.stripe, weight: 2)
+    (first, source) = try_lock_end(@source, @old_name) else return :source_busy
+    timer.enter(@target.stripe, weight: 2)
+    (second, target) = try_lock_end(@target, @new_name) else return :target_busy
+    return :locked(Move { source, target, _locks: :quick(first, second, ways) })
   }
 
-  (first, target) = to.try_lock_side(edit timer) else return :target_busy
-  if from.directory == to.directory {
-    source = Side { ..target, entry: Volume.look_up(to.directory.stripe, to.directory, from.name) }
-    return :locked(Rotation { source, target, _locks: :quick(first, none, ways) })
+  timer.enter(@target.stripe, weight: 2)
+  (first, target) = try_lock_end(@target, @new_name) else return :target_busy
+  if @source == @target {
+    source = End { directory: @source, entry: Volume.look_up(@source.stripe, @source, @old_name) }
+    return :locked(Move { source, target, _locks: :quick(first, none, ways) })
   }
 
-  (second, source) = from.try_lock_side(edit timer) else return :source_busy
-  :locked(Rotation { source, target, _locks: :quick(first, second, ways) })
-}
-
-fn Spot.try_lock_side(self, edit timer: Timer) -> (Held, Side)? {
-  timer.enter(@directory.stripe, weight: 2)
-  Found { entry } = try Volume.try_visit(@directory.stripe, @directory, :exclusive, @name)
-  (Held { id: @directory, mode: :exclusive }, Side { directory: @directory, entry })
+  timer.enter(@source.stripe, weight: 2)
+  (second, source) = try_lock_end(@source, @old_name) else return :source_busy
+  :locked(Move { source, target, _locks: :quick(first, second, ways) })
 }
 
 // Moves and seals the live file, and puts `next` in its place. The first change is the link, and
 // each of the others is owed from then on, as in halves.stet.
 fn Feed.commit(
   self,
-  rotation: Rotation,
+  rotation: Move,
   live: LiveFile,
   new_name: Str,
   take next: File,

@@ -33,7 +33,7 @@ internal fn call_on_paths(
     stripe == directory.stripe and may_remove(directory, name)
   }
 
-  claim never uses Volume.note_name except [Move.commit, Spot.try_lock]
+  claim never uses Volume.note_name except [Move.commit, try_lock_and_note]
   claim never uses Volume.set_noted except [run_half]
   claim never uses finish except [Move.commit, release]
 
@@ -123,9 +123,9 @@ internal fn call_quickly(
 
   // It never gives a name to a directory, or takes one from it. The steps' own claims do the rest.
   claim before Volume.try_set(_, _, _, _, entry) { entry?.kind != :directory }
-  claim before Volume.try_move_within(_, _, _, _, left_behind) { left_behind?.kind != :directory }
-  claim before Spot.owe_change(spot, _, entry) {
-    entry?.kind != :directory and spot.is_held_without_directory()
+  claim before Volume.try_move_within(_, _, left_behind) { left_behind?.kind != :directory }
+  claim before Held.owe_change(held, entry) {
+    entry?.kind != :directory and held.has_noted_no_directory()
   }
 
   claim never uses Volume.unlink

@@ -12,8 +12,14 @@ data Ways { lane_stripe: Size, source: Size?, target: Size? }
 // The shares on two ways, which this thread holds until the value is dropped.
 unique type HeldWays { ways: Ways } cleanup release_ways(ways)
 
-// One end of a quick move.
-type Spot { directory: Id, name: Str }
+// A move whose directories the lane has found. `at_target` is what the new name has to stand for.
+type QuickMove {
+  source: Id,
+  old_name: Str,
+  target: Id,
+  new_name: Str,
+  at_target: Wanted = :nothing,
+}
 
 // What takes the name that something is moved away from. Only in a swap can it be a directory.
 type Successor { entry: Entry? = none, unlinked: Unnamed? = none }
@@ -40,16 +46,16 @@ fn Session.move_quickly(
   take successor: Successor = Successor {},
   may_be_timed: Bool = true,
 ) -> Bool {
-  claim before move_within(source, _, wanted, _, _) {
-    wanted == at_target and holds_ways_to(source.directory, source.directory)
+  claim before QuickMove.within(move, _, _) {
+    move.at_target == at_target and holds_ways_to(move.source, move.source)
   }
 
-  claim before move_source_first(source, target, wanted, _, _) {
-    wanted == at_target and holds_ways_to(source.directory, target.directory)
+  claim before QuickMove.source_first(move, _, _) {
+    move.at_target == at_target and holds_ways_to(move.source, move.target)
   }
 
-  claim before move_target_first(source, target, wanted, _, _) {
-    wanted == at_target and holds_ways_to(source.directory, target.directory)
+  claim before QuickMove.target_first(move, _, _) {
+    move.at_target == at_target and holds_ways_to(move.source, move.target)
   }
 
   (from_parent, old_name) = paths.split_last(from) else return false
@@ -61,14 +67,13 @@ fn Session.move_quickly(
     (source_id, target_id, ways) =
       Volume.hold_ways(first_lane_stripe + @lane, @root, from_parent, to_parent) else return false
     held_ways = HeldWays { ways }
-    source = Spot { directory: source_id, name: old_name }
-    target = Spot { directory: target_id, name: new_name }
+    move = QuickMove { source: source_id, old_name, target: target_id, new_name, at_target }
     attempt = if source_id == target_id {
-      move_within(source, new_name, at_target, edit successor, edit timer)
+      move.within(edit successor, edit timer)
     } else if is_source_first {
-      move_source_first(source, target, at_target, edit successor, edit timer)
+      move.source_first(edit successor, edit timer)
     } else {
-      move_target_first(source, target, at_target, edit successor, edit timer)
+      move.target_first(edit successor, edit timer)
     }
 
     timer.enter(@lane_stripe())
@@ -88,79 +93,65 @@ fn Session.move_quickly(
   false
 }
 
-fn move_within(
-  source: Spot,
-  new_name: Str,
-  at_target: Wanted,
-  edit successor: Successor,
-  edit timer: Timer,
-) -> MoveAttempt {
-  claim before Volume.try_move_within(_, _, _, wanted, _) { wanted == at_target }
+fn QuickMove.within(self, edit successor: Successor, edit timer: Timer) -> MoveAttempt {
+  claim before Volume.try_move_within(_, move, _) { identical(move, self) }
 
-  stripe = source.directory.stripe
-  timer.enter(stripe)
-  match Volume.try_move_within(stripe, source, new_name, at_target, successor.entry) {
+  timer.enter(@source.stripe)
+  match Volume.try_move_within(@source.stripe, self, successor.entry) {
     :moved(replaced) => settle(replaced, edit successor)
     :refused => :refused
     :busy => :source_busy
   }
 }
 
-fn move_source_first(
-  source: Spot,
-  target: Spot,
-  at_target: Wanted,
-  edit successor: Successor,
-  edit timer: Timer,
-) -> MoveAttempt {
+fn QuickMove.source_first(self, edit successor: Successor, edit timer: Timer) -> MoveAttempt {
   // Either the file gets the new name and loses the old one, or neither name changes.
   claim if succeeds and result is :moved(_) {
-    source.was_left_with(old successor.entry)
-      and any Spot.try_lock(spot) returned some((_, file)) {
-        spot == source and file is not none and target.was_set(at_target, file)
+    was_left_with(@source, @old_name, old successor.entry)
+      and any try_lock_end(directory, name) returned some((_, end)) {
+        directory == @source
+          and name == @old_name
+          and end.entry is not none
+          and was_set(@target, @new_name, @at_target, end.entry)
       }
   }
 
   claim if succeeds and result is not :moved(_) { has_changed_no_name() }
 
-  timer.enter(source.directory.stripe)
-  (held, moved) = source.try_lock() else return :source_busy
+  timer.enter(@source.stripe)
+  (held, moved) = try_lock_and_note(@source, @old_name) else return :source_busy
   if not Wanted.file.is_met_by(moved) { return :refused }
-  timer.enter(target.directory.stripe)
-  replaced = target.try_set(at_target, moved) else return :target_busy
-  if not at_target.is_met_by(replaced.entry) { return :refused }
-  _second_half = source.owe_change(held, successor.entry)
+  timer.enter(@target.stripe)
+  replaced =
+    Volume.try_set(@target.stripe, @target, @new_name, @at_target, moved) else return :target_busy
+  if not @at_target.is_met_by(replaced.entry) { return :refused }
+  _second_half = held.owe_change(successor.entry)
   attempt = settle(replaced.entry, edit successor)
-  timer.enter(source.directory.stripe)
+  timer.enter(@source.stripe)
   attempt
 }
 
-fn move_target_first(
-  source: Spot,
-  target: Spot,
-  at_target: Wanted,
-  edit successor: Successor,
-  edit timer: Timer,
-) -> MoveAttempt {
+fn QuickMove.target_first(self, edit successor: Successor, edit timer: Timer) -> MoveAttempt {
   claim if succeeds and result is :moved(_) {
-    source.was_set(:file, old successor.entry)
-      and (any Volume.try_set returned some(file) { target.was_left_with(file.entry) })
-      and any Spot.try_lock(spot) returned some((_, found)) {
-        spot == target and at_target.allows(found)
+    was_set(@source, @old_name, :file, old successor.entry)
+      and (any Volume.try_set returned some(file) { was_left_with(@target, @new_name, file.entry) })
+      and any try_lock_end(directory, name) returned some((_, end)) {
+        directory == @target and name == @new_name and @at_target.allows(end.entry)
       }
   }
 
   claim if succeeds and result is not :moved(_) { has_changed_no_name() }
 
-  timer.enter(target.directory.stripe)
-  (held, replaced) = target.try_lock() else return :target_busy
-  if not at_target.is_met_by(replaced) { return :refused }
-  timer.enter(source.directory.stripe)
-  moved = source.try_set(:file, successor.entry) else return :source_busy
+  timer.enter(@target.stripe)
+  (held, replaced) = try_lock_and_note(@target, @new_name) else return :target_busy
+  if not @at_target.is_met_by(replaced) { return :refused }
+  timer.enter(@source.stripe)
+  moved = Volume.try_set(@source.stripe, @source, @old_name, :file, successor.entry)
+    else return :source_busy
   if not Wanted.file.is_met_by(moved.entry) { return :refused }
-  _second_half = target.owe_change(held, moved.entry)
+  _second_half = held.owe_change(moved.entry)
   attempt = settle(replaced, edit successor)
-  timer.enter(target.directory.stripe)
+  timer.enter(@target.stripe)
   attempt
 }
 
@@ -170,24 +161,26 @@ fn settle(replaced: Entry?, edit successor: Successor) -> MoveAttempt {
   :moved(replaced.map(Unlinked.of))
 }
 
-// Locks the directory if it's free, and notes the name there for `owe_change`.
-fn Spot.try_lock(self) -> (Held, Entry?)? {
-  found = try Volume.try_visit(@directory.stripe, @directory, :exclusive, @name)
-  held = Held { id: @directory, mode: :exclusive }
-  Volume.note_name(@directory.stripe, @directory, @name)
-  (held, found.entry)
+// Locks a directory if it's free, and looks up a name there.
+fn try_lock_end(directory: Id, name: Str) -> (Held, End)? {
+  Found { entry } = try Volume.try_visit(directory.stripe, directory, :exclusive, name)
+  (Held { id: directory, mode: :exclusive }, End { directory, entry })
 }
 
-fn Spot.try_set(self, wanted: Wanted, entry: Entry?) -> Found? {
-  Volume.try_set(@directory.stripe, @directory, @name, wanted, entry)
+// The same, and notes the name there for `owe_change`.
+fn try_lock_and_note(directory: Id, name: Str) -> (Held, Entry?)? {
+  (held, end) = try try_lock_end(directory, name)
+  Volume.note_name(directory.stripe, directory, name)
+  (held, end.entry)
 }
 
-// When the result is dropped, the name is changed and the directory is unlocked.
-fn Spot.owe_change(self, take held: Held, entry: Entry?) -> Owed {
-  claim result.half == :set_and_unlock(@directory, entry)
+// When the result is dropped, the directory's noted name is changed, and it's unlocked.
+fn Held.owe_change(take self, entry: Entry?) -> Owed {
+  claim result.half == :set_and_unlock(@id, entry)
 
-  held.cancel_cleanup()
-  Owed { half: :set_and_unlock(@directory, entry) }
+  directory = @id
+  @cancel_cleanup()
+  Owed { half: :set_and_unlock(directory, entry) }
 }
 
 internal fn Stripe.set_and_unlock(edit self, _stripe: Int, directory: Id, entry: Entry?)
@@ -202,24 +195,22 @@ internal fn Stripe.set_and_unlock(edit self, _stripe: Int, directory: Id, entry:
 internal fn Stripe.try_move_within(
   edit self,
   _stripe: Int,
-  source: Spot,
-  new_name: Str,
-  at_target: Wanted,
+  move: QuickMove,
   left_behind: Entry?,
 ) -> MoveWithin {
   spec was = old self
-  spec here = source.directory.slot
+  spec here = move.source.slot
 
   claim if result is :moved(replaced) {
-    was.is_open(source.directory, :exclusive)
-      and replaced == was.entry_of(here, new_name)
-      and at_target.allows(replaced)
+    was.is_open(move.source, :exclusive)
+      and replaced == was.entry_of(here, move.new_name)
+      and move.at_target.allows(replaced)
       and every slot: Size {
         every name: Text {
           @entry_of(slot, name)
-            == if slot == here and name == new_name {
-              was.entry_of(here, source.name)
-            } else if slot == here and name == source.name {
+            == if slot == here and name == move.new_name {
+              was.entry_of(here, move.old_name)
+            } else if slot == here and name == move.old_name {
               left_behind
             } else {
               was.entry_of(slot, name)
@@ -232,14 +223,14 @@ internal fn Stripe.try_move_within(
 
   claim if left_behind?.kind != :directory { @has_same_directories(was) }
 
-  if source.name == new_name { return :refused }
-  if not @node(source.directory).lock.is_idle() { return :busy }
-  edit entries = @entries(source.directory)
-  moved = entries.names.get(source.name)
-  replaced = entries.names.get(new_name)
-  if not Wanted.file.is_met_by(moved) or not at_target.is_met_by(replaced) { return :refused }
-  entries.set(source.name, left_behind)
-  entries.set(new_name, moved)
+  if move.old_name == move.new_name { return :refused }
+  if not @node(move.source).lock.is_idle() { return :busy }
+  edit entries = @entries(move.source)
+  moved = entries.names.get(move.old_name)
+  replaced = entries.names.get(move.new_name)
+  if not Wanted.file.is_met_by(moved) or not move.at_target.is_met_by(replaced) { return :refused }
+  entries.set(move.old_name, left_behind)
+  entries.set(move.new_name, moved)
   :moved(replaced)
 }
 

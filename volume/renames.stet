@@ -11,10 +11,14 @@ part of groupfs
 pub type Existing = replace | refuse
 
 // Both ends of a move, which stay as they were found until this is dropped.
-type Move { source: End, target: End, _locks: Branches }
+type Move { source: End, target: End, _locks: MoveLocks }
 
 // A directory that's locked exclusively, and what the path's next name stands for in it.
 data End { directory: Id, entry: Entry?, is_empty_directory: Bool = false }
+
+// In the quick way, only a feed's rotation locks both ends. They share a lock if they're in one
+// directory.
+type MoveLocks = ordinary(Branches) | quick(Held, Held?, HeldWays)
 
 // The locks from where two paths fork, down to an end on each.
 type Branches { _first: List<Visit>, _second: List<Visit>, _fork: Visit }
@@ -152,7 +156,7 @@ fn Session.lock_both_ends(self, from: [Str], to: [Str], depth: Size, existing: E
 
   (source, target, branches) =
     @lock_branches(from, from.size - 1, to, depth, may_replace: existing is :replace)
-  Move { source, target, _locks: branches }
+  Move { source, target, _locks: :ordinary(branches) }
 }
 
 // Locks the directory that's `first_depth` names down one path, the parent of another, and the ways

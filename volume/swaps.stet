@@ -16,7 +16,7 @@ pub fn Session.swap(self, path: Str, other: Str) fails Problem uses Volume, task
 
   claim never uses Volume.link except [Move.commit]
   claim never uses finish except [Move.commit, release]
-  claim Volume.unlink never called and Spot.owe_change never called
+  claim Volume.unlink never called and Held.owe_change never called
   claim Volume.try_set never called and Volume.try_move_within never called
 
   // It still has all of its locks when it commits.
