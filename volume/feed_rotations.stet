@@ -8,8 +8,6 @@
 
 part of groupfs
 
-type RotationAttempt = locked(Move) | source_busy | target_busy
-
 // Archives a feed's live file and returns its number, or none if it's empty.
 pub fn Session.rotate_feed(edit self, feed: Feed) -> ignorable Size? fails Problem
     uses Volume, tasks, Clock {
@@ -94,24 +92,11 @@ fn Session.lock_rotation_quickly(self, feed: Feed, new_name: Str) -> Move? {
   claim if succeeds and result is none { holds_no_way_or_end() }
   claim Session.wait_for_lock never called
 
-  (from, to) = (feed.directory[..], feed.archive[..])
-  is_source_first = paths.precedes(from, to)
-  for _ in 0..quick_tries {
-    var timer = Timer.start()
-    timer.enter(@lane_stripe(), weight: 2)
-    (source_id, target_id, ways) = try Volume.hold_ways(@lane_stripe(), @root, from, to)
-    held_ways = HeldWays { ways }
-    move = QuickMove { source: source_id, old_name: feed.name, target: target_id, new_name }
-    attempt = move.try_lock_both(is_source_first, held_ways, edit timer)
-    @sign_in(timer, stripe => known_directory(if stripe == source_id.stripe { from } else { to }))
-    match take attempt {
-      :locked(rotation) => return rotation
-      :source_busy => @wait_until_free(source_id, :exclusive, known_directory(from))
-      :target_busy => @wait_until_free(target_id, :exclusive, known_directory(to))
-    }
-  }
-
-  none
+  is_source_first = paths.precedes(feed.directory, feed.archive)
+  @try_with_ways(feed.directory, feed.archive, Timer.start(), (source, target, ways, timer) => {
+    move = QuickMove { source, old_name: feed.name, target, new_name }
+    move.try_lock_both(is_source_first, ways, edit timer)
+  }, weight: 2)
 }
 
 // If either directory is busy, this lets go of the other, and of the ways.
@@ -120,25 +105,25 @@ fn QuickMove.try_lock_both(
   is_source_first: Bool,
   take ways: HeldWays,
   edit timer: Timer,
-) -> RotationAttempt {
+) -> MoveAttempt<Move> {
   if is_source_first {
     timer.enter(@source.stripe, weight: 2)
     (first, source) = try_lock_end(@source, @old_name) else return :source_busy
     timer.enter(@target.stripe, weight: 2)
     (second, target) = try_lock_end(@target, @new_name) else return :target_busy
-    return :locked(Move { source, target, _locks: :quick(first, second, ways) })
+    return :done(Move { source, target, _locks: :quick(first, second, ways) })
   }
 
   timer.enter(@target.stripe, weight: 2)
   (first, target) = try_lock_end(@target, @new_name) else return :target_busy
   if @source == @target {
     source = End { directory: @source, entry: Volume.look_up(@source.stripe, @source, @old_name) }
-    return :locked(Move { source, target, _locks: :quick(first, none, ways) })
+    return :done(Move { source, target, _locks: :quick(first, none, ways) })
   }
 
   timer.enter(@source.stripe, weight: 2)
   (second, source) = try_lock_end(@source, @old_name) else return :source_busy
-  :locked(Move { source, target, _locks: :quick(first, second, ways) })
+  :done(Move { source, target, _locks: :quick(first, second, ways) })
 }
 
 // Moves and seals the live file, and puts `next` in its place. The first change is the link, and

@@ -138,7 +138,7 @@ internal fn call_quickly(
     :remove => _ = session.remove_quickly(path)
     :create => if session.create_quickly(path) is some(file) { file.close() }
     :open => if session.open_quickly(path) is some(file) { file.close() }
-    :rename => _ = session.move_quickly(path, to, wanted)
+    :rename => _ = session.move_quickly(path, to, wanted, Timer.start())
     :rotate => if session.rotate_quickly(path, to) is some(file) { file.close() }
   }
 }

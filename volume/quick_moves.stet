@@ -24,17 +24,16 @@ type QuickMove {
 // What takes the name that something is moved away from. Only in a swap can it be a directory.
 type Successor { entry: Entry? = none, unlinked: Unnamed? = none }
 
-// How a try at a quick move ended. `moved` has the file that it replaced.
-type MoveAttempt = moved(Unlinked?) | refused | source_busy | target_busy
-type MoveWithin = moved(Entry?) | refused | busy
+// How a try in the quick way ended. With `refused`, the move is left to the ordinary way.
+type MoveAttempt<T> = done(T) | refused | source_busy | target_busy
 
 fn release_ways(ways: Ways) { Volume.release_ways(ways.lane_stripe, ways) }
 
 fn Session.rotate_quickly(edit self, path: Str, to: Str) -> File? {
   (file, unnamed) = @new_file(path)
   successor = Successor { entry: file.entry(), unlinked: unnamed }
-  may_be_timed = @start_timer().is_on
-  if @move_quickly(path, to, :nothing, successor, may_be_timed) { file } else { none }
+  timer = @start_timer()
+  if @move_quickly(path, to, :nothing, timer, successor) { file } else { none }
 }
 
 // Returns whether it moved a file. `at_target` is what the new name has to stand for.
@@ -43,8 +42,8 @@ fn Session.move_quickly(
   from: Str,
   to: Str,
   at_target: Wanted,
+  take first_timer: Timer,
   take successor: Successor = Successor {},
-  may_be_timed: Bool = true,
 ) -> Bool {
   claim before QuickMove.within(move, _, _) {
     move.at_target == at_target and holds_ways_to(move.source, move.source)
@@ -61,14 +60,9 @@ fn Session.move_quickly(
   (from_parent, old_name) = paths.split_last(from) else return false
   (to_parent, new_name) = paths.split_last(to) else return false
   is_source_first = paths.precedes(from_parent, to_parent)
-  for _ in 0..quick_tries {
-    var timer = if may_be_timed { Timer.start() } else { Timer { is_on: false } }
-    timer.enter(@lane_stripe())
-    (source_id, target_id, ways) =
-      Volume.hold_ways(first_lane_stripe + @lane, @root, from_parent, to_parent) else return false
-    held_ways = HeldWays { ways }
-    move = QuickMove { source: source_id, old_name, target: target_id, new_name, at_target }
-    attempt = if source_id == target_id {
+  replaced = @try_with_ways(from_parent, to_parent, first_timer, (source, target, ways, timer) => {
+    move = QuickMove { source, old_name, target, new_name, at_target }
+    attempt = if source == target {
       move.within(edit successor, edit timer)
     } else if is_source_first {
       move.source_first(edit successor, edit timer)
@@ -77,36 +71,62 @@ fn Session.move_quickly(
     }
 
     timer.enter(@lane_stripe())
-    _ = take held_ways  // This comes before a wait, and before a replaced file is freed.
-    @sign_in(timer, stripe => {
-      known_directory(if stripe == source_id.stripe { from_parent } else { to_parent })
-    })
+    _ = take ways  // This comes before a replaced file is freed.
+    attempt
+  })
 
-    match attempt {
-      :moved(_) => return true
-      :refused => return false
-      :source_busy => @wait_until_free(source_id, :exclusive, known_directory(from_parent))
-      :target_busy => @wait_until_free(target_id, :exclusive, known_directory(to_parent))
-    }
-  }
-
-  false
+  replaced is not none
 }
 
-fn QuickMove.within(self, edit successor: Successor, edit timer: Timer) -> MoveAttempt {
+// Holds the ways to two directories, and hands them to `attempt`, which only keeps them if it's
+// done. If a directory is busy, this waits for it and tries again. Returns none if the move is left
+// to the ordinary way. `weight` is that of the step that takes the ways.
+inline fn Session.try_with_ways<T>(
+  self,
+  from: Str,
+  to: Str,
+  take first_timer: Timer,
+  attempt: fn(Id, Id, take HeldWays, edit Timer) -> MoveAttempt<T>,
+  weight: Size = 1,
+) -> T? {
+  var timer = first_timer
+  for _ in 0..quick_tries {
+    timer.enter(@lane_stripe(), weight)
+    (source, target, ways) = try Volume.hold_ways(@lane_stripe(), @root, from, to)
+    outcome = attempt(source, target, HeldWays { ways }, edit timer)
+    @sign_in(timer, stripe => known_directory(if stripe == source.stripe { from } else { to }))
+    match take outcome {
+      :done(result) => return some(result)
+      :refused => return none
+      :source_busy => @wait_until_free(source, :exclusive, known_directory(from))
+      :target_busy => @wait_until_free(target, :exclusive, known_directory(to))
+    }
+
+    timer = Timer.start()
+  }
+
+  none
+}
+
+// Each of these three makes the move, and is done with the file that it replaced, if any.
+fn QuickMove.within(self, edit successor: Successor, edit timer: Timer) -> MoveAttempt<Unlinked?> {
   claim before Volume.try_move_within(_, move, _) { identical(move, self) }
 
   timer.enter(@source.stripe)
   match Volume.try_move_within(@source.stripe, self, successor.entry) {
-    :moved(replaced) => settle(replaced, edit successor)
+    :done(replaced) => settle(replaced, edit successor)
     :refused => :refused
-    :busy => :source_busy
+    :source_busy | :target_busy => :source_busy
   }
 }
 
-fn QuickMove.source_first(self, edit successor: Successor, edit timer: Timer) -> MoveAttempt {
+fn QuickMove.source_first(
+  self,
+  edit successor: Successor,
+  edit timer: Timer,
+) -> MoveAttempt<Unlinked?> {
   // Either the file gets the new name and loses the old one, or neither name changes.
-  claim if succeeds and result is :moved(_) {
+  claim if succeeds and result is :done(_) {
     was_left_with(@source, @old_name, old successor.entry)
       and any try_lock_end(directory, name) returned some((_, end)) {
         directory == @source
@@ -116,7 +136,7 @@ fn QuickMove.source_first(self, edit successor: Successor, edit timer: Timer) ->
       }
   }
 
-  claim if succeeds and result is not :moved(_) { has_changed_no_name() }
+  claim if succeeds and result is not :done(_) { has_changed_no_name() }
 
   timer.enter(@source.stripe)
   (held, moved) = try_lock_and_note(@source, @old_name) else return :source_busy
@@ -131,8 +151,12 @@ fn QuickMove.source_first(self, edit successor: Successor, edit timer: Timer) ->
   attempt
 }
 
-fn QuickMove.target_first(self, edit successor: Successor, edit timer: Timer) -> MoveAttempt {
-  claim if succeeds and result is :moved(_) {
+fn QuickMove.target_first(
+  self,
+  edit successor: Successor,
+  edit timer: Timer,
+) -> MoveAttempt<Unlinked?> {
+  claim if succeeds and result is :done(_) {
     was_set(@source, @old_name, :file, old successor.entry)
       and (any Volume.try_set returned some(file) { was_left_with(@target, @new_name, file.entry) })
       and any try_lock_end(directory, name) returned some((_, end)) {
@@ -140,7 +164,7 @@ fn QuickMove.target_first(self, edit successor: Successor, edit timer: Timer) ->
       }
   }
 
-  claim if succeeds and result is not :moved(_) { has_changed_no_name() }
+  claim if succeeds and result is not :done(_) { has_changed_no_name() }
 
   timer.enter(@target.stripe)
   (held, replaced) = try_lock_and_note(@target, @new_name) else return :target_busy
@@ -156,9 +180,9 @@ fn QuickMove.target_first(self, edit successor: Successor, edit timer: Timer) ->
 }
 
 // Accounts for the name that a move has given, and the one that it has taken away.
-fn settle(replaced: Entry?, edit successor: Successor) -> MoveAttempt {
+fn settle(replaced: Entry?, edit successor: Successor) -> MoveAttempt<Unlinked?> {
   keep_name(edit successor.unlinked)
-  :moved(replaced.map(Unlinked.of))
+  :done(replaced.map(Unlinked.of))
 }
 
 // Locks a directory if it's free, and looks up a name there.
@@ -197,11 +221,11 @@ internal fn Stripe.try_move_within(
   _stripe: Int,
   move: QuickMove,
   left_behind: Entry?,
-) -> MoveWithin {
+) -> MoveAttempt<Entry?> {
   spec was = old self
   spec here = move.source.slot
 
-  claim if result is :moved(replaced) {
+  claim if result is :done(replaced) {
     was.is_open(move.source, :exclusive)
       and replaced == was.entry_of(here, move.new_name)
       and move.at_target.allows(replaced)
@@ -224,14 +248,14 @@ internal fn Stripe.try_move_within(
   claim if left_behind?.kind != :directory { @has_same_directories(was) }
 
   if move.old_name == move.new_name { return :refused }
-  if not @node(move.source).lock.is_idle() { return :busy }
+  if not @node(move.source).lock.is_idle() { return :source_busy }
   edit entries = @entries(move.source)
   moved = entries.names.get(move.old_name)
   replaced = entries.names.get(move.new_name)
   if not Wanted.file.is_met_by(moved) or not move.at_target.is_met_by(replaced) { return :refused }
   entries.set(move.old_name, left_behind)
   entries.set(move.new_name, moved)
-  :moved(replaced)
+  :done(replaced)
 }
 
 // Returns the directories that two paths lead to, and locks every share on the way to each.

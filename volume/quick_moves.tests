@@ -9,7 +9,7 @@ test "a file is moved quickly between any two directories that the lane knows" {
   (from, to) = ("{each(directories)}f", "{each(directories)}g")
   session = build(["/a/", "/a/b/", "/z/", "/a/b/x", "/z/x", from])
   if each(true, false) { Session.new().create(to).close() }
-  expect session.move_quickly(from, to, :file_or_nothing)
+  expect session.move_quickly(from, to, :file_or_nothing, Timer.start())
   expect session.text_of(to) == from and is_everything_reachable()
   expect session.open(from) fails :not_found
 }

@@ -42,7 +42,7 @@ pub fn Session.rename(self, from: Str, to: Str, existing: Existing = :replace) f
   }
 
   at_target: Wanted = if existing is :replace { :file_or_nothing } else { :nothing }
-  if @move_quickly(from, to, at_target) { return }
+  if @move_quickly(from, to, at_target, Timer.start()) { return }
   source = parse(from)
   target = parse(to)
   if existing is :replace and source == target { return @check_movable(source) }
