@@ -155,27 +155,26 @@ spec fn Move.may_commit(self, moved: Entry, old_name: Str, new_name: Str) -> Boo
   }
 }
 
-// Whether this is the swap that was locked for two paths, each name gets what the other had, and
-// every lane has forgotten both.
+// Whether this is the swap that was locked for two paths, these are its two ends' names and
+// entries, and every lane has forgotten both.
 spec fn Move.may_swap(
   self,
   path: Str,
   other: Str,
-  moved: Entry,
-  old_name: Str,
-  new_name: Str,
-  successor: Entry?,
+  source: Entry,
+  source_name: Str,
+  target: Entry,
+  target_name: Str,
 ) -> Bool {
   any Session.lock_swap(_, from, to) returned some(locked) {
     identical(locked, self)
       and paths.parse(path) == from
       and paths.parse(other) == to
-      and old_name == from.last()
-      and new_name == to.last()
-      and @source.entry == moved
-      and @target.entry is some(target)
-      and successor == Entry { kind: target.kind, id: target.id }
-      and Session.recall(_, @source.directory, from, moved) returned _
+      and source_name == from.last()
+      and target_name == to.last()
+      and @source.entry == source
+      and @target.entry == target
+      and Session.recall(_, @source.directory, from, source) returned _
       and Session.recall(_, @target.directory, to, target) returned _
   }
 }

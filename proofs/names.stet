@@ -93,6 +93,29 @@ spec fn has_only_linked(directory: Id, name: Str, entry: Entry) -> Bool {
     }
 }
 
+// Whether a move has noted its old name, and given its new one to what it moves, with no other
+// link.
+spec fn Move.has_linked(self, moved: Entry, old_name: Str, new_name: Str) -> Bool {
+  Volume.note_name(@source.directory.stripe, @source.directory, old_name) called
+    and Volume.link.calls.size == 1
+    and any Volume.link(stripe, link) returned _ {
+      stripe == @target.directory.stripe
+        and link.directory == @target.directory
+        and link.name == new_name
+        and link.entry == Entry { kind: moved.kind, id: moved.id, lanes: 0 }
+        and link.replaced == @target.entry?.id
+    }
+}
+
+// Whether the one name that a move has noted was then made to stand for `entry`.
+spec fn Move.has_left_behind(self, entry: Entry?) -> Bool {
+  Volume.note_name.calls.size == 1
+    and Volume.set_noted.calls.size == 1
+    and after Volume.note_name returned _ {
+      Volume.set_noted(@source.directory.stripe, @source.directory, entry) called
+    }
+}
+
 // Takes the deciding steps of any number of quick creates of one name, in the order that the latch
 // let them in, and returns how many won. It's never run.
 internal fn race_to_create(edit stripe: Stripe, directory: Id, name: Str, files: [Entry]) -> Size {

@@ -136,6 +136,8 @@ fn Feed.commit(
   take next: File,
   take unnamed: Unnamed,
 ) -> LiveFile {
+  proved require rotation.target.entry is none
+
   // The file that it archives is sealed, and the next one is live, before any lock is let go.
   claim Volume.unlock never called
   claim before Volume.link(_, link) { link.entry.id == live.id and link.replaced is none }
@@ -150,9 +152,7 @@ fn Feed.commit(
   (feed, directory) = (@node.id, rotation.source.directory)
   successor = LiveFile { id: next.id, number: live.number + 1 }
   entry = next.marked_entry()
-  link = Link { directory: rotation.target.directory, name: new_name, entry: live.entry() }
-  Volume.note_name(directory.stripe, directory, @name)
-  Volume.link(link.directory.stripe, link)
+  rotation.link_target(live.entry(), @name, new_name)
   unnamed.cancel_cleanup()
   next.cancel_cleanup()  // Its handle is now the feed's, in place of the old file's.
 

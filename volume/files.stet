@@ -112,6 +112,8 @@ fn Session.new_file(edit self, take path: Text) -> (File, Unnamed) {
 
 fn File.entry(self) -> Entry { Entry { kind: :file, id: @id } }
 
+fn Unnamed.entry(self) -> Entry { Entry { kind: :file, id: @id } }
+
 // A new file goes where no other is open if possible, so that it won't have to move for a seat.
 fn Session.add_file(edit self) -> Id {
   for _ in 0..file_stripes_per_lane {

@@ -21,9 +21,6 @@ type QuickMove {
   at_target: Wanted = :nothing,
 }
 
-// What takes the name that something is moved away from. Only in a swap can it be a directory.
-type Successor { entry: Entry? = none, unlinked: Unnamed? = none }
-
 // How a try in the quick way ended. With `refused`, the move is left to the ordinary way.
 type MoveAttempt<T> = done(T) | refused | source_busy | target_busy
 
@@ -31,19 +28,18 @@ fn release_ways(ways: Ways) { Volume.release_ways(ways.lane_stripe, ways) }
 
 fn Session.rotate_quickly(edit self, path: Str, to: Str) -> File? {
   (file, unnamed) = @new_file(path)
-  successor = Successor { entry: file.entry(), unlinked: unnamed }
   timer = @start_timer()
-  if @move_quickly(path, to, :nothing, timer, successor) { file } else { none }
+  if @move_quickly(path, to, :nothing, timer, unnamed) { file } else { none }
 }
 
-// Returns whether it moved a file. `at_target` is what the new name has to stand for.
+// Returns whether it moved a file. The old name goes to `successor`, if there is one.
 fn Session.move_quickly(
   self,
   from: Str,
   to: Str,
   at_target: Wanted,
   take first_timer: Timer,
-  take successor: Successor = Successor {},
+  take successor: Unnamed? = none,
 ) -> Bool {
   claim before QuickMove.within(move, _, _) {
     move.at_target == at_target and holds_ways_to(move.source, move.source)
@@ -108,12 +104,12 @@ inline fn Session.try_with_ways<T>(
   none
 }
 
-// Each of these three makes the move, and is done with the file that it replaced, if any.
-fn QuickMove.within(self, edit successor: Successor, edit timer: Timer) -> MoveAttempt<Unlinked?> {
+// This and the next two each make a move. If they're done, they have any file that it replaced.
+fn QuickMove.within(self, edit successor: Unnamed?, edit timer: Timer) -> MoveAttempt<Unlinked?> {
   claim before Volume.try_move_within(_, move, _) { identical(move, self) }
 
   timer.enter(@source.stripe)
-  match Volume.try_move_within(@source.stripe, self, successor.entry) {
+  match Volume.try_move_within(@source.stripe, self, successor?.entry()) {
     :done(replaced) => settle(replaced, edit successor)
     :refused => :refused
     :source_busy | :target_busy => :source_busy
@@ -122,12 +118,12 @@ fn QuickMove.within(self, edit successor: Successor, edit timer: Timer) -> MoveA
 
 fn QuickMove.source_first(
   self,
-  edit successor: Successor,
+  edit successor: Unnamed?,
   edit timer: Timer,
 ) -> MoveAttempt<Unlinked?> {
   // Either the file gets the new name and loses the old one, or neither name changes.
   claim if succeeds and result is :done(_) {
-    was_left_with(@source, @old_name, old successor.entry)
+    was_left_with(@source, @old_name, (old successor)?.entry())
       and any try_lock_end(directory, name) returned some((_, end)) {
         directory == @source
           and name == @old_name
@@ -145,7 +141,7 @@ fn QuickMove.source_first(
   replaced =
     Volume.try_set(@target.stripe, @target, @new_name, @at_target, moved) else return :target_busy
   if not @at_target.is_met_by(replaced.entry) { return :refused }
-  _second_half = held.owe_change(successor.entry)
+  _second_half = held.owe_change(successor?.entry())
   attempt = settle(replaced.entry, edit successor)
   timer.enter(@source.stripe)
   attempt
@@ -153,11 +149,11 @@ fn QuickMove.source_first(
 
 fn QuickMove.target_first(
   self,
-  edit successor: Successor,
+  edit successor: Unnamed?,
   edit timer: Timer,
 ) -> MoveAttempt<Unlinked?> {
   claim if succeeds and result is :done(_) {
-    was_set(@source, @old_name, :file, old successor.entry)
+    was_set(@source, @old_name, :file, (old successor)?.entry())
       and (any Volume.try_set returned some(file) { was_left_with(@target, @new_name, file.entry) })
       and any try_lock_end(directory, name) returned some((_, end)) {
         directory == @target and name == @new_name and @at_target.allows(end.entry)
@@ -170,7 +166,7 @@ fn QuickMove.target_first(
   (held, replaced) = try_lock_and_note(@target, @new_name) else return :target_busy
   if not @at_target.is_met_by(replaced) { return :refused }
   timer.enter(@source.stripe)
-  moved = Volume.try_set(@source.stripe, @source, @old_name, :file, successor.entry)
+  moved = Volume.try_set(@source.stripe, @source, @old_name, :file, successor?.entry())
     else return :source_busy
   if not Wanted.file.is_met_by(moved.entry) { return :refused }
   _second_half = held.owe_change(moved.entry)
@@ -180,8 +176,8 @@ fn QuickMove.target_first(
 }
 
 // Accounts for the name that a move has given, and the one that it has taken away.
-fn settle(replaced: Entry?, edit successor: Successor) -> MoveAttempt<Unlinked?> {
-  keep_name(edit successor.unlinked)
+fn settle(replaced: Entry?, edit successor: Unnamed?) -> MoveAttempt<Unlinked?> {
+  keep_name(edit successor)
   :done(replaced.map(Unlinked.of))
 }
 

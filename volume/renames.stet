@@ -70,7 +70,7 @@ pub fn Session.rotate(edit self, path: Str, to: Str) -> File fails Problem
   // It never replaces anything, and is refused if its file is there and the new name is in use.
   claim before Session.move_quickly(_, _, _, at_target, _) { at_target is :nothing }
   claim before Move.commit(move, _, _, _, successor) {
-    move.target.entry is none and successor.entry is not none
+    move.target.entry is none and successor is not none
   }
 
   claim every Session.lock_move returned move {
@@ -97,9 +97,7 @@ pub fn Session.rotate(edit self, path: Str, to: Str) -> File fails Problem
   entry.refuse_if_live()
 
   (file, unnamed) = @new_file(path)
-  successor = Successor { entry: file.entry(), unlinked: unnamed }
-  _nothing_replaced =
-    move.commit(entry, source[source.size - 1], target[target.size - 1], successor)
+  _nothing_replaced = move.commit(entry, source[source.size - 1], target[target.size - 1], unnamed)
   file
 }
 
@@ -278,47 +276,38 @@ fn Session.lock_end(
   (End { directory, entry, is_empty_directory }, visits)
 }
 
-// No lane may know either name, and a directory that this replaces has to be drained. Returns what
-// it replaced, unless that's the successor, which still has a name.
+// No lane may know either name, and a directory that this replaces has to be drained. The old name
+// goes to `successor` if there is one. Returns what the move replaced.
 fn Move.commit(
   self,
   moved: Entry,
   old_name: Str,
   new_name: Str,
-  take successor: Successor = Successor {},
+  take successor: Unnamed? = none,
 ) -> Unlinked? {
   // What loses its old name gets the new one, nothing else changes, and no lock is let go.
-  claim Volume.note_name(@source.directory.stripe, @source.directory, old_name) called
-  claim if succeeds {
-    after Volume.note_name returned _ {
-      Volume.set_noted(@source.directory.stripe, @source.directory, successor.entry) called
-    }
-  }
+  claim @has_linked(moved, old_name, new_name) and Volume.unlock never called
+  claim if succeeds { @has_left_behind(successor?.entry()) }
 
-  claim any Volume.link(stripe, link) returned _ {
-    stripe == @target.directory.stripe
-      and link.directory == @target.directory
-      and link.name == new_name
-      and link.entry == Entry { kind: moved.kind, id: moved.id, lanes: 0 }
-      and link.replaced == @target.entry?.id
-  }
+  // What was at the target is left with no name, and is the caller's to give up.
+  claim (result is none) == (@target.entry is none)
+  claim if succeeds and successor is none { has_given_up_nothing() }
 
-  claim Volume.link.calls.size == 1 and Volume.unlock never called
-  claim if succeeds {
-    Volume.note_name.calls.size == 1 and Volume.set_noted.calls.size == 1
-  }
+  left_behind = successor?.entry()
+  @link_target(moved, old_name, new_name)
+  keep_name(edit successor)
+  replaced = @target.entry.map(Unlinked.of)
+  finish(:set_noted(@source.directory, left_behind))
+  replaced
+}
 
-  // What was at the target is given up just if it's left with no name.
-  claim (result is none) == (@target.entry is none or successor.entry?.id == @target.entry?.id)
-  claim if succeeds and successor.unlinked is none { has_given_up_nothing() }
-
-  entry = Entry { kind: moved.kind, id: moved.id }
+// The first half of a move. The caller then owes `set_noted` at the source, as in halves.stet.
+fn Move.link_target(self, moved: Entry, old_name: Str, new_name: Str) {
+  entry = moved.renamed()
   link = Link { directory: @target.directory, name: new_name, entry, replaced: @target.entry?.id }
   Volume.note_name(@source.directory.stripe, @source.directory, old_name)
   Volume.link(@target.directory.stripe, link)
-  keep_name(edit successor.unlinked)
-  is_swap = successor.entry is some(next) and next.id == link.replaced
-  replaced = if is_swap { none } else { @target.entry.map(Unlinked.of) }
-  finish(:set_noted(@source.directory, successor.entry))
-  replaced
 }
+
+// No lane knows an entry under its new name, and a file that can be moved isn't live.
+fn Entry.renamed(self) -> Entry { Entry { kind: @kind, id: @id } }

@@ -8,19 +8,20 @@ part of groupfs
 // Makes each of two paths name what the other did, in one step. Both have to exist, and either may
 // be a file or a directory. A directory can't be swapped with something inside it.
 pub fn Session.swap(self, path: Str, other: Str) fails Problem uses Volume, tasks, Clock {
-  // A swap of two different names commits once if it succeeds, and nothing else changes a name.
-  claim if fails { Move.commit never called }
+  // A swap of two different names exchanges them once if it succeeds, and nothing else changes a
+  // name.
+  claim if fails { Move.exchange never called }
   claim if succeeds {
-    Move.commit.calls.size == Int(paths.parse(path) != paths.parse(other))
+    Move.exchange.calls.size == Int(paths.parse(path) != paths.parse(other))
   }
 
-  claim never uses Volume.link except [Move.commit]
-  claim never uses finish except [Move.commit, release]
+  claim never uses Volume.link except [Move.exchange]
+  claim never uses finish except [Move.exchange, release]
   claim Volume.unlink never called and Held.owe_change never called
   claim Volume.try_set never called and Volume.try_move_within never called
 
-  // It still has all of its locks when it commits.
-  claim before Move.commit {
+  // It still has all of its locks when it exchanges them.
+  claim before Move.exchange {
     after Session.lock_swap returned _ { locks_held() == 0 }
   }
 
@@ -40,8 +41,21 @@ pub fn Session.swap(self, path: Str, other: Str) fails Problem uses Volume, task
   @recall(move.source.directory, from, source)
   prove after Session.lock_swap returned _ { locks_held() == 0 }
   @recall(move.target.directory, to, target)
-  successor = Successor { entry: Entry { kind: target.kind, id: target.id } }
-  _nothing_replaced = move.commit(source, from[from.size - 1], to[to.size - 1], successor)
+  move.exchange(source, from[from.size - 1], target, to[to.size - 1])
+}
+
+// Gives each of two entries the other's name. No lane may know either.
+fn Move.exchange(self, source: Entry, source_name: Str, target: Entry, target_name: Str) {
+  // Nothing else changes, nothing is given up, and no lock is let go.
+  claim @has_linked(source, source_name, target_name) and Volume.unlock never called
+  claim if succeeds {
+    @has_left_behind(Entry { kind: target.kind, id: target.id, lanes: 0 })
+  }
+
+  claim if succeeds { has_given_up_nothing() }
+
+  @link_target(source, source_name, target_name)
+  finish(:set_noted(@source.directory, target.renamed()))
 }
 
 // Locks both ends of a swap. Returns none if it's of a name with itself, which does nothing.
