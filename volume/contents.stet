@@ -18,6 +18,10 @@ const least_memory = 64
 // before it, so it's cheaper to take a page's cache misses together than a few at each append.
 const write_ahead = 4096
 
+// Each one-step append fetches this many cache lines of what will be cleared next.
+const lines_to_fetch = 4
+const cache_line = 64
+
 // An append of this many bytes has enough misses of its own, and clears nothing.
 const long_record = 1024
 
@@ -86,7 +90,8 @@ fn Session.append_slowly(edit self, file: File, bytes: [u8]) -> Size {
 
   for _ in 0..quick_tries {
     stripe = @likely_stripe(file.id)
-    var timer = @start_append_timer(stripe)
+    var timer = @start_timer()
+    timer.enter(stripe)
     attempt = Volume.try_append(stripe, file.id, @group, bytes, @may_move())
     @sign_in(timer, _ => :file(file.path))
     match attempt {
@@ -188,7 +193,7 @@ fn Session.start_read(self, file: File, at: Size, most: Size) -> Reading {
     Volume.start_read(stripe, file.id, at, most)
   })
 
-  timer.leave_with_copy(reading.rest.size + 64 * reading.frozen.size)
+  timer.leave_with_copy(reading.rest.size + bytes_per_item * reading.frozen.size)
   @sign_in(timer, _ => :file(file.path))
   reading
 }
@@ -301,7 +306,7 @@ inline fn Tail.try_add(edit self, group: Size, block_size: Size, bytes: [u8]) ->
   if bytes.size > room { return none }
   offset = @end()
   @add(bytes)
-  for line in 0..4 { @memory.prefetch(@used + write_ahead + 64 * line) }
+  for line in 0..lines_to_fetch { @memory.prefetch(@used + write_ahead + cache_line * line) }
   offset
 }
 

@@ -101,7 +101,8 @@ inline fn Session.feed_quickly(
 
   if @device.latency > 0s { return none }
   stripe = @likely_stripe(live.id)
-  var timer = @start_append_timer(stripe)
+  var timer = @start_timer()
+  timer.enter(stripe)
   attempt = Volume.try_feed(stripe, live.id, @group, record, @may_move(), feed.quota(live))
   @sign_in(timer, _ => :file(feed.path))
   attempt

@@ -22,7 +22,7 @@ pub fn Session.rotate_feed(edit self, feed: Feed) -> ignorable Size? fails Probl
 // Keeps other threads from rotating a feed.
 fn Session.lock_feed(self, feed: Feed) -> Held {
   var timer = Timer.start()
-  timer.enter(feed.node.id.stripe, weight: 2)
+  timer.enter(feed.node.id.stripe, weight: with_cleanup)
   held = feed.try_lock()
   @sign_in(timer, _ => :file(feed.path))
   take held else @wait_for_lock(feed.node.id, :exclusive, :file(feed.path))
@@ -96,7 +96,7 @@ fn Session.lock_rotation_quickly(self, feed: Feed, new_name: Str) -> Move? {
   @try_with_ways(feed.directory, feed.archive, Timer.start(), (source, target, ways, timer) => {
     move = QuickMove { source, old_name: feed.name, target, new_name }
     move.try_lock_both(is_source_first, ways, edit timer)
-  }, weight: 2)
+  }, weight: with_cleanup)
 }
 
 // If either directory is busy, this lets go of the other, and of the ways.
@@ -107,21 +107,21 @@ fn QuickMove.try_lock_both(
   edit timer: Timer,
 ) -> MoveAttempt<Move> {
   if is_source_first {
-    timer.enter(@source.stripe, weight: 2)
+    timer.enter(@source.stripe, weight: with_cleanup)
     (first, source) = try_lock_end(@source, @old_name) else return :source_busy
-    timer.enter(@target.stripe, weight: 2)
+    timer.enter(@target.stripe, weight: with_cleanup)
     (second, target) = try_lock_end(@target, @new_name) else return :target_busy
     return :done(Move { source, target, _locks: :quick(first, second, ways) })
   }
 
-  timer.enter(@target.stripe, weight: 2)
+  timer.enter(@target.stripe, weight: with_cleanup)
   (first, target) = try_lock_end(@target, @new_name) else return :target_busy
   if @source == @target {
     source = End { directory: @source, entry: Volume.look_up(@source.stripe, @source, @old_name) }
     return :done(Move { source, target, _locks: :quick(first, none, ways) })
   }
 
-  timer.enter(@source.stripe, weight: 2)
+  timer.enter(@source.stripe, weight: with_cleanup)
   (second, source) = try_lock_end(@source, @old_name) else return :source_busy
   :done(Move { source, target, _locks: :quick(first, second, ways) })
 }

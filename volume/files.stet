@@ -144,7 +144,7 @@ fn open_entry(entry: Entry, take path: Text) -> File? {
 // The same, for a call that has no timer of its own.
 fn Session.open_timed(self, entry: Entry, path: Str) -> File? {
   var timer = Timer.start()
-  timer.enter(entry.id.stripe, weight: 2)
+  timer.enter(entry.id.stripe, weight: with_cleanup)
   file = open_entry(entry, path)
   @sign_in(timer, _ => :file(path))
   file

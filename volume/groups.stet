@@ -55,6 +55,7 @@ fn Session.allocate(
 
   claim if succeeds { (result is not none) == (Volume.lend called) }
 
+  @calls += 1
   var timer = @start_timer()
   found = @lock_group_with_room(blocks, edit timer)
   @sign_in(timer, stripe => :group(stripe - first_group_stripe))

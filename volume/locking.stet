@@ -53,7 +53,7 @@ fn Session.lock_directory(self, id: Id, mode: Mode, names: [Str], depth: Size) -
 
   next = names.get(depth)
   var timer = Timer.start()
-  timer.enter(id.stripe, weight: if mode is :exclusive { 2 } else { 1 })
+  timer.enter(id.stripe, weight: if mode is :exclusive { with_cleanup } else { 1 })
   if Volume.try_visit(id.stripe, id, mode, next) is some(Found { entry }) {
     visit = Visit { held: Held { id, mode }, entry }
     @sign_in(timer, _ => :directory(paths.text(names[..depth])))

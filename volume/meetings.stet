@@ -29,16 +29,24 @@ const max_stride = 256
 // A step that only reads, and copies more than this, spends most of its time on the copy.
 const short_copy = 512
 
-// Times the steps of one call, if that began in a window.
-type Timer { is_on: Bool, current: Span? = none, spans: List<Span> = [] }
+// A read's extent or a listing's name takes about as long to copy as this many bytes.
+const bytes_per_item = 64
+
+// The weight of a step that also stands for the cleanup that will undo it, since a cleanup has no
+// session to charge. Any other step has a weight of 1.
+const with_cleanup = 2
+
+// Times the steps of one call, if that began in a window. A look at the clock costs more than an
+// append, so if a session has `just_seen` a tick, the first step starts from that.
+type Timer { is_on: Bool, just_seen: Int? = none, current: Span? = none, spans: List<Span> = [] }
 
 // An append is too quick to look at the clock for a window, so a session only does that about once
-// in a tick. `next` is the number of the call that will, and `tick` is what the last one saw.
+// in a tick. `next` is the number of the call that will, `stride` is how many calls it leaves
+// between looks, and `tick` is what the last one saw.
 type Looks { next: Size = 0, stride: Size = 1, tick: Int = 0 }
 
 // Some steps at one stripe, with the last ticks before they began and ended. If they were copying,
-// others like them didn't hold them up. With a `weight` of 2, a step also stands for the cleanup
-// that will undo it, which has no session to charge.
+// others like them didn't hold them up.
 data Span { stripe: Size, start: Int, end: Int, weight: Size = 1, is_copying: Bool = false }
 
 // The last ticks that were signed in for at a stripe. `session` signed in last, and
@@ -57,12 +65,13 @@ fn ticks_into_round(tick: Int) -> Int { tick % (window_ticks * windows_per_round
 
 fn is_in_window(tick: Int) -> Bool { ticks_into_round(tick) < window_ticks }
 
+// Starts a timer by a look at the clock. It's for a call that can't change its session.
 inline fn Timer.start() -> Timer { Timer { is_on: is_in_window(tick_now()) } }
 
-// The same, for a call that can keep count, and so seldom has to look at the clock.
+// The same, for a call that's counted in `calls`, and so only looks when its turn has come.
 inline fn Session.start_timer(edit self) -> Timer {
-  @calls += 1
-  Timer { is_on: @calls >= @looks.next and @look() }
+  if @calls < @looks.next or not @look() { return Timer { is_on: false } }
+  Timer { is_on: true, just_seen: @looks.tick }
 }
 
 // Returns whether a window is open, and sets when the session will look next.
@@ -78,17 +87,11 @@ fn Session.look(edit self) -> Bool {
   is_in_window(tick)
 }
 
-// Starts the timer of an append's step, and enters its stripe with no second look.
-fn Session.start_append_timer(edit self, stripe: Size) -> Timer {
-  if @calls < @looks.next or not @look() { return Timer { is_on: false } }
-  Timer { is_on: true, current: Span { stripe, start: @looks.tick, end: @looks.tick } }
-}
-
 // Says that the next steps are at a stripe. Neither this nor `leave` visits the volume, so they may
 // come between a step and the cleanup that it needs.
 inline fn Timer.enter(edit self, stripe: Size, weight: Size = 1) {
   if not @is_on { return }
-  start = @end_span()
+  start = @just_seen.take() else @end_span()
   @current = Span { stripe, start, end: start, weight }
 }
 

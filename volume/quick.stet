@@ -71,6 +71,7 @@ fn Session.create_quickly(edit self, path: Str) -> File? fails Problem {
 
   (parent, name) = try paths.split_last(path)
   (file, unnamed) = @new_file(path)
+  @calls += 1
   var unlinked = some(unnamed), timer = @start_timer()
   earlier = try @visit_quickly(parent, :exclusive, edit timer, directory => {
     found = try Volume.try_set(directory.stripe, directory, name, :nothing, file.entry())
@@ -100,7 +101,7 @@ fn Session.open_quickly(self, path: Str) -> File? fails Problem {
     fail :not_found
   }
 
-  timer.enter(entry.id.stripe, weight: 2)
+  timer.enter(entry.id.stripe, weight: with_cleanup)
   file = open_entry(entry, path)
   @sign_in(timer, stripe => {
     if stripe == entry.id.stripe { :file(path) } else { known_directory(parent) }
@@ -130,7 +131,7 @@ fn Session.list_quickly(self, path: Str) -> List<Listed>? {
     Volume.try_list(directory.stripe, directory)
   })
 
-  timer.leave_with_copy(64 * (page.slots.size + page.others.size))
+  timer.leave_with_copy(bytes_per_item * (page.slots.size + page.others.size))
   @sign_in(timer, _ => known_directory(path))
   if page.is_last { page.listing() } else { none }
 }

@@ -28,6 +28,7 @@ fn release_ways(ways: Ways) { Volume.release_ways(ways.lane_stripe, ways) }
 
 fn Session.rotate_quickly(edit self, path: Str, to: Str) -> File? {
   (file, unnamed) = @new_file(path)
+  @calls += 1
   timer = @start_timer()
   if @move_quickly(path, to, :nothing, timer, unnamed) { file } else { none }
 }
