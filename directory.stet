@@ -1,8 +1,8 @@
 // A directory's names, and the numbers in those that a feed could have archived.
 //
 // Many feeds may share one large archive, so they can't each read all of it to find their highest
-// number. The first one *counts* it, and from then on each change to a name keeps the count right.
-// Other directories pay nothing for that.
+// number. The first one gathers its numbers, and from then on each change to a name keeps them
+// right. Other directories pay nothing for that.
 
 import sorted { SortedSet }
 import ./name_map { NameMap }
@@ -48,11 +48,11 @@ internal fn Directory.set(edit self, name: Str, value: Value?) {
   }
 }
 
-// Returns 0 if a feed has no number here, and none if the directory hasn't been counted.
+// Returns 0 if a feed has no number here, and none if the directory doesn't keep its numbers yet.
 internal fn Directory.highest_number(self, feed: Str) -> Size? { (try @numbers).highest(feed) }
 
 // `numbers` has to have been given just the names that the directory has now.
-internal fn Directory.keep_count(edit self, take numbers: Numbers) {
+internal fn Directory.keep_numbers(edit self, take numbers: Numbers) {
   claim identical(@names, old @names)
 
   @numbers = Box.of(numbers)

@@ -142,19 +142,33 @@ pub fn take_wait_report() -> Report uses Volume {
   all.report()
 }
 
-// One thread's way into the volume. `group` is where it will look for blocks first. `calls` counts
-// its appends, creates, rotations and allocations.
+// One thread's way into the volume.
 pub unique type Session {
+  // What the report calls the thread, and how many sessions were started before it.
   pub readonly name: Text,
   number: Size,
+
+  // Copies of what never changes in the volume, so that a call needn't ask for them.
   device: Device,
   root: Id,
+
+  // The lane that it walks in, and the group where it will look for blocks first.
   lane: Size,
   pub readonly group: Size,
-  nodes_made: Size,
+
+  // Where it is in its round of the stripes, which it makes to place a node or to find a seat.
+  stripe_turn: Size,
+
+  // This counts its appends, creates, rotations and allocations. It's a cheap stand-in for time,
+  // and paces two things that would cost too much at every call.
   calls: Size = 0,
+
+  // These say at which of those calls it may next move a file to a seat, and look at the clock.
   next_move: Size = 0,
   looks: Looks = Looks {},
+
+  // Its guesses at the stripe that has a file's contents, by the file's home and slot, and at each
+  // feed's live file, by the feed's key. Either may be out of date, which a step then finds.
   last_found: List<List<u8?>> = [],
   live_files: Map<Size, LiveFile> = Map(),
 }

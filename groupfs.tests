@@ -94,7 +94,7 @@ Stopper is Volume {
   forward release_ways, role_of, set_and_unlock, share_of, sign_in, start_read, start_session
   forward stripe_of_contents, take_blocks, take_seat, take_spares, take_waits, try_append, try_feed
   forward try_list, try_lock, try_lock_with_room, try_look_up, try_move_within, try_set, unlink
-  forward highest_number, keep_count, unpin, walk_lane, withdraw
+  forward highest_number, keep_numbers, unpin, walk_lane, withdraw
 
   fn book(self, at: Int, file: Id, from: Size) -> Trip? {
     counted(() => Volume.book(at, file, from))

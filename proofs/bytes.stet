@@ -54,8 +54,8 @@ spec fn Stripe.has_only_booked(self, was: Stripe, slot: Size, booking: Booking?)
 
 // Whether one file has this parcel, and all the others have what they had.
 spec fn Stripe.has_only_kept(self, was: Stripe, file: Id, parcel: Parcel?) -> Bool {
-  identical(@parcels.get(file.file_number()), parcel) and every other: Size {
-    other == file.file_number() or identical(@parcels.get(other), was.parcels.get(other))
+  identical(@parcels.get(file.key()), parcel) and every other: Size {
+    other == file.key() or identical(@parcels.get(other), was.parcels.get(other))
   }
 }
 

@@ -40,8 +40,8 @@ pub fn Session.make_directory(edit self, path: Str) fails Problem uses Volume, t
   parent = @walk_to_parent(names, :exclusive)
   if parent.entry is not none { fail :exists }
 
-  @nodes_made += 1
-  stripe = first_directory_stripe + @nodes_made % directory_stripes
+  @stripe_turn += 1
+  stripe = first_directory_stripe + @stripe_turn % directory_stripes
   entry = Entry { kind: :directory, id: Volume.add_node(stripe, :directory(Directory.new())) }
   unnamed = Owed { half: :discard_directory(entry.id) }
   Volume.link(parent.held.id.stripe, Link { directory: parent.held.id, name, entry })

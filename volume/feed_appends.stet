@@ -38,7 +38,7 @@ pub fn Session.append_to_feed(edit self, feed: Feed, record: [u8]) -> ignorable 
   claim never uses Volume.change_role except [Feed.commit]
 
   @calls += 1
-  if @live_files.get(feed.node.id.file_number()) is some(known) {
+  if @live_files.get(feed.node.id.key()) is some(known) {
     live = copy known
     if @feed_file(feed, live, record) is :appended(offset) {
       return Position { number: live.number, offset }
@@ -46,7 +46,7 @@ pub fn Session.append_to_feed(edit self, feed: Feed, record: [u8]) -> ignorable 
   }
 
   (live, offset) = @catch_up_or_rotate(feed, record)
-  @live_files[feed.node.id.file_number()] = live
+  @live_files[feed.node.id.key()] = live
   Position { number: live.number, offset }
 }
 

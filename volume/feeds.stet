@@ -171,13 +171,13 @@ fn first_number(kept: Size?, size: Size, highest: Size) -> Size? {
   if number > highest { number } else if size == 0 { highest + 1 } else { none }
 }
 
-// The caller holds the archive exclusively, so no name changes while it's counted.
+// The caller holds the archive exclusively, so no name changes while it's read.
 fn highest_number(archive: Id, name: Str) -> Size {
   if Volume.highest_number(archive.stripe, archive, name) is some(highest) { return highest }
   var numbers = Numbers.new()
   for listed in listing_of(archive) { numbers.add(listed.name) }
   highest = numbers.highest(name)
-  Volume.keep_count(archive.stripe, archive, numbers)
+  Volume.keep_numbers(archive.stripe, archive, numbers)
   highest
 }
 
@@ -222,7 +222,7 @@ fn FeedNode.new(directory: Id, take file: File, number: Size) -> FeedNode {
 
 fn LiveFile.entry(self) -> Entry { Entry { kind: :file, id: @id } }
 
-fn LiveFile.term_in(self, feed: Id) -> Term { Term { feed: feed.file_number(), number: @number } }
+fn LiveFile.term_in(self, feed: Id) -> Term { Term { feed: feed.key(), number: @number } }
 
 fn live_file(feed: Id) -> LiveFile { Volume.live_file(feed.stripe, feed) }
 
@@ -242,8 +242,8 @@ internal fn Stripe.highest_number(self, _stripe: Int, archive: Id, name: Str) ->
   @entries(archive).highest_number(name)
 }
 
-internal fn Stripe.keep_count(edit self, _stripe: Int, archive: Id, take numbers: Numbers) {
-  @entries(archive).keep_count(numbers)
+internal fn Stripe.keep_numbers(edit self, _stripe: Int, archive: Id, take numbers: Numbers) {
+  @entries(archive).keep_numbers(numbers)
 }
 
 // Both checks are in one step, since `in_use` comes before `exists`, and an opening that fails

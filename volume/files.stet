@@ -117,8 +117,8 @@ fn Unnamed.entry(self) -> Entry { Entry { kind: :file, id: @id } }
 // A new file goes where no other is open if possible, so that it won't have to move for a seat.
 fn Session.add_file(edit self) -> Id {
   for _ in 0..file_stripes_per_lane {
-    @nodes_made += 1
-    turn = @nodes_made % file_stripes_per_lane
+    @stripe_turn += 1
+    turn = @stripe_turn % file_stripes_per_lane
     stripe = first_file_stripe + (@lane * file_stripes_per_lane + turn) % file_stripes
     if Volume.add_file_unless_in_use(stripe) is some(id) { return id }
   }
@@ -131,8 +131,8 @@ fn Session.add_file(edit self) -> Id {
 }
 
 fn Session.next_file_stripe(edit self) -> Size {
-  @nodes_made += 1
-  first_file_stripe + @nodes_made % file_stripes
+  @stripe_turn += 1
+  first_file_stripe + @stripe_turn % file_stripes
 }
 
 // Returns none if the file has been removed and freed since the entry was read.

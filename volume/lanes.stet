@@ -26,12 +26,12 @@ type Reached { directory: Id, parent_share: Held? }
 // One name of a directory, in one lane.
 data Route { lane: Size, parent: Id, name: Str }
 
-fn Session.lane_stripe(self) -> Size { first_lane_stripe + @lane }
+fn Session.lane_stripe(self) -> Size { stripe_of_lane(@lane) }
 
 // Returns none if the lane doesn't know the way, or a name on it is being recalled.
 fn Session.reach(self, directory: Str) -> Reached? {
   if directory.is_empty() { return Reached { directory: @root, parent_share: none } }
-  (id, share) = try Volume.walk_lane(first_lane_stripe + @lane, @root, directory)
+  (id, share) = try Volume.walk_lane(@lane_stripe(), @root, directory)
   Reached { directory: id, parent_share: Held { id: share, mode: :shared } }
 }
 
@@ -54,7 +54,7 @@ fn Session.pass_into(self, parent: Id, name: Str, found: Entry?) -> Id {
   if entry.kind is :file { fail Problem.not_a_directory }
   route = Route { lane: @lane, parent, name }
   if not entry.is_known_in(@lane) { Volume.mark_route(parent.stripe, route, true) }
-  Volume.add_route(first_lane_stripe + @lane, route, entry.id)
+  Volume.add_route(@lane_stripe(), route, entry.id)
   entry.id
 }
 
@@ -99,7 +99,7 @@ fn Session.recall_from(self, lane: Size, parent: Id, names: [Str]) {
 
   last = names.size - 1
   route = Route { lane, parent, name: names[last] }
-  share = Volume.share_of(first_lane_stripe + lane, parent)
+  share = Volume.share_of(stripe_of_lane(lane), parent)
   _held = @lock_share(share, names[..last])
   Volume.forget_route(share.stripe, share, route.name)
   Volume.mark_route(parent.stripe, route, false)

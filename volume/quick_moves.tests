@@ -37,7 +37,7 @@ test "a quick move that meets a busy directory changes nothing, and leaves nothi
 test "nothing above either end can be moved while a quick move holds its ways" {
   sim.set_max_delay(0ms)
   session = build(["/a/", "/a/b/", "/a/b/f", "/z/", "/z/f"])
-  (_, _, ways) = Volume.hold_ways(first_lane_stripe + session.lane, session.root, "/a/b", "/z")
+  (_, _, ways) = Volume.hold_ways(session.lane_stripe(), session.root, "/a/b", "/z")
     else panic("the lane knows both ways")
   held = HeldWays { ways }
   from = each("/a", "/a/b", "/z")

@@ -9,7 +9,7 @@ part of groupfs
 // An ordinary file has the number that it had when it was last live, if it ever was.
 type Role = ordinary(Size?) | live(Term) | sealed
 
-// Says which feed a live file is in, and the number that it will be archived under.
+// The key of the feed that a live file is in, and the number that the file will be archived under.
 data Term { feed: Size, number: Size }
 
 type RoleChange = go_live(Term) | leave_feed(Term) | seal

@@ -80,10 +80,7 @@ fn Id.contents_in(self, stripe: Size) -> Id {
   }
 }
 
-// Files that are open at once have different numbers.
-fn Id.file_number(self) -> Size { Int(@slot) * 256 + @stripe }
-
-fn Stripe.is_seated(self, file: Id) -> Bool { @seated == file.file_number() }
+fn Stripe.is_seated(self, file: Id) -> Bool { @seated == file.key() }
 
 fn Stripe.has_contents(self, file: Id) -> Bool {
   @is_seated(file) or (file.stripe == @number and @inode(file).away is none)
@@ -97,7 +94,7 @@ fn Stripe.has_free_seat(self) -> Bool { @seated is none and not @bookings.has(gu
 
 // The file's contents are here. Returns whether it has the seat.
 fn Stripe.sit(edit self, file: Id) -> Bool {
-  if @has_free_seat() { @seated = file.file_number() }
+  if @has_free_seat() { @seated = file.key() }
   @is_seated(file)
 }
 

@@ -17,6 +17,8 @@ const first_lane_stripe = first_directory_stripe + directory_stripes
 const lanes = 16
 type LaneSet = u16
 
+fn stripe_of_lane(lane: Size) -> Size { first_lane_stripe + lane }
+
 // Each lane makes its files in a run of these stripes, which it shares with one other lane. With
 // half as many in a run, a reader of rotated files would more often hold up an append.
 const first_file_stripe = first_lane_stripe + lanes
@@ -32,6 +34,12 @@ fn Device.stripe_count(self) -> Size { first_group_stripe + @groups }
 // from the earlier ones in its slot.
 data Id { volume: tasks.Notify, stripe: u32, slot: u32, generation: Size = 0 }
 
+// Tells apart the files and feeds that exist at one time, none of which is in a group's stripe.
+fn Id.key(self) -> Size { Int(@slot) * keys_per_slot + @stripe }
+
+// It's the first power of two from `first_group_stripe` on.
+const keys_per_slot = 256
+
 type Node { lock: Lock<Ticket> = Lock.new(), generation: Size = 0, contents: Contents }
 
 type Contents =
@@ -44,24 +52,49 @@ type Contents =
 
 // One part of a volume's state, from `format`.
 pub port type Stripe {
+  // The volume's key, this stripe's place among the others, and the device that they're all for.
   volume: tasks.Notify,
   number: Size,
   device: Device,
+
+  // The stripe's nodes by slot, and the slots that can be used again.
   nodes: List<Node> = [],
   vacant_slots: List<Size> = [],
+
+  // In a lane's stripe, the slot of its share of each directory, by `directory_number`.
   share_slots: List<Size?> = [],
+
+  // By a directory's slot, the name that a move there has noted for its second half.
   noted_names: List<Text> = [],
+
+  // By group, the spare blocks that files here have left behind.
   passed_over: Map<Size, List<Run>> = Map(),
+
+  // In the root's stripe, how many sessions there have been.
   sessions_started: Size = 0,
+
+  // How many handles are open on the files that have their home here.
   open_handles: Size = 0,
+
+  // The key of the file that has this stripe's seat.
   seated: Size? = none,
+
+  // The last number of a trip to here, the trips that are on their way here by slot, and the
+  // contents that are on their way out by their file's key.
   trips_booked: Size = 0,
   bookings: Map<Size, Booking> = Map(),
   parcels: Map<Size, Parcel> = Map(),
+
+  // In a group's stripe, the last number of a wait, the waits that haven't ended by number, and
+  // what the next report will have from here.
   waits_opened: Size = 0,
   open_waits: Map<Size, report.RowKey> = Map(),
   waits: Tally = Tally.new(),
+
+  // Who has lately been timed at this latch.
   visitors: Visitors = Visitors {},
+
+  // In the root's stripe, the stems that open feeds have.
   stems: Stems = Stems.new(),
 
   // This keeps neighboring latches on different cache lines, which is up to eight times as fast.
@@ -196,7 +229,7 @@ internal fn Stripe.start_session(edit self, _stripe: Int) -> Session {
     root: Id { volume: @volume, stripe: root_stripe, slot: 0 },
     lane: number % lanes,
     group: number % @device.groups,
-    nodes_made: number * 7,
+    stripe_turn: number * 7,
   }
 }
 

@@ -178,14 +178,14 @@ internal fn Stripe.send_off(edit self, _stripe: Int, trip: Trip) -> Parcel? {
   // The stripe keeps the parcel, and it doesn't take another's place.
   claim if result is some(parcel) {
     parcel.trip == trip
-      and not (old @parcels).has(trip.file.file_number())
+      and not (old @parcels).has(trip.file.key())
       and @has_only_kept(old self, trip.file, parcel)
   }
 
   file = trip.file
   contents = try @contents_of(file)
   if not @node(contents).lock.is_idle() or @inode(contents).pins > 0 { return none }
-  if @parcels.has(file.file_number()) { return none }
+  if @parcels.has(file.key()) { return none }
   @stand(file)
   if contents == file { @inode(file).away = trip.to }
   var tail = replace(edit @inode(contents).tail, Tail {})
@@ -193,14 +193,14 @@ internal fn Stripe.send_off(edit self, _stripe: Int, trip: Trip) -> Parcel? {
   role = replace(edit @inode(contents).role, :ordinary(none))
   luggage = Luggage { frozen: replace(edit @inode(contents).frozen, []), tail, role }
   parcel = Parcel { trip, luggage: Frozen.of(luggage) }
-  @parcels[file.file_number()] = parcel
+  @parcels[file.key()] = parcel
   parcel
 }
 
 internal fn Stripe.parcel_of(self, _stripe: Int, file: Id) -> Parcel? {
-  claim identical(result, @parcels.get(file.file_number()))
+  claim identical(result, @parcels.get(file.key()))
 
-  @parcels.get(file.file_number())
+  @parcels.get(file.key())
 }
 
 internal fn Stripe.take_in(edit self, _stripe: Int, parcel: Parcel) {
@@ -218,14 +218,14 @@ internal fn Stripe.take_in(edit self, _stripe: Int, parcel: Parcel) {
 }
 
 internal fn Stripe.forget_parcel(edit self, _stripe: Int, trip: Trip) {
-  claim if (old @parcels).get(trip.file.file_number())?.trip == trip {
+  claim if (old @parcels).get(trip.file.key())?.trip == trip {
     @has_only_kept(old self, trip.file, none)
   } else {
     identical(@parcels, old @parcels)
   }
 
-  number = trip.file.file_number()
-  if @parcels.get(number)?.trip == trip { _ = @parcels.swap_remove(number) }
+  key = trip.file.key()
+  if @parcels.get(key)?.trip == trip { _ = @parcels.swap_remove(key) }
 }
 
 // Puts a file's luggage in its slot, if that has come. It's only copied if it's still shared.
@@ -257,7 +257,7 @@ internal fn Stripe.unpack(edit self, _stripe: Int, file: Id) {
   if booking.trip.file != file { return }
   luggage = booking.luggage.take() else return
   _ = @bookings.swap_remove(contents.slot)
-  if contents == file { @inode(file).away = none } else { @seated = file.file_number() }
+  if contents == file { @inode(file).away = none } else { @seated = file.key() }
   edit inode = @inode(contents)
   if not inode.frozen.is_empty() or inode.tail.used > 0 or inode.tail.blocks.run.count > 0 {
     panic("a file's contents were moved onto another's")
