@@ -36,9 +36,8 @@ const bytes_per_item = 64
 // session to charge. Any other step has a weight of 1.
 const with_cleanup = 2
 
-// Times the steps of one call, if that began in a window. A look at the clock costs more than an
-// append, so if a session has `just_seen` a tick, the first step starts from that.
-type Timer { is_on: Bool, just_seen: Int? = none, current: Span? = none, spans: List<Span> = [] }
+// Times the steps of one call, if that began in a window.
+type Timer { is_on: Bool, current: Span? = none, spans: List<Span> = [] }
 
 // An append is too quick to look at the clock for a window, so a session only does that about once
 // in a tick. `next` is the number of the call that will, `stride` is how many calls it leaves
@@ -70,8 +69,7 @@ inline fn Timer.start() -> Timer { Timer { is_on: is_in_window(tick_now()) } }
 
 // The same, for a call that's counted in `calls`, and so only looks when its turn has come.
 inline fn Session.start_timer(edit self) -> Timer {
-  if @calls < @looks.next or not @look() { return Timer { is_on: false } }
-  Timer { is_on: true, just_seen: @looks.tick }
+  Timer { is_on: @calls >= @looks.next and @look() }
 }
 
 // Returns whether a window is open, and sets when the session will look next.
@@ -91,7 +89,7 @@ fn Session.look(edit self) -> Bool {
 // come between a step and the cleanup that it needs.
 inline fn Timer.enter(edit self, stripe: Size, weight: Size = 1) {
   if not @is_on { return }
-  start = @just_seen.take() else @end_span()
+  start = @end_span()
   @current = Span { stripe, start, end: start, weight }
 }
 

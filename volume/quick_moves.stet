@@ -77,16 +77,15 @@ fn Session.move_quickly(
 
 // Holds the ways to two directories, and hands them to `attempt`, which only keeps them if it's
 // done. If a directory is busy, this waits for it and tries again. Returns none if the move is left
-// to the ordinary way. `weight` is that of the step that takes the ways.
+// to the ordinary way. `timer` is for the first try, and `weight` for the step that takes the ways.
 inline fn Session.try_with_ways<T>(
   self,
   from: Str,
   to: Str,
-  take first_timer: Timer,
+  take timer: Timer,
   attempt: fn(Id, Id, take HeldWays, edit Timer) -> MoveAttempt<T>,
   weight: Size = 1,
 ) -> T? {
-  var timer = first_timer
   for _ in 0..quick_tries {
     timer.enter(@lane_stripe(), weight)
     (source, target, ways) = try Volume.hold_ways(@lane_stripe(), @root, from, to)
