@@ -34,7 +34,7 @@ fn Session.rotate_quickly(edit self, path: Str, to: Str) -> File? {
 }
 
 // Returns whether it moved a file. The old name goes to `successor`, if there is one.
-fn Session.move_quickly(
+inline fn Session.move_quickly(
   self,
   from: Str,
   to: Str,
