@@ -1,4 +1,7 @@
 // Loads that test/new_program.stet runs from outside the project, with the import changed.
+//
+// This one file is all that's copied there, so it has its own copies of the checks in
+// test/support/.
 
 import cores
 import groupfs { Device, File, Session }

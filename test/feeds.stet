@@ -4,14 +4,11 @@ import cores
 import groupfs { Device, Feed, Position, Session }
 import io
 import tasks
+import ./support/checks { check, threads }
 
 const device = Device { groups: 16, blocks_per_group: 8192 }
-const threads = 4
 const records = 1_000_000
 const megabyte = 1 << 20
-
-// Other programs can slow any one run, so a comparison of times may be made this often.
-const tries = 10
 
 locked port Writers = Progress { finish, finished_count, are_busy, positions_of }
 
@@ -28,12 +25,6 @@ fn Progress.positions_of(self, thread: Int) -> List<Position> {
 fn Progress.finished_count(self) -> Size { @finished.size }
 
 fn Progress.are_busy(self) -> Bool { @finished.size < threads }
-
-fn check(holds: Bool, what: Str) {
-  if holds { return }
-  Log.line("expected that {what}")
-  panic("a check failed")
-}
 
 fn set_up(directories: [Str]) -> Session {
   var session = Session.new()
@@ -97,70 +88,6 @@ fn share_a_feed_with_an_archiver() {
 
   rows = groupfs.take_wait_report().rows
   check(rows.any(row => row.place == :file("/live/fx")), "the report has waits for the feed")
-}
-
-fn write_to_own_feed(thread: Int, limit: Size, count: Size) {
-  var session = Session.new()
-  feed = session.open_feed("/live/{thread}", "/archive", limit)
-  for _ in 0..count { session.append_to_feed(feed, [u8(7); 64]) }
-}
-
-fn rotate_by_hand(thread: Int) {
-  var session = Session.new(), file = session.create("/live/{thread}")
-  for n in 0..records {
-    if n > 0 and n % (megabyte / 64) == 0 {
-      file = session.rotate("/live/{thread}", "/archive/{thread}.{n}")
-    }
-
-    session.append(file, [u8(7); 64])
-  }
-}
-
-// Returns how long some threads take on a new volume, where they have to archive so many files.
-fn time_threads(
-  count: Size,
-  archived: Size,
-  work: concurrent fn(Int) fails groupfs.Problem,
-) -> Duration {
-  first = set_up(["/live", "/archive"])
-  start = Clock.monotonic()
-  cores.each(count, work)
-  time = Clock.monotonic() - start
-  check(first.list("/archive").size == archived, "the archive has {archived} files")
-  time
-}
-
-fn keeps_up_with_ordinary_files() -> Bool {
-  by_hand = with groupfs.Volume = groupfs.format(device) {
-    time_threads(threads, 244, thread => rotate_by_hand(thread))
-  }
-
-  time = with groupfs.Volume = groupfs.format(device) {
-    time_threads(threads, 244, thread => write_to_own_feed(thread, megabyte, records))
-  }
-
-  Log.line("feeds: {time.ms()} ms, and {by_hand.ms()} ms by hand")
-  time <= by_hand * 2
-}
-
-fn time_with_latency(count: Size) -> Duration {
-  with groupfs.Volume = groupfs.format(Device { ..device, latency: 1ms }) {
-    time_threads(count, 9 * count, thread => write_to_own_feed(thread, 640, 100))
-  }
-}
-
-fn overlaps_with_latency() -> Bool {
-  (alone, time) = (time_with_latency(1), time_with_latency(threads))
-  Log.line("with latency: {time.ms()} ms, and {alone.ms()} ms alone")
-  time * 2 <= alone * 3
-}
-
-fn check_in_some_try(what: Str, holds: fn() -> Bool fails groupfs.Problem) {
-  for _ in 0..tries {
-    if holds() { return }
-  }
-
-  check(false, what)
 }
 
 fn has_whole_records(bytes: [u8]) -> Bool {
@@ -361,8 +288,4 @@ fn main() {
       with groupfs.Volume = groupfs.format(device) { stop_owner(memory, is_seat_taken) }
     }
   }
-
-  if cores.count() < threads { return Log.line("It takes four cores to time four threads.") }
-  check_in_some_try("feeds take at most twice as long as files", keeps_up_with_ordinary_files)
-  check_in_some_try("separate feeds overlap", overlaps_with_latency)
 }

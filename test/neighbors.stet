@@ -3,11 +3,9 @@
 import cores
 import groupfs { Device, Report, Session }
 import io
+import ./support/checks { check, check_in_some_try, skip_if_short_of_cores, threads }
 
-const threads = 4
 const appends = 10_000_000
-
-// Other programs can slow any one run, so a comparison of times may be made this often.
 const tries = 5
 
 locked port Others = Progress { finish, are_busy }
@@ -25,12 +23,6 @@ type Stopwatch { value: Int = 0 }
 fn Stopwatch.set(edit self, nanoseconds: Int) { @value = nanoseconds }
 
 fn Stopwatch.nanoseconds(self) -> Int { @value }
-
-fn check(holds: Bool, what: Str) {
-  if holds { return }
-  Log.line("expected that {what}")
-  panic("a check failed")
-}
 
 // Returns how many nanoseconds a small append to a feed takes, while three other threads append
 // large records to feeds on every `step`th file after it.
@@ -67,15 +59,11 @@ fn time_beside_feeds(step: Size) -> Int {
 
 fn median(times: [Int]) -> Int { times.sorted()[times.size / 2] }
 
-fn check_separate_feeds() {
-  for _ in 0..tries {
-    runs = List.filled_by(5, _ => (time_beside_feeds(step: 1), time_beside_feeds(step: 16)))
-    (apart, time) = (median(runs.map(run => run.0)), median(runs.map(run => run.1)))
-    Log.line("an append: {time} ns with one home, and {apart} ns with four")
-    if time * 4 <= apart * 5 { return }
-  }
-
-  check(false, "feeds whose files have one home don't hold each other up")
+fn separate_feeds_keep_apart() -> Bool {
+  runs = List.filled_by(5, _ => (time_beside_feeds(step: 1), time_beside_feeds(step: 16)))
+  (apart, time) = (median(runs.map(run => run.0)), median(runs.map(run => run.1)))
+  Log.line("an append: {time} ns with one home, and {apart} ns with four")
+  time * 4 <= apart * 5
 }
 
 // Returns how long ten million appends take while some readers keep asking whether the file is
@@ -113,29 +101,26 @@ fn time_among_readers(readers: Size, is_feed: Bool) -> (Duration, Report) {
   }
 }
 
-fn check_watched_writer(is_feed: Bool) {
-  for _ in 0..tries {
-    (alone, lone_report) = time_among_readers(0, is_feed)
-    check(lone_report.rows == [], "a writer that's alone has no row")
-    (time, report) = time_among_readers(threads - 1, is_feed)
-    rows = report.rows.filter(row => row.thread == "t0" and row.place == :file("/live/fx"))
-    (told, lost) = (rows.sum(row => row.total.ms()), (time - alone).ms())
-    Log.line("a watched writer: {told} of {lost} ms, and {alone.ms()} ms alone")
-    if time <= alone * 2 or 3 * told >= lost { return }
-  }
-
-  check(false, "the report has a third of the time that a writer lost to readers")
+fn reports_a_watched_writer(is_feed: Bool) -> Bool {
+  (alone, lone_report) = time_among_readers(0, is_feed)
+  check(lone_report.rows == [], "a writer that's alone has no row")
+  (time, report) = time_among_readers(threads - 1, is_feed)
+  rows = report.rows.filter(row => row.thread == "t0" and row.place == :file("/live/fx"))
+  (told, lost) = (rows.sum(row => row.total.ms()), (time - alone).ms())
+  Log.line("a watched writer: {told} of {lost} ms, and {alone.ms()} ms alone")
+  time <= alone * 2 or 3 * told >= lost
 }
 
 fn main() {
-  if cores.count() < threads {
-    return io.save(
-      "{Env.get("SKIP_FILE") else "tmp/skipped"}",
-      "it takes four cores to time four threads",
-    )
-  }
-
+  if skip_if_short_of_cores() { return }
   _turn = io.lock("test/")  // The scripts take turns, since some of them time every core.
-  check_separate_feeds()
-  for is_feed in [true, false] { check_watched_writer(is_feed) }
+  check_in_some_try(
+    "feeds whose files have one home don't hold each other up",
+    separate_feeds_keep_apart,
+    tries,
+  )
+  for is_feed in [true, false] {
+    what = "the report has a third of the time that a writer lost to readers"
+    check_in_some_try(what, () => reports_a_watched_writer(is_feed), tries)
+  }
 }

@@ -4,14 +4,9 @@
 
 import exec
 import io
+import ./support/checks { check }
 
 const grants = "may use tasks, Clock"
-
-fn check(holds: Bool, what: Str) {
-  if holds { return }
-  Log.line("expected that {what}")
-  panic("a check failed")
-}
 
 // Runs a command that has to succeed, and returns its output.
 fn run(command: exec.Command, folder: Path) -> Text {

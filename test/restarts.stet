@@ -2,15 +2,10 @@
 
 import groupfs { Device, Feed, Position, Session }
 import io
+import ./support/checks { check }
 
 const device = Device { blocks_per_group: 65_536 }
 const feed_count = 8000
-
-fn check(holds: Bool, what: Str) {
-  if holds { return }
-  Log.line("expected that {what}")
-  panic("a check failed")
-}
 
 fn open_symbol(edit session: Session, n: Int) -> Feed {
   session.open_feed("/live/sym{n}", "/archive", 64)

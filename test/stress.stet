@@ -5,14 +5,7 @@ import groupfs { Device, File, Session }
 import io
 import random
 import tasks
-
-const threads = 4
-
-fn check(holds: Bool, what: Str) {
-  if holds { return }
-  Log.line("expected that {what}")
-  panic("a check failed")
-}
+import ./support/checks { check, threads }
 
 // Threads move directories into each other at random. A loop would take some out of reach.
 fn shuffle_directories() {

@@ -5,6 +5,7 @@ import groupfs { Device, Position, Session }
 import io
 import random
 import tasks
+import ./support/checks { check }
 
 const device = Device { groups: 16, blocks_per_group: 8192 }
 const workers = 3
@@ -16,12 +17,6 @@ type Progress { finished: Size = 0 }
 fn Progress.finish(edit self) { @finished += 1 }
 
 fn Progress.are_busy(self) -> Bool { @finished < workers }
-
-fn check(holds: Bool, what: Str) {
-  if holds { return }
-  Log.line("expected that {what}")
-  panic("a check failed")
-}
 
 fn set_up(directories: [Str]) -> Session {
   var session = Session.new()

@@ -4,19 +4,10 @@
 import cores
 import groupfs { Device, File, Place, Report, Session }
 import io
+import ./support/checks { check, check_in_some_try, skip_if_short_of_cores, threads }
 
 const device = Device { groups: 16, blocks_per_group: 8192 }
-const threads = 4
 const appends = 10_000_000
-
-// Other programs can slow any one run, so a comparison of times may be made this often.
-const tries = 10
-
-fn check(holds: Bool, what: Str) {
-  if holds { return }
-  Log.line("expected that {what}")
-  panic("a check failed")
-}
 
 fn time_threads(work: concurrent fn(Int) fails groupfs.Problem) -> Duration {
   start = Clock.monotonic()
@@ -83,14 +74,12 @@ fn load_among_open_files(step: Size, keeps_all: Bool) -> Duration {
 }
 
 fn check_full_speed(files: Str, run: fn() -> Duration fails groupfs.Problem) {
-  for _ in 0..tries {
+  check_in_some_try("the load on {files} runs at full speed", () => {
     full_speed = load_on_new_files()
     time = run()
     Log.line("{files}: {time.ms()} ms, and {full_speed.ms()} ms on new files")
-    if time * 2 <= full_speed * 3 { return }
-  }
-
-  check(false, "the load on {files} runs at full speed")
+    time * 2 <= full_speed * 3
+  })
 }
 
 fn create_and_remove(edit session: Session, path: Str, times: Size) {
@@ -117,18 +106,14 @@ fn time_creates(is_crowded: Bool) -> (Duration, Report) {
   }
 }
 
-fn check_crowded_directory() {
-  for _ in 0..tries {
-    (apart, _) = time_creates(is_crowded: false)
-    (time, report) = time_creates(is_crowded: true)
-    Log.line("in /live: {time.ms()} ms, and {apart.ms()} ms apart")
-    check(report.rows.all(row => row.total <= time), "no row is longer than the run")
-    first = report.rows.first_items(threads).filter(row => row.place == :directory("/live"))
-    is_everyone = first.map(row => copy row.thread).sorted() == ["t0", "t1", "t2", "t3"]
-    if is_everyone and first.sum(row => row.total.micros()) >= (time - apart).micros() { return }
-  }
-
-  check(false, "the report's first rows have the time that each thread lost at /live")
+fn reports_a_crowded_directory() -> Bool {
+  (apart, _) = time_creates(is_crowded: false)
+  (time, report) = time_creates(is_crowded: true)
+  Log.line("in /live: {time.ms()} ms, and {apart.ms()} ms apart")
+  check(report.rows.all(row => row.total <= time), "no row is longer than the run")
+  first = report.rows.first_items(threads).filter(row => row.place == :directory("/live"))
+  is_everyone = first.map(row => copy row.thread).sorted() == ["t0", "t1", "t2", "t3"]
+  is_everyone and first.sum(row => row.total.micros()) >= (time - apart).micros()
 }
 
 // Each kind of call that threads can crowd at, and how often each of them makes it.
@@ -285,26 +270,22 @@ fn Stopwatch.all(self) -> List<Duration> { @times }
 
 // The report has to give each thread between a quarter of the time that it lost, and twice that.
 // Threads that only read lose less than two runs differ by, so they just have to have a row.
-fn Crowd.check_report(self) {
-  for _ in 0..tries {
-    (apart, _) = @run(is_apart: true)
-    (times, report) = @run(is_apart: false)
-    var is_told = true, line = "{self}:"
-    for thread, time in times {
-      rows = report.rows.filter(row => row.thread == "t{thread}")
-      check(rows.all(row => row.total <= time), "no row is longer than its thread's run")
-      at_places = rows.filter(row => @places(thread).has(row.place))
-      (told, lost) = (at_places.sum(row => row.total.ms()), (time - apart[thread]).ms())
-      line.add(" {told} of {lost} ms")
-      is_near = self is :opens | :listings | :reads or (lost <= 4 * told and told <= 2 * lost)
-      if at_places.is_empty() or not is_near { is_told = false }
-    }
-
-    Console.print(line)
-    if is_told { return }
+fn Crowd.is_reported(self) -> Bool {
+  (apart, _) = @run(is_apart: true)
+  (times, report) = @run(is_apart: false)
+  var is_told = true, line = "{self}:"
+  for thread, time in times {
+    rows = report.rows.filter(row => row.thread == "t{thread}")
+    check(rows.all(row => row.total <= time), "no row is longer than its thread's run")
+    at_places = rows.filter(row => @places(thread).has(row.place))
+    (told, lost) = (at_places.sum(row => row.total.ms()), (time - apart[thread]).ms())
+    line.add(" {told} of {lost} ms")
+    is_near = self is :opens | :listings | :reads or (lost <= 4 * told and told <= 2 * lost)
+    if at_places.is_empty() or not is_near { is_told = false }
   }
 
-  check(false, "the report has about the time that each thread lost to {self}")
+  Console.print(line)
+  is_told
 }
 
 locked port Done = Flag { raise, is_raised }
@@ -333,16 +314,13 @@ fn check_lone_thread() {
 }
 
 fn main() {
-  if cores.count() < threads {
-    return io.save(
-      "{Env.get("SKIP_FILE") else "tmp/skipped"}",
-      "it takes four cores to time four threads",
-    )
-  }
-
+  if skip_if_short_of_cores() { return }
   _turn = io.lock("test/")  // The scripts take turns, since some of them time every core.
   check_lone_thread()
-  check_crowded_directory()
+  check_in_some_try(
+    "the first rows have the time that each thread lost at /live",
+    reports_a_crowded_directory,
+  )
   for (count, step) in [(64, 8), (1000, 128), (1000, 256)] {
     check_full_speed("every {step}th of {count} closed files", () => {
       with groupfs.Volume = groupfs.format(device) { load_on_closed_files(count, step) }
@@ -359,5 +337,8 @@ fn main() {
     })
   }
 
-  for crowd in Crowd.all { crowd.check_report() }
+  for crowd in Crowd.all {
+    what = "the report has about the time that each thread lost to {crowd}"
+    check_in_some_try(what, () => crowd.is_reported())
+  }
 }
