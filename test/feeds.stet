@@ -5,26 +5,11 @@ import groupfs { Device, Feed, Position, Session }
 import io
 import tasks
 import ./support/checks { check, threads }
+import ./support/progress { Outcome, Progress, Workers }
 
 const device = Device { groups: 16, blocks_per_group: 8192 }
 const records = 1_000_000
 const megabyte = 1 << 20
-
-locked port Writers = Progress { finish, finished_count, are_busy, positions_of }
-
-type Progress { finished: Map<Int, List<Position>> = Map() }
-
-fn Progress.finish(edit self, thread: Int, take positions: List<Position>) {
-  @finished[thread] = positions
-}
-
-fn Progress.positions_of(self, thread: Int) -> List<Position> {
-  @finished.get(thread) else panic("the thread didn't finish")
-}
-
-fn Progress.finished_count(self) -> Size { @finished.size }
-
-fn Progress.are_busy(self) -> Bool { @finished.size < threads }
 
 fn set_up(directories: [Str]) -> Session {
   var session = Session.new()
@@ -44,7 +29,7 @@ fn collect_archive() -> List<List<u8>> {
   session = Session.new()
   var files = List<List<u8>>()
   loop {
-    is_last_pass = not Writers.are_busy()
+    is_last_pass = not Workers.are_busy()
     for listed in session.list("/archive") {
       check(listed.name == "fx.{(files.size + 1).zero_pad(6)}", "the numbers have no gap")
       file = session.open("/archive/{listed.name}")
@@ -63,7 +48,7 @@ fn check_records(take files: List<List<u8>>) {
   files.push(session.read(session.open("/live/fx")))
   check(files[244].size == 147_456, "the live file has the rest")
   for thread in 0..threads {
-    positions = Writers.positions_of(thread)
+    positions = Workers.outcome_of(thread).positions
     check(positions.map(at => (at.number, at.offset)).is_sorted(), "its records are in order")
     for n, at in positions {
       check(files[at.number - 1][at.offset..].starts_with(stamped(thread, n, 64)), "it's in place")
@@ -78,11 +63,11 @@ fn share_a_feed_with_an_archiver() {
     var session = Session.new()
     if thread < threads {
       positions = List.filled_by(records, n => session.append_to_feed(feed, stamped(thread, n, 64)))
-      Writers.finish(thread, positions)
+      Workers.finish(thread, Outcome { positions })
     } else if thread == threads {
       check_records(collect_archive())
     } else {
-      while Writers.are_busy() { session.open("/live/fx").close() }
+      while Workers.are_busy() { session.open("/live/fx").close() }
     }
   })
 
@@ -176,7 +161,7 @@ fn reopen_until_stopped(thread: Int) {
     }
   }
 
-  Writers.finish(thread, [])
+  Workers.finish(thread, Outcome {})
 }
 
 // Removes each file that it finds in the archive until the writers are done, and then the live
@@ -184,7 +169,7 @@ fn reopen_until_stopped(thread: Int) {
 fn check_numbers_of_reopened_feeds() {
   var session = Session.new(), found = [0; threads], is_last_pass = false
   while not is_last_pass {
-    is_last_pass = not Writers.are_busy()
+    is_last_pass = not Workers.are_busy()
     for listed in session.list("/archive") {
       thread = listed.name[..1].to_int() else panic("a feed is named for its thread")
       found[thread] += 1
@@ -208,14 +193,17 @@ fn compete_for_a_name() {
   cores.each(8, thread => {
     var session = Session.new()
     feed = some(session.open_feed("/{thread}/fx", "/archive", 4)) catch :in_use { none }
-    Writers.finish(
-      thread,
-      if feed is some(open) { [session.append_to_feed(open, "x")] } else { [] },
-    )
-    while Writers.finished_count() < 8 and tasks.sleep(1ms) is :woke {}
+    positions: List<Position> = if feed is some(open) {
+      [session.append_to_feed(open, "x")]
+    } else {
+      []
+    }
+
+    Workers.finish(thread, Outcome { positions })
+    while Workers.are_busy() and tasks.sleep(1ms) is :woke {}
   })
 
-  records_of = List.filled_by(8, thread => Writers.positions_of(thread))
+  records_of = List.filled_by(8, thread => Workers.outcome_of(thread).positions)
   check(records_of.flatten().size == 1, "one thread gets the name")
   check(groupfs.usage().files == 1, "the others create nothing")
 }
@@ -234,10 +222,10 @@ fn cross_two_feeds() {
     if thread < threads {
       feed = feeds[thread % 2]
       positions = List.filled_by(10_000, n => insist(edit session, feed, stamped(thread, n, 8)))
-      return Writers.finish(thread, positions)
+      return Workers.finish(thread, Outcome { positions })
     }
 
-    while Writers.are_busy() {
+    while Workers.are_busy() {
       session.rename("/a", "/b/a")
       session.rename("/b/a", "/a")
     }
@@ -246,7 +234,7 @@ fn cross_two_feeds() {
   check(first.list("/a").size == 20_000 and first.list("/b").size == 20_000, "no file is extra")
   for thread in 0..threads {
     (live, archived) = [("/a/x", "/b/x"), ("/b/y", "/a/y")][thread % 2]
-    for n, at in Writers.positions_of(thread) {
+    for n, at in Workers.outcome_of(thread).positions {
       path = if at.number == 20_000 { "{live}" } else { "{archived}.{at.number.zero_pad(6)}" }
       check(first.read(first.open(path)) == stamped(thread, n, 8), "each record has its own file")
     }
@@ -255,11 +243,14 @@ fn cross_two_feeds() {
 
 fn main() {
   _turn = io.lock("test/")  // The scripts take turns, since some of them time every core.
-  with groupfs.Volume = groupfs.format(device), Writers = Progress {} {
+  with groupfs.Volume = groupfs.format(device), Workers = Progress.new(threads) {
     share_a_feed_with_an_archiver()
   }
 
-  with groupfs.Volume = groupfs.format(device), Writers = Progress {} { cross_two_feeds() }
+  with groupfs.Volume = groupfs.format(device), Workers = Progress.new(threads) {
+    cross_two_feeds()
+  }
+
   with groupfs.Volume = groupfs.format(device) {
     stop_writers(_ => tasks.Limits { cpu: :total(1ms) })
   }
@@ -268,7 +259,7 @@ fn main() {
     stop_writers(run => tasks.Limits { memory: 20 + 30 * run })
   }
 
-  with groupfs.Volume = groupfs.format(device), Writers = Progress {} {
+  with groupfs.Volume = groupfs.format(device), Workers = Progress.new(threads) {
     _ = set_up(["/live", "/archive"])
     cores.each(threads + 1, thread => {
       if thread < threads {
@@ -280,7 +271,7 @@ fn main() {
   }
 
   for _ in 0..200 {
-    with groupfs.Volume = groupfs.format(device), Writers = Progress {} { compete_for_a_name() }
+    with groupfs.Volume = groupfs.format(device), Workers = Progress.new(8) { compete_for_a_name() }
   }
 
   for memory in 20..16_000 by 20 {

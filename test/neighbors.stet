@@ -4,32 +4,16 @@ import cores
 import groupfs { Device, Report, Session }
 import io
 import ./support/checks { check, check_in_some_try, skip_if_short_of_cores, threads }
+import ./support/progress { Outcome, Progress, Workers }
 
 const appends = 10_000_000
 const tries = 5
-
-locked port Others = Progress { finish, are_busy }
-
-type Progress { busy: Size }
-
-fn Progress.finish(edit self) { @busy -= 1 }
-
-fn Progress.are_busy(self) -> Bool { @busy > 0 }
-
-locked port Result = Stopwatch { set, nanoseconds }
-
-type Stopwatch { value: Int = 0 }
-
-fn Stopwatch.set(edit self, nanoseconds: Int) { @value = nanoseconds }
-
-fn Stopwatch.nanoseconds(self) -> Int { @value }
 
 // Returns how many nanoseconds a small append to a feed takes, while three other threads append
 // large records to feeds on every `step`th file after it.
 fn time_beside_feeds(step: Size) -> Int {
   with groupfs.Volume = groupfs.format(Device { blocks_per_group: 1 << 19 }),
-      Others = Progress { busy: threads - 1 },
-      Result = Stopwatch {} {
+      Workers = Progress.new(threads - 1) {
     var first = Session.new()
     for path in ["/live", "/archive"] { first.make_directory(path) }
     for n in 0..64 { first.create("/live/{n}").close() }
@@ -40,20 +24,21 @@ fn time_beside_feeds(step: Size) -> Int {
       if thread > 0 {
         own = session.open_feed("/live/{thread * step}", "/archive", 1 << 40)
         for _ in 0..100_000 { session.append_to_feed(own, [u8(7); 9000]) }
-        return Others.finish()
+        return Workers.finish(thread, Outcome {})
       }
 
       var count = 0
       start = Clock.monotonic()
-      while count == 0 or Others.are_busy() {
+      while count == 0 or Workers.are_busy() {
         for _ in 0..1000 { session.append_to_feed(feed, "12345678") }
         count += 1000
       }
 
-      Result.set((Clock.monotonic() - start).micros() * 1000 / count)
+      time_per_thousand = (Clock.monotonic() - start) * 1000 / count
+      Workers.finish(thread, Outcome { time: time_per_thousand })
     })
 
-    Result.nanoseconds()
+    Workers.outcome_of(0).time.micros()
   }
 }
 
@@ -70,8 +55,7 @@ fn separate_feeds_keep_apart() -> Bool {
 // sealed, and the report.
 fn time_among_readers(readers: Size, is_feed: Bool) -> (Duration, Report) {
   with groupfs.Volume = groupfs.format(Device { blocks_per_group: 8192 }),
-      Others = Progress { busy: 1 },
-      Result = Stopwatch {} {
+      Workers = Progress.new(1) {
     var first = Session.new()
     for path in ["/live", "/archive"] { first.make_directory(path) }
     first.create("/live/fx").close()
@@ -79,7 +63,7 @@ fn time_among_readers(readers: Size, is_feed: Bool) -> (Duration, Report) {
     cores.each(1 + readers, thread => {
       var session = Session.new("t{thread}")
       file = session.open("/live/fx")
-      while thread > 0 and Others.are_busy() {
+      while thread > 0 and Workers.are_busy() {
         for _ in 0..1000 { check(not file.is_sealed(), "the file isn't sealed") }
       }
 
@@ -93,11 +77,10 @@ fn time_among_readers(readers: Size, is_feed: Bool) -> (Duration, Report) {
         }
       }
 
-      Result.set((Clock.monotonic() - start).micros() * 1000 / appends)
-      Others.finish()
+      Workers.finish(thread, Outcome { time: Clock.monotonic() - start })
     })
 
-    (1us * (Result.nanoseconds() * appends / 1000), groupfs.take_wait_report())
+    (Workers.outcome_of(0).time, groupfs.take_wait_report())
   }
 }
 

@@ -1,22 +1,15 @@
 // Runs swaps on real threads, at full size and under real limits.
 
 import cores
-import groupfs { Device, Position, Session }
+import groupfs { Device, Session }
 import io
 import random
 import tasks
 import ./support/checks { check }
+import ./support/progress { Outcome, Progress, Workers }
 
 const device = Device { groups: 16, blocks_per_group: 8192 }
 const workers = 3
-
-locked port Workers = Progress { finish, are_busy }
-
-type Progress { finished: Size = 0 }
-
-fn Progress.finish(edit self) { @finished += 1 }
-
-fn Progress.are_busy(self) -> Bool { @finished < workers }
 
 fn set_up(directories: [Str]) -> Session {
   var session = Session.new()
@@ -31,29 +24,27 @@ fn record(thread: Int, count: Int) -> Text { "{thread} {count}".pad_end(64) }
 fn swap_the_archive_of_a_busy_feed() {
   var first = set_up(["/live", "/archive", "/next"])
   feed = first.open_feed("/live/fx", "/archive", 640)
-  positions = cores.map([0, 1, 2, 3, 4], thread => {
-    var session = Session.new(), own = List<Position>()
+  cores.each(workers + 2, thread => {
+    var session = Session.new()
     if thread < workers {
-      own = List.filled_by(30_000, n => {
+      positions = List.filled_by(30_000, n => {
         session.append_to_feed(feed, record(thread, n)) catch problem {
           panic("refused: {problem}")
         }
       })
 
-      Workers.finish()
+      Workers.finish(thread, Outcome { positions })
     } else if thread == workers {
       while Workers.are_busy() { session.rotate_feed(feed) }
     } else {
       while Workers.are_busy() { session.swap("/archive", "/next") }
     }
-
-    own
   })
 
   files = read_both_archives(first) + [text_of(first, "/live/fx")]
   check(files.sum(file => file.size) == 90_000 * 64, "no record is extra")
-  for thread, own in positions {
-    for n, at in own {
+  for thread in 0..workers {
+    for n, at in Workers.outcome_of(thread).positions {
       check(files[at.number - 1][at.offset..].starts_with(record(thread, n)), "it's in place")
     }
   }
@@ -104,7 +95,7 @@ fn swap_one_pair_from_three_threads() {
   cores.each(workers + 1, thread => {
     if thread < workers {
       swap_pair(thread, 10_001)
-      return Workers.finish()
+      return Workers.finish(thread, Outcome {})
     }
 
     session = Session.new()
@@ -211,11 +202,11 @@ fn swap_the_largest() {
 
 fn main() {
   _turn = io.lock("test/")  // The scripts take turns, since some of them time every core.
-  with groupfs.Volume = groupfs.format(device), Workers = Progress {} {
+  with groupfs.Volume = groupfs.format(device), Workers = Progress.new(workers) {
     swap_the_archive_of_a_busy_feed()
   }
 
-  with groupfs.Volume = groupfs.format(device), Workers = Progress {} {
+  with groupfs.Volume = groupfs.format(device), Workers = Progress.new(workers) {
     swap_one_pair_from_three_threads()
   }
 

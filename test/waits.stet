@@ -5,6 +5,7 @@ import cores
 import groupfs { Device, File, Place, Report, Session }
 import io
 import ./support/checks { check, check_in_some_try, skip_if_short_of_cores, threads }
+import ./support/progress { Outcome, Progress, Workers }
 
 const device = Device { groups: 16, blocks_per_group: 8192 }
 const appends = 10_000_000
@@ -231,7 +232,7 @@ fn Crowd.run(self, is_apart: Bool) -> (List<Duration>, Report) {
     },
   }
 
-  with groupfs.Volume = groupfs.format(shape), Times = Stopwatch {} {
+  with groupfs.Volume = groupfs.format(shape), Workers = Progress.new(threads) {
     _open = @set_up()
     for _ in 0..16 { _ = Session.new() }
     cores.each(threads, thread => {
@@ -239,14 +240,15 @@ fn Crowd.run(self, is_apart: Bool) -> (List<Duration>, Report) {
         // allow(per-core-state): these threads aren't meant to share anything.
         with groupfs.Volume = groupfs.format(shape) {
           _own = @set_up()
-          Times.add(thread, @time(thread))
+          Workers.finish(thread, Outcome { time: @time(thread) })
         }
       } else {
-        Times.add(thread, @time(thread))
+        Workers.finish(thread, Outcome { time: @time(thread) })
       }
     })
 
-    (Times.all(), groupfs.take_wait_report())
+    times = List.filled_by(threads, thread => Workers.outcome_of(thread).time)
+    (times, groupfs.take_wait_report())
   }
 }
 
@@ -259,14 +261,6 @@ fn Crowd.time(self, thread: Int) -> Duration {
   @work(edit session, thread)
   Clock.monotonic() - start
 }
-
-locked port Times = Stopwatch { add, all }
-
-type Stopwatch { times: List<Duration> = List.filled(threads, 0s) }
-
-fn Stopwatch.add(edit self, thread: Int, time: Duration) { @times[thread] = time }
-
-fn Stopwatch.all(self) -> List<Duration> { @times }
 
 // The report has to give each thread between a quarter of the time that it lost, and twice that.
 // Threads that only read lose less than two runs differ by, so they just have to have a row.
@@ -288,25 +282,17 @@ fn Crowd.is_reported(self) -> Bool {
   is_told
 }
 
-locked port Done = Flag { raise, is_raised }
-
-type Flag { value: Bool = false }
-
-fn Flag.raise(edit self) { @value = true }
-
-fn Flag.is_raised(self) -> Bool { @value }
-
 // The other threads only keep the cores busy.
 fn check_lone_thread() {
-  with groupfs.Volume = groupfs.format(device), Done = Flag {} {
+  with groupfs.Volume = groupfs.format(device), Workers = Progress.new(1) {
     cores.each(2 * threads, thread => {
-      while thread > 0 and not Done.is_raised() {}
+      while thread > 0 and Workers.are_busy() {}
       if thread > 0 { return }
       var session = Session.new()
       session.make_directory("/live")
       create_and_remove(edit session, "/live/t0", 1_000_000)
       load(edit session, session.create("/0"))
-      Done.raise()
+      Workers.finish(thread, Outcome {})
     })
 
     check("{groupfs.take_wait_report()}" == "No thread waited.", "a lone thread has no row")
