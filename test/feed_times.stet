@@ -4,6 +4,7 @@ import cores
 import groupfs { Device, Session }
 import io
 import ./support/checks { check, check_in_some_try, skip_if_short_of_cores, threads }
+import ./support/trees { set_up }
 
 const device = Device { groups: 16, blocks_per_group: 8192 }
 const records = 1_000_000
@@ -32,8 +33,7 @@ fn time_threads(
   archived: Size,
   work: concurrent fn(Int) fails groupfs.Problem,
 ) -> Duration {
-  var first = Session.new()
-  for path in ["/live", "/archive"] { first.make_directory(path) }
+  first = set_up(["/live", "/archive"])
   start = Clock.monotonic()
   cores.each(count, work)
   time = Clock.monotonic() - start

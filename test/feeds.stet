@@ -6,16 +6,11 @@ import io
 import tasks
 import ./support/checks { check, threads }
 import ./support/progress { Outcome, Progress, Workers }
+import ./support/trees { set_up }
 
 const device = Device { groups: 16, blocks_per_group: 8192 }
 const records = 1_000_000
 const megabyte = 1 << 20
-
-fn set_up(directories: [Str]) -> Session {
-  var session = Session.new()
-  for path in directories { session.make_directory(path) }
-  session
-}
 
 // A record that has its thread and count over and over.
 fn stamped(thread: Int, count: Int, size: Size) -> List<u8> {

@@ -5,6 +5,7 @@ import groupfs { Device, Report, Session }
 import io
 import ./support/checks { check, check_in_some_try, skip_if_short_of_cores, threads }
 import ./support/progress { Outcome, Progress, Workers }
+import ./support/trees { set_up }
 
 const appends = 10_000_000
 const tries = 5
@@ -14,8 +15,7 @@ const tries = 5
 fn time_beside_feeds(step: Size) -> Int {
   with groupfs.Volume = groupfs.format(Device { blocks_per_group: 1 << 19 }),
       Workers = Progress.new(threads - 1) {
-    var first = Session.new()
-    for path in ["/live", "/archive"] { first.make_directory(path) }
+    var first = set_up(["/live", "/archive"])
     for n in 0..64 { first.create("/live/{n}").close() }
     feed = first.open_feed("/live/0", "/archive", 1 << 40)
     first.append_to_feed(feed, "x")
@@ -56,8 +56,7 @@ fn separate_feeds_keep_apart() -> Bool {
 fn time_among_readers(readers: Size, is_feed: Bool) -> (Duration, Report) {
   with groupfs.Volume = groupfs.format(Device { blocks_per_group: 8192 }),
       Workers = Progress.new(1) {
-    var first = Session.new()
-    for path in ["/live", "/archive"] { first.make_directory(path) }
+    var first = set_up(["/live", "/archive"])
     first.create("/live/fx").close()
     feed = if is_feed { some(first.open_feed("/live/fx", "/archive", 1 << 30)) } else { none }
     cores.each(1 + readers, thread => {

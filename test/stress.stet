@@ -6,49 +6,11 @@ import io
 import random
 import tasks
 import ./support/checks { check, threads }
+import ./support/trees { set_up, shuffle_directories }
 
-// Threads move directories into each other at random. A loop would take some out of reach.
-fn shuffle_directories() {
-  var first = Session.new()
-  for a in 0..3 {
-    first.make_directory("/{a}")
-    for b in 0..3 {
-      first.make_directory("/{a}/{b}")
-      for c in 0..2 { first.make_directory("/{a}/{b}/{c}") }
-    }
-  }
-
-  moves = cores.map(List.filled_by(threads, thread => u64(thread)), seed => {
-    session = Session.new()
-    var rng = random.new(seed), moved = 0
-    for _ in 0..50_000 {
-      session.rename(random_path(edit rng), random_path(edit rng), :refuse) catch :not_found
-          | :exists | :into_itself {
-        continue
-      }
-
-      moved += 1
-    }
-
-    moved
-  })
-
+fn move_directories_at_random() {
+  moves = shuffle_directories([3, 3, 2], swappers: 0)
   check(moves.sum() > 1000, "many moves succeeded")
-  check(count_directories(first, "") == 31, "every directory can be reached")
-}
-
-fn random_path(edit rng: random.Rng) -> Text {
-  List.filled_by(1 + rng.below(4), _ => "/{rng.below(3)}").join("")
-}
-
-// allow(may-not-terminate): the tree has only 31 directories.
-fn count_directories(session: Session, path: Str) -> Int {
-  var count = 1
-  for listed in session.list("{path}/") {
-    count += count_directories(session, "{path}/{listed.name}")
-  }
-
-  count
 }
 
 // Every thread tries to create every name, in one directory.
@@ -98,8 +60,7 @@ fn capture_and_rotate() {
 // Two threads move their files back and forth, while two others swap the directories that those are
 // in. A file that went into a directory as it was being replaced would be lost.
 fn move_files_among_moving_directories() {
-  var first = Session.new()
-  for path in ["/0", "/0/in", "/1", "/1/in"] { first.make_directory(path) }
+  var first = set_up(["/0", "/0/in", "/1", "/1/in"])
   for file in 0..2 { first.append(first.create("/0/in/{file}"), "file {file}") }
   cores.each(threads, thread => {
     var session = Session.new(), rng = random.new(u64(thread))
@@ -144,8 +105,7 @@ fn fill_from_every_thread(device: Device) {
 
 // Threads work until a limit on CPU time stops them, wherever they happen to be in a call.
 fn stop_at_any_point(device: Device, thread_count: Size) {
-  var first = Session.new()
-  for path in ["/a", "/b"] { first.make_directory(path) }
+  _ = set_up(["/a", "/b"])
   cores.each(thread_count, thread => {
     (here, there, log) = ("/a/{thread}", "/b/{thread}", "/a/{thread}.log")
     var outside = Session.new()
@@ -305,7 +265,7 @@ fn fill_the_device(device: Device) {
 
 fn main() {
   _turn = io.lock("test/")  // The scripts take turns, since some of them time every core.
-  with groupfs.Volume = groupfs.format() { shuffle_directories() }
+  with groupfs.Volume = groupfs.format() { move_directories_at_random() }
   with groupfs.Volume = groupfs.format() { race_to_create() }
   with groupfs.Volume = groupfs.format(Device { groups: 3 }) { capture_and_rotate() }
   with groupfs.Volume = groupfs.format() { move_files_among_moving_directories() }

@@ -3,19 +3,13 @@
 import cores
 import groupfs { Device, Session }
 import io
-import random
 import tasks
 import ./support/checks { check }
 import ./support/progress { Outcome, Progress, Workers }
+import ./support/trees { set_up, shuffle_directories }
 
 const device = Device { groups: 16, blocks_per_group: 8192 }
 const workers = 3
-
-fn set_up(directories: [Str]) -> Session {
-  var session = Session.new()
-  for path in directories { session.make_directory(path) }
-  session
-}
 
 fn text_of(session: Session, path: Str) -> Text { session.read(session.open(path)).utf8_lossy() }
 
@@ -138,45 +132,9 @@ fn stop_by_memory(memory: Size) {
   check_and_clear_pair(outside)
 }
 
-// Threads swap and move directories at random. A loop would take some out of reach.
-fn shuffle_directories() {
-  var first = Session.new(), made: List<Text> = [""]
-  for parent in 0..15 {
-    for name in 0..2 {
-      made.push("{made[parent]}/{name}")
-      first.make_directory(made[made.size - 1])
-    }
-  }
-
-  swaps = cores.map([0, 1, 2, 3], thread => {
-    session = Session.new()
-    var rng = random.new(u64(thread)), swapped = 0
-    for _ in 0..50_000 {
-      (path, other) = (random_path(edit rng), random_path(edit rng))
-      if thread < workers {
-        session.swap(path, other) catch :not_found | :into_itself { continue }
-        swapped += 1
-      } else {
-        session.rename(path, other, :refuse) catch :not_found | :into_itself | :exists {}
-      }
-    }
-
-    swapped
-  })
-
-  check(swaps.sum() > 1000, "many swaps succeeded")
-  var reached = 0, to_visit: List<Text> = ["/"]
-  while to_visit.pop() is some(directory) {
-    reached += 1
-    check(reached <= made.size, "no directory has two names")
-    for listed in first.list(directory) { to_visit.push("{directory}{listed.name}/") }
-  }
-
-  check(reached == made.size, "every directory can be reached")
-}
-
-fn random_path(edit rng: random.Rng) -> Text {
-  List.filled_by(1 + rng.below(4), _ => "/{rng.below(2)}").join("")
+fn swap_directories_at_random() {
+  successes = shuffle_directories([2, 2, 2, 2], swappers: workers)
+  check(successes[..workers].sum() > 1000, "many swaps succeeded")
 }
 
 // A file that fills the device is swapped with a large directory, each at the bottom of a deep
@@ -215,6 +173,6 @@ fn main() {
     with groupfs.Volume = groupfs.format(device) { stop_by_memory(memory) }
   }
 
-  with groupfs.Volume = groupfs.format() { shuffle_directories() }
+  with groupfs.Volume = groupfs.format() { swap_directories_at_random() }
   with groupfs.Volume = groupfs.format() { swap_the_largest() }
 }
