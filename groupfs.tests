@@ -1,5 +1,7 @@
 // Helpers for the tests of this module's parts.
 
+import sim
+
 // Makes a call, and returns what it failed with, if it did.
 fn problem_of(call: fn() fails Problem) -> Problem? {
   call() catch problem { return problem }
@@ -68,13 +70,18 @@ fn steps_at(stripe: Size) -> Size {
     + Volume.add_usage(stripe).calls.size
 }
 
-shared port Fuse = Countdown { burn }
+shared port Fuse = Countdown { set, burn }
 
-type Countdown { steps_left: Int }
+// With none, the fuse isn't lit.
+type Countdown { steps_left: Size? = none }
 
+fn Countdown.set(edit self, steps: Size?) { @steps_left = steps }
+
+// Returns true once, at the step where the fuse runs out.
 fn Countdown.burn(edit self) -> Bool {
-  @steps_left -= 1
-  @steps_left == -1
+  left = @steps_left else return false
+  @steps_left = Size.of(left - 1)
+  left == 0
 }
 
 // Passes each step on to the volume, but stops the thread once, in place of the step at which the
@@ -181,8 +188,22 @@ Stopper is Volume {
   }
 }
 
-// Runs `work` until it ends or is stopped, and returns whether it was stopped.
-fn is_stopped_in(work: concurrent fn() fails Problem) -> Bool {
-  tasks.isolated(work) catch tasks.StopReport(_) { return true }
-  false
+// No work that a test stops has this many steps.
+const most_steps = 64
+
+// Stops `work` after some of its steps, and returns whether that was before its end. The test needs
+// a Fuse and a Stopper, and tries every point with `each(0..=most_steps)`.
+fn is_stopped_after(steps: Size, work: concurrent fn() fails Problem) -> Bool {
+  sim.allow_panics(1)
+  Fuse.set(steps)
+  is_stopped = stop_of(tasks.Limits {}, work) is not none
+  Fuse.set(none)
+  expect steps < most_steps or not is_stopped
+  is_stopped
+}
+
+// Runs `work` until it ends or is stopped, and returns the report if it was stopped.
+fn stop_of(limits: tasks.Limits, work: concurrent fn() fails Problem) -> tasks.StopReport? {
+  tasks.isolated(limits, work) catch tasks.StopReport(report) { return report }
+  none
 }

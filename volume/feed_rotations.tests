@@ -99,44 +99,33 @@ test "a rotation whose lane knows the way doesn't wait for the directories above
   for number in 1..=3 { expect session.append_to_feed(feed, "x").number == number }
 }
 
-// Stops a rotating append after some of its steps, and returns whether that was before its end. The
-// live file starts away from home if `is_away`.
-fn stop_rotation(steps: Int, is_quick: Bool, is_away: Bool) -> Bool {
-  with Volume = format(tiny) {
-    var session = build(["/live/", "/archive/", "/live/fx"])
-    feed = session.open_feed("/live/fx", "/archive", 8)
-    id = live_file(feed.node.id).id
-    if is_away { expect move_contents(id, id.stripe, first_file_stripe + 100) }
-    for _ in 0..lanes * Int(is_quick) { _ = Session.new().tree() }
-    is_stopped = with Fuse = Countdown { steps_left: steps }, Volume = Stopper {} {
-      is_stopped_in(() => {
-        var stopped = Session.new()
-        stopped.append_to_feed(feed, "a record")
-      })
-    }
-
-    has_rotated = session.list("/archive").size == 1
-    expect has_rotated or is_stopped
-    expect session.remove("/live/fx") fails :in_use
-    expect session.append_to_feed(feed, "x") == Position { number: 2 + Int(has_rotated), offset: 0 }
-    for at, name in session.names_in("/archive") {
-      expect session.text_of("/archive/{name}") == ["/live/fx", "a record"][at]
-      expect session.open("/archive/{name}").is_sealed()
-    }
-
-    feed.close()
-    for path in reverse session.tree() { session.remove(path) }
-    expect usage() == Usage { directories: 1, files: 0, free_blocks: [4, 4, 4] }
-    is_stopped
-  }
-}
-
-test "wherever a thread is stopped, its rotation and its record are whole or absent" {
-  sim.allow_panics(100)
+test "wherever a thread is stopped, its rotation and its record are whole or absent"
+    with Volume = format(tiny), Fuse = Countdown {}, Volume = Stopper {} {
   (is_quick, is_away) = (each(true, false), each(false, true))
-  var steps = 0
-  while stop_rotation(steps, is_quick, is_away) { steps += 1 }
-  expect steps > 20
+  var session = build(["/live/", "/archive/", "/live/fx"])
+  feed = session.open_feed("/live/fx", "/archive", 8)
+  id = live_file(feed.node.id).id
+  if is_away { expect move_contents(id, id.stripe, first_file_stripe + 100) }
+  for _ in 0..lanes * Int(is_quick) { _ = Session.new().tree() }
+  steps = each(0..=most_steps)
+  is_stopped = is_stopped_after(steps, () => {
+    var stopped = Session.new()
+    stopped.append_to_feed(feed, "a record")
+  })
+
+  expect is_stopped or steps > 20
+  has_rotated = session.list("/archive").size == 1
+  expect has_rotated or is_stopped
+  expect session.remove("/live/fx") fails :in_use
+  expect session.append_to_feed(feed, "x") == Position { number: 2 + Int(has_rotated), offset: 0 }
+  for at, name in session.names_in("/archive") {
+    expect session.text_of("/archive/{name}") == ["/live/fx", "a record"][at]
+    expect session.open("/archive/{name}").is_sealed()
+  }
+
+  feed.close()
+  for path in reverse session.tree() { session.remove(path) }
+  expect usage() == Usage { directories: 1, files: 0, free_blocks: [4, 4, 4] }
 }
 
 test "under any limit on memory, a feed rotates whole or not at all, however long its name is" {

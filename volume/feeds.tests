@@ -122,32 +122,22 @@ test "an opening that has waited for a file that's away from home still lets it 
   }
 }
 
-test "wherever a thread is stopped as it opens, rotates or closes a feed, the feed is closed" {
-  sim.allow_panics(100)
+test "wherever a thread is stopped as it opens, rotates or closes a feed, the feed is closed"
+    with Volume = format(tiny), Fuse = Countdown {}, Volume = Stopper {} {
   path = each("/live/old", "/live/new")
-  for steps in 0..100 {
-    with Volume = format(tiny) {
-      var session = build(["/live/", "/archive/", "/live/old"])
-      is_stopped = with Fuse = Countdown { steps_left: steps }, Volume = Stopper {} {
-        is_stopped_in(() => {
-          var stopped = Session.new()
-          feed = stopped.open_feed(path, "/archive", 1)
-          stopped.append_to_feed(feed, "x")
-        })
-      }
+  var session = build(["/live/", "/archive/", "/live/old"])
+  _ = is_stopped_after(each(0..=most_steps), () => {
+    var stopped = Session.new()
+    feed = stopped.open_feed(path, "/archive", 1)
+    stopped.append_to_feed(feed, "x")
+  })
 
-      // Each earlier round has also discarded its two directories.
-      expect Volume.add_node.calls.count(call => call.args.contents is :feed(_))
-        == Volume.discard_node.calls.size - 2 * steps
-      session.append(session.open_or_create(path), "y")
-      session.open_feed(path, "/archive", 1).close()
-      for left in reverse session.tree() { session.remove(left) }
-      expect usage() == Usage { directories: 1, files: 0, free_blocks: [4, 4, 4] }
-      if not is_stopped { return }
-    }
-  }
-
-  panic("it never got to its end")
+  expect Volume.add_node.calls.count(call => call.args.contents is :feed(_))
+    == Volume.discard_node.calls.size
+  session.append(session.open_or_create(path), "y")
+  session.open_feed(path, "/archive", 1).close()
+  for left in reverse session.tree() { session.remove(left) }
+  expect usage() == Usage { directories: 1, files: 0, free_blocks: [4, 4, 4] }
 }
 
 test "a reopened feed goes on from its number, whatever has left the archive" {

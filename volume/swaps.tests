@@ -168,34 +168,27 @@ test "two swaps can't put directories inside each other" {
   expect is_everything_reachable()
 }
 
-// Stops a swap after some of its steps. Returns whether that was before its end, and the tree that
-// it left, which has to be unlocked and hold everything that the volume counts.
-fn stop_swap(steps: Int, path: Str, other: Str) -> (Bool, List<Text>) {
-  with Volume = format(tiny) {
-    session = build(["/a/", "/a/d/", "/a/d/p", "/a/f", "/z/", "/z/d/", "/z/d/q"])
-    is_stopped = with Fuse = Countdown { steps_left: steps }, Volume = Stopper {} {
-      is_stopped_in(() => Session.new().swap(path, other))
-    }
+const two_branches: List<Str> = ["/a/", "/a/d/", "/a/d/p", "/a/f", "/z/", "/z/d/", "/z/d/q"]
 
-    tree = session.tree()
-    for _ in 0..lanes { expect Session.new().tree() == tree }
-    for left in reverse tree { session.remove(left) }
-    expect usage() == Usage { directories: 1, files: 0, free_blocks: [4, 4, 4] }
-    (is_stopped, tree)
+fn tree_after_swap(path: Str, other: Str) -> List<Text> {
+  with Volume = format(tiny) {
+    session = build(two_branches)
+    session.swap(path, other)
+    session.tree()
   }
 }
 
-test "wherever a thread is stopped, its swap is whole or absent, in every lane" {
-  sim.allow_panics(100)
+test "wherever a thread is stopped, its swap is whole or absent, in every lane"
+    with Volume = format(tiny), Fuse = Countdown {}, Volume = Stopper {} {
   (path, other) = each(("/a/d", "/z/d"), ("/z/d", "/a/f"), ("/a/f", "/a/d"), ("/a", "/z"))
-  (_, before) = stop_swap(0, path, other)
-  (_, after) = stop_swap(100, path, other)
-  expect before != after
-  for steps in 1..100 {
-    (is_stopped, tree) = stop_swap(steps, path, other)
-    expect tree == after or (is_stopped and tree == before)
-    if not is_stopped { return }
-  }
+  session = build(two_branches)
+  before = session.tree()
+  is_stopped = is_stopped_after(each(0..=most_steps), () => Session.new().swap(path, other))
 
-  panic("the swap never reached its end")
+  (tree, after) = (session.tree(), tree_after_swap(path, other))
+  expect after != before
+  expect tree == after or (is_stopped and tree == before)
+  for _ in 0..lanes { expect Session.new().tree() == tree }
+  for left in reverse tree { session.remove(left) }
+  expect usage() == Usage { directories: 1, files: 0, free_blocks: [4, 4, 4] }
 }

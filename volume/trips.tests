@@ -85,34 +85,29 @@ test "wherever a trip's thread is stopped, its steps leave the file whole and lo
 
 // A trip has five steps, even if it's called off. The close fetches a file that's away by a second
 // trip. Opening, locking, unlocking and closing are a step each.
-test "a thread that's stopped after any step has the contents that it sent taken in" {
-  sim.allow_panics(20)
+test "a thread that's stopped after any step has the contents that it sent taken in"
+    with Fuse = Countdown {}, Volume = Stopper {} {
   is_called_off = each(false, true)
   all_steps = if is_called_off { 9 } else { 12 }
-  for steps in 0..=all_steps {
-    with Volume = format(spacious) {
-      file_with("a few blocks").close()
-      is_stopped = with Fuse = Countdown { steps_left: steps }, Volume = Stopper {} {
-        is_stopped_in(() => {
-          session = Session.new()
-          file = session.open("/fx")
-          _locked = if is_called_off { some(session.lock_file(file)) } else { none }
-          _ = move_contents(file.id, file.id.stripe, far_stripe)
-        })
-      }
+  steps = each(0..=all_steps)
+  file_with("a few blocks").close()
+  is_stopped = is_stopped_after(steps, () => {
+    session = Session.new()
+    file = session.open("/fx")
+    _locked = if is_called_off { some(session.lock_file(file)) } else { none }
+    _ = move_contents(file.id, file.id.stripe, far_stripe)
+  })
 
-      // No other thread has come along to finish the trip.
-      expect is_stopped == (steps < all_steps)
-      expect after Volume.send_off returned some(sent) {
-        Volume.unpack(sent.trip.to, sent.trip.file) called
-          and any Volume.take_in(stripe, parcel) returned _ {
-            stripe == sent.trip.to and parcel.trip == sent.trip
-          }
+  // No other thread has come along to finish the trip.
+  expect is_stopped == (steps < all_steps)
+  expect after Volume.send_off returned some(sent) {
+    Volume.unpack(sent.trip.to, sent.trip.file) called
+      and any Volume.take_in(stripe, parcel) returned _ {
+        stripe == sent.trip.to and parcel.trip == sent.trip
       }
-
-      expect_only(Session.new().open("/fx"), "a few blocks")
-    }
   }
+
+  expect_only(Session.new().open("/fx"), "a few blocks")
 }
 
 test "a delivery that comes late changes nothing, even if the file is on the same way again" {
