@@ -52,6 +52,14 @@ fn is_everything_reachable() -> Bool {
   Session.new().tree().size + 1 == usage().directories + usage().files
 }
 
+// Removes some paths from the last to the first, which has to leave nothing but the root, and every
+// block free.
+fn Session.expect_all_freed_by_removing(self, paths: [Text]) {
+  for path in reverse paths { @remove(path) }
+  free_blocks = List.filled(@device.groups, @device.blocks_per_group)
+  expect usage() == Usage { directories: 1, files: 0, free_blocks }
+}
+
 // How many steps at a stripe have looked at a file, a seat or a feed.
 fn steps_at(stripe: Size) -> Size {
   Volume.try_open(stripe).calls.size
@@ -200,6 +208,20 @@ fn is_stopped_after(steps: Size, work: concurrent fn() fails Problem) -> Bool {
   Fuse.set(none)
   expect steps < most_steps or not is_stopped
   is_stopped
+}
+
+// Tries ever higher limits on memory, until `is_stopped_under` says that one was enough.
+fn raise_memory_limit(
+  step: Size,
+  most: Size,
+  is_stopped_under: fn(tasks.Limits) -> Bool fails Problem,
+) {
+  sim.allow_panics(1000)
+  for memory in 1..most by step {
+    if not is_stopped_under(tasks.Limits { memory }) { return }
+  }
+
+  panic("no limit was high enough")
 }
 
 // Runs `work` until it ends or is stopped, and returns the report if it was stopped.

@@ -224,9 +224,8 @@ test "whatever went before, threads that append to 64 open files share no latch"
     for path in desk.paths {
       file = session.open(path)
       expect desk.contents.get(file.id) == session.read(file)
-      session.remove(path)
     }
 
-    expect usage() == Usage { directories: 1, files: 0, free_blocks: [50_000, 50_000] }
+    session.expect_all_freed_by_removing(desk.paths)
   }
 }

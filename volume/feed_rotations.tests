@@ -124,36 +124,30 @@ test "wherever a thread is stopped, its rotation and its record are whole or abs
   }
 
   feed.close()
-  for path in reverse session.tree() { session.remove(path) }
-  expect usage() == Usage { directories: 1, files: 0, free_blocks: [4, 4, 4] }
+  session.expect_all_freed_by_removing(session.tree())
 }
 
 test "under any limit on memory, a feed rotates whole or not at all, however long its name is" {
-  sim.allow_panics(1000)
   name = "n".repeat(each(20_000, 70_000))
   path = "/live/{name}"
-  for memory in 1..40 * name.size by name.size / 2 {
+  raise_memory_limit(step: name.size / 2, most: 40 * name.size, limits => {
     with Volume = format(tiny) {
-      var session = desk(), is_stopped = false
+      var session = desk()
+      directories = session.tree()
       session.append(session.create(path), "old")
-      tasks.isolated(tasks.Limits { memory }, () => {
+      stop = stop_of(limits, () => {
         var limited = Session.new()
         _ = limited.append_to_feed(limited.open_feed(path, "/archive", 3), "new")
-      }) catch tasks.StopReport(_) {
-        is_stopped = true
-      }
+      })
 
       files = session.tree().filter(left => not left.ends_with("/"))
       found = files.map(left => "{session.text_of(left)} {session.open(left).is_sealed()}")
-      expect found == ["old true", "new false"] or (is_stopped and found == ["old false"])
+      expect found == ["old true", "new false"] or (stop is not none and found == ["old false"])
       session.open_feed(path, "/archive", 3).close()
-      for left in files { session.remove(left) }
-      expect usage() == Usage { directories: 3, files: 0, free_blocks: [4, 4, 4] }
-      if not is_stopped { return }
+      session.expect_all_freed_by_removing(directories + files)
+      stop is not none
     }
-  }
-
-  panic("no limit was high enough")
+  })
 }
 
 test "an append that races with its file's archiving is either read whole or refused" {

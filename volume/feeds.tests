@@ -136,8 +136,7 @@ test "wherever a thread is stopped as it opens, rotates or closes a feed, the fe
     == Volume.discard_node.calls.size
   session.append(session.open_or_create(path), "y")
   session.open_feed(path, "/archive", 1).close()
-  for left in reverse session.tree() { session.remove(left) }
-  expect usage() == Usage { directories: 1, files: 0, free_blocks: [4, 4, 4] }
+  session.expect_all_freed_by_removing(session.tree())
 }
 
 test "a reopened feed goes on from its number, whatever has left the archive" {

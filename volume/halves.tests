@@ -36,42 +36,43 @@ fn changes(name: Str) -> List<(PathCall, Text, Text)> {
 
 // Makes a call on a new volume, under a limit on memory. Returns whether it was stopped, and the
 // tree that it left, which has to be unlocked and hold everything that the volume counts.
-fn try_within(memory: Int, name: Str, call: PathCall, path: Str, to: Str) -> (Bool, List<Text>) {
+fn try_within(
+  limits: tasks.Limits,
+  name: Str,
+  call: PathCall,
+  path: Str,
+  to: Str,
+) -> (Bool, List<Text>) {
   with Volume = format(tiny) {
-    var session = build(["/a/", "/m/", "/z/", "/m/d{name}/"]), is_stopped = false
+    var session = build(["/a/", "/m/", "/z/", "/m/d{name}/"])
     for file in ["/m/f{name}", "/z/f{name}"] { session.append(session.create(file), "abcd") }
     for _ in 0..lanes {
       for known in ["/a", "/m", "/z"] { _ = Session.new().list(known) }
     }
 
-    tasks.isolated(tasks.Limits { memory }, () => {
+    stop = stop_of(limits, () => {
       var limited = Session.new()
       call_on_paths(edit limited, call, path, to, :replace)
-    }) catch tasks.StopReport(_) {
-      is_stopped = true
-    }
+    })
 
     tree = tasks.limit_waits(1s, () => session.tree())
-    tasks.limit_waits(1s, () => for left in reverse tree { session.remove(left) })
-    expect usage() == Usage { directories: 1, files: 0, free_blocks: [4, 4, 4] }
-    (is_stopped, tree)
+    tasks.limit_waits(1s, () => session.expect_all_freed_by_removing(tree))
+    (stop is not none, tree)
   }
 }
 
 test "under any limit on memory, a call is made whole or not at all, however long its names are" {
-  sim.allow_panics(1000)
   name = "n".repeat(each(20_000, 70_000))
   (call, path, to) = changes(name)[each(0..changes("").size)]
   from = path + each("", "/")  // The slash makes it take the ordinary way.
-  (_, before) = try_within(1 << 30, name, :list, "/", "")
-  (_, after) = try_within(1 << 30, name, call, from, to)
-  for memory in 1..20 * name.size by name.size / 2 {
-    (is_stopped, tree) = try_within(memory, name, call, from, to)
+  ample = tasks.Limits { memory: 1 << 30 }
+  (_, before) = try_within(ample, name, :list, "/", "")
+  (_, after) = try_within(ample, name, call, from, to)
+  raise_memory_limit(step: name.size / 2, most: 20 * name.size, limits => {
+    (is_stopped, tree) = try_within(limits, name, call, from, to)
     expect tree == after or (is_stopped and tree == before)
-    if not is_stopped { return }
-  }
-
-  panic("no limit was high enough")
+    is_stopped
+  })
 }
 
 test "under any limit on memory, a stopped wait ends at once, however long its path" {
@@ -83,17 +84,14 @@ test "under any limit on memory, a stopped wait ends at once, however long its p
   _busy = session.walk([name], 1, :exclusive)
   for memory in 1..20 * name.size by name.size / 4 {
     start = Clock.monotonic()
-    var has_waited = false
-    tasks.isolated(tasks.Limits { memory }, () => {
+    stop = stop_of(tasks.Limits { memory }, () => {
       _ = tasks.all(
         () => Session.new().list(path),
         () => if tasks.sleep(1s) is :woke { panic("a bug in another of the caller's tasks") },
       )
-    }) catch tasks.StopReport(report) {
-      has_waited = report.reason is :panic
-    }
+    })
 
-    waited = 1s * Int(has_waited)
+    waited = 1s * Int(stop?.reason == :panic)
     expect Clock.monotonic() - start == waited
     expect take_wait_report().rows.sum(row => row.total.ms()) == waited.ms()
   }

@@ -31,11 +31,6 @@ fn seated(path: Str, bytes: [u8]) -> File {
   file
 }
 
-fn is_all_freed_by_removing(paths: [Text]) -> Bool {
-  for path in paths { Session.new().remove(path) }
-  usage() == Usage { directories: 1, files: 0, free_blocks: [400, 400] }
-}
-
 test "a file moves away from a seat that's taken, and comes home with its last close" {
   paths = neighbors(2)
   seated(paths[1], "first, ").close()
@@ -56,7 +51,7 @@ test "a file that's removed while it's away is freed by its last close" {
   Session.new().remove(paths[1])
   expect usage().files == 2 and Session.new().read(away) == "a few blocks".bytes
   for file in take [home, away] { file.close() }
-  expect is_all_freed_by_removing(paths[..1])
+  Session.new().expect_all_freed_by_removing(paths[..1])
 }
 
 test "a session that last saw a file away finds it again, and not the next file in that seat" {
@@ -129,7 +124,7 @@ test "threads that open, append to, read and close files with one home keep ever
       expect text.size == 20 and text.count(record) == 2
     }
 
-    expect is_all_freed_by_removing(paths)
+    Session.new().expect_all_freed_by_removing(paths)
   }
 }
 

@@ -189,6 +189,5 @@ test "wherever a thread is stopped, its swap is whole or absent, in every lane"
   expect after != before
   expect tree == after or (is_stopped and tree == before)
   for _ in 0..lanes { expect Session.new().tree() == tree }
-  for left in reverse tree { session.remove(left) }
-  expect usage() == Usage { directories: 1, files: 0, free_blocks: [4, 4, 4] }
+  session.expect_all_freed_by_removing(tree)
 }

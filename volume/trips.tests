@@ -44,8 +44,7 @@ fn expect_only(take file: File, text: Str) {
   id = file.id
   file.close()
   expect Session.new().text_of("/fx") == text
-  Session.new().remove("/fx")
-  expect usage() == Usage { directories: 1, files: 0, free_blocks: [400, 400] }
+  Session.new().expect_all_freed_by_removing(["/fx"])
   for stripe in first_file_stripe..first_group_stripe {
     expect Volume.parcel_of(stripe, id) is none
     expect Volume.can_take_in(stripe, Id { ..id, stripe: root_stripe })
