@@ -13,6 +13,9 @@ fn Session.names_in(self, path: Str) -> List<Text> { @list(path).map(listed => c
 // It holds 48 bytes, so that short appends cross blocks and groups, and fill it.
 const tiny = Device { groups: 3, blocks_per_group: 4, block_size: 4 }
 
+// Its blocks are as small, but there are enough for hundreds of files.
+const roomy = Device { groups: 2, blocks_per_group: 400, block_size: 4 }
+
 fn Session.text_of(self, path: Str) -> Text { @read(@open(path)).utf8_lossy() }
 
 // Makes a directory for each path that ends in a slash, and otherwise a file that holds its own

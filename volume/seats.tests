@@ -1,8 +1,6 @@
 import cores
 import random
 
-const roomy = Device { groups: 2, blocks_per_group: 400, block_size: 4 }
-
 with Volume = format(roomy)
 
 // Makes closed files that all have one home, and returns their paths.
@@ -173,4 +171,110 @@ test "once a file has its seat, an append only goes there and to a group, whatev
 fn Session.add_to(edit self, file: File, feed: Feed?, size: Size) {
   record = List.filled(size, u8(7))
   if feed is some(open) { @append_to_feed(open, record) } else { @append(file, record) }
+}
+
+// Something that was done with the files earlier. A number picks a session, a name or a handle.
+type Chore =
+  | create_closed(u8, u8)
+  | create_open(u8, u8)
+  | open_every(u8, u8)
+  | keep_every(u8)
+  | rotate(u8, u8)
+  | remove(u8)
+  | append_to_all(u8, u8)
+
+// What some chores have left. `paths` has the files that still have names, and `contents` what each
+// file should hold.
+type History {
+  sessions: List<Session>,
+  paths: List<Text> = [],
+  handles: List<File> = [],
+  contents: Map<Id, List<u8>> = Map(),
+}
+
+fn History.run(edit self, chore: Chore) {
+  match chore {
+    :create_closed(who, count) => for _ in 0..count { @create(who).close() }
+    :create_open(who, count) => for _ in 0..count { @handles.push(@create(who)) }
+    :open_every(who, step) => for at in 0..@paths.size by 1 + step % 16 {
+      @handles.push(@sessions[who % 20].open(@paths[at]))
+    }
+    :keep_every(step) => for at in reverse 0..@handles.size {
+      if at % (1 + step % 16) != 0 { @handles.remove(at).close() }
+    }
+    :rotate(who, which) => if @paths.get(which) is some(path) {
+      to = "/{@contents.size}"
+      file = @sessions[who % 20].rotate(path, to)
+      @contents[file.id] = []
+      @handles.push(file)
+      @paths.push(to)
+    }
+    :remove(which) => if which < @paths.size { @sessions[0].remove(@paths.remove(which)) }
+    :append_to_all(who, size) => for at in 0..@handles.size { @append(who % 20, at, size % 20) }
+  }
+}
+
+fn History.create(edit self, who: u8) -> File {
+  file = @sessions[who % 20].create("/{@contents.size}")
+  @contents[file.id] = []
+  @paths.push(file.path)
+  file
+}
+
+fn History.append(edit self, who: Size, handle: Size, size: Size) {
+  edit contents = @contents.get(@handles[handle].id) else panic("every file is listed")
+  record = List.filled_by(size, i => u8.wrap(handle + i))
+  expect @sessions[who].append(@handles[handle], record) == contents.size
+  contents.extend(record)
+}
+
+// The stripes of files that some appends go into.
+fn stripes_visited(appends: fn() fails Problem) -> Set<Int> {
+  (quick, locked) = (Volume.try_append.calls.size, Volume.try_lock_file.calls.size)
+  appends()
+  Set.of(
+    Volume.try_append.calls[quick..].map(call => call.args._stripe)
+      + Volume.try_lock_file.calls[locked..].map(call => call.args.stripe)
+  )
+}
+
+type Chores = List<Chore> where it.size <= 6
+
+test "whatever went before, threads that append to 64 open files share no latch" (
+  chores: Chores,
+  has_latency: Bool,
+) {
+  set_time_limit(120s)
+  latency = 1ms * Int(has_latency)
+  with Volume = format(Device { groups: 2, blocks_per_group: 50_000, block_size: 8, latency }) {
+    var history = History { sessions: List.filled_by(20, _ => Session.new()) }
+    for chore in chores + [:open_every(0, 7)] { history.run(chore) }
+    history.handles.truncate(64)
+
+    // Each handle goes to a new thread, whose first append may have to find the file.
+    for at in 0..history.handles.size {
+      history.sessions.push(Session.new())
+      history.append(20 + at, at, 1)
+    }
+
+    var users = Map<Int, Id>()
+    for at in 0..history.handles.size {
+      id = history.handles[at].id
+      for stripe in stripes_visited(
+        () => for size in [1, 20] { history.append(20 + at, at, size) }
+      ) {
+        expect users.get_or_insert(stripe, id) == id
+      }
+    }
+
+    session = Session.new()
+    for file in history.handles { expect history.contents.get(file.id) == session.read(file) }
+    history.handles.clear()
+    for path in history.paths {
+      file = session.open(path)
+      expect history.contents.get(file.id) == session.read(file)
+    }
+
+    session.expect_all_freed_by_removing(history.paths)
+  }
 }

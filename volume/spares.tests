@@ -1,8 +1,9 @@
 import cores
 
-const roomy = Device { groups: 2, blocks_per_group: 64, block_size: 4 }
+// Its groups are just large enough to lend a few blocks.
+const lending = Device { groups: 2, blocks_per_group: 64, block_size: 4 }
 
-with Volume = format(roomy)
+with Volume = format(lending)
 
 fn spare_blocks(group: Size) -> Size {
   id = Session.new().group_id(group)
@@ -26,7 +27,7 @@ test "a growing file borrows blocks, which count as free, and uses them without 
 }
 
 test "spare blocks that a file passes over go straight back with its next loan" {
-  with Volume = format(Device { ..roomy, blocks_per_group: 1000 }) {
+  with Volume = format(Device { ..lending, blocks_per_group: 1000 }) {
     var session = Session.new()
     file = session.growing_file("/f")
     session.append(file, "x".repeat(24))
@@ -35,7 +36,7 @@ test "spare blocks that a file passes over go straight back with its next loan" 
 }
 
 test "a device with latency lends nothing" {
-  with Volume = format(Device { ..roomy, latency: 1ms }) {
+  with Volume = format(Device { ..lending, latency: 1ms }) {
     var session = Session.new()
     session.growing_file("/f").close()
     session.remove("/f")

@@ -1,10 +1,9 @@
 import cores
 import sim
 
-const spacious = Device { groups: 2, blocks_per_group: 400, block_size: 4 }
 const far_stripe = first_file_stripe + 40
 
-with Volume = format(spacious)
+with Volume = format(roomy)
 
 // The last step that a thread has taken of a trip.
 type Progress = booked | sent_off | taken_in | forgotten | unpacked
@@ -174,7 +173,7 @@ test "a trip needs no memory for a file's bytes or extents, so a small limit doe
 }
 
 test "a file's role goes with it on a trip, wherever that stalls" {
-  with Volume = format(spacious) {
+  with Volume = format(roomy) {
     file = file_with("old")
     var session = Session.new()
     feed = session.open_feed("/fx", "/", 10)
