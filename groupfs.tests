@@ -151,7 +151,7 @@ Stopper is Volume {
     record: [u8],
     wants_seat: Bool,
     quota: Quota,
-  ) -> FeedAttempt {
+  ) -> FeedAttempt<(Id, Ending)> {
     counted(() => Volume.try_lock_live(at, file, record, wants_seat, quota))
   }
 

@@ -28,7 +28,7 @@ spec fn block_count(runs: [Blocks]) -> Int { runs.sum(blocks => blocks.run.count
 
 spec fn has_appended() -> Bool {
   Volume.try_append returned :appended(_)
-    or Volume.try_feed returned some(:appended(_))
+    or Volume.try_feed returned some(:done(_))
     or Volume.finish_append returned _
 }
 

@@ -13,12 +13,12 @@ spec fn Stripe.has_only_set_role(self, was: Stripe, changed: Int, role: Role) ->
 
 // Whether a record has gone into a feed's live file, or into the next one.
 spec fn has_fed() -> Bool {
-  Session.feed_file returned :appended(_) or Session.rotate_live returned some(_)
+  Session.feed_file returned :done(_) or Session.rotate_live returned some(_)
 }
 
 // The same, for one file and offset.
 spec fn has_fed_at(number: Int, offset: Int) -> Bool {
-  (any Session.feed_file(_, _, live, _) returned :appended(at) {
+  (any Session.feed_file(_, _, live, _) returned :done(at) {
     live.number == number and at == offset
   }) or any Session.rotate_live returned some(next) { next.number == number and offset == 0 }
 }

@@ -14,7 +14,7 @@ data Quota { term: Term, limit: Size }
 
 // How a try at one of a feed's files ended. With `wrong_file`, that file is full or is no longer
 // the live one, so the record belongs in a later file. That's not a problem for the feed's caller.
-type FeedAttempt = appended(Size) | locked(Id, Ending) | needs_seat | busy | wrong_file
+type FeedAttempt<T> = done(T) | needs_seat | busy | wrong_file
 
 // Adds a record to a feed. If that would take a live file that isn't empty past the limit, the feed
 // rotates first. A call that fails adds nothing and rotates nothing.
@@ -40,7 +40,7 @@ pub fn Session.append_to_feed(edit self, feed: Feed, record: [u8]) -> ignorable 
   @calls += 1
   if @live_files.get(feed.node.id.key()) is some(known) {
     live = copy known
-    if @feed_file(feed, live, record) is :appended(offset) {
+    if @feed_file(feed, live, record) is :done(offset) {
       return Position { number: live.number, offset }
     }
   }
@@ -56,7 +56,7 @@ fn Session.catch_up_or_rotate(edit self, feed: Feed, record: [u8]) -> (LiveFile,
   var turn: Held? = none, tries = 0
   loop {
     live = live_file(feed.node.id)
-    if @feed_file(feed, live, record) is :appended(offset) { return (live, offset) }
+    if @feed_file(feed, live, record) is :done(offset) { return (live, offset) }
     if turn is not none {
       return (@rotate_live(feed, live, record) else panic("an empty file refused a record"), 0)
     }
@@ -68,10 +68,16 @@ fn Session.catch_up_or_rotate(edit self, feed: Feed, record: [u8]) -> (LiveFile,
   }
 }
 
-// Adds a record to a file that was live when the session last looked, unless it's the wrong one.
-inline fn Session.feed_file(edit self, feed: Feed, live: LiveFile, record: [u8]) -> FeedAttempt {
-  claim if succeeds { result is :appended(_) | :wrong_file }
-  claim (succeeds and result is :appended(_)) == has_appended()
+// Adds a record to a file that was live when the session last looked, and is done with its offset,
+// unless that's the wrong file.
+inline fn Session.feed_file(
+  edit self,
+  feed: Feed,
+  live: LiveFile,
+  record: [u8],
+) -> FeedAttempt<Size> {
+  claim if succeeds { result is :done(_) | :wrong_file }
+  claim (succeeds and result is :done(_)) == has_appended()
   claim before Session.feed_quickly(_, _, target, added) {
     not has_appended() and target == live and added == record
   }
@@ -81,7 +87,7 @@ inline fn Session.feed_file(edit self, feed: Feed, live: LiveFile, record: [u8])
   }
 
   quick = @feed_quickly(feed, live, record)
-  if quick is some(:appended(offset)) { return :appended(offset) }
+  if quick is some(:done(offset)) { return :done(offset) }
   @feed_slowly(feed, live, record, quick)
 }
 
@@ -92,11 +98,10 @@ inline fn Session.feed_quickly(
   feed: Feed,
   live: LiveFile,
   record: [u8],
-) -> FeedAttempt? {
-  claim (result is some(:appended(_))) == has_appended()
+) -> FeedAttempt<Size>? {
+  claim (result is some(:done(_))) == has_appended()
   claim if result is some(attempt) {
-    attempt is not :locked(_, _)
-      and Volume.try_feed(_, live.id, _, record, _, feed.quota(live)) returned some(attempt)
+    Volume.try_feed(_, live.id, _, record, _, feed.quota(live)) returned some(attempt)
   }
 
   if @device.latency > 0s { return none }
@@ -118,12 +123,12 @@ fn Session.feed_slowly(
   feed: Feed,
   live: LiveFile,
   record: [u8],
-  first: FeedAttempt?,
-) -> FeedAttempt {
-  proved require first is not some(:appended(_) | :locked(_, _))
+  first: FeedAttempt<Size>?,
+) -> FeedAttempt<Size> {
+  proved require first is not some(:done(_))
 
-  claim if succeeds { result is :appended(_) | :wrong_file }
-  claim (succeeds and result is :appended(_)) == has_appended()
+  claim if succeeds { result is :done(_) | :wrong_file }
+  claim (succeeds and result is :done(_)) == has_appended()
   claim Volume.try_append never called and Session.append_under_lock never called
   claim before Session.feed_quickly(_, _, target, added) {
     not has_appended() and target == live and added == record
@@ -137,7 +142,7 @@ fn Session.feed_slowly(
   claim before Session.append_and_unlock(_, held, ending, added) {
     not has_appended()
       and added == record
-      and ((any Volume.try_lock_live returned :locked(id, found) {
+      and ((any Volume.try_lock_live returned :done((id, found)) {
         id == held.id and found == ending
       })
         or any Session.lock_file(_, file) returned (locked, found) {
@@ -151,25 +156,41 @@ fn Session.feed_slowly(
 
   for tries in 0..quick_tries {
     quick = if tries == 0 { first } else { @feed_quickly(feed, live, record) }
-    stripe = @likely_stripe(live.id)
-    match quick else Volume.try_lock_live(stripe, live.id, record, @may_move(), feed.quota(live)) {
-      :appended(offset) => return :appended(offset)
-      :locked(id, ending) =>
-        return :appended(@append_and_unlock(Held { id, mode: :exclusive }, ending, record))
+    match quick else @feed_unless_locked(feed, live, record) {
+      :done(offset) => return :done(offset)
       :wrong_file => return :wrong_file
       :needs_seat => {
         file = @open_timed(live.entry(), feed.path) else return :wrong_file
         @find_seat(file.id)
       }
       :busy if @device.latency > 0s => break
-      :busy => @wait_until_free(live.id.contents_in(stripe), :exclusive, :file(feed.path))
+      :busy => {
+        contents = live.id.contents_in(@likely_stripe(live.id))
+        @wait_until_free(contents, :exclusive, :file(feed.path))
+      }
     }
   }
 
   file = @open_timed(live.entry(), feed.path) else return :wrong_file
   (held, ending) = @lock_file(file)
   if not feed.quota(live).admits(ending.role, ending.size, record.size) { return :wrong_file }
-  :appended(@append_and_unlock(held, ending, record))
+  :done(@append_and_unlock(held, ending, record))
+}
+
+// Tries to append under the file's lock, without waiting for that.
+fn Session.feed_unless_locked(
+  edit self,
+  feed: Feed,
+  live: LiveFile,
+  record: [u8],
+) -> FeedAttempt<Size> {
+  stripe = @likely_stripe(live.id)
+  match Volume.try_lock_live(stripe, live.id, record, @may_move(), feed.quota(live)) {
+    :done((id, ending)) => :done(@append_and_unlock(Held { id, mode: :exclusive }, ending, record))
+    :needs_seat => :needs_seat
+    :busy => :busy
+    :wrong_file => :wrong_file
+  }
 }
 
 fn Feed.quota(self, live: LiveFile) -> Quota {
@@ -192,11 +213,11 @@ internal fn Stripe.try_feed(
   record: [u8],
   wants_seat: Bool,
   quota: Quota,
-) -> FeedAttempt? {
+) -> FeedAttempt<Size>? {
   spec slot = (old self).slot_for(file)
 
-  claim @has_only_appended(old self, slot, if result is some(:appended(_)) { record } else { [] })
-  claim if result is some(:appended(offset)) {
+  claim @has_only_appended(old self, slot, if result is some(:done(_)) { record } else { [] })
+  claim if result is some(:done(offset)) {
     (old self).has_contents(file)
       and (old self).is_open(slot, :exclusive)
       and (old self).role_in(slot.slot) == :live(quota.term)
@@ -204,7 +225,6 @@ internal fn Stripe.try_feed(
       and (@is_seated(file) or not wants_seat)
   }
 
-  claim result is not some(:locked(_, _))
   claim if result is some(:wrong_file) { identical(self, old self) }
 
   contents = @contents_of(file) else return :needs_seat
@@ -215,7 +235,7 @@ internal fn Stripe.try_feed(
   if not @sit(file) and wants_seat { return :needs_seat }
   edit node = @node(contents)
   if not node.lock.is_idle() { return :busy }
-  :appended(try node.inode().tail.try_add(group, @device.block_size, record))
+  :done(try node.inode().tail.try_add(group, @device.block_size, record))
 }
 
 // Locks a feed's live file, if that needs no wait and the record may go there.
@@ -226,9 +246,8 @@ internal fn Stripe.try_lock_live(
   record: [u8],
   wants_seat: Bool,
   quota: Quota,
-) -> FeedAttempt {
-  claim result is not :appended(_)
-  claim if result is :locked(id, ending) {
+) -> FeedAttempt<(Id, Ending)> {
+  claim if result is :done((id, ending)) {
     (old self).contents_of(file) == id
       and (old self).is_open(id, :exclusive)
       and @is_held(id, :exclusive)
@@ -241,5 +260,5 @@ internal fn Stripe.try_lock_live(
   ending = @ending(stripe, contents)
   if not quota.admits(ending.role, ending.size, record.size) { return :wrong_file }
   if not @sit(file) and wants_seat { return :needs_seat }
-  if @try_lock(stripe, contents, :exclusive) { :locked(contents, ending) } else { :busy }
+  if @try_lock(stripe, contents, :exclusive) { :done((contents, ending)) } else { :busy }
 }

@@ -67,8 +67,8 @@ pub fn Session.open_feed(edit self, path: Str, archive: Str, limit: Size) -> Fee
   claim if succeeds { Volume.admit_feed returned :admitted(_, _) }
   claim if succeeds {
     change_role.calls.size == 1 and any change_role(id, change) returned _ {
-      change is :go_live(term) and any first_number(kept, size, highest) returned some(number) {
-        number == term.number
+      change is :go_live(term) and any first_number(kept, size, highest) returned number {
+        (Volume.admit_feed(_, _, number) returned :admitted(_, term.number))
           and (highest_number returned highest)
           and any Session.lock_opening returned opening {
             match opening.found {
