@@ -68,8 +68,8 @@ fn Session.catch_up_or_rotate(edit self, feed: Feed, record: [u8]) -> (LiveFile,
   }
 }
 
-// Adds a record to a file that was live when the session last looked, and is done with its offset,
-// unless that's the wrong file.
+// Adds a record to a file that was live when the session last looked. It ends with the record's
+// offset, or with `wrong_file`.
 inline fn Session.feed_file(
   edit self,
   feed: Feed,

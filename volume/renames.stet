@@ -146,7 +146,13 @@ fn Session.check_movable(self, names: [Str]) {
   if parent.entry is none { fail Problem.not_found }
 }
 
-fn Session.lock_both_ends(self, from: [Str], to: [Str], depth: Size, existing: Existing) -> Move {
+inline fn Session.lock_both_ends(
+  self,
+  from: [Str],
+  to: [Str],
+  depth: Size,
+  existing: Existing,
+) -> Move {
   proved require order.forks_at(from, to, depth)
 
   claim if succeeds { result.is_locked_for(from, to) }
@@ -158,7 +164,8 @@ fn Session.lock_both_ends(self, from: [Str], to: [Str], depth: Size, existing: E
 }
 
 // Locks the directory that's `first_depth` names down one path, the parent of another, and the ways
-// to both from their fork. If both paths are wrong, it's the first that's reported.
+// to both from their fork. If both paths are wrong, it's the first that's reported. With
+// `may_replace`, it also finds out whether the second path names an empty directory.
 fn Session.lock_branches(
   self,
   first: [Str],
@@ -302,7 +309,7 @@ fn Move.commit(
 }
 
 // The first half of a move. The caller then owes `set_noted` at the source, as in halves.stet.
-fn Move.link_target(self, moved: Entry, old_name: Str, new_name: Str) {
+inline fn Move.link_target(self, moved: Entry, old_name: Str, new_name: Str) {
   entry = moved.renamed()
   link = Link { directory: @target.directory, name: new_name, entry, replaced: @target.entry?.id }
   Volume.note_name(@source.directory.stripe, @source.directory, old_name)
