@@ -1,15 +1,23 @@
 # groupfs
 
-A file system on a simulated device, for many threads that create, append to and rotate files at
-once. The device is split into allocation groups, each with its own lock and record of free space,
-and every directory and file has a lock of its own. A report shows where threads waited. Everything
-is in memory, and nothing survives a restart.
+groupfs is a file system for programs in which many threads create, append to and rotate files at
+once, as a trading desk's capture threads do. Its aim is that no thread waits behind unrelated work.
+So the device is split into allocation groups, each with its own lock and its own record of free
+space, and every directory and file has a lock of its own. When threads do wait, a report says
+where. The device is simulated in memory, and nothing survives a restart.
+
+To use the package, read the next four sections. To judge whether you can rely on it, read
+[What's proved and what's tested](#whats-proved-and-whats-tested). To change it, read
+[How it locks](#how-it-locks) and [Where things are](#where-things-are).
 
 ## Using it
 
-Add it with `stet add DIR desk/groupfs`, and put `may use tasks, Clock` under its entry in
-package.stet. It needs nothing else, and doesn't have to be trusted. Provide a volume around your
-threads, and give each thread a session:
+Add it with `stet add DIR desk/groupfs`, where DIR is this folder, and put `may use tasks, Clock`
+under its entry in package.stet. It needs nothing else, and doesn't have to be trusted.
+
+A *volume* is one file system, and a *session* is one thread's way into it. Provide a volume around
+your threads, and give each thread a session. In this program, four threads each write a record to a
+file of their own, and then rotate that file into an archive:
 
 ```stet
 import cores
@@ -34,9 +42,13 @@ fn main() {
 }
 ```
 
+It prints the record, an empty line and the report. The report is usually "No thread waited.", but
+it has a row for any thread that had to wait for a directory.
+
 | Call | What it does |
 |-|-|
 | `format(device)` | Makes an empty volume. By default it has 16 groups of 4 MiB, and no latency. |
+| `Session.new(name)` | Starts a session. The report calls its thread by that name. |
 | `session.create(path)` | Creates a file and opens it, or fails with `exists`. |
 | `session.open(path)`, `open_or_create(path)` | Opens a file. Dropping it closes it, and threads may share it. |
 | `session.append(file, bytes)` | Adds all of the bytes or none, and returns their offset. |
@@ -56,9 +68,9 @@ fn main() {
 Paths start with `/`, and have no `.` or `..`. A call that's refused fails with a `Problem`, and
 changes no file or directory. A wait for a lock ends at the task's deadline or cancel.
 
-demo/main.stet runs four capture threads on one group and then on four. Build it with
-`stet build demo/main.stet -o tmp/demo`, and run `tmp/demo`. The times vary, and a few waits of
-microseconds for a directory may show too:
+To see what the groups are for, build the demo with `stet build demo/main.stet -o tmp/demo`, and run
+`tmp/demo`. It runs four capture threads on one group and then on four. The times vary, and a few
+waits of microseconds for a directory may show too:
 
     With 1 group: 12 files in 667 ms
     thread    waited for  times      total  longest
@@ -72,8 +84,10 @@ microseconds for a directory may show too:
 
 ## Feeds
 
-A feed is a live file that rotates itself into an archive, and seals what it puts there. So an
-archiver can copy out and remove any file that it finds, and miss no record:
+A *feed* rotates a file for you. Records go into its *live file*. When the next one would take that
+past a limit, the feed moves it into an archive under a number, and starts a new one. It also
+*seals* the archived file, so that its bytes never change again. An archiver can therefore copy out
+and remove any file that it finds, and miss no record:
 
 ```stet
 import cores
@@ -100,6 +114,8 @@ fn main() {
   }
 }
 ```
+
+It prints:
 
 ```text
 fx.000001: 1400 bytes, sealed: true
@@ -145,7 +161,52 @@ thread finds either name missing. Their numbers go on from where they were.
   with `into_itself`, in either order, if there's no other problem.
 - **Swapping a name with itself** does nothing and succeeds, even for a live file.
 
+## Limits
+
+- A reader can get `not_found` in a tree that's cleared straight after being swapped aside. A call
+  that had already passed into the old tree goes on inside it, and may find its file gone.
+- Two feeds with one name can meet each other's files if their archives are swapped. Say that the
+  feeds on /live/fx and /other/fx archive into /archive and /next. After those two are swapped, a
+  rotation that needs a number which the other feed has used fails with `exists`. It loses nothing,
+  and works again once that file is out of the way.
+
+## What's proved and what's tested
+
+The compiler proves what one call does, whatever other threads do in the meantime. What many threads
+add up to is only tested, by simulations that try many orders of them, and by scripts that use real
+threads. This is the short answer for each rule in SPEC.md.
+
+1. **Locks are taken in an order that can't deadlock.** It's proved that appends and calls on paths
+   wait for their locks in one order, and that this order has no circles. That threads therefore
+   never deadlock is only tested, as is the order of a feed's locks as a whole.
+2. **Renames never make a loop or detach a subtree.** It's proved that a rename or a swap only moves
+   a directory if neither path is inside the other, and that it holds the way to both until it's
+   done. That this is enough when many run at once is only tested.
+3. **Exactly one of the threads that create a name succeeds.** It's proved that a create only adds a
+   name that it found free and has kept others from, and that it succeeds if it finds it free. That
+   there's one winner among any mix of calls is only tested.
+4. **Each group has its own lock and its own record of free space.** It's proved that a record gives
+   out only free blocks and counts them exactly, and that no step loses a block or gives one a
+   second owner. That no space is lost over a whole run is only tested.
+5. **Each thread is steered toward an uncontended group.** It's proved that an append which looks
+   for a group with room tries them all before it waits. Which group it gets is only tested.
+6. **Path walks hand locks from parent to child.** It's proved that a walk from the root still holds
+   each parent when it asks for the child, and has let go of all that's above. The shortcut that a
+   session takes along a path that it knows is only tested to lead to the right directory.
+7. **Appends to separate files proceed in parallel.** It's proved that an append locks no directory,
+   and no file but its own. That such appends really overlap, at full speed, is only tested.
+8. **A report shows where threads waited.** It's proved that appends and calls on paths record each
+   wait for a lock once, and that the report counts each record once. The places and the times in
+   it, and its estimates of shorter waits, are only tested.
+
+[The last section](#proofs-and-tests-in-detail) has the details, including those for feeds.
+
 ## How it locks
+
+The volume's state is spread over *stripes*. Each has a *latch*, which the runtime holds for the
+length of one short *step*, and a call is made of such steps. Directories, files and groups also
+have *locks*, which a thread can hold from one step to the next, and may have to wait in line for.
+Most calls try a *quick way* first, and fall back on the *ordinary way*, which walks from the root.
 
 - **A walk** locks each directory shared, and lets it go once it has the child. Only a directory
   that changes is locked exclusively.
@@ -177,8 +238,6 @@ thread finds either name missing. Their numbers go on from where they were.
   locks the feed and then that file, and writes the record in a new file that has no name yet. Only
   then does it lock both directories, to move one file, seal it and name the other. So no directory
   is held for the device's latency.
-
-Below those locks, each step holds a short latch of the runtime's.
 
 ## Reading the report
 
@@ -214,50 +273,65 @@ such a row if it was seen at a latch together with another, so a slow or a lone 
 
 ## Speed
 
-bench/desk.stet runs a trading desk's day: 64 million records, with rotations, markers and a reader,
-on 16 groups of 32 MiB. These are medians on four cores, with those from before feeds in brackets:
+bench/desk.stet runs a trading desk's day, which has 64 million records, with rotations, markers and
+a reader, on 16 groups of 32 MiB. These are medians on four cores:
 
 | Capture threads | The day | Peak memory |
 |-:|-:|-:|
-| 1 | 9.40 s (9.46) | 22 MiB (22) |
-| 4 | 2.86 s (2.83) | 85 MiB (81) |
-| 16 | 2.60 s (2.60) | 323 MiB (321) |
-
-Those differences are within the noise of 8 to 24 runs each. Four threads with a feed each append a
-million records of 64 bytes apiece in about 125 ms, and take 145 ms if they rotate files by hand.
-Reopening 8,000 feeds on one archive takes 20 ms, where archiving its 800,000 files takes 2.7 s.
+| 1 | 9.40 s | 22 MiB |
+| 4 | 2.86 s | 85 MiB |
+| 16 | 2.60 s | 323 MiB |
 
 Most of the time goes to each append's one latch, and to cache lines that the reader has had. So one
 thread's time varies by a third, with which cores it and the reader get. Most of the memory is the
 files' own bytes, since the device only has memory behind the blocks that are in use.
 
-From bench/main.stet, with no latency, in millions of calls a second. These vary by a third between
-runs, and were taken on a faster machine. The brackets are from before seats and estimates:
+Four threads with a feed each append a million records of 64 bytes apiece in about 125 ms, and take
+145 ms if they rotate files by hand. Reopening 8,000 feeds on one archive takes 20 ms, where
+archiving its 800,000 files takes 2.7 s.
+
+bench/main.stet times single calls on a device with no latency. These figures are millions of calls
+a second. They vary by a third between runs, and were taken on a faster machine:
 
 | Load | 1 thread | 4 threads |
 |-|-:|-:|
-| Append 64 bytes, a file each | 68 (88) | 89 (101) |
-| Append 4 KiB, a file each | 3.9 (4.0) | 6.5 (6.6) |
-| Append 64 bytes, one file | 63 (75) | 9.1 (9.5) |
-| Create or remove, a directory each | 7.2 (6.5) | 11.6 (13.3) |
-| Create or remove, one directory | 7.5 (6.6) | 3.0 (3.2) |
-| Rotate or remove, directories each | 3.9 (5.7) | 7.6 (8.7) |
+| Append 64 bytes, a file each | 68 | 89 |
+| Append 4 KiB, a file each | 3.9 | 6.5 |
+| Append 64 bytes, one file | 63 | 9.1 |
+| Create or remove, a directory each | 7.2 | 11.6 |
+| Create or remove, one directory | 7.5 | 3.0 |
+| Rotate or remove, directories each | 3.9 | 7.6 |
 
 For the estimates' sake, a call that can't change its session reads the clock, which takes 30 ns.
 A program with a single thread pays almost nothing for latches. Making, moving or removing a
 directory always passes the root's latch, as does any swap, so those calls don't get faster with
 more threads. A file that needs another seat each time it's opened takes about 1.8 µs to open,
-append to and close (1.2 when a trip was one step), however large it is.
+append to and close, however large it is.
 
-## What's proved
+## Where things are
 
-A call is made of *steps*, each of which runs under one latch. The proofs cover one step or one call
-at a time: what a step does, and which steps a call takes, whatever other threads do between them.
-That this adds up to no deadlocks, no loops and one winner for each name is only tested. The
-*ordinary way*, the *quick way*, lanes, shares, seats and trips are explained under "How it locks".
+| Place | What's there |
+|-|-|
+| groupfs.stet | It has the main public types, and lists the parts of the module. |
+| volume/ | Each part has one job, and begins by explaining it. Start with stripes.stet and locking.stet. |
+| The other .stet files at the top | These are plain structures and rules, such as a lock's record and the order of paths. |
+| volume/proved.stet, proofs/ | These have the claims on whole calls, and the terms that claims use. |
+| .tests files, tests/ | These are the simulated tests and the plain models. groupfs.tests has the parts' helpers. |
+| test/ | These scripts use real threads and real limits, and test/support/ has their helpers. |
+| demo/, bench/, importer/ | These are programs that use the package. |
 
-The claims on whole calls are in volume/proved.stet, and their terms are in proofs/. For
-`open_feed`, `append_to_feed` and `rotate_feed`, only the steps and the rules under **Feeds** apply.
+`stet test` runs the simulated tests. A change has to pass `stet prove --thorough`, and then
+`stet test --thorough --scripts`. NOTES.md lists the rules that it has to keep.
+
+## Proofs and tests in detail
+
+The words that this section uses are explained under [How it locks](#how-it-locks).
+
+### What's proved
+
+The proofs cover one step or one call at a time. They say what a step does, and which steps a call
+takes, whatever other threads do between them. For `open_feed`, `append_to_feed` and `rotate_feed`,
+only the rules about steps and those under **Feeds** apply.
 
 **Locks**
 - In the ordinary way, a call locks directories in the order of their paths, which has no circles.
@@ -357,45 +431,60 @@ that takes a single step.
 - A timed step is only taken for a meeting if a tick after its start was already signed in for at
   that stripe. Only a meeting starts an estimate's row.
 
-## What's only tested
+### What's only tested
 
-Besides the gaps that are named above:
+Some gaps are named above. These are the others.
 
-- That those claims add up, across threads, to no deadlocks, no loops or detached subtrees, one
-  winner for each name, and no lost space. Simulations try many orders of threads, with and without
+**Many threads at once**
+- Simulations check that the claims add up to no deadlocks, no loops or detached subtrees, one
+  winner for each name, and no lost space. They try many orders of threads, with and without
   cancels, and test/stress.stet uses real threads. order.stet and volume/renames.stet say why.
-- What's left when a panic, or a limit on time or memory, stops a thread in the middle of a call.
-- That the steps which lock a quick move's shares, let go of a lock or leave its line change the
-  right locks, and that a thread which is let in wakes up.
-- How a path is split into names, that the quick way follows a lane to the directory that its path
-  names, the names that it moves or removes there, and the order that it gives two paths.
-- That a file's references are counted rightly, and that `no_space` means the whole device is short.
-- Reading, listing, an append's offset, `usage`, and the other refusals, against plain models.
-- That appends to separate files overlap, that one gets through if the idle groups have room for it,
-  and which group a session is steered to.
-- That each of up to 64 open files finds a seat, that a session only waives one while it pauses
-  between moves, that a file is found again after it has moved, and that appends to it then stay
-  away from its home.
-- That a trip's steps add up to one whole move, and that others go on wherever its thread stalls.
-  That contents which were sent off are taken in is proved for calls that return, and
-  volume/trips.tests stops a thread after each step.
-- That a feed's claims add up, across threads, to no deadlocks, each record at its offset, and
-  archived files that are sealed when they're found and never change. Also that a record keeps its
-  number through any reopenings, that one of several threads gets a feed's name, and that a feed
-  doesn't rotate early. tests/feeds.tests has a model and races, other tests stop a thread between
-  the steps of a feed's calls, and test/feeds.stet uses real threads and limits.
-- That an archive's numbers stay right as its names change, and that it's only read once.
-  test/restarts.stet reopens 8,000 feeds on one.
-- That no other thread finds a swap half done, that a stopped one is whole or absent, and which
-  swaps are refused. See volume/swaps.tests, the model and races in tests/, and test/swaps.stet.
-- That a program outside the project can add the package with just its two grants and no trust, and
-  that the examples above run as shown. test/new_program.stet does that, and runs importer/ there.
-- That a call which keeps being overtaken gets its turn, and the report's places and times.
-- Which steps are timed, how close the estimates are, and that a lone thread has no row.
-  test/waits.stet and test/neighbors.stet time real threads for those, and for appends at full
-  speed.
+- Other tests check what's left when a panic, or a limit on time or memory, stops a thread in the
+  middle of a call.
+- No proof says that the steps which lock a quick move's shares, let go of a lock or leave its line
+  change the right locks. Nor does one say that a thread which is let in wakes up, or that a call
+  which keeps being overtaken gets its turn.
 
-## What's checked at run time
+**Paths and names**
+- Only tests cover how a path is split into names. The same goes for the directory that the quick
+  way reaches through a lane, the names that it moves or removes there, and the order that it gives
+  two paths.
+- Reading, listing, an append's offset, `usage` and the other refusals are compared with plain
+  models.
+- Tests check that no other thread finds a swap half done, that a stopped one is whole or absent,
+  and which swaps are refused. They're in volume/swaps.tests, tests/ and test/swaps.stet.
+
+**Files, groups and seats**
+- Tests check that a file's references are counted rightly, and that `no_space` means that the whole
+  device is short.
+- They check that appends to separate files overlap, that one gets through if the idle groups have
+  room for it, and which group a session is steered to.
+- They check that each of up to 64 open files finds a seat, and that a session only waives one while
+  it pauses between moves. A file that has moved has to be found again, and appends to it have to
+  stay away from its home.
+- They check that a trip's steps add up to one whole move, and that others go on wherever its thread
+  stalls. It's proved that a call which returns has taken in the contents that it sent off, and
+  volume/trips.tests stops a thread after each step.
+
+**Feeds**
+- Tests check that a feed's claims add up, across threads, to no deadlocks, each record at its
+  offset, and archived files that are sealed when they're found and never change. tests/feeds.tests
+  has a model and races, other tests stop a thread between the steps of a feed's calls, and
+  test/feeds.stet uses real threads and limits.
+- They also check that a record keeps its number through any reopenings, that one of several threads
+  gets a feed's name, and that a feed doesn't rotate early.
+- A test checks that an archive's numbers stay right as its names change, and that it's only read
+  once. test/restarts.stet reopens 8,000 feeds on one archive.
+
+**The report and the package**
+- Tests check the report's places and times, which steps are timed, how close the estimates are, and
+  that a lone thread has no row. test/waits.stet, test/neighbors.stet and test/feed_times.stet time
+  real threads, for the estimates and to see that appends run at full speed.
+- test/new_program.stet adds the package to a program outside the project, with just its two grants
+  and no trust. It checks there that this page's two example programs run as shown, and runs
+  importer/main.stet.
+
+### What's checked at run time
 
 A panic stops each of these, and the claims above are about the steps that get past it:
 
