@@ -183,8 +183,8 @@ threads. This is the short answer for each rule in SPEC.md.
    a directory if neither path is inside the other, and that it holds the way to both until it's
    done. That this is enough when many run at once is only tested.
 3. **Exactly one of the threads that create a name succeeds.** It's proved that a create only adds a
-   name that it found free and has kept others from, and that it succeeds if it finds it free. That
-   there's one winner among any mix of calls is only tested.
+   name that it found free, in the same step or under a lock that it still holds, and that it
+   succeeds if it finds it free. That there's one winner among any mix of calls is only tested.
 4. **Each group has its own lock and its own record of free space.** It's proved that a record gives
    out only free blocks and counts them exactly, and that no step loses a block or gives one a
    second owner. That no space is lost over a whole run is only tested.
@@ -193,8 +193,9 @@ threads. This is the short answer for each rule in SPEC.md.
 6. **Path walks hand locks from parent to child.** It's proved that a walk from the root still holds
    each parent when it asks for the child, and has let go of all that's above. The shortcut that a
    session takes along a path that it knows is only tested to lead to the right directory.
-7. **Appends to separate files proceed in parallel.** It's proved that an append locks no directory,
-   and no file but its own. That such appends really overlap, at full speed, is only tested.
+7. **Appends to separate files proceed in parallel.** It's proved that an append through a handle
+   locks no directory, and only one file. That appends really overlap, at full speed, is only
+   tested.
 8. **A report shows where threads waited.** It's proved that appends and calls on paths record each
    wait for a lock once, and that the report counts each record once. The places and the times in
    it, and its estimates of shorter waits, are only tested.
