@@ -86,7 +86,7 @@ shared port Fuse = Countdown { set, burn }
 // With none, the fuse isn't lit.
 type Countdown { steps_left: Size? = none }
 
-fn Countdown.set(edit self, steps: Size?) { @steps_left = steps }
+fn Countdown.set(edit self, steps: Size) { @steps_left = steps }
 
 // Returns true once, at the step where the fuse runs out.
 fn Countdown.burn(edit self) -> Bool {
@@ -202,13 +202,13 @@ Stopper is Volume {
 // No work that a test stops has this many steps.
 const most_steps = 64
 
-// Stops `work` after some of its steps, and returns whether that was before its end. The test needs
-// a Fuse and a Stopper, and tries every point with `each(0..=most_steps)`.
+// Stops `work` after some of its steps, and returns whether that was before its end. A test tries
+// every point with `each(0..=most_steps)`. It has to provide the Stopper around this call itself,
+// since a `with` in here wouldn't reach its closure.
 fn is_stopped_after(steps: Size, work: concurrent fn() fails Problem) -> Bool {
   sim.allow_panics(1)
   Fuse.set(steps)
   is_stopped = stop_of(tasks.Limits {}, work) is not none
-  Fuse.set(none)
   expect steps < most_steps or not is_stopped
   is_stopped
 }

@@ -100,7 +100,7 @@ test "a rotation whose lane knows the way doesn't wait for the directories above
 }
 
 test "wherever a thread is stopped, its rotation and its record are whole or absent"
-    with Volume = format(tiny), Fuse = Countdown {}, Volume = Stopper {} {
+    with Volume = format(tiny), Fuse = Countdown {} {
   (is_quick, is_away) = (each(true, false), each(false, true))
   var session = build(["/live/", "/archive/", "/live/fx"])
   feed = session.open_feed("/live/fx", "/archive", 8)
@@ -108,10 +108,12 @@ test "wherever a thread is stopped, its rotation and its record are whole or abs
   if is_away { expect move_contents(id, id.stripe, first_file_stripe + 100) }
   for _ in 0..lanes * Int(is_quick) { _ = Session.new().tree() }
   steps = each(0..=most_steps)
-  is_stopped = is_stopped_after(steps, () => {
-    var stopped = Session.new()
-    stopped.append_to_feed(feed, "a record")
-  })
+  is_stopped = with Volume = Stopper {} {
+    is_stopped_after(steps, () => {
+      var stopped = Session.new()
+      stopped.append_to_feed(feed, "a record")
+    })
+  }
 
   expect is_stopped or steps > 20
   has_rotated = session.list("/archive").size == 1

@@ -123,14 +123,16 @@ test "an opening that has waited for a file that's away from home still lets it 
 }
 
 test "wherever a thread is stopped as it opens, rotates or closes a feed, the feed is closed"
-    with Volume = format(tiny), Fuse = Countdown {}, Volume = Stopper {} {
+    with Volume = format(tiny), Fuse = Countdown {} {
   path = each("/live/old", "/live/new")
   var session = build(["/live/", "/archive/", "/live/old"])
-  _ = is_stopped_after(each(0..=most_steps), () => {
-    var stopped = Session.new()
-    feed = stopped.open_feed(path, "/archive", 1)
-    stopped.append_to_feed(feed, "x")
-  })
+  _ = with Volume = Stopper {} {
+    is_stopped_after(each(0..=most_steps), () => {
+      var stopped = Session.new()
+      feed = stopped.open_feed(path, "/archive", 1)
+      stopped.append_to_feed(feed, "x")
+    })
+  }
 
   expect Volume.add_node.calls.count(call => call.args.contents is :feed(_))
     == Volume.discard_node.calls.size

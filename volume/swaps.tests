@@ -179,11 +179,13 @@ fn tree_after_swap(path: Str, other: Str) -> List<Text> {
 }
 
 test "wherever a thread is stopped, its swap is whole or absent, in every lane"
-    with Volume = format(tiny), Fuse = Countdown {}, Volume = Stopper {} {
+    with Volume = format(tiny), Fuse = Countdown {} {
   (path, other) = each(("/a/d", "/z/d"), ("/z/d", "/a/f"), ("/a/f", "/a/d"), ("/a", "/z"))
   session = build(two_branches)
   before = session.tree()
-  is_stopped = is_stopped_after(each(0..=most_steps), () => Session.new().swap(path, other))
+  is_stopped = with Volume = Stopper {} {
+    is_stopped_after(each(0..=most_steps), () => Session.new().swap(path, other))
+  }
 
   (tree, after) = (session.tree(), tree_after_swap(path, other))
   expect after != before

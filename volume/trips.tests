@@ -84,17 +84,19 @@ test "wherever a trip's thread is stopped, its steps leave the file whole and lo
 // A trip has five steps, even if it's called off. The close fetches a file that's away by a second
 // trip. Opening, locking, unlocking and closing are a step each.
 test "a thread that's stopped after any step has the contents that it sent taken in"
-    with Fuse = Countdown {}, Volume = Stopper {} {
+    with Fuse = Countdown {} {
   is_called_off = each(false, true)
   all_steps = if is_called_off { 9 } else { 12 }
   steps = each(0..=all_steps)
   file_with("a few blocks").close()
-  is_stopped = is_stopped_after(steps, () => {
-    session = Session.new()
-    file = session.open("/fx")
-    _locked = if is_called_off { some(session.lock_file(file)) } else { none }
-    _ = move_contents(file.id, file.id.stripe, far_stripe)
-  })
+  is_stopped = with Volume = Stopper {} {
+    is_stopped_after(steps, () => {
+      session = Session.new()
+      file = session.open("/fx")
+      _locked = if is_called_off { some(session.lock_file(file)) } else { none }
+      _ = move_contents(file.id, file.id.stripe, far_stripe)
+    })
+  }
 
   // No other thread has come along to finish the trip.
   expect is_stopped == (steps < all_steps)
